@@ -1,0 +1,69 @@
+// These tests run the real main on a simulated network, disk and clock.
+import tasks
+import server/scenarios { checkpoint, run_command, send_sigterm, udp_connect_to, write_bytes }
+
+with scenarios
+
+const records = `{"as_of": "2027-01-07T06:00:00Z", "stock": {"PUMP-1": 2}}`
+
+fn with_server(scenario: fn()) {
+  scenarios.run(
+    main,
+    settings: ["--listen", "127.0.0.1:8090", "--records", "mine.json"],
+    files: [("mine.json", records)],
+    scenario,
+  )
+}
+
+// Sends a datagram from the named handheld, and returns the reply, or "" if there's none.
+fn send(handheld: Str, request: [u8]) -> Text {
+  udp_connect_to(handheld, 8090)
+  write_bytes(handheld, request, 1s).bytes().utf8_lossy()
+}
+
+test "a handheld is told whether a part is in stock" {
+  with_server(() => {
+    expect send("a", "FIND 1 PUMP-1 2 TRUCK-1\n")
+      == "OK 1 as-of 2027-01-07T06:00:00Z\nTAKE 2 PUMP-1\n"
+    expect send("a", "FIND 2 PUMP-1 3 TRUCK-1")
+      == "NONE 2 as-of 2027-01-07T06:00:00Z\nAVAILABLE 2\n"
+    expect send("a", "FIND 3 PUMP-9 1 TRUCK-1") == "ERROR 3 unknown_part\n"
+    expect send("a", "FIND 4 PUMP-1 0 TRUCK-1") == "ERROR 4 bad_request\n"
+  })
+}
+
+test "handhelds that ask at once each get their own reply" {
+  with_server(() => {
+    replies = simulate(only: [], () => {
+      tasks.map_index(3, i => send("handheld-{i}", "FIND {i} PUMP-1 1 TRUCK-1"))
+    })
+
+    for i, reply in replies { expect reply.starts_with("OK {i} ") }
+  })
+}
+
+test "a datagram that isn't a request gets no reply, and the next request does" {
+  with_server(() => {
+    expect send("a", "ERROR 1 bad_request\n") == ""
+    expect send("a", [0, 1, 255]) == ""
+    expect send("a", "FIND 1 PUMP-1 1 TRUCK-1".pad_end(513)) == ""
+    expect send("a", "FIND 1 PUMP-1 1 TRUCK-1".pad_end(512)).starts_with("OK 1 ")
+  })
+}
+
+test "the server doesn't start on a file that's missing or wrong" {
+  scenarios.run(main, autostart: false, files: [("bad.json", records.replace("2}", "-2}"))], () => {
+    expect run_command("--listen 127.0.0.1:8090 --records none.json").exit_code == 2
+
+    refused = run_command("--listen 127.0.0.1:8090 --records bad.json")
+    expect refused.exit_code == 2 and refused.stderr.contains(":1: a value must be 0 to")
+  })
+}
+
+test "SIGTERM stops the server cleanly" {
+  with_server(() => {
+    since = checkpoint()
+    send_sigterm()
+    expect since.exit_codes() == [0]
+  })
+}

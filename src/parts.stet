@@ -1,0 +1,21 @@
+// The names and amounts that the rest of the program is written in.
+
+const max_name_size = 64
+pub const max_quantity = 1_000_000
+const max_stock = 1_000_000_000
+
+// A part number, or the name of a machine or a job. It's a single word in a request or a reply.
+pub type Name = Text where is_name(it), "must be 1 to 64 printable ASCII characters, with no spaces"
+
+pub type Quantity = Int where 1 <= it <= max_quantity
+pub type StockLevel = Int where 0 <= it <= max_stock
+
+// How many units of each part are on the shelf.
+pub type Stock = Map<Name, StockLevel>
+
+fn is_name(text: Str) -> Bool {
+  1 <= text.size <= max_name_size and text.bytes.all(byte => byte is '!'..='~')
+}
+
+expect is_name("7W-2326/b") and is_name("x".repeat(64))
+expect not is_name(each("", "7W 2326", "7W\n", "Ø7", "x".repeat(65)))
