@@ -8,7 +8,7 @@ import net
 import serving
 import tasks
 import ./protocol
-import ./storeroom { Records }
+import ./storeroom { Storeroom }
 
 data Options is cli.Cli {
   listen: net.Address,  // where handhelds send their requests
@@ -26,8 +26,8 @@ fn next_datagram(socket: net.Socket) -> tasks.Next<Datagram> {
   }
 }
 
-fn handle_datagram(socket: net.Socket, records: Records, datagram: Datagram) {
-  reply = protocol.reply_to(records, datagram.bytes) else return
+fn handle_datagram(socket: net.Socket, room: Storeroom, datagram: Datagram) {
+  reply = protocol.reply_to(room, datagram.bytes) else return
 
   // If the reply is lost, here or on its way, the handheld asks again.
   _ = Udp.reply(socket, datagram.sender, reply)
@@ -35,11 +35,11 @@ fn handle_datagram(socket: net.Socket, records: Records, datagram: Datagram) {
 
 // Gives each datagram a task of its own. Returns true if it was canceled, and false if the socket
 // failed.
-fn serve(socket: net.Socket, records: Records) -> Bool {
+fn serve(socket: net.Socket, room: Storeroom) -> Bool {
   tasks.workers<Datagram>(
     limits: tasks.request_limits,
     () => next_datagram(socket),
-    datagram => handle_datagram(socket, records, datagram),
+    datagram => handle_datagram(socket, room, datagram),
   )
   tasks.is_canceled()
 }
@@ -47,12 +47,12 @@ fn serve(socket: net.Socket, records: Records) -> Bool {
 // The exit code is 2 for a bad option or file, and 1 for any other failure.
 fn main() -> u8 {
   Options { listen: address, records: file } = cli.read<Options>("spares")
-  records = storeroom.read_file(file.path())
+  room = storeroom.read_file(file.path())
 
   _serving = serving.begin()
   socket = net.listen_udp(address.host, address.port)
   Console.line("listening on {address}")
   was_told_to_stop =
-    tasks.cancel_when(() => serve(socket, records), () => { _ = Signal.wait_for_term() })
+    tasks.cancel_when(() => serve(socket, room), () => { _ = Signal.wait_for_term() })
   if was_told_to_stop { 0 } else { io.report(1, "spares: the socket failed") }
 }

@@ -4,7 +4,14 @@ import server/scenarios { checkpoint, run_command, send_sigterm, udp_connect_to,
 
 with scenarios
 
-const records = `{"as_of": "2027-01-07T06:00:00Z", "stock": {"PUMP-1": 2}}`
+const records = `
+  {
+    "as_of": "2027-01-07T06:00:00Z",
+    "stock": {"PUMP-0": 0, "PUMP-1": 2},
+    "machines": ["TRUCK-1"],
+    "replacements": [{"old_part": "PUMP-0", "new_part": "PUMP-1"}]
+  }
+  `
 
 fn with_server(scenario: fn()) {
   scenarios.run(
@@ -28,6 +35,7 @@ test "a handheld is told whether a part is in stock" {
     expect send("a", "FIND 2 PUMP-1 3 TRUCK-1")
       == "NONE 2 as-of 2027-01-07T06:00:00Z\nAVAILABLE 2\n"
     expect send("a", "FIND 3 PUMP-9 1 TRUCK-1") == "ERROR 3 unknown_part\n"
+    expect send("a", "FIND 3 PUMP-1 1 TRUCK-9") == "ERROR 3 unknown_machine\n"
     expect send("a", "FIND 4 PUMP-1 0 TRUCK-1") == "ERROR 4 bad_request\n"
   })
 }
@@ -51,12 +59,32 @@ test "a datagram that isn't a request gets no reply, and the next request does" 
   })
 }
 
-test "the server doesn't start on a file that's missing or wrong" {
-  scenarios.run(main, autostart: false, files: [("bad.json", records.replace("2}", "-2}"))], () => {
-    expect run_command("--listen 127.0.0.1:8090 --records none.json").exit_code == 2
+// Returns what the server logs as it refuses to start on a file.
+fn complaint_about(contents: Str) -> Text {
+  var complaint = ""
+  scenarios.run(main, autostart: false, files: [("mine.json", contents)], () => {
+    outcome = run_command("--listen 127.0.0.1:8090 --records mine.json")
+    expect outcome.exit_code == 2
+    complaint = outcome.stderr
+  })
 
-    refused = run_command("--listen 127.0.0.1:8090 --records bad.json")
-    expect refused.exit_code == 2 and refused.stderr.contains(":1: a value must be 0 to")
+  complaint
+}
+
+test "the server doesn't start on a file with a mistake in it" {
+  (right, wrong, complaint) = each(
+    (`"PUMP-1": 2`, `"PUMP-1": -2`, ":3: a value must be 0 to"),
+    (`"PUMP-1": 2`, `"PUMP-1": 2, "PUMP-1": 2`, "appears twice"),
+    (`"PUMP-1": 2`, `"PUMP-1": 2, "PUMP 2": 2`, "no spaces"),
+    (`"old_part"`, `"machine": ["TRUCK-1"], "old_part"`, "machine"),
+    (`"new_part": "PUMP-1"`, `"new_part": "PUMP-9"`, "PUMP-9 isn't listed in stock"),
+  )
+  expect complaint_about(records.replace(right, wrong)).contains(complaint)
+}
+
+test "the server doesn't start without its file" {
+  scenarios.run(main, autostart: false, () => {
+    expect run_command("--listen 127.0.0.1:8090 --records mine.json").exit_code == 2
   })
 }
 

@@ -13,6 +13,18 @@ pub type StockLevel = Int where 0 <= it <= max_stock
 // How many units of each part are on the shelf.
 pub type Stock = Map<Name, StockLevel>
 
+// How many units of each part something needs.
+pub type Amounts = Map<Name, Size>
+
+// Returns how many units of a part the amounts have.
+pub fn units(amounts: Amounts, part: Name) -> Size { amounts.get(part) else 0 }
+
+pub fn is_in_stock(stock: Stock, amounts: Amounts) -> Bool {
+  claim result == every part: Name { units(amounts, part) <= (stock.get(part) else 0) }
+
+  amounts.all((part, count) => count <= (stock.get(part) else 0))
+}
+
 fn is_name(text: Str) -> Bool {
   1 <= text.size <= max_name_size and text.bytes.all(byte => byte is '!'..='~')
 }
