@@ -1,15 +1,63 @@
 // Answers a handheld's question from the storeroom's records. Nothing here waits or reads a clock.
-import ./parts { Name, Quantity }
-import ./storeroom { Storeroom }
+import ./combination { Combination, Fit, needed }
+import ./effort { Effort }
+import ./parts { Name, Quantity, is_in_stock }
+import ./routes { Route, is_sound }
+import ./storeroom { Records, Storeroom }
+
+const max_options = 8
+const steps_for_routes = 200_000
 
 pub data Question { part: Name, quantity: Quantity, machine: Name }
 
-pub type Answer = in_stock | too_few(available: Int)
+pub data Answer {
+  options: List<Combination>,  // the best comes first
+  was_cut_short: Bool,         // whether a search gave up, so that it may have missed an option
+}
 
 pub type Refusal = unknown_part | unknown_machine
 
+// Whether someone could take these parts off the shelf, and do the whole job with them.
+spec fn is_usable(fits: [Fit], records: Records, question: Question) -> Bool {
+  all_fit = every fit in fits {
+    is_sound(fit.route, records.replacements, question.part, question.machine)
+  }
+
+  all_exist = every part: Name { needed(fits, part) <= (records.stock.get(part) else 0) }
+
+  all_fit and all_exist and fits.sum(fit => fit.count) == question.quantity
+}
+
+// Returns the combinations that make up the whole quantity by a single route.
+fn unmixed_combinations(records: Records, question: Question, found: [Route]) -> List<Combination> {
+  proved require every route in found {
+    is_sound(route, records.replacements, question.part, question.machine)
+  }
+
+  claim every combination in result { is_usable(combination.fits, records, question) }
+
+  var combinations = List<Combination>()
+  for route in found {
+    if combinations.size == max_options { break }
+    combination = Combination([Fit { route, count: question.quantity }])
+    if is_in_stock(records.stock, combination.picks) { combinations.push(combination) }
+  }
+
+  combinations
+}
+
 pub fn answer(room: Storeroom, question: Question) -> Answer fails Refusal {
-  available = room.records.stock.get(question.part) else fail :unknown_part
+  claim if succeeds {
+    every option in result.options { is_usable(option.fits, room.records, question) }
+  }
+
+  claim terminates
+
+  if not room.records.stock.has(question.part) { fail :unknown_part }
   if not room.records.machines.has(question.machine) { fail :unknown_machine }
-  if available >= question.quantity { :in_stock } else { :too_few(available) }
+
+  var effort = Effort(steps_for_routes)
+  found = routes.find(room, question.part, question.machine, edit effort)
+  options = unmixed_combinations(room.records, question, found)
+  Answer { options, was_cut_short: effort.was_cut_short }
 }

@@ -28,15 +28,18 @@ fn send(handheld: Str, request: [u8]) -> Text {
   write_bytes(handheld, request, 1s).bytes().utf8_lossy()
 }
 
-test "a handheld is told whether a part is in stock" {
+test "a handheld is told what can replace a part" {
   with_server(() => {
-    expect send("a", "FIND 1 PUMP-1 2 TRUCK-1\n")
-      == "OK 1 as-of 2027-01-07T06:00:00Z\nTAKE 2 PUMP-1\n"
-    expect send("a", "FIND 2 PUMP-1 3 TRUCK-1")
-      == "NONE 2 as-of 2027-01-07T06:00:00Z\nAVAILABLE 2\n"
+    expect send("a", "FIND 1 PUMP-0 2 TRUCK-1\n") == """
+      OK 1 as-of 2027-01-07T06:00:00Z
+      OPTION 1
+      FIT 2 PUMP-1
+      TAKE 2 PUMP-1 of 2
+      END
+
+      """
+    expect send("a", "FIND 2 PUMP-0 3 TRUCK-1").starts_with("NONE 2 ")
     expect send("a", "FIND 3 PUMP-9 1 TRUCK-1") == "ERROR 3 unknown_part\n"
-    expect send("a", "FIND 3 PUMP-1 1 TRUCK-9") == "ERROR 3 unknown_machine\n"
-    expect send("a", "FIND 4 PUMP-1 0 TRUCK-1") == "ERROR 4 bad_request\n"
   })
 }
 

@@ -1,10 +1,18 @@
 // Turns a request's datagram into a reply's. README.md describes both.
 import time
-import ./finder { Question }
+import ./combination { Combination, Fit }
+import ./finder { Answer, Question }
 import ./parts { Name, Quantity }
 import ./storeroom { Storeroom }
 
 pub const max_request_size = 512
+
+// A reply of this size crosses an ordinary network in one piece.
+const usual_reply_size = 1400
+const max_reply_size = 60_000
+
+// Room for a reply's last line.
+const max_end_size = 32
 
 // Reads the words that follow a request's tag.
 fn parse_question(words: [Str]) -> Question? {
@@ -14,6 +22,52 @@ fn parse_question(words: [Str]) -> Question? {
     quantity: try Quantity.of(try quantity.parse_digits(10)),
     machine: try Name.of(machine),
   }
+}
+
+fn fit_line(fit: Fit) -> Text {
+  var line = "FIT {fit.count} {fit.route.part}"
+  if fit.route.steps.size > 1 {
+    line.add(" via")
+    for step in fit.route.steps[..fit.route.steps.size - 1] { line.add(" {step.part}") }
+  }
+
+  if not fit.route.adapters.is_empty() {
+    line.add(" with")
+    for adapter, count in fit.route.adapters { line.add(" {fit.count * count} {adapter}") }
+  }
+
+  "{line}\n"
+}
+
+fn option_lines(room: Storeroom, number: Int, option: Combination) -> Text {
+  var lines = "OPTION {number}\n"
+  for fit in option.fits { lines.add(fit_line(fit)) }
+  for part, count in option.picks {
+    lines.add("TAKE {count} {part} of {room.records.stock[part]}\n")
+  }
+
+  lines
+}
+
+// An option is sent whole or not at all, since half of one could lack an adapter. Only the best one
+// may make the reply larger than usual. Returns none if no datagram can hold it.
+fn answer_lines(room: Storeroom, tag: Name, answer: Answer) -> Text? {
+  status = if answer.options.is_empty() { "NONE" } else { "OK" }
+  var reply = "{status} {tag} as-of {time.Timestamp.of(room.records.as_of)}\n"
+  var is_incomplete = answer.was_cut_short
+  for at, option in answer.options {
+    lines = option_lines(room, at + 1, option)
+    size = reply.size + lines.size + max_end_size
+    if size > max_reply_size and at == 0 { return none }
+    if size > usual_reply_size and at > 0 {
+      is_incomplete = true
+      break
+    }
+
+    reply.add(lines)
+  }
+
+  reply + if is_incomplete { "END incomplete\n" } else { "END\n" }
 }
 
 // Returns none for a datagram that doesn't begin with FIND and a tag. No reply begins that way, so
@@ -26,9 +80,5 @@ pub fn reply_to(room: Storeroom, datagram: [u8]) -> Text? {
 
   question = parse_question(words[2..]) else return "ERROR {tag} bad_request\n"
   answer = finder.answer(room, question) catch refusal { return "ERROR {tag} {refusal.name}\n" }
-  match answer {
-    :in_stock => "OK {tag} as-of {time.Timestamp.of(room.records.as_of)}\nTAKE {question.quantity} {question.part}\n"
-    :too_few(available) =>
-      "NONE {tag} as-of {time.Timestamp.of(room.records.as_of)}\nAVAILABLE {available}\n"
-  }
+  answer_lines(room, tag, answer) else "ERROR {tag} reply_too_large\n"
 }

@@ -1,0 +1,39 @@
+// A way to make up a quantity, and what it takes off the shelf.
+import ./parts { Amounts, Name, units }
+import ./routes { Route }
+
+// Some units that are all fitted by the same route.
+pub data Fit { route: Route, count: Size }
+
+pub fn total_count(fits: [Fit]) -> Int { fits.sum(fit => fit.count) }
+
+// How many units of a part these fits need, both to be fitted and as adapters.
+pub spec fn needed(fits: [Fit], part: Name) -> Int {
+  fits.sum(fit => fit.count * needed_for_one(fit.route, part))
+}
+
+spec fn needed_for_one(route: Route, part: Name) -> Int {
+  (route.adapters.get(part) else 0) + if part == route.part { 1 } else { 0 }
+}
+
+pub fn add_picks(edit picks: Amounts, fits: [Fit]) {
+  claim every part: Name {
+    units(picks, part) == units(old picks, part) + needed(fits, part)
+  }
+
+  for fit in fits {
+    for part, count in fit.route.uses() { picks.get_or_insert(part, 0) += fit.count * count }
+  }
+}
+
+pub type Combination { pub readonly fits: List<Fit>, pub readonly picks: Amounts }
+  // The pick list has every part and adapter, once for each place that it goes.
+  claim every part: Name { units(@picks, part) == needed(@fits, part) }
+
+pub fn Combination.new(take fits: List<Fit>) -> Combination {
+  claim identical(result.fits, old fits)
+
+  var picks = Amounts()
+  add_picks(edit picks, fits)
+  Combination { fits, picks }
+}

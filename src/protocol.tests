@@ -1,0 +1,73 @@
+import ./parts { StockLevel }
+import ./samples { one_way }
+import ./storeroom { Records }
+
+fn reply(records: Records, request: Str) -> Text { reply_to(Storeroom(records), request) else "" }
+
+// A reply without its first line.
+fn body(records: Records, request: Str) -> Text { reply(records, request).cut('\n').1 else "" }
+
+fn pumps() -> Records {
+  samples.records(
+    [("A", 1), ("B", 2), ("C", 5), ("KIT", 4)],
+    [one_way("A", "B"), one_way("B", "C", [("KIT", 2)])],
+  )
+}
+
+test "each option says what goes where, and what to take off the shelf" {
+  expect reply(pumps(), "FIND t1 A 2 TRUCK\r\n") == """
+    OK t1 as-of 1970-01-01T00:00:00Z
+    OPTION 1
+    FIT 2 B
+    TAKE 2 B of 2
+    OPTION 2
+    FIT 2 C via B with 4 KIT
+    TAKE 4 KIT of 4
+    TAKE 2 C of 5
+    END
+
+    """
+}
+
+test "a quantity that the stock can't make up has no options" {
+  expect reply(pumps(), "FIND t1 A 6 TRUCK") == "NONE t1 as-of 1970-01-01T00:00:00Z\nEND\n"
+}
+
+test "a request that can't be answered is told why" {
+  expect reply(pumps(), "FIND t1 Z 1 TRUCK") == "ERROR t1 unknown_part\n"
+  expect reply(pumps(), "FIND t1 A 1 MILL") == "ERROR t1 unknown_machine\n"
+
+  rest = each("", "A 1", "A 0 TRUCK", "A -1 TRUCK", "A 1.5 TRUCK", "A 1000001 TRUCK", "Å 1 TRUCK")
+  expect reply(pumps(), "FIND t1 {rest}") == "ERROR t1 bad_request\n"
+}
+
+test "any bytes get one datagram at most, which would get no reply itself" (bytes: List<u8>) {
+  room = Storeroom(pumps())
+  request = concat([each("", "FIND ", "FIND t1 A ", "FIND t1 A 1 TRUCK "), bytes])
+  answer = reply_to(room, request) else return
+  expect answer.size <= usual_reply_size and reply_to(room, answer) is none
+}
+
+// B and C each replace A, with this many different adapters.
+fn with_adapters(count: Size) -> Records {
+  names = List.filled_by(count, i => Name("ADAPTER-{i}"))
+  var records = samples.records([("A", 0), ("B", 1), ("C", 1)])
+  for name in names { records.stock[name] = 1 }
+  for part in ["B", "C"] {
+    records.replacements.push(one_way("A", part, names.map(name => (name, 1))))
+  }
+
+  records
+}
+
+test "an option is never cut to fit a datagram" {
+  count = each(25, 1000)
+  lines = body(with_adapters(count), "FIND t1 A 1 TRUCK").lines().map(line => copy line)
+  expect lines.count(line => line.starts_with("OPTION")) == 1
+  expect lines.count(line => line.starts_with("TAKE")) == count + 1
+  expect lines.last() == "END incomplete"
+}
+
+test "an option that no datagram can hold is an error" {
+  expect reply(with_adapters(2000), "FIND t1 A 1 TRUCK") == "ERROR t1 reply_too_large\n"
+}
