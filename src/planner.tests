@@ -1,0 +1,112 @@
+import random
+
+// Each way is a list of parts, with a part repeated if it's used twice.
+fn demand(quantity: Size, ways: [List<Size>]) -> Demand {
+  Demand { ways: ways.map(way => tally_of(way)), quantity }
+}
+
+fn tally_of(parts: [Size]) -> Tally {
+  var uses = Tally()
+  for part in parts { uses.add(part, 1) }
+
+  uses
+}
+
+fn whole_plan(stock: [Int], demands: [Demand]) -> List<List<Size>> {
+  var effort = Effort(1_000_000)
+  counts = plan(stock, demands, edit effort)
+  expect not effort.was_cut_short
+  counts
+}
+
+test "earlier demands and earlier ways come first" {
+  expect whole_plan([2, 2], [demand(3, [[0], [1]]), demand(3, [[0], [1]])]) == [[2, 1], [0, 1]]
+}
+
+test "earlier demands move to other ways to make room, however many units that takes" {
+  n = 1_000_000
+  demands = [demand(n, [[1], [2]]), demand(n, [[0], [1]]), demand(n, [[0]])]
+  expect whole_plan([n, n, n], demands) == [[0, n], [0, n], [n]]
+}
+
+test "a demand gives up its first way if two others then fit" {
+  expect whole_plan([1, 1, 1, 1], [demand(2, [[0, 2], [0, 3], [1, 2]])]) == [[0, 1, 1]]
+}
+
+test "two demands that hold one kit each both move for a unit that needs two" {
+  demands = [demand(1, [[0], [1]]), demand(1, [[0], [2]]), demand(1, [[0, 0]])]
+  expect whole_plan([2, 1, 1], demands) == [[0, 1], [0, 1], [1]]
+}
+
+test "with no effort left, what fits as it is still gets placed" {
+  var effort = Effort(0)
+  counts = plan([1, 1], [demand(1, [[0], [1]]), demand(1, [[0]])], edit effort)
+  expect counts == [[1, 0], [0]] and effort.was_cut_short
+}
+
+// ## Against an exhaustive search
+
+const part_count = 6
+
+type Shelf = [Int; part_count]
+
+// Returns every shelf that can be left after supplying one unit from any of these.
+fn after_one_unit(shelves: Set<Shelf>, ways: [List<Size>]) -> Set<Shelf> {
+  var after = Set<Shelf>()
+  for shelf in shelves {
+    for way in ways {
+      var left = shelf
+      for part in way { left[part] -= 1 }
+      if left.all(count => count >= 0) { after.add(left) }
+    }
+  }
+
+  after
+}
+
+// Returns the most that each demand can get in turn, by trying everything.
+fn most_possible(shelf: Shelf, demands: [(Size, List<List<Size>>)]) -> List<Int> {
+  var shelves = Set.of([shelf]), totals = List<Int>()
+  for (quantity, ways) in demands {
+    var total = 0
+    while total < quantity {
+      after = after_one_unit(shelves, ways)
+      if after.is_empty() { break }
+      shelves = after
+      total += 1
+    }
+
+    totals.push(total)
+  }
+
+  totals
+}
+
+fn random_ways(edit rng: random.Rng) -> List<List<Size>> {
+  List.filled_by(
+    1 + rng.below(4),
+    _ => List.filled_by(1 + rng.below(3), _ => rng.below(part_count)),
+  )
+}
+
+// These are far more tangled than a real storeroom, since every part is also an adapter.
+test "each demand gets the most that any plan could give it, unless the search says it gave up" {
+  set_time_limit(120s)
+  var rng = random.new(1), given_up = 0
+  for _ in 0..3000 {
+    var shelf: Shelf = [0; part_count]
+    for edit count in shelf { count = rng.below(7) }
+    wants: List<(Size, List<List<Size>>)> =
+      List.filled_by(1 + rng.below(6), _ => (1 + rng.below(4), random_ways(edit rng)))
+
+    var effort = Effort(200_000)
+    counts = plan(shelf, wants.map(((quantity, ways)) => demand(quantity, ways)), edit effort)
+    if effort.was_cut_short {
+      given_up += 1
+    } else {
+      expect counts.map(by_way => by_way.sum()) == most_possible(shelf, wants)
+    }
+  }
+
+  expect given_up < 30
+}
