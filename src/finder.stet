@@ -1,17 +1,19 @@
 // Answers a handheld's question from the storeroom's records. Nothing here waits or reads a clock.
-import ./combination { Combination, Fit, needed }
+import ./allocation { Want, allocate }
+import ./combination { Combination, Fit, needed, total_count }
 import ./effort { Effort }
-import ./parts { Name, Quantity, is_in_stock }
+import ./parts { Amounts, Name, Quantity, is_in_stock }
 import ./routes { Route, is_sound }
 import ./storeroom { Records, Storeroom }
 
-const max_options = 8
-const steps_for_routes = 200_000
+const max_unmixed = 8
+const steps_per_search = 200_000
 
 pub data Question { part: Name, quantity: Quantity, machine: Name }
 
 pub data Answer {
   options: List<Combination>,  // the best comes first
+  available: Int,              // how much of the quantity the stock can make up
   was_cut_short: Bool,         // whether a search gave up, so that it may have missed an option
 }
 
@@ -38,7 +40,7 @@ fn unmixed_combinations(records: Records, question: Question, found: [Route]) ->
 
   var combinations = List<Combination>()
   for route in found {
-    if combinations.size == max_options { break }
+    if combinations.size == max_unmixed { break }
     combination = Combination([Fit { route, count: question.quantity }])
     if is_in_stock(records.stock, combination.picks) { combinations.push(combination) }
   }
@@ -56,8 +58,16 @@ pub fn answer(room: Storeroom, question: Question) -> Answer fails Refusal {
   if not room.records.stock.has(question.part) { fail :unknown_part }
   if not room.records.machines.has(question.machine) { fail :unknown_machine }
 
-  var effort = Effort(steps_for_routes)
+  var effort = Effort(steps_per_search)
   found = routes.find(room, question.part, question.machine, edit effort)
-  options = unmixed_combinations(room.records, question, found)
-  Answer { options, was_cut_short: effort.was_cut_short }
+  var options = unmixed_combinations(room.records, question, found)
+
+  wants = [Want { routes: found, quantity: question.quantity }]
+  mix = allocate(room.records.stock, Amounts(), wants, edit effort)[0]
+  available = total_count(mix)
+  if available == question.quantity and options.all(option => option.fits != mix) {
+    options.push(Combination(mix))
+  }
+
+  Answer { options, available, was_cut_short: effort.was_cut_short }
 }

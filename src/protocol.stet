@@ -54,6 +54,8 @@ fn option_lines(room: Storeroom, number: Int, option: Combination) -> Text {
 fn answer_lines(room: Storeroom, tag: Name, answer: Answer) -> Text? {
   status = if answer.options.is_empty() { "NONE" } else { "OK" }
   var reply = "{status} {tag} as-of {time.Timestamp.of(room.records.as_of)}\n"
+  if answer.options.is_empty() { reply.add("AVAILABLE {answer.available}\n") }
+
   var is_incomplete = answer.was_cut_short
   for at, option in answer.options {
     lines = option_lines(room, at + 1, option)

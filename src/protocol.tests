@@ -24,13 +24,19 @@ test "each option says what goes where, and what to take off the shelf" {
     FIT 2 C via B with 4 KIT
     TAKE 4 KIT of 4
     TAKE 2 C of 5
+    OPTION 3
+    FIT 1 A
+    FIT 1 B
+    TAKE 1 A of 1
+    TAKE 1 B of 2
     END
 
     """
 }
 
-test "a quantity that the stock can't make up has no options" {
-  expect reply(pumps(), "FIND t1 A 6 TRUCK") == "NONE t1 as-of 1970-01-01T00:00:00Z\nEND\n"
+test "a quantity that the stock can't make up is told how much it can" {
+  expect reply(pumps(), "FIND t1 A 6 TRUCK")
+    == "NONE t1 as-of 1970-01-01T00:00:00Z\nAVAILABLE 5\nEND\n"
 }
 
 test "a request that can't be answered is told why" {
