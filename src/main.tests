@@ -9,7 +9,9 @@ const records = `
     "as_of": "2027-01-07T06:00:00Z",
     "stock": {"PUMP-0": 0, "PUMP-1": 2},
     "machines": ["TRUCK-1"],
-    "replacements": [{"old_part": "PUMP-0", "new_part": "PUMP-1"}]
+    "replacements": [{"old_part": "PUMP-0", "new_part": "PUMP-1"}],
+    "jobs": [{"id": "J1", "machine": "TRUCK-1", "date": "2027-08-01", "parts": {"PUMP-0": 1}}],
+    "deliveries": ["2027-07-15", "2027-10-01"]
   }
   `
 
@@ -79,6 +81,7 @@ test "the server doesn't start on a file with a mistake in it" {
     (`"PUMP-1": 2`, `"PUMP-1": -2`, ":3: a value must be 0 to"),
     (`"PUMP-1": 2`, `"PUMP-1": 2, "PUMP-1": 2`, "appears twice"),
     (`"PUMP-1": 2`, `"PUMP-1": 2, "PUMP 2": 2`, "no spaces"),
+    ("2027-08-01", "2027-02-30", "date"),
     (`"old_part"`, `"machine": ["TRUCK-1"], "old_part"`, "machine"),
     (`"new_part": "PUMP-1"`, `"new_part": "PUMP-9"`, "PUMP-9 isn't listed in stock"),
   )

@@ -1,15 +1,25 @@
 // Helpers that build small storerooms for tests.
+import time { Date }
 import ./parts { Name, Quantity, StockLevel }
 import ./replacement { Replacement }
+import ./schedule { Job }
 import ./storeroom { Records }
 
-// The machines are TRUCK and DRILL.
-pub fn records(stock: [(Name, StockLevel)], replacements: [Replacement] = []) -> Records {
+pub fn date(text: Str) -> Date { Date.parse(text) else panic("that isn't a date") }
+
+// The machines are TRUCK and DRILL, and a ship comes on 2027-07-15.
+pub fn records(
+  stock: [(Name, StockLevel)],
+  replacements: [Replacement] = [],
+  jobs: [Job] = [],
+) -> Records {
   Records {
     as_of: Moment.epoch(),
     stock: Map.of_pairs(stock),
     machines: Set.of(["TRUCK", "DRILL"]),
     replacements,
+    jobs,
+    deliveries: [date("2027-07-15")],
   }
 }
 
@@ -23,4 +33,9 @@ pub fn two_way(old_part: Name, new_part: Name, adapters: [(Name, Quantity)] = []
 
 pub fn only_for(machine: Name, record: Replacement) -> Replacement {
   Replacement { ..record, machines: [machine] }
+}
+
+// A job on the drill.
+pub fn job(id: Name, day: Str, parts: [(Name, Quantity)]) -> Job {
+  Job { id, machine: "DRILL", date: date(day), parts: Map.of_pairs(parts) }
 }

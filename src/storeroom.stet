@@ -1,8 +1,11 @@
 // What the server knows about the mine. It comes from one JSON file, and is never changed here.
+import graph
 import json { Json }
 import settings
+import time { Date }
 import ./parts { Name, Stock }
 import ./replacement { Replacement }
+import ./schedule { Job, Need }
 
 // The file's contents.
 pub data Records is Json {
@@ -10,10 +13,17 @@ pub data Records is Json {
   stock: Stock,   // every known part, including those that have run out
   machines: Set<Name>,
   replacements: List<Replacement>,
+  jobs: List<Job>,         // those that haven't drawn their parts yet
+  deliveries: List<Date>,  // the days that ships arrive
 }
 
-// A misspelled name would silently hide a substitute, so the whole file is refused for one.
-pub type Mistake = unknown_part(Name) | unknown_machine(Name) | no_machines(old_part: Name)
+// A misspelled name would silently hide a substitute or a warning, so the whole file is refused for
+// one.
+pub type Mistake =
+  | unknown_part(Name)
+  | unknown_machine(Name)
+  | no_machines(old_part: Name)
+  | repeated_job(Name)
 
 pub Mistake is Shown {
   fn text(self) -> LogLine {
@@ -21,6 +31,7 @@ pub Mistake is Shown {
       :unknown_part(part) => "the part {part} isn't listed in stock"
       :unknown_machine(machine) => "the machine {machine} isn't listed in machines"
       :no_machines(old_part) => "a replacement of {old_part} has an empty list of machines"
+      :repeated_job(id) => "there are two jobs with the id {id}"
     }
   }
 }
@@ -43,8 +54,31 @@ fn Records.check_replacement(self, record: Replacement) {
   for machine in machines { @check_machine(machine) }
 }
 
+fn Records.check_job(self, job: Job) {
+  @check_machine(job.machine)
+  for part, _ in job.parts { @check_part(part) }
+}
+
+// Numbers the families of parts. Two parts are in one family if any series of records links them,
+// in any direction or as adapters. Taking a part can't affect a job that needs another family's.
+fn Records.families(self) -> Map<Name, Size> {
+  var numbers = Map<Name, Size>(), sets = graph.UnionFind.new()
+  for part, _ in @stock { numbers[part] = numbers.size }
+  for record in @replacements {
+    for part in record.parts() { _ = sets.union(numbers[record.old_part], numbers[part]) }
+  }
+
+  for _, edit number in numbers { number = sets.find(number) }
+  numbers
+}
+
 // Records that have been checked, with indexes into them.
-pub type Storeroom { pub readonly records: Records, replacements_by_part: Map<Name, List<Size>> }
+pub type Storeroom {
+  pub readonly records: Records,
+  replacements_by_part: Map<Name, List<Size>>,
+  families: Map<Name, Size>,
+  needs_by_family: Map<Size, List<Need>>,
+}
 
 pub fn Storeroom.new(take records: Records) -> Storeroom fails Mistake {
   var replacements_by_part = Map<Name, List<Size>>()
@@ -55,12 +89,27 @@ pub fn Storeroom.new(take records: Records) -> Storeroom fails Mistake {
     }
   }
 
-  Storeroom { records, replacements_by_part }
+  families = records.families()
+  var needs_by_family = Map<Size, List<Need>>(), ids = Set<Name>()
+  for job in records.jobs.sorted_by(job => job.date) {
+    records.check_job(job)
+    if not ids.add(job.id) { fail :repeated_job(job.id) }
+    for need in job.needs() {
+      needs_by_family.get_or_insert(families[need.part], []).push(need)
+    }
+  }
+
+  Storeroom { records, replacements_by_part, families, needs_by_family }
 }
 
 // Returns the positions of the replacement records that have this as their old or new part.
 pub fn Storeroom.replacements_of(self, part: Name) -> [Size] {
   @replacements_by_part.get(part) else []
+}
+
+// Returns what planned jobs need from a part's family, earliest job first.
+pub fn Storeroom.related_needs(self, part: Name) -> [Need] {
+  @needs_by_family.get(@families[part]) else []
 }
 
 pub fn read_file(file: Path) -> Storeroom fails settings.Invalid {
