@@ -1,9 +1,12 @@
 // Answers a handheld's question from the storeroom's records. Nothing here waits or reads a clock.
+import time { Date }
 import ./allocation { Want, allocate }
 import ./combination { Combination, Fit, needed, total_count }
 import ./effort { Effort }
+import ./forecast { Forecast, Outlook }
 import ./parts { Amounts, Name, Quantity, is_in_stock }
 import ./routes { Route, is_sound }
+import ./schedule { Need, next_delivery }
 import ./storeroom { Records, Storeroom }
 
 const max_unmixed = 8
@@ -11,10 +14,14 @@ const steps_per_search = 200_000
 
 pub data Question { part: Name, quantity: Quantity, machine: Name }
 
+pub data Option { combination: Combination, outlook: Outlook }
+
 pub data Answer {
-  options: List<Combination>,  // the best comes first
-  available: Int,              // how much of the quantity the stock can make up
-  was_cut_short: Bool,         // whether a search gave up, so that it may have missed an option
+  options: List<Option>,  // the best comes first
+  available: Int,         // how much of the quantity the stock can make up
+  next_delivery: Date?,
+  // whether a search gave up, and may have missed an option or warned needlessly
+  was_cut_short: Bool,
 }
 
 pub type Refusal = unknown_part | unknown_machine
@@ -48,26 +55,64 @@ fn unmixed_combinations(records: Records, question: Question, found: [Route]) ->
   combinations
 }
 
-pub fn answer(room: Storeroom, question: Question) -> Answer fails Refusal {
+// Makes up as much of the quantity as it can. It's planned ahead of the jobs, so it keeps its
+// units, but is moved to other parts wherever that lets a job keep its own.
+fn least_harmful_mix(
+  records: Records,
+  question: Question,
+  found: [Route],
+  forecast: Forecast,
+  edit effort: Effort,
+) -> List<Fit> {
+  proved require every route in found {
+    is_sound(route, records.replacements, question.part, question.machine)
+  }
+
+  claim if result.sum(fit => fit.count) == question.quantity {
+    is_usable(result, records, question)
+  }
+
+  wants = [Want { routes: found, quantity: question.quantity }] + forecast.covered
+  allocate(records.stock, Amounts(), wants, edit effort)[0]
+}
+
+// Returns the needs that could compete with the question, earliest first.
+fn competing_needs(room: Storeroom, question: Question, ship: Date?) -> List<Need> {
+  room.related_needs(question.part).filter(need => need.is_due(ship))
+}
+
+pub fn answer(room: Storeroom, question: Question, today: Date) -> Answer fails Refusal {
   claim if succeeds {
-    every option in result.options { is_usable(option.fits, room.records, question) }
+    every option in result.options { is_usable(option.combination.fits, room.records, question) }
   }
 
   claim terminates
 
-  if not room.records.stock.has(question.part) { fail :unknown_part }
-  if not room.records.machines.has(question.machine) { fail :unknown_machine }
+  records = room.records
+  if not records.stock.has(question.part) { fail :unknown_part }
+  if not records.machines.has(question.machine) { fail :unknown_machine }
 
-  var effort = Effort(steps_per_search)
-  found = routes.find(room, question.part, question.machine, edit effort)
-  var options = unmixed_combinations(room.records, question, found)
+  ship = next_delivery(records.deliveries, today)
+  forecast = Forecast(room, competing_needs(room, question, ship))
 
-  wants = [Want { routes: found, quantity: question.quantity }]
-  mix = allocate(room.records.stock, Amounts(), wants, edit effort)[0]
+  var route_effort = Effort(steps_per_search), mix_effort = Effort(steps_per_search)
+  found = routes.find(room, question.part, question.machine, edit route_effort)
+  var combinations = unmixed_combinations(records, question, found)
+  mix = least_harmful_mix(records, question, found, forecast, edit mix_effort)
   available = total_count(mix)
-  if available == question.quantity and options.all(option => option.fits != mix) {
-    options.push(Combination(mix))
+  if available == question.quantity and combinations.all(other => other.fits != mix) {
+    combinations.push(Combination(mix))
   }
 
-  Answer { options, available, was_cut_short: effort.was_cut_short }
+  var options = combinations.map(combination => Option {
+    combination,
+    outlook: forecast.after_taking(combination.picks, records.stock),
+  })
+
+  options.sort_by(option => (Int(option.outlook.verdict), option.outlook.units_lost()))
+
+  was_cut_short = route_effort.was_cut_short
+    or mix_effort.was_cut_short
+    or options.any(option => option.outlook.was_cut_short)
+  Answer { options, available, next_delivery: ship, was_cut_short }
 }

@@ -7,6 +7,7 @@ import io
 import net
 import serving
 import tasks
+import time
 import ./protocol
 import ./storeroom { Storeroom }
 
@@ -27,7 +28,7 @@ fn next_datagram(socket: net.Socket) -> tasks.Next<Datagram> {
 }
 
 fn handle_datagram(socket: net.Socket, room: Storeroom, datagram: Datagram) {
-  reply = protocol.reply_to(room, datagram.bytes) else return
+  reply = protocol.reply_to(room, datagram.bytes, time.date(Clock.now())) else return
 
   // If the reply is lost, here or on its way, the handheld asks again.
   _ = Udp.reply(socket, datagram.sender, reply)

@@ -1,6 +1,9 @@
 // These tests run the real main on a simulated network, disk and clock.
 import tasks
-import server/scenarios { checkpoint, run_command, send_sigterm, udp_connect_to, write_bytes }
+import server/scenarios {
+  checkpoint, move_clock, run_command, send_sigterm, udp_connect_to, write_bytes,
+}
+import ./samples { date }
 
 with scenarios
 
@@ -15,12 +18,19 @@ const records = `
   }
   `
 
+fn move_to(day: Str) {
+  move_clock(date(day).start_of_day() - Moment.from_ms(checkpoint().at))
+}
+
 fn with_server(scenario: fn()) {
   scenarios.run(
     main,
     settings: ["--listen", "127.0.0.1:8090", "--records", "mine.json"],
     files: [("mine.json", records)],
-    scenario,
+    () => {
+      move_to("2027-01-07")
+      scenario()
+    },
   )
 }
 
@@ -33,8 +43,8 @@ fn send(handheld: Str, request: [u8]) -> Text {
 test "a handheld is told what can replace a part" {
   with_server(() => {
     expect send("a", "FIND 1 PUMP-0 2 TRUCK-1\n") == """
-      OK 1 as-of 2027-01-07T06:00:00Z
-      OPTION 1
+      OK 1 as-of 2027-01-07T06:00:00Z next-ship 2027-07-15
+      OPTION 1 LASTS
       FIT 2 PUMP-1
       TAKE 2 PUMP-1 of 2
       END
@@ -42,6 +52,20 @@ test "a handheld is told what can replace a part" {
       """
     expect send("a", "FIND 2 PUMP-0 3 TRUCK-1").starts_with("NONE 2 ")
     expect send("a", "FIND 3 PUMP-9 1 TRUCK-1") == "ERROR 3 unknown_part\n"
+  })
+}
+
+test "once a ship's day comes, the stock has to last until the one after it" {
+  with_server(() => {
+    move_to("2027-07-14")
+    expect send("a", "FIND 1 PUMP-1 2 TRUCK-1").contains("OPTION 1 LASTS")
+
+    move_to("2027-07-15")
+    reply = send("a", "FIND 2 PUMP-1 2 TRUCK-1")
+    expect reply.contains("next-ship 2027-10-01\nOPTION 1 SHORT") and reply.contains("WARN J1 ")
+
+    move_to("2027-10-01")
+    expect send("a", "FIND 3 PUMP-1 2 TRUCK-1").contains("next-ship none\nOPTION 1 SHORT")
   })
 }
 

@@ -1,8 +1,10 @@
 // Turns a request's datagram into a reply's. README.md describes both.
-import time
-import ./combination { Combination, Fit }
-import ./finder { Answer, Question }
+import time { Date }
+import ./combination { Fit }
+import ./finder { Answer, Option, Question }
+import ./forecast { Shortage }
 import ./parts { Name, Quantity }
+import ./schedule { Need }
 import ./storeroom { Storeroom }
 
 pub const max_request_size = 512
@@ -10,6 +12,8 @@ pub const max_request_size = 512
 // A reply of this size crosses an ordinary network in one piece.
 const usual_reply_size = 1400
 const max_reply_size = 60_000
+
+const max_warnings = 10
 
 // Room for a reply's last line.
 const max_end_size = 32
@@ -39,12 +43,21 @@ fn fit_line(fit: Fit) -> Text {
   "{line}\n"
 }
 
-fn option_lines(room: Storeroom, number: Int, option: Combination) -> Text {
-  var lines = "OPTION {number}\n"
-  for fit in option.fits { lines.add(fit_line(fit)) }
-  for part, count in option.picks {
+fn warning_line(shortage: Shortage) -> Text {
+  Need { job, machine, date, part, quantity } = shortage.need
+  "WARN {job} {machine} {date} lacks {shortage.missing} of {quantity} {part} was {shortage.missing_before}\n"
+}
+
+fn option_lines(room: Storeroom, number: Int, option: Option) -> Text {
+  var lines = "OPTION {number} {option.outlook.verdict.word}\n"
+  for fit in option.combination.fits { lines.add(fit_line(fit)) }
+  for part, count in option.combination.picks {
     lines.add("TAKE {count} {part} of {room.records.stock[part]}\n")
   }
+
+  shortages = option.outlook.shortages
+  for shortage in shortages.first_items(max_warnings) { lines.add(warning_line(shortage)) }
+  if shortages.size > max_warnings { lines.add("MORE-WARNINGS {shortages.size - max_warnings}\n") }
 
   lines
 }
@@ -53,7 +66,8 @@ fn option_lines(room: Storeroom, number: Int, option: Combination) -> Text {
 // may make the reply larger than usual. Returns none if no datagram can hold it.
 fn answer_lines(room: Storeroom, tag: Name, answer: Answer) -> Text? {
   status = if answer.options.is_empty() { "NONE" } else { "OK" }
-  var reply = "{status} {tag} as-of {time.Timestamp.of(room.records.as_of)}\n"
+  ship = answer.next_delivery.map(date => "{date}") else "none"
+  var reply = "{status} {tag} as-of {time.Timestamp.of(room.records.as_of)} next-ship {ship}\n"
   if answer.options.is_empty() { reply.add("AVAILABLE {answer.available}\n") }
 
   var is_incomplete = answer.was_cut_short
@@ -74,13 +88,16 @@ fn answer_lines(room: Storeroom, tag: Name, answer: Answer) -> Text? {
 
 // Returns none for a datagram that doesn't begin with FIND and a tag. No reply begins that way, so
 // a forged sender can't set two servers answering each other forever.
-pub fn reply_to(room: Storeroom, datagram: [u8]) -> Text? {
+pub fn reply_to(room: Storeroom, datagram: [u8], today: Date) -> Text? {
   text = datagram.utf8_lossy()
   words = text.words().list()
   ["FIND", tag_word, ..] = words[..] else return none
   tag = try Name.of(tag_word)
 
   question = parse_question(words[2..]) else return "ERROR {tag} bad_request\n"
-  answer = finder.answer(room, question) catch refusal { return "ERROR {tag} {refusal.name}\n" }
+  answer = finder.answer(room, question, today) catch refusal {
+    return "ERROR {tag} {refusal.name}\n"
+  }
+
   answer_lines(room, tag, answer) else "ERROR {tag} reply_too_large\n"
 }

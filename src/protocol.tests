@@ -1,8 +1,10 @@
 import ./parts { StockLevel }
-import ./samples { one_way }
+import ./samples { job, one_way, today }
 import ./storeroom { Records }
 
-fn reply(records: Records, request: Str) -> Text { reply_to(Storeroom(records), request) else "" }
+fn reply(records: Records, request: Str) -> Text {
+  reply_to(Storeroom(records), request, today) else ""
+}
 
 // A reply without its first line.
 fn body(records: Records, request: Str) -> Text { reply(records, request).cut('\n').1 else "" }
@@ -16,15 +18,15 @@ fn pumps() -> Records {
 
 test "each option says what goes where, and what to take off the shelf" {
   expect reply(pumps(), "FIND t1 A 2 TRUCK\r\n") == """
-    OK t1 as-of 1970-01-01T00:00:00Z
-    OPTION 1
+    OK t1 as-of 1970-01-01T00:00:00Z next-ship 2027-07-15
+    OPTION 1 LASTS
     FIT 2 B
     TAKE 2 B of 2
-    OPTION 2
+    OPTION 2 LASTS
     FIT 2 C via B with 4 KIT
     TAKE 4 KIT of 4
     TAKE 2 C of 5
-    OPTION 3
+    OPTION 3 LASTS
     FIT 1 A
     FIT 1 B
     TAKE 1 A of 1
@@ -36,7 +38,22 @@ test "each option says what goes where, and what to take off the shelf" {
 
 test "a quantity that the stock can't make up is told how much it can" {
   expect reply(pumps(), "FIND t1 A 6 TRUCK")
-    == "NONE t1 as-of 1970-01-01T00:00:00Z\nAVAILABLE 5\nEND\n"
+    == "NONE t1 as-of 1970-01-01T00:00:00Z next-ship 2027-07-15\nAVAILABLE 5\nEND\n"
+}
+
+test "the earliest ten warnings are listed, and the rest are counted" {
+  jobs = List.filled_by(12, i => job("J{i + 1}", "2027-02-{(i + 1).zero_pad(2)}", [("A", 2)]))
+  records = samples.records([("A", 23)], [], jobs)
+  expect body(records, "FIND t1 A 1 TRUCK") == """
+    OPTION 1 SHORT
+    FIT 1 A
+    TAKE 1 A of 23
+    WARN J12 DRILL 2027-02-12 lacks 2 of 2 A was 1
+    END
+
+    """
+  expect body(records, "FIND t1 A 23 TRUCK")
+    .ends_with("WARN J10 DRILL 2027-02-10 lacks 2 of 2 A was 0\nMORE-WARNINGS 2\nEND\n")
 }
 
 test "a request that can't be answered is told why" {
@@ -50,8 +67,8 @@ test "a request that can't be answered is told why" {
 test "any bytes get one datagram at most, which would get no reply itself" (bytes: List<u8>) {
   room = Storeroom(pumps())
   request = concat([each("", "FIND ", "FIND t1 A ", "FIND t1 A 1 TRUCK "), bytes])
-  answer = reply_to(room, request) else return
-  expect answer.size <= usual_reply_size and reply_to(room, answer) is none
+  answer = reply_to(room, request, today) else return
+  expect answer.size <= usual_reply_size and reply_to(room, answer, today) is none
 }
 
 // B and C each replace A, with this many different adapters.

@@ -7,6 +7,8 @@ import ./storeroom { Records }
 
 pub fn date(text: Str) -> Date { Date.parse(text) else panic("that isn't a date") }
 
+pub const today = Date { year: 2027, month: 1, day: 7 }
+
 // The machines are TRUCK and DRILL, and a ship comes on 2027-07-15.
 pub fn records(
   stock: [(Name, StockLevel)],

@@ -1,0 +1,115 @@
+// Works out what the planned jobs can get before the next ship, and what taking parts costs them.
+import ./allocation { Allocation, Want, allocate, follows_routes, is_stocked, leaves_room_for }
+import ./combination { Fit, total_count }
+import ./effort { Effort }
+import ./parts { Amounts, Stock }
+import ./routes { is_sound }
+import ./schedule { Need }
+import ./storeroom { Storeroom }
+
+const steps_for_routes = 2_000_000
+const steps_per_plan = 500_000
+
+// How the jobs would fare if nothing were taken. The lists are all in the order of `needs`.
+pub type Forecast {
+  pub readonly needs: List<Need>,
+  pub readonly covered: List<Want>,  // as much of each need as the stock can supply
+  plan: Allocation,
+  is_in_doubt: Bool,  // whether a job that looks short may not be, since a search gave up
+}
+  claim @covered.size == @needs.size and follows_routes(@plan, @covered)
+  claim every at, fits in @plan { count_of(fits) == @covered[at].quantity }
+
+spec fn count_of(fits: [Fit]) -> Int { fits.sum(fit => fit.count) }
+
+// A job may use substitutes too. If there isn't enough for all, the earlier needs are served first.
+pub fn Forecast.new(room: Storeroom, take needs: List<Need>) -> Forecast {
+  claim result.needs == old needs
+  claim every at, need in result.needs {
+    every route in result.covered[at].routes {
+      is_sound(route, room.records.replacements, need.part, need.machine)
+    }
+  }
+
+  var route_effort = Effort(steps_for_routes), wants = List<Want>()
+  for need in needs {
+    found = routes.find(room, need.part, need.machine, edit route_effort)
+    wants.push(Want { routes: found, quantity: need.quantity })
+  }
+
+  var plan_effort = Effort(steps_per_plan)
+  plan = allocate(room.records.stock, Amounts(), wants, edit plan_effort)
+  covered = List.filled_by(wants.size, at => Want { ..wants[at], quantity: total_count(plan[at]) })
+
+  was_cut_short = route_effort.was_cut_short or plan_effort.was_cut_short
+  Forecast { needs, covered, plan, is_in_doubt: was_cut_short and covered != wants }
+}
+
+// A need that would get less than it does now.
+pub data Shortage { need: Need, missing: Int, missing_before: Int }
+
+// The best comes first.
+pub table Verdict | word: Str {
+  lasts           | "LASTS"
+  unsure          | "UNSURE"
+  short           | "SHORT"
+}
+
+pub data Outlook { verdict: Verdict, shortages: List<Shortage>, was_cut_short: Bool }
+
+pub fn Outlook.units_lost(self) -> Int {
+  @shortages.sum(shortage => shortage.missing - shortage.missing_before)
+}
+
+// Whether this plan gives each need all that it's covered for now, unless there's a warning for it.
+spec fn Forecast.is_kept_by(self, plan: [List<Fit>], shortages: [Shortage]) -> Bool {
+  follows_routes(plan, @covered) and every at, fits in plan {
+    count_of(fits) >= @covered[at].quantity
+      or any shortage in shortages { shortage.need == @needs[at] }
+  }
+}
+
+// Whether, with `picks` gone, the jobs without a warning can still all be supplied at once.
+pub spec fn Forecast.warns_enough(self, outlook: Outlook, picks: Amounts, stock: Stock) -> Bool {
+  is_flagged = (outlook.verdict is :short) == (outlook.shortages.size > 0)
+  is_flagged and any plan: Allocation {
+    is_stocked(plan, picks, stock) and @is_kept_by(plan, outlook.shortages)
+  }
+}
+
+fn Forecast.shortages_under(self, plan: [List<Fit>]) -> List<Shortage> {
+  proved require follows_routes(plan, @covered)
+  claim @is_kept_by(plan, result)
+
+  var shortages = List<Shortage>()
+  for at, need in @needs {
+    missing = need.quantity - total_count(plan[at])
+    missing_before = need.quantity - @covered[at].quantity
+    if missing > missing_before { shortages.push(Shortage { need, missing, missing_before }) }
+  }
+
+  shortages
+}
+
+pub fn Forecast.after_taking(self, picks: Amounts, stock: Stock) -> Outlook {
+  claim @warns_enough(result, picks, stock)
+
+  var effort = Effort(steps_per_plan)
+  plan = if leaves_room_for(@plan, picks, stock) {
+    @plan
+  } else {
+    allocate(stock, picks, @covered, edit effort)
+  }
+
+  shortages = @shortages_under(plan)
+
+  verdict: Verdict = if not shortages.is_empty() {
+    :short
+  } else if @is_in_doubt {
+    :unsure
+  } else {
+    :lasts
+  }
+
+  Outlook { verdict, shortages, was_cut_short: effort.was_cut_short or @is_in_doubt }
+}
