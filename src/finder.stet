@@ -12,7 +12,12 @@ import ./storeroom { Records, Storeroom }
 const max_unmixed = 8
 const steps_per_search = 200_000
 
-pub data Question { part: Name, quantity: Quantity, machine: Name }
+pub data Question {
+  part: Name,
+  quantity: Quantity,
+  machine: Name,
+  job: Name? = none,  // the planned job that the parts are for, if any
+}
 
 pub data Option { combination: Combination, outlook: Outlook }
 
@@ -24,7 +29,7 @@ pub data Answer {
   was_cut_short: Bool,
 }
 
-pub type Refusal = unknown_part | unknown_machine
+pub type Refusal = unknown_part | unknown_machine | not_in_job
 
 // Whether someone could take these parts off the shelf, and do the whole job with them.
 spec fn is_usable(fits: [Fit], records: Records, question: Question) -> Bool {
@@ -76,9 +81,21 @@ fn least_harmful_mix(
   allocate(records.stock, Amounts(), wants, edit effort)[0]
 }
 
-// Returns the needs that could compete with the question, earliest first.
-fn competing_needs(room: Storeroom, question: Question, ship: Date?) -> List<Need> {
-  room.related_needs(question.part).filter(need => need.is_due(ship))
+fn Question.is_for(self, need: Need) -> Bool {
+  need.job == @job and need.machine == @machine and need.part == @part
+}
+
+// Returns the needs that could compete with the question, earliest first. What it asks for on
+// behalf of a planned job comes off that job's need, or it would be counted twice.
+fn competing_needs(room: Storeroom, question: Question, ship: Date?) -> List<Need> fails Refusal {
+  var needs = copy room.related_needs(question.part)
+  if question.job is not none {
+    edit own = needs.first_where(need => question.is_for(need)) else fail :not_in_job
+    own.quantity -= min(own.quantity, question.quantity)
+  }
+
+  needs.retain(need => need.is_due(ship))
+  needs
 }
 
 pub fn answer(room: Storeroom, question: Question, today: Date) -> Answer fails Refusal {

@@ -20,11 +20,18 @@ const max_end_size = 32
 
 // Reads the words that follow a request's tag.
 fn parse_question(words: [Str]) -> Question? {
-  [part, quantity, machine] = words else return none
+  [part, quantity, machine, ..] = words else return none
+  job: Name? = match words[3..] {
+    [] => none
+    [id] => try Name.of(id)
+    else => return none
+  }
+
   Question {
     part: try Name.of(part),
     quantity: try Quantity.of(try quantity.parse_digits(10)),
     machine: try Name.of(machine),
+    job,
   }
 }
 

@@ -56,11 +56,44 @@ test "the earliest ten warnings are listed, and the rest are counted" {
     .ends_with("WARN J10 DRILL 2027-02-10 lacks 2 of 2 A was 0\nMORE-WARNINGS 2\nEND\n")
 }
 
+fn drill_job() -> Records {
+  samples.records(
+    [("A", 3), ("B", 1)],
+    [],
+    [job("J1", "2027-02-01", [("A", 3)]), job("J2", "2027-09-01", [("A", 1)])],
+  )
+}
+
+test "a job isn't warned about the parts that are taken for it" {
+  expect body(drill_job(), "FIND t1 A 3 DRILL").contains("WARN J1 ")
+  expect body(drill_job(), "FIND t1 A {each(1, 3)} DRILL J1").starts_with("OPTION 1 LASTS")
+}
+
+test "taking parts early for a job after the ship can leave another short" {
+  expect body(drill_job(), "FIND t1 A 2 DRILL J2")
+    .contains("WARN J1 DRILL 2027-02-01 lacks 2 of 3 A")
+}
+
+test "a named job has to be on that machine, and need that part" {
+  rest = each("A 1 DRILL J9", "A 1 TRUCK J1", "B 1 DRILL J1")
+  expect reply(drill_job(), "FIND t1 {rest}") == "ERROR t1 not_in_job\n"
+}
+
 test "a request that can't be answered is told why" {
   expect reply(pumps(), "FIND t1 Z 1 TRUCK") == "ERROR t1 unknown_part\n"
   expect reply(pumps(), "FIND t1 A 1 MILL") == "ERROR t1 unknown_machine\n"
 
-  rest = each("", "A 1", "A 0 TRUCK", "A -1 TRUCK", "A 1.5 TRUCK", "A 1000001 TRUCK", "Å 1 TRUCK")
+  rest = each(
+    "",
+    "A 1",
+    "A 0 TRUCK",
+    "A -1 TRUCK",
+    "A 1.5 TRUCK",
+    "A 1000001 TRUCK",
+    "Å 1 TRUCK",
+    "A 1 TRUCK Å",
+    "A 1 TRUCK J1 J2",
+  )
   expect reply(pumps(), "FIND t1 {rest}") == "ERROR t1 bad_request\n"
 }
 
