@@ -1,3 +1,7 @@
+import random
+import ./model { Order }
+import ./replacement { Replacement }
+import ./schedule { Job }
 import ./samples { job, one_way, only_for, today }
 
 fn ask(records: Records, part: Name, quantity: Quantity) -> Answer {
@@ -102,4 +106,93 @@ test "if a job's substitutes are too many to follow, the parts aren't said to la
 
   answer = ask(records, "P5000", 1)
   expect answer.options[0].outlook.verdict == :unsure and answer.was_cut_short
+}
+
+// ## Against the model
+
+const part_names: List<Name> = ["A", "B", "C", "D", "E", "K", "L"]
+const machine_names: List<Name> = ["TRUCK", "DRILL"]
+const job_days: List<Text> = ["2026-12-31", "2027-03-01", "2027-07-15", "2027-07-16"]
+
+fn pick<T: Copy>(edit rng: random.Rng, items: [T]) -> T { items[rng.below(items.size)] }
+
+// K and L are the usual adapters, but any part can be one.
+fn random_replacement(edit rng: random.Rng) -> Replacement {
+  var record = one_way(pick(edit rng, part_names[..5]), pick(edit rng, part_names[..5]))
+  record.two_way = rng.below(4) == 0
+  for _ in 0..rng.below(3) {
+    choices = if rng.below(5) == 0 { part_names[..] } else { part_names[5..] }
+    adapter = pick(edit rng, choices)
+    record.adapters[adapter] = 1 + rng.below(2)
+  }
+
+  if rng.below(3) == 0 { only_for(pick(edit rng, machine_names), record) } else { record }
+}
+
+fn random_job(edit rng: random.Rng, id: Name) -> Job {
+  parts: List<(Name, Quantity)> =
+    List.filled_by(1 + rng.below(2), _ => (pick(edit rng, part_names), 1 + rng.below(2)))
+  Job { ..job(id, pick(edit rng, job_days), parts), machine: pick(edit rng, machine_names) }
+}
+
+fn random_records(edit rng: random.Rng) -> Records {
+  var records = samples.records([])
+  for part in part_names { records.stock[part] = rng.below(5) }
+  for _ in 0..rng.below(8) { records.replacements.push(random_replacement(edit rng)) }
+  for number in 0..rng.below(5) { records.jobs.push(random_job(edit rng, "J{number}")) }
+
+  records
+}
+
+fn expect_agreement(records: Records, question: Question) {
+  found = answer(Storeroom(records), question, today)
+  expect not found.was_cut_short
+
+  shelf = model.shelf(records)
+  asked = Order { part: question.part, machine: question.machine, quantity: question.quantity }
+  expect found.available == model.filled(records, shelf, [asked])[0].quantity
+  expect found.options.is_empty() == (found.available < question.quantity)
+
+  var labels = List<Text>(), orders = List<Order>()
+  for planned in records.jobs.sorted_by(planned => planned.date) {
+    if planned.date > records.deliveries[0] { continue }
+    for part, quantity in planned.parts {
+      labels.push("{planned.id} {part}")
+      orders.push(Order { part, machine: planned.machine, quantity })
+    }
+  }
+
+  before = model.filled(records, shelf, orders)
+  for option in found.options {
+    left =
+      model.minus(shelf, part_names.map(part => Int(option.combination.picks.get(part) else 0)))
+    expect model.after_filling(records, Set.of([shelf]), asked).has(left)
+
+    var warnings = List<Text>()
+    for at, after in model.filled(records, left, before) {
+      if after != before[at] {
+        warnings.push("{labels[at]} lacks {orders[at].quantity - after.quantity}")
+      }
+    }
+
+    expect option.outlook.shortages.map(
+      short => "{short.need.job} {short.need.part} lacks {short.missing}"
+    ) == warnings
+    expect (option.outlook.verdict is :lasts) == warnings.is_empty()
+  }
+
+  // If any combination would harm no job, then the first option is such a one.
+  can_be_harmless = model.filled(records, shelf, before + [asked]).last() == asked
+  expect can_be_harmless == (found.options.first()?.outlook.verdict == :lasts)
+}
+
+test "options and warnings agree with a model that tries everything" {
+  set_time_limit(120s)
+  var rng = random.new(1)
+  for _ in 0..3000 {
+    records = random_records(edit rng)
+    part = pick(edit rng, part_names[..5])
+    machine = pick(edit rng, machine_names)
+    expect_agreement(records, Question { part, machine, quantity: 1 + rng.below(4) })
+  }
 }

@@ -1,0 +1,67 @@
+// A slow, plain model of the spec, for small storerooms. It tries everything, and calls none of the
+// server's code.
+import ./parts { Name }
+import ./storeroom { Records }
+
+// A count for each part, in the order of the stock.
+pub type Counts = List<Int>
+
+// What one machine wants.
+pub data Order { part: Name, machine: Name, quantity: Int }
+
+pub fn shelf(records: Records) -> Counts { records.stock.map((_, count) => Int(count)) }
+
+pub fn minus(a: Counts, b: Counts) -> Counts { List.filled_by(a.size, i => a[i] - b[i]) }
+
+fn plus(records: Records, take counts: Counts, part: Name, count: Int) -> Counts {
+  counts[records.stock.keys().find(part) else panic("every part is listed")] += count
+  counts
+}
+
+// Returns what one unit would use, for each chain of records that doesn't come back on itself.
+fn ways(records: Records, chain: List<Name>, machine: Name, adapters: Counts) -> List<Counts> {
+  here = chain[chain.size - 1]
+  var found: List<Counts> = [plus(records, adapters, here, 1)]
+  for record in records.replacements {
+    if record.machines is some(machines) and not machines.has(machine) { continue }
+
+    var nexts = List<Name>(), more = copy adapters
+    if record.old_part == here { nexts.push(record.new_part) }
+    if record.two_way and record.new_part == here { nexts.push(record.old_part) }
+    for adapter, count in record.adapters { more = plus(records, more, adapter, count) }
+    for next in nexts {
+      if not chain.has(next) { found.append(ways(records, chain + [next], machine, more)) }
+    }
+  }
+
+  found
+}
+
+// Returns every shelf that can be left after filling an order from any of these.
+pub fn after_filling(records: Records, take shelves: Set<Counts>, order: Order) -> Set<Counts> {
+  all_ways = ways(records, [order.part], order.machine, List.filled(records.stock.size, 0))
+  for _ in 0..order.quantity {
+    var after = Set<Counts>()
+    for before in shelves {
+      for way in all_ways {
+        left = minus(before, way)
+        if left.all(count => count >= 0) { after.add(left) }
+      }
+    }
+
+    shelves = after
+  }
+
+  shelves
+}
+
+// Returns the orders, each cut down to what it can get without taking from an earlier one.
+pub fn filled(records: Records, start: Counts, take orders: List<Order>) -> List<Order> {
+  var shelves = Set.of([start])
+  for edit order in orders {
+    while after_filling(records, shelves, order).is_empty() { order.quantity -= 1 }
+    shelves = after_filling(records, shelves, order)
+  }
+
+  orders
+}
