@@ -3,17 +3,43 @@
 // A UDP server that tells a storeroom handheld which stocked parts can replace a part number, and
 // whether they'll last until the next ship.
 import cli
+import cores
 import io
 import net
 import serving
+import settings
 import tasks
 import time
 import ./protocol
 import ./storeroom { Storeroom }
 
+const reload_interval = 2s
+
+// Further datagrams wait in the system's buffer, which drops them when it's full.
+const max_requests_at_once = 64
+
 data Options is cli.Cli {
   listen: net.Address,  // where handhelds send their requests
   records: cli.File,    // the JSON file of stock, replacements and planned jobs
+}
+
+// The latest good version of the file. A request keeps the version that it began with.
+shared port Latest = Version { get, set }
+
+type Version { room: Frozen<Storeroom> }
+
+fn Version.get(self) -> Frozen<Storeroom> { @room }
+
+fn Version.set(edit self, take room: Frozen<Storeroom>) { @room = room }
+
+// If a new version can't be read, that's logged, and the one before it stays in use.
+fn follow_file(file: Path) {
+  settings.on_reload(
+    [file],
+    reload_interval,
+    _ => storeroom.read_file(file),
+    room => Latest.set(Frozen.of(room)),
+  )
 }
 
 data Datagram { sender: net.Peer, bytes: List<u8> }
@@ -27,8 +53,13 @@ fn next_datagram(socket: net.Socket) -> tasks.Next<Datagram> {
   }
 }
 
-fn handle_datagram(socket: net.Socket, room: Storeroom, datagram: Datagram) {
-  reply = protocol.reply_to(room, datagram.bytes, time.date(Clock.now())) else return
+fn handle_datagram(socket: net.Socket, datagram: Datagram) {
+  room = Latest.get()
+  today = time.date(Clock.now())
+
+  // A long search runs on another thread, so that it doesn't hold up the other handhelds.
+  some(some(reply)) =
+    cores.compute(() => protocol.reply_to(room.value, datagram.bytes, today)) else return
 
   // If the reply is lost, here or on its way, the handheld asks again.
   _ = Udp.reply(socket, datagram.sender, reply)
@@ -36,24 +67,32 @@ fn handle_datagram(socket: net.Socket, room: Storeroom, datagram: Datagram) {
 
 // Gives each datagram a task of its own. Returns true if it was canceled, and false if the socket
 // failed.
-fn serve(socket: net.Socket, room: Storeroom) -> Bool {
+fn serve(socket: net.Socket) -> Bool {
   tasks.workers<Datagram>(
+    max_tasks: max_requests_at_once,
     limits: tasks.request_limits,
     () => next_datagram(socket),
-    datagram => handle_datagram(socket, room, datagram),
+    datagram => handle_datagram(socket, datagram),
   )
   tasks.is_canceled()
 }
 
 // The exit code is 2 for a bad option or file, and 1 for any other failure.
 fn main() -> u8 {
-  Options { listen: address, records: file } = cli.read<Options>("spares")
-  room = storeroom.read_file(file.path())
+  Options { listen: address, records } = cli.read<Options>("spares")
+  file = records.path()
+  room = storeroom.read_file(file)
 
   _serving = serving.begin()
   socket = net.listen_udp(address.host, address.port)
   Console.line("listening on {address}")
-  was_told_to_stop =
-    tasks.cancel_when(() => serve(socket, room), () => { _ = Signal.wait_for_term() })
-  if was_told_to_stop { 0 } else { io.report(1, "spares: the socket failed") }
+  with Latest = Version { room: Frozen.of(room) } {
+    was_told_to_stop = tasks.cancel_when(
+      () => serve(socket),
+      () => {
+        tasks.cancel_when(() => follow_file(file), () => { _ = Signal.wait_for_term() })
+      },
+    )
+    if was_told_to_stop { 0 } else { io.report(1, "spares: the socket failed") }
+  }
 }

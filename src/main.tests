@@ -1,7 +1,8 @@
 // These tests run the real main on a simulated network, disk and clock.
 import tasks
 import server/scenarios {
-  checkpoint, move_clock, run_command, send_sigterm, udp_connect_to, write_bytes,
+  checkpoint, move_clock, reload_config, remove_file, run_command, send_sigterm, udp_connect_to,
+  wait, write_bytes, write_file,
 }
 import ./samples { date }
 
@@ -85,6 +86,46 @@ test "a datagram that isn't a request gets no reply, and the next request does" 
     expect send("a", [0, 1, 255]) == ""
     expect send("a", "FIND 1 PUMP-1 1 TRUCK-1".pad_end(513)) == ""
     expect send("a", "FIND 1 PUMP-1 1 TRUCK-1".pad_end(512)).starts_with("OK 1 ")
+  })
+}
+
+// The file an hour later, when one pump has been issued.
+fn newer_records() -> Text {
+  records.replace("T06:", "T07:").replace(`"PUMP-1": 2`, `"PUMP-1": 1`)
+}
+
+fn ask_for_a_pump(handheld: Str) -> Text { send(handheld, "FIND 1 PUMP-1 1 TRUCK-1") }
+
+test "a changed file is taken up, and a bad or missing one leaves the last good one in use" {
+  with_server(() => {
+    write_file("mine.json", newer_records())
+    wait(10s)
+    reply = ask_for_a_pump("a")
+    expect reply.contains("T07:00:00Z") and reply.contains("TAKE 1 PUMP-1 of 1")
+
+    since = checkpoint()
+    write_file("mine.json", records.replace(`"PUMP-0": 0, `, ""))
+    wait(10s)
+    expect ask_for_a_pump("a") == reply and since.was_logged("PUMP-0 isn't listed in stock")
+
+    remove_file("mine.json")
+    wait(10s)
+    expect ask_for_a_pump("a") == reply
+  })
+}
+
+test "handhelds that ask during a reload each see one whole version" {
+  with_server(() => {
+    (replies, _) = simulate(
+      only: [],
+      () => tasks.all(
+        () => tasks.map_index(3, i => ask_for_a_pump("handheld-{i}")),
+        () => reload_config([("mine.json", newer_records().bytes)]),
+      ),
+    )
+    for reply in replies {
+      expect reply.contains(if reply.contains("T06:") { "PUMP-1 of 2" } else { "PUMP-1 of 1" })
+    }
   })
 }
 
