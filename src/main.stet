@@ -57,7 +57,7 @@ fn handle_datagram(socket: net.Socket, datagram: Datagram) {
   room = Latest.get()
   today = time.date(Clock.now())
 
-  // A long search runs on another thread, so that it doesn't hold up the other handhelds.
+  // Searches run on helper threads, so that one long search doesn't hold up the other handhelds.
   some(some(reply)) =
     cores.compute(() => protocol.reply_to(room.value, datagram.bytes, today)) else return
 

@@ -1,0 +1,100 @@
+// Runs the built server on real sockets, with a large storeroom that also has the worst records:
+// a circle of 100,000, and 300 parts that all replace each other with adapters.
+import exec
+import io
+import net
+import settings
+import tasks
+
+const family_count = 20_000
+const circle_size = 100_000
+const tangle_size = 300
+
+// The entries of the file's three long lists.
+type Mine { stock: List<Text> = [], replacements: List<Text> = [], jobs: List<Text> = [] }
+
+fn Mine.add_part(edit self, part: Str, count: Int) { @stock.push("\"{part}\": {count}") }
+
+fn Mine.add_replacement(edit self, old_part: Str, new_part: Str, adapter: Str? = none) {
+  adapters = adapter.map(name => "\"{name}\": 1") else ""
+  @replacements.push(
+    "\{\"old_part\": \"{old_part}\", \"new_part\": \"{new_part}\", \"adapters\": \{{adapters}}}"
+  )
+}
+
+fn Mine.add_job(edit self, part: Str, count: Int) {
+  head = "\"id\": \"J{@jobs.size}\", \"machine\": \"M\", \"date\": \"2027-03-01\""
+  @jobs.push("\{{head}, \"parts\": \{\"{part}\": {count}}}")
+}
+
+// No ship is listed, so every job counts, whenever this runs.
+fn Mine.json(self) -> Text {
+  """
+    \{"as_of": "2027-01-07T06:00:00Z", "machines": ["M"], "deliveries": [],
+    "stock": \{{@stock.join(",")}},
+    "replacements": [{@replacements.join(",")}],
+    "jobs": [{@jobs.join(",")}]}
+    """
+}
+
+fn large_mine() -> Mine {
+  var mine = Mine {}
+  for i in 0..family_count {
+    mine.add_part("OLD-{i}", 0)
+    mine.add_part("NEW-{i}", 5)
+    mine.add_part("KIT-{i}", 3)
+    mine.add_replacement("OLD-{i}", "NEW-{i}", "KIT-{i}")
+    mine.add_job("OLD-{i}", 2)
+  }
+
+  for i in 0..circle_size {
+    mine.add_part("CIRCLE-{i}", 1)
+    mine.add_replacement("CIRCLE-{i}", "CIRCLE-{(i + 1) % circle_size}")
+    if i % 100 == 0 { mine.add_job("CIRCLE-{i}", 2) }
+  }
+
+  for i in 0..tangle_size {
+    mine.add_part("TANGLE-{i}", 5)
+    mine.add_job("TANGLE-{i}", 7)
+    for j in 0..tangle_size {
+      mine.add_replacement("TANGLE-{i}", "TANGLE-{j}", "TANGLE-{(7 * i + j) % tangle_size}")
+    }
+  }
+
+  mine
+}
+
+// Asks from a new socket, and panics unless the reply has the expected text.
+fn check_reply(port: net.Port, question: Str, expected: Str) {
+  :ok(socket) = Udp.connect("127.0.0.1", port) else panic("there's no socket")
+  if Udp.write(socket, "FIND t {question}") is not :sent { panic("the request wasn't sent") }
+
+  var reply = List<u8>()
+  _ = tasks.limit_waits(30s, () => Udp.receive(socket, edit reply, 65_536))
+  if not reply.contains(expected) {
+    Log.line("{question} got {reply.utf8_lossy()}")
+    panic("a reply is wrong or missing")
+  }
+}
+
+fn main() {
+  program = Env.get("PROGRAM") else panic("PROGRAM isn't set")
+  port = settings.port("PORT") else panic("PORT isn't set")
+  io.save("mine.json", large_mine().json())
+  command = exec.any_program(program, ["--listen", "127.0.0.1:{port}", "--records", "mine.json"])
+  :started(server) = exec.start(command, exec.Start { output: :pipe, error: :inherit })
+    else panic("the server didn't start")
+  if Exec.stream(server, :output)?.next() is none { panic("the server didn't start") }
+
+  _ = tasks.map_index(1000, max_tasks: 50, i => {
+    check_reply(port, "OLD-{i} 1 M", "OPTION 1 LASTS\nFIT 1 NEW-{i} with 1 KIT-{i}\n")
+    check_reply(port, "OLD-{i} 2 M", "WARN J{i} M 2027-03-01 lacks 1 of 2 OLD-{i} was 0\n")
+  })
+
+  check_reply(port, "CIRCLE-50 1 M", "FIT 1 CIRCLE-50\n")
+  check_reply(port, "CIRCLE-50 1000000 M", "END incomplete\n")
+  check_reply(port, "TANGLE-0 1 M", "OPTION 1 ")
+  check_reply(port, "TANGLE-0 1000000 M", "NONE t ")
+
+  if exec.stop(server, :term, 10s) is not :exited(0) { panic("the server didn't stop cleanly") }
+}
