@@ -4,7 +4,7 @@ import ./allocation { Want, allocate }
 import ./combination { Combination, Fit, needed, total_count }
 import ./effort { Effort }
 import ./forecast { Forecast, Outlook }
-import ./parts { Amounts, Name, Quantity, is_in_stock }
+import ./parts { Amounts, Name, Quantity, Stock, is_in_stock }
 import ./routes { Route, is_sound }
 import ./schedule { Need, next_delivery }
 import ./storeroom { Records, Storeroom }
@@ -25,8 +25,7 @@ pub data Answer {
   options: List<Option>,  // the best comes first
   available: Int,         // how much of the quantity the stock can make up
   next_delivery: Date?,
-  // whether a search gave up, and may have missed an option or warned needlessly
-  was_cut_short: Bool,
+  was_cut_short: Bool,  // if so, an option may be missing or a warning needless
 }
 
 pub type Refusal = unknown_part | unknown_machine | not_in_job
@@ -81,6 +80,21 @@ fn least_harmful_mix(
   allocate(records.stock, Amounts(), wants, edit effort)[0]
 }
 
+// Adds each combination's warnings, and puts those that cost the jobs least first.
+fn ranked_options(combinations: [Combination], forecast: Forecast, stock: Stock) -> List<Option> {
+  claim every option in result {
+    forecast.warns_enough(option.outlook, option.combination.picks, stock)
+  }
+
+  var options = combinations.map(combination => Option {
+    combination,
+    outlook: forecast.after_taking(combination.picks, stock),
+  })
+
+  options.sort_by(option => (Int(option.outlook.verdict), option.outlook.units_lost()))
+  options
+}
+
 fn Question.is_for(self, need: Need) -> Bool {
   need.job == @job and need.machine == @machine and need.part == @part
 }
@@ -103,6 +117,20 @@ pub fn answer(room: Storeroom, question: Question, today: Date) -> Answer fails 
     every option in result.options { is_usable(option.combination.fits, room.records, question) }
   }
 
+  // Nobody is sent to the shelf for more than is on it.
+  claim if succeeds {
+    every option in result.options {
+      every part, count in option.combination.picks {
+        count <= (room.records.stock.get(part) else 0)
+      }
+    }
+  }
+
+  // Whatever the replacement records are, a question about known things isn't refused or stuck.
+  claim if room.records.stock.has(question.part) and room.records.machines.has(question.machine) {
+    succeeds or question.job is not none
+  }
+
   claim terminates
 
   records = room.records
@@ -121,13 +149,7 @@ pub fn answer(room: Storeroom, question: Question, today: Date) -> Answer fails 
     combinations.push(Combination(mix))
   }
 
-  var options = combinations.map(combination => Option {
-    combination,
-    outlook: forecast.after_taking(combination.picks, records.stock),
-  })
-
-  options.sort_by(option => (Int(option.outlook.verdict), option.outlook.units_lost()))
-
+  options = ranked_options(combinations, forecast, records.stock)
   was_cut_short = route_effort.was_cut_short
     or mix_effort.was_cut_short
     or options.any(option => option.outlook.was_cut_short)

@@ -29,6 +29,18 @@ pub spec fn is_sound(route: Route, records: [Replacement], wanted: Name, machine
   is_chain and route.part == (steps.last()?.part else wanted) and has_adapters
 }
 
+// Nothing is offered for a part that no record replaces, however many it replaces itself.
+pub proof fn never_in_reverse(route: Route, records: [Replacement], wanted: Name, machine: Name) {
+  require is_sound(route, records, wanted, machine)
+  require every record in records {
+    record.old_part != wanted and not (record.two_way and record.new_part == wanted)
+  }
+
+  claim route.part == wanted
+
+  if route.steps.size > 0 { prove records.get(route.steps[0].record) is none }
+}
+
 // How many of an adapter a step's record calls for.
 spec fn required(records: [Replacement], step: Step, adapter: Name) -> Int {
   record = records.get(step.record) else return 0
