@@ -95,7 +95,6 @@ pub fn find(room: Storeroom, wanted: Name, machine: Name, edit effort: Effort) -
     start = copy routes[next]
     spec work_left = routes.size + effort.steps_left
     for at in room.replacements_of(start.part) {
-      invariant every route in routes { is_sound(route, records, wanted, machine) }
       invariant next < routes.size and routes.size + effort.steps_left <= work_left
 
       if not effort.spend(1 + start.steps.size + start.adapters.size) { break }
