@@ -20,3 +20,26 @@
 4. No stocked unit is counted twice, within a combination or between it and the planned jobs.
 5. If taking a combination would leave another job short before the next delivery, I'm told.
 6. Circular replacement records never stop the server from answering.
+
+## Other rules
+- Names are compared exactly, case included. They're 1 to 64 printable ASCII characters, with no
+  spaces. A quantity is 1 to 1,000,000, and a stock level is at most 1,000,000,000.
+- Today is the date in UTC. A ship that's due today isn't the next one, since its cargo may already
+  have to last until the one after. If a ship is late, its date has to be moved in the file.
+- A job counts if it's overdue, or is on or before the next ship's day. If no later ship is listed,
+  every job counts. What a ship will bring isn't known, so jobs after it are left out.
+- A planned job may use any substitute that's valid for its own machine. When there isn't enough,
+  the earlier job is served first, and on one day the one that's first in the file.
+- A job that's short already is only warned about if the option makes it shorter.
+- A request that names a job takes its quantity off that job's need. If the rest of that need can't
+  be met, the job is warned about like any other.
+- The options are the first eight that use a single route, with the shortest chains first, and the
+  mix that costs the jobs least. They're ordered by how many units the jobs would lose.
+- A route isn't offered if an earlier one reaches the same part with no more of any adapter.
+- A search gives up after a fixed number of steps, at a chain of some 600 records, or at 16 sets of
+  adapters for one part. The reply then says `END incomplete`.
+- A reply is at most 1,400 bytes, unless its first option needs more, up to 60,000. An option is
+  never cut to fit.
+- A datagram gets no reply if it's over 512 bytes, or doesn't begin with `FIND` and a valid tag.
+- The file is also refused for an unknown or repeated field, a repeated job id, an unlisted machine,
+  or a record with an empty list of machines.

@@ -1,4 +1,97 @@
 # Spare Part Substitute Finder
 
 A UDP server that tells an Arctic mine which stocked parts can replace an old part number, and
-whether they'll last until the next ship. SPEC.md has the brief.
+whether they'll last until the next ship. It only advises: it reads one file, and changes nothing.
+
+    stet build
+    tmp/main --listen 127.0.0.1:9000 --records example/mine.json
+
+Then, from bash, ask for two PUMP-100 for TRUCK-1:
+
+    exec 3<>/dev/udp/127.0.0.1/9000
+    echo "FIND 17 PUMP-100 2 TRUCK-1" >&3
+    dd bs=64k count=1 status=none <&3
+
+Until the example's first ship comes, the reply is:
+
+    OK 17 as-of 2027-01-07T06:00:00Z next-ship 2027-07-15
+    OPTION 1 LASTS
+    FIT 2 PUMP-300 via PUMP-200 with 2 FLANGE-7
+    TAKE 2 FLANGE-7 of 2
+    TAKE 2 PUMP-300 of 3
+    OPTION 2 LASTS
+    FIT 1 PUMP-200
+    FIT 1 PUMP-300 via PUMP-200 with 1 FLANGE-7
+    TAKE 1 PUMP-200 of 2
+    TAKE 1 FLANGE-7 of 2
+    TAKE 1 PUMP-300 of 3
+    OPTION 3 SHORT
+    FIT 2 PUMP-200
+    TAKE 2 PUMP-200 of 2
+    WARN WO-41 DRILL-1 2027-03-02 lacks 1 of 1 PUMP-100 was 0
+    END
+
+There's no sign-in, and a reply is larger than its request, so listen only on the mine's own network.
+
+## The protocol
+A request is one datagram of at most 512 bytes: `FIND tag part quantity machine [job]`. The handheld
+picks the tag, and the reply repeats it. Asking again is always safe. Name the job if the parts are
+for a planned one, so that it isn't warned about its own parts.
+
+A reply is one datagram. It begins with `OK`, `NONE` or `ERROR`, and then the tag.
+
+| Line | Meaning |
+|-|-|
+| `OPTION n LASTS` | One way to make up the quantity. It costs no job anything before the next ship. |
+| `OPTION n SHORT` | It would leave a job short, or shorter than it is already. |
+| `OPTION n UNSURE` | No job was found to lose by it, but the records were too tangled to be sure. |
+| `FIT 2 C via B with 4 K` | Fit two C, which replaces the part by way of B, with four K between them. |
+| `TAKE 2 C of 5` | The pick list, adapters included. There are five on the shelf. |
+| `WARN job machine date lacks 2 of 3 A was 1` | That job would lack two of its three A. It lacks one now. |
+| `MORE-WARNINGS n` | There are n more, after the earliest ten. |
+| `AVAILABLE n` | After `NONE`: only n of the quantity can be made up. Ask for n to see how. |
+| `END incomplete` | In place of `END`, if a search gave up or an option didn't fit. Options may be missing, and a warning may be needless. |
+
+Options are alternatives, so take only one. The errors are `bad_request`, `unknown_part`,
+`unknown_machine`, `not_in_job` (that job isn't on that machine, or doesn't need that part) and
+`reply_too_large`.
+
+## The records file
+[example/mine.json](example/mine.json) has every field but `two_way`.
+- `stock` lists every part number, with 0 for one that has run out. `as_of` is when it was exported.
+- A replacement is one-way unless it has `"two_way": true`. It's valid for any machine unless it has
+  `machines`. Its `adapters` are for each unit.
+- `jobs` has the planned maintenance that hasn't drawn its parts yet, and `deliveries` has the days
+  that ships arrive.
+
+To update it, rename a new file over it, and the server takes that up within a few seconds. A file
+with a mistake, such as an unlisted part, is logged and the last good one stays in use, which a
+handheld can see from `as-of`. At startup, such a file makes the server exit with 2.
+
+## What's proved
+These are about the answer, before it's written out as text.
+- Each part that's offered is reached by records that are valid for the machine, and no one-way
+  record is used in reverse.
+- Each option makes up exactly the quantity. Its pick list has the parts and every adapter of every
+  record on the way, and no more of anything than is on the shelf.
+- The search for an answer ends, whatever the records are, circles included.
+- Once an option is taken, what's left can still give all the jobs that it doesn't warn about as
+  much as they were allotted before, at the same time and by valid substitutes. Finding the jobs
+  that compete, and allotting them all that they could get, is only tested.
+- The next ship is the earliest one after today.
+
+The planner, which mixes parts and shares them among jobs, isn't proved. That it counts no unit twice
+is checked on every call, and a request that failed the check would be logged and get no reply.
+
+## What's only tested
+- That options are found when there are any, that a harmless one comes first, and that the warnings
+  are exactly right. These are compared with a model that tries everything, on 3,000 small storerooms.
+- The protocol's text, the file's checks, reloading and stopping.
+- Speed. With 100,000 parts and 20,000 jobs, a reply took about a millisecond at most, and the
+  server held 75 MB. When one scarce kit linked most of those parts, a reply took half a second and
+  was often `UNSURE`, and a flood of them took 1 GB.
+
+## The code
+In src/, **main** has the socket, **protocol** the text, and **storeroom** the file. **finder**
+answers a question. It gets chains of records from **routes**, mixes from **allocation** and its
+**planner**, and warnings from **forecast**.
