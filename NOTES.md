@@ -36,8 +36,9 @@
 - The options are the first eight that use a single route, with the shortest chains first, and the
   mix that costs the jobs least. They're ordered by how many units the jobs would lose.
 - A route isn't offered if an earlier one reaches the same part with no more of any adapter.
-- A search gives up after a fixed number of steps, at a chain of some 600 records, or at 16 sets of
-  adapters for one part. The reply then says `END incomplete`.
+- A search gives up after a fixed number of steps, which allows a chain of some 600 records from the
+  part that's asked for, or at 16 sets of adapters for one part. If that could have changed the
+  answer, the reply says `END incomplete`.
 - A reply is at most 1,400 bytes, unless its first option needs more, up to 60,000. An option is
   never cut to fit.
 - A datagram gets no reply if it's over 512 bytes, or doesn't begin with `FIND` and a valid tag.

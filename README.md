@@ -80,8 +80,9 @@ These are about the answer, before it's written out as text.
   that compete, and allotting them all that they could get, is only tested.
 - The next ship is the earliest one after today.
 
-The planner, which mixes parts and shares them among jobs, isn't proved. That it counts no unit twice
-is checked on every call, and a request that failed the check would be logged and get no reply.
+The planner, which mixes parts and shares them among jobs, isn't proved. For its plans, the rule
+that no unit is counted twice is checked on every call, and the proofs above rest on that check. A
+request that failed it would be logged and get no reply.
 
 ## What's only tested
 - That options are found when there are any, that a harmless one comes first, and that the warnings
