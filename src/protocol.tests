@@ -1,5 +1,7 @@
 import ./parts { StockLevel }
-import ./samples { job, one_way, today }
+import ./replacement { Replacement }
+import ./samples { job, one_way, only_for, today }
+import ./schedule { Job }
 import ./storeroom { Records }
 
 fn reply(records: Records, request: Str) -> Text {
@@ -72,6 +74,101 @@ test "a job isn't warned about the parts that are taken for it" {
 test "taking parts early for a job after the ship can leave another short" {
   expect body(drill_job(), "FIND t1 A 2 DRILL J2")
     .contains("WARN J1 DRILL 2027-02-01 lacks 2 of 3 A")
+}
+
+// WO-1, WO-2 and WO-3 need these parts, in that order and each on a machine of its own.
+fn work_orders(
+  stock: [(Name, StockLevel)],
+  replacements: [Replacement],
+  needs: [List<(Name, Quantity)>],
+) -> Records {
+  machines: List<Name> = ["TRUCK-1", "DRILL-1", "LOADER-1"]
+  jobs = List.filled_by(needs.size, i => {
+    Job { ..job("WO-{i + 1}", "2027-0{i + 2}-01", needs[i]), machine: machines[i] }
+  })
+
+  Records { ..samples.records(stock, replacements, jobs), machines: Set.of(machines) }
+}
+
+// WO-2 lacks one already.
+fn three_pumps() -> Records {
+  work_orders([("PUMP", 3)], [], [[("PUMP", 2)], [("PUMP", 2)]])
+}
+
+test "a job that takes only its share isn't blamed for a shortage that's already there" {
+  (count, asker) = each((2, "TRUCK-1 WO-1"), (1, "DRILL-1 WO-2"))
+  expect body(three_pumps(), "FIND t1 PUMP {count} {asker}")
+    == "OPTION 1 LASTS\nFIT {count} PUMP\nTAKE {count} PUMP of 3\nEND\n"
+}
+
+test "whoever takes more than their share is warned, and told what the job lacks now" {
+  (count, asker, warning) = each(
+    (1, "LOADER-1", "WO-2 DRILL-1 2027-03-01 lacks 2 of 2 PUMP was 1"),
+    (3, "TRUCK-1 WO-1", "WO-2 DRILL-1 2027-03-01 lacks 2 of 2 PUMP was 1"),
+    (2, "DRILL-1 WO-2", "WO-1 TRUCK-1 2027-02-01 lacks 1 of 2 PUMP was 0"),
+  )
+  expect body(three_pumps(), "FIND t1 PUMP {count} {asker}")
+    == "OPTION 1 SHORT\nFIT {count} PUMP\nTAKE {count} PUMP of 3\nWARN {warning}\nEND\n"
+}
+
+test "a job's own share comes before an option that harms another job" {
+  records = work_orders(
+    [("OLD", 0), ("NEW", 1), ("ALT", 1)],
+    [one_way("OLD", "NEW"), only_for("TRUCK-1", one_way("OLD", "ALT"))],
+    [[("OLD", 1)], [("OLD", 2)], [("ALT", 1)]],
+  )
+  expect body(records, "FIND t1 OLD 1 TRUCK-1 WO-1") == """
+    OPTION 1 LASTS
+    FIT 1 ALT
+    TAKE 1 ALT of 1
+    OPTION 2 SHORT
+    FIT 1 NEW
+    TAKE 1 NEW of 1
+    WARN WO-2 DRILL-1 2027-03-01 lacks 2 of 2 OLD was 1
+    END
+
+    """
+}
+
+test "the named job is warned about if an option takes a kit that it needs too" {
+  records = work_orders(
+    [("OLD", 1), ("NEW", 1), ("KIT", 1)],
+    [one_way("OLD", "NEW", [("KIT", 1)])],
+    [[("OLD", 1), ("KIT", 1)]],
+  )
+  expect body(records, "FIND t1 OLD 1 TRUCK-1 WO-1") == """
+    OPTION 1 LASTS
+    FIT 1 OLD
+    TAKE 1 OLD of 1
+    OPTION 2 SHORT
+    FIT 1 NEW with 1 KIT
+    TAKE 1 KIT of 1
+    TAKE 1 NEW of 1
+    WARN WO-1 TRUCK-1 2027-02-01 lacks 1 of 1 KIT was 0
+    END
+
+    """
+}
+
+test "a warning for the named job is about the need that remains" {
+  records = work_orders(
+    [("OLD", 0), ("NEW", 2), ("ALT", 1), ("KIT", 2)],
+    [one_way("OLD", "NEW", [("KIT", 1)]), one_way("OLD", "ALT", [("KIT", 2)])],
+    [[("OLD", 3)]],
+  )
+  expect body(records, "FIND t1 OLD 1 TRUCK-1 WO-1") == """
+    OPTION 1 LASTS
+    FIT 1 NEW with 1 KIT
+    TAKE 1 KIT of 2
+    TAKE 1 NEW of 2
+    OPTION 2 SHORT
+    FIT 1 ALT with 2 KIT
+    TAKE 2 KIT of 2
+    TAKE 1 ALT of 1
+    WARN WO-1 TRUCK-1 2027-02-01 lacks 2 of 2 OLD was 1
+    END
+
+    """
 }
 
 test "a named job has to be on that machine, and need that part" {
