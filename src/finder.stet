@@ -1,6 +1,6 @@
 // Answers a handheld's question from the storeroom's records. Nothing here waits or reads a clock.
 import time { Date }
-import ./allocation { Want, allocate }
+import ./allocation { Allocation, Want, allocate, follows_routes, is_stocked }
 import ./combination { Combination, Fit, needed, total_count }
 import ./effort { Effort }
 import ./forecast { Forecast, Outlook }
@@ -39,6 +39,39 @@ spec fn is_usable(fits: [Fit], records: Records, question: Question) -> Bool {
   all_exist = every part: Name { needed(fits, part) <= (records.stock.get(part) else 0) }
 
   all_fit and all_exist and fits.sum(fit => fit.count) == question.quantity
+}
+
+// What a need comes to once the parts that are asked for have been taken.
+spec fn remaining(need: Need, question: Question) -> Int {
+  is_own =
+    need.job == question.job and need.machine == question.machine and need.part == question.part
+  if is_own { max(need.quantity - question.quantity, 0) } else { need.quantity }
+}
+
+// Whether each warning says what its job lacks now, and that it would lack more of what remains.
+spec fn blames_fairly(outlook: Outlook, now: Forecast, question: Question) -> Bool {
+  (outlook.verdict is :short) == (outlook.shortages.size > 0)
+    and every shortage in outlook.shortages {
+      any at, need in now.needs {
+        shortage.is_about(need)
+          and shortage.need.quantity == remaining(need, question)
+          and shortage.missing_before == now.lacks(at)
+          and shortage.missing > now.lacks(at)
+      }
+    }
+}
+
+// Whether what an option leaves can supply all the jobs without a warning at once, so that none of
+// them is shorter than it is now.
+spec fn hides_no_harm(option: Option, now: Forecast, question: Question, stock: Stock) -> Bool {
+  any plan: Allocation {
+    is_stocked(plan, option.combination.picks, stock)
+      and follows_routes(plan, now.covered)
+      and every at, need in now.needs {
+        remaining(need, question) - plan[at].sum(fit => fit.count) <= now.lacks(at)
+          or any shortage in option.outlook.shortages { shortage.is_about(need) }
+      }
+  }
 }
 
 // Returns the combinations that make up the whole quantity by a single route.
@@ -112,6 +145,11 @@ fn competing_needs(room: Storeroom, question: Question, ship: Date?) -> List<Nee
   needs
 }
 
+// How the jobs that compete for a part fare with every need in full. It isn't told who's asking.
+fn forecast_now(room: Storeroom, part: Name, ship: Date?) -> Forecast {
+  Forecast(room, room.related_needs(part).filter(need => need.is_due(ship)))
+}
+
 pub fn answer(room: Storeroom, question: Question, today: Date) -> Answer fails Refusal {
   claim if succeeds {
     every option in result.options { is_usable(option.combination.fits, room.records, question) }
@@ -123,6 +161,15 @@ pub fn answer(room: Storeroom, question: Question, today: Date) -> Answer fails 
       every part, count in option.combination.picks {
         count <= (room.records.stock.get(part) else 0)
       }
+    }
+  }
+
+  // Whichever job is named, an option is judged against the same picture of how the jobs fare now.
+  claim if succeeds {
+    now = forecast_now(room, question.part, next_delivery(room.records.deliveries, today))
+    every option in result.options {
+      blames_fairly(option.outlook, now, question)
+        and hides_no_harm(option, now, question, room.records.stock)
     }
   }
 

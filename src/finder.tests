@@ -1,4 +1,5 @@
 import random
+import ./forecast { Shortage }
 import ./model { Order }
 import ./replacement { Replacement }
 import ./schedule { Job }
@@ -144,6 +145,11 @@ fn random_records(edit rng: random.Rng) -> Records {
   records
 }
 
+fn described(shortage: Shortage) -> Text {
+  Shortage { need, missing, missing_before } = shortage
+  "{need.job} lacks {missing} of {need.quantity} {need.part} was {missing_before}"
+}
+
 fn expect_agreement(records: Records, question: Question) {
   found = answer(Storeroom(records), question, today)
   expect not found.was_cut_short
@@ -153,36 +159,38 @@ fn expect_agreement(records: Records, question: Question) {
   expect found.available == model.filled(records, shelf, [asked])[0].quantity
   expect found.options.is_empty() == (found.available < question.quantity)
 
-  var labels = List<Text>(), orders = List<Order>()
-  for planned in records.jobs.sorted_by(planned => planned.date) {
-    if planned.date > records.deliveries[0] { continue }
-    for part, quantity in planned.parts {
-      labels.push("{planned.id} {part}")
-      orders.push(Order { part, machine: planned.machine, quantity })
-    }
-  }
-
-  before = model.filled(records, shelf, orders)
+  lines = model.job_lines(records, question.job, asked)
+  shares = lines.map(line => line.share())
+  var outcomes = List<List<Order>>(), losses = List<Int>()
   for option in found.options {
     left =
       model.minus(shelf, part_names.map(part => Int(option.combination.picks.get(part) else 0)))
     expect model.after_filling(records, Set.of([shelf]), asked).has(left)
 
-    var warnings = List<Text>()
-    for at, after in model.filled(records, left, before) {
-      if after != before[at] {
-        warnings.push("{labels[at]} lacks {orders[at].quantity - after.quantity}")
+    outcome = model.filled(records, left, shares)
+    var warnings = List<Text>(), loss = 0
+    for at, line in lines {
+      Order { part, quantity, .. } = line.remaining
+      lacks = quantity - outcome[at].quantity
+      if lacks > line.lacks_now {
+        warnings.push("{line.job} lacks {lacks} of {quantity} {part} was {line.lacks_now}")
+        loss += lacks - line.lacks_now
       }
     }
 
-    expect option.outlook.shortages.map(
-      short => "{short.need.job} {short.need.part} lacks {short.missing}"
-    ) == warnings
+    expect option.outlook.shortages.map(shortage => described(shortage)) == warnings
     expect (option.outlook.verdict is :lasts) == warnings.is_empty()
+    expect (option.outlook.verdict is :short) == model.leaves_a_job_shorter(records, left, lines)
+    outcomes.push(outcome)
+    losses.push(loss)
   }
 
+  // The options are in order, and one is as good for the jobs as any combination could be.
+  expect losses.is_sorted()
+  expect outcomes.is_empty() or outcomes.has(model.filled(records, shelf, [asked] + shares)[1..])
+
   // If any combination would harm no job, then the first option is such a one.
-  can_be_harmless = model.filled(records, shelf, before + [asked]).last() == asked
+  can_be_harmless = model.filled(records, shelf, shares + [asked]) == shares + [asked]
   expect can_be_harmless == (found.options.first()?.outlook.verdict == :lasts)
 }
 
@@ -194,5 +202,18 @@ test "options and warnings agree with a model that tries everything" {
     part = pick(edit rng, part_names[..5])
     machine = pick(edit rng, machine_names)
     expect_agreement(records, Question { part, machine, quantity: 1 + rng.below(4) })
+  }
+}
+
+test "they agree with it too when the parts are for a job, and more or fewer than it needs" {
+  set_time_limit(120s)
+  var rng = random.new(2)
+  for _ in 0..3000 {
+    var records = random_records(edit rng)
+    own = random_job(edit rng, "OWN")
+    records.jobs.insert(rng.below(records.jobs.size + 1), own)
+    part = pick(edit rng, own.parts.keys())
+    quantity = 1 + rng.below(3)
+    expect_agreement(records, Question { part, quantity, machine: own.machine, job: own.id })
   }
 }

@@ -45,8 +45,14 @@ pub fn Forecast.new(room: Storeroom, take needs: List<Need>) -> Forecast {
   Forecast { needs, covered, plan, is_in_doubt: was_cut_short and covered != wants }
 }
 
+pub spec fn Forecast.lacks(self, at: Int) -> Int { @needs[at].quantity - @covered[at].quantity }
+
 // A need that would get less than it does now.
 pub data Shortage { need: Need, missing: Int, missing_before: Int }
+
+pub spec fn Shortage.is_about(self, need: Need) -> Bool {
+  @need == Need { ..need, quantity: @need.quantity }
+}
 
 // The best comes first.
 pub table Verdict | word: Str {

@@ -65,3 +65,40 @@ pub fn filled(records: Records, start: Counts, take orders: List<Order>) -> List
 
   orders
 }
+
+// One part of a job that's due: what it lacks now, and what it needs once an option is taken.
+pub data Line { job: Name, lacks_now: Int, remaining: Order }
+
+// Returns the lines, earliest first, for a request that may be on behalf of a job.
+pub fn job_lines(records: Records, named: Name?, asked: Order) -> List<Line> {
+  var jobs = List<Name>(), orders = List<Order>()
+  for job in records.jobs.sorted_by(job => job.date) {
+    if job.date > records.deliveries[0] { continue }
+    for part, quantity in job.parts {
+      jobs.push(job.id)
+      orders.push(Order { part, machine: job.machine, quantity })
+    }
+  }
+
+  now = filled(records, shelf(records), orders)
+  List.filled_by(orders.size, at => {
+    order = orders[at]
+    drawn = if jobs[at] == named and order.part == asked.part { asked.quantity } else { 0 }
+    remaining = Order { ..order, quantity: max(order.quantity - drawn, 0) }
+    Line { job: jobs[at], lacks_now: order.quantity - now[at].quantity, remaining }
+  })
+}
+
+// What a line has to get if it's to be no shorter than it is now.
+pub fn Line.share(self) -> Order {
+  Order { ..@remaining, quantity: max(@remaining.quantity - @lacks_now, 0) }
+}
+
+// Whether any job would lack more, if what's left were shared out afresh.
+pub fn leaves_a_job_shorter(records: Records, left: Counts, lines: [Line]) -> Bool {
+  for at, order in filled(records, left, lines.map(line => line.remaining)) {
+    if lines[at].remaining.quantity - order.quantity > lines[at].lacks_now { return true }
+  }
+
+  false
+}
