@@ -1,27 +1,32 @@
 # Notes
 
 ## Open questions about the spec
-1. **Does asking take the parts?** Not here. The server only advises, from a file that the mine's
-   stock system exports. Two handhelds can be offered the same unit until that file is updated.
-2. **Which job is "another job"?** A request may name the planned job that it's for. If it doesn't,
-   it's taken for a breakdown, and even the same machine's planned jobs count as other jobs.
-3. **Do records chain?** Yes. If B replaces A and C replaces B, then C replaces A, with the adapters
-   of both records. A record only ever permits, so a chain that needs no kit is still offered when
-   a direct record between the same two parts names one.
-4. **Is an adapter needed for each unit, or once for the job?** For each unit, and a two-way record
-   needs it in both directions.
-5. **Can an adapter be replaced too?** No. It has to be in stock under the number in the record.
-6. **May one machine get a mix of parts?** Yes. Nothing says that a set has to match.
+1. **Should a warning follow a freed kit?** A job that loses its part no longer needs its kit. A job
+   that's short for want of that kit could then use it, with a part that a still later job was to
+   get. Here no job is assumed to end up better off than it is now, so only the first job is warned
+   about. The option is `SHORT` either way.
 
 ## Rules that must always hold
 1. A one-way replacement is never used in reverse.
 2. I'm never offered a part by a record that isn't valid for my machine.
 3. Every combination makes up the quantity that I asked for, with all of its required adapters.
 4. No stocked unit is counted twice, within a combination or between it and the planned jobs.
-5. If taking a combination would leave another job short before the next delivery, I'm told.
+5. If taking an option would leave a job shorter than it is now before the next delivery, I'm told.
+   A shortage that it doesn't worsen never makes it `SHORT`. Where a search has to give up, so that
+   rule 6 holds, a warning that couldn't be ruled out stands, and the reply says `END incomplete`.
 6. Circular replacement records never stop the server from answering.
+7. What I'm told that a job lacks now doesn't depend on which job I name.
 
 ## Other rules
+- Asking takes nothing. Two handhelds can be offered the same unit until the file is updated.
+- A request that names no job is a breakdown, so even the same machine's planned jobs count as other
+  jobs.
+- Records chain. If B replaces A and C replaces B, then C replaces A, with the adapters of both
+  records. A record only ever permits, so a chain that needs no kit is still offered when a direct
+  record between the same two parts names one.
+- An adapter is needed for each unit, and a two-way record needs it in both directions.
+- An adapter isn't replaced. It has to be in stock under the number in the record.
+- One machine may get a mix of parts.
 - Names are compared exactly, case included. They're 1 to 64 printable ASCII characters, with no
   spaces. A quantity is 1 to 1,000,000, and a stock level is at most 1,000,000,000.
 - Today is the date in UTC. A ship that's due today isn't the next one, since its cargo may already
@@ -30,9 +35,10 @@
   every job counts. What a ship will bring isn't known, so jobs after it are left out.
 - A planned job may use any substitute that's valid for its own machine. When there isn't enough,
   the earlier job is served first, and on one day the one that's first in the file.
-- A job that's short already is only warned about if the option makes it shorter.
-- A request that names a job takes its quantity off that job's need. If the rest of that need can't
-  be met, the job is warned about like any other.
+- What a job lacks now is worked out with nothing taken and every need in full, the named job's too.
+- Once an option is taken, its quantity comes off the named job's need for that part, down to zero
+  at most. Its adapters don't come off the job's other needs.
+- A job, the named one included, is only warned about if it would then lack more than it does now.
 - The options are the first eight that use a single route, with the shortest chains first, and the
   mix that costs the jobs least. They're ordered by how many units the jobs would lose.
 - A route isn't offered if an earlier one reaches the same part with no more of any adapter.

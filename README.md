@@ -36,7 +36,7 @@ There's no sign-in, and a reply is larger than its request, so listen only on th
 ## The protocol
 A request is one datagram of at most 512 bytes: `FIND tag part quantity machine [job]`. The handheld
 picks the tag, and the reply repeats it. Asking again is always safe. Name the job if the parts are
-for a planned one, so that it isn't warned about its own parts.
+for a planned one, so that they come off its need and aren't counted twice.
 
 A reply is one datagram. It begins with `OK`, `NONE` or `ERROR`, and then the tag.
 
@@ -47,7 +47,7 @@ A reply is one datagram. It begins with `OK`, `NONE` or `ERROR`, and then the ta
 | `OPTION n UNSURE` | No job was found to lose by it, but the records were too tangled to be sure. |
 | `FIT 2 C via B with 4 K` | Fit two C, which replaces the part by way of B, with four K between them. |
 | `TAKE 2 C of 5` | The pick list, adapters included. There are five on the shelf. |
-| `WARN job machine date lacks 2 of 3 A was 1` | That job would lack two of its three A. It lacks one now. |
+| `WARN job machine date lacks 2 of 3 A was 1` | That job would lack two of the three A that it would still need. It lacks one now, whoever asks. |
 | `MORE-WARNINGS n` | There are n more, after the earliest ten. |
 | `AVAILABLE n` | After `NONE`: only n of the quantity can be made up. Ask for n to see how. |
 | `END incomplete` | In place of `END`, if a search gave up or an option didn't fit. Options may be missing, and a warning may be needless. |
@@ -75,9 +75,12 @@ These are about the answer, before it's written out as text.
 - Each option makes up exactly the quantity. Its pick list has the parts and every adapter of every
   record on the way, and no more of anything than is on the shelf.
 - The search for an answer ends, whatever the records are, circles included.
-- Once an option is taken, what's left can still give all the jobs that it doesn't warn about as
-  much as they were allotted before, at the same time and by valid substitutes. Finding the jobs
-  that compete, and allotting them all that they could get, is only tested.
+- What a warning says that a job lacks now is the same whichever job is named, or if none is.
+- An option is `SHORT` just when it has a warning, and each warning has its job lacking more of the
+  need that remains than it lacks now. That the job couldn't have been spared is only tested.
+- Once an option is taken, what's left can still supply all the jobs that it doesn't warn about, at
+  the same time and by valid substitutes, so that none lacks more than it does now. Finding the jobs
+  that compete, and allotting them all that they could get now, is only tested.
 - The next ship is the earliest one after today.
 
 The planner, which mixes parts and shares them among jobs, isn't proved. For its plans, the rule
@@ -86,7 +89,8 @@ request that failed it would be logged and get no reply.
 
 ## What's only tested
 - That options are found when there are any, that a harmless one comes first, and that the warnings
-  are exactly right. These are compared with a model that tries everything, on 3,000 small storerooms.
+  are exactly right. These are compared with a model that tries everything, on 6,000 small storerooms.
+  In half of them, the request names a job.
 - The protocol's text, the file's checks, reloading and stopping.
 - Speed. With 100,000 parts and 20,000 jobs, a reply took about a millisecond at most, and the
   server held 75 MB. When one scarce kit linked most of those parts, a reply took half a second and

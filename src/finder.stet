@@ -74,6 +74,26 @@ spec fn hides_no_harm(option: Option, now: Forecast, question: Question, stock: 
   }
 }
 
+// A job that keeps what's left of its share after the draw is no shorter than it is now.
+proof fn shares_suffice(
+  option: Option,
+  now: Forecast,
+  drawn: Forecast,
+  question: Question,
+  stock: Stock,
+) {
+  require drawn.needs.size == now.needs.size
+  require every at, need in now.needs {
+    drawn.needs[at] == Need { ..need, quantity: drawn.needs[at].quantity }
+      and identical(drawn.covered[at].routes, now.covered[at].routes)
+      and remaining(need, question) - drawn.covered[at].quantity <= now.lacks(at)
+  }
+
+  require drawn.warns_enough(option.outlook, option.combination.picks, stock)
+
+  claim hides_no_harm(option, now, question, stock)
+}
+
 // Returns the combinations that make up the whole quantity by a single route.
 fn unmixed_combinations(records: Records, question: Question, found: [Route]) -> List<Combination> {
   proved require every route in found {
@@ -117,6 +137,7 @@ fn least_harmful_mix(
 fn ranked_options(combinations: [Combination], forecast: Forecast, stock: Stock) -> List<Option> {
   claim every option in result {
     forecast.warns_enough(option.outlook, option.combination.picks, stock)
+      and forecast.warns_only_of_losses(option.outlook.shortages)
   }
 
   var options = combinations.map(combination => Option {
@@ -132,17 +153,15 @@ fn Question.is_for(self, need: Need) -> Bool {
   need.job == @job and need.machine == @machine and need.part == @part
 }
 
-// Returns the needs that could compete with the question, earliest first. What it asks for on
-// behalf of a planned job comes off that job's need, or it would be counted twice.
-fn competing_needs(room: Storeroom, question: Question, ship: Date?) -> List<Need> fails Refusal {
-  var needs = copy room.related_needs(question.part)
-  if question.job is not none {
-    edit own = needs.first_where(need => question.is_for(need)) else fail :not_in_job
-    own.quantity -= min(own.quantity, question.quantity)
-  }
+// Whether the job that it names, if any, is on that machine and needs that part. It needn't be due.
+fn Question.fits_its_job(self, room: Storeroom) -> Bool {
+  @job is none or room.related_needs(@part).any(need => @is_for(need))
+}
 
-  needs.retain(need => need.is_due(ship))
-  needs
+// What's asked for on behalf of a planned job comes off that job's need, or it would be counted
+// twice.
+fn Question.drawn_for(self, need: Need) -> Size {
+  if @is_for(need) { min(@quantity, need.quantity) } else { 0 }
 }
 
 // How the jobs that compete for a part fare with every need in full. It isn't told who's asking.
@@ -183,9 +202,12 @@ pub fn answer(room: Storeroom, question: Question, today: Date) -> Answer fails 
   records = room.records
   if not records.stock.has(question.part) { fail :unknown_part }
   if not records.machines.has(question.machine) { fail :unknown_machine }
+  if not question.fits_its_job(room) { fail :not_in_job }
 
   ship = next_delivery(records.deliveries, today)
-  forecast = Forecast(room, competing_needs(room, question, ship))
+  var forecast = forecast_now(room, question.part, ship)
+  spec before = forecast
+  forecast.draw(forecast.needs.map(need => question.drawn_for(need)))
 
   var route_effort = Effort(steps_per_search), mix_effort = Effort(steps_per_search)
   found = routes.find(room, question.part, question.machine, edit route_effort)
@@ -197,6 +219,10 @@ pub fn answer(room: Storeroom, question: Question, today: Date) -> Answer fails 
   }
 
   options = ranked_options(combinations, forecast, records.stock)
+  prove every option in options { hides_no_harm(option, before, question, records.stock) } by {
+    shares_suffice(option, before, forecast, question, records.stock)
+  }
+
   was_cut_short = route_effort.was_cut_short
     or mix_effort.was_cut_short
     or options.any(option => option.outlook.was_cut_short)

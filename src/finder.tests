@@ -1,5 +1,5 @@
 import random
-import ./forecast { Shortage }
+import ./forecast { Shortage, Verdict }
 import ./model { Order }
 import ./replacement { Replacement }
 import ./schedule { Job }
@@ -97,7 +97,8 @@ test "a mix that leaves the jobs alone comes before the options that don't" {
   expect warned(answer) == ["", "J2", "J1"]
 }
 
-test "if a job's substitutes are too many to follow, the parts aren't said to last" {
+// J1 needs P0, and there are too many records to follow from there to P5000.
+fn long_chain() -> Records {
   var records =
     samples.records([("P0", 0), ("P5000", 1)], [], [job("J1", "2027-03-01", [("P0", 1)])])
   for link in 0..5000 {
@@ -105,8 +106,24 @@ test "if a job's substitutes are too many to follow, the parts aren't said to la
     records.replacements.push(one_way("P{link}", "P{link + 1}"))
   }
 
-  answer = ask(records, "P5000", 1)
+  records
+}
+
+test "if a job's substitutes are too many to follow, the parts aren't said to last" {
+  answer = ask(long_chain(), "P5000", 1)
   expect answer.options[0].outlook.verdict == :unsure and answer.was_cut_short
+}
+
+test "a job whose substitutes weren't followed is only in doubt while some of its need remains" {
+  (need, verdict) = each((1, Verdict.lasts), (2, Verdict.unsure))
+  var records = long_chain()
+  records.stock["P5000"] = 2
+
+  // J1 gets its part, but only after its search has used up the effort for all the jobs.
+  records.stock["P0"] = 1
+  records.jobs.push(job("J2", "2027-04-01", [("P4700", need)]))
+  question = Question { part: "P4700", quantity: 1, machine: "DRILL", job: "J2" }
+  expect answer(Storeroom(records), question, today).options[0].outlook.verdict == verdict
 }
 
 // ## Against the model

@@ -15,7 +15,7 @@ pub type Forecast {
   pub readonly needs: List<Need>,
   pub readonly covered: List<Want>,  // as much of each need as the stock can supply
   plan: Allocation,
-  is_in_doubt: Bool,  // whether a job that looks short may not be, since a search gave up
+  was_cut_short: Bool,
 }
   claim @covered.size == @needs.size and follows_routes(@plan, @covered)
   claim every at, fits in @plan { count_of(fits) == @covered[at].quantity }
@@ -42,7 +42,47 @@ pub fn Forecast.new(room: Storeroom, take needs: List<Need>) -> Forecast {
   covered = List.filled_by(wants.size, at => Want { ..wants[at], quantity: total_count(plan[at]) })
 
   was_cut_short = route_effort.was_cut_short or plan_effort.was_cut_short
-  Forecast { needs, covered, plan, is_in_doubt: was_cut_short and covered != wants }
+  Forecast { needs, covered, plan, was_cut_short }
+}
+
+// Whether a job that looks short may not be, since a search gave up.
+fn Forecast.is_in_doubt(self) -> Bool {
+  @was_cut_short and any at in 0..@needs.size { @covered[at].quantity < @needs[at].quantity }
+}
+
+// Takes what's drawn for each need off that need, and off its share of the stock. The stock isn't
+// shared out again, or a later job would seem to have units that are leaving the shelf.
+pub fn Forecast.draw(edit self, amounts: [Size]) {
+  proved require amounts.size == @needs.size
+  proved require every at, amount in amounts { amount <= @needs[at].quantity }
+  claim @needs.size == amounts.size
+  claim every at, amount in amounts {
+    need = (old @needs)[at]
+    share = (old @covered)[at]
+    @needs[at] == Need { ..need, quantity: need.quantity - amount }
+      and @covered[at].quantity == max(share.quantity - amount, 0)
+      and identical(@covered[at].routes, share.routes)
+  }
+
+  for at, amount in amounts {
+    from_share = min(amount, @covered[at].quantity)
+    @needs[at].quantity -= amount
+    @covered[at].quantity -= from_share
+    drop_units(edit @plan[at], from_share)
+  }
+}
+
+fn drop_units(edit fits: List<Fit>, count: Size) {
+  claim count_of(fits) == max(count_of(old fits) - count, 0)
+  claim fits.size == (old fits).size
+  claim every at, fit in fits { identical(fit.route, (old fits)[at].route) }
+
+  var left = count
+  for edit fit in fits {
+    dropped = min(left, fit.count)
+    fit.count -= dropped
+    left -= dropped
+  }
 }
 
 pub spec fn Forecast.lacks(self, at: Int) -> Int { @needs[at].quantity - @covered[at].quantity }
@@ -83,9 +123,21 @@ pub spec fn Forecast.warns_enough(self, outlook: Outlook, picks: Amounts, stock:
   }
 }
 
+// Whether each warning is about a need that would lose some of its share.
+pub spec fn Forecast.warns_only_of_losses(self, shortages: [Shortage]) -> Bool {
+  every shortage in shortages {
+    any at, need in @needs {
+      shortage.need == need
+        and shortage.missing_before == @lacks(at)
+        and @lacks(at) < shortage.missing <= need.quantity
+    }
+  }
+}
+
 fn Forecast.shortages_under(self, plan: [List<Fit>]) -> List<Shortage> {
   proved require follows_routes(plan, @covered)
   claim @is_kept_by(plan, result)
+  claim @warns_only_of_losses(result)
 
   var shortages = List<Shortage>()
   for at, need in @needs {
@@ -99,6 +151,7 @@ fn Forecast.shortages_under(self, plan: [List<Fit>]) -> List<Shortage> {
 
 pub fn Forecast.after_taking(self, picks: Amounts, stock: Stock) -> Outlook {
   claim @warns_enough(result, picks, stock)
+  claim @warns_only_of_losses(result.shortages)
 
   var effort = Effort(steps_per_plan)
   plan = if leaves_room_for(@plan, picks, stock) {
@@ -111,11 +164,11 @@ pub fn Forecast.after_taking(self, picks: Amounts, stock: Stock) -> Outlook {
 
   verdict: Verdict = if not shortages.is_empty() {
     :short
-  } else if @is_in_doubt {
+  } else if @is_in_doubt() {
     :unsure
   } else {
     :lasts
   }
 
-  Outlook { verdict, shortages, was_cut_short: effort.was_cut_short or @is_in_doubt }
+  Outlook { verdict, shortages, was_cut_short: effort.was_cut_short or @is_in_doubt() }
 }

@@ -89,6 +89,7 @@ fn main() {
   _ = tasks.map_index(1000, max_tasks: 50, i => {
     check_reply(port, "OLD-{i} 1 M", "OPTION 1 LASTS\nFIT 1 NEW-{i} with 1 KIT-{i}\n")
     check_reply(port, "OLD-{i} 2 M", "WARN J{i} M 2027-03-01 lacks 1 of 2 OLD-{i} was 0\n")
+    check_reply(port, "OLD-{i} 2 M J{i}", "OPTION 1 LASTS\nFIT 2 NEW-{i} with 2 KIT-{i}\n")
   })
 
   check_reply(port, "CIRCLE-50 1 M", "FIT 1 CIRCLE-50\n")
