@@ -126,6 +126,37 @@ test "a job whose substitutes weren't followed is only in doubt while some of it
   expect answer(Storeroom(records), question, today).options[0].outlook.verdict == verdict
 }
 
+// Thirty parts that all replace each other with adapters, and a job that needs too many of each.
+fn tangle() -> Records {
+  var records = samples.records([])
+  for i in 0..30 {
+    records.stock["T{i}"] = 5
+    records.jobs.push(job("J{i}", "2027-03-01", [("T{i}", 7)]))
+    for j in 0..30 {
+      records.replacements.push(one_way("T{i}", "T{j}", [("T{(7 * i + j) % 30}", 1)]))
+    }
+  }
+
+  records
+}
+
+test "the earliest jobs can take any of their shares without blame, though the searches give up" {
+  set_time_limit(120s)
+  room = Storeroom(tangle())
+  now = forecast_now(room, "T0", none)
+  for at, need in now.needs[..3] {
+    for quantity in 1..=now.covered[at].quantity {
+      found = answer(
+        room,
+        Question { part: need.part, quantity, machine: need.machine, job: need.job },
+        today,
+      )
+      expect found.was_cut_short and found.available == quantity
+      expect found.options[0].outlook.verdict == :unsure
+    }
+  }
+}
+
 // ## Against the model
 
 const part_names: List<Name> = ["A", "B", "C", "D", "E", "K", "L"]

@@ -97,5 +97,11 @@ fn main() {
   check_reply(port, "TANGLE-0 1 M", "OPTION 1 ")
   check_reply(port, "TANGLE-0 1000000 M", "NONE t ")
 
+  // The tangle's first job is offered its own share, although every search there gives up.
+  first_in_tangle = "J{family_count + circle_size / 100}"
+  for quantity in 1..=7 {
+    check_reply(port, "TANGLE-0 {quantity} M {first_in_tangle}", "OPTION 1 UNSURE\n")
+  }
+
   if exec.stop(server, :term, 10s) is not :exited(0) { panic("the server didn't stop cleanly") }
 }
