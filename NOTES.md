@@ -41,6 +41,8 @@
 - A job, the named one included, is only warned about if it would then lack more than it does now.
 - The options are the first eight that use a single route, with the shortest chains first, and the
   mix that costs the jobs least. They're ordered by how many units the jobs would lose.
+- If a search gave up and missed every harmless option, a job that asks for no more than its share
+  is offered that share first.
 - A route isn't offered if an earlier one reaches the same part with no more of any adapter.
 - A search gives up after a fixed number of steps, which allows a chain of some 600 records from the
   part that's asked for, or at 16 sets of adapters for one part. If that could have changed the

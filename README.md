@@ -91,6 +91,7 @@ request that failed it would be logged and get no reply.
 - That options are found when there are any, that a harmless one comes first, and that the warnings
   are exactly right. These are compared with a model that tries everything, on 6,000 small storerooms.
   In half of them, the request names a job.
+- That a job is offered its own share without a warning, even where a search gives up.
 - The protocol's text, the file's checks, reloading and stopping.
 - Speed. With 100,000 parts and 20,000 jobs, a reply took about a millisecond at most, and the
   server held 75 MB. When one scarce kit linked most of those parts, a reply took half a second and

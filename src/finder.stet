@@ -74,7 +74,7 @@ spec fn hides_no_harm(option: Option, now: Forecast, question: Question, stock: 
   }
 }
 
-// A job that keeps what's left of its share after the draw is no shorter than it is now.
+// A job is shorter than it is now just when it loses some of the share that's left after the draw.
 proof fn shares_suffice(
   option: Option,
   now: Forecast,
@@ -85,13 +85,15 @@ proof fn shares_suffice(
   require drawn.needs.size == now.needs.size
   require every at, need in now.needs {
     drawn.needs[at] == Need { ..need, quantity: drawn.needs[at].quantity }
+      and drawn.needs[at].quantity == remaining(need, question)
+      and drawn.covered[at].quantity == max(remaining(need, question) - now.lacks(at), 0)
       and identical(drawn.covered[at].routes, now.covered[at].routes)
-      and remaining(need, question) - drawn.covered[at].quantity <= now.lacks(at)
   }
 
   require drawn.warns_enough(option.outlook, option.combination.picks, stock)
+  require drawn.warns_only_of_losses(option.outlook.shortages)
 
-  claim hides_no_harm(option, now, question, stock)
+  claim blames_fairly(option.outlook, now, question) and hides_no_harm(option, now, question, stock)
 }
 
 // Returns the combinations that make up the whole quantity by a single route.
@@ -207,19 +209,32 @@ pub fn answer(room: Storeroom, question: Question, today: Date) -> Answer fails 
   ship = next_delivery(records.deliveries, today)
   var forecast = forecast_now(room, question.part, ship)
   spec before = forecast
-  forecast.draw(forecast.needs.map(need => question.drawn_for(need)))
+  drawn = forecast.needs.map(need => question.drawn_for(need))
+  own_share = Combination(forecast.draw(drawn))
 
   var route_effort = Effort(steps_per_search), mix_effort = Effort(steps_per_search)
   found = routes.find(room, question.part, question.machine, edit route_effort)
   var combinations = unmixed_combinations(records, question, found)
   mix = least_harmful_mix(records, question, found, forecast, edit mix_effort)
-  available = total_count(mix)
+  var available = total_count(mix)
   if available == question.quantity and combinations.all(other => other.fits != mix) {
     combinations.push(Combination(mix))
   }
 
-  options = ranked_options(combinations, forecast, records.stock)
-  prove every option in options { hides_no_harm(option, before, question, records.stock) } by {
+  var options = ranked_options(combinations, forecast, records.stock)
+
+  // A job's own share harms nobody, but a search that gave up may have missed it.
+  if total_count(own_share.fits) == question.quantity
+      and options.all(option => option.outlook.verdict is :short)
+      and is_in_stock(records.stock, own_share.picks) {
+    options = ranked_options([own_share], forecast, records.stock) + options
+    available = question.quantity
+  }
+
+  prove every option in options {
+    blames_fairly(option.outlook, before, question)
+      and hides_no_harm(option, before, question, records.stock)
+  } by {
     shares_suffice(option, before, forecast, question, records.stock)
   }
 

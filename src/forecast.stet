@@ -50,9 +50,10 @@ fn Forecast.is_in_doubt(self) -> Bool {
   @was_cut_short and any at in 0..@needs.size { @covered[at].quantity < @needs[at].quantity }
 }
 
-// Takes what's drawn for each need off that need, and off its share of the stock. The stock isn't
-// shared out again, or a later job would seem to have units that are leaving the shelf.
-pub fn Forecast.draw(edit self, amounts: [Size]) {
+// Takes what's drawn for each need off that need and off its share of the stock, and returns the
+// units that came out of those shares. The stock isn't shared out again, or a later job would seem
+// to have units that are leaving the shelf.
+pub fn Forecast.draw(edit self, amounts: [Size]) -> List<Fit> {
   proved require amounts.size == @needs.size
   proved require every at, amount in amounts { amount <= @needs[at].quantity }
   claim @needs.size == amounts.size
@@ -64,25 +65,42 @@ pub fn Forecast.draw(edit self, amounts: [Size]) {
       and identical(@covered[at].routes, share.routes)
   }
 
+  claim every fit in result {
+    any at, amount in amounts {
+      amount > 0 and any route in (old @covered)[at].routes { identical(fit.route, route) }
+    }
+  }
+
+  var drawn = List<Fit>()
   for at, amount in amounts {
+    if amount == 0 { continue }
     from_share = min(amount, @covered[at].quantity)
     @needs[at].quantity -= amount
     @covered[at].quantity -= from_share
-    drop_units(edit @plan[at], from_share)
+    drawn.append(remove_units(edit @plan[at], from_share))
   }
+
+  drawn
 }
 
-fn drop_units(edit fits: List<Fit>, count: Size) {
+// Removes the first `count` units, and returns them.
+fn remove_units(edit fits: List<Fit>, count: Size) -> List<Fit> {
   claim count_of(fits) == max(count_of(old fits) - count, 0)
   claim fits.size == (old fits).size
   claim every at, fit in fits { identical(fit.route, (old fits)[at].route) }
-
-  var left = count
-  for edit fit in fits {
-    dropped = min(left, fit.count)
-    fit.count -= dropped
-    left -= dropped
+  claim every fit in result {
+    any source in old fits { identical(fit.route, source.route) }
   }
+
+  var removed = List<Fit>(), left = count
+  for edit fit in fits {
+    units = min(left, fit.count)
+    if units > 0 { removed.push(Fit { route: fit.route, count: units }) }
+    fit.count -= units
+    left -= units
+  }
+
+  removed
 }
 
 pub spec fn Forecast.lacks(self, at: Int) -> Int { @needs[at].quantity - @covered[at].quantity }
