@@ -1,8 +1,7 @@
 import random
+import ./generated { random_job_question, random_question, random_records }
 import ./forecast { Shortage, Verdict }
 import ./model { Order }
-import ./replacement { Replacement }
-import ./schedule { Job }
 import ./samples { job, one_way, only_for, today }
 
 fn ask(records: Records, part: Name, quantity: Quantity) -> Answer {
@@ -159,40 +158,6 @@ test "the earliest jobs can take any of their shares without blame, though the s
 
 // ## Against the model
 
-const part_names: List<Name> = ["A", "B", "C", "D", "E", "K", "L"]
-const machine_names: List<Name> = ["TRUCK", "DRILL"]
-const job_days: List<Text> = ["2026-12-31", "2027-03-01", "2027-07-15", "2027-07-16"]
-
-fn pick<T: Copy>(edit rng: random.Rng, items: [T]) -> T { items[rng.below(items.size)] }
-
-// K and L are the usual adapters, but any part can be one.
-fn random_replacement(edit rng: random.Rng) -> Replacement {
-  var record = one_way(pick(edit rng, part_names[..5]), pick(edit rng, part_names[..5]))
-  record.two_way = rng.below(4) == 0
-  for _ in 0..rng.below(3) {
-    choices = if rng.below(5) == 0 { part_names[..] } else { part_names[5..] }
-    adapter = pick(edit rng, choices)
-    record.adapters[adapter] = 1 + rng.below(2)
-  }
-
-  if rng.below(3) == 0 { only_for(pick(edit rng, machine_names), record) } else { record }
-}
-
-fn random_job(edit rng: random.Rng, id: Name) -> Job {
-  parts: List<(Name, Quantity)> =
-    List.filled_by(1 + rng.below(2), _ => (pick(edit rng, part_names), 1 + rng.below(2)))
-  Job { ..job(id, pick(edit rng, job_days), parts), machine: pick(edit rng, machine_names) }
-}
-
-fn random_records(edit rng: random.Rng) -> Records {
-  var records = samples.records([])
-  for part in part_names { records.stock[part] = rng.below(5) }
-  for _ in 0..rng.below(8) { records.replacements.push(random_replacement(edit rng)) }
-  for number in 0..rng.below(5) { records.jobs.push(random_job(edit rng, "J{number}")) }
-
-  records
-}
-
 fn described(shortage: Shortage) -> Text {
   Shortage { need, missing, missing_before } = shortage
   "{need.job} lacks {missing} of {need.quantity} {need.part} was {missing_before}"
@@ -211,8 +176,10 @@ fn expect_agreement(records: Records, question: Question) {
   shares = lines.map(line => line.share())
   var outcomes = List<List<Order>>(), losses = List<Int>()
   for option in found.options {
-    left =
-      model.minus(shelf, part_names.map(part => Int(option.combination.picks.get(part) else 0)))
+    left = model.minus(
+      shelf,
+      records.stock.map((part, _) => Int(option.combination.picks.get(part) else 0)),
+    )
     expect model.after_filling(records, Set.of([shelf]), asked).has(left)
 
     outcome = model.filled(records, left, shares)
@@ -247,9 +214,7 @@ test "options and warnings agree with a model that tries everything" {
   var rng = random.new(1)
   for _ in 0..3000 {
     records = random_records(edit rng)
-    part = pick(edit rng, part_names[..5])
-    machine = pick(edit rng, machine_names)
-    expect_agreement(records, Question { part, machine, quantity: 1 + rng.below(4) })
+    expect_agreement(records, random_question(edit rng))
   }
 }
 
@@ -258,10 +223,7 @@ test "they agree with it too when the parts are for a job, and more or fewer tha
   var rng = random.new(2)
   for _ in 0..3000 {
     var records = random_records(edit rng)
-    own = random_job(edit rng, "OWN")
-    records.jobs.insert(rng.below(records.jobs.size + 1), own)
-    part = pick(edit rng, own.parts.keys())
-    quantity = 1 + rng.below(3)
-    expect_agreement(records, Question { part, quantity, machine: own.machine, job: own.id })
+    question = random_job_question(edit rng, edit records)
+    expect_agreement(records, question)
   }
 }

@@ -1,6 +1,9 @@
 // A slow, plain model of the spec, for small storerooms. It tries everything, and calls none of the
 // server's code.
+import time { Date }
 import ./parts { Name }
+import ./replacement { Replacement }
+import ./samples { today }
 import ./storeroom { Records }
 
 // A count for each part, in the order of the stock.
@@ -13,9 +16,19 @@ pub fn shelf(records: Records) -> Counts { records.stock.map((_, count) => Int(c
 
 pub fn minus(a: Counts, b: Counts) -> Counts { List.filled_by(a.size, i => a[i] - b[i]) }
 
-fn plus(records: Records, take counts: Counts, part: Name, count: Int) -> Counts {
+pub fn plus(records: Records, take counts: Counts, part: Name, count: Int) -> Counts {
   counts[records.stock.keys().find(part) else panic("every part is listed")] += count
   counts
+}
+
+// Returns the parts that a record lets a machine use in place of this one.
+pub fn substitutes(record: Replacement, part: Name, machine: Name) -> List<Name> {
+  if record.machines is some(machines) and not machines.has(machine) { return [] }
+
+  var found = List<Name>()
+  if record.old_part == part { found.push(record.new_part) }
+  if record.two_way and record.new_part == part { found.push(record.old_part) }
+  found
 }
 
 // Returns what one unit would use, for each chain of records that doesn't come back on itself.
@@ -23,13 +36,9 @@ fn ways(records: Records, chain: List<Name>, machine: Name, adapters: Counts) ->
   here = chain[chain.size - 1]
   var found: List<Counts> = [plus(records, adapters, here, 1)]
   for record in records.replacements {
-    if record.machines is some(machines) and not machines.has(machine) { continue }
-
-    var nexts = List<Name>(), more = copy adapters
-    if record.old_part == here { nexts.push(record.new_part) }
-    if record.two_way and record.new_part == here { nexts.push(record.old_part) }
+    var more = copy adapters
     for adapter, count in record.adapters { more = plus(records, more, adapter, count) }
-    for next in nexts {
+    for next in substitutes(record, here, machine) {
       if not chain.has(next) { found.append(ways(records, chain + [next], machine, more)) }
     }
   }
@@ -66,6 +75,10 @@ pub fn filled(records: Records, start: Counts, take orders: List<Order>) -> List
   orders
 }
 
+pub fn next_ship(records: Records) -> Date? {
+  records.deliveries.sorted().first_where(day => day > today)
+}
+
 // One part of a job that's due: what it lacks now, and what it needs once an option is taken.
 pub data Line { job: Name, lacks_now: Int, remaining: Order }
 
@@ -73,7 +86,7 @@ pub data Line { job: Name, lacks_now: Int, remaining: Order }
 pub fn job_lines(records: Records, named: Name?, asked: Order) -> List<Line> {
   var jobs = List<Name>(), orders = List<Order>()
   for job in records.jobs.sorted_by(job => job.date) {
-    if job.date > records.deliveries[0] { continue }
+    if next_ship(records) is some(ship) and job.date > ship { continue }
     for part, quantity in job.parts {
       jobs.push(job.id)
       orders.push(Order { part, machine: job.machine, quantity })

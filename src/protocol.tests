@@ -1,3 +1,6 @@
+import random
+import ./audit
+import ./generated { random_deliveries, random_job_question, random_question, random_records }
 import ./parts { StockLevel }
 import ./replacement { Replacement }
 import ./samples { job, one_way, only_for, today }
@@ -223,4 +226,34 @@ test "an option is never cut to fit a datagram" {
 
 test "an option that no datagram can hold is an error" {
   expect reply(with_adapters(2000), "FIND t1 A 1 TRUCK") == "ERROR t1 reply_too_large\n"
+}
+
+// ## Read back against the rules
+
+// Half of these name a job.
+fn random_case(edit rng: random.Rng) -> (Records, Question) {
+  var records = random_records(edit rng)
+  records.deliveries = random_deliveries(edit rng)
+  question = if rng.below(2) == 0 {
+    random_question(edit rng)
+  } else {
+    random_job_question(edit rng, edit records)
+  }
+
+  (records, question)
+}
+
+fn request_for(question: Question) -> Text {
+  "FIND t1 {question.part} {question.quantity} {question.machine} {question.job else ""}"
+}
+
+test "what a handheld reads in a reply keeps the rules" {
+  set_time_limit(120s)
+  var rng = random.new(3)
+  for _ in 0..3000 {
+    (records, question) = random_case(edit rng)
+    text = reply(records, request_for(question))
+    expect text.ends_with("\nEND\n")
+    audit.expect_rules_kept(records, question, text)
+  }
 }
