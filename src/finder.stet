@@ -2,7 +2,7 @@
 import time { Date }
 import ./allocation { Allocation, Want, allocate, follows_routes, is_stocked }
 import ./combination { Combination, Fit, needed, total_count }
-import ./effort { Effort }
+import ./effort { Effort, Limits }
 import ./forecast { Forecast, Outlook }
 import ./parts { Amounts, Name, Quantity, Stock, is_in_stock }
 import ./routes { Route, is_sound }
@@ -10,7 +10,6 @@ import ./schedule { Need, next_delivery }
 import ./storeroom { Records, Storeroom }
 
 const max_unmixed = 8
-const steps_per_search = 200_000
 
 pub data Question {
   part: Name,
@@ -136,7 +135,12 @@ fn least_harmful_mix(
 }
 
 // Adds each combination's warnings, and puts those that cost the jobs least first.
-fn ranked_options(combinations: [Combination], forecast: Forecast, stock: Stock) -> List<Option> {
+fn ranked_options(
+  combinations: [Combination],
+  forecast: Forecast,
+  stock: Stock,
+  limits: Limits,
+) -> List<Option> {
   claim every option in result {
     forecast.warns_enough(option.outlook, option.combination.picks, stock)
       and forecast.warns_only_of_losses(option.outlook.shortages)
@@ -144,7 +148,7 @@ fn ranked_options(combinations: [Combination], forecast: Forecast, stock: Stock)
 
   var options = combinations.map(combination => Option {
     combination,
-    outlook: forecast.after_taking(combination.picks, stock),
+    outlook: forecast.after_taking(combination.picks, stock, limits),
   })
 
   options.sort_by(option => (Int(option.outlook.verdict), option.outlook.units_lost()))
@@ -167,11 +171,16 @@ fn Question.drawn_for(self, need: Need) -> Size {
 }
 
 // How the jobs that compete for a part fare with every need in full. It isn't told who's asking.
-fn forecast_now(room: Storeroom, part: Name, ship: Date?) -> Forecast {
-  Forecast(room, room.related_needs(part).filter(need => need.is_due(ship)))
+fn forecast_now(room: Storeroom, part: Name, ship: Date?, limits: Limits) -> Forecast {
+  Forecast(room, room.related_needs(part).filter(need => need.is_due(ship)), limits)
 }
 
-pub fn answer(room: Storeroom, question: Question, today: Date) -> Answer fails Refusal {
+pub fn answer(
+  room: Storeroom,
+  question: Question,
+  today: Date,
+  limits: Limits = Limits {},
+) -> Answer fails Refusal {
   claim if succeeds {
     every option in result.options { is_usable(option.combination.fits, room.records, question) }
   }
@@ -187,7 +196,7 @@ pub fn answer(room: Storeroom, question: Question, today: Date) -> Answer fails 
 
   // Whichever job is named, an option is judged against the same picture of how the jobs fare now.
   claim if succeeds {
-    now = forecast_now(room, question.part, next_delivery(room.records.deliveries, today))
+    now = forecast_now(room, question.part, next_delivery(room.records.deliveries, today), limits)
     every option in result.options {
       blames_fairly(option.outlook, now, question)
         and hides_no_harm(option, now, question, room.records.stock)
@@ -207,12 +216,12 @@ pub fn answer(room: Storeroom, question: Question, today: Date) -> Answer fails 
   if not question.fits_its_job(room) { fail :not_in_job }
 
   ship = next_delivery(records.deliveries, today)
-  var forecast = forecast_now(room, question.part, ship)
+  var forecast = forecast_now(room, question.part, ship, limits)
   spec before = forecast
   drawn = forecast.needs.map(need => question.drawn_for(need))
   own_share = Combination(forecast.draw(drawn))
 
-  var route_effort = Effort(steps_per_search), mix_effort = Effort(steps_per_search)
+  var route_effort = Effort(limits.own_routes), mix_effort = Effort(limits.mix)
   found = routes.find(room, question.part, question.machine, edit route_effort)
   var combinations = unmixed_combinations(records, question, found)
   mix = least_harmful_mix(records, question, found, forecast, edit mix_effort)
@@ -221,13 +230,13 @@ pub fn answer(room: Storeroom, question: Question, today: Date) -> Answer fails 
     combinations.push(Combination(mix))
   }
 
-  var options = ranked_options(combinations, forecast, records.stock)
+  var options = ranked_options(combinations, forecast, records.stock, limits)
 
   // A job's own share harms nobody, but a search that gave up may have missed it.
   if total_count(own_share.fits) == question.quantity
       and options.all(option => option.outlook.verdict is :short)
       and is_in_stock(records.stock, own_share.picks) {
-    options = ranked_options([own_share], forecast, records.stock) + options
+    options = ranked_options([own_share], forecast, records.stock, limits) + options
     available = question.quantity
   }
 

@@ -142,7 +142,7 @@ fn tangle() -> Records {
 test "the earliest jobs can take any of their shares without blame, though the searches give up" {
   set_time_limit(120s)
   room = Storeroom(tangle())
-  now = forecast_now(room, "T0", none)
+  now = forecast_now(room, "T0", none, Limits {})
   for at, need in now.needs[..3] {
     for quantity in 1..=now.covered[at].quantity {
       found = answer(

@@ -1,14 +1,11 @@
 // Works out what the planned jobs can get before the next ship, and what taking parts costs them.
 import ./allocation { Allocation, Want, allocate, follows_routes, is_stocked, leaves_room_for }
 import ./combination { Fit, total_count }
-import ./effort { Effort }
+import ./effort { Effort, Limits }
 import ./parts { Amounts, Stock }
 import ./routes { is_sound }
 import ./schedule { Need }
 import ./storeroom { Storeroom }
-
-const steps_for_routes = 2_000_000
-const steps_per_plan = 500_000
 
 // How the jobs would fare if nothing were taken. The lists are all in the order of `needs`.
 pub type Forecast {
@@ -23,7 +20,7 @@ pub type Forecast {
 spec fn count_of(fits: [Fit]) -> Int { fits.sum(fit => fit.count) }
 
 // A job may use substitutes too. If there isn't enough for all, the earlier needs are served first.
-pub fn Forecast.new(room: Storeroom, take needs: List<Need>) -> Forecast {
+pub fn Forecast.new(room: Storeroom, take needs: List<Need>, limits: Limits) -> Forecast {
   claim result.needs == old needs
   claim every at, need in result.needs {
     every route in result.covered[at].routes {
@@ -31,13 +28,13 @@ pub fn Forecast.new(room: Storeroom, take needs: List<Need>) -> Forecast {
     }
   }
 
-  var route_effort = Effort(steps_for_routes), wants = List<Want>()
+  var route_effort = Effort(limits.job_routes), wants = List<Want>()
   for need in needs {
     found = routes.find(room, need.part, need.machine, edit route_effort)
     wants.push(Want { routes: found, quantity: need.quantity })
   }
 
-  var plan_effort = Effort(steps_per_plan)
+  var plan_effort = Effort(limits.plan)
   plan = allocate(room.records.stock, Amounts(), wants, edit plan_effort)
   covered = List.filled_by(wants.size, at => Want { ..wants[at], quantity: total_count(plan[at]) })
 
@@ -167,11 +164,11 @@ fn Forecast.shortages_under(self, plan: [List<Fit>]) -> List<Shortage> {
   shortages
 }
 
-pub fn Forecast.after_taking(self, picks: Amounts, stock: Stock) -> Outlook {
+pub fn Forecast.after_taking(self, picks: Amounts, stock: Stock, limits: Limits) -> Outlook {
   claim @warns_enough(result, picks, stock)
   claim @warns_only_of_losses(result.shortages)
 
-  var effort = Effort(steps_per_plan)
+  var effort = Effort(limits.plan)
   plan = if leaves_room_for(@plan, picks, stock) {
     @plan
   } else {

@@ -1,6 +1,7 @@
 // Turns a request's datagram into a reply's. README.md describes both.
 import time { Date }
 import ./combination { Fit }
+import ./effort { Limits }
 import ./finder { Answer, Option, Question }
 import ./forecast { Shortage }
 import ./parts { Name, Quantity }
@@ -95,14 +96,14 @@ fn answer_lines(room: Storeroom, tag: Name, answer: Answer) -> Text? {
 
 // Returns none for a datagram that doesn't begin with FIND and a tag. No reply begins that way, so
 // a forged sender can't set two servers answering each other forever.
-pub fn reply_to(room: Storeroom, datagram: [u8], today: Date) -> Text? {
+pub fn reply_to(room: Storeroom, datagram: [u8], today: Date, limits: Limits = Limits {}) -> Text? {
   text = datagram.utf8_lossy()
   words = text.words().list()
   ["FIND", tag_word, ..] = words[..] else return none
   tag = try Name.of(tag_word)
 
   question = parse_question(words[2..]) else return "ERROR {tag} bad_request\n"
-  answer = finder.answer(room, question, today) catch refusal {
+  answer = finder.answer(room, question, today, limits) catch refusal {
     return "ERROR {tag} {refusal.name}\n"
   }
 
