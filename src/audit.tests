@@ -86,6 +86,13 @@ fn expect_true_verdict(records: Records, left: Counts, lines: [Line], offer: Off
   expect offer.warnings == due_warnings(records, left, lines)
 }
 
+// What's left of those rules where a search gave up: LASTS can still be trusted.
+fn expect_safe_verdict(records: Records, left: Counts, lines: [Line], offer: Offer) {
+  expect ["LASTS", "UNSURE", "SHORT"].has(offer.verdict)
+  expect (offer.verdict == "SHORT") == (offer.warnings.size > 0)
+  if offer.verdict == "LASTS" { expect_true_verdict(records, left, lines, offer) }
+}
+
 // Nothing that the stock could make up is withheld, and a harmless option comes first.
 fn expect_best_offer(records: Records, asked: Order, lines: [Line], reply: Reply) {
   shelf = model.shelf(records)
@@ -110,8 +117,11 @@ pub fn expect_rules_kept(records: Records, question: Question, text: Str) {
   for offer in reply.offers {
     used = expect_valid_fits(records, asked, offer)
     expect expect_stocked_picks(records, offer) == used
-    expect_true_verdict(records, model.minus(model.shelf(records), used), lines, offer)
+
+    left = model.minus(model.shelf(records), used)
+    expect_safe_verdict(records, left, lines, offer)
+    if reply.is_complete { expect_true_verdict(records, left, lines, offer) }
   }
 
-  expect_best_offer(records, asked, lines, reply)
+  if reply.is_complete { expect_best_offer(records, asked, lines, reply) }
 }

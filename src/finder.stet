@@ -247,7 +247,8 @@ pub fn answer(
     shares_suffice(option, before, forecast, question, records.stock)
   }
 
-  was_cut_short = route_effort.was_cut_short
+  was_cut_short = forecast.was_cut_short
+    or route_effort.was_cut_short
     or mix_effort.was_cut_short
     or options.any(option => option.outlook.was_cut_short)
   Answer { options, available, next_delivery: ship, was_cut_short }

@@ -113,6 +113,14 @@ test "if a job's substitutes are too many to follow, the parts aren't said to la
   expect answer.options[0].outlook.verdict == :unsure and answer.was_cut_short
 }
 
+test "a warning about a job whose substitutes are too many to follow isn't given as certain" {
+  var records = long_chain()
+  records.stock["P0"] = 1
+  records.replacements[0] = only_for("DRILL", records.replacements[0])
+  answer = ask(records, "P0", 1)
+  expect warned(answer) == ["J1"] and answer.was_cut_short
+}
+
 test "a job whose substitutes weren't followed is only in doubt while some of its need remains" {
   (need, verdict) = each((1, Verdict.lasts), (2, Verdict.unsure))
   var records = long_chain()

@@ -12,7 +12,7 @@ pub type Forecast {
   pub readonly needs: List<Need>,
   pub readonly covered: List<Want>,  // as much of each need as the stock can supply
   plan: Allocation,
-  was_cut_short: Bool,
+  pub readonly was_cut_short: Bool,
 }
   claim @covered.size == @needs.size and follows_routes(@plan, @covered)
   claim every at, fits in @plan { count_of(fits) == @covered[at].quantity }
@@ -116,6 +116,7 @@ pub table Verdict | word: Str {
   short           | "SHORT"
 }
 
+// `was_cut_short` is only about the search that was made for this outlook.
 pub data Outlook { verdict: Verdict, shortages: List<Shortage>, was_cut_short: Bool }
 
 pub fn Outlook.units_lost(self) -> Int {
@@ -185,5 +186,5 @@ pub fn Forecast.after_taking(self, picks: Amounts, stock: Stock, limits: Limits)
     :lasts
   }
 
-  Outlook { verdict, shortages, was_cut_short: effort.was_cut_short or @is_in_doubt() }
+  Outlook { verdict, shortages, was_cut_short: effort.was_cut_short }
 }

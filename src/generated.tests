@@ -1,6 +1,7 @@
 // Random storerooms and questions, small enough for the model.
 import random
 import time { Date }
+import ./effort { Limits }
 import ./finder { Question }
 import ./parts { Name, Quantity }
 import ./replacement { Replacement }
@@ -60,4 +61,14 @@ pub fn random_job_question(edit rng: random.Rng, edit records: Records) -> Quest
   records.jobs.insert(rng.below(records.jobs.size + 1), own)
   part = pick(edit rng, own.parts.keys())
   Question { part, quantity: 1 + rng.below(3), machine: own.machine, job: own.id }
+}
+
+// Each search has one chance in two of getting only a few steps.
+pub fn random_limits(edit rng: random.Rng) -> Limits {
+  var limits = Limits {}
+  if rng.below(2) == 0 { limits.own_routes = rng.below(12) }
+  if rng.below(2) == 0 { limits.mix = rng.below(12) }
+  if rng.below(2) == 0 { limits.job_routes = rng.below(12) }
+  if rng.below(2) == 0 { limits.plan = rng.below(12) }
+  limits
 }

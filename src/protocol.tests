@@ -1,14 +1,17 @@
 import random
 import ./audit
-import ./generated { random_deliveries, random_job_question, random_question, random_records }
+import ./generated {
+  random_deliveries, random_job_question, random_limits, random_question, random_records,
+}
+import ./handheld
 import ./parts { StockLevel }
 import ./replacement { Replacement }
 import ./samples { job, one_way, only_for, today }
 import ./schedule { Job }
 import ./storeroom { Records }
 
-fn reply(records: Records, request: Str) -> Text {
-  reply_to(Storeroom(records), request, today) else ""
+fn reply(records: Records, request: Str, limits: Limits = Limits {}) -> Text {
+  reply_to(Storeroom(records), request, today, limits) else ""
 }
 
 // A reply without its first line.
@@ -256,4 +259,48 @@ test "what a handheld reads in a reply keeps the rules" {
     expect text.ends_with("\nEND\n")
     audit.expect_rules_kept(records, question, text)
   }
+}
+
+test "where searches give up, a reply says that it's incomplete or is just what it would have been" {
+  set_time_limit(120s)
+  var rng = random.new(4), texts = List<Text>()
+  for _ in 0..6000 {
+    (records, question) = random_case(edit rng)
+    text = reply(records, request_for(question), random_limits(edit rng))
+    audit.expect_rules_kept(records, question, text)
+    if text.ends_with("\nEND\n") { expect text == reply(records, request_for(question)) }
+    texts.push(text)
+  }
+
+  // The test has to reach each kind of reply.
+  incomplete = texts.filter(text => text.ends_with("END incomplete\n"))
+  expect texts.size - incomplete.size > 1000
+  for word in ["LASTS", "UNSURE", "SHORT", "NONE"] {
+    expect incomplete.count(text => text.contains(word)) > 100
+  }
+}
+
+test "what's said to be available is offered when it's asked for, even where searches give up" {
+  var rng = random.new(5)
+  for _ in 0..3000 {
+    (records, question) = random_case(edit rng)
+    limits = random_limits(edit rng)
+    available = handheld.read_reply(reply(records, request_for(question), limits)).available
+    fewer = Question { ..question, quantity: Quantity.of(available else 0) else continue }
+    text = reply(records, request_for(fewer), limits)
+    expect text.starts_with("OK ")
+    audit.expect_rules_kept(records, fewer, text)
+  }
+}
+
+// J1 has its A now, and could use B instead if its search got that far.
+test "a warning that a job's unfinished search couldn't rule out makes the reply incomplete" {
+  records = samples.records(
+    [("A", 1), ("B", 1)],
+    [only_for("DRILL", one_way("A", "B"))],
+    [job("J1", "2027-03-01", [("A", 1)])],
+  )
+  expect reply(records, "FIND t1 A 1 TRUCK").contains("OPTION 1 LASTS")
+  expect reply(records, "FIND t1 A 1 TRUCK", Limits { job_routes: 0 })
+    .ends_with("WARN J1 DRILL 2027-03-01 lacks 1 of 1 A was 0\nEND incomplete\n")
 }
