@@ -83,9 +83,8 @@ These are about the answer, before it's written out as text.
   that compete, and allotting them all that they could get now, is only tested.
 - The next ship is the earliest one after today.
 
-The planner, which mixes parts and shares them among jobs, isn't proved. For its plans, the rule
-that no unit is counted twice is checked on every call, and the proofs above rest on that check. A
-request that failed it would be logged and get no reply.
+The planner, which mixes parts and shares them among jobs, is proved never to count a unit twice or
+to give anyone more than they want. That it gives them all that it could is only tested.
 
 ## What's only tested
 - That options are found when there are any, that a harmless one comes first, and that the warnings

@@ -1,10 +1,12 @@
-// Allots stocked parts to those who want them. The planner proposes, and this module checks.
-import ./combination { Fit, add_picks, needed }
+// Allots stocked parts to those who want them. It numbers the parts, and the planner does the rest.
+import ./combination { Fit, add_picks, needed, needed_for_one }
 import ./effort { Effort }
 import ./parts { Amounts, Name, Stock, is_in_stock, units }
-import ./planner { Demand }
+import ./planner { Demand, is_a_use, used_by, used_by_all }
 import ./routes { Route }
 import ./tally { Tally }
+
+part proofs/allocation
 
 // A quantity, and the routes that can supply it.
 pub data Want { routes: List<Route>, quantity: Size }
@@ -40,29 +42,58 @@ pub fn leaves_room_for(allocation: [List<Fit>], taken: Amounts, stock: Stock) ->
   is_in_stock(stock, picks)
 }
 
-// Numbers the parts for the planner, and returns its counts for each want's routes.
-fn propose(stock: Stock, taken: Amounts, wants: [Want], edit effort: Effort) -> List<List<Size>> {
-  var numbers = Map<Name, Size>(), demands = List<Demand>()
-  for want in wants {
-    var ways = List<Tally>()
-    for route in want.routes {
-      var uses = Tally()
-      for part, count in route.uses() { uses.add(numbers.get_or_insert(part, numbers.size), count) }
-      ways.push(uses)
+// The planner's number for each part.
+type Numbers = Map<Name, Size>
+
+fn way_for(route: Route, edit numbers: Numbers) -> Tally {
+  proved require are_distinct(numbers)
+  claim are_distinct(numbers) and extends(numbers, old numbers)
+  claim stands_for(result, route, numbers)
+
+  var uses = Tally()
+  amounts = route.uses()
+  for part, count in amounts {
+    invariant are_distinct(numbers) and extends(numbers, old numbers) and is_a_use(uses)
+    invariant every number: Size { number < numbers.size or uses.amount(number) == 0 }
+    invariant every name: Name {
+      (if _rest.has(name) { 0 } else { units(amounts, name) })
+        == if numbers.get(name) is some(number) { uses.amount(number) } else { 0 }
     }
 
-    demands.push(Demand { ways, quantity: want.quantity })
+    uses.add(numbers.get_or_insert(part, numbers.size), count)
   }
 
-  left = numbers.map((part, _) => stock[part] - units(taken, part))
-  planner.plan(left, demands, edit effort)
+  uses
+}
+
+fn demand_for(want: Want, edit numbers: Numbers) -> Demand {
+  proved require are_distinct(numbers)
+  claim are_distinct(numbers) and extends(numbers, old numbers)
+  claim all_stand_for(result.ways, want.routes, numbers) and result.quantity == want.quantity
+
+  var ways = List<Tally>()
+  for done, route in want.routes {
+    invariant are_distinct(numbers) and extends(numbers, old numbers)
+    invariant all_stand_for(ways, want.routes[..done], numbers)
+
+    ways.push(way_for(route, edit numbers))
+  }
+
+  Demand { ways, quantity: want.quantity }
 }
 
 fn fits_of(routes: [Route], counts: [Size]) -> List<Fit> {
-  claim only_uses(result, routes)
+  proved require counts.size == routes.size
+  claim only_uses(result, routes) and result.sum(fit => fit.count) == counts.sum()
+  claim every part: Name { needed(result, part) == needed_by(counts, routes, part) }
 
   var fits = List<Fit>()
   for at, route in routes {
+    invariant every part: Name {
+      needed(fits, part)
+        == range_list(0, at).sum(done => counts[done] * needed_for_one(routes[done], part))
+    }
+
     if counts[at] > 0 { fits.push(Fit { route, count: counts[at] }) }
   }
 
@@ -71,12 +102,40 @@ fn fits_of(routes: [Route], counts: [Size]) -> List<Fit> {
 
 // Shares out what's left of the stock once `taken` is gone. Earlier wants are served first.
 pub fn allocate(stock: Stock, taken: Amounts, wants: [Want], edit effort: Effort) -> Allocation {
+  proved require is_in_stock(stock, taken)
   claim is_stocked(result, taken, stock)
   claim follows_routes(result, wants)
+  claim every at, fits in result { fits.sum(fit => fit.count) <= wants[at].quantity }
 
-  counts = propose(stock, taken, wants, edit effort)
+  var numbers = Numbers(), demands = List<Demand>()
+  for done, want in wants {
+    invariant are_distinct(numbers) and demands.size == done
+    invariant every at, demand in demands {
+      all_stand_for(demand.ways, wants[at].routes, numbers)
+        and demand.quantity == wants[at].quantity
+    }
+
+    demands.push(demand_for(want, edit numbers))
+  }
+
+  left = numbers.map((part, _) => (stock.get(part) else 0) - units(taken, part))
+  counts = planner.plan(left, demands, edit effort)
   allocation = List.filled_by(wants.size, at => fits_of(wants[at].routes, counts[at]))
-  if not leaves_room_for(allocation, taken, stock) { panic("the planner counted a unit twice") }
+  prove every part: Name {
+    allocation.sum(fits => needed(fits, part))
+      == if numbers.get(part) is some(number) { used_by_all(counts, demands, number) } else { 0 }
+  } by {
+    prove every at, fits in allocation {
+      needed(fits, part)
+        == if numbers.get(part) is some(number) {
+          used_by(counts[at], demands[at].ways, number)
+        } else {
+          0
+        }
+    } by {
+      same_by_number(counts[at], demands[at].ways, wants[at].routes, numbers, part)
+    }
+  }
 
   allocation
 }

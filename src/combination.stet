@@ -12,7 +12,7 @@ pub spec fn needed(fits: [Fit], part: Name) -> Int {
   fits.sum(fit => fit.count * needed_for_one(fit.route, part))
 }
 
-spec fn needed_for_one(route: Route, part: Name) -> Int {
+pub spec fn needed_for_one(route: Route, part: Name) -> Int {
   (route.adapters.get(part) else 0) + if part == route.part { 1 } else { 0 }
 }
 

@@ -141,6 +141,12 @@ fn ranked_options(
   stock: Stock,
   limits: Limits,
 ) -> List<Option> {
+  proved require every combination in combinations { is_in_stock(stock, combination.picks) }
+  claim result.size == combinations.size
+  claim every option in result {
+    any combination in combinations { identical(option.combination, combination) }
+  }
+
   claim every option in result {
     forecast.warns_enough(option.outlook, option.combination.picks, stock)
       and forecast.warns_only_of_losses(option.outlook.shortages)
@@ -232,10 +238,16 @@ pub fn answer(
 
   var options = ranked_options(combinations, forecast, records.stock, limits)
 
+  prove every option in options { is_usable(option.combination.fits, records, question) }
+  prove every fit in own_share.fits {
+    is_sound(fit.route, records.replacements, question.part, question.machine)
+  }
+
   // A job's own share harms nobody, but a search that gave up may have missed it.
   if total_count(own_share.fits) == question.quantity
       and options.all(option => option.outlook.verdict is :short)
       and is_in_stock(records.stock, own_share.picks) {
+    prove is_usable(own_share.fits, records, question)
     options = ranked_options([own_share], forecast, records.stock, limits) + options
     available = question.quantity
   }

@@ -2,7 +2,7 @@
 import ./allocation { Allocation, Want, allocate, follows_routes, is_stocked, leaves_room_for }
 import ./combination { Fit, total_count }
 import ./effort { Effort, Limits }
-import ./parts { Amounts, Stock }
+import ./parts { Amounts, Stock, is_in_stock }
 import ./routes { is_sound }
 import ./schedule { Need }
 import ./storeroom { Storeroom }
@@ -166,6 +166,7 @@ fn Forecast.shortages_under(self, plan: [List<Fit>]) -> List<Shortage> {
 }
 
 pub fn Forecast.after_taking(self, picks: Amounts, stock: Stock, limits: Limits) -> Outlook {
+  proved require is_in_stock(stock, picks)
   claim @warns_enough(result, picks, stock)
   claim @warns_only_of_losses(result.shortages)
 

@@ -4,7 +4,9 @@
 // later unit can't do without. So when a unit doesn't fit, the planner looks for units that it has
 // already placed and could supply another way, as in a search for an augmenting path.
 import ./effort { Effort }
-import ./tally { Tally }
+import ./tally { Tally, amount_in, entries_are_amounts }
+
+part proofs/planner
 
 // Keeps one hopeless search from using up the effort of all those after it.
 const max_rearrangements = 20_000
@@ -26,8 +28,18 @@ type Planner {
   ways: List<Way> = [],
   pools: List<Pool> = [],
 }
+  claim every count in @left { count >= 0 }
+  claim every way in @ways { way.placed >= 0 and is_a_use(way.uses) }
+
+// Whether a tally only takes parts, and puts none back.
+pub spec fn is_a_use(uses: Tally) -> Bool {
+  every part: Size { uses.amount(part) >= 0 }
+}
 
 fn Planner.add_pool(edit self, ways: [Tally]) -> Size {
+  proved require every uses in ways { is_a_use(uses) }
+  claim @has_pool(result, ways) and @conserves(old self)
+
   pool = @pools.size
   @pools.push(Pool { first_way: @ways.size, end_way: @ways.size + ways.size })
   for uses in ways {
@@ -39,13 +51,29 @@ fn Planner.add_pool(edit self, ways: [Tally]) -> Size {
 }
 
 fn Planner.moved(self, take change: Rearrangement, way: Size, units: Int) -> Rearrangement {
+  proved require @is_consistent(change)
+  claim @is_consistent(result)
+
+  spec before = change.moves
   change.moves.add(way, units)
   change.draw.add_all(@ways[way].uses, units)
+  prove every part: Size {
+    change.draw.amount(part) == draw_of(change.moves, @ways, part)
+  } by {
+    one_more_move(before, change.moves, @ways, way, units, part)
+  }
+
   change
 }
 
 // Makes a change as many times as it can, up to `limit`, and returns how many that was.
 fn Planner.repeat(edit self, change: Rearrangement, limit: Int) -> Int {
+  proved require @is_consistent(change) and limit >= 0
+  claim 0 <= result <= limit
+  claim @conserves(old self)
+
+  proof entries_are_amounts(change.draw)
+  proof entries_are_amounts(change.moves)
   var times = limit
   for entry in change.draw.entries {
     if entry.amount > 0 { times = min(times, @left[entry.key] / entry.amount) }
@@ -55,8 +83,33 @@ fn Planner.repeat(edit self, change: Rearrangement, limit: Int) -> Int {
     if entry.amount < 0 { times = min(times, @ways[entry.key].placed / -entry.amount) }
   }
 
-  for entry in change.draw.entries { @left[entry.key] -= entry.amount * times }
-  for entry in change.moves.entries { @ways[entry.key].placed += entry.amount * times }
+  prove times >= 0
+  prove every part, count in @left { change.draw.amount(part) * times <= count }
+  prove every at, way in @ways { way.placed + change.moves.amount(at) * times >= 0 }
+
+  for done, entry in change.draw.entries {
+    invariant @left.size == (old @left).size
+    invariant every part, count in old @left {
+      @left[part] == count - amount_in(change.draw.entries[..done], part) * times
+    }
+
+    @left[entry.key] -= entry.amount * times
+  }
+
+  for done, entry in change.moves.entries {
+    invariant @ways.size == (old @ways).size
+    invariant every at, way in old @ways {
+      @ways[at].uses == way.uses
+        and @ways[at].placed == way.placed + amount_in(change.moves.entries[..done], at) * times
+    }
+
+    @ways[entry.key].placed += entry.amount * times
+  }
+
+  prove every part in 0..@left.size { @holds(part) == (old self).holds(part) } by {
+    moves_change_use(old @ways, @ways, change.moves, times, part)
+  }
+
   times
 }
 
@@ -71,6 +124,9 @@ fn Planner.reliefs(
   part: Size,
   edit effort: Effort,
 ) -> List<Rearrangement> {
+  proved require @is_consistent(change)
+  claim every relief in result { @is_consistent(relief) }
+
   var reliefs = List<Rearrangement>()
   for from in @ways_using[part] {
     if not effort.spend(1) { break }
@@ -93,15 +149,25 @@ fn Planner.reliefs(
 // Changes with the same draw are only followed once. A unit may be moved back to where it was:
 // ruling that out is faster, but then some plans are missed.
 fn Planner.make_room(self, pool: Pool, edit effort: Effort) -> Rearrangement? {
+  claim if result is some(change) {
+    @is_consistent(change) and effort.steps_left < old effort.steps_left
+  }
+
+  claim effort.steps_left <= old effort.steps_left
+
   if not effort.spend(1 + pool.end_way - pool.first_way) { return none }
 
   var queue = List<Rearrangement>(), seen = Set<Tally>()
   for way in pool.first_way..pool.end_way { queue.push(@moved(Rearrangement {}, way, 1)) }
 
   for next in 0..max_rearrangements {
+    invariant every queued in queue { @is_consistent(queued) }
+
     change = copy queue.get(next) else return none
     part = @overdrawn_part(change) else return change
     for relief in take @reliefs(change, part, edit effort) {
+      invariant every queued in queue { @is_consistent(queued) }
+
       if seen.add(relief.draw) { queue.push(relief) }
     }
   }
@@ -112,6 +178,9 @@ fn Planner.make_room(self, pool: Pool, edit effort: Effort) -> Rearrangement? {
 
 // Places up to `quantity` more units in a pool, and returns how many it placed.
 fn Planner.supply(edit self, pool: Size, quantity: Size, edit effort: Effort) -> Int {
+  claim 0 <= result <= quantity
+  claim @conserves(old self)
+
   var missing: Int = quantity
   for way in @pools[pool].first_way..@pools[pool].end_way {
     if missing == 0 { break }
@@ -132,8 +201,29 @@ fn Planner.supply(edit self, pool: Size, quantity: Size, edit effort: Effort) ->
 
 // Hands one demand its units out of a pool, and returns how many come by each way.
 fn Planner.deal(edit self, pool: Size, quantity: Int) -> List<Size> {
+  proved require quantity >= 0
+  claim result.sum() <= quantity and @keeps_layout(old self)
+  claim every ways: List<Tally> {
+    if (old self).has_pool(pool, ways) {
+      result.size == ways.size and every part in 0..@left.size {
+        @holds(part) + used_by(result, ways, part) == (old self).holds(part)
+      }
+    }
+  }
+
   var counts = List<Size>(), owed = quantity
   for way in @pools[pool].first_way..@pools[pool].end_way {
+    invariant counts.size == way - @pools[pool].first_way and @ways.size == (old @ways).size
+    invariant owed >= 0 and counts.sum() + owed == quantity
+    invariant every at, each in @ways { each.uses == (old @ways)[at].uses and each.placed >= 0 }
+    invariant every ways: List<Tally> {
+      if (old self).has_pool(pool, ways) {
+        every part in 0..@left.size {
+          in_use(@ways, part) + used_by(counts, ways, part) == in_use(old @ways, part)
+        }
+      }
+    }
+
     count = min(owed, @ways[way].placed)
     @ways[way].placed -= count
     owed -= count
@@ -146,18 +236,58 @@ fn Planner.deal(edit self, pool: Size, quantity: Int) -> List<Size> {
 // Each of `ways` has the parts that one unit would use, keyed by their positions in the stock.
 pub data Demand { ways: List<Tally>, quantity: Size }
 
+// How much of a part it takes to supply these counts by these ways.
+pub spec fn used_by(counts: [Size], ways: [Tally], part: Int) -> Int {
+  range_list(0, min(counts.size, ways.size)).sum(way => counts[way] * ways[way].amount(part))
+}
+
+pub spec fn used_by_all(counts: [List<Size>], demands: [Demand], part: Int) -> Int {
+  require counts.size <= demands.size
+
+  range_list(0, counts.size).sum(at => used_by(counts[at], demands[at].ways, part))
+}
+
 // Returns how many units each demand gets by each of its ways. A demand gets as many as it can
 // without taking any from an earlier one, and its earlier ways are tried first.
 pub fn plan(stock: [Int], demands: [Demand], edit effort: Effort) -> List<List<Size>> {
+  proved require every count in stock { count >= 0 }
+  proved require every demand in demands {
+    every uses in demand.ways { is_a_use(uses) }
+  }
+
+  claim terminates
+  claim result.size == demands.size
+  claim every at, counts in result {
+    counts.size == demands[at].ways.size and counts.sum() <= demands[at].quantity
+  }
+
+  // No unit is counted twice.
+  claim every part, count in stock { used_by_all(result, demands, part) <= count }
+
   var planner = Planner { left: stock, ways_using: List.filled(stock.size, List<Size>()) }
   var pools = Map<List<Tally>, Size>(), shares = List<(Size, Int)>()
-  for demand in demands {
+  for done, demand in demands {
+    invariant shares.size == done and planner.left.size == stock.size
+    invariant every part, count in stock { planner.holds(part) == count }
+    invariant every ways, known in pools { planner.has_pool(known, ways) }
+    invariant every at, share in shares {
+      planner.has_pool(share.0, demands[at].ways) and 0 <= share.1 <= demands[at].quantity
+    }
+
     pool = pools.get_or_insert_by(demand.ways, () => planner.add_pool(demand.ways))
     shares.push((pool, planner.supply(pool, demand.quantity, edit effort)))
   }
 
   var counts = List<List<Size>>()
-  for (pool, supplied) in shares { counts.push(planner.deal(pool, supplied)) }
+  for done, (pool, supplied) in shares {
+    invariant counts.size == done and planner.left.size == stock.size
+    invariant every at, share in shares { planner.has_pool(share.0, demands[at].ways) }
+    invariant every part, count in stock {
+      planner.holds(part) + used_by_all(counts, demands, part) == count
+    }
+
+    counts.push(planner.deal(pool, supplied))
+  }
 
   counts
 }

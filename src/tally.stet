@@ -3,16 +3,49 @@
 
 pub data Entry { key: Size, amount: Int }
 
-// The entries are in order of their keys, and none is zero.
 pub type Tally { pub readonly entries: List<Entry> = [] }
+  // The entries are in order of their keys, and none is zero.
+  claim every at, entry in @entries {
+    entry.amount != 0 and every earlier in 0..at { @entries[earlier].key < entry.key }
+  }
+
+pub spec fn amount_in(entries: [Entry], key: Int) -> Int {
+  entries.sum(entry => if entry.key == key { entry.amount } else { 0 })
+}
+
+pub spec fn Tally.amount(self, key: Int) -> Int { amount_in(@entries, key) }
+
+// A key's amount is that of its one entry, or zero if it has none.
+pub proof fn entries_are_amounts(tally: Tally) {
+  claim every entry in tally.entries { tally.amount(entry.key) == entry.amount }
+  claim every key: Int {
+    tally.amount(key) == 0 or any entry in tally.entries { entry.key == key }
+  }
+
+  prove every at, entry in tally.entries { tally.amount(entry.key) == entry.amount } by {
+    sum_differs_at(
+      tally.entries,
+      at,
+      other => if other.key == entry.key { other.amount } else { 0 },
+      _ => 0,
+    )
+  }
+}
 
 pub fn Tally.new() -> Tally { Tally {} }
 
 pub fn Tally.get(self, key: Size) -> Int {
+  claim result == @amount(key)
+
+  proof entries_are_amounts(self)
   @entries.first_where(entry => entry.key == key)?.amount else 0
 }
 
 pub fn Tally.add(edit self, key: Size, amount: Int) {
+  claim every other: Int {
+    @amount(other) == (old self).amount(other) + if other == key { amount } else { 0 }
+  }
+
   at = @entries.partition_point(entry => entry.key < key)
   if @entries.get(at)?.key != key { @entries.insert(at, Entry { key, amount: 0 }) }
 
@@ -21,6 +54,10 @@ pub fn Tally.add(edit self, key: Size, amount: Int) {
 }
 
 pub fn Tally.add_all(edit self, other: Tally, times: Int) {
+  claim every key: Int {
+    @amount(key) == (old self).amount(key) + other.amount(key) * times
+  }
+
   for entry in other.entries { @add(entry.key, entry.amount * times) }
 }
 
