@@ -79,8 +79,10 @@ These are about the answer, before it's written out as text.
 - An option is `SHORT` just when it has a warning, and each warning has its job lacking more of the
   need that remains than it lacks now. That the job couldn't have been spared is only tested.
 - Once an option is taken, what's left can still supply all the jobs that it doesn't warn about, at
-  the same time and by valid substitutes, so that none lacks more than it does now. Finding the jobs
-  that compete, and allotting them all that they could get now, is only tested.
+  the same time and by valid substitutes, so that none lacks more than it does now. Allotting them all
+  that they could get now is only tested.
+- A job's need is only left out of that if it's after the next ship, or has no use for any part or
+  adapter that the request or a counted job could use. No job after the ship is counted.
 - The next ship is the earliest one after today.
 
 The planner, which mixes parts and shares them among jobs, is proved never to count a unit twice or

@@ -2,6 +2,7 @@
 import time { Date }
 import ./allocation { Allocation, Want, allocate, follows_routes, is_stocked }
 import ./combination { Combination, Fit, needed, total_count }
+import ./competition { competing_needs, misses_no_rival, needs_that_count }
 import ./effort { Effort, Limits }
 import ./forecast { Forecast, Outlook }
 import ./parts { Amounts, Name, Quantity, Stock, is_in_stock }
@@ -178,7 +179,10 @@ fn Question.drawn_for(self, need: Need) -> Size {
 
 // How the jobs that compete for a part fare with every need in full. It isn't told who's asking.
 fn forecast_now(room: Storeroom, part: Name, ship: Date?, limits: Limits) -> Forecast {
-  Forecast(room, room.related_needs(part).filter(need => need.is_due(ship)), limits)
+  claim result.needs == needs_that_count(room, part, ship)
+  claim misses_no_rival(result.needs, room, part, ship)
+
+  Forecast(room, competing_needs(room, part, ship), limits)
 }
 
 pub fn answer(
@@ -200,9 +204,16 @@ pub fn answer(
     }
   }
 
-  // Whichever job is named, an option is judged against the same picture of how the jobs fare now.
+  // The picture of how the jobs fare now leaves out no job that could lose by the request.
+  spec next_ship = next_delivery(room.records.deliveries, today)
+  spec now = forecast_now(room, question.part, next_ship, limits)
   claim if succeeds {
-    now = forecast_now(room, question.part, next_delivery(room.records.deliveries, today), limits)
+    now.needs == needs_that_count(room, question.part, next_ship)
+      and misses_no_rival(now.needs, room, question.part, next_ship)
+  }
+
+  // Whichever job is named, an option is judged against that same picture.
+  claim if succeeds {
     every option in result.options {
       blames_fairly(option.outlook, now, question)
         and hides_no_harm(option, now, question, room.records.stock)

@@ -8,7 +8,46 @@ pub data Job is Json { id: Name, machine: Name, date: Date, parts: Map<Name, Qua
 // One line of a job's list of parts.
 pub data Need { job: Name, machine: Name, date: Date, part: Name, quantity: Size }
 
+pub spec fn needs_of(job: Job) -> [Need] {
+  job.parts.entry_list().map(line => Need {
+    job: job.id,
+    machine: job.machine,
+    date: job.date,
+    part: line.key,
+    quantity: line.value,
+  })
+}
+
+pub fn by_date(jobs: [Job]) -> List<Job> {
+  claim is_permutation(result, jobs)
+  claim every at in 1..result.size { result[at - 1].date <= result[at].date }
+
+  jobs.sorted_by(job => job.date)
+}
+
+// Every line of every job, by date and then in the file's order.
+pub spec fn planned_needs(jobs: [Job]) -> [Need] {
+  claim every job in jobs {
+    every part, quantity in job.parts {
+      result.has(Need { job: job.id, machine: job.machine, date: job.date, part, quantity })
+    }
+  }
+
+  claim every need in result {
+    any job in jobs {
+      need.job == job.id
+        and need.machine == job.machine
+        and need.date == job.date
+        and job.parts.get(need.part) == need.quantity
+    }
+  }
+
+  by_date(jobs).flat_map(job => needs_of(job))
+}
+
 pub fn Job.needs(self) -> List<Need> {
+  claim result == needs_of(self)
+
   @parts.map((part, quantity) => Need { job: @id, machine: @machine, date: @date, part, quantity })
 }
 
@@ -27,6 +66,8 @@ pub fn next_delivery(deliveries: [Date], today: Date) -> Date? {
 
 // A job on the ship's own day can't count on its cargo, and an overdue job still needs its parts.
 pub fn Need.is_due(self, next_delivery: Date?) -> Bool {
+  claim result == not (next_delivery is some(arrival) and arrival < @date)
+
   ship = next_delivery else return true
   @date <= ship
 }

@@ -5,7 +5,7 @@ import settings
 import time { Date }
 import ./parts { Name, Stock }
 import ./replacement { Replacement }
-import ./schedule { Job, Need }
+import ./schedule { Job, Need, by_date, needs_of, planned_needs }
 
 // The file's contents.
 pub data Records is Json {
@@ -59,16 +59,51 @@ fn Records.check_job(self, job: Job) {
   for part, _ in job.parts { @check_part(part) }
 }
 
+// Whether all of each record's parts, adapters included, are in one family.
+spec fn keeps_records_whole(families: Map<Name, Size>, records: [Replacement]) -> Bool {
+  every record in records {
+    family = families.get(record.old_part)
+    families.get(record.new_part) == family
+      and every adapter, _ in record.adapters { families.get(adapter) == family }
+  }
+}
+
+spec fn joins(sets: graph.UnionFind, numbers: Map<Name, Size>, part: Name, other: Name) -> Bool {
+  numbers.get(part) is some(a)
+    and numbers.get(other) is some(b)
+    and sets.smallest_in_set(a) == sets.smallest_in_set(b)
+}
+
+spec fn joins_record(sets: graph.UnionFind, numbers: Map<Name, Size>, record: Replacement) -> Bool {
+  joins(sets, numbers, record.old_part, record.new_part)
+    and every adapter, _ in record.adapters { joins(sets, numbers, record.old_part, adapter) }
+}
+
 // Numbers the families of parts. Two parts are in one family if any series of records links them,
 // in any direction or as adapters. Taking a part can't affect a job that needs another family's.
 fn Records.families(self) -> Map<Name, Size> {
+  claim every part, _ in @stock { result.has(part) }
+  claim keeps_records_whole(result, @replacements)
+
   var numbers = Map<Name, Size>(), sets = graph.UnionFind.new()
   for part, _ in @stock { numbers[part] = numbers.size }
-  for record in @replacements {
-    for part in record.parts() { _ = sets.union(numbers[record.old_part], numbers[part]) }
+  for done, record in @replacements {
+    invariant every earlier in @replacements[..done] { joins_record(sets, numbers, earlier) }
+
+    parts = record.parts()
+    for at, part in parts {
+      invariant every earlier in @replacements[..done] { joins_record(sets, numbers, earlier) }
+      invariant every joined in parts[..at] { joins(sets, numbers, record.old_part, joined) }
+
+      _ = sets.union(numbers[record.old_part], numbers[part])
+    }
   }
 
-  for _, edit number in numbers { number = sets.find(number) }
+  spec positions = numbers
+  roots = sets.labels(numbers.size)
+  for _, edit number in numbers { number = roots[number] }
+  prove every part, position in positions { numbers.get(part) == sets.smallest_in_set(position) }
+
   numbers
 }
 
@@ -79,8 +114,31 @@ pub type Storeroom {
   families: Map<Name, Size>,
   needs_by_family: Map<Size, List<Need>>,
 }
+  claim every part, _ in @records.stock { @families.has(part) }
+  claim keeps_records_whole(@families, @records.replacements)
+  claim every family: Size {
+    (@needs_by_family.get(family) else [])
+      == planned_needs(@records.jobs).filter(need => @families.get(need.part) == family)
+  }
+
+pub spec fn Storeroom.are_related(self, part: Name, other: Name) -> Bool {
+  @families.get(part) == @families.get(other)
+}
+
+fn by_family(needs: [Need], families: Map<Name, Size>) -> Map<Size, List<Need>> {
+  claim every family: Size {
+    (result.get(family) else []) == needs.filter(need => families.get(need.part) == family)
+  }
+
+  var groups = Map<Size, List<Need>>()
+  for need in needs { groups.get_or_insert(families[need.part], []).push(need) }
+
+  groups
+}
 
 pub fn Storeroom.new(take records: Records) -> Storeroom fails Mistake {
+  claim if succeeds { identical(result.records, old records) }
+
   var replacements_by_part = Map<Name, List<Size>>()
   for at, record in records.replacements {
     records.check_replacement(record)
@@ -90,15 +148,19 @@ pub fn Storeroom.new(take records: Records) -> Storeroom fails Mistake {
   }
 
   families = records.families()
-  var needs_by_family = Map<Size, List<Need>>(), ids = Set<Name>()
-  for job in records.jobs.sorted_by(job => job.date) {
+  jobs = by_date(records.jobs)
+  var ids = Set<Name>()
+  for job in jobs {
     records.check_job(job)
     if not ids.add(job.id) { fail :repeated_job(job.id) }
-    for need in job.needs() {
-      needs_by_family.get_or_insert(families[need.part], []).push(need)
-    }
   }
 
+  needs = jobs.flat_map(job => job.needs())
+  prove needs == planned_needs(records.jobs) by {
+    flat_map_same(jobs, job => job.needs(), jobs, job => needs_of(job))
+  }
+
+  needs_by_family = by_family(needs, families)
   Storeroom { records, replacements_by_part, families, needs_by_family }
 }
 
@@ -109,6 +171,8 @@ pub fn Storeroom.replacements_of(self, part: Name) -> [Size] {
 
 // Returns what planned jobs need from a part's family, earliest job first.
 pub fn Storeroom.related_needs(self, part: Name) -> [Need] {
+  claim result == planned_needs(@records.jobs).filter(need => @are_related(need.part, part))
+
   @needs_by_family.get(@families[part]) else []
 }
 
