@@ -72,6 +72,8 @@ handheld can see from `as-of`. At startup, such a file makes the server exit wit
 These are about the answer, before it's written out as text.
 - Each part that's offered is reached by records that are valid for the machine, and no one-way
   record is used in reverse.
+- Unless it says that it gave up, the search for substitutes misses none: for each valid chain that's
+  in stock, it finds one to the same part with no more of any adapter.
 - Each option makes up exactly the quantity. Its pick list has the parts and every adapter of every
   record on the way, and no more of anything than is on the shelf.
 - The search for an answer ends, whatever the records are, circles included.

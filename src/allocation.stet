@@ -1,9 +1,9 @@
 // Allots stocked parts to those who want them. It numbers the parts, and the planner does the rest.
-import ./combination { Fit, add_picks, needed, needed_for_one }
+import ./combination { Fit, add_picks, needed }
 import ./effort { Effort }
 import ./parts { Amounts, Name, Stock, is_in_stock, units }
 import ./planner { Demand, is_a_use, used_by, used_by_all }
-import ./routes { Route }
+import ./routes { Route, needed_for_one }
 import ./tally { Tally }
 
 part proofs/allocation

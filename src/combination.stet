@@ -1,6 +1,6 @@
 // A way to make up a quantity, and what it takes off the shelf.
 import ./parts { Amounts, Name, units }
-import ./routes { Route }
+import ./routes { Route, needed_for_one }
 
 // Some units that are all fitted by the same route.
 pub data Fit { route: Route, count: Size }
@@ -10,10 +10,6 @@ pub fn total_count(fits: [Fit]) -> Int { fits.sum(fit => fit.count) }
 // How many units of a part these fits need, both to be fitted and as adapters.
 pub spec fn needed(fits: [Fit], part: Name) -> Int {
   fits.sum(fit => fit.count * needed_for_one(fit.route, part))
-}
-
-pub spec fn needed_for_one(route: Route, part: Name) -> Int {
-  (route.adapters.get(part) else 0) + if part == route.part { 1 } else { 0 }
 }
 
 pub fn add_picks(edit picks: Amounts, fits: [Fit]) {

@@ -1,8 +1,7 @@
 // Which of the planned jobs' needs a request has to be weighed against.
 import time { Date }
-import ./combination { needed_for_one }
 import ./parts { Name }
-import ./routes { Route, is_sound }
+import ./routes { Route, is_sound, needed_for_one }
 import ./schedule { Need, planned_needs }
 import ./storeroom { Storeroom }
 

@@ -1,8 +1,10 @@
 // Follows replacement records from a part number to the stocked parts that can stand in for it.
 import ./effort { Effort }
-import ./parts { Amounts, Name, is_in_stock, units }
+import ./parts { Amounts, Name, Stock, is_in_stock, units }
 import ./replacement { Replacement, permits }
 import ./storeroom { Storeroom }
+
+part proofs/routes
 
 // Records that fork and rejoin can lead to one part with exponentially many sets of adapters.
 // Without this limit, those would use up the effort before the parts beyond them were reached.
@@ -47,11 +49,13 @@ spec fn required(records: [Replacement], step: Step, adapter: Name) -> Int {
   record.adapters.get(adapter) else 0
 }
 
+pub spec fn needed_for_one(route: Route, part: Name) -> Int {
+  (route.adapters.get(part) else 0) + if part == route.part { 1 } else { 0 }
+}
+
 // Everything that comes off the shelf for one unit. A part can also be one of its own adapters.
 pub fn Route.uses(self) -> Amounts {
-  claim every part: Name {
-    units(result, part) == units(@adapters, part) + if part == @part { 1 } else { 0 }
-  }
+  claim every part: Name { units(result, part) == needed_for_one(self, part) }
 
   var uses = copy @adapters
   uses.get_or_insert(@part, 0) += 1
@@ -60,9 +64,20 @@ pub fn Route.uses(self) -> Amounts {
 
 // Returns this route with one more step, or none if that record can't be used from here.
 fn Route.extended(self, records: [Replacement], at: Size, machine: Name) -> Route? {
+  proved require at < records.size
   claim every wanted: Name {
     if is_sound(self, records, wanted, machine) and result is some(longer) {
       is_sound(longer, records, wanted, machine)
+    }
+  }
+
+  claim every fitted: Name {
+    (result?.part == fitted) == permits(records[at], machine, @part, fitted)
+  }
+
+  claim if result is some(longer) {
+    every adapter: Name {
+      units(longer.adapters, adapter) == needed_after(self, records[at], adapter)
     }
   }
 
@@ -72,7 +87,43 @@ fn Route.extended(self, records: [Replacement], at: Size, machine: Name) -> Rout
 }
 
 fn Route.needs_no_more_than(self, other: Route) -> Bool {
+  claim result
+    == every adapter: Name { units(@adapters, adapter) <= units(other.adapters, adapter) }
+
   @adapters.all((adapter, count) => count <= units(other.adapters, adapter))
+}
+
+// Whether the stock has enough for this many units by one route.
+pub spec fn can_supply(stock: Stock, route: Route, quantity: Int) -> Bool {
+  every part: Name {
+    quantity * needed_for_one(route, part) <= (stock.get(part) else 0)
+  }
+}
+
+pub spec fn Route.is_as_good_as(self, other: Route) -> Bool {
+  @part == other.part
+    and every adapter: Name { units(@adapters, adapter) <= units(other.adapters, adapter) }
+}
+
+fn Route.is_stocked(self, stock: Stock) -> Bool {
+  claim result == can_supply(stock, self, 1)
+
+  is_in_stock(stock, @uses())
+}
+
+// Whether a route is just the part itself, with no adapters.
+pub spec fn is_bare(route: Route, part: Name) -> Bool {
+  route.part == part and route.adapters.is_empty()
+}
+
+// Whether each valid route that's in stock was found, or else one that's as good.
+pub spec fn misses_no_route(found: [Route], room: Storeroom, wanted: Name, machine: Name) -> Bool {
+  every route: Route {
+    if is_sound(route, room.records.replacements, wanted, machine)
+        and can_supply(room.records.stock, route, 1) {
+      any other in found { other.is_as_good_as(route) }
+    }
+  }
 }
 
 // Returns the routes by which the stock can supply at least one unit, shortest first.
@@ -81,6 +132,15 @@ fn Route.needs_no_more_than(self, other: Route) -> Bool {
 // around a circle of records only adds adapters, so that's where every circle ends.
 pub fn find(room: Storeroom, wanted: Name, machine: Name, edit effort: Effort) -> List<Route> {
   claim every route in result { is_sound(route, room.records.replacements, wanted, machine) }
+  claim every route in result { can_supply(room.records.stock, route, 1) }
+
+  // A search that misses a substitute says so, and none misses the part itself.
+  claim effort.was_cut_short or misses_no_route(result, room, wanted, machine)
+  claim if old effort.was_cut_short { effort.was_cut_short }
+  claim if (room.records.stock.get(wanted) else 0) > 0 {
+    any route in result { is_bare(route, wanted) }
+  }
+
   claim terminates
 
   stock = room.records.stock
@@ -90,11 +150,26 @@ pub fn find(room: Storeroom, wanted: Name, machine: Name, edit effort: Effort) -
   routes_to[wanted] = [0]
   while next < routes.size {
     invariant every route in routes { is_sound(route, records, wanted, machine) }
+    invariant routes.size > 0 and is_bare(routes[0], wanted) and lists_by_part(routes_to, routes)
+    invariant if old effort.was_cut_short { effort.was_cut_short }
+    invariant next <= routes.size
+    invariant effort.was_cut_short
+      or every done in 0..next { is_explored(routes, routes[done], records, machine, stock) }
     decreases routes.size - next + effort.steps_left
 
     start = copy routes[next]
     spec work_left = routes.size + effort.steps_left
-    for at in room.replacements_of(start.part) {
+    spec earlier = routes
+    spec was_cut_short = effort.was_cut_short
+    positions = room.replacements_of(start.part)
+    for tried, at in positions {
+      invariant every route in routes { is_sound(route, records, wanted, machine) }
+      invariant lists_by_part(routes_to, routes) and starts_with(routes, earlier)
+      invariant if was_cut_short { effort.was_cut_short }
+      invariant effort.was_cut_short or every position in positions[..tried] {
+        is_followed(routes, start, records[position], machine, stock)
+      }
+
       invariant next < routes.size and routes.size + effort.steps_left <= work_left
 
       if not effort.spend(1 + start.steps.size + start.adapters.size) { break }
@@ -112,10 +187,20 @@ pub fn find(room: Storeroom, wanted: Name, machine: Name, edit effort: Effort) -
       routes.push(route)
     }
 
+    prove effort.was_cut_short or is_explored(routes, start, records, machine, stock)
     next += 1
   }
 
+  prove if not effort.was_cut_short { misses_no_route(routes, room, wanted, machine) } by {
+    explored_routes_miss_none(routes, room, wanted, machine)
+  }
+
   // A part that has run out was still needed above, since it may have a replacement of its own.
-  routes.retain(route => is_in_stock(stock, route.uses()))
+  spec explored = routes
+  routes.retain(route => route.is_stocked(stock))
+  prove if not effort.was_cut_short { misses_no_route(routes, room, wanted, machine) } by {
+    only_stocked_routes_matter(explored, routes, room, wanted, machine)
+  }
+
   routes
 }

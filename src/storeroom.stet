@@ -107,6 +107,18 @@ fn Records.families(self) -> Map<Name, Size> {
   numbers
 }
 
+// Whether each record is listed under its old and its new part.
+spec fn indexes(by_part: Map<Name, List<Size>>, records: [Replacement]) -> Bool {
+  has_all = every at, record in records {
+    (by_part.get(record.old_part) else []).has(at)
+      and (by_part.get(record.new_part) else []).has(at)
+  }
+
+  has_all and every _, positions in by_part {
+    every at in positions { at < records.size }
+  }
+}
+
 // Records that have been checked, with indexes into them.
 pub type Storeroom {
   pub readonly records: Records,
@@ -114,6 +126,7 @@ pub type Storeroom {
   families: Map<Name, Size>,
   needs_by_family: Map<Size, List<Need>>,
 }
+  claim indexes(@replacements_by_part, @records.replacements)
   claim every part, _ in @records.stock { @families.has(part) }
   claim keeps_records_whole(@families, @records.replacements)
   claim every family: Size {
@@ -141,10 +154,11 @@ pub fn Storeroom.new(take records: Records) -> Storeroom fails Mistake {
 
   var replacements_by_part = Map<Name, List<Size>>()
   for at, record in records.replacements {
+    invariant indexes(replacements_by_part, records.replacements[..at])
+
     records.check_replacement(record)
-    for part in [record.old_part, record.new_part] {
-      replacements_by_part.get_or_insert(part, []).push(at)
-    }
+    replacements_by_part.get_or_insert(record.old_part, []).push(at)
+    replacements_by_part.get_or_insert(record.new_part, []).push(at)
   }
 
   families = records.families()
@@ -166,6 +180,11 @@ pub fn Storeroom.new(take records: Records) -> Storeroom fails Mistake {
 
 // Returns the positions of the replacement records that have this as their old or new part.
 pub fn Storeroom.replacements_of(self, part: Name) -> [Size] {
+  claim every at in result { at < @records.replacements.size }
+  claim every at, record in @records.replacements {
+    if record.old_part == part or record.new_part == part { result.has(at) }
+  }
+
   @replacements_by_part.get(part) else []
 }
 
