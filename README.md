@@ -85,7 +85,13 @@ These are about the answer, before it's written out as text.
   that they could get now is only tested.
 - A job's need is only left out of that if it's after the next ship, or has no use for any part or
   adapter that the request or a counted job could use. No job after the ship is counted.
-- The next ship is the earliest one after today.
+- The next ship that's named is the earliest one after today.
+- A question is refused just when its part or machine isn't listed, or the job that it names isn't
+  on that machine or doesn't need that part, and the refusal says which.
+- Something is offered if there's enough of the part itself. It is too if any one chain could supply
+  the whole quantity, unless a search gave up. Finding a mix is only tested.
+- If nothing is offered, what's said to be available is less than the quantity, and can really be
+  made up. That it's the most there is, is only tested.
 
 The planner, which mixes parts and shares them among jobs, is proved never to count a unit twice or
 to give anyone more than they want. That it gives them all that it could is only tested.

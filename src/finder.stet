@@ -6,9 +6,11 @@ import ./competition { competing_needs, misses_no_rival, needs_that_count }
 import ./effort { Effort, Limits }
 import ./forecast { Forecast, Outlook }
 import ./parts { Amounts, Name, Quantity, Stock, is_in_stock }
-import ./routes { Route, is_sound }
+import ./routes { Route, can_supply, is_bare, is_sound, misses_no_route }
 import ./schedule { Need, next_delivery }
 import ./storeroom { Records, Storeroom }
+
+part proofs/finder
 
 const max_unmixed = 8
 
@@ -30,15 +32,41 @@ pub data Answer {
 
 pub type Refusal = unknown_part | unknown_machine | not_in_job
 
-// Whether someone could take these parts off the shelf, and do the whole job with them.
-spec fn is_usable(fits: [Fit], records: Records, question: Question) -> Bool {
+// Whether someone could take these parts off the shelf, and fit that many units with them.
+spec fn makes_up(fits: [Fit], quantity: Int, records: Records, question: Question) -> Bool {
   all_fit = every fit in fits {
     is_sound(fit.route, records.replacements, question.part, question.machine)
   }
 
   all_exist = every part: Name { needed(fits, part) <= (records.stock.get(part) else 0) }
 
-  all_fit and all_exist and fits.sum(fit => fit.count) == question.quantity
+  all_fit and all_exist and fits.sum(fit => fit.count) == quantity
+}
+
+// Whether they could do the whole job with them.
+spec fn is_usable(fits: [Fit], records: Records, question: Question) -> Bool {
+  makes_up(fits, question.quantity, records, question)
+}
+
+// Whether one valid route could supply the whole quantity.
+spec fn has_single_route(records: Records, question: Question) -> Bool {
+  any route: Route {
+    is_sound(route, records.replacements, question.part, question.machine)
+      and can_supply(records.stock, route, question.quantity)
+  }
+}
+
+// Why a question has to be refused, if it does.
+spec fn refusal_for(records: Records, question: Question) -> Refusal? {
+  if not records.stock.has(question.part) { return :unknown_part }
+  if not records.machines.has(question.machine) { return :unknown_machine }
+
+  id = try question.job
+  is_in_job = any job in records.jobs {
+    job.id == id and job.machine == question.machine and job.parts.has(question.part)
+  }
+
+  if is_in_job { none } else { :not_in_job }
 }
 
 // What a need comes to once the parts that are asked for have been taken.
@@ -74,28 +102,6 @@ spec fn hides_no_harm(option: Option, now: Forecast, question: Question, stock: 
   }
 }
 
-// A job is shorter than it is now just when it loses some of the share that's left after the draw.
-proof fn shares_suffice(
-  option: Option,
-  now: Forecast,
-  drawn: Forecast,
-  question: Question,
-  stock: Stock,
-) {
-  require drawn.needs.size == now.needs.size
-  require every at, need in now.needs {
-    drawn.needs[at] == Need { ..need, quantity: drawn.needs[at].quantity }
-      and drawn.needs[at].quantity == remaining(need, question)
-      and drawn.covered[at].quantity == max(remaining(need, question) - now.lacks(at), 0)
-      and identical(drawn.covered[at].routes, now.covered[at].routes)
-  }
-
-  require drawn.warns_enough(option.outlook, option.combination.picks, stock)
-  require drawn.warns_only_of_losses(option.outlook.shortages)
-
-  claim blames_fairly(option.outlook, now, question) and hides_no_harm(option, now, question, stock)
-}
-
 // Returns the combinations that make up the whole quantity by a single route.
 fn unmixed_combinations(records: Records, question: Question, found: [Route]) -> List<Combination> {
   proved require every route in found {
@@ -103,6 +109,8 @@ fn unmixed_combinations(records: Records, question: Question, found: [Route]) ->
   }
 
   claim every combination in result { is_usable(combination.fits, records, question) }
+  claim result.size > 0
+    or every route in found { not can_supply(records.stock, route, question.quantity) }
 
   var combinations = List<Combination>()
   for route in found {
@@ -127,9 +135,8 @@ fn least_harmful_mix(
     is_sound(route, records.replacements, question.part, question.machine)
   }
 
-  claim if result.sum(fit => fit.count) == question.quantity {
-    is_usable(result, records, question)
-  }
+  claim makes_up(result, result.sum(fit => fit.count), records, question)
+  claim result.sum(fit => fit.count) <= question.quantity
 
   wants = [Want { routes: found, quantity: question.quantity }] + forecast.covered
   allocate(records.stock, Amounts(), wants, edit effort)[0]
@@ -168,6 +175,11 @@ fn Question.is_for(self, need: Need) -> Bool {
 
 // Whether the job that it names, if any, is on that machine and needs that part. It needn't be due.
 fn Question.fits_its_job(self, room: Storeroom) -> Bool {
+  claim result
+    == (@job is none or any job in room.records.jobs {
+      job.id == @job and job.machine == @machine and job.parts.has(@part)
+    })
+
   @job is none or room.related_needs(@part).any(need => @is_for(need))
 }
 
@@ -220,11 +232,26 @@ pub fn answer(
     }
   }
 
-  // Whatever the replacement records are, a question about known things isn't refused or stuck.
-  claim if room.records.stock.has(question.part) and room.records.machines.has(question.machine) {
-    succeeds or question.job is not none
+  claim if succeeds { result.next_delivery == next_ship }
+
+  // Something is offered just when the whole quantity is available. Otherwise, what's said to be
+  // available can really be made up.
+  claim if succeeds and result.options.size > 0 { result.available == question.quantity }
+  claim if succeeds and result.options.is_empty() {
+    result.available < question.quantity
+      and any fits: List<Fit> { makes_up(fits, result.available, room.records, question) }
   }
 
+  // Nobody is turned away while there's enough of the part itself, or of any one substitute unless
+  // they're told that the search was cut short.
+  claim if succeeds and result.options.is_empty() {
+    (room.records.stock.get(question.part) else 0) < question.quantity
+      and (result.was_cut_short or not has_single_route(room.records, question))
+  }
+
+  // Whatever the replacement records are, a question is only refused for a mistake of its own.
+  claim succeeds == (refusal_for(room.records, question) is none)
+  claim if fails refusal { refusal == refusal_for(room.records, question) }
   claim terminates
 
   records = room.records
@@ -242,8 +269,7 @@ pub fn answer(
   found = routes.find(room, question.part, question.machine, edit route_effort)
   var combinations = unmixed_combinations(records, question, found)
   mix = least_harmful_mix(records, question, found, forecast, edit mix_effort)
-  var available = total_count(mix)
-  if available == question.quantity and combinations.all(other => other.fits != mix) {
+  if total_count(mix) == question.quantity and combinations.all(other => other.fits != mix) {
     combinations.push(Combination(mix))
   }
 
@@ -260,7 +286,6 @@ pub fn answer(
       and is_in_stock(records.stock, own_share.picks) {
     prove is_usable(own_share.fits, records, question)
     options = ranked_options([own_share], forecast, records.stock, limits) + options
-    available = question.quantity
   }
 
   prove every option in options {
@@ -270,6 +295,8 @@ pub fn answer(
     shares_suffice(option, before, forecast, question, records.stock)
   }
 
+  proof if options.is_empty() { no_single_route_suffices(found, room, question) }
+  available = if options.is_empty() { total_count(mix) } else { question.quantity }
   was_cut_short = forecast.was_cut_short
     or route_effort.was_cut_short
     or mix_effort.was_cut_short
