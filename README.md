@@ -85,6 +85,10 @@ These are about the answer, before it's written out as text.
   that they could get now is only tested.
 - A job's need is only left out of that if it's after the next ship, or has no use for any part or
   adapter that the request or a counted job could use. No job after the ship is counted.
+- An option without a warning is `UNSURE` just when a search for the jobs' shares gave up, and a job
+  that still needs a part is short of it. Otherwise it `LASTS`.
+- If any search gives up, the reply's text ends with `END incomplete`, or is `reply_too_large`. That
+  the planner never stops early without saying so is only tested.
 - The next ship that's named is the earliest one after today.
 - A question is refused just when its part or machine isn't listed, or the job that it names isn't
   on that machine or doesn't need that part, and the refusal says which.

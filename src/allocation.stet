@@ -106,6 +106,7 @@ pub fn allocate(stock: Stock, taken: Amounts, wants: [Want], edit effort: Effort
   claim is_stocked(result, taken, stock)
   claim follows_routes(result, wants)
   claim every at, fits in result { fits.sum(fit => fit.count) <= wants[at].quantity }
+  claim if succeeds { effort.has_kept_track(old effort) }
 
   var numbers = Numbers(), demands = List<Demand>()
   for done, want in wants {

@@ -14,10 +14,21 @@ pub type Effort {
   pub readonly was_cut_short: Bool = false,  // whether a search has left anything out
 }
 
+// Whether any search has given up during this call. `cut_short` is the only way to.
+pub spec fn a_search_gave_up() -> Bool { Effort.cut_short called }
+
+// Whether it's cut short just if it was already, or a search has given up during this call.
+pub spec fn Effort.has_kept_track(self, earlier: Effort) -> Bool {
+  @was_cut_short == (earlier.was_cut_short or a_search_gave_up())
+}
+
 pub fn Effort.new(steps: Size) -> Effort { Effort { steps_left: steps } }
 
 // Returns false if there aren't that many steps left, and the search then has to stop.
 pub fn Effort.spend(edit self, steps: Size) -> Bool {
+  claim result == (steps <= old @steps_left)
+  claim @was_cut_short == (old @was_cut_short or not result)
+
   if steps > @steps_left {
     @cut_short()
     return false

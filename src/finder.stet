@@ -3,8 +3,8 @@ import time { Date }
 import ./allocation { Allocation, Want, allocate, follows_routes, is_stocked }
 import ./combination { Combination, Fit, needed, total_count }
 import ./competition { competing_needs, misses_no_rival, needs_that_count }
-import ./effort { Effort, Limits }
-import ./forecast { Forecast, Outlook }
+import ./effort { Effort, Limits, a_search_gave_up }
+import ./forecast { Forecast, Outlook, Verdict }
 import ./parts { Amounts, Name, Quantity, Stock, is_in_stock }
 import ./routes { Route, can_supply, is_bare, is_sound, misses_no_route }
 import ./schedule { Need, next_delivery }
@@ -102,6 +102,15 @@ spec fn hides_no_harm(option: Option, now: Forecast, question: Question, stock: 
   }
 }
 
+// Whether an option without a warning is UNSURE just when the search for the jobs' shares gave up,
+// and left one short that still needs the part. So it only LASTS if no job is in that doubt.
+spec fn is_sure_only_if_known(outlook: Outlook, now: Forecast, question: Question) -> Bool {
+  has_doubt = now.was_cut_short
+    and any at, need in now.needs { now.lacks(at) > 0 and remaining(need, question) > 0 }
+  outlook.shortages.size > 0
+    or outlook.verdict == if has_doubt { Verdict.unsure } else { Verdict.lasts }
+}
+
 // Returns the combinations that make up the whole quantity by a single route.
 fn unmixed_combinations(records: Records, question: Question, found: [Route]) -> List<Combination> {
   proved require every route in found {
@@ -135,6 +144,8 @@ fn least_harmful_mix(
     is_sound(route, records.replacements, question.part, question.machine)
   }
 
+  claim if succeeds { effort.has_kept_track(old effort) }
+
   claim makes_up(result, result.sum(fit => fit.count), records, question)
   claim result.sum(fit => fit.count) <= question.quantity
 
@@ -155,9 +166,14 @@ fn ranked_options(
     any combination in combinations { identical(option.combination, combination) }
   }
 
+  claim if succeeds {
+    result.any(option => option.outlook.was_cut_short) == a_search_gave_up()
+  }
+
   claim every option in result {
     forecast.warns_enough(option.outlook, option.combination.picks, stock)
       and forecast.warns_only_of_losses(option.outlook.shortages)
+      and forecast.admits_doubt(option.outlook)
   }
 
   var options = combinations.map(combination => Option {
@@ -193,6 +209,7 @@ fn Question.drawn_for(self, need: Need) -> Size {
 fn forecast_now(room: Storeroom, part: Name, ship: Date?, limits: Limits) -> Forecast {
   claim result.needs == needs_that_count(room, part, ship)
   claim misses_no_rival(result.needs, room, part, ship)
+  claim if succeeds { result.was_cut_short == a_search_gave_up() }
 
   Forecast(room, competing_needs(room, part, ship), limits)
 }
@@ -222,6 +239,7 @@ pub fn answer(
   claim if succeeds {
     now.needs == needs_that_count(room, question.part, next_ship)
       and misses_no_rival(now.needs, room, question.part, next_ship)
+      and now.has_right_routes(room)
   }
 
   // Whichever job is named, an option is judged against that same picture.
@@ -229,8 +247,11 @@ pub fn answer(
     every option in result.options {
       blames_fairly(option.outlook, now, question)
         and hides_no_harm(option, now, question, room.records.stock)
+        and is_sure_only_if_known(option.outlook, now, question)
     }
   }
+
+  claim if succeeds { result.was_cut_short == a_search_gave_up() }
 
   claim if succeeds { result.next_delivery == next_ship }
 
@@ -291,6 +312,7 @@ pub fn answer(
   prove every option in options {
     blames_fairly(option.outlook, before, question)
       and hides_no_harm(option, before, question, records.stock)
+      and is_sure_only_if_known(option.outlook, before, question)
   } by {
     shares_suffice(option, before, forecast, question, records.stock)
   }

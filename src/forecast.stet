@@ -1,9 +1,9 @@
 // Works out what the planned jobs can get before the next ship, and what taking parts costs them.
 import ./allocation { Allocation, Want, allocate, follows_routes, is_stocked, leaves_room_for }
 import ./combination { Fit, total_count }
-import ./effort { Effort, Limits }
+import ./effort { Effort, Limits, a_search_gave_up }
 import ./parts { Amounts, Stock, is_in_stock }
-import ./routes { is_sound }
+import ./routes { Route, is_sound, misses_no_route }
 import ./schedule { Need }
 import ./storeroom { Storeroom }
 
@@ -19,17 +19,34 @@ pub type Forecast {
 
 spec fn count_of(fits: [Fit]) -> Int { fits.sum(fit => fit.count) }
 
+// Whether a job has only valid routes, and has all of them unless a search gave up.
+spec fn are_routes_for(found: [Route], need: Need, room: Storeroom, was_cut_short: Bool) -> Bool {
+  all_valid = every route in found {
+    is_sound(route, room.records.replacements, need.part, need.machine)
+  }
+
+  all_valid and (was_cut_short or misses_no_route(found, room, need.part, need.machine))
+}
+
+pub spec fn Forecast.has_right_routes(self, room: Storeroom) -> Bool {
+  every at, need in @needs {
+    are_routes_for(@covered[at].routes, need, room, @was_cut_short)
+  }
+}
+
 // A job may use substitutes too. If there isn't enough for all, the earlier needs are served first.
 pub fn Forecast.new(room: Storeroom, take needs: List<Need>, limits: Limits) -> Forecast {
   claim result.needs == old needs
-  claim every at, need in result.needs {
-    every route in result.covered[at].routes {
-      is_sound(route, room.records.replacements, need.part, need.machine)
-    }
-  }
+  claim result.has_right_routes(room)
+  claim if succeeds { result.was_cut_short == a_search_gave_up() }
 
   var route_effort = Effort(limits.job_routes), wants = List<Want>()
-  for need in needs {
+  for done, need in needs {
+    invariant wants.size == done
+    invariant every at, want in wants {
+      are_routes_for(want.routes, needs[at], room, route_effort.was_cut_short)
+    }
+
     found = routes.find(room, need.part, need.machine, edit route_effort)
     wants.push(Want { routes: found, quantity: need.quantity })
   }
@@ -44,6 +61,8 @@ pub fn Forecast.new(room: Storeroom, take needs: List<Need>, limits: Limits) -> 
 
 // Whether a job that looks short may not be, since a search gave up.
 fn Forecast.is_in_doubt(self) -> Bool {
+  claim result == (@was_cut_short and any at in 0..@needs.size { @lacks(at) > 0 })
+
   @was_cut_short and any at in 0..@needs.size { @covered[at].quantity < @needs[at].quantity }
 }
 
@@ -53,7 +72,7 @@ fn Forecast.is_in_doubt(self) -> Bool {
 pub fn Forecast.draw(edit self, amounts: [Size]) -> List<Fit> {
   proved require amounts.size == @needs.size
   proved require every at, amount in amounts { amount <= @needs[at].quantity }
-  claim @needs.size == amounts.size
+  claim @needs.size == amounts.size and @was_cut_short == old @was_cut_short
   claim every at, amount in amounts {
     need = (old @needs)[at]
     share = (old @covered)[at]
@@ -150,6 +169,13 @@ pub spec fn Forecast.warns_only_of_losses(self, shortages: [Shortage]) -> Bool {
   }
 }
 
+// Whether an outlook without a warning is unsure just when a search gave up and some need looks
+// short, since that need might have had a use for what's taken.
+pub spec fn Forecast.admits_doubt(self, outlook: Outlook) -> Bool {
+  has_doubt = @was_cut_short and any at in 0..@needs.size { @lacks(at) > 0 }
+  (outlook.verdict is :unsure) == (outlook.shortages.is_empty() and has_doubt)
+}
+
 fn Forecast.shortages_under(self, plan: [List<Fit>]) -> List<Shortage> {
   proved require follows_routes(plan, @covered)
   claim @is_kept_by(plan, result)
@@ -169,6 +195,8 @@ pub fn Forecast.after_taking(self, picks: Amounts, stock: Stock, limits: Limits)
   proved require is_in_stock(stock, picks)
   claim @warns_enough(result, picks, stock)
   claim @warns_only_of_losses(result.shortages)
+  claim @admits_doubt(result)
+  claim if succeeds { result.was_cut_short == a_search_gave_up() }
 
   var effort = Effort(limits.plan)
   plan = if leaves_room_for(@plan, picks, stock) {

@@ -126,6 +126,7 @@ fn Planner.reliefs(
 ) -> List<Rearrangement> {
   proved require @is_consistent(change)
   claim every relief in result { @is_consistent(relief) }
+  claim if succeeds { effort.has_kept_track(old effort) }
 
   var reliefs = List<Rearrangement>()
   for from in @ways_using[part] {
@@ -152,6 +153,8 @@ fn Planner.make_room(self, pool: Pool, edit effort: Effort) -> Rearrangement? {
   claim if result is some(change) {
     @is_consistent(change) and effort.steps_left < old effort.steps_left
   }
+
+  claim if succeeds { effort.has_kept_track(old effort) }
 
   claim effort.steps_left <= old effort.steps_left
 
@@ -180,6 +183,7 @@ fn Planner.make_room(self, pool: Pool, edit effort: Effort) -> Rearrangement? {
 fn Planner.supply(edit self, pool: Size, quantity: Size, edit effort: Effort) -> Int {
   claim 0 <= result <= quantity
   claim @conserves(old self)
+  claim if succeeds { effort.has_kept_track(old effort) }
 
   var missing: Int = quantity
   for way in @pools[pool].first_way..@pools[pool].end_way {
@@ -254,6 +258,8 @@ pub fn plan(stock: [Int], demands: [Demand], edit effort: Effort) -> List<List<S
   proved require every demand in demands {
     every uses in demand.ways { is_a_use(uses) }
   }
+
+  claim if succeeds { effort.has_kept_track(old effort) }
 
   claim terminates
   claim result.size == demands.size

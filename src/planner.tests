@@ -44,6 +44,14 @@ test "with no effort left, what fits as it is still gets placed" {
   expect counts == [[1, 0], [0]] and effort.was_cut_short
 }
 
+test "a search with too many rearrangements to try says that it gave up, though it has steps left" {
+  // Any of 16 demands could give up its kit, but the last wants more kits than there are.
+  demands = List.filled_by(16, i => demand(1, [[0], [i + 1]])) + [demand(1, [List.filled(17, 0)])]
+  var effort = Effort(100_000_000)
+  counts = plan([16] + List.filled(16, 1), demands, edit effort)
+  expect counts[16] == [0] and effort.was_cut_short and effort.steps_left > 50_000_000
+}
+
 // ## Against an exhaustive search
 
 const part_count = 6

@@ -1,7 +1,7 @@
 // Turns a request's datagram into a reply's. README.md describes both.
 import time { Date }
 import ./combination { Fit }
-import ./effort { Limits }
+import ./effort { Limits, a_search_gave_up }
 import ./finder { Answer, Option, Question }
 import ./forecast { Shortage }
 import ./parts { Name, Quantity }
@@ -73,6 +73,8 @@ fn option_lines(room: Storeroom, number: Int, option: Option) -> Text {
 // An option is sent whole or not at all, since half of one could lack an adapter. Only the best one
 // may make the reply larger than usual. Returns none if no datagram can hold it.
 fn answer_lines(room: Storeroom, tag: Name, answer: Answer) -> Text? {
+  claim if result is some(text) and answer.was_cut_short { text.ends_with("END incomplete\n") }
+
   status = if answer.options.is_empty() { "NONE" } else { "OK" }
   ship = answer.next_delivery.map(date => "{date}") else "none"
   var reply = "{status} {tag} as-of {time.Timestamp.of(room.records.as_of)} next-ship {ship}\n"
@@ -97,6 +99,14 @@ fn answer_lines(room: Storeroom, tag: Name, answer: Answer) -> Text? {
 // Returns none for a datagram that doesn't begin with FIND and a tag. No reply begins that way, so
 // a forged sender can't set two servers answering each other forever.
 pub fn reply_to(room: Storeroom, datagram: [u8], today: Date, limits: Limits = Limits {}) -> Text? {
+  // If any search gave up, the handheld is told, unless no datagram can hold the answer.
+  claim if succeeds and a_search_gave_up() {
+    result is some(reply)
+      and (reply.ends_with("END incomplete\n") or reply.ends_with(" reply_too_large\n"))
+  }
+
+  claim terminates
+
   text = datagram.utf8_lossy()
   words = text.words().list()
   ["FIND", tag_word, ..] = words[..] else return none

@@ -136,7 +136,7 @@ pub fn find(room: Storeroom, wanted: Name, machine: Name, edit effort: Effort) -
 
   // A search that misses a substitute says so, and none misses the part itself.
   claim effort.was_cut_short or misses_no_route(result, room, wanted, machine)
-  claim if old effort.was_cut_short { effort.was_cut_short }
+  claim if succeeds { effort.has_kept_track(old effort) }
   claim if (room.records.stock.get(wanted) else 0) > 0 {
     any route in result { is_bare(route, wanted) }
   }
@@ -151,7 +151,7 @@ pub fn find(room: Storeroom, wanted: Name, machine: Name, edit effort: Effort) -
   while next < routes.size {
     invariant every route in routes { is_sound(route, records, wanted, machine) }
     invariant routes.size > 0 and is_bare(routes[0], wanted) and lists_by_part(routes_to, routes)
-    invariant if old effort.was_cut_short { effort.was_cut_short }
+    invariant effort.has_kept_track(old effort)
     invariant next <= routes.size
     invariant effort.was_cut_short
       or every done in 0..next { is_explored(routes, routes[done], records, machine, stock) }
@@ -165,6 +165,7 @@ pub fn find(room: Storeroom, wanted: Name, machine: Name, edit effort: Effort) -
     for tried, at in positions {
       invariant every route in routes { is_sound(route, records, wanted, machine) }
       invariant lists_by_part(routes_to, routes) and starts_with(routes, earlier)
+      invariant effort.has_kept_track(old effort)
       invariant if was_cut_short { effort.was_cut_short }
       invariant effort.was_cut_short or every position in positions[..tried] {
         is_followed(routes, start, records[position], machine, stock)

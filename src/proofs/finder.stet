@@ -19,7 +19,9 @@ proof fn shares_suffice(
 
   require drawn.warns_enough(option.outlook, option.combination.picks, stock)
   require drawn.warns_only_of_losses(option.outlook.shortages)
+  require drawn.admits_doubt(option.outlook) and drawn.was_cut_short == now.was_cut_short
 
+  claim is_sure_only_if_known(option.outlook, now, question)
   claim blames_fairly(option.outlook, now, question) and hides_no_harm(option, now, question, stock)
 }
 
