@@ -1,7 +1,7 @@
 // Allots stocked parts to those who want them. It numbers the parts, and the planner does the rest.
 import ./combination { Fit, add_picks, needed }
 import ./effort { Effort }
-import ./parts { Amounts, Name, Stock, is_in_stock, units }
+import ./parts { Amounts, Count, Name, Stock, is_in_stock, units }
 import ./planner { Demand, is_a_use, used_by, used_by_all }
 import ./routes { Route, needed_for_one }
 import ./tally { Tally }
@@ -9,7 +9,7 @@ import ./tally { Tally }
 part proofs/allocation
 
 // A quantity, and the routes that can supply it.
-pub data Want { routes: List<Route>, quantity: Size }
+pub data Want { routes: List<Route>, quantity: Count }
 
 // What each want gets, in the same order.
 pub type Allocation = List<List<Fit>>
@@ -18,6 +18,12 @@ pub type Allocation = List<List<Fit>>
 pub spec fn is_stocked(allocation: [List<Fit>], taken: Amounts, stock: Stock) -> Bool {
   every part: Name {
     units(taken, part) + allocation.sum(fits => needed(fits, part)) <= (stock.get(part) else 0)
+  }
+}
+
+pub spec fn are_bounded(wants: [Want]) -> Bool {
+  every want in wants {
+    every route in want.routes { route.is_bounded() }
   }
 }
 
@@ -46,6 +52,7 @@ pub fn leaves_room_for(allocation: [List<Fit>], taken: Amounts, stock: Stock) ->
 type Numbers = Map<Name, Size>
 
 fn way_for(route: Route, edit numbers: Numbers) -> Tally {
+  proved require route.is_bounded()
   proved require are_distinct(numbers)
   claim are_distinct(numbers) and extends(numbers, old numbers)
   claim stands_for(result, route, numbers)
@@ -53,7 +60,8 @@ fn way_for(route: Route, edit numbers: Numbers) -> Tally {
   var uses = Tally()
   amounts = route.uses()
   for part, count in amounts {
-    invariant are_distinct(numbers) and extends(numbers, old numbers) and is_a_use(uses)
+    invariant are_distinct(numbers) and extends(numbers, old numbers)
+    invariant every number: Size { 0 <= uses.amount(number) <= planner.max_use }
     invariant every number: Size { number < numbers.size or uses.amount(number) == 0 }
     invariant every name: Name {
       (if _rest.has(name) { 0 } else { units(amounts, name) })
@@ -67,6 +75,7 @@ fn way_for(route: Route, edit numbers: Numbers) -> Tally {
 }
 
 fn demand_for(want: Want, edit numbers: Numbers) -> Demand {
+  proved require every route in want.routes { route.is_bounded() }
   proved require are_distinct(numbers)
   claim are_distinct(numbers) and extends(numbers, old numbers)
   claim all_stand_for(result.ways, want.routes, numbers) and result.quantity == want.quantity
@@ -102,6 +111,7 @@ fn fits_of(routes: [Route], counts: [Size]) -> List<Fit> {
 
 // Shares out what's left of the stock once `taken` is gone. Earlier wants are served first.
 pub fn allocate(stock: Stock, taken: Amounts, wants: [Want], edit effort: Effort) -> Allocation {
+  proved require are_bounded(wants)
   proved require is_in_stock(stock, taken)
   claim is_stocked(result, taken, stock)
   claim follows_routes(result, wants)

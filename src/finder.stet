@@ -114,7 +114,7 @@ spec fn is_sure_only_if_known(outlook: Outlook, now: Forecast, question: Questio
 // Returns the combinations that make up the whole quantity by a single route.
 fn unmixed_combinations(records: Records, question: Question, found: [Route]) -> List<Combination> {
   proved require every route in found {
-    is_sound(route, records.replacements, question.part, question.machine)
+    is_sound(route, records.replacements, question.part, question.machine) and route.is_bounded()
   }
 
   claim every combination in result { is_usable(combination.fits, records, question) }
@@ -141,7 +141,7 @@ fn least_harmful_mix(
   edit effort: Effort,
 ) -> List<Fit> {
   proved require every route in found {
-    is_sound(route, records.replacements, question.part, question.machine)
+    is_sound(route, records.replacements, question.part, question.machine) and route.is_bounded()
   }
 
   claim if succeeds { effort.has_kept_track(old effort) }

@@ -1,5 +1,7 @@
 // Works out what the planned jobs can get before the next ship, and what taking parts costs them.
-import ./allocation { Allocation, Want, allocate, follows_routes, is_stocked, leaves_room_for }
+import ./allocation {
+  Allocation, Want, allocate, are_bounded, follows_routes, is_stocked, leaves_room_for,
+}
 import ./combination { Fit, total_count }
 import ./effort { Effort, Limits, a_search_gave_up }
 import ./parts { Amounts, Stock, is_in_stock }
@@ -14,7 +16,7 @@ pub type Forecast {
   plan: Allocation,
   pub readonly was_cut_short: Bool,
 }
-  claim @covered.size == @needs.size and follows_routes(@plan, @covered)
+  claim @covered.size == @needs.size and follows_routes(@plan, @covered) and are_bounded(@covered)
   claim every at, fits in @plan { count_of(fits) == @covered[at].quantity }
 
 spec fn count_of(fits: [Fit]) -> Int { fits.sum(fit => fit.count) }
@@ -42,7 +44,7 @@ pub fn Forecast.new(room: Storeroom, take needs: List<Need>, limits: Limits) -> 
 
   var route_effort = Effort(limits.job_routes), wants = List<Want>()
   for done, need in needs {
-    invariant wants.size == done
+    invariant wants.size == done and are_bounded(wants)
     invariant every at, want in wants {
       are_routes_for(want.routes, needs[at], room, route_effort.was_cut_short)
     }

@@ -2,12 +2,13 @@
 
 const max_name_size = 64
 pub const max_quantity = 1_000_000
-const max_stock = 1_000_000_000
+pub const max_stock = 1_000_000_000
 
 // A part number, or the name of a machine or a job. It's a single word in a request or a reply.
 pub type Name = Text where is_name(it), "must be 1 to 64 printable ASCII characters, with no spaces"
 
 pub type Quantity = Int where 1 <= it <= max_quantity
+pub type Count = Int where 0 <= it <= max_quantity  // some or all of a quantity
 pub type StockLevel = Int where 0 <= it <= max_stock
 
 // How many units of each part are on the shelf.

@@ -4,12 +4,19 @@
 // later unit can't do without. So when a unit doesn't fit, the planner looks for units that it has
 // already placed and could supply another way, as in a search for an augmenting path.
 import ./effort { Effort }
+import ./parts { Count, max_quantity, max_stock }
 import ./tally { Tally, amount_in, entries_are_amounts }
 
 part proofs/planner
 
 // Keeps one hopeless search from using up the effort of all those after it.
 const max_rearrangements = 20_000
+
+// A change begins with one move, and each step of a search adds two.
+const max_moves = 2 * max_rearrangements + 1
+
+// One unit can use a part's whole stock as adapters, and fit one more.
+pub const max_use = max_stock + 1
 
 // One way to supply a unit. `uses` is keyed by part.
 type Way { pool: Size, uses: Tally, placed: Int = 0 }
@@ -28,16 +35,23 @@ type Planner {
   ways: List<Way> = [],
   pools: List<Pool> = [],
 }
-  claim every count in @left { count >= 0 }
-  claim every way in @ways { way.placed >= 0 and is_a_use(way.uses) }
+  claim every part, count in @left { count >= 0 and count + in_use(@ways, part) <= max_stock }
+  claim every way in @ways {
+    way.placed >= 0 and is_a_use(way.uses, @left.size) and way.pool < @pools.size
+  }
+  claim every pool in @pools { pool.first_way <= pool.end_way <= @ways.size }
+  claim @ways_using.size == @left.size and are_below(@ways_using, @ways.size)
 
-// Whether a tally only takes parts, and puts none back.
-pub spec fn is_a_use(uses: Tally) -> Bool {
-  every part: Size { uses.amount(part) >= 0 }
+// Whether a tally takes some of the numbered parts, and puts none back.
+pub spec fn is_a_use(uses: Tally, part_count: Int) -> Bool {
+  takes_some = any part in 0..part_count { uses.amount(part) > 0 }
+  takes_some and every part: Size {
+    0 <= uses.amount(part) <= if part < part_count { max_use } else { 0 }
+  }
 }
 
 fn Planner.add_pool(edit self, ways: [Tally]) -> Size {
-  proved require every uses in ways { is_a_use(uses) }
+  proved require every uses in ways { is_a_use(uses, @left.size) }
   claim @has_pool(result, ways) and @conserves(old self)
 
   pool = @pools.size
@@ -51,8 +65,12 @@ fn Planner.add_pool(edit self, ways: [Tally]) -> Size {
 }
 
 fn Planner.moved(self, take change: Rearrangement, way: Size, units: Int) -> Rearrangement {
-  proved require @is_consistent(change)
+  proved require @is_consistent(change) and @is_within(change, max_moves)
+  proved require way < @ways.size and (units == 1 or units == -1)
   claim @is_consistent(result)
+  claim every moves: Size {
+    if @is_within(change, moves) { @is_within(result, moves + 1) }
+  }
 
   spec before = change.moves
   change.moves.add(way, units)
@@ -68,7 +86,9 @@ fn Planner.moved(self, take change: Rearrangement, way: Size, units: Int) -> Rea
 
 // Makes a change as many times as it can, up to `limit`, and returns how many that was.
 fn Planner.repeat(edit self, change: Rearrangement, limit: Int) -> Int {
-  proved require @is_consistent(change) and limit >= 0
+  proved require @is_consistent(change)
+    and @is_within(change, max_moves)
+    and 0 <= limit <= max_quantity
   claim 0 <= result <= limit
   claim @conserves(old self)
 
@@ -86,6 +106,11 @@ fn Planner.repeat(edit self, change: Rearrangement, limit: Int) -> Int {
   prove times >= 0
   prove every part, count in @left { change.draw.amount(part) * times <= count }
   prove every at, way in @ways { way.placed + change.moves.amount(at) * times >= 0 }
+  prove every part, count in @left { count - change.draw.amount(part) * times <= max_stock } by {
+    frees_only_what_is_used(@ways, change.moves, times, part)
+  }
+
+  proof placed_is_bounded(self)
 
   for done, entry in change.draw.entries {
     invariant @left.size == (old @left).size
@@ -93,6 +118,7 @@ fn Planner.repeat(edit self, change: Rearrangement, limit: Int) -> Int {
       @left[part] == count - amount_in(change.draw.entries[..done], part) * times
     }
 
+    prove amount_in(change.draw.entries[..done], entry.key) == 0
     @left[entry.key] -= entry.amount * times
   }
 
@@ -103,6 +129,7 @@ fn Planner.repeat(edit self, change: Rearrangement, limit: Int) -> Int {
         and @ways[at].placed == way.placed + amount_in(change.moves.entries[..done], at) * times
     }
 
+    prove amount_in(change.moves.entries[..done], entry.key) == 0
     @ways[entry.key].placed += entry.amount * times
   }
 
@@ -114,6 +141,10 @@ fn Planner.repeat(edit self, change: Rearrangement, limit: Int) -> Int {
 }
 
 fn Planner.overdrawn_part(self, change: Rearrangement) -> Size? {
+  proved require @is_within(change, max_moves)
+  claim if result is some(part) { part < @left.size }
+
+  proof entries_are_amounts(change.draw)
   change.draw.entries.first_where(entry => entry.amount > @left[entry.key])?.key
 }
 
@@ -124,10 +155,17 @@ fn Planner.reliefs(
   part: Size,
   edit effort: Effort,
 ) -> List<Rearrangement> {
-  proved require @is_consistent(change)
+  proved require @is_consistent(change) and @is_within(change, max_moves - 2) and part < @left.size
   claim every relief in result { @is_consistent(relief) }
+  claim every moves in 0..max_moves {
+    if @is_within(change, moves) {
+      every relief in result { @is_within(relief, moves + 2) }
+    }
+  }
+
   claim if succeeds { effort.has_kept_track(old effort) }
 
+  proof placed_is_bounded(self)
   var reliefs = List<Rearrangement>()
   for from in @ways_using[part] {
     if not effort.spend(1) { break }
@@ -150,8 +188,11 @@ fn Planner.reliefs(
 // Changes with the same draw are only followed once. A unit may be moved back to where it was:
 // ruling that out is faster, but then some plans are missed.
 fn Planner.make_room(self, pool: Pool, edit effort: Effort) -> Rearrangement? {
+  proved require pool.first_way <= pool.end_way <= @ways.size
   claim if result is some(change) {
-    @is_consistent(change) and effort.steps_left < old effort.steps_left
+    @is_consistent(change)
+      and @is_within(change, max_moves)
+      and effort.steps_left < old effort.steps_left
   }
 
   claim if succeeds { effort.has_kept_track(old effort) }
@@ -164,12 +205,14 @@ fn Planner.make_room(self, pool: Pool, edit effort: Effort) -> Rearrangement? {
   for way in pool.first_way..pool.end_way { queue.push(@moved(Rearrangement {}, way, 1)) }
 
   for next in 0..max_rearrangements {
-    invariant every queued in queue { @is_consistent(queued) }
+    invariant every queued in queue { @is_consistent(queued) and @is_within(queued, 2 * next + 1) }
 
     change = copy queue.get(next) else return none
     part = @overdrawn_part(change) else return change
     for relief in take @reliefs(change, part, edit effort) {
-      invariant every queued in queue { @is_consistent(queued) }
+      invariant every queued in queue {
+        @is_consistent(queued) and @is_within(queued, 2 * next + 3)
+      }
 
       if seen.add(relief.draw) { queue.push(relief) }
     }
@@ -180,7 +223,8 @@ fn Planner.make_room(self, pool: Pool, edit effort: Effort) -> Rearrangement? {
 }
 
 // Places up to `quantity` more units in a pool, and returns how many it placed.
-fn Planner.supply(edit self, pool: Size, quantity: Size, edit effort: Effort) -> Int {
+fn Planner.supply(edit self, pool: Size, quantity: Count, edit effort: Effort) -> Int {
+  proved require pool < @pools.size
   claim 0 <= result <= quantity
   claim @conserves(old self)
   claim if succeeds { effort.has_kept_track(old effort) }
@@ -205,7 +249,7 @@ fn Planner.supply(edit self, pool: Size, quantity: Size, edit effort: Effort) ->
 
 // Hands one demand its units out of a pool, and returns how many come by each way.
 fn Planner.deal(edit self, pool: Size, quantity: Int) -> List<Size> {
-  proved require quantity >= 0
+  proved require pool < @pools.size and quantity >= 0
   claim result.sum() <= quantity and @keeps_layout(old self)
   claim every ways: List<Tally> {
     if (old self).has_pool(pool, ways) {
@@ -238,7 +282,7 @@ fn Planner.deal(edit self, pool: Size, quantity: Int) -> List<Size> {
 }
 
 // Each of `ways` has the parts that one unit would use, keyed by their positions in the stock.
-pub data Demand { ways: List<Tally>, quantity: Size }
+pub data Demand { ways: List<Tally>, quantity: Count }
 
 // How much of a part it takes to supply these counts by these ways.
 pub spec fn used_by(counts: [Size], ways: [Tally], part: Int) -> Int {
@@ -254,14 +298,15 @@ pub spec fn used_by_all(counts: [List<Size>], demands: [Demand], part: Int) -> I
 // Returns how many units each demand gets by each of its ways. A demand gets as many as it can
 // without taking any from an earlier one, and its earlier ways are tried first.
 pub fn plan(stock: [Int], demands: [Demand], edit effort: Effort) -> List<List<Size>> {
-  proved require every count in stock { count >= 0 }
+  proved require every count in stock { 0 <= count <= max_stock }
   proved require every demand in demands {
-    every uses in demand.ways { is_a_use(uses) }
+    every uses in demand.ways { is_a_use(uses, stock.size) }
   }
 
   claim if succeeds { effort.has_kept_track(old effort) }
 
   claim terminates
+  claim never panics
   claim result.size == demands.size
   claim every at, counts in result {
     counts.size == demands[at].ways.size and counts.sum() <= demands[at].quantity

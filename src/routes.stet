@@ -1,6 +1,6 @@
 // Follows replacement records from a part number to the stocked parts that can stand in for it.
 import ./effort { Effort }
-import ./parts { Amounts, Name, Stock, is_in_stock, units }
+import ./parts { Amounts, Name, Stock, is_in_stock, max_stock, units }
 import ./replacement { Replacement, permits }
 import ./storeroom { Storeroom }
 
@@ -51,6 +51,11 @@ spec fn required(records: [Replacement], step: Step, adapter: Name) -> Int {
 
 pub spec fn needed_for_one(route: Route, part: Name) -> Int {
   (route.adapters.get(part) else 0) + if part == route.part { 1 } else { 0 }
+}
+
+// Whether some stock could hold the adapters for one unit. That keeps the arithmetic in range.
+pub spec fn Route.is_bounded(self) -> Bool {
+  every adapter: Name { units(@adapters, adapter) <= max_stock }
 }
 
 // Everything that comes off the shelf for one unit. A part can also be one of its own adapters.
@@ -132,7 +137,9 @@ pub spec fn misses_no_route(found: [Route], room: Storeroom, wanted: Name, machi
 // around a circle of records only adds adapters, so that's where every circle ends.
 pub fn find(room: Storeroom, wanted: Name, machine: Name, edit effort: Effort) -> List<Route> {
   claim every route in result { is_sound(route, room.records.replacements, wanted, machine) }
-  claim every route in result { can_supply(room.records.stock, route, 1) }
+  claim every route in result {
+    can_supply(room.records.stock, route, 1) and route.is_bounded()
+  }
 
   // A search that misses a substitute says so, and none misses the part itself.
   claim effort.was_cut_short or misses_no_route(result, room, wanted, machine)

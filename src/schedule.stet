@@ -1,12 +1,12 @@
 // Planned maintenance, and which of it has to be done from the stock that's already here.
 import json { Json }
 import time { Date }
-import ./parts { Name, Quantity }
+import ./parts { Count, Name, Quantity }
 
 pub data Job is Json { id: Name, machine: Name, date: Date, parts: Map<Name, Quantity> }
 
 // One line of a job's list of parts.
-pub data Need { job: Name, machine: Name, date: Date, part: Name, quantity: Size }
+pub data Need { job: Name, machine: Name, date: Date, part: Name, quantity: Count }
 
 pub spec fn needs_of(job: Job) -> [Need] {
   job.parts.entry_list().map(line => Need {

@@ -32,6 +32,8 @@ pub proof fn entries_are_amounts(tally: Tally) {
   }
 }
 
+spec fn fits_an_int(amount: Int) -> Bool { -(1 << 63) <= amount < 1 << 63 }
+
 pub fn Tally.new() -> Tally { Tally {} }
 
 pub fn Tally.get(self, key: Size) -> Int {
@@ -42,10 +44,12 @@ pub fn Tally.get(self, key: Size) -> Int {
 }
 
 pub fn Tally.add(edit self, key: Size, amount: Int) {
+  proved require fits_an_int(@amount(key) + amount)
   claim every other: Int {
     @amount(other) == (old self).amount(other) + if other == key { amount } else { 0 }
   }
 
+  proof entries_are_amounts(self)
   at = @entries.partition_point(entry => entry.key < key)
   if @entries.get(at)?.key != key { @entries.insert(at, Entry { key, amount: 0 }) }
 
@@ -54,11 +58,23 @@ pub fn Tally.add(edit self, key: Size, amount: Int) {
 }
 
 pub fn Tally.add_all(edit self, other: Tally, times: Int) {
+  proved require every key: Size {
+    fits_an_int(other.amount(key) * times) and fits_an_int(@amount(key) + other.amount(key) * times)
+  }
+
   claim every key: Int {
     @amount(key) == (old self).amount(key) + other.amount(key) * times
   }
 
-  for entry in other.entries { @add(entry.key, entry.amount * times) }
+  proof entries_are_amounts(other)
+  for done, entry in other.entries {
+    invariant every key: Int {
+      @amount(key) == (old self).amount(key) + amount_in(other.entries[..done], key) * times
+    }
+
+    prove amount_in(other.entries[..done], entry.key) == 0
+    @add(entry.key, entry.amount * times)
+  }
 }
 
 test "the order of additions doesn't matter, and amounts that cancel leave nothing" (

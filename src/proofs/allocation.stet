@@ -14,9 +14,7 @@ spec fn stands_for(uses: Tally, route: Route, numbers: Numbers) -> Bool {
       == if numbers.get(part) is some(number) { uses.amount(number) } else { 0 }
   }
 
-  has_each_part
-    and is_a_use(uses)
-    and every number: Size { number < numbers.size or uses.amount(number) == 0 }
+  has_each_part and is_a_use(uses, numbers.size)
 }
 
 spec fn all_stand_for(ways: [Tally], routes: [Route], numbers: Numbers) -> Bool {

@@ -76,3 +76,51 @@ proof fn moves_change_use(before: [Way], after: [Way], moves: Tally, times: Int,
     moves_change_use(before[..last], after[..last], moves, times, part)
   }
 }
+
+// ## Why no index is out of range, and no amount overflows
+
+spec fn are_below(lists: [List<Size>], limit: Int) -> Bool {
+  every list in lists {
+    every item in list { item < limit }
+  }
+}
+
+spec fn is_bounded(tally: Tally, key_count: Int, most: Int) -> Bool {
+  every key: Size {
+    -most <= tally.amount(key) <= most and (key < key_count or tally.amount(key) == 0)
+  }
+}
+
+// Whether a change is no larger than this many moves of one unit could make it.
+spec fn Planner.is_within(self, change: Rearrangement, moves: Int) -> Bool {
+  is_bounded(change.moves, @ways.size, moves)
+    and is_bounded(change.draw, @left.size, moves * max_use)
+}
+
+proof fn placed_is_bounded(planner: Planner) {
+  claim every way in planner.ways { way.placed <= max_stock }
+
+  prove every way in planner.ways {
+    every part in 0..planner.left.size {
+      way.placed * way.uses.amount(part) <= in_use(planner.ways, part)
+    }
+  }
+}
+
+proof fn frees_only_what_is_used(ways: [Way], moves: Tally, times: Int, part: Int) {
+  require every at, way in ways {
+    way.uses.amount(part) >= 0 and way.placed + moves.amount(at) * times >= 0
+  }
+
+  claim in_use(ways, part) + draw_of(moves, ways, part) * times >= 0
+
+  last = ways.size - 1
+  if last >= 0 {
+    frees_only_what_is_used(ways[..last], moves, times, part)
+    prove in_use(ways, part)
+      == in_use(ways[..last], part) + ways[last].placed * ways[last].uses.amount(part)
+    prove draw_of(moves, ways, part)
+      == draw_of(moves, ways[..last], part) + moves.amount(last) * ways[last].uses.amount(part)
+    prove (ways[last].placed + moves.amount(last) * times) * ways[last].uses.amount(part) >= 0
+  }
+}
