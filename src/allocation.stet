@@ -1,7 +1,7 @@
 // Allots stocked parts to those who want them. It numbers the parts, and the planner does the rest.
-import ./combination { Fit, add_picks, needed }
+import ./combination { Fit, add_picks, have_bounded_routes, needed }
 import ./effort { Effort }
-import ./parts { Amounts, Count, Name, Stock, is_in_stock, units }
+import ./parts { Amounts, Count, Name, Stock, is_in_stock, max_stock, units }
 import ./planner { Demand, is_a_use, used_by, used_by_all }
 import ./routes { Route, needed_for_one }
 import ./tally { Tally }
@@ -19,6 +19,10 @@ pub spec fn is_stocked(allocation: [List<Fit>], taken: Amounts, stock: Stock) ->
   every part: Name {
     units(taken, part) + allocation.sum(fits => needed(fits, part)) <= (stock.get(part) else 0)
   }
+}
+
+pub spec fn could_be_stocked(allocation: [List<Fit>]) -> Bool {
+  every part: Name { allocation.sum(fits => needed(fits, part)) <= max_stock }
 }
 
 pub spec fn are_bounded(wants: [Want]) -> Bool {
@@ -40,6 +44,8 @@ pub spec fn follows_routes(allocation: [List<Fit>], wants: [Want]) -> Bool {
 }
 
 pub fn leaves_room_for(allocation: [List<Fit>], taken: Amounts, stock: Stock) -> Bool {
+  proved require is_in_stock(stock, taken) and could_be_stocked(allocation)
+  proved require every fits in allocation { have_bounded_routes(fits) }
   claim result == is_stocked(allocation, taken, stock)
 
   var picks = copy taken
@@ -117,6 +123,7 @@ pub fn allocate(stock: Stock, taken: Amounts, wants: [Want], edit effort: Effort
   claim follows_routes(result, wants)
   claim every at, fits in result { fits.sum(fit => fit.count) <= wants[at].quantity }
   claim if succeeds { effort.has_kept_track(old effort) }
+  claim never panics
 
   var numbers = Numbers(), demands = List<Demand>()
   for done, want in wants {

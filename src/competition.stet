@@ -44,6 +44,7 @@ pub spec fn misses_no_rival(counted: [Need], room: Storeroom, part: Name, ship: 
 }
 
 pub fn competing_needs(room: Storeroom, part: Name, ship: Date?) -> List<Need> {
+  proved require room.records.stock.has(part)
   claim result == needs_that_count(room, part, ship)
   claim misses_no_rival(result, room, part, ship)
 

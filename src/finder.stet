@@ -7,7 +7,7 @@ import ./effort { Effort, Limits, a_search_gave_up }
 import ./forecast { Forecast, Outlook, Verdict }
 import ./parts { Amounts, Name, Quantity, Stock, is_in_stock }
 import ./routes { Route, can_supply, is_bare, is_sound, misses_no_route }
-import ./schedule { Need, next_delivery }
+import ./schedule { Need, is_next_delivery, next_delivery }
 import ./storeroom { Records, Storeroom }
 
 part proofs/finder
@@ -191,6 +191,7 @@ fn Question.is_for(self, need: Need) -> Bool {
 
 // Whether the job that it names, if any, is on that machine and needs that part. It needn't be due.
 fn Question.fits_its_job(self, room: Storeroom) -> Bool {
+  proved require room.records.stock.has(@part)
   claim result
     == (@job is none or any job in room.records.jobs {
       job.id == @job and job.machine == @machine and job.parts.has(@part)
@@ -207,6 +208,7 @@ fn Question.drawn_for(self, need: Need) -> Size {
 
 // How the jobs that compete for a part fare with every need in full. It isn't told who's asking.
 fn forecast_now(room: Storeroom, part: Name, ship: Date?, limits: Limits) -> Forecast {
+  proved require room.records.stock.has(part)
   claim result.needs == needs_that_count(room, part, ship)
   claim misses_no_rival(result.needs, room, part, ship)
   claim if succeeds { result.was_cut_short == a_search_gave_up() }
@@ -251,9 +253,11 @@ pub fn answer(
     }
   }
 
-  claim if succeeds { result.was_cut_short == a_search_gave_up() }
+  claim if succeeds { result.was_cut_short == a_search_gave_up() } else { not a_search_gave_up() }
 
-  claim if succeeds { result.next_delivery == next_ship }
+  claim if succeeds {
+    is_next_delivery(result.next_delivery, room.records.deliveries, today)
+  }
 
   // Something is offered just when the whole quantity is available. Otherwise, what's said to be
   // available can really be made up.
@@ -274,6 +278,7 @@ pub fn answer(
   claim succeeds == (refusal_for(room.records, question) is none)
   claim if fails refusal { refusal == refusal_for(room.records, question) }
   claim terminates
+  claim never panics except [prelude.Slice.sum]
 
   records = room.records
   if not records.stock.has(question.part) { fail :unknown_part }

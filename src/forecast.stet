@@ -1,10 +1,11 @@
 // Works out what the planned jobs can get before the next ship, and what taking parts costs them.
 import ./allocation {
-  Allocation, Want, allocate, are_bounded, follows_routes, is_stocked, leaves_room_for,
+  Allocation, Want, allocate, are_bounded, could_be_stocked, follows_routes, is_stocked,
+  leaves_room_for,
 }
-import ./combination { Fit, total_count }
+import ./combination { Fit, needed, total_count }
 import ./effort { Effort, Limits, a_search_gave_up }
-import ./parts { Amounts, Stock, is_in_stock }
+import ./parts { Amounts, Count, Name, Stock, is_in_stock, max_stock }
 import ./routes { Route, is_sound, misses_no_route }
 import ./schedule { Need }
 import ./storeroom { Storeroom }
@@ -17,7 +18,10 @@ pub type Forecast {
   pub readonly was_cut_short: Bool,
 }
   claim @covered.size == @needs.size and follows_routes(@plan, @covered) and are_bounded(@covered)
-  claim every at, fits in @plan { count_of(fits) == @covered[at].quantity }
+  claim every at, fits in @plan {
+    count_of(fits) == @covered[at].quantity and @covered[at].quantity <= @needs[at].quantity
+  }
+  claim could_be_stocked(@plan)
 
 spec fn count_of(fits: [Fit]) -> Int { fits.sum(fit => fit.count) }
 
@@ -83,6 +87,8 @@ pub fn Forecast.draw(edit self, amounts: [Size]) -> List<Fit> {
       and identical(@covered[at].routes, share.routes)
   }
 
+  claim every part: Name { needed(result, part) <= max_stock }
+
   claim every fit in result {
     any at, amount in amounts {
       amount > 0 and any route in (old @covered)[at].routes { identical(fit.route, route) }
@@ -91,6 +97,10 @@ pub fn Forecast.draw(edit self, amounts: [Size]) -> List<Fit> {
 
   var drawn = List<Fit>()
   for at, amount in amounts {
+    invariant every part: Name {
+      needed(drawn, part) + @plan.sum(fits => needed(fits, part)) <= max_stock
+    }
+
     if amount == 0 { continue }
     from_share = min(amount, @covered[at].quantity)
     @needs[at].quantity -= amount
@@ -110,6 +120,10 @@ fn remove_units(edit fits: List<Fit>, count: Size) -> List<Fit> {
     any source in old fits { identical(fit.route, source.route) }
   }
 
+  claim every part: Name {
+    needed(fits, part) + needed(result, part) == needed(old fits, part)
+  }
+
   var removed = List<Fit>(), left = count
   for edit fit in fits {
     units = min(left, fit.count)
@@ -124,7 +138,7 @@ fn remove_units(edit fits: List<Fit>, count: Size) -> List<Fit> {
 pub spec fn Forecast.lacks(self, at: Int) -> Int { @needs[at].quantity - @covered[at].quantity }
 
 // A need that would get less than it does now.
-pub data Shortage { need: Need, missing: Int, missing_before: Int }
+pub data Shortage { need: Need, missing: Count, missing_before: Count }
 
 pub spec fn Shortage.is_about(self, need: Need) -> Bool {
   @need == Need { ..need, quantity: @need.quantity }

@@ -18,7 +18,11 @@ pub type Stock = Map<Name, StockLevel>
 pub type Amounts = Map<Name, Size>
 
 // Returns how many units of a part the amounts have.
-pub fn units(amounts: Amounts, part: Name) -> Size { amounts.get(part) else 0 }
+pub fn units(amounts: Amounts, part: Name) -> Size {
+  claim if amounts.has(part) { result == amounts[part] } else { result == 0 }
+
+  amounts.get(part) else 0
+}
 
 pub fn is_in_stock(stock: Stock, amounts: Amounts) -> Bool {
   claim result == every part: Name { units(amounts, part) <= (stock.get(part) else 0) }

@@ -37,6 +37,8 @@ fn parse_question(words: [Str]) -> Question? {
 }
 
 fn fit_line(fit: Fit) -> Text {
+  proved require fit.route.is_bounded()
+
   var line = "FIT {fit.count} {fit.route.part}"
   if fit.route.steps.size > 1 {
     line.add(" via")
@@ -60,7 +62,7 @@ fn option_lines(room: Storeroom, number: Int, option: Option) -> Text {
   var lines = "OPTION {number} {option.outlook.verdict.word}\n"
   for fit in option.combination.fits { lines.add(fit_line(fit)) }
   for part, count in option.combination.picks {
-    lines.add("TAKE {count} {part} of {room.records.stock[part]}\n")
+    lines.add("TAKE {count} {part} of {room.records.stock.get(part) else 0}\n")
   }
 
   shortages = option.outlook.shortages
@@ -74,6 +76,7 @@ fn option_lines(room: Storeroom, number: Int, option: Option) -> Text {
 // may make the reply larger than usual. Returns none if no datagram can hold it.
 fn answer_lines(room: Storeroom, tag: Name, answer: Answer) -> Text? {
   claim if result is some(text) and answer.was_cut_short { text.ends_with("END incomplete\n") }
+  claim if result is some(text) and answer.options.size > 0 { text.size <= max_reply_size }
 
   status = if answer.options.is_empty() { "NONE" } else { "OK" }
   ship = answer.next_delivery.map(date => "{date}") else "none"
@@ -82,6 +85,8 @@ fn answer_lines(room: Storeroom, tag: Name, answer: Answer) -> Text? {
 
   var is_incomplete = answer.was_cut_short
   for at, option in answer.options {
+    invariant at == 0 or reply.size + max_end_size <= max_reply_size
+
     lines = option_lines(room, at + 1, option)
     size = reply.size + lines.size + max_end_size
     if size > max_reply_size and at == 0 { return none }
@@ -96,6 +101,15 @@ fn answer_lines(room: Storeroom, tag: Name, answer: Answer) -> Text? {
   reply + if is_incomplete { "END incomplete\n" } else { "END\n" }
 }
 
+// Whether a datagram begins with FIND and a tag.
+spec fn is_request(datagram: [u8]) -> Bool {
+  words = datagram.utf8_lossy().word_list()
+  words.size >= 2
+    and words[0] == "FIND"
+    and words[1].size <= 64
+    and every byte in words[1] { '!' <= byte <= '~' }
+}
+
 // Returns none for a datagram that doesn't begin with FIND and a tag. No reply begins that way, so
 // a forged sender can't set two servers answering each other forever.
 pub fn reply_to(room: Storeroom, datagram: [u8], today: Date, limits: Limits = Limits {}) -> Text? {
@@ -105,7 +119,12 @@ pub fn reply_to(room: Storeroom, datagram: [u8], today: Date, limits: Limits = L
       and (reply.ends_with("END incomplete\n") or reply.ends_with(" reply_too_large\n"))
   }
 
+  // Whatever the records are, a request gets a reply.
+  claim (result is not none) == is_request(datagram)
   claim terminates
+
+  // A sum of counts would take trillions of the jobs' lines to overflow.
+  claim never panics except [prelude.Slice.sum]
 
   text = datagram.utf8_lossy()
   words = text.words().list()

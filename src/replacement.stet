@@ -1,6 +1,6 @@
 // A replacement record, and when it may be used.
 import json { Json }
-import ./parts { Amounts, Name, Quantity, units }
+import ./parts { Amounts, Name, Quantity, max_stock, units }
 
 // Says that `new_part` can be fitted in place of `old_part`.
 pub data Replacement is Json {
@@ -29,6 +29,7 @@ pub spec fn permits(record: Replacement, machine: Name, replaced: Name, fitted: 
 }
 
 pub fn Replacement.add_adapters_to(self, amounts: Amounts) -> Amounts {
+  proved require every part: Name { units(amounts, part) <= max_stock }
   claim every part: Name {
     units(result, part) == units(amounts, part) + (@adapters.get(part) else 0)
   }

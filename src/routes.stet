@@ -60,6 +60,7 @@ pub spec fn Route.is_bounded(self) -> Bool {
 
 // Everything that comes off the shelf for one unit. A part can also be one of its own adapters.
 pub fn Route.uses(self) -> Amounts {
+  proved require @is_bounded()
   claim every part: Name { units(result, part) == needed_for_one(self, part) }
 
   var uses = copy @adapters
@@ -69,7 +70,7 @@ pub fn Route.uses(self) -> Amounts {
 
 // Returns this route with one more step, or none if that record can't be used from here.
 fn Route.extended(self, records: [Replacement], at: Size, machine: Name) -> Route? {
-  proved require at < records.size
+  proved require at < records.size and @is_bounded()
   claim every wanted: Name {
     if is_sound(self, records, wanted, machine) and result is some(longer) {
       is_sound(longer, records, wanted, machine)
@@ -110,10 +111,16 @@ pub spec fn Route.is_as_good_as(self, other: Route) -> Bool {
     and every adapter: Name { units(@adapters, adapter) <= units(other.adapters, adapter) }
 }
 
-fn Route.is_stocked(self, stock: Stock) -> Bool {
-  claim result == can_supply(stock, self, 1)
+fn only_stocked(take routes: List<Route>, stock: Stock) -> List<Route> {
+  proved require every route in routes { route.is_bounded() }
+  claim identical(result, stocked_among(old routes, stock))
 
-  is_in_stock(stock, @uses())
+  var stocked = List<Route>()
+  for route in take routes {
+    if is_in_stock(stock, route.uses()) { stocked.push(route) }
+  }
+
+  stocked
 }
 
 // Whether a route is just the part itself, with no adapters.
@@ -149,6 +156,7 @@ pub fn find(room: Storeroom, wanted: Name, machine: Name, edit effort: Effort) -
   }
 
   claim terminates
+  claim never panics
 
   stock = room.records.stock
   records = room.records.replacements
@@ -156,7 +164,10 @@ pub fn find(room: Storeroom, wanted: Name, machine: Name, edit effort: Effort) -
   var routes_to = Map<Name, List<Size>>()
   routes_to[wanted] = [0]
   while next < routes.size {
-    invariant every route in routes { is_sound(route, records, wanted, machine) }
+    invariant every route in routes {
+      is_sound(route, records, wanted, machine) and route.is_bounded()
+    }
+
     invariant routes.size > 0 and is_bare(routes[0], wanted) and lists_by_part(routes_to, routes)
     invariant effort.has_kept_track(old effort)
     invariant next <= routes.size
@@ -170,7 +181,10 @@ pub fn find(room: Storeroom, wanted: Name, machine: Name, edit effort: Effort) -
     spec was_cut_short = effort.was_cut_short
     positions = room.replacements_of(start.part)
     for tried, at in positions {
-      invariant every route in routes { is_sound(route, records, wanted, machine) }
+      invariant every route in routes {
+        is_sound(route, records, wanted, machine) and route.is_bounded()
+      }
+
       invariant lists_by_part(routes_to, routes) and starts_with(routes, earlier)
       invariant effort.has_kept_track(old effort)
       invariant if was_cut_short { effort.was_cut_short }
@@ -205,7 +219,8 @@ pub fn find(room: Storeroom, wanted: Name, machine: Name, edit effort: Effort) -
 
   // A part that has run out was still needed above, since it may have a replacement of its own.
   spec explored = routes
-  routes.retain(route => route.is_stocked(stock))
+  routes = only_stocked(routes, stock)
+  prove can_supply(stock, explored[0], 1) == ((stock.get(wanted) else 0) > 0)
   prove if not effort.was_cut_short { misses_no_route(routes, room, wanted, machine) } by {
     only_stocked_routes_matter(explored, routes, room, wanted, machine)
   }

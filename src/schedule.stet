@@ -51,15 +51,18 @@ pub fn Job.needs(self) -> List<Need> {
   @parts.map((part, quantity) => Need { job: @id, machine: @machine, date: @date, part, quantity })
 }
 
+// Whether this is the earliest ship after today, or none if there's no such ship.
+pub spec fn is_next_delivery(ship: Date?, deliveries: [Date], today: Date) -> Bool {
+  next = ship else return every date in deliveries { date <= today }
+  deliveries.has(next)
+    and next > today
+    and every date in deliveries { date <= today or date >= next }
+}
+
 // A ship that's due today isn't the next one. Its cargo may be on the shelf already, and may have
 // to last the winter.
 pub fn next_delivery(deliveries: [Date], today: Date) -> Date? {
-  claim (result is none) == every date in deliveries { date <= today }
-  claim if result is some(next) {
-    deliveries.has(next)
-      and next > today
-      and every date in deliveries { date <= today or date >= next }
-  }
+  claim is_next_delivery(result, deliveries, today)
 
   deliveries.filter(date => date > today).min_by(date => date)
 }

@@ -190,6 +190,7 @@ pub fn Storeroom.replacements_of(self, part: Name) -> [Size] {
 
 // Returns what planned jobs need from a part's family, earliest job first.
 pub fn Storeroom.related_needs(self, part: Name) -> [Need] {
+  proved require @records.stock.has(part)
   claim result == planned_needs(@records.jobs).filter(need => @are_related(need.part, part))
 
   @needs_by_family.get(@families[part]) else []

@@ -128,6 +128,10 @@ proof fn explored_routes_miss_none(routes: [Route], room: Storeroom, wanted: Nam
   }
 }
 
+spec fn stocked_among(routes: [Route], stock: Stock) -> [Route] {
+  routes.filter(route => can_supply(stock, route, 1))
+}
+
 proof fn only_stocked_routes_matter(
   all: [Route],
   kept: [Route],
@@ -138,11 +142,7 @@ proof fn only_stocked_routes_matter(
   stock = room.records.stock
 
   require misses_no_route(all, room, wanted, machine)
-  require every route in all {
-    if can_supply(stock, route, 1) {
-      any same in kept { identical(same, route) }
-    }
-  }
+  require identical(kept, stocked_among(all, stock))
 
   claim misses_no_route(kept, room, wanted, machine)
 }
