@@ -77,8 +77,8 @@ These are about the answer, before it's written out as text.
 - Each option makes up exactly the quantity. Its pick list has the parts and every adapter of every
   record on the way, and no more of anything than is on the shelf.
 - Every datagram that begins with `FIND` and a tag has a reply worked out for it, whatever the
-  records are, circles included. That work ends, and can't panic unless a sum of counts overflows,
-  which would take trillions of the jobs' lines. That it ends in good time is only tested.
+  records are, circles included. That work ends, and never panics. That it ends in good time is only
+  tested.
 - What a warning says that a job lacks now is the same whichever job is named, or if none is.
 - An option is `SHORT` just when it has a warning, and each warning has its job lacking more of the
   need that remains than it lacks now. That the job couldn't have been spared is only tested.

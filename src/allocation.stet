@@ -21,6 +21,7 @@ pub spec fn is_stocked(allocation: [List<Fit>], taken: Amounts, stock: Stock) ->
   }
 }
 
+// Whether some stock could hold it. That keeps the arithmetic in range.
 pub spec fn could_be_stocked(allocation: [List<Fit>]) -> Bool {
   every part: Name { allocation.sum(fits => needed(fits, part)) <= max_stock }
 }
@@ -49,7 +50,17 @@ pub fn leaves_room_for(allocation: [List<Fit>], taken: Amounts, stock: Stock) ->
   claim result == is_stocked(allocation, taken, stock)
 
   var picks = copy taken
-  for fits in allocation { add_picks(edit picks, fits) }
+  for done, fits in allocation {
+    invariant every part: Name {
+      units(picks, part) == units(taken, part) + allocation[..done].sum(each => needed(each, part))
+    }
+
+    prove every part: Name { units(picks, part) + needed(fits, part) <= 2 * max_stock } by {
+      first_ones_need_no_more(allocation, done, part)
+    }
+
+    add_picks(edit picks, fits)
+  }
 
   is_in_stock(stock, picks)
 }

@@ -1,14 +1,20 @@
 // A way to make up a quantity, and what it takes off the shelf.
-import ./parts { Amounts, Count, Name, units }
+import ./parts { Amounts, Count, Name, max_quantity, units }
 import ./routes { Route, needed_for_one }
 
 // Some units that are all fitted by the same route.
 pub data Fit { route: Route, count: Count }
 
-pub fn total_count(fits: [Fit]) -> Int { fits.sum(fit => fit.count) }
+pub fn total_count(fits: [Fit]) -> Count {
+  proved require fits.sum(fit => fit.count) <= max_quantity
+
+  fits.sum(fit => fit.count)
+}
 
 // How many units of a part these fits need, both to be fitted and as adapters.
 pub spec fn needed(fits: [Fit], part: Name) -> Int {
+  claim result >= 0
+
   fits.sum(fit => fit.count * needed_for_one(fit.route, part))
 }
 
@@ -17,6 +23,28 @@ const max_picks = 1 << 56
 
 pub spec fn have_bounded_routes(fits: [Fit]) -> Bool {
   every fit in fits { fit.route.is_bounded() }
+}
+
+fn add_fit(edit picks: Amounts, fit: Fit) {
+  proved require fit.route.is_bounded()
+  proved require every part: Name {
+    units(picks, part) + fit.count * needed_for_one(fit.route, part) <= max_picks
+  }
+
+  claim never panics
+  claim every part: Name {
+    units(picks, part) == units(old picks, part) + fit.count * needed_for_one(fit.route, part)
+  }
+
+  uses = fit.route.uses()
+  for part, count in uses {
+    invariant every name: Name {
+      units(picks, name)
+        == units(old picks, name) + if _rest.has(name) { 0 } else { fit.count * units(uses, name) }
+    }
+
+    picks.get_or_insert(part, 0) += fit.count * count
+  }
 }
 
 pub fn add_picks(edit picks: Amounts, fits: [Fit]) {
@@ -28,8 +56,19 @@ pub fn add_picks(edit picks: Amounts, fits: [Fit]) {
 
   claim never panics
 
-  for fit in fits {
-    for part, count in fit.route.uses() { picks.get_or_insert(part, 0) += fit.count * count }
+  for done, fit in fits {
+    invariant every part: Name {
+      units(picks, part) == units(old picks, part) + needed(fits[..done], part)
+    }
+
+    prove every part: Name {
+      needed(fits, part)
+        == needed(fits[..done], part)
+          + fit.count * needed_for_one(fit.route, part)
+          + needed(fits[done + 1..], part)
+    }
+
+    add_fit(edit picks, fit)
   }
 }
 

@@ -278,7 +278,7 @@ pub fn answer(
   claim succeeds == (refusal_for(room.records, question) is none)
   claim if fails refusal { refusal == refusal_for(room.records, question) }
   claim terminates
-  claim never panics except [prelude.Slice.sum]
+  claim never panics
 
   records = room.records
   if not records.stock.has(question.part) { fail :unknown_part }
@@ -307,7 +307,7 @@ pub fn answer(
   }
 
   // A job's own share harms nobody, but a search that gave up may have missed it.
-  if total_count(own_share.fits) == question.quantity
+  if own_share.fits.sum(fit => i128(fit.count)) == question.quantity
       and options.all(option => option.outlook.verdict is :short)
       and is_in_stock(records.stock, own_share.picks) {
     prove is_usable(own_share.fits, records, question)

@@ -5,7 +5,7 @@ import ./allocation {
 }
 import ./combination { Fit, needed, total_count }
 import ./effort { Effort, Limits, a_search_gave_up }
-import ./parts { Amounts, Count, Name, Stock, is_in_stock, max_stock }
+import ./parts { Amounts, Count, Name, Stock, is_in_stock, max_quantity, max_stock }
 import ./routes { Route, is_sound, misses_no_route }
 import ./schedule { Need }
 import ./storeroom { Storeroom }
@@ -54,6 +54,7 @@ pub fn Forecast.new(room: Storeroom, take needs: List<Need>, limits: Limits) -> 
     }
 
     found = routes.find(room, need.part, need.machine, edit route_effort)
+    prove are_routes_for(found, need, room, route_effort.was_cut_short)
     wants.push(Want { routes: found, quantity: need.quantity })
   }
 
@@ -100,6 +101,9 @@ pub fn Forecast.draw(edit self, amounts: [Size]) -> List<Fit> {
     invariant every part: Name {
       needed(drawn, part) + @plan.sum(fits => needed(fits, part)) <= max_stock
     }
+
+    invariant @covered.size == @needs.size
+    invariant every each, share in @covered { share.quantity <= @needs[each].quantity }
 
     if amount == 0 { continue }
     from_share = min(amount, @covered[at].quantity)
@@ -154,8 +158,9 @@ pub table Verdict | word: Str {
 // `was_cut_short` is only about the search that was made for this outlook.
 pub data Outlook { verdict: Verdict, shortages: List<Shortage>, was_cut_short: Bool }
 
-pub fn Outlook.units_lost(self) -> Int {
-  @shortages.sum(shortage => shortage.missing - shortage.missing_before)
+// Nothing limits the number of jobs, so a total over them is an i128.
+pub fn Outlook.units_lost(self) -> i128 {
+  @shortages.sum(shortage => i128(shortage.missing - shortage.missing_before))
 }
 
 // Whether this plan gives each need all that it's covered for now, unless there's a warning for it.
@@ -193,6 +198,7 @@ pub spec fn Forecast.admits_doubt(self, outlook: Outlook) -> Bool {
 }
 
 fn Forecast.shortages_under(self, plan: [List<Fit>]) -> List<Shortage> {
+  proved require every fits in plan { count_of(fits) <= max_quantity }
   proved require follows_routes(plan, @covered)
   claim @is_kept_by(plan, result)
   claim @warns_only_of_losses(result)

@@ -122,9 +122,7 @@ pub fn reply_to(room: Storeroom, datagram: [u8], today: Date, limits: Limits = L
   // Whatever the records are, a request gets a reply.
   claim (result is not none) == is_request(datagram)
   claim terminates
-
-  // A sum of counts would take trillions of the jobs' lines to overflow.
-  claim never panics except [prelude.Slice.sum]
+  claim never panics
 
   text = datagram.utf8_lossy()
   words = text.words().list()

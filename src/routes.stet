@@ -130,6 +130,7 @@ pub spec fn is_bare(route: Route, part: Name) -> Bool {
 
 // Whether each valid route that's in stock was found, or else one that's as good.
 pub spec fn misses_no_route(found: [Route], room: Storeroom, wanted: Name, machine: Name) -> Bool {
+  opaque
   every route: Route {
     if is_sound(route, room.records.replacements, wanted, machine)
         and can_supply(room.records.stock, route, 1) {

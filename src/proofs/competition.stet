@@ -13,6 +13,11 @@ proof fn route_stays_in_family(
   claim room.are_related(part, wanted)
 
   prove every at in 0..route.steps.size { room.are_related(route.steps[at].part, wanted) }
+  prove every step in route.steps {
+    record = room.records.replacements[step.record]
+    room.are_related(record.old_part, wanted)
+      and (room.are_related(part, wanted) or not record.adapters.has(part))
+  }
 }
 
 proof fn only_uses_its_family(room: Storeroom, wanted: Name, machine: Name, part: Name) {

@@ -63,6 +63,17 @@ proof fn one_more_move(before: Tally, after: Tally, ways: [Way], way: Size, unit
   )
 }
 
+proof fn last_way_adds_its_own(ways: [Way], moves: Tally, part: Int) {
+  last = ways.size - 1
+
+  require last >= 0
+
+  claim in_use(ways, part)
+    == in_use(ways[..last], part) + ways[last].placed * ways[last].uses.amount(part)
+  claim draw_of(moves, ways, part)
+    == draw_of(moves, ways[..last], part) + moves.amount(last) * ways[last].uses.amount(part)
+}
+
 proof fn moves_change_use(before: [Way], after: [Way], moves: Tally, times: Int, part: Int) {
   require after.size == before.size
   require every at, way in before {
@@ -74,6 +85,8 @@ proof fn moves_change_use(before: [Way], after: [Way], moves: Tally, times: Int,
   last = before.size - 1
   if last >= 0 {
     moves_change_use(before[..last], after[..last], moves, times, part)
+    last_way_adds_its_own(before, moves, part)
+    last_way_adds_its_own(after, moves, part)
   }
 }
 
@@ -117,10 +130,7 @@ proof fn frees_only_what_is_used(ways: [Way], moves: Tally, times: Int, part: In
   last = ways.size - 1
   if last >= 0 {
     frees_only_what_is_used(ways[..last], moves, times, part)
-    prove in_use(ways, part)
-      == in_use(ways[..last], part) + ways[last].placed * ways[last].uses.amount(part)
-    prove draw_of(moves, ways, part)
-      == draw_of(moves, ways[..last], part) + moves.amount(last) * ways[last].uses.amount(part)
+    last_way_adds_its_own(ways, moves, part)
     prove (ways[last].placed + moves.amount(last) * times) * ways[last].uses.amount(part) >= 0
   }
 }
