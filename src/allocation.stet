@@ -55,10 +55,6 @@ pub fn leaves_room_for(allocation: [List<Fit>], taken: Amounts, stock: Stock) ->
       units(picks, part) == units(taken, part) + allocation[..done].sum(each => needed(each, part))
     }
 
-    prove every part: Name { units(picks, part) + needed(fits, part) <= 2 * max_stock } by {
-      first_ones_need_no_more(allocation, done, part)
-    }
-
     add_picks(edit picks, fits)
   }
 
@@ -99,7 +95,6 @@ fn demand_for(want: Want, edit numbers: Numbers) -> Demand {
 
   var ways = List<Tally>()
   for done, route in want.routes {
-    invariant are_distinct(numbers) and extends(numbers, old numbers)
     invariant all_stand_for(ways, want.routes[..done], numbers)
 
     ways.push(way_for(route, edit numbers))

@@ -144,7 +144,6 @@ fn Planner.overdrawn_part(self, change: Rearrangement) -> Size? {
   proved require @is_within(change, max_moves)
   claim if result is some(part) { part < @left.size }
 
-  proof entries_are_amounts(change.draw)
   change.draw.entries.first_where(entry => entry.amount > @left[entry.key])?.key
 }
 

@@ -85,8 +85,6 @@ fn answer_lines(room: Storeroom, tag: Name, answer: Answer) -> Text? {
 
   var is_incomplete = answer.was_cut_short
   for at, option in answer.options {
-    invariant at == 0 or reply.size + max_end_size <= max_reply_size
-
     lines = option_lines(room, at + 1, option)
     size = reply.size + lines.size + max_end_size
     if size > max_reply_size and at == 0 { return none }

@@ -21,15 +21,6 @@ pub proof fn entries_are_amounts(tally: Tally) {
   claim every key: Int {
     tally.amount(key) == 0 or any entry in tally.entries { entry.key == key }
   }
-
-  prove every at, entry in tally.entries { tally.amount(entry.key) == entry.amount } by {
-    sum_differs_at(
-      tally.entries,
-      at,
-      other => if other.key == entry.key { other.amount } else { 0 },
-      _ => 0,
-    )
-  }
 }
 
 spec fn fits_an_int(amount: Int) -> Bool { -(1 << 63) <= amount < 1 << 63 }
@@ -39,7 +30,6 @@ pub fn Tally.new() -> Tally { Tally {} }
 pub fn Tally.get(self, key: Size) -> Int {
   claim result == @amount(key)
 
-  proof entries_are_amounts(self)
   @entries.first_where(entry => entry.key == key)?.amount else 0
 }
 
@@ -49,7 +39,6 @@ pub fn Tally.add(edit self, key: Size, amount: Int) {
     @amount(other) == (old self).amount(other) + if other == key { amount } else { 0 }
   }
 
-  proof entries_are_amounts(self)
   at = @entries.partition_point(entry => entry.key < key)
   if @entries.get(at)?.key != key { @entries.insert(at, Entry { key, amount: 0 }) }
 

@@ -45,9 +45,3 @@ proof fn same_by_number(
   claim needed_by(counts, routes, part)
     == if numbers.get(part) is some(number) { used_by(counts, ways, number) } else { 0 }
 }
-
-proof fn first_ones_need_no_more(allocation: [List<Fit>], last: Int, part: Name) {
-  require 0 <= last < allocation.size
-  claim allocation[..last].sum(fits => needed(fits, part)) + needed(allocation[last], part)
-    <= allocation.sum(fits => needed(fits, part))
-}

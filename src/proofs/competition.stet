@@ -12,7 +12,6 @@ proof fn route_stays_in_family(
   require needed_for_one(route, part) > 0
   claim room.are_related(part, wanted)
 
-  prove every at in 0..route.steps.size { room.are_related(route.steps[at].part, wanted) }
   prove every step in route.steps {
     record = room.records.replacements[step.record]
     room.are_related(record.old_part, wanted)

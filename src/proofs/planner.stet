@@ -86,7 +86,6 @@ proof fn moves_change_use(before: [Way], after: [Way], moves: Tally, times: Int,
   if last >= 0 {
     moves_change_use(before[..last], after[..last], moves, times, part)
     last_way_adds_its_own(before, moves, part)
-    last_way_adds_its_own(after, moves, part)
   }
 }
 
@@ -113,6 +112,7 @@ spec fn Planner.is_within(self, change: Rearrangement, moves: Int) -> Bool {
 proof fn placed_is_bounded(planner: Planner) {
   claim every way in planner.ways { way.placed <= max_stock }
 
+  // Each way uses some part, so it can't have more units than there are of that part.
   prove every way in planner.ways {
     every part in 0..planner.left.size {
       way.placed * way.uses.amount(part) <= in_use(planner.ways, part)
@@ -131,6 +131,5 @@ proof fn frees_only_what_is_used(ways: [Way], moves: Tally, times: Int, part: In
   if last >= 0 {
     frees_only_what_is_used(ways[..last], moves, times, part)
     last_way_adds_its_own(ways, moves, part)
-    prove (ways[last].placed + moves.amount(last) * times) * ways[last].uses.amount(part) >= 0
   }
 }

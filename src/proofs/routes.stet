@@ -89,10 +89,7 @@ proof fn some_route_keeps_up(
 
   claim any route in routes { keeps_up(route, goal.steps, count, records, wanted) }
 
-  if count == 0 {
-    prove keeps_up(routes[0], goal.steps, 0, records, wanted)
-    return
-  }
+  if count == 0 { return }
 
   some_route_keeps_up(routes, goal, count - 1, room, wanted, machine)
   if routes.first_where(route => keeps_up(route, goal.steps, count - 1, records, wanted))
