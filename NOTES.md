@@ -46,8 +46,8 @@
 - A route isn't offered if an earlier one reaches the same part with no more of any adapter.
 - A search gives up after a fixed number of steps, which allows a chain of some 600 records from the
   part that's asked for, or at 16 sets of adapters for one part. If any search gives up, a job's
-  included, the reply says `END incomplete`. An option is then only `LASTS` if every job can still
-  get all that it needs.
+  included, the reply says `END incomplete`. If that was in working out what the jobs lack now, an
+  option is only `LASTS` if each job that counts can still get all that it needs.
 - A reply is at most 1,400 bytes, unless its first option needs more, up to 60,000. An option is
   never cut to fit.
 - A datagram gets no reply if it's over 512 bytes, or doesn't begin with `FIND` and a valid tag.

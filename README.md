@@ -69,45 +69,51 @@ with a mistake, such as an unlisted part, is logged and the last good one stays 
 handheld can see from `as-of`. At startup, such a file makes the server exit with 2.
 
 ## What's proved
-These are about the answer, before it's written out as text.
+The proofs begin with the records as they were read from the file. These are about the answer, before
+it's written out as text.
 - Each part that's offered is reached by records that are valid for the machine, and no one-way
   record is used in reverse.
-- Unless it says that it gave up, the search for substitutes misses none: for each valid chain that's
-  in stock, it finds one to the same part with no more of any adapter.
 - Each option makes up exactly the quantity. Its pick list has the parts and every adapter of every
   record on the way, and no more of anything than is on the shelf.
-- Every datagram that begins with `FIND` and a tag has a reply worked out for it, whatever the
-  records are, circles included. That work ends, and never panics. That it ends in good time is only
-  tested.
-- What a warning says that a job lacks now is the same whichever job is named, or if none is.
-- An option is `SHORT` just when it has a warning, and each warning has its job lacking more of the
-  need that remains than it lacks now. That the job couldn't have been spared is only tested.
-- Once an option is taken, what's left can still supply all the jobs that it doesn't warn about, at
-  the same time and by valid substitutes, so that none lacks more than it does now. Allotting them all
-  that they could get now is only tested.
-- A job's need is only left out of that if it's after the next ship, or has no use for any part or
-  adapter that the request or a counted job could use. No job after the ship is counted.
-- An option without a warning is `UNSURE` just when a search for the jobs' shares gave up, and a job
-  that still needs a part is short of it. Otherwise it `LASTS`.
-- If any search gives up, the reply's text ends with `END incomplete`, or is `reply_too_large`. That
-  the planner never stops early without saying so is only tested.
-- The next ship that's named is the earliest one after today.
-- A question is refused just when its part or machine isn't listed, or the job that it names isn't
-  on that machine or doesn't need that part, and the refusal says which.
+- The planner, which mixes parts and shares them among jobs, never counts a unit twice or gives
+  anyone more than they want. That it gives them all that it could is only tested.
+- Unless it says that it gave up, the search for substitutes misses none, for a request or a job. For
+  each valid chain that's in stock, it finds one to the same part with no more of any adapter.
 - Something is offered if there's enough of the part itself. It is too if any one chain could supply
   the whole quantity, unless a search gave up. Finding a mix is only tested.
 - If nothing is offered, what's said to be available is less than the quantity, and can really be
-  made up. That it's the most there is, is only tested.
+  made up. That no more could be is only tested.
+- A question is refused just when its part or machine isn't listed, or no job of that name is on that
+  machine and needs that part. It gets the matching error.
+- The next ship that's named is the earliest one after today, and no job after it is counted. Any
+  other job's need is counted, unless it has no use for any part or adapter that the request or a
+  counted need could use.
+- What a warning says that a job lacks now is the same whichever job is named, or if none is. That
+  it's the right number is only tested.
+- An option is `SHORT` just when it has a warning, and each warning has its job lacking more of the
+  need that remains than it lacks now. That the job couldn't have been spared is only tested.
+- Once an option is taken, what's left can still supply all the counted needs that it doesn't warn
+  about, at the same time and by valid substitutes, so that none lacks more than it does now.
+- An option without a warning is `UNSURE` just when a search for the jobs' present shares gave up,
+  and left short a counted need that still remains. Otherwise it `LASTS`.
 
-The planner, which mixes parts and shares them among jobs, is proved never to count a unit twice or
-to give anyone more than they want. That it gives them all that it could is only tested.
+These are about the reply's text.
+- If any search gives up, the reply ends with `END incomplete`, or is `reply_too_large`. That the
+  planner never stops early without saying so is only tested.
+- A reply is worked out for every request that begins with `FIND` and a tag, whatever the records
+  are, circles included. That work ends, and never panics. That it fits in a request's time and
+  memory, and is then sent, is only tested.
 
 ## What's only tested
 - That options are found when there are any, that a harmless one comes first, and that the warnings
   are exactly right. These are compared with a model that tries everything, on 6,000 small storerooms.
   In half of them, the request names a job.
+- That the `FIT`, `TAKE` and `WARN` lines say what the answer does. On 3,000 more storerooms, each
+  reply is read back and held against the records and the model.
+- That `LASTS` can be trusted where searches give up, and that a reply with a plain `END` lost
+  nothing to a limit. Those are read back on 6,000 more, with limits of only a few steps.
 - That a job is offered its own share without a warning, even where a search gives up.
-- The protocol's text, the file's checks, reloading and stopping.
+- The rest of the protocol's text, the file's checks, reloading and stopping.
 - Speed. With 100,000 parts and 20,000 jobs, a reply took about a millisecond at most, and the
   server held 75 MB. When one scarce kit linked most of those parts, a reply took half a second and
   was often `UNSURE`, and a flood of them took 1 GB.
@@ -115,4 +121,5 @@ to give anyone more than they want. That it gives them all that it could is only
 ## The code
 In src/, **main** has the socket, **protocol** the text, and **storeroom** the file. **finder**
 answers a question. It gets chains of records from **routes**, mixes from **allocation** and its
-**planner**, and warnings from **forecast**.
+**planner**, the needs that count from **competition**, and warnings from **forecast**. src/proofs/
+has the lemmas.
