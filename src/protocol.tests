@@ -177,6 +177,37 @@ test "a warning for the named job is about the need that remains" {
     """
 }
 
+// All three jobs can be done, in just one way: WO-1 gets an X, WO-2 a Z with no adapter, and WO-3
+// the Y and a Z with an X.
+fn tight_fit() -> Records {
+  work_orders(
+    [("A", 0), ("B", 0), ("C", 0), ("X", 2), ("Y", 1), ("Z", 2)],
+    [
+      one_way("A", "Y"),
+      one_way("A", "X"),
+      one_way("B", "Z", [("Z", 1)]),
+      one_way("B", "Z", [("X", 1)]),
+      one_way("B", "Z"),
+      one_way("C", "Z", [("X", 1)]),
+      one_way("C", "Y", [("X", 1)]),
+      one_way("C", "X", [("X", 1)]),
+      one_way("C", "Y"),
+    ],
+    [[("A", 1)], [("B", 1)], [("C", 2)]],
+  )
+}
+
+test "a job is warned about even if it's only supplied now by moving every job before it" {
+  expect body(tight_fit(), "FIND t1 Y 1 TRUCK-1") == """
+    OPTION 1 SHORT
+    FIT 1 Y
+    TAKE 1 Y of 1
+    WARN WO-3 LOADER-1 2027-04-01 lacks 1 of 2 C was 0
+    END
+
+    """
+}
+
 test "a named job has to be on that machine, and need that part" {
   rest = each("A 1 DRILL J9", "A 1 TRUCK J1", "B 1 DRILL J1")
   expect reply(drill_job(), "FIND t1 {rest}") == "ERROR t1 not_in_job\n"
