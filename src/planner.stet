@@ -182,6 +182,42 @@ fn Planner.reliefs(
   reliefs
 }
 
+// One placed unit, supplied by another way of its pool.
+data Swap { from: Size, to: Size }
+
+spec fn Planner.can_swap(self, from: Int, to: Int) -> Bool {
+  @ways.get(from) is some(way)
+    and way.placed > 0
+    and @pools.get(way.pool) is some(pool)
+    and pool.first_way <= to < pool.end_way
+}
+
+spec fn moved_from(swaps: [Swap], way: Int) -> Int { swaps.count(each => each.from == way) }
+
+spec fn Planner.can_make(self, swaps: [Swap]) -> Bool {
+  has_units = every at, way in @ways { moved_from(swaps, at) <= way.placed }
+  has_units and every each in swaps { @can_swap(each.from, each.to) }
+}
+
+spec fn Planner.extra_use(self, from: Int, to: Int, part: Int) -> Int {
+  use_of(@ways, to, part) - use_of(@ways, from, part)
+}
+
+spec fn Planner.extra_use_by_all(self, swaps: [Swap], part: Int) -> Int {
+  swaps.sum(each => @extra_use(each.from, each.to, part))
+}
+
+spec fn Planner.fits_after(self, way: Int, swaps: [Swap]) -> Bool {
+  @can_make(swaps) and every part, count in @left {
+    use_of(@ways, way, part) + @extra_use_by_all(swaps, part) <= count
+  }
+}
+
+// Whether any swaps at all would leave enough for one more unit by this way.
+spec fn Planner.could_fit(self, way: Int) -> Bool {
+  any swaps: List<Swap> { @fits_after(way, swaps) }
+}
+
 // Searches, breadth first, for a change that gives a pool one more unit and overdraws no part.
 //
 // Changes with the same draw are only followed once. A unit may be moved back to where it was:
@@ -192,6 +228,11 @@ fn Planner.make_room(self, pool: Pool, edit effort: Effort) -> Rearrangement? {
     @is_consistent(change)
       and @is_within(change, max_moves)
       and effort.steps_left < old effort.steps_left
+  }
+
+  // Unless it says that it gave up, it only refuses a unit that no rearrangement has room for.
+  claim if result is none and not effort.was_cut_short {
+    every way in pool.first_way..pool.end_way { not @could_fit(way) }
   }
 
   claim if succeeds { effort.has_kept_track(old effort) }

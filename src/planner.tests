@@ -118,3 +118,28 @@ test "each demand gets the most that any plan could give it, unless the search s
 
   expect given_up < 30
 }
+
+// ## From a known plan
+
+// Three ways to use two or three of only two parts, so that many rearrangements draw the same. The
+// most wasteful way comes first, and will have to be given up.
+fn similar_ways(edit rng: random.Rng) -> List<List<Size>> {
+  ways: List<List<Size>> =
+    List.filled_by(3, _ => List.filled_by(2 + rng.below(2), _ => rng.below(2)))
+  ways.sorted_by(way => -way.size)
+}
+
+test "a stock that's just enough for some plan supplies every demand" {
+  set_time_limit(120s)
+  var rng = random.new(1)
+  for _ in 0..100_000 {
+    var stock = [0, 0], demands = List<Demand>()
+    for _ in 0..5 {
+      ways = similar_ways(edit rng)
+      for part in ways[1 + rng.below(2)] { stock[part] += 1 }
+      demands.push(demand(1, ways))
+    }
+
+    expect whole_plan(stock, demands).all(counts => counts.sum() == 1)
+  }
+}
