@@ -5,9 +5,10 @@
 // already placed and could supply another way, as in a search for an augmenting path.
 import ./effort { Effort }
 import ./parts { Count, max_quantity, max_stock }
+import ./rearrangement { Queue, Rearrangement }
 import ./tally { Tally, amount_in, entries_are_amounts }
 
-part proofs/planner
+part proofs/planner, proofs/search
 
 // Keeps one hopeless search from using up the effort of all those after it.
 const max_rearrangements = 20_000
@@ -25,10 +26,6 @@ type Way { pool: Size, uses: Tally, placed: Int = 0 }
 // put back, so once a pool couldn't get a unit, it never will.
 type Pool { first_way: Size, end_way: Size, is_exhausted: Bool = false }
 
-// A change that places one more unit. `moves` has the units gained or lost by each way, and `draw`
-// has what that takes from each part.
-type Rearrangement { moves: Tally = Tally(), draw: Tally = Tally() }
-
 type Planner {
   left: List<Int>,               // by part
   ways_using: List<List<Size>>,  // by part
@@ -39,8 +36,14 @@ type Planner {
   claim every way in @ways {
     way.placed >= 0 and is_a_use(way.uses, @left.size) and way.pool < @pools.size
   }
+  claim every at, way in @ways {
+    @pools.get(way.pool) is some(pool) and pool.first_way <= at < pool.end_way
+  }
   claim every pool in @pools { pool.first_way <= pool.end_way <= @ways.size }
   claim @ways_using.size == @left.size and are_below(@ways_using, @ways.size)
+  claim every part, users in @ways_using {
+    every at, way in @ways { way.uses.amount(part) == 0 or users.has(at) }
+  }
 
 // Whether a tally takes some of the numbered parts, and puts none back.
 pub spec fn is_a_use(uses: Tally, part_count: Int) -> Bool {
@@ -68,6 +71,14 @@ fn Planner.moved(self, take change: Rearrangement, way: Size, units: Int) -> Rea
   proved require @is_consistent(change) and @is_within(change, max_moves)
   proved require way < @ways.size and (units == 1 or units == -1)
   claim @is_consistent(result)
+  claim every other: Size {
+    result.moves.amount(other) == change.moves.amount(other) + if other == way { units } else { 0 }
+  }
+
+  claim every part: Size {
+    result.draw.amount(part) == change.draw.amount(part) + use_of(@ways, way, part) * units
+  }
+
   claim every moves: Size {
     if @is_within(change, moves) { @is_within(result, moves + 1) }
   }
@@ -162,16 +173,34 @@ fn Planner.reliefs(
     }
   }
 
+  claim effort.was_cut_short
+    or every from in 0..@ways.size { @has_reliefs_from(result, change, part, from) }
   claim if succeeds { effort.has_kept_track(old effort) }
+  claim effort.steps_left <= old effort.steps_left
 
   proof placed_is_bounded(self)
   var reliefs = List<Rearrangement>()
-  for from in @ways_using[part] {
+  for done, from in @ways_using[part] {
+    invariant effort.was_cut_short or every earlier in @ways_using[part][..done] {
+      @has_reliefs_from(reliefs, change, part, earlier)
+    }
+
     if not effort.spend(1) { break }
-    if @ways[from].placed + change.moves.get(from) == 0 { continue }
+    placed = @ways[from].placed
+    if placed == 0 or placed + change.moves.get(from) == 0 { continue }
 
     pool = @pools[@ways[from].pool]
     for to in pool.first_way..pool.end_way {
+      invariant effort.was_cut_short or every earlier in @ways_using[part][..done] {
+        @has_reliefs_from(reliefs, change, part, earlier)
+      }
+
+      invariant every tried in pool.first_way..to {
+        if @relieves(from, tried, part) {
+          any relief in reliefs { @adds_swap(relief, change, from, tried) }
+        }
+      }
+
       if not effort.spend(change.moves.entries.size + change.draw.entries.size) { break }
       if @ways[to].uses.get(part) < @ways[from].uses.get(part) {
         reliefs.push(@moved(@moved(change, from, -1), to, 1))
@@ -218,10 +247,88 @@ spec fn Planner.could_fit(self, way: Int) -> Bool {
   any swaps: List<Swap> { @fits_after(way, swaps) }
 }
 
+// Returns the unwatched ways that use a part, and that a change has left with no units to move.
+fn Planner.emptied_by(self, change: Rearrangement, part: Size, watched: Set<Size>) -> List<Size> {
+  proved require @is_within(change, max_moves)
+  claim every way in 0..@ways.size {
+    if @empties(change, way) and use_of(@ways, way, part) > 0 {
+      watched.has(way) or result.has(way)
+    }
+  }
+
+  proof entries_are_amounts(change.moves)
+  var emptied = List<Size>()
+  for entry in change.moves.entries {
+    if watched.has(entry.key) { continue }
+    way = @ways[entry.key]
+    if entry.amount == -way.placed and way.uses.get(part) > 0 { emptied.push(entry.key) }
+  }
+
+  emptied
+}
+
+// `no_room` has the unwatched ways that ran out of units where the search might have moved another.
+type Finding = room(Rearrangement) | no_room(emptied: List<Size>) | gave_up
+
 // Searches, breadth first, for a change that gives a pool one more unit and overdraws no part.
+fn Planner.search(self, pool: Pool, watched: Set<Size>, edit effort: Effort) -> Finding {
+  proved require pool.first_way <= pool.end_way <= @ways.size
+  claim if result is :room(change) { @is_consistent(change) and @is_within(change, max_moves) }
+  claim if result is :no_room(emptied) and emptied.is_empty() and not effort.was_cut_short {
+    every way in pool.first_way..pool.end_way { not @could_fit(way) }
+  }
+
+  claim if result is :gave_up { effort.was_cut_short }
+  claim if succeeds { effort.has_kept_track(old effort) }
+  claim effort.steps_left <= old effort.steps_left
+
+  var queue = Queue(), emptied = List<Size>()
+  for way in pool.first_way..pool.end_way {
+    invariant every queued in queue.changes { @is_consistent(queued) and @is_within(queued, 1) }
+    invariant every earlier in pool.first_way..way {
+      any queued in queue.changes { @begins(queued, earlier, watched) }
+    }
+
+    queue.add(@moved(Rearrangement {}, way, 1), watched)
+  }
+
+  for next in 0..max_rearrangements {
+    invariant every queued in queue.changes {
+      @is_consistent(queued) and @is_within(queued, 2 * next + 1)
+    }
+
+    invariant every way in pool.first_way..pool.end_way {
+      any queued in queue.changes { @begins(queued, way, watched) }
+    }
+
+    invariant next <= queue.changes.size and effort.has_kept_track(old effort)
+    invariant effort.was_cut_short
+      or not emptied.is_empty()
+      or @has_explored(queue.changes, next, watched)
+
+    spec earlier = queue.changes
+    proof explored_queue_misses_nothing(self, earlier, pool, watched)
+
+    change = copy queue.changes.get(next) else return :no_room(emptied)
+    part = @overdrawn_part(change) else return :room(change)
+    emptied.append(@emptied_by(change, part, watched))
+    reliefs = @reliefs(change, part, edit effort)
+    spec offered = reliefs
+    queue.add_all(reliefs, watched)
+    proof if emptied.is_empty() and not effort.was_cut_short {
+      one_more_explored(self, earlier, queue.changes, next, part, offered, watched)
+    }
+  }
+
+  effort.cut_short()
+  :gave_up
+}
+
+// Returns a change that gives a pool one more unit, if there is one.
 //
-// Changes with the same draw are only followed once. A unit may be moved back to where it was:
-// ruling that out is faster, but then some plans are missed.
+// Many changes have the same draw, and following them all would take too long. But they differ in
+// which units they leave to be moved, and that matters if a way runs out of them. So a search that
+// fails is made again, with a watch on the ways that ran out, until no others do.
 fn Planner.make_room(self, pool: Pool, edit effort: Effort) -> Rearrangement? {
   proved require pool.first_way <= pool.end_way <= @ways.size
   claim if result is some(change) {
@@ -239,26 +346,17 @@ fn Planner.make_room(self, pool: Pool, edit effort: Effort) -> Rearrangement? {
 
   claim effort.steps_left <= old effort.steps_left
 
-  if not effort.spend(1 + pool.end_way - pool.first_way) { return none }
+  var watched = Set<Size>()
+  while effort.spend(1 + pool.end_way - pool.first_way) {
+    decreases effort.steps_left
 
-  var queue = List<Rearrangement>(), seen = Set<Tally>()
-  for way in pool.first_way..pool.end_way { queue.push(@moved(Rearrangement {}, way, 1)) }
-
-  for next in 0..max_rearrangements {
-    invariant every queued in queue { @is_consistent(queued) and @is_within(queued, 2 * next + 1) }
-
-    change = copy queue.get(next) else return none
-    part = @overdrawn_part(change) else return change
-    for relief in take @reliefs(change, part, edit effort) {
-      invariant every queued in queue {
-        @is_consistent(queued) and @is_within(queued, 2 * next + 3)
-      }
-
-      if seen.add(relief.draw) { queue.push(relief) }
+    match @search(pool, watched, edit effort) {
+      :room(change) => return change
+      :no_room([]) | :gave_up => return none
+      :no_room(emptied) => watched.extend(emptied)
     }
   }
 
-  effort.cut_short()
   none
 }
 

@@ -52,6 +52,13 @@ test "a search with too many rearrangements to try says that it gave up, though 
   expect counts[16] == [0] and effort.was_cut_short and effort.steps_left > 50_000_000
 }
 
+test "among parts that all replace each other, a hopeless search ends without giving up" {
+  n = 30
+  demands = List.filled_by(n, i => demand(2, List.filled_by(n, j => [Size((i + j) % n)])))
+  counts = whole_plan(List.filled(n, 1), demands)
+  expect counts.map(by_way => by_way.sum()) == List.filled(15, 2) + List.filled(15, 0)
+}
+
 // ## Against an exhaustive search
 
 const part_count = 6
