@@ -130,13 +130,19 @@ test "handhelds that ask during a reload each see one whole version" {
 }
 
 // Returns what the server logs as it refuses to start on a file.
-fn complaint_about(contents: Str) -> Text {
+fn complaint_about(contents: Str, settings: [Str] = []) -> Text {
   var complaint = ""
-  scenarios.run(main, autostart: false, files: [("mine.json", contents)], () => {
-    outcome = run_command("--listen 127.0.0.1:8090 --records mine.json")
-    expect outcome.exit_code == 2
-    complaint = outcome.stderr
-  })
+  scenarios.run(
+    main,
+    autostart: false,
+    settings: settings,
+    files: [("mine.json", contents)],
+    () => {
+      outcome = run_command("--listen 127.0.0.1:8090 --records mine.json")
+      expect outcome.exit_code == 2
+      complaint = outcome.stderr
+    },
+  )
 
   complaint
 }
@@ -151,6 +157,12 @@ test "the server doesn't start on a file with a mistake in it" {
     (`"new_part": "PUMP-1"`, `"new_part": "PUMP-9"`, "PUMP-9 isn't listed in stock"),
   )
   expect complaint_about(records.replace(right, wrong)).contains(complaint)
+}
+
+test "a misspelled field is refused even where the environment says to ignore unknown ones" {
+  (name, value) = each(("machine", `["TRUCK-1"]`), ("adapter", `{"PUMP-0": 1}`))
+  misspelled = records.replace(`"old_part"`, "\"{name}\": {value}, \"old_part\"")
+  expect complaint_about(misspelled, ["STET_UNKNOWN_KEYS=warn"]).contains("{name} isn't allowed")
 }
 
 test "the server doesn't start without its file" {
