@@ -149,7 +149,7 @@ fn complaint_about(contents: Str, settings: [Str] = []) -> Text {
 
 test "the server doesn't start on a file with a mistake in it" {
   (right, wrong, complaint) = each(
-    (`"PUMP-1": 2`, `"PUMP-1": -2`, ":3: a value must be 0 to"),
+    (`"PUMP-1": 2`, `"PUMP-1": -2`, `"stock.*, line 3": must be 0 to`),
     (`"PUMP-1": 2`, `"PUMP-1": 2, "PUMP-1": 2`, "appears twice"),
     (`"PUMP-1": 2`, `"PUMP-1": 2, "PUMP 2": 2`, "no spaces"),
     ("2027-08-01", "2027-02-30", "date"),

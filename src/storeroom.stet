@@ -1,5 +1,6 @@
 // What the server knows about the mine. It comes from one JSON file, and is never changed here.
 import graph
+import io
 import json { Json }
 import settings
 import time { Date }
@@ -196,7 +197,13 @@ pub fn Storeroom.related_needs(self, part: Name) -> [Need] {
   @needs_by_family.get(@families[part]) else []
 }
 
+// `settings.json_file` won't do, since an environment variable makes it skip unknown fields. A
+// misspelled `machines` or `adapters` would then drop a record's conditions.
 pub fn read_file(file: Path) -> Storeroom fails settings.Invalid {
-  records = settings.json_file<Records>(file)
+  contents = io.read(file) catch error { fail settings.invalid("--records", "{error}") }
+  records = json.decode_strict<Records>(contents) catch error {
+    fail settings.invalid("--records", "{error}")
+  }
+
   Storeroom(records) catch mistake { fail settings.invalid("--records", "{mistake}") }
 }
