@@ -262,6 +262,19 @@ test "an option that no datagram can hold is an error" {
   expect reply(with_adapters(2000), "FIND t1 A 1 TRUCK") == "ERROR t1 reply_too_large\n"
 }
 
+test "a circle whose best option is too long to send still gets the option that fits" {
+  names = List.filled_by(80, i => Name("FINAL-DRIVE-BEARING-ASSEMBLY-{i}"))
+  var records = samples.records([], [], [job("J1", "2027-03-01", [(names[79], 70)])])
+  for i, name in names {
+    records.stock[name] = if i == 79 { 70 } else { 1 }
+    records.replacements.push(only_for("TRUCK", one_way(name, names[(i + 1) % 80])))
+  }
+
+  text = reply(records, "FIND t1 {names[0]} 70 TRUCK")
+  expect text.contains("\nOPTION 1 SHORT\nFIT 70 {names[79]} via ")
+  expect text.ends_with("lacks 70 of 70 {names[79]} was 0\nEND incomplete\n")
+}
+
 // ## Read back against the rules
 
 // Half of these name a job.
