@@ -72,17 +72,29 @@ fn option_lines(room: Storeroom, number: Int, option: Option) -> Text {
   lines
 }
 
+fn heading_lines(room: Storeroom, tag: Name, answer: Answer) -> Text {
+  status = if answer.options.is_empty() { "NONE" } else { "OK" }
+  ship = answer.next_delivery.map(date => "{date}") else "none"
+  var lines = "{status} {tag} as-of {time.Timestamp.of(room.records.as_of)} next-ship {ship}\n"
+  if answer.options.is_empty() { lines.add("AVAILABLE {answer.available}\n") }
+
+  lines
+}
+
 // An option is sent whole or not at all, since half of one could lack an adapter. Only the best one
 // may make the reply larger than usual. Returns none if no datagram can hold it.
 fn answer_lines(room: Storeroom, tag: Name, answer: Answer) -> Text? {
   claim if result is some(text) and answer.was_cut_short { text.ends_with("END incomplete\n") }
   claim if result is some(text) and answer.options.size > 0 { text.size <= max_reply_size }
 
-  status = if answer.options.is_empty() { "NONE" } else { "OK" }
-  ship = answer.next_delivery.map(date => "{date}") else "none"
-  var reply = "{status} {tag} as-of {time.Timestamp.of(room.records.as_of)} next-ship {ship}\n"
-  if answer.options.is_empty() { reply.add("AVAILABLE {answer.available}\n") }
+  // An answer is only withheld if it has options, and not one of them could be sent by itself.
+  claim if result is none {
+    space = max_reply_size - heading_lines(room, tag, answer).size - max_end_size
+    answer.options.size > 0
+      and every option in answer.options { option_lines(room, 1, option).size > space }
+  }
 
+  var reply = heading_lines(room, tag, answer)
   var is_incomplete = answer.was_cut_short
   for at, option in answer.options {
     lines = option_lines(room, at + 1, option)
