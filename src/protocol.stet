@@ -82,7 +82,7 @@ fn heading_lines(room: Storeroom, tag: Name, answer: Answer) -> Text {
 }
 
 // An option is sent whole or not at all, since half of one could lack an adapter. Only the best one
-// may make the reply larger than usual. Returns none if no datagram can hold it.
+// that a datagram can hold may make the reply larger than usual.
 fn answer_lines(room: Storeroom, tag: Name, answer: Answer) -> Text? {
   claim if result is some(text) and answer.was_cut_short { text.ends_with("END incomplete\n") }
   claim if result is some(text) and answer.options.size > 0 { text.size <= max_reply_size }
@@ -95,18 +95,26 @@ fn answer_lines(room: Storeroom, tag: Name, answer: Answer) -> Text? {
   }
 
   var reply = heading_lines(room, tag, answer)
-  var is_incomplete = answer.was_cut_short
-  for at, option in answer.options {
-    lines = option_lines(room, at + 1, option)
-    size = reply.size + lines.size + max_end_size
-    if size > max_reply_size and at == 0 { return none }
-    if size > usual_reply_size and at > 0 {
-      is_incomplete = true
-      break
+  var is_incomplete = answer.was_cut_short, sent = 0
+  for done, option in answer.options {
+    invariant if sent == 0 {
+      reply == heading_lines(room, tag, answer) and every skipped in answer.options[..done] {
+        reply.size + option_lines(room, 1, skipped).size + max_end_size > max_reply_size
+      }
     }
 
-    reply.add(lines)
+    lines = option_lines(room, sent + 1, option)
+    max_size = if sent == 0 { max_reply_size } else { usual_reply_size }
+    if reply.size + lines.size + max_end_size <= max_size {
+      reply.add(lines)
+      sent += 1
+    } else {
+      is_incomplete = true
+      if sent > 0 { break }
+    }
   }
+
+  if sent == 0 and not answer.options.is_empty() { return none }
 
   reply + if is_incomplete { "END incomplete\n" } else { "END\n" }
 }
