@@ -2,7 +2,7 @@ import random
 import ./generated { random_job_question, random_question, random_records }
 import ./forecast { Shortage, Verdict }
 import ./model { Order }
-import ./samples { job, one_way, only_for, today }
+import ./samples { job, one_way, only_for, today, two_way }
 
 fn ask(records: Records, part: Name, quantity: Quantity) -> Answer {
   answer(Storeroom(records), Question { part, quantity, machine: "TRUCK" }, today)
@@ -94,6 +94,16 @@ test "a mix that leaves the jobs alone comes before the options that don't" {
   answer = ask(records, "A", 3)
   expect picks(answer) == ["1 B, 2 C", "3 C", "3 B"]
   expect warned(answer) == ["", "J2", "J1"]
+}
+
+test "three parts that replace each other with kits aren't too tangled to answer for" {
+  records = samples.records(
+    [("A", 50), ("B", 50), ("C", 50), ("K", 500), ("L", 500)],
+    [two_way("A", "B", [("K", 1)]), two_way("B", "C", [("L", 1)])],
+    [job("J1", "2027-03-01", [("A", 50), ("B", 50), ("C", 51)])],
+  )
+  answer = ask(records, "K", 1)
+  expect answer.options[0].outlook.verdict == :lasts and not answer.was_cut_short
 }
 
 // J1 needs P0, and there are too many records to follow from there to P5000.
