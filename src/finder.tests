@@ -106,6 +106,36 @@ test "three parts that replace each other with kits aren't too tangled to answer
   expect answer.options[0].outlook.verdict == :lasts and not answer.was_cut_short
 }
 
+// The same storeroom with up to 100 times as much of everything, and with no adapters.
+fn in_bulk(edit rng: random.Rng, take records: Records) -> Records {
+  for _, edit count in records.stock { count *= 1 + rng.below(100) }
+  for edit record in records.replacements { record.adapters = Map() }
+  for edit planned in records.jobs {
+    for _, edit count in planned.parts { count *= 1 + rng.below(100) }
+  }
+
+  records
+}
+
+test "kits that can't run out change no verdict, and make no search give up" {
+  set_time_limit(120s)
+  var rng = random.new(6)
+  for _ in 0..3000 {
+    var records = in_bulk(edit rng, random_records(edit rng))
+    question = Question { ..random_question(edit rng), quantity: 1 + rng.below(400) }
+    bare = answer(Storeroom(records), question, today)
+
+    for at, edit record in records.replacements {
+      records.stock["KIT-{at}"] = 1_000_000
+      record.adapters["KIT-{at}"] = 1 + rng.below(4)
+    }
+
+    with_kits = answer(Storeroom(records), question, today)
+    expect not with_kits.was_cut_short and with_kits.available == bare.available
+    expect with_kits.options.first()?.outlook.verdict == bare.options.first()?.outlook.verdict
+  }
+}
+
 // J1 needs P0, and there are too many records to follow from there to P5000.
 fn long_chain() -> Records {
   var records =
