@@ -5,7 +5,7 @@
 // already placed and could supply another way, as in a search for an augmenting path.
 import ./effort { Effort }
 import ./parts { Count, max_quantity, max_stock }
-import ./rearrangement { Queue, Rearrangement }
+import ./rearrangement { Bottleneck, Queue, Rearrangement }
 import ./tally { Tally, amount_in, entries_are_amounts }
 
 part proofs/planner, proofs/search
@@ -247,34 +247,42 @@ spec fn Planner.could_fit(self, way: Int) -> Bool {
   any swaps: List<Swap> { @fits_after(way, swaps) }
 }
 
-// Returns the unwatched ways that use a part, and that a change has left with no units to move.
-fn Planner.emptied_by(self, change: Rearrangement, part: Size, watched: Set<Size>) -> List<Size> {
+// Returns a part that a change overdraws, and the ways that use it but have no more units to move.
+fn Planner.bottlenecks(self, change: Rearrangement, part: Size) -> List<Bottleneck> {
   proved require @is_within(change, max_moves)
-  claim every way in 0..@ways.size {
-    if @empties(change, way) and use_of(@ways, way, part) > 0 {
-      watched.has(way) or result.has(way)
-    }
+  claim result.has(:part(part))
+  claim every way: Size {
+    if @empties(change, way) and use_of(@ways, way, part) > 0 { result.has(:way(way)) }
   }
 
   proof entries_are_amounts(change.moves)
-  var emptied = List<Size>()
+  var found: List<Bottleneck> = [:part(part)]
   for entry in change.moves.entries {
-    if watched.has(entry.key) { continue }
     way = @ways[entry.key]
-    if entry.amount == -way.placed and way.uses.get(part) > 0 { emptied.push(entry.key) }
+    if entry.amount == -way.placed and way.uses.get(part) > 0 { found.push(:way(entry.key)) }
   }
 
-  emptied
+  found
 }
 
-// `no_room` has the unwatched ways that ran out of units where the search might have moved another.
-type Finding = room(Rearrangement) | no_room(emptied: List<Size>) | gave_up
+fn Planner.enqueue(self, edit queue: Queue, changes: [Rearrangement], watched: Set<Bottleneck>) {
+  proved require every change in changes { @is_within(change, max_moves) }
+  claim extends(queue.changes, old queue.changes)
+  claim every kept in queue.changes { (old queue.changes).has(kept) or changes.has(kept) }
+  claim every change in changes {
+    any kept in queue.changes { kept.is_as_good_as(change, watched) }
+  }
+
+  for change in changes { queue.add(change, @overdrawn_part(change), watched) }
+}
+
+type Finding = room(Rearrangement) | no_room(unwatched: List<Bottleneck>) | gave_up
 
 // Searches, breadth first, for a change that gives a pool one more unit and overdraws no part.
-fn Planner.search(self, pool: Pool, watched: Set<Size>, edit effort: Effort) -> Finding {
+fn Planner.search(self, pool: Pool, watched: Set<Bottleneck>, edit effort: Effort) -> Finding {
   proved require pool.first_way <= pool.end_way <= @ways.size
   claim if result is :room(change) { @is_consistent(change) and @is_within(change, max_moves) }
-  claim if result is :no_room(emptied) and emptied.is_empty() and not effort.was_cut_short {
+  claim if result is :no_room(unwatched) and unwatched.is_empty() and not effort.was_cut_short {
     every way in pool.first_way..pool.end_way { not @could_fit(way) }
   }
 
@@ -282,14 +290,14 @@ fn Planner.search(self, pool: Pool, watched: Set<Size>, edit effort: Effort) -> 
   claim if succeeds { effort.has_kept_track(old effort) }
   claim effort.steps_left <= old effort.steps_left
 
-  var queue = Queue(), emptied = List<Size>()
+  var queue = Queue(), unwatched = List<Bottleneck>()
   for way in pool.first_way..pool.end_way {
     invariant every queued in queue.changes { @is_consistent(queued) and @is_within(queued, 1) }
     invariant every earlier in pool.first_way..way {
       any queued in queue.changes { @begins(queued, earlier, watched) }
     }
 
-    queue.add(@moved(Rearrangement {}, way, 1), watched)
+    @enqueue(edit queue, [@moved(Rearrangement {}, way, 1)], watched)
   }
 
   for next in 0..max_rearrangements {
@@ -303,20 +311,20 @@ fn Planner.search(self, pool: Pool, watched: Set<Size>, edit effort: Effort) -> 
 
     invariant next <= queue.changes.size and effort.has_kept_track(old effort)
     invariant effort.was_cut_short
-      or not emptied.is_empty()
+      or not unwatched.is_empty()
       or @has_explored(queue.changes, next, watched)
 
     spec earlier = queue.changes
+    spec was_exact = unwatched.is_empty() and not effort.was_cut_short
     proof explored_queue_misses_nothing(self, earlier, pool, watched)
 
-    change = copy queue.changes.get(next) else return :no_room(emptied)
+    change = copy queue.changes.get(next) else return :no_room(unwatched)
     part = @overdrawn_part(change) else return :room(change)
-    emptied.append(@emptied_by(change, part, watched))
+    unwatched.append(@bottlenecks(change, part).filter(found => not watched.has(found)))
     reliefs = @reliefs(change, part, edit effort)
-    spec offered = reliefs
-    queue.add_all(reliefs, watched)
-    proof if emptied.is_empty() and not effort.was_cut_short {
-      one_more_explored(self, earlier, queue.changes, next, part, offered, watched)
+    @enqueue(edit queue, reliefs, watched)
+    proof if was_exact and unwatched.is_empty() and not effort.was_cut_short {
+      one_more_explored(self, earlier, queue.changes, next, part, reliefs, watched)
     }
   }
 
@@ -326,9 +334,9 @@ fn Planner.search(self, pool: Pool, watched: Set<Size>, edit effort: Effort) -> 
 
 // Returns a change that gives a pool one more unit, if there is one.
 //
-// Many changes have the same draw, and following them all would take too long. But they differ in
-// which units they leave to be moved, and that matters if a way runs out of them. So a search that
-// fails is made again, with a watch on the ways that ran out, until no others do.
+// There are too many changes to follow them all, but most differ only in things that never run out.
+// So a search compares them only by what it's told to watch. If it fails, it's made again with a
+// watch on all that ran out, until nothing else does.
 fn Planner.make_room(self, pool: Pool, edit effort: Effort) -> Rearrangement? {
   proved require pool.first_way <= pool.end_way <= @ways.size
   claim if result is some(change) {
@@ -346,14 +354,14 @@ fn Planner.make_room(self, pool: Pool, edit effort: Effort) -> Rearrangement? {
 
   claim effort.steps_left <= old effort.steps_left
 
-  var watched = Set<Size>()
+  var watched = Set<Bottleneck>()
   while effort.spend(1 + pool.end_way - pool.first_way) {
     decreases effort.steps_left
 
     match @search(pool, watched, edit effort) {
       :room(change) => return change
       :no_room([]) | :gave_up => return none
-      :no_room(emptied) => watched.extend(emptied)
+      :no_room(unwatched) => watched.extend(unwatched)
     }
   }
 

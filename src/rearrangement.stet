@@ -1,27 +1,47 @@
 // The changes to a plan that the planner tries, and which of them are worth following.
 import ./tally { Tally, entries_are_amounts }
 
+// Comparing each change with all those before it would take longer than following it.
+const max_rivals_for_a_part = 16
+
 // A change that places one more unit. `moves` has the units gained or lost by each way, and `draw`
 // has what that takes from each part.
 pub data Rearrangement { moves: Tally = Tally(), draw: Tally = Tally() }
 
-// Whether each watched way has as many of its units still to move as it has after the other change.
-pub spec fn Rearrangement.spares(self, other: Rearrangement, watched: Set<Size>) -> Bool {
-  every way: Size {
-    if watched.has(way) { @moves.amount(way) >= min(other.moves.amount(way), 0) }
+// What a search can run out of: a part, or the units that a way has to move.
+pub type Bottleneck = part(Size) | way(Size)
+
+// Whether a change leaves as much of everything that's watched as the other does.
+pub spec fn Rearrangement.is_as_good_as(
+  self,
+  other: Rearrangement,
+  watched: Set<Bottleneck>,
+) -> Bool {
+  spares_ways = every way: Size {
+    if watched.has(:way(way)) { @moves.amount(way) >= min(other.moves.amount(way), 0) }
+  }
+
+  spares_ways and every part: Size {
+    if watched.has(:part(part)) { @draw.amount(part) <= other.draw.amount(part) }
   }
 }
 
-pub spec fn Rearrangement.is_as_good_as(self, other: Rearrangement, watched: Set<Size>) -> Bool {
-  @spares(other, watched) and every part: Size { @draw.amount(part) <= other.draw.amount(part) }
-}
-
-fn Rearrangement.moves_no_more_than(self, other: Rearrangement, watched: Set<Size>) -> Bool {
-  claim result == @spares(other, watched)
+fn Rearrangement.can_stand_for(self, other: Rearrangement, watched: Set<Bottleneck>) -> Bool {
+  claim result == @is_as_good_as(other, watched)
 
   proof entries_are_amounts(@moves)
+  proof entries_are_amounts(@draw)
+  proof entries_are_amounts(other.draw)
+  for entry in @draw.entries {
+    if entry.amount > other.draw.get(entry.key) and watched.has(:part(entry.key)) { return false }
+  }
+
+  for entry in other.draw.entries {
+    if @draw.get(entry.key) > entry.amount and watched.has(:part(entry.key)) { return false }
+  }
+
   @moves.entries.all(
-    entry => not watched.has(entry.key) or entry.amount >= min(other.moves.get(entry.key), 0)
+    entry => entry.amount >= min(other.moves.get(entry.key), 0) or not watched.has(:way(entry.key))
   )
 }
 
@@ -29,32 +49,29 @@ fn Rearrangement.moves_no_more_than(self, other: Rearrangement, watched: Set<Siz
 pub type Queue {
   pub readonly changes: List<Rearrangement> = [],
   by_draw: Map<Tally, List<Size>> = Map(),
+  by_overdrawn_part: Map<Size?, List<Size>> = Map(),  // only the first few for each
 }
-  claim every draw, positions in @by_draw {
-    every at in positions { at < @changes.size and @changes[at].draw == draw }
+  claim every _, positions in @by_draw {
+    every at in positions { at < @changes.size }
+  }
+  claim every _, positions in @by_overdrawn_part {
+    every at in positions { at < @changes.size }
   }
 
 pub fn Queue.new() -> Queue { Queue {} }
 
-// Leaves a change out if an earlier one has the same draw, and moves no more from a watched way.
-pub fn Queue.add(edit self, take change: Rearrangement, watched: Set<Size>) {
-  claim @changes == old @changes or @changes == old @changes + [old change]
-  claim any kept in @changes { kept.is_as_good_as(old change, watched) }
+// Leaves a change out if a like one that came earlier is as good.
+pub fn Queue.add(edit self, change: Rearrangement, overdrawn: Size?, watched: Set<Bottleneck>) {
+  claim @changes == old @changes or @changes == old @changes + [change]
+  claim any kept in @changes { kept.is_as_good_as(change, watched) }
 
-  edit rivals = @by_draw.get_or_insert(change.draw, [])
-  if rivals.any(rival => @changes[rival].moves_no_more_than(change, watched)) { return }
+  edit same_part = @by_overdrawn_part.get_or_insert(overdrawn, [])
+  if same_part.any(rival => @changes[rival].can_stand_for(change, watched)) { return }
 
-  rivals.push(@changes.size)
+  edit same_draw = @by_draw.get_or_insert(change.draw, [])
+  if same_draw.any(rival => @changes[rival].can_stand_for(change, watched)) { return }
+
+  if same_part.size < max_rivals_for_a_part { same_part.push(@changes.size) }
+  same_draw.push(@changes.size)
   @changes.push(change)
-}
-
-pub fn Queue.add_all(edit self, take changes: List<Rearrangement>, watched: Set<Size>) {
-  claim (old @changes).size <= @changes.size
-    and every at, change in old @changes { @changes[at] == change }
-  claim every kept in @changes { (old @changes).has(kept) or (old changes).has(kept) }
-  claim every change in old changes {
-    any kept in @changes { kept.is_as_good_as(change, watched) }
-  }
-
-  for change in take changes { @add(change, watched) }
 }

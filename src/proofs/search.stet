@@ -51,16 +51,18 @@ spec fn Planner.is_as_good_as_swapping(
   before: Rearrangement,
   from: Int,
   to: Int,
-  watched: Set<Size>,
+  watched: Set<Bottleneck>,
 ) -> Bool {
   spares = every way: Size {
-    if watched.has(way) {
+    if watched.has(:way(way)) {
       kept.moves.amount(way) >= min(before.moves.amount(way), 0) - if way == from { 1 } else { 0 }
     }
   }
 
   spares and every part: Size {
-    kept.draw.amount(part) <= before.draw.amount(part) + @extra_use(from, to, part)
+    if watched.has(:part(part)) {
+      kept.draw.amount(part) <= before.draw.amount(part) + @extra_use(from, to, part)
+    }
   }
 }
 
@@ -70,11 +72,11 @@ spec fn Planner.is_relieved(
   queue: [Rearrangement],
   change: Rearrangement,
   part: Int,
-  watched: Set<Size>,
+  watched: Set<Bottleneck>,
 ) -> Bool {
   every from in 0..@ways.size {
     every to in 0..@ways.size {
-      if @relieves(from, to, part) and not (watched.has(from) and @empties(change, from)) {
+      if @relieves(from, to, part) and not (watched.has(:way(from)) and @empties(change, from)) {
         any kept in queue { @is_as_good_as_swapping(kept, change, from, to, watched) }
       }
     }
@@ -85,43 +87,54 @@ spec fn Planner.is_explored(
   self,
   queue: [Rearrangement],
   change: Rearrangement,
-  watched: Set<Size>,
+  watched: Set<Bottleneck>,
 ) -> Bool {
   opaque
   any part, count in @left {
-    change.draw.amount(part) > count and @is_relieved(queue, change, part, watched)
+    change.draw.amount(part) > count
+      and watched.has(:part(part))
+      and @is_relieved(queue, change, part, watched)
   }
 }
 
-spec fn Planner.has_explored(self, queue: [Rearrangement], count: Int, watched: Set<Size>) -> Bool {
+spec fn Planner.has_explored(
+  self,
+  queue: [Rearrangement],
+  count: Int,
+  watched: Set<Bottleneck>,
+) -> Bool {
   opaque
   every at, change in queue { at >= count or @is_explored(queue, change, watched) }
 }
 
 // Whether a change is as good as placing a unit by this way and moving nothing.
-spec fn Planner.begins(self, change: Rearrangement, way: Int, watched: Set<Size>) -> Bool {
+spec fn Planner.begins(self, change: Rearrangement, way: Int, watched: Set<Bottleneck>) -> Bool {
   spares = every other: Size {
-    if watched.has(other) { change.moves.amount(other) >= 0 }
+    if watched.has(:way(other)) { change.moves.amount(other) >= 0 }
   }
 
-  spares and every part: Size { change.draw.amount(part) <= use_of(@ways, way, part) }
+  spares and every part: Size {
+    if watched.has(:part(part)) { change.draw.amount(part) <= use_of(@ways, way, part) }
+  }
 }
 
-// Whether a change would fit after these swaps, going only by what it moves from the watched ways.
+// Whether a change would fit after these swaps, going only by what's watched.
 spec fn Planner.is_finished_by(
   self,
   change: Rearrangement,
   swaps: [Swap],
-  watched: Set<Size>,
+  watched: Set<Bottleneck>,
 ) -> Bool {
   has_units = every at, way in @ways {
-    if watched.has(at) {
+    if watched.has(:way(at)) {
       moved_from(swaps, at) <= way.placed + min(change.moves.amount(at), 0)
     }
   }
 
   @can_make(swaps) and has_units and every part, count in @left {
-    change.draw.amount(part) + @extra_use_by_all(swaps, part) <= count
+    if watched.has(:part(part)) {
+      change.draw.amount(part) + @extra_use_by_all(swaps, part) <= count
+    }
   }
 }
 
@@ -131,7 +144,7 @@ proof fn one_swap_fewer(
   kept: Rearrangement,
   swaps: [Swap],
   at: Int,
-  watched: Set<Size>,
+  watched: Set<Bottleneck>,
 ) {
   require 0 <= at < swaps.size and planner.is_finished_by(change, swaps, watched)
   require planner.is_as_good_as_swapping(kept, change, swaps[at].from, swaps[at].to, watched)
@@ -154,7 +167,7 @@ proof fn nothing_finishes(
   queue: [Rearrangement],
   change: Rearrangement,
   swaps: [Swap],
-  watched: Set<Size>,
+  watched: Set<Bottleneck>,
 ) {
   require every queued in queue { planner.is_explored(queue, queued, watched) }
   require planner.is_explored(queue, change, watched)
@@ -166,13 +179,15 @@ proof fn nothing_finishes(
 
   part = range_list(0, planner.left.size).first_where(
     part => change.draw.amount(part) > (planner.left.get(part) else 0)
+      and Size.of(part) is some(key)
+      and watched.has(:part(key))
       and planner.is_relieved(queue, change, part, watched)
   ) else return
   at = swaps.find_where(each => planner.extra_use(each.from, each.to, part) < 0) else return
   (from, to) = (swaps[at].from, swaps[at].to)
   prove moved_from(swaps, from) > 0
   prove planner.relieves(from, to, part)
-    and not (watched.has(from) and planner.empties(change, from))
+    and not (watched.has(:way(from)) and planner.empties(change, from))
   kept = queue.first_where(kept => planner.is_as_good_as_swapping(kept, change, from, to, watched))
     else return
   one_swap_fewer(planner, change, kept, swaps, at, watched)
@@ -183,7 +198,7 @@ proof fn explored_queue_misses_nothing(
   planner: Planner,
   queue: [Rearrangement],
   pool: Pool,
-  watched: Set<Size>,
+  watched: Set<Bottleneck>,
 ) {
   require every way in pool.first_way..pool.end_way {
     any queued in queue { planner.begins(queued, way, watched) }
@@ -211,7 +226,7 @@ proof fn stays_explored(
   earlier: [Rearrangement],
   queue: [Rearrangement],
   change: Rearrangement,
-  watched: Set<Size>,
+  watched: Set<Bottleneck>,
 ) {
   require extends(queue, earlier)
   claim if planner.is_explored(earlier, change, watched) {
@@ -226,18 +241,19 @@ proof fn one_more_explored(
   next: Int,
   part: Size,
   reliefs: [Rearrangement],
-  watched: Set<Size>,
+  watched: Set<Bottleneck>,
 ) {
   require 0 <= next < earlier.size and extends(queue, earlier)
   require planner.has_explored(earlier, next, watched)
   require part < planner.left.size and earlier[next].draw.amount(part) > planner.left[part]
+  require watched.has(:part(part))
   require every from in 0..planner.ways.size {
     planner.has_reliefs_from(reliefs, earlier[next], part, from)
   }
 
   require every from in 0..planner.ways.size {
     if planner.empties(earlier[next], from) and use_of(planner.ways, from, part) > 0 {
-      watched.has(from)
+      watched.has(:way(from))
     }
   }
 
