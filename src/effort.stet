@@ -22,6 +22,11 @@ pub spec fn Effort.has_kept_track(self, earlier: Effort) -> Bool {
   @was_cut_short == (earlier.was_cut_short or a_search_gave_up())
 }
 
+// Steps never come back, and a search that gave up is never forgotten.
+pub spec fn Effort.comes_after(self, earlier: Effort) -> Bool {
+  @steps_left <= earlier.steps_left and (@was_cut_short or not earlier.was_cut_short)
+}
+
 pub fn Effort.new(steps: Size) -> Effort { Effort { steps_left: steps } }
 
 // Returns false if there aren't that many steps left, and the search then has to stop.

@@ -151,11 +151,14 @@ fn Planner.repeat(edit self, change: Rearrangement, limit: Int) -> Int {
   times
 }
 
+// Any overdrawn part has to be relieved, so this picks the one with the fewest ways to try. A dead
+// end then shows before a common kit has been freed in every possible way.
 fn Planner.overdrawn_part(self, change: Rearrangement) -> Size? {
   proved require @is_within(change, max_moves)
-  claim if result is some(part) { part < @left.size }
+  claim if result is some(part) { part < @left.size and change.draw.amount(part) > @left[part] }
 
-  change.draw.entries.first_where(entry => entry.amount > @left[entry.key])?.key
+  overdrawn = change.draw.entries.filter(entry => entry.amount > @left[entry.key])
+  overdrawn.min_by(entry => @ways_using[entry.key].size)?.key
 }
 
 // Returns each way to go on from `change` by moving one unit to a way that uses less of `part`.
@@ -176,7 +179,7 @@ fn Planner.reliefs(
   claim effort.was_cut_short
     or every from in 0..@ways.size { @has_reliefs_from(result, change, part, from) }
   claim if succeeds { effort.has_kept_track(old effort) }
-  claim effort.steps_left <= old effort.steps_left
+  claim effort.comes_after(old effort)
 
   proof placed_is_bounded(self)
   var reliefs = List<Rearrangement>()
@@ -276,6 +279,47 @@ fn Planner.enqueue(self, edit queue: Queue, changes: [Rearrangement], watched: S
   for change in changes { queue.add(change, @overdrawn_part(change), watched) }
 }
 
+// Queues the reliefs for a part that the next change overdraws, and returns its unwatched
+// bottlenecks.
+fn Planner.follow(
+  self,
+  edit queue: Queue,
+  next: Size,
+  part: Size,
+  watched: Set<Bottleneck>,
+  edit effort: Effort,
+) -> List<Bottleneck> {
+  proved require next < queue.changes.size and next < max_rearrangements
+  proved require part < @left.size and queue.changes[next].draw.amount(part) > @left[part]
+  proved require every queued in queue.changes {
+    @is_consistent(queued) and @is_within(queued, 2 * next + 1)
+  }
+
+  claim every queued in queue.changes {
+    @is_consistent(queued) and @is_within(queued, 2 * next + 3)
+  }
+
+  claim if @has_explored(old queue.changes, next, watched) and result.is_empty() {
+    effort.was_cut_short or @has_explored(queue.changes, next + 1, watched)
+  }
+
+  claim extends(queue.changes, old queue.changes)
+  claim if succeeds { effort.has_kept_track(old effort) }
+  claim effort.comes_after(old effort)
+
+  change = copy queue.changes[next]
+  unwatched = @bottlenecks(change, part).filter(found => not watched.has(found))
+  reliefs = @reliefs(change, part, edit effort)
+  @enqueue(edit queue, reliefs, watched)
+  proof if unwatched.is_empty()
+      and not effort.was_cut_short
+      and @has_explored(old queue.changes, next, watched) {
+    one_more_explored(self, old queue.changes, queue.changes, next, part, reliefs, watched)
+  }
+
+  unwatched
+}
+
 type Finding = room(Rearrangement) | no_room(unwatched: List<Bottleneck>) | gave_up
 
 // Searches, breadth first, for a change that gives a pool one more unit and overdraws no part.
@@ -288,7 +332,7 @@ fn Planner.search(self, pool: Pool, watched: Set<Bottleneck>, edit effort: Effor
 
   claim if result is :gave_up { effort.was_cut_short }
   claim if succeeds { effort.has_kept_track(old effort) }
-  claim effort.steps_left <= old effort.steps_left
+  claim effort.comes_after(old effort)
 
   var queue = Queue(), unwatched = List<Bottleneck>()
   for way in pool.first_way..pool.end_way {
@@ -309,23 +353,17 @@ fn Planner.search(self, pool: Pool, watched: Set<Bottleneck>, edit effort: Effor
       any queued in queue.changes { @begins(queued, way, watched) }
     }
 
-    invariant next <= queue.changes.size and effort.has_kept_track(old effort)
-    invariant effort.was_cut_short
-      or not unwatched.is_empty()
-      or @has_explored(queue.changes, next, watched)
-
-    spec earlier = queue.changes
-    spec was_exact = unwatched.is_empty() and not effort.was_cut_short
-    proof explored_queue_misses_nothing(self, earlier, pool, watched)
-
-    change = copy queue.changes.get(next) else return :no_room(unwatched)
-    part = @overdrawn_part(change) else return :room(change)
-    unwatched.append(@bottlenecks(change, part).filter(found => not watched.has(found)))
-    reliefs = @reliefs(change, part, edit effort)
-    @enqueue(edit queue, reliefs, watched)
-    proof if was_exact and unwatched.is_empty() and not effort.was_cut_short {
-      one_more_explored(self, earlier, queue.changes, next, part, reliefs, watched)
+    invariant next <= queue.changes.size
+    invariant effort.has_kept_track(old effort)
+    invariant if unwatched.size == 0 and not effort.was_cut_short {
+      @has_explored(queue.changes, next, watched)
     }
+
+    proof explored_queue_misses_nothing(self, queue.changes, pool, watched)
+
+    change = queue.changes.get(next) else return :no_room(unwatched)
+    part = @overdrawn_part(change) else return :room(change)
+    unwatched.append(@follow(edit queue, next, part, watched, edit effort))
   }
 
   effort.cut_short()
@@ -352,7 +390,7 @@ fn Planner.make_room(self, pool: Pool, edit effort: Effort) -> Rearrangement? {
 
   claim if succeeds { effort.has_kept_track(old effort) }
 
-  claim effort.steps_left <= old effort.steps_left
+  claim effort.comes_after(old effort)
 
   var watched = Set<Bottleneck>()
   while effort.spend(1 + pool.end_way - pool.first_way) {

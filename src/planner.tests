@@ -52,6 +52,14 @@ test "a search with too many rearrangements to try says that it gave up, though 
   expect counts[16] == [0] and effort.was_cut_short and effort.steps_left > 50_000_000
 }
 
+test "a common kit isn't freed in every possible way for a part that can't be had" {
+  // Any of 30 demands could give up its kit. The last wants eight kits, and the first one's part.
+  demands = [demand(1, [[31]])]
+    + List.filled_by(30, i => demand(1, [[0], [i + 1]]))
+    + [demand(1, [List.filled(8, Size(0)) + [31]])]
+  expect whole_plan([30] + List.filled(31, 1), demands)[31] == [0]
+}
+
 test "among parts that all replace each other, a hopeless search ends without giving up" {
   n = 30
   demands = List.filled_by(n, i => demand(2, List.filled_by(n, j => [Size((i + j) % n)])))
