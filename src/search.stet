@@ -108,7 +108,6 @@ fn Planner.bottlenecks(self, change: Rearrangement, part: Size) -> List<Bottlene
     if @empties(change, way) and use_of(@ways, way, part) > 0 { result.has(:way(way)) }
   }
 
-  proof entries_are_amounts(change.moves)
   var found: List<Bottleneck> = [:part(part)]
   for entry in change.moves.entries {
     way = @ways[entry.key]

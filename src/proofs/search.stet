@@ -149,17 +149,6 @@ proof fn one_swap_fewer(
   require 0 <= at < swaps.size and planner.is_finished_by(change, swaps, watched)
   require planner.is_as_good_as_swapping(kept, change, swaps[at].from, swaps[at].to, watched)
   claim planner.is_finished_by(kept, swaps.without(at), watched)
-
-  prove every part in 0..planner.left.size {
-    planner.extra_use_by_all(swaps.without(at), part)
-      == planner.extra_use_by_all(swaps, part)
-        - planner.extra_use(swaps[at].from, swaps[at].to, part)
-  }
-
-  prove every way in 0..planner.ways.size {
-    moved_from(swaps.without(at), way)
-      == moved_from(swaps, way) - if swaps[at].from == way { 1 } else { 0 }
-  }
 }
 
 proof fn nothing_finishes(
@@ -264,7 +253,6 @@ proof fn one_more_explored(
   claim planner.has_explored(queue, next + 1, watched)
 
   prove planner.is_relieved(queue, earlier[next], part, watched)
-  prove planner.is_explored(queue, earlier[next], watched)
   prove every done in 0..next { planner.is_explored(queue, earlier[done], watched) } by {
     stays_explored(planner, earlier, queue, earlier[done], watched)
   }
