@@ -1,8 +1,9 @@
 // The changes to a plan that the planner tries, and which of them are worth following.
 import ./tally { Tally, entries_are_amounts }
 
-// Comparing each change with all those before it would take longer than following it.
+// A change is only compared with this many earlier ones, since comparisons don't count as steps.
 const max_rivals_for_a_part = 16
+const max_rivals_for_a_draw = 256
 
 // A change that places one more unit. `moves` has the units gained or lost by each way, and `draw`
 // has what that takes from each part.
@@ -49,7 +50,7 @@ fn Rearrangement.can_stand_for(self, other: Rearrangement, watched: Set<Bottlene
 pub type Queue {
   pub readonly changes: List<Rearrangement> = [],
   by_draw: Map<Tally, List<Size>> = Map(),
-  by_overdrawn_part: Map<Size?, List<Size>> = Map(),  // only the first few for each
+  by_overdrawn_part: Map<Size?, List<Size>> = Map(),
 }
   claim every _, positions in @by_draw {
     every at in positions { at < @changes.size }
@@ -60,7 +61,7 @@ pub type Queue {
 
 pub fn Queue.new() -> Queue { Queue {} }
 
-// Leaves a change out if a like one that came earlier is as good.
+// Leaves a change out if an earlier one, with the same draw or overdrawn part, is as good.
 pub fn Queue.add(edit self, change: Rearrangement, overdrawn: Size?, watched: Set<Bottleneck>) {
   claim @changes == old @changes or @changes == old @changes + [change]
   claim any kept in @changes { kept.is_as_good_as(change, watched) }
@@ -72,6 +73,6 @@ pub fn Queue.add(edit self, change: Rearrangement, overdrawn: Size?, watched: Se
   if same_draw.any(rival => @changes[rival].can_stand_for(change, watched)) { return }
 
   if same_part.size < max_rivals_for_a_part { same_part.push(@changes.size) }
-  same_draw.push(@changes.size)
+  if same_draw.size < max_rivals_for_a_draw { same_draw.push(@changes.size) }
   @changes.push(change)
 }
