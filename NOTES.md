@@ -4,7 +4,13 @@
 1. **Should a warning follow a freed kit?** A job that loses its part no longer needs its kit. A job
    that's short for want of that kit could then use it, with a part that a still later job was to
    get. Here no job is assumed to end up better off than it is now, so only the first job is warned
-   about. The option is `SHORT` either way.
+   about. The option is `SHORT` either way, but once the file is updated the later job is short too,
+   and nobody was told of that one.
+2. **Should a mix spare the earliest job, or the most units?** Here it spares the earliest. So the
+   only mix offered may cost a later job eight kits, where another would cost an earlier job one part.
+3. **Is a quick `UNSURE` better than a slow answer?** Where a few scarce kits link thousands of parts,
+   up to a third of replies are `UNSURE`, and a few of those would really leave a job short. Higher
+   limits in src/effort.stet should settle more of them, and would cost time and memory.
 
 ## Rules that must always hold
 1. A one-way replacement is never used in reverse.
@@ -13,7 +19,8 @@
 4. No stocked unit is counted twice, within a combination or between it and the planned jobs.
 5. If taking an option would leave a job shorter than it is now before the next delivery, I'm told.
    A shortage that it doesn't worsen never makes it `SHORT`. Where a search has to give up, so that
-   rule 6 holds, a warning that couldn't be ruled out stands, and the reply says `END incomplete`.
+   rule 6 holds, the reply says `END incomplete`. A warning that couldn't be ruled out then stands,
+   and an option whose harm may have been missed is never `LASTS`.
 6. Circular replacement records never stop the server from answering.
 7. What I'm told that a job lacks now doesn't depend on which job I name.
 
@@ -40,7 +47,7 @@
   at most. Its adapters don't come off the job's other needs.
 - A job, the named one included, is only warned about if it would then lack more than it does now.
 - The options are the first eight that use a single route, with the shortest chains first, and the
-  mix that costs the jobs least. They're ordered by how many units the jobs would lose.
+  mix that spares the earliest jobs. They're ordered by how many units the jobs would lose.
 - If a search gave up and missed every harmless option, a job that asks for no more than its share
   is offered that share first.
 - A route isn't offered if an earlier one reaches the same part with no more of any adapter.
@@ -49,7 +56,7 @@
   included, the reply says `END incomplete`. If that was in working out what the jobs lack now, an
   option is only `LASTS` if each job that counts can still get all that it needs.
 - A reply is at most 1,400 bytes, unless its first option needs more, up to 60,000. An option is
-  never cut to fit.
+  never cut to fit. If the best one is too long even for that, the next that fits comes first.
 - A datagram gets no reply if it's over 512 bytes, or doesn't begin with `FIND` and a valid tag.
 - The file is also refused for an unknown or repeated field, a repeated job id, an unlisted machine,
-  or a record with an empty list of machines.
+  or a record with an empty list of machines. No setting turns that off.

@@ -44,23 +44,23 @@ A reply is one datagram. It begins with `OK`, `NONE` or `ERROR`, and then the ta
 |-|-|
 | `OPTION n LASTS` | One way to make up the quantity. It costs no job anything before the next ship. |
 | `OPTION n SHORT` | It would leave a job short, or shorter than it is already. |
-| `OPTION n UNSURE` | No job was found to lose by it, but the records were too tangled to be sure. |
+| `OPTION n UNSURE` | No job was found to lose by it, but a search gave up, so one still might. |
 | `FIT 2 C via B with 4 K` | Fit two C, which replaces the part by way of B, with four K between them. |
 | `TAKE 2 C of 5` | The pick list, adapters included. There are five on the shelf. |
 | `WARN job machine date lacks 2 of 3 A was 1` | That job would lack two of the three A that it would still need. It lacks one now, whoever asks. |
 | `MORE-WARNINGS n` | There are n more, after the earliest ten. |
 | `AVAILABLE n` | After `NONE`: only n of the quantity can be made up. Ask for n to see how. |
-| `END incomplete` | In place of `END`, if a search gave up or an option didn't fit. Options may be missing, and a warning may be needless. |
+| `END incomplete` | In place of `END`, if a search gave up or an option didn't fit. Options may be missing, and more may be available. A warning may be needless, missing or have the wrong numbers. `LASTS` can still be trusted. |
 
 Options are alternatives, so take only one. The errors are `bad_request`, `unknown_part`,
 `unknown_machine`, `not_in_job` (that job isn't on that machine, or doesn't need that part) and
-`reply_too_large`.
+`reply_too_large` (no option fits in a datagram).
 
 ## The records file
 [example/mine.json](example/mine.json) has every field but `two_way`.
 - `stock` lists every part number, with 0 for one that has run out. `as_of` is when it was exported.
-- A replacement is one-way unless it has `"two_way": true`. It's valid for any machine unless it has
-  `machines`. Its `adapters` are for each unit.
+- A replacement is one-way unless it has `"two_way": true`. It's valid for any machine if `machines`
+  is left out or `null`. Its `adapters` are for each unit.
 - `jobs` has the planned maintenance that hasn't drawn its parts yet, and `deliveries` has the days
   that ships arrive.
 
@@ -69,14 +69,19 @@ with a mistake, such as an unlisted part, is logged and the last good one stays 
 handheld can see from `as-of`. At startup, such a file makes the server exit with 2.
 
 ## What's proved
-The proofs begin with the records as they were read from the file. These are about the answer, before
-it's written out as text.
+The proofs begin with the records and the question as they were read. They have two gaps in common.
+An option is judged against the planner's account of what each job can get now, and that this is the
+most it could get is only tested. And no proof limits how often a search gives up.
+
+These are about the answer, before it's written out as text.
 - Each part that's offered is reached by records that are valid for the machine, and no one-way
   record is used in reverse.
 - Each option makes up exactly the quantity. Its pick list has the parts and every adapter of every
   record on the way, and no more of anything than is on the shelf.
 - The planner, which mixes parts and shares them among jobs, never counts a unit twice or gives
-  anyone more than they want. That it gives them all that it could is only tested.
+  anyone more than they want.
+- When the planner looks for room for one more unit, it finds some if any swapping of the units
+  already placed would make it, or else says that it gave up.
 - Unless it says that it gave up, the search for substitutes misses none, for a request or a job. For
   each valid chain that's in stock, it finds one to the same part with no more of any adapter.
 - Something is offered if there's enough of the part itself. It is too if any one chain could supply
@@ -100,6 +105,7 @@ it's written out as text.
 These are about the reply's text.
 - If any search gives up, the reply ends with `END incomplete`, or is `reply_too_large`. That the
   planner never stops early without saying so is only tested.
+- An answer is only too large if none of its options would fit in a datagram by itself.
 - A reply is worked out for every request that begins with `FIND` and a tag, whatever the records
   are, circles included. That work ends, and never panics. That it fits in a request's time and
   memory, and is then sent, is only tested.
@@ -112,14 +118,18 @@ These are about the reply's text.
   reply is read back and held against the records and the model.
 - That `LASTS` can be trusted where searches give up, and that a reply with a plain `END` lost
   nothing to a limit. Those are read back on 6,000 more, with limits of only a few steps.
+- That the planner supplies everyone from a stock that's just enough, in 100,000 cases.
+- That kits that can't run out don't change the best verdict or make a search give up, on 3,000
+  storerooms with quantities in the hundreds.
 - That a job is offered its own share without a warning, even where a search gives up.
 - The rest of the protocol's text, the file's checks, reloading and stopping.
-- Speed. With 100,000 parts and 20,000 jobs, a reply took about a millisecond at most, and the
-  server held 75 MB. When one scarce kit linked most of those parts, a reply took half a second and
-  was often `UNSURE`, and a flood of them took 1 GB.
+- Speed. With 100,000 parts in small, separate families and 20,000 jobs, a reply took about a
+  millisecond at most, and the server held 75 MB. When one scarce kit linked most of those parts, a
+  reply took half a second and was often `UNSURE`. When all those jobs needed one part that had 49
+  substitutes, a reply took a second, and a flood of them took 1.9 GB.
 
 ## The code
 In src/, **main** has the socket, **protocol** the text, and **storeroom** the file. **finder**
 answers a question. It gets chains of records from **routes**, mixes from **allocation** and its
-**planner**, the needs that count from **competition**, and warnings from **forecast**. src/proofs/
-has the lemmas.
+**planner**, the needs that count from **competition**, and warnings from **forecast**. The planner
+makes room for a unit in **search**. src/proofs/ has the lemmas.

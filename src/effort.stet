@@ -4,7 +4,7 @@
 // The steps that each kind of search may take. Tests lower them, so that small searches give up.
 pub data Limits {
   own_routes: Size = 200_000,    // for the routes from the part that's asked for
-  mix: Size = 200_000,           // for the mix that costs the jobs least
+  mix: Size = 200_000,           // for the mix that spares the earliest jobs
   job_routes: Size = 2_000_000,  // for the routes of all the jobs together
   plan: Size = 500_000,          // for each sharing out among the jobs
 }
