@@ -275,6 +275,112 @@ test "a circle whose best option is too long to send still gets the option that 
   expect text.ends_with("lacks 70 of 70 {names[79]} was 0\nEND incomplete\n")
 }
 
+// ## A kit that's freed
+
+// A job that needs one unit of one part.
+fn work_order(id: Name, machine: Name, day: Str, part: Name) -> Job {
+  Job { ..job(id, day, [(part, 1)]), machine }
+}
+
+// WO-1 has the only kit, so WO-2 can't use the valve that goes to WO-3.
+fn one_kit() -> Records {
+  records = samples.records(
+    [("PUMP-1", 0), ("PUMP-2", 1), ("VALVE-1", 0), ("VALVE-2", 1), ("KIT", 1)],
+    [one_way("PUMP-1", "PUMP-2", [("KIT", 1)]), one_way("VALVE-1", "VALVE-2", [("KIT", 1)])],
+    [
+      work_order("WO-1", "TRUCK-1", "2027-02-01", "PUMP-1"),
+      work_order("WO-2", "TRUCK-1", "2027-03-01", "VALVE-1"),
+      work_order("WO-3", "DRILL-1", "2027-04-01", "VALVE-2"),
+    ],
+  )
+  Records { ..records, machines: Set.of(["TRUCK-1", "DRILL-1", "LOADER-1"]) }
+}
+
+const wo1_lacks_its_pump = "WARN WO-1 TRUCK-1 2027-02-01 lacks 1 of 1 PUMP-1 was 0"
+const wo3_lacks_its_valve = "WARN WO-3 DRILL-1 2027-04-01 lacks 1 of 1 VALVE-2 was 0"
+
+// The body of a reply that only offers PUMP-2.
+fn pump_offer(warnings: [Str]) -> Text {
+  "OPTION 1 SHORT\nFIT 1 PUMP-2\nTAKE 1 PUMP-2 of 1\n{warnings.join("\n")}\nEND\n"
+}
+
+test "a job is warned about if a freed kit lets an earlier job take its part" {
+  expect body(one_kit(), "FIND t PUMP-2 1 LOADER-1")
+    == pump_offer([wo1_lacks_its_pump, wo3_lacks_its_valve])
+}
+
+test "a freed kit can make a job shorter than it is already" {
+  var records = one_kit()
+  records.stock["VALVE-2"] = 3
+  records.jobs[2].parts["VALVE-2"] = 4
+  expect body(records, "FIND t PUMP-2 1 LOADER-1")
+    == pump_offer([wo1_lacks_its_pump, "WARN WO-3 DRILL-1 2027-04-01 lacks 2 of 4 VALVE-2 was 1"])
+}
+
+test "a freed kit doesn't let a later job take an earlier one's part" {
+  var records = one_kit()
+  records.jobs[2].date = samples.date("2027-02-15")
+  expect body(records, "FIND t PUMP-2 1 LOADER-1") == pump_offer([wo1_lacks_its_pump])
+}
+
+test "a kit is freed too when the part is taken for a later job" {
+  var records = one_kit()
+  records.jobs.push(work_order("WO-4", "LOADER-1", "2027-05-01", "PUMP-2"))
+  expect body(records, "FIND t PUMP-2 1 LOADER-1 WO-4")
+    == pump_offer([wo1_lacks_its_pump, wo3_lacks_its_valve])
+}
+
+test "the loss from a freed kit passes through a job that has a substitute" {
+  var records = one_kit()
+  records.stock["VALVE-3"] = 1
+  records.replacements.push(only_for("DRILL-1", one_way("VALVE-2", "VALVE-3")))
+  records.jobs.push(work_order("WO-4", "LOADER-1", "2027-05-01", "VALVE-3"))
+  expect body(records, "FIND t PUMP-2 1 LOADER-1")
+    == pump_offer([wo1_lacks_its_pump, "WARN WO-4 LOADER-1 2027-05-01 lacks 1 of 1 VALVE-3 was 0"])
+}
+
+test "one job's gain from a freed kit doesn't offset another's loss in the order of options" {
+  var records = one_kit()
+  records.stock["PUMP-0"] = 0
+  records.stock["PUMP-9"] = 1
+  records.replacements.append([one_way("PUMP-0", "PUMP-2"), one_way("PUMP-0", "PUMP-9")])
+  records.jobs.push(work_order("WO-4", "LOADER-1", "2027-05-01", "PUMP-9"))
+  expect body(records, "FIND t PUMP-0 1 LOADER-1") == """
+    OPTION 1 SHORT
+    FIT 1 PUMP-9
+    TAKE 1 PUMP-9 of 1
+    WARN WO-4 LOADER-1 2027-05-01 lacks 1 of 1 PUMP-9 was 0
+    OPTION 2 SHORT
+    FIT 1 PUMP-2
+    TAKE 1 PUMP-2 of 1
+    {wo1_lacks_its_pump}
+    {wo3_lacks_its_valve}
+    END
+
+    """
+}
+
+test "a freed kit removes the warning for a job that gets what another can no longer use" {
+  var records = one_kit()
+  records.stock["SEAL"] = 2
+  records.stock["PUMP-0"] = 0
+  records.stock["VALVE-0"] = 0
+  records.replacements.push(one_way("PUMP-0", "PUMP-2", [("SEAL", 1)]))
+  records.replacements.push(one_way("VALVE-0", "VALVE-2", [("SEAL", 1)]))
+  records.jobs[2] = work_order("WO-3", "DRILL-1", "2027-04-01", "VALVE-0")
+  records.jobs.push(work_order("WO-4", "LOADER-1", "2027-05-01", "SEAL"))
+  expect body(records, "FIND t PUMP-0 1 LOADER-1") == """
+    OPTION 1 SHORT
+    FIT 1 PUMP-2 with 1 SEAL
+    TAKE 1 SEAL of 2
+    TAKE 1 PUMP-2 of 1
+    {wo1_lacks_its_pump}
+    WARN WO-3 DRILL-1 2027-04-01 lacks 1 of 1 VALVE-0 was 0
+    END
+
+    """
+}
+
 // ## Read back against the rules
 
 // Half of these name a job.
