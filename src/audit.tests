@@ -61,9 +61,9 @@ fn expect_stocked_picks(records: Records, offer: Offer) -> Counts {
   picked
 }
 
-// The WARN lines that are due if only `left` stays on the shelf.
+// The WARN lines that are due if only `left` stays on the shelf, and is shared out afresh.
 fn due_warnings(records: Records, left: Counts, lines: [Line]) -> List<Text> {
-  outcome = model.filled(records, left, lines.map(line => line.share()))
+  outcome = model.filled(records, left, lines.map(line => line.remaining))
   var warnings = List<Text>()
   for at, line in lines {
     Order { part, machine, quantity } = line.remaining

@@ -1,5 +1,7 @@
 import random
-import ./generated { random_job_question, random_question, random_records }
+import ./generated {
+  random_job_question, random_kit_shortage, random_question, random_records, random_request,
+}
 import ./forecast { Shortage, Verdict }
 import ./model { Order }
 import ./samples { job, one_way, only_for, today, two_way }
@@ -106,10 +108,9 @@ test "three parts that replace each other with kits aren't too tangled to answer
   expect answer.options[0].outlook.verdict == :lasts and not answer.was_cut_short
 }
 
-// The same storeroom with up to 100 times as much of everything, and with no adapters.
+// The same storeroom with up to 100 times as much of everything but each record's adapters.
 fn in_bulk(edit rng: random.Rng, take records: Records) -> Records {
   for _, edit count in records.stock { count *= 1 + rng.below(100) }
-  for edit record in records.replacements { record.adapters = Map() }
   for edit planned in records.jobs {
     for _, edit count in planned.parts { count *= 1 + rng.below(100) }
   }
@@ -122,6 +123,7 @@ test "kits that can't run out change no verdict, and make no search give up" {
   var rng = random.new(6)
   for _ in 0..3000 {
     var records = in_bulk(edit rng, random_records(edit rng))
+    for edit record in records.replacements { record.adapters = Map() }
     question = Question { ..random_question(edit rng), quantity: 1 + rng.below(400) }
     bare = answer(Storeroom(records), question, today)
 
@@ -222,7 +224,7 @@ fn expect_agreement(records: Records, question: Question) {
 
   lines = model.job_lines(records, question.job, asked)
   shares = lines.map(line => line.share())
-  var outcomes = List<List<Order>>(), losses = List<Int>()
+  var kept = List<List<Order>>(), losses = List<Int>()
   for option in found.options {
     left = model.minus(
       shelf,
@@ -230,7 +232,7 @@ fn expect_agreement(records: Records, question: Question) {
     )
     expect model.after_filling(records, Set.of([shelf]), asked).has(left)
 
-    outcome = model.filled(records, left, shares)
+    outcome = model.filled(records, left, lines.map(line => line.remaining))
     var warnings = List<Text>(), loss = 0
     for at, line in lines {
       Order { part, quantity, .. } = line.remaining
@@ -244,13 +246,13 @@ fn expect_agreement(records: Records, question: Question) {
     expect option.outlook.shortages.map(shortage => described(shortage)) == warnings
     expect (option.outlook.verdict is :lasts) == warnings.is_empty()
     expect (option.outlook.verdict is :short) == model.leaves_a_job_shorter(records, left, lines)
-    outcomes.push(outcome)
+    kept.push(model.filled(records, left, shares))
     losses.push(loss)
   }
 
-  // The options are in order, and one is as good for the jobs as any combination could be.
+  // The options are in order, and one spares the jobs' shares as well as any combination could.
   expect losses.is_sorted()
-  expect outcomes.is_empty() or outcomes.has(model.filled(records, shelf, [asked] + shares)[1..])
+  expect kept.is_empty() or kept.has(model.filled(records, shelf, [asked] + shares)[1..])
 
   // If any combination would harm no job, then the first option is such a one.
   can_be_harmless = model.filled(records, shelf, shares + [asked]) == shares + [asked]
@@ -274,4 +276,73 @@ test "they agree with it too when the parts are for a job, and more or fewer tha
     question = random_job_question(edit rng, edit records)
     expect_agreement(records, question)
   }
+}
+
+// ## Against an updated file
+
+// The file as it will be once an option has been taken.
+fn updated(take records: Records, question: Question, option: Option) -> Records {
+  for part, count in option.combination.picks { records.stock[part] -= count }
+  if edit records.jobs.first_where(planned => planned.id == question.job) is some(named) {
+    match Quantity.of(named.parts[question.part] - question.quantity) {
+      some(rest) => named.parts[question.part] = rest
+      none => named.parts.retain((part, _) => part != question.part)
+    }
+  }
+
+  records
+}
+
+// Every need that's due, in any family, and how much of it a file leaves lacking.
+fn lacking(records: Records) -> List<(Need, Int)> {
+  ship = model.next_ship(records)
+  needs = schedule.by_date(records.jobs).flat_map(planned => planned.needs())
+  now = Forecast(Storeroom(records), needs.filter(need => need.is_due(ship)), Limits {})
+  expect not now.was_cut_short
+  List.filled_by(
+    now.needs.size,
+    at => (now.needs[at], now.needs[at].quantity - now.covered[at].quantity),
+  )
+}
+
+// The needs that lack more by the newer file.
+fn made_shorter(older: Records, newer: Records) -> List<Shortage> {
+  before = Map.of(lacking(older), ((need, missing)) => ((need.job, need.part), missing))
+  lacking(newer)
+    .map(((need, missing)) => Shortage {
+      need,
+      missing,
+      missing_before: before[(need.job, need.part)],
+    })
+    .filter(shortage => shortage.missing > shortage.missing_before)
+}
+
+test "an option's warnings and its place are those that the updated file would give" {
+  set_time_limit(120s)
+  var rng = random.new(8), given_up = 0
+  for _ in 0..10_000 {
+    var records = random_kit_shortage(edit rng)
+    var question = random_request(edit rng, edit records)
+    if rng.below(2) == 0 {
+      records = in_bulk(edit rng, records)
+      question.quantity *= 1 + rng.below(30)
+    }
+
+    found = answer(Storeroom(records), question, today)
+    if found.was_cut_short {
+      given_up += 1
+      continue
+    }
+
+    var losses = List<Int>()
+    for option in found.options {
+      due = made_shorter(records, updated(records, question, option))
+      expect option.outlook.shortages == due
+      losses.push(due.sum(shortage => shortage.missing - shortage.missing_before))
+    }
+
+    expect losses.is_sorted()
+  }
+
+  expect given_up <= 1
 }

@@ -44,6 +44,25 @@ pub fn random_records(edit rng: random.Rng) -> Records {
   records
 }
 
+// A, B and C have run out, and their substitutes need kits that many jobs compete for. So one job's
+// loss is often another's gain.
+pub fn random_kit_shortage(edit rng: random.Rng) -> Records {
+  var records = samples.records([])
+  for at, part in part_names {
+    records.stock[part] = if at < 3 { 0 } else { 1 + rng.below(3) }
+  }
+
+  for part in part_names[..3] {
+    substitute = pick(edit rng, part_names[3..5])
+    records.replacements.push(one_way(part, substitute, [(pick(edit rng, part_names[5..]), 1)]))
+  }
+
+  for _ in 0..rng.below(3) { records.replacements.push(random_replacement(edit rng)) }
+  for number in 0..6 { records.jobs.push(random_job(edit rng, "J{number}")) }
+
+  records
+}
+
 // There may be none. They're in no order, and may be past, today or repeated.
 pub fn random_deliveries(edit rng: random.Rng) -> List<Date> {
   List.filled_by(rng.below(4), _ => date(pick(edit rng, ship_days)))
@@ -61,6 +80,15 @@ pub fn random_job_question(edit rng: random.Rng, edit records: Records) -> Quest
   records.jobs.insert(rng.below(records.jobs.size + 1), own)
   part = pick(edit rng, own.parts.keys())
   Question { part, quantity: 1 + rng.below(3), machine: own.machine, job: own.id }
+}
+
+// Half of these name a job.
+pub fn random_request(edit rng: random.Rng, edit records: Records) -> Question {
+  if rng.below(2) == 0 {
+    random_question(edit rng)
+  } else {
+    random_job_question(edit rng, edit records)
+  }
 }
 
 // Each search has one chance in two of getting only a few steps.

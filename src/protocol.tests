@@ -1,7 +1,7 @@
 import random
 import ./audit
 import ./generated {
-  random_deliveries, random_job_question, random_limits, random_question, random_records,
+  random_deliveries, random_kit_shortage, random_limits, random_records, random_request,
 }
 import ./handheld
 import ./parts { StockLevel }
@@ -383,16 +383,10 @@ test "a freed kit removes the warning for a job that gets what another can no lo
 
 // ## Read back against the rules
 
-// Half of these name a job.
 fn random_case(edit rng: random.Rng) -> (Records, Question) {
   var records = random_records(edit rng)
   records.deliveries = random_deliveries(edit rng)
-  question = if rng.below(2) == 0 {
-    random_question(edit rng)
-  } else {
-    random_job_question(edit rng, edit records)
-  }
-
+  question = random_request(edit rng, edit records)
   (records, question)
 }
 
@@ -427,6 +421,21 @@ test "where searches give up, a reply says that it's incomplete or is just what 
   expect texts.size - incomplete.size > 1000
   for word in ["LASTS", "UNSURE", "SHORT", "NONE"] {
     expect incomplete.count(text => text.contains(word)) > 100
+  }
+}
+
+test "the rules are kept where kits are scarce too, whether or not searches give up" {
+  set_time_limit(120s)
+  var rng = random.new(7)
+  for _ in 0..3000 {
+    var records = random_kit_shortage(edit rng)
+    question = random_request(edit rng, edit records)
+    text = reply(records, request_for(question))
+    expect text.ends_with("\nEND\n")
+    audit.expect_rules_kept(records, question, text)
+
+    limited = reply(records, request_for(question), Limits { plan: rng.below(100) })
+    audit.expect_rules_kept(records, question, limited)
   }
 }
 
