@@ -1,14 +1,9 @@
 # Notes
 
 ## Open questions about the spec
-1. **Should a warning follow a freed kit?** A job that loses its part no longer needs its kit. A job
-   that's short for want of that kit could then use it, with a part that a still later job was to
-   get. Here no job is assumed to end up better off than it is now, so only the first job is warned
-   about. The option is `SHORT` either way, but once the file is updated the later job is short too,
-   and nobody was told of that one.
-2. **Should a mix spare the earliest job, or the most units?** Here it spares the earliest. So the
+1. **Should a mix spare the earliest job, or the most units?** Here it spares the earliest. So the
    only mix offered may cost a later job eight kits, where another would cost an earlier job one part.
-3. **Is a quick `UNSURE` better than a slow answer?** Where a few scarce kits link thousands of parts,
+2. **Is a quick `UNSURE` better than a slow answer?** Where a few scarce kits link thousands of parts,
    up to a third of replies are `UNSURE`, and a few of those would really leave a job short. Higher
    limits in src/effort.stet should settle more of them, and would cost time and memory.
 
@@ -23,6 +18,9 @@
    and an option whose harm may have been missed is never `LASTS`.
 6. Circular replacement records never stop the server from answering.
 7. What I'm told that a job lacks now doesn't depend on which job I name.
+8. In a reply with a plain `END`, an option's warnings are about exactly the needs that would be
+   shorter once the file is updated for what I took, with the numbers that the updated file would
+   give.
 
 ## Other rules
 - Asking takes nothing. Two handhelds can be offered the same unit until the file is updated.
@@ -45,9 +43,12 @@
 - What a job lacks now is worked out with nothing taken and every need in full, the named job's too.
 - Once an option is taken, its quantity comes off the named job's need for that part, down to zero
   at most. Its adapters don't come off the job's other needs.
-- A job, the named one included, is only warned about if it would then lack more than it does now.
+- What's left on the shelf is then shared out afresh among all the needs that count, so one that's
+  short now may come out better. A need, the named job's included, is warned about just when it would
+  then lack more than it does now, however many jobs the loss is passed through.
 - The options are the first eight that use a single route, with the shortest chains first, and the
-  mix that spares the earliest jobs. They're ordered by how many units the jobs would lose.
+  mix that spares the earliest jobs' present shares. They're ordered by how many units the warned
+  needs would lose. One job's gain doesn't offset another's loss.
 - If a search gave up and missed every harmless option, a job that asks for no more than its share
   is offered that share first.
 - A route isn't offered if an earlier one reaches the same part with no more of any adapter.

@@ -52,6 +52,10 @@ A reply is one datagram. It begins with `OK`, `NONE` or `ERROR`, and then the ta
 | `AVAILABLE n` | After `NONE`: only n of the quantity can be made up. Ask for n to see how. |
 | `END incomplete` | In place of `END`, if a search gave up or an option didn't fit. Options may be missing, and more may be available. A warning may be needless, missing or have the wrong numbers. `LASTS` can still be trusted. |
 
+An option's warnings describe the storeroom as it will be once that option is taken, with what's left
+shared out afresh, the earlier job first. So a job can be warned about though nothing of its own is
+taken: a job that loses its part frees its kit, and another may use that kit with this job's part.
+
 Options are alternatives, so take only one. The errors are `bad_request`, `unknown_part`,
 `unknown_machine`, `not_in_job` (that job isn't on that machine, or doesn't need that part) and
 `reply_too_large` (no option fits in a datagram).
@@ -114,6 +118,9 @@ These are about the reply's text.
 - That options are found when there are any, that a harmless one comes first, and that the warnings
   are exactly right. These are compared with a model that tries everything, on 6,000 small storerooms.
   In half of them, the request names a job.
+- That an option's warnings and its place in the order are those that the updated file would give.
+  On 10,000 storerooms with scarce kits, the records are updated for each option and shared out again.
+  On 3,000 more, the reply is held against the model, with and without a low limit on steps.
 - That the `FIT`, `TAKE` and `WARN` lines say what the answer does. On 3,000 more storerooms, each
   reply is read back and held against the records and the model.
 - That `LASTS` can be trusted where searches give up, and that a reply with a plain `END` lost

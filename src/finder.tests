@@ -98,6 +98,24 @@ test "a mix that leaves the jobs alone comes before the options that don't" {
   expect warned(answer) == ["", "J2", "J1"]
 }
 
+test "a loss is followed through any number of freed kits" {
+  // Each LOSER has a kit that the next GAINER would use, with the next LOSER's part.
+  var records = samples.records([("NEW-100", 0)])
+  for i in 0..100 {
+    (kit, lost, gained) = (Name("KIT-{i}"), Name("LOST-{i}"), Name("GAINED-{i}"))
+    for part in [lost, gained] { records.stock[part] = 0 }
+    for part in [kit, Name("NEW-{i}")] { records.stock[part] = 1 }
+    records.replacements.push(one_way(lost, "NEW-{i}", [(kit, 1)]))
+    records.replacements.push(one_way(gained, "NEW-{i + 1}", [(kit, 1)]))
+    records.jobs.push(job("LOSER-{i}", "2027-03-01", [(lost, 1)]))
+    records.jobs.push(job("GAINER-{i}", "2027-03-01", [(gained, 1)]))
+  }
+
+  answer = ask(records, "NEW-0", 1)
+  expect warned(answer) == [List.filled_by(100, i => "LOSER-{i}").join(" ")]
+  expect not answer.was_cut_short
+}
+
 test "three parts that replace each other with kits aren't too tangled to answer for" {
   records = samples.records(
     [("A", 50), ("B", 50), ("C", 50), ("K", 500), ("L", 500)],

@@ -66,11 +66,15 @@ pub fn Forecast.new(room: Storeroom, take needs: List<Need>, limits: Limits) -> 
   Forecast { needs, covered, plan, was_cut_short }
 }
 
+fn Forecast.has_unmet_need(self) -> Bool {
+  any at in 0..@needs.size { @covered[at].quantity < @needs[at].quantity }
+}
+
 // Whether a job that looks short may not be, since a search gave up.
 fn Forecast.is_in_doubt(self) -> Bool {
   claim result == (@was_cut_short and any at in 0..@needs.size { @lacks(at) > 0 })
 
-  @was_cut_short and any at in 0..@needs.size { @covered[at].quantity < @needs[at].quantity }
+  @was_cut_short and @has_unmet_need()
 }
 
 // Takes what's drawn for each need off that need and off its share of the stock, and returns the
@@ -213,6 +217,11 @@ fn Forecast.shortages_under(self, plan: [List<Fit>]) -> List<Shortage> {
   shortages
 }
 
+fn Forecast.wants_in_full(self) -> List<Want> {
+  List.filled_by(@needs.size, at => Want { ..@covered[at], quantity: @needs[at].quantity })
+}
+
+// How the jobs fare once `picks` are gone, and what's left is shared out afresh.
 pub fn Forecast.after_taking(self, picks: Amounts, stock: Stock, limits: Limits) -> Outlook {
   proved require is_in_stock(stock, picks)
   claim @warns_enough(result, picks, stock)
@@ -220,6 +229,8 @@ pub fn Forecast.after_taking(self, picks: Amounts, stock: Stock, limits: Limits)
   claim @admits_doubt(result)
   claim if succeeds { result.was_cut_short == a_search_gave_up() }
 
+  // No need can gain unless an earlier one loses, so first see whether they can all keep their
+  // shares. Searching for what they lack already could use up the steps that it takes to show that.
   var effort = Effort(limits.plan)
   plan = if leaves_room_for(@plan, picks, stock) {
     @plan
@@ -227,7 +238,12 @@ pub fn Forecast.after_taking(self, picks: Amounts, stock: Stock, limits: Limits)
     allocate(stock, picks, @covered, edit effort)
   }
 
-  shortages = @shortages_under(plan)
+  // A need that loses its part frees its kit. One that's short now may then use that kit, along
+  // with a part that a later need was to get.
+  var shortages = @shortages_under(plan), fresh_effort = Effort(limits.plan)
+  if not shortages.is_empty() and @has_unmet_need() {
+    shortages = @shortages_under(allocate(stock, picks, @wants_in_full(), edit fresh_effort))
+  }
 
   verdict: Verdict = if not shortages.is_empty() {
     :short
@@ -237,5 +253,5 @@ pub fn Forecast.after_taking(self, picks: Amounts, stock: Stock, limits: Limits)
     :lasts
   }
 
-  Outlook { verdict, shortages, was_cut_short: effort.was_cut_short }
+  Outlook { verdict, shortages, was_cut_short: effort.was_cut_short or fresh_effort.was_cut_short }
 }

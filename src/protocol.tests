@@ -381,6 +381,32 @@ test "a freed kit removes the warning for a job that gets what another can no lo
     """
 }
 
+// WO-1 lacks one for want of a kit, and it takes a search to show that. If an A is taken, it takes
+// another to move WO-2 to C and spare WO-3.
+fn short_already() -> Records {
+  work_orders(
+    [("OLD", 0), ("X", 1), ("Y", 1), ("KIT", 1), ("A", 2), ("C", 1)],
+    [
+      one_way("OLD", "X", [("KIT", 1)]),
+      one_way("OLD", "Y", [("KIT", 1)]),
+      only_for("DRILL-1", one_way("A", "C")),
+      one_way("KIT", "C"),
+    ],
+    [[("OLD", 2)], [("A", 1)], [("A", 1)]],
+  )
+}
+
+test "a shortage that's already there doesn't use up the steps that a harmless option needs" {
+  // Nothing is offered for this request, so its steps all go on what the jobs lack now.
+  var limits = Limits { plan: 0 }
+  while reply(short_already(), "FIND t1 A 9 TRUCK-1", limits).ends_with("END incomplete\n") {
+    limits.plan += 1
+  }
+
+  expect reply(short_already(), "FIND t1 A 1 TRUCK-1", limits)
+    .ends_with("\nOPTION 1 LASTS\nFIT 1 A\nTAKE 1 A of 2\nEND\n")
+}
+
 // ## Read back against the rules
 
 fn random_case(edit rng: random.Rng) -> (Records, Question) {
