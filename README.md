@@ -101,8 +101,9 @@ These are about the answer, before it's written out as text.
   it's the right number is only tested.
 - An option is `SHORT` just when it has a warning, and each warning has its job lacking more of the
   need that remains than it lacks now. That the job couldn't have been spared is only tested.
-- Once an option is taken, what's left can still supply all the counted needs that it doesn't warn
-  about, at the same time and by valid substitutes, so that none lacks more than it does now.
+- Once an option is taken, what's left can still supply all the counted needs, at the same time and
+  by valid substitutes, so that each lacks no more than it does now, or else just what its warning
+  says. That this is how the updated file would share it out, the earlier job first, is only tested.
 - An option without a warning is `UNSURE` just when a search for the jobs' present shares gave up,
   and left short a counted need that still remains. Otherwise it `LASTS`.
 

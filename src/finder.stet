@@ -89,15 +89,17 @@ spec fn blames_fairly(outlook: Outlook, now: Forecast, question: Question) -> Bo
     }
 }
 
-// Whether what an option leaves can supply all the jobs without a warning at once, so that none of
-// them is shorter than it is now.
+// Whether what an option leaves can supply all the jobs at once, so that each is no shorter than it
+// is now, or else lacks just what its warning says.
 spec fn hides_no_harm(option: Option, now: Forecast, question: Question, stock: Stock) -> Bool {
   any plan: Allocation {
     is_stocked(plan, option.combination.picks, stock)
       and follows_routes(plan, now.covered)
       and every at, need in now.needs {
-        remaining(need, question) - plan[at].sum(fit => fit.count) <= now.lacks(at)
-          or any shortage in option.outlook.shortages { shortage.is_about(need) }
+        lacks = remaining(need, question) - plan[at].sum(fit => fit.count)
+        lacks <= now.lacks(at) or any shortage in option.outlook.shortages {
+          shortage.is_about(need) and shortage.missing == lacks
+        }
       }
   }
 }

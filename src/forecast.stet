@@ -167,15 +167,17 @@ pub fn Outlook.units_lost(self) -> i128 {
   @shortages.sum(shortage => i128(shortage.missing - shortage.missing_before))
 }
 
-// Whether this plan gives each need all that it's covered for now, unless there's a warning for it.
+// Whether this plan gives each need all that it's covered for now, unless a warning says just what
+// it would lack.
 spec fn Forecast.is_kept_by(self, plan: [List<Fit>], shortages: [Shortage]) -> Bool {
   follows_routes(plan, @covered) and every at, fits in plan {
-    count_of(fits) >= @covered[at].quantity
-      or any shortage in shortages { shortage.need == @needs[at] }
+    count_of(fits) >= @covered[at].quantity or any shortage in shortages {
+      shortage.need == @needs[at] and shortage.missing == @needs[at].quantity - count_of(fits)
+    }
   }
 }
 
-// Whether, with `picks` gone, the jobs without a warning can still all be supplied at once.
+// Whether, with `picks` gone, the jobs can all be supplied at once, but for what the warnings say.
 pub spec fn Forecast.warns_enough(self, outlook: Outlook, picks: Amounts, stock: Stock) -> Bool {
   is_flagged = (outlook.verdict is :short) == (outlook.shortages.size > 0)
   is_flagged and any plan: Allocation {
