@@ -1,11 +1,7 @@
 # Notes
 
 ## Open questions about the spec
-1. **Should a mix spare the earliest job, or the most units?** Here it spares the earliest. So the
-   only mix offered may cost a later job eight kits, where another would cost an earlier job one part.
-2. **Is a quick `UNSURE` better than a slow answer?** Where a few scarce kits link thousands of parts,
-   up to a third of replies are `UNSURE`, and a few of those would really leave a job short. Higher
-   limits in src/effort.stet should settle more of them, and would cost time and memory.
+None.
 
 ## Rules that must always hold
 1. A one-way replacement is never used in reverse.
@@ -61,3 +57,11 @@
 - A datagram gets no reply if it's over 512 bytes, or doesn't begin with `FIND` and a valid tag.
 - The file is also refused for an unknown or repeated field, a repeated job id, an unlisted machine,
   or a record with an empty list of machines. No setting turns that off.
+
+The owner has decided these:
+- A mix spares the earliest job, even at a cost of more units to a later one. The warnings show that
+  cost.
+- A quick `UNSURE` is better than a slow answer, so the limits on searches stay. There's no limit on
+  memory, or on a record's size.
+- `"machines": null` means any machine.
+- A part may be named `with`.

@@ -60,11 +60,15 @@ Options are alternatives, so take only one. The errors are `bad_request`, `unkno
 `unknown_machine`, `not_in_job` (that job isn't on that machine, or doesn't need that part) and
 `reply_too_large` (no option fits in a datagram).
 
+A part may be named `with`. That makes a `FIT` line ambiguous, but `TAKE` stays right.
+
 ## The records file
 [example/mine.json](example/mine.json) has every field but `two_way`.
 - `stock` lists every part number, with 0 for one that has run out. `as_of` is when it was exported.
 - A replacement is one-way unless it has `"two_way": true`. It's valid for any machine if `machines`
   is left out or `null`. Its `adapters` are for each unit.
+- A record may have any number of adapters, but one with very many is slow. With 1,000 on each record
+  of a circle, a reply took 6 seconds, and with 5,000 it took 50.
 - `jobs` has the planned maintenance that hasn't drawn its parts yet, and `deliveries` has the days
   that ships arrive.
 
@@ -134,7 +138,8 @@ These are about the reply's text.
 - Speed. With 100,000 parts in small, separate families and 20,000 jobs, a reply took about a
   millisecond at most, and the server held 75 MB. When one scarce kit linked most of those parts, a
   reply took half a second and was often `UNSURE`. When all those jobs needed one part that had 49
-  substitutes, a reply took a second, and a flood of them took 1.9 GB.
+  substitutes, a reply took a second, and a flood of them took 1.9 GB. Where a job is short already, a
+  `SHORT` option takes a second search, which can double the time.
 
 ## The code
 In src/, **main** has the socket, **protocol** the text, and **storeroom** the file. **finder**

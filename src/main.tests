@@ -96,6 +96,15 @@ fn newer_records() -> Text {
 
 fn ask_for_a_pump(handheld: Str) -> Text { send(handheld, "FIND 1 PUMP-1 1 TRUCK-1") }
 
+test "a record whose machines are null is valid for any machine" {
+  with_server(() => {
+    write_file("mine.json", newer_records().replace(`"old_part"`, `"machines": null, "old_part"`))
+    wait(10s)
+    reply = send("a", "FIND 1 PUMP-0 1 TRUCK-1")
+    expect reply.contains("T07:00:00Z") and reply.contains("FIT 1 PUMP-1\n")
+  })
+}
+
 test "a changed file is taken up, and a bad or missing one leaves the last good one in use" {
   with_server(() => {
     write_file("mine.json", newer_records())

@@ -44,6 +44,13 @@ test "each option says what goes where, and what to take off the shelf" {
     """
 }
 
+test "a part may be named with, and its TAKE line is still right" {
+  records =
+    samples.records([("A", 0), ("with", 1), ("KIT", 2)], [one_way("A", "with", [("KIT", 2)])])
+  expect body(records, "FIND t1 A 1 TRUCK")
+    == "OPTION 1 LASTS\nFIT 1 with with 2 KIT\nTAKE 2 KIT of 2\nTAKE 1 with of 1\nEND\n"
+}
+
 test "a quantity that the stock can't make up is told how much it can" {
   expect reply(pumps(), "FIND t1 A 6 TRUCK")
     == "NONE t1 as-of 1970-01-01T00:00:00Z next-ship 2027-07-15\nAVAILABLE 5\nEND\n"
