@@ -1,7 +1,10 @@
 # Notes
 
 ## Open questions about the spec
-None.
+- If new records end a name and the holds can't be saved, should those records wait? They do now,
+  and are taken up as soon as a save works. Otherwise a drawn hold could come back, against rule 11.
+- If new records move a job to another machine, does its hold still come off its need? It does now,
+  even if what's held isn't valid for that machine.
 
 ## Rules that must always hold
 1. A one-way replacement is never used in reverse.
@@ -17,9 +20,17 @@ None.
 8. In a reply with a plain `END`, an option's warnings are about exactly the needs that would be
    shorter once the file is updated for what I took, with the numbers that the updated file would
    give.
+9. No unit is promised twice. A hold is only granted from free units, however requests race, repeat
+   or arrive late.
+10. `HOLD` never leaves a job shorter than it was. Only `FORCE` can.
+11. A hold that I was told of stands until it's released or drawn, and never comes back after that,
+    across restarts too.
+12. Every answer is the one that the records would give if updated for all standing holds, and rules
+    1 to 8 are about those records. No reply takes a drawn hold's parts off twice, or not at all.
 
 ## Other rules
-- Asking takes nothing. Two handhelds can be offered the same unit until the file is updated.
+- `FIND` takes nothing. Two handhelds can be offered the same unit until it's held or the file is
+  updated.
 - A request that names no job is a breakdown, so even the same machine's planned jobs count as other
   jobs.
 - Records chain. If B replaces A and C replaces B, then C replaces A, with the adapters of both
@@ -54,7 +65,15 @@ None.
   option is only `LASTS` if each job that counts can still get all that it needs.
 - A reply is at most 1,400 bytes, unless its first option needs more, up to 60,000. An option is
   never cut to fit. If the best one is too long even for that, the next that fits comes first.
-- A datagram gets no reply if it's over 512 bytes, or doesn't begin with `FIND` and a valid tag.
+- A datagram gets no reply unless it begins with one of the five requests and a valid tag. Nor does a
+  `HOLD` or `FORCE` of over 1,400 bytes, or any other of over 512, with or without `--holds`.
+- An option can only be held if `FIND` would have had room for it, under the same tag. The hold's own
+  first line doesn't count toward that room. If two options have one pick list, the first is held.
+- A `TAKE`'s count is 1 to 1,000,000,000, or else it's a `bad_request`. Anything may be named `TAKE`.
+- After `not_saved`, the server goes on as if it hadn't been asked. But if the disk took the change
+  and then failed, a restart before the next save may find it made. Asking again settles it.
+- A folder whose holds are damaged, or that another server is using, also means exit 2.
+- `drawn` may repeat a name. Without `--holds`, it has no effect.
 - The file is also refused for an unknown or repeated field, a repeated job id, an unlisted machine,
   or a record with an empty list of machines. No setting turns that off.
 
