@@ -23,15 +23,19 @@ spec fn competes(room: Storeroom, need: Need, wanted: Name, machine: Name) -> Bo
 
 spec fn can_wait(need: Need, ship: Date?) -> Bool { ship is some(arrival) and need.date > arrival }
 
-// The needs for a part's family that can't wait for the ship, in the order that they're served.
+// The needs for a part's family that can't wait for the ship, in the order that they're served, and
+// less what's held for them.
 pub spec fn needs_that_count(room: Storeroom, part: Name, ship: Date?) -> [Need] {
   planned_needs(room.records.jobs)
     .filter(need => room.are_related(need.part, part))
     .filter(need => not can_wait(need, ship))
+    .map(need => room.unheld(need))
+    .filter(need => need.quantity > 0)
 }
 
-// Whether each need that isn't counted can wait for the ship, or has no use for any part that the
-// request or a counted need could use. This doesn't depend on how the families are made.
+// Whether each need that isn't counted is all held, can wait for the ship, or has no use for any
+// part that the request or a counted need could use. This doesn't depend on how the families are
+// made.
 pub spec fn misses_no_rival(counted: [Need], room: Storeroom, part: Name, ship: Date?) -> Bool {
   every need in planned_needs(room.records.jobs) {
     is_apart_from_request = every machine: Name { not competes(room, need, part, machine) }
@@ -39,7 +43,11 @@ pub spec fn misses_no_rival(counted: [Need], room: Storeroom, part: Name, ship: 
       not competes(room, need, other.part, other.machine)
     }
 
-    counted.has(need) or can_wait(need, ship) or (is_apart_from_request and is_apart_from_jobs)
+    rest = room.unheld(need)
+    counted.has(rest)
+      or rest.quantity == 0
+      or can_wait(need, ship)
+      or (is_apart_from_request and is_apart_from_jobs)
   }
 }
 
@@ -48,5 +56,10 @@ pub fn competing_needs(room: Storeroom, part: Name, ship: Date?) -> List<Need> {
   claim result == needs_that_count(room, part, ship)
   claim misses_no_rival(result, room, part, ship)
 
-  room.related_needs(part).filter(need => need.is_due(ship))
+  // A need that's all held is left out, or the search for its routes would use up steps.
+  room.related_needs(part).filter_map(need => {
+    if not need.is_due(ship) { return none }
+    rest = room.unheld(need)
+    if rest.quantity > 0 { rest } else { none }
+  })
 }

@@ -33,26 +33,26 @@ pub data Answer {
 pub type Refusal = unknown_part | unknown_machine | not_in_job
 
 // Whether someone could take these parts off the shelf, and fit that many units with them.
-spec fn makes_up(fits: [Fit], quantity: Int, records: Records, question: Question) -> Bool {
+spec fn makes_up(fits: [Fit], quantity: Int, room: Storeroom, question: Question) -> Bool {
   all_fit = every fit in fits {
-    is_sound(fit.route, records.replacements, question.part, question.machine)
+    is_sound(fit.route, room.records.replacements, question.part, question.machine)
   }
 
-  all_exist = every part: Name { needed(fits, part) <= (records.stock.get(part) else 0) }
+  all_exist = every part: Name { needed(fits, part) <= (room.free.get(part) else 0) }
 
   all_fit and all_exist and fits.sum(fit => fit.count) == quantity
 }
 
 // Whether they could do the whole job with them.
-spec fn is_usable(fits: [Fit], records: Records, question: Question) -> Bool {
-  makes_up(fits, question.quantity, records, question)
+spec fn is_usable(fits: [Fit], room: Storeroom, question: Question) -> Bool {
+  makes_up(fits, question.quantity, room, question)
 }
 
 // Whether one valid route could supply the whole quantity.
-spec fn has_single_route(records: Records, question: Question) -> Bool {
+spec fn has_single_route(room: Storeroom, question: Question) -> Bool {
   any route: Route {
-    is_sound(route, records.replacements, question.part, question.machine)
-      and can_supply(records.stock, route, question.quantity)
+    is_sound(route, room.records.replacements, question.part, question.machine)
+      and can_supply(room.free, route, question.quantity)
   }
 }
 
@@ -114,20 +114,21 @@ spec fn is_sure_only_if_known(outlook: Outlook, now: Forecast, question: Questio
 }
 
 // Returns the combinations that make up the whole quantity by a single route.
-fn unmixed_combinations(records: Records, question: Question, found: [Route]) -> List<Combination> {
+fn unmixed_combinations(room: Storeroom, question: Question, found: [Route]) -> List<Combination> {
   proved require every route in found {
-    is_sound(route, records.replacements, question.part, question.machine) and route.is_bounded()
+    is_sound(route, room.records.replacements, question.part, question.machine)
+      and route.is_bounded()
   }
 
-  claim every combination in result { is_usable(combination.fits, records, question) }
+  claim every combination in result { is_usable(combination.fits, room, question) }
   claim result.size > 0
-    or every route in found { not can_supply(records.stock, route, question.quantity) }
+    or every route in found { not can_supply(room.free, route, question.quantity) }
 
   var combinations = List<Combination>()
   for route in found {
     if combinations.size == max_unmixed { break }
     combination = Combination([Fit { route, count: question.quantity }])
-    if is_in_stock(records.stock, combination.picks) { combinations.push(combination) }
+    if is_in_stock(room.free, combination.picks) { combinations.push(combination) }
   }
 
   combinations
@@ -136,23 +137,24 @@ fn unmixed_combinations(records: Records, question: Question, found: [Route]) ->
 // Makes up as much of the quantity as it can. It's planned ahead of the jobs, so it keeps its
 // units, but is moved to other parts wherever that lets a job keep its own.
 fn least_harmful_mix(
-  records: Records,
+  room: Storeroom,
   question: Question,
   found: [Route],
   forecast: Forecast,
   edit effort: Effort,
 ) -> List<Fit> {
   proved require every route in found {
-    is_sound(route, records.replacements, question.part, question.machine) and route.is_bounded()
+    is_sound(route, room.records.replacements, question.part, question.machine)
+      and route.is_bounded()
   }
 
   claim if succeeds { effort.has_kept_track(old effort) }
 
-  claim makes_up(result, result.sum(fit => fit.count), records, question)
+  claim makes_up(result, result.sum(fit => fit.count), room, question)
   claim result.sum(fit => fit.count) <= question.quantity
 
   wants = [Want { routes: found, quantity: question.quantity }] + forecast.covered
-  allocate(records.stock, Amounts(), wants, edit effort)[0]
+  allocate(room.free, Amounts(), wants, edit effort)[0]
 }
 
 // Adds each combination's warnings, and puts those that cost the jobs least first.
@@ -225,15 +227,13 @@ pub fn answer(
   limits: Limits = Limits {},
 ) -> Answer fails Refusal {
   claim if succeeds {
-    every option in result.options { is_usable(option.combination.fits, room.records, question) }
+    every option in result.options { is_usable(option.combination.fits, room, question) }
   }
 
-  // Nobody is sent to the shelf for more than is on it.
+  // Nobody is sent to the shelf for more than is free.
   claim if succeeds {
     every option in result.options {
-      every part, count in option.combination.picks {
-        count <= (room.records.stock.get(part) else 0)
-      }
+      every part, count in option.combination.picks { count <= (room.free.get(part) else 0) }
     }
   }
 
@@ -250,7 +250,7 @@ pub fn answer(
   claim if succeeds {
     every option in result.options {
       blames_fairly(option.outlook, now, question)
-        and hides_no_harm(option, now, question, room.records.stock)
+        and hides_no_harm(option, now, question, room.free)
         and is_sure_only_if_known(option.outlook, now, question)
     }
   }
@@ -266,19 +266,19 @@ pub fn answer(
   claim if succeeds and result.options.size > 0 { result.available == question.quantity }
   claim if succeeds and result.options.is_empty() {
     result.available < question.quantity
-      and any fits: List<Fit> { makes_up(fits, result.available, room.records, question) }
+      and any fits: List<Fit> { makes_up(fits, result.available, room, question) }
   }
 
   // Nobody is turned away while there's enough of the part itself, or of any one substitute unless
   // they're told that the search was cut short.
   claim if succeeds and result.options.is_empty() {
-    (room.records.stock.get(question.part) else 0) < question.quantity
-      and (result.was_cut_short or not has_single_route(room.records, question))
+    (room.free.get(question.part) else 0) < question.quantity
+      and (result.was_cut_short or not has_single_route(room, question))
   }
 
   // Whatever the replacement records are, a question is only refused for a mistake of its own.
-  claim succeeds == (refusal_for(room.records, question) is none)
-  claim if fails refusal { refusal == refusal_for(room.records, question) }
+  claim succeeds == (refusal_for(room.records.value, question) is none)
+  claim if fails refusal { refusal == refusal_for(room.records.value, question) }
   claim terminates
   claim never panics
 
@@ -295,15 +295,15 @@ pub fn answer(
 
   var route_effort = Effort(limits.own_routes), mix_effort = Effort(limits.mix)
   found = routes.find(room, question.part, question.machine, edit route_effort)
-  var combinations = unmixed_combinations(records, question, found)
-  mix = least_harmful_mix(records, question, found, forecast, edit mix_effort)
+  var combinations = unmixed_combinations(room, question, found)
+  mix = least_harmful_mix(room, question, found, forecast, edit mix_effort)
   if total_count(mix) == question.quantity and combinations.all(other => other.fits != mix) {
     combinations.push(Combination(mix))
   }
 
-  var options = ranked_options(combinations, forecast, records.stock, limits)
+  var options = ranked_options(combinations, forecast, room.free, limits)
 
-  prove every option in options { is_usable(option.combination.fits, records, question) }
+  prove every option in options { is_usable(option.combination.fits, room, question) }
   prove every fit in own_share.fits {
     is_sound(fit.route, records.replacements, question.part, question.machine)
   }
@@ -311,17 +311,17 @@ pub fn answer(
   // A job's own share harms nobody, but a search that gave up may have missed it.
   if own_share.fits.sum(fit => i128(fit.count)) == question.quantity
       and options.all(option => option.outlook.verdict is :short)
-      and is_in_stock(records.stock, own_share.picks) {
-    prove is_usable(own_share.fits, records, question)
-    options = ranked_options([own_share], forecast, records.stock, limits) + options
+      and is_in_stock(room.free, own_share.picks) {
+    prove is_usable(own_share.fits, room, question)
+    options = ranked_options([own_share], forecast, room.free, limits) + options
   }
 
   prove every option in options {
     blames_fairly(option.outlook, before, question)
-      and hides_no_harm(option, before, question, records.stock)
+      and hides_no_harm(option, before, question, room.free)
       and is_sure_only_if_known(option.outlook, before, question)
   } by {
-    shares_suffice(option, before, forecast, question, records.stock)
+    shares_suffice(option, before, forecast, question, room.free)
   }
 
   proof if options.is_empty() { no_single_route_suffices(found, room, question) }

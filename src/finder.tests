@@ -1,10 +1,12 @@
 import random
 import ./generated {
-  random_job_question, random_kit_shortage, random_question, random_records, random_request,
+  random_job_question, random_kit_shortage, random_limits, random_question, random_records,
+  random_request,
 }
 import ./forecast { Shortage, Verdict }
+import ./holds { Hold, Holds }
 import ./model { Order }
-import ./samples { job, one_way, only_for, today, two_way }
+import ./samples { hold_of, job, one_way, only_for, today, two_way }
 
 fn ask(records: Records, part: Name, quantity: Quantity) -> Answer {
   answer(Storeroom(records), Question { part, quantity, machine: "TRUCK" }, today)
@@ -363,4 +365,56 @@ test "an option's warnings and its place are those that the updated file would g
   }
 
   expect given_up <= 1
+}
+
+// ## With holds
+
+fn holding(records: Records, standing: [Hold]) -> Storeroom {
+  var holds = Holds()
+  for at, hold in standing { holds.add("H{at}", hold) }
+  Storeroom(records).with_holds(Frozen.of(holds))
+}
+
+test "an answer is the one that the records would give if they were updated for the holds" {
+  set_time_limit(120s)
+  var rng = random.new(9)
+  for round in 0..1000 {
+    var records = if round % 2 == 0 {
+      random_records(edit rng)
+    } else {
+      random_kit_shortage(edit rng)
+    }
+
+    own = random_job_question(edit rng, edit records)
+    var file = copy records, standing = List<Hold>()
+    for _ in 0..5 {
+      is_needed = file.jobs.any(planned => planned.id == own.job and planned.parts.has(own.part))
+      question = if is_needed and rng.below(2) == 0 { own } else { random_question(edit rng) }
+      limits = random_limits(edit rng)
+      found = answer(holding(records, standing), question, today, limits)
+      expect found == answer(Storeroom(file), question, today, limits)
+
+      option = rng.choice(found.options) else continue
+      standing.push(Hold { question, picks: option.combination.picks, lines: "" })
+      file = updated(file, question, option)
+    }
+  }
+}
+
+test "neither stock nor a need goes below zero, and a job whose need is all held can be named" {
+  records =
+    samples.records([("A", 5), ("B", 1)], [], [job("J1", "2027-03-01", [("A", 3), ("B", 2)])])
+  room = holding(records, [hold_of("A", 2, "J1"), hold_of("A", 2, "J1"), hold_of("B", 7)])
+  expect room.free.values() == [1, 0]
+  expect records.jobs[0].needs().map(need => room.unheld(need).quantity) == [0, 2]
+
+  found = answer(room, hold_of("A", 1, "J1").question, today)
+  expect found.options[0].outlook.verdict == :lasts
+}
+
+test "a hold whose job or part has left the records takes nothing off any other" {
+  records = samples.records([("A", 3)], [], [job("J1", "2027-03-01", [("A", 2)])])
+  room = holding(records, [hold_of("A", 1, "GONE"), hold_of("GONE", 1, "J1")])
+  expect room.free.keys() == ["A"] and room.free["A"] == 2
+  expect room.unheld(records.jobs[0].needs()[0]).quantity == 2
 }

@@ -59,7 +59,7 @@ pub fn Forecast.new(room: Storeroom, take needs: List<Need>, limits: Limits) -> 
   }
 
   var plan_effort = Effort(limits.plan)
-  plan = allocate(room.records.stock, Amounts(), wants, edit plan_effort)
+  plan = allocate(room.free, Amounts(), wants, edit plan_effort)
   covered = List.filled_by(wants.size, at => Want { ..wants[at], quantity: total_count(plan[at]) })
 
   was_cut_short = route_effort.was_cut_short or plan_effort.was_cut_short

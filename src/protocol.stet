@@ -62,7 +62,7 @@ fn option_lines(room: Storeroom, number: Int, option: Option) -> Text {
   var lines = "OPTION {number} {option.outlook.verdict.word}\n"
   for fit in option.combination.fits { lines.add(fit_line(fit)) }
   for part, count in option.combination.picks {
-    lines.add("TAKE {count} {part} of {room.records.stock.get(part) else 0}\n")
+    lines.add("TAKE {count} {part} of {room.free.get(part) else 0}\n")
   }
 
   shortages = option.outlook.shortages

@@ -133,7 +133,7 @@ pub spec fn misses_no_route(found: [Route], room: Storeroom, wanted: Name, machi
   opaque
   every route: Route {
     if is_sound(route, room.records.replacements, wanted, machine)
-        and can_supply(room.records.stock, route, 1) {
+        and can_supply(room.free, route, 1) {
       any other in found { other.is_as_good_as(route) }
     }
   }
@@ -145,21 +145,19 @@ pub spec fn misses_no_route(found: [Route], room: Storeroom, wanted: Name, machi
 // around a circle of records only adds adapters, so that's where every circle ends.
 pub fn find(room: Storeroom, wanted: Name, machine: Name, edit effort: Effort) -> List<Route> {
   claim every route in result { is_sound(route, room.records.replacements, wanted, machine) }
-  claim every route in result {
-    can_supply(room.records.stock, route, 1) and route.is_bounded()
-  }
+  claim every route in result { can_supply(room.free, route, 1) and route.is_bounded() }
 
   // A search that misses a substitute says so, and none misses the part itself.
   claim effort.was_cut_short or misses_no_route(result, room, wanted, machine)
   claim if succeeds { effort.has_kept_track(old effort) }
-  claim if (room.records.stock.get(wanted) else 0) > 0 {
+  claim if (room.free.get(wanted) else 0) > 0 {
     any route in result { is_bare(route, wanted) }
   }
 
   claim terminates
   claim never panics
 
-  stock = room.records.stock
+  stock = room.free
   records = room.records.replacements
   var routes: List<Route> = [Route { part: wanted }], next = 0
   var routes_to = Map<Name, List<Size>>()

@@ -1,5 +1,7 @@
 // Helpers that build small storerooms for tests.
 import time { Date }
+import ./finder { Question }
+import ./holds { Hold }
 import ./parts { Name, Quantity, StockLevel }
 import ./replacement { Replacement }
 import ./schedule { Job }
@@ -40,4 +42,10 @@ pub fn only_for(machine: Name, record: Replacement) -> Replacement {
 // A job on the drill.
 pub fn job(id: Name, day: Str, parts: [(Name, Quantity)]) -> Job {
   Job { id, machine: "DRILL", date: date(day), parts: Map.of_pairs(parts) }
+}
+
+// A hold of the part itself, for the drill.
+pub fn hold_of(part: Name, quantity: Quantity, for_job: Name? = none) -> Hold {
+  question = Question { part, quantity, machine: "DRILL", job: for_job }
+  Hold { question, picks: Map.of_pairs([(part, quantity)]), lines: "" }
 }

@@ -1,10 +1,13 @@
-// What the server knows about the mine. It comes from one JSON file, and is never changed here.
+// What the server knows about the mine: the records, which come from one JSON file and are never
+// changed here, and what the holds leave of them.
 import graph
 import io
 import json { Json }
 import settings
 import time { Date }
-import ./parts { Name, Stock }
+import ./finder { Question }
+import ./holds { Holds }
+import ./parts { Amounts, Name, Stock, units }
 import ./replacement { Replacement }
 import ./schedule { Job, Need, by_date, needs_of, planned_needs }
 
@@ -120,12 +123,16 @@ spec fn indexes(by_part: Map<Name, List<Size>>, records: [Replacement]) -> Bool 
   }
 }
 
-// Records that have been checked, with indexes into them.
+// Records that have been checked, with indexes into them, and the holds on their stock. Each change
+// of the holds makes a new Storeroom, which shares what's frozen with the one before.
 pub type Storeroom {
-  pub readonly records: Records,
-  replacements_by_part: Map<Name, List<Size>>,
-  families: Map<Name, Size>,
-  needs_by_family: Map<Size, List<Need>>,
+  pub readonly records: Frozen<Records>,
+  replacements_by_part: Frozen<Map<Name, List<Size>>>,
+  families: Frozen<Map<Name, Size>>,
+  needs_by_family: Frozen<Map<Size, List<Need>>>,
+  pub readonly holds: Frozen<Holds>,
+  pub readonly free: Stock,  // the stock that isn't held
+  held_by_job: Map<Name, List<Question>>,
 }
   claim indexes(@replacements_by_part, @records.replacements)
   claim every part, _ in @records.stock { @families.has(part) }
@@ -151,7 +158,7 @@ fn by_family(needs: [Need], families: Map<Name, Size>) -> Map<Size, List<Need>> 
 }
 
 pub fn Storeroom.new(take records: Records) -> Storeroom fails Mistake {
-  claim if succeeds { identical(result.records, old records) }
+  claim if succeeds { identical(result.records.value, old records) }
 
   var replacements_by_part = Map<Name, List<Size>>()
   for at, record in records.replacements {
@@ -176,7 +183,30 @@ pub fn Storeroom.new(take records: Records) -> Storeroom fails Mistake {
   }
 
   needs_by_family = by_family(needs, families)
-  Storeroom { records, replacements_by_part, families, needs_by_family }
+  Storeroom {
+    free: records.stock,
+    records: Frozen.of(records),
+    replacements_by_part: Frozen.of(replacements_by_part),
+    families: Frozen.of(families),
+    needs_by_family: Frozen.of(needs_by_family),
+    holds: Frozen.of(Holds()),
+    held_by_job: Map(),
+  }
+}
+
+// The same records, with these holds in place of any that it had.
+pub fn Storeroom.with_holds(self, holds: Frozen<Holds>) -> Storeroom {
+  Storeroom { ..self, holds, free: holds.free_of(@records.stock), held_by_job: holds.by_job() }
+}
+
+// What's left of a need once the holds for it have come off.
+pub fn Storeroom.unheld(self, need: Need) -> Need {
+  var quantity = need.quantity
+  for question in @held_by_job.get(need.job) else [] {
+    if question.part == need.part { quantity = max(quantity - question.quantity, 0) }
+  }
+
+  Need { ..need, quantity }
 }
 
 // Returns the positions of the replacement records that have this as their old or new part.

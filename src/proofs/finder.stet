@@ -27,12 +27,10 @@ proof fn shares_suffice(
 
 proof fn no_single_route_suffices(found: [Route], room: Storeroom, question: Question) {
   (part, quantity, machine) = (question.part, question.quantity, question.machine)
-  stock = room.records.stock
+  stock = room.free
 
   require every route in found { not can_supply(stock, route, quantity) }
 
   claim if any route in found { is_bare(route, part) } { (stock.get(part) else 0) < quantity }
-  claim if misses_no_route(found, room, part, machine) {
-    not has_single_route(room.records, question)
-  }
+  claim if misses_no_route(found, room, part, machine) { not has_single_route(room, question) }
 }

@@ -79,7 +79,7 @@ proof fn some_route_keeps_up(
   machine: Name,
 ) {
   records = room.records.replacements
-  stock = room.records.stock
+  stock = room.free
 
   require routes.size > 0 and is_bare(routes[0], wanted)
   require every start in routes { is_explored(routes, start, records, machine, stock) }
@@ -109,7 +109,7 @@ proof fn some_route_keeps_up(
 
 proof fn explored_routes_miss_none(routes: [Route], room: Storeroom, wanted: Name, machine: Name) {
   records = room.records.replacements
-  stock = room.records.stock
+  stock = room.free
 
   require routes.size > 0 and is_bare(routes[0], wanted)
   require every start in routes { is_explored(routes, start, records, machine, stock) }
@@ -136,7 +136,7 @@ proof fn only_stocked_routes_matter(
   wanted: Name,
   machine: Name,
 ) {
-  stock = room.records.stock
+  stock = room.free
 
   require misses_no_route(all, room, wanted, machine)
   require identical(kept, stocked_among(all, stock))
