@@ -58,11 +58,12 @@ fn handle_datagram(socket: net.Socket, datagram: Datagram) {
   today = time.date(Clock.now())
 
   // Searches run on helper threads, so that one long search doesn't hold up the other handhelds.
-  some(some(reply)) =
-    cores.compute(() => protocol.reply_to(room.value, datagram.bytes, today)) else return
+  some(some(reply)) = cores.compute(
+    () => protocol.reply_to(room.value, datagram.bytes, today, keeps_holds: false)
+  ) else return
 
   // If the reply is lost, here or on its way, the handheld asks again.
-  _ = Udp.reply(socket, datagram.sender, reply)
+  _ = Udp.reply(socket, datagram.sender, reply.text)
 }
 
 // Gives each datagram a task of its own. Returns true if it was canceled, and false if the socket

@@ -89,6 +89,14 @@ test "a datagram that isn't a request gets no reply, and the next request does" 
   })
 }
 
+test "without --holds, every request about holds is told so" {
+  with_server(() => {
+    for request in ["HOLD t H1 PUMP-1 1 TRUCK-1 TAKE 1 PUMP-1".pad_end(1400), "FORCE t"] {
+      expect send("a", request) == "ERROR t holds_off\n"
+    }
+  })
+}
+
 // The file an hour later, when one pump has been issued.
 fn newer_records() -> Text {
   records.replace("T06:", "T07:").replace(`"PUMP-1": 2`, `"PUMP-1": 1`)

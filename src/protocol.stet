@@ -4,11 +4,15 @@ import ./combination { Fit }
 import ./effort { Limits, a_search_gave_up }
 import ./finder { Answer, Option, Question }
 import ./forecast { Shortage }
+import ./holding
+import ./holds { Holds }
 import ./parts { Name, Quantity }
 import ./schedule { Need }
 import ./storeroom { Storeroom }
 
-pub const max_request_size = 512
+// Only a request with a pick list may be longer than usual.
+const usual_request_size = 512
+pub const max_request_size = 1400
 
 // A reply of this size crosses an ordinary network in one piece.
 const usual_reply_size = 1400
@@ -19,8 +23,13 @@ const max_warnings = 10
 // Room for a reply's last line.
 const max_end_size = 32
 
-// Reads the words that follow a request's tag.
-fn parse_question(words: [Str]) -> Question? {
+// If there are new holds, the text mustn't be sent until they're saved and in use.
+pub data Reply { text: Text, new_holds: Frozen<Holds>? = none }
+
+pub fn refusal(tag: Name, error: Str) -> Reply { Reply { text: "ERROR {tag} {error}\n" } }
+
+// Reads `part quantity machine [job]`.
+pub fn parse_question(words: [Str]) -> Question? {
   [part, quantity, machine, ..] = words else return none
   job: Name? = match words[3..] {
     [] => none
@@ -58,7 +67,7 @@ fn warning_line(shortage: Shortage) -> Text {
   "WARN {job} {machine} {date} lacks {shortage.missing} of {quantity} {part} was {shortage.missing_before}\n"
 }
 
-fn option_lines(room: Storeroom, number: Int, option: Option) -> Text {
+pub fn option_lines(room: Storeroom, number: Int, option: Option) -> Text {
   var lines = "OPTION {number} {option.outlook.verdict.word}\n"
   for fit in option.combination.fits { lines.add(fit_line(fit)) }
   for part, count in option.combination.picks {
@@ -81,11 +90,14 @@ fn heading_lines(room: Storeroom, tag: Name, answer: Answer) -> Text {
   lines
 }
 
+// The reply to a FIND. `shown` has the positions of the options that it had room for.
+pub data Page { text: Text, shown: List<Size>, end_line: Text }
+
 // An option is sent whole or not at all, since half of one could lack an adapter. Only the best one
 // that a datagram can hold may make the reply larger than usual.
-fn answer_lines(room: Storeroom, tag: Name, answer: Answer) -> Text? {
-  claim if result is some(text) and answer.was_cut_short { text.ends_with("END incomplete\n") }
-  claim if result is some(text) and answer.options.size > 0 { text.size <= max_reply_size }
+pub fn lay_out(room: Storeroom, tag: Name, answer: Answer) -> Page? {
+  claim if result is some(page) and answer.was_cut_short { page.text.ends_with("END incomplete\n") }
+  claim if result is some(page) and answer.options.size > 0 { page.text.size <= max_reply_size }
 
   // An answer is only withheld if it has options, and not one of them could be sent by itself.
   claim if result is none {
@@ -95,46 +107,71 @@ fn answer_lines(room: Storeroom, tag: Name, answer: Answer) -> Text? {
   }
 
   var reply = heading_lines(room, tag, answer)
-  var is_incomplete = answer.was_cut_short, sent = 0
+  var is_incomplete = answer.was_cut_short, shown = List<Size>()
   for done, option in answer.options {
-    invariant if sent == 0 {
+    invariant if shown.is_empty() {
       reply == heading_lines(room, tag, answer) and every skipped in answer.options[..done] {
         reply.size + option_lines(room, 1, skipped).size + max_end_size > max_reply_size
       }
     }
 
-    lines = option_lines(room, sent + 1, option)
-    max_size = if sent == 0 { max_reply_size } else { usual_reply_size }
+    lines = option_lines(room, shown.size + 1, option)
+    max_size = if shown.is_empty() { max_reply_size } else { usual_reply_size }
     if reply.size + lines.size + max_end_size <= max_size {
       reply.add(lines)
-      sent += 1
+      shown.push(done)
     } else {
       is_incomplete = true
-      if sent > 0 { break }
+      if not shown.is_empty() { break }
     }
   }
 
-  if sent == 0 and not answer.options.is_empty() { return none }
+  if shown.is_empty() and not answer.options.is_empty() { return none }
 
-  reply + if is_incomplete { "END incomplete\n" } else { "END\n" }
+  end_line = if is_incomplete { "END incomplete\n" } else { "END\n" }
+  Page { text: reply + end_line, shown, end_line }
 }
 
-// Whether a datagram begins with FIND and a tag.
+fn reply_to_find(room: Storeroom, tag: Name, words: [Str], today: Date, limits: Limits) -> Reply {
+  question = parse_question(words) else return refusal(tag, "bad_request")
+  answer = finder.answer(room, question, today, limits) catch why { return refusal(tag, why.name) }
+  page = lay_out(room, tag, answer) else return refusal(tag, "reply_too_large")
+  Reply { text: page.text }
+}
+
+table Verb | word: Str | max_size: Int {
+  find     | "FIND"    | usual_request_size
+  hold     | "HOLD"    | max_request_size
+  force    | "FORCE"   | max_request_size
+}
+
+// Whether a datagram begins with a request's word and a tag, and isn't too long for that request.
 spec fn is_request(datagram: [u8]) -> Bool {
   words = datagram.utf8_lossy().word_list()
-  words.size >= 2
-    and words[0] == "FIND"
-    and words[1].size <= 64
-    and every byte in words[1] { '!' <= byte <= '~' }
+  if words.size < 2 { return false }
+
+  is_short = words[0] == "FIND" and datagram.size <= 512
+  is_long = (words[0] == "HOLD" or words[0] == "FORCE") and datagram.size <= 1400
+  (is_short or is_long) and words[1].size <= 64 and every byte in words[1] { '!' <= byte <= '~' }
 }
 
-// Returns none for a datagram that doesn't begin with FIND and a tag. No reply begins that way, so
-// a forged sender can't set two servers answering each other forever.
-pub fn reply_to(room: Storeroom, datagram: [u8], today: Date, limits: Limits = Limits {}) -> Text? {
-  // If any search gave up, the handheld is told, unless no datagram can hold the answer.
+// Returns none for a datagram that isn't a request. No reply begins as a request does, so a forged
+// sender can't set two servers answering each other forever.
+pub fn reply_to(
+  room: Storeroom,
+  datagram: [u8],
+  today: Date,
+  keeps_holds: Bool,
+  limits: Limits = Limits {},
+) -> Reply? {
+  // If any search gave up, the handheld is told, unless no datagram can hold the answer or a hold
+  // is refused.
   claim if succeeds and a_search_gave_up() {
+    is_find = datagram.utf8_lossy().word_list().first() == "FIND"
     result is some(reply)
-      and (reply.ends_with("END incomplete\n") or reply.ends_with(" reply_too_large\n"))
+      and (reply.text.ends_with("END incomplete\n")
+        or reply.text.ends_with(" reply_too_large\n")
+        or (not is_find and reply.text.starts_with("ERROR ")))
   }
 
   // Whatever the records are, a request gets a reply.
@@ -144,13 +181,18 @@ pub fn reply_to(room: Storeroom, datagram: [u8], today: Date, limits: Limits = L
 
   text = datagram.utf8_lossy()
   words = text.words().list()
-  ["FIND", tag_word, ..] = words[..] else return none
+  [verb_word, tag_word, ..] = words[..] else return none
+  verb = try Verb.all.first_where(verb => verb.word == verb_word)
   tag = try Name.of(tag_word)
+  if datagram.size > verb.max_size { return none }
+  if verb is not :find and not keeps_holds { return refusal(tag, "holds_off") }
 
-  question = parse_question(words[2..]) else return "ERROR {tag} bad_request\n"
-  answer = finder.answer(room, question, today, limits) catch refusal {
-    return "ERROR {tag} {refusal.name}\n"
+  match verb {
+    :find => reply_to_find(room, tag, words[2..], today, limits)
+    :hold | :force => {
+      request = holding.parse_request(words[2..], is_forced: verb is :force)
+        else return refusal(tag, "bad_request")
+      holding.reply_to_hold(room, tag, request, today, limits)
+    }
   }
-
-  answer_lines(room, tag, answer) else "ERROR {tag} reply_too_large\n"
 }

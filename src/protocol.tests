@@ -11,7 +11,7 @@ import ./schedule { Job }
 import ./storeroom { Records }
 
 fn reply(records: Records, request: Str, limits: Limits = Limits {}) -> Text {
-  reply_to(Storeroom(records), request, today, limits) else ""
+  reply_to(Storeroom(records), request, today, keeps_holds: true, limits: limits)?.text else ""
 }
 
 // A reply without its first line.
@@ -240,9 +240,20 @@ test "a request that can't be answered is told why" {
 
 test "any bytes get one datagram at most, which would get no reply itself" (bytes: List<u8>) {
   room = Storeroom(pumps())
-  request = concat([each("", "FIND ", "FIND t1 A ", "FIND t1 A 1 TRUCK "), bytes])
-  answer = reply_to(room, request, today) else return
-  expect answer.size <= usual_reply_size and reply_to(room, answer, today) is none
+  request = concat([
+    each(
+      "",
+      "FIND ",
+      "FIND t1 A ",
+      "FIND t1 A 1 TRUCK ",
+      "HOLD t1 ",
+      "HOLD t1 H1 A 1 TRUCK TAKE 1 A ",
+    ),
+    bytes,
+  ])
+  answer = reply_to(room, request, today, keeps_holds: true)?.text else return
+  expect answer.size <= usual_reply_size
+    and reply_to(room, answer, today, keeps_holds: true) is none
 }
 
 // B and C each replace A, with this many different adapters.
@@ -266,7 +277,8 @@ test "an option is never cut to fit a datagram" {
 }
 
 test "an option that no datagram can hold is an error" {
-  expect reply(with_adapters(2000), "FIND t1 A 1 TRUCK") == "ERROR t1 reply_too_large\n"
+  request = each("FIND t1 A 1 TRUCK", "HOLD t1 H1 A 1 TRUCK TAKE 1 B")
+  expect reply(with_adapters(2000), request) == "ERROR t1 reply_too_large\n"
 }
 
 test "a circle whose best option is too long to send still gets the option that fits" {

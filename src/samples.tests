@@ -49,3 +49,26 @@ pub fn hold_of(part: Name, quantity: Quantity, for_job: Name? = none) -> Hold {
   question = Question { part, quantity, machine: "DRILL", job: for_job }
   Hold { question, picks: Map.of_pairs([(part, quantity)]), lines: "" }
 }
+
+// README.md's storeroom.
+pub fn example_mine() -> Records {
+  upgrade = one_way("PUMP-200", "PUMP-300", [("FLANGE-7", 1)])
+  mine = records(
+    [("PUMP-100", 0), ("PUMP-200", 2), ("PUMP-300", 3), ("FLANGE-7", 2)],
+    [one_way("PUMP-100", "PUMP-200"), Replacement { ..upgrade, machines: ["TRUCK-1", "TRUCK-2"] }],
+    [Job { ..job("WO-41", "2027-03-02", [("PUMP-100", 1)]), machine: "DRILL-1" }],
+  )
+  Records { ..mine, machines: Set.of(["TRUCK-1", "TRUCK-2", "DRILL-1"]) }
+}
+
+// A request to hold the first option in README.md, and its reply.
+pub const hold_h1 = "HOLD t H1 PUMP-100 2 TRUCK-1 TAKE 2 FLANGE-7 TAKE 2 PUMP-300"
+pub const h1_is_held = """
+  OK t held H1
+  OPTION 1 LASTS
+  FIT 2 PUMP-300 via PUMP-200 with 2 FLANGE-7
+  TAKE 2 FLANGE-7 of 2
+  TAKE 2 PUMP-300 of 3
+  END
+
+  """

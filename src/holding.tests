@@ -1,0 +1,140 @@
+import ./samples { hold_h1, example_mine, h1_is_held, job, one_way, today }
+import ./schedule { Job }
+import ./storeroom { Records }
+
+// Answers requests as the server does, but keeps its holds in memory.
+type Desk { room: Storeroom, limits: Limits = Limits {} }
+
+fn Desk.new(records: Records) -> Desk { Desk { room: Storeroom(records) } }
+
+fn Desk.ask(edit self, request: Str) -> Text {
+  reply =
+    protocol.reply_to(@room, request, today, keeps_holds: true, limits: @limits) else return ""
+  if reply.new_holds is some(after) {
+    expect reply.text.starts_with("OK ")
+    @room = @room.with_holds(after)
+  }
+
+  reply.text
+}
+
+const heading = "OK t as-of 1970-01-01T00:00:00Z next-ship 2027-07-15\n"
+const wo41_is_short = "WARN WO-41 DRILL-1 2027-03-02 lacks 1 of 1 PUMP-100 was 0\n"
+
+test "what's held isn't offered again" {
+  var desk = Desk(example_mine())
+  expect desk.ask(hold_h1) == h1_is_held
+  expect desk.ask("FIND t PUMP-100 2 TRUCK-2")
+    == "{heading}OPTION 1 SHORT\nFIT 2 PUMP-200\nTAKE 2 PUMP-200 of 2\n{wo41_is_short}END\n"
+}
+
+test "a hold has an option's whole pick list, and asking again changes nothing" {
+  var desk = Desk(example_mine())
+  expect desk.ask(hold_h1.replace("TAKE 2 FLANGE-7 ", "")) == "ERROR t not_offered\n"
+  expect desk.ask("{hold_h1} TAKE 1 PUMP-200") == "ERROR t not_offered\n"
+  expect desk.ask(hold_h1.replace("2 FLANGE-7", "1 FLANGE-7")) == "ERROR t not_offered\n"
+  expect desk.ask(hold_h1.replace("2 FLANGE-7", "1 FLANGE-7 TAKE 1 FLANGE-7"))
+    == "ERROR t bad_request\n"
+  expect desk.ask(hold_h1) == h1_is_held
+
+  verb = each("HOLD", "FORCE")
+  expect desk.ask("{verb} u H1 PUMP-100 2 TRUCK-1 TAKE 2 PUMP-300 TAKE 2 FLANGE-7")
+    == h1_is_held.replace("OK t", "OK u")
+  expect desk.room.free["PUMP-300"] == 1
+  expect desk.ask(hold_h1.replace("TRUCK-1", "TRUCK-2")) == "ERROR t name_used\n"
+  expect desk.ask(hold_h1.replace("H1", "H2")) == "ERROR t not_offered\n"
+}
+
+test "a refusal has the first error that applies" {
+  var desk = Desk(example_mine())
+  expect desk.ask(hold_h1) == h1_is_held
+  (rest, error) = each(
+    ("", "bad_request"),
+    ("H1 PUMP-200 1 TRUCK-1", "bad_request"),
+    ("H1 PUMP-200 1 TRUCK-1 WO-41", "bad_request"),
+    ("H1 PUMP-200 1 TRUCK-1 TAKE 1", "bad_request"),
+    ("H1 PUMP-200 1 TRUCK-1 take 1 PUMP-200", "bad_request"),
+    ("H1 PUMP-200 1 TRUCK-1 TAKE 0 PUMP-200", "bad_request"),
+    ("H1 PUMP-200 1 TRUCK-1 TAKE 1000000001 PUMP-200", "bad_request"),
+    ("H1 PUMP-200 1 TRUCK-1 TAKE 1 PUMP-200 of 2", "bad_request"),
+    ("H1 PUMP-200 0 TRUCK-1 TAKE 1 PUMP-200", "bad_request"),
+    ("Å PUMP-200 1 TRUCK-1 TAKE 1 PUMP-200", "bad_request"),
+    ("H1 PUMP-900 1 TRUCK-1 TAKE 1 PUMP-200", "name_used"),
+    ("H1 PUMP-100 2 TRUCK-1 TAKE 2 PUMP-200", "name_used"),
+    ("H2 PUMP-900 1 MILL TAKE 1 PUMP-200", "unknown_part"),
+    ("H2 PUMP-200 1 MILL TAKE 1 PUMP-900", "unknown_machine"),
+    ("H2 PUMP-100 1 TRUCK-1 WO-41 TAKE 1 PUMP-900", "not_in_job"),
+    ("H2 PUMP-100 1 TRUCK-1 TAKE 1 PUMP-900", "not_offered"),
+    ("H2 PUMP-100 9 TRUCK-1 TAKE 9 PUMP-200", "not_offered"),
+  )
+  expect desk.ask("{each("HOLD", "FORCE")} t {rest}") == "ERROR t {error}\n"
+}
+
+test "only FORCE can leave a job short" {
+  var desk = Desk(example_mine())
+  expect desk.ask("HOLD t H1 PUMP-100 1 TRUCK-1 TAKE 1 PUMP-200").starts_with("OK t held H1\n")
+  second = "t H2 PUMP-100 1 TRUCK-2 TAKE 1 PUMP-200"
+  expect desk.ask("HOLD {second}") == "ERROR t would_not_last\n"
+  forced =
+    "OK t held H2\nOPTION 1 SHORT\nFIT 1 PUMP-200\nTAKE 1 PUMP-200 of 1\n{wo41_is_short}END\n"
+  expect desk.ask("FORCE {second}") == forced
+  expect desk.ask("{each("FORCE", "HOLD")} {second}") == forced
+}
+
+test "an UNSURE option needs FORCE too" {
+  var desk = Desk { ..Desk(example_mine()), limits: Limits { job_routes: 0 } }
+  rest = "t H1 PUMP-200 1 DRILL-1 TAKE 1 PUMP-200"
+  expect desk.ask("HOLD {rest}") == "ERROR t would_not_last\n"
+  expect desk.ask("FORCE {rest}")
+    == "OK t held H1\nOPTION 1 UNSURE\nFIT 1 PUMP-200\nTAKE 1 PUMP-200 of 2\nEND incomplete\n"
+}
+
+test "a hold for a job comes off its need" {
+  var desk = Desk(example_mine())
+  expect desk.ask("HOLD t H1 PUMP-100 1 DRILL-1 WO-41 TAKE 1 PUMP-200")
+    .starts_with("OK t held H1\n")
+  expect desk.ask(each("FIND t PUMP-200 1 TRUCK-1", "FIND t PUMP-100 1 DRILL-1 WO-41"))
+    .starts_with("{heading}OPTION 1 LASTS\nFIT 1 PUMP-200\nTAKE 1 PUMP-200 of 1\n")
+}
+
+test "anything may be named TAKE" {
+  planned = Job { ..job("TAKE", "2027-03-01", [("TAKE", 1)]), machine: "TAKE" }
+  var desk =
+    Desk(Records { ..samples.records([("TAKE", 1)], [], [planned]), machines: Set.of(["TAKE"]) })
+  expect desk.ask("HOLD t TAKE TAKE 1 TAKE TAKE 1 TAKE") == "ERROR t would_not_last\n"
+  expect desk.ask("HOLD t TAKE TAKE 1 TAKE TAKE TAKE 1 TAKE").starts_with("OK t held TAKE\n")
+}
+
+test "the largest quantity can be held, with the largest stock of its adapter" {
+  var desk = Desk(
+    samples.records(
+      [("A", 0), ("B", 1_000_000), ("KIT", 1_000_000_000)],
+      [one_way("A", "B", [("KIT", 1000)])],
+    )
+  )
+  expect desk.ask("HOLD t H1 A 1000000 TRUCK TAKE 1000000 B TAKE 1000000000 KIT").starts_with("OK ")
+}
+
+test "an option that FIND has no room for can't be held, and the others end as FIND does" {
+  (first, second) = (Name("B".repeat(64)), Name("C".repeat(64)))
+  kits = List.filled_by(5, i => Name("KIT-{i}".pad_end(64, 'x')))
+  var records = samples.records([("A", 0), (first, 1), (second, 1)])
+  for kit in kits { records.stock[kit] = 1 }
+  for part in [first, second] {
+    records.replacements.push(one_way("A", part, kits.map(kit => (kit, 1))))
+  }
+
+  var desk = Desk(records)
+  found = desk.ask("FIND t A 1 TRUCK")
+  expect found.ends_with("END incomplete\n") and not found.contains(second)
+  request = "HOLD t H1 A 1 TRUCK TAKE 1 {kits.join(" TAKE 1 ")} TAKE 1"
+  expect desk.ask("{request} {second}") == "ERROR t not_offered\n"
+  expect desk.ask("{request} {first}") == found.replace(heading, "OK t held H1\n")
+}
+
+test "a HOLD or a FORCE may be 1,400 bytes long" {
+  var desk = Desk(example_mine())
+  request = hold_h1.replace("HOLD", each("HOLD", "FORCE"))
+  expect desk.ask(request.pad_end(1401)) == ""
+  expect desk.ask(request.pad_end(1400)) == h1_is_held
+}
