@@ -6,7 +6,7 @@ import ./generated {
 import ./forecast { Shortage, Verdict }
 import ./holds { Hold, Holds }
 import ./model { Order }
-import ./samples { hold_of, job, one_way, only_for, today, two_way }
+import ./samples { hold_of, job, one_way, only_for, today, two_way, updated }
 
 fn ask(records: Records, part: Name, quantity: Quantity) -> Answer {
   answer(Storeroom(records), Question { part, quantity, machine: "TRUCK" }, today)
@@ -300,19 +300,6 @@ test "they agree with it too when the parts are for a job, and more or fewer tha
 
 // ## Against an updated file
 
-// The file as it will be once an option has been taken.
-fn updated(take records: Records, question: Question, option: Option) -> Records {
-  for part, count in option.combination.picks { records.stock[part] -= count }
-  if edit records.jobs.first_where(planned => planned.id == question.job) is some(named) {
-    match Quantity.of(named.parts[question.part] - question.quantity) {
-      some(rest) => named.parts[question.part] = rest
-      none => named.parts.retain((part, _) => part != question.part)
-    }
-  }
-
-  records
-}
-
 // Every need that's due, in any family, and how much of it a file leaves lacking.
 fn lacking(records: Records) -> List<(Need, Int)> {
   ship = model.next_ship(records)
@@ -356,7 +343,7 @@ test "an option's warnings and its place are those that the updated file would g
 
     var losses = List<Int>()
     for option in found.options {
-      due = made_shorter(records, updated(records, question, option))
+      due = made_shorter(records, updated(records, question, option.combination.picks))
       expect option.outlook.shortages == due
       losses.push(due.sum(shortage => shortage.missing - shortage.missing_before))
     }
@@ -372,7 +359,7 @@ test "an option's warnings and its place are those that the updated file would g
 fn holding(records: Records, standing: [Hold]) -> Storeroom {
   var holds = Holds()
   for at, hold in standing { holds.add("H{at}", hold) }
-  Storeroom(records).with_holds(Frozen.of(holds))
+  Storeroom(records).with_holds(holds)
 }
 
 test "an answer is the one that the records would give if they were updated for the holds" {
@@ -396,7 +383,7 @@ test "an answer is the one that the records would give if they were updated for 
 
       option = rng.choice(found.options) else continue
       standing.push(Hold { question, picks: option.combination.picks, lines: "" })
-      file = updated(file, question, option)
+      file = updated(file, question, option.combination.picks)
     }
   }
 }

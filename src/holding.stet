@@ -2,9 +2,9 @@
 import time { Date }
 import ./effort { Limits }
 import ./finder { Question }
-import ./holds { Hold }
+import ./holds { Hold, Holds }
 import ./parts { Amounts, Name, max_stock }
-import ./protocol { Reply, parse_question, refusal }
+import ./protocol { Reply, parse_question, refusal, usual_reply_size }
 import ./storeroom { Storeroom }
 
 pub data HoldRequest { name: Name, question: Question, picks: Amounts, is_forced: Bool }
@@ -66,7 +66,48 @@ pub fn reply_to_hold(
   }
 
   hold = Hold { question, picks, lines: protocol.option_lines(room, 1, option) + page.end_line }
-  var after = copy room.holds.value
-  after.add(name, hold)
-  Reply { text: held_lines(tag, name, hold), new_holds: Frozen.of(after) }
+  Reply { text: held_lines(tag, name, hold), change: :add(name, hold) }
+}
+
+pub fn reply_to_release(holds: Holds, tag: Name, name: Name) -> Reply {
+  text = "OK {tag} released {name}\n"
+  if holds.ended.has(name) { return Reply { text } }
+  if not holds.standing.has(name) { return refusal(tag, "unknown_hold") }
+
+  Reply { text, change: :end([name]) }
+}
+
+fn holder_line(name: Name, count: Size, question: Question) -> Text {
+  job = question.job.map(id => " {id}") else ""
+  "HOLD {name} {count} {question.machine}{job}\n"
+}
+
+// Lists all of the lines if they fit, or else as many as leave room to count the rest.
+fn listing(heading: Str, lines: [Text]) -> Text {
+  whole = "{heading}{lines.join("")}END\n"
+  if whole.size <= usual_reply_size { return whole }
+
+  var text = copy heading, rest = lines.size
+  for line in lines {
+    if text.size + line.size + more_lines(rest - 1).size > usual_reply_size { break }
+    text.add(line)
+    rest -= 1
+  }
+
+  text + more_lines(rest)
+}
+
+fn more_lines(count: Int) -> Text { "MORE-HOLDS {count}\nEND\n" }
+
+pub fn reply_to_holds(room: Storeroom, tag: Name, part: Name) -> Reply {
+  stock = room.records.stock.get(part) else return refusal(tag, "unknown_part")
+
+  var lines = List<Text>(), held = i128(0)
+  for name, hold in room.holds.standing {
+    count = hold.picks.get(part) else continue
+    lines.push(holder_line(name, count, hold.question))
+    held += count
+  }
+
+  Reply { text: listing("OK {tag} stock {stock} held {held}\n", lines) }
 }

@@ -1,3 +1,9 @@
+import random
+import ./generated {
+  random_job_question, random_kit_shortage, random_limits, random_question, random_records,
+}
+import ./handheld
+import ./model { Order }
 import ./samples { hold_h1, example_mine, h1_is_held, job, one_way, today }
 import ./schedule { Job }
 import ./storeroom { Records }
@@ -10,9 +16,9 @@ fn Desk.new(records: Records) -> Desk { Desk { room: Storeroom(records) } }
 fn Desk.ask(edit self, request: Str) -> Text {
   reply =
     protocol.reply_to(@room, request, today, keeps_holds: true, limits: @limits) else return ""
-  if reply.new_holds is some(after) {
+  if reply.change is some(change) {
     expect reply.text.starts_with("OK ")
-    @room = @room.with_holds(after)
+    @room = @room.after(change)
   }
 
   reply.text
@@ -26,6 +32,7 @@ test "what's held isn't offered again" {
   expect desk.ask(hold_h1) == h1_is_held
   expect desk.ask("FIND t PUMP-100 2 TRUCK-2")
     == "{heading}OPTION 1 SHORT\nFIT 2 PUMP-200\nTAKE 2 PUMP-200 of 2\n{wo41_is_short}END\n"
+  expect desk.ask("HOLDS t FLANGE-7") == "OK t stock 2 held 2\nHOLD H1 2 TRUCK-1\nEND\n"
 }
 
 test "a hold has an option's whole pick list, and asking again changes nothing" {
@@ -78,6 +85,7 @@ test "only FORCE can leave a job short" {
   forced =
     "OK t held H2\nOPTION 1 SHORT\nFIT 1 PUMP-200\nTAKE 1 PUMP-200 of 1\n{wo41_is_short}END\n"
   expect desk.ask("FORCE {second}") == forced
+  expect desk.ask("RELEASE t H1") == "OK t released H1\n"
   expect desk.ask("{each("FORCE", "HOLD")} {second}") == forced
 }
 
@@ -95,6 +103,7 @@ test "a hold for a job comes off its need" {
     .starts_with("OK t held H1\n")
   expect desk.ask(each("FIND t PUMP-200 1 TRUCK-1", "FIND t PUMP-100 1 DRILL-1 WO-41"))
     .starts_with("{heading}OPTION 1 LASTS\nFIT 1 PUMP-200\nTAKE 1 PUMP-200 of 1\n")
+  expect desk.ask("HOLDS t PUMP-200") == "OK t stock 2 held 1\nHOLD H1 1 DRILL-1 WO-41\nEND\n"
 }
 
 test "anything may be named TAKE" {
@@ -137,4 +146,85 @@ test "a HOLD or a FORCE may be 1,400 bytes long" {
   request = hold_h1.replace("HOLD", each("HOLD", "FORCE"))
   expect desk.ask(request.pad_end(1401)) == ""
   expect desk.ask(request.pad_end(1400)) == h1_is_held
+}
+
+// ## RELEASE and HOLDS
+
+test "a released hold's parts are free again, but its name isn't" {
+  var desk = Desk(example_mine())
+  before = desk.ask("FIND t PUMP-100 2 TRUCK-1")
+  expect desk.ask("RELEASE t H1") == "ERROR t unknown_hold\n"
+  expect desk.ask(hold_h1) == h1_is_held
+  for _ in 0..2 { expect desk.ask("RELEASE t H1") == "OK t released H1\n" }
+  expect desk.ask(hold_h1) == "ERROR t name_used\n"
+  expect desk.ask("FIND t PUMP-100 2 TRUCK-1") == before
+  expect desk.ask("HOLDS t PUMP-300") == "OK t stock 3 held 0\nEND\n"
+}
+
+test "RELEASE and HOLDS take one name, in 512 bytes" {
+  var desk = Desk(example_mine())
+  (verb, error) = each(("RELEASE", "unknown_hold"), ("HOLDS", "unknown_part"))
+  expect desk.ask("{verb} t X".pad_end(512)) == "ERROR t {error}\n"
+  expect desk.ask("{verb} t X".pad_end(513)) == ""
+  expect desk.ask("{verb} t {each("", "Å", "PUMP-200 X")}") == "ERROR t bad_request\n"
+}
+
+test "HOLDS lists the oldest holds that fit in 1,400 bytes, and counts the rest" {
+  (count, tag_size, listed, size) =
+    each((17, 15, 17, 1400), (17, 16, 16, 1334), (26, 2, 17, 1400), (27, 2, 16, 1321))
+  names = List.filled_by(count, i => (99 - i).zero_pad(64))
+  var desk = Desk(Records { ..samples.records([("A", 99)]), machines: Set.of(["TRUCK-1"]) })
+  for name in names {
+    expect desk.ask("HOLD t {name} A 1 TRUCK-1 TAKE 1 A").starts_with("OK ")
+  }
+
+  tag = "t".repeat(tag_size)
+  lines = names[..listed].map(name => "HOLD {name} 1 TRUCK-1\n").join("")
+  more = if listed < count { "MORE-HOLDS {count - listed}\n" } else { "" }
+  text = desk.ask("HOLDS {tag} A")
+  expect text == "OK {tag} stock 99 held {count}\n{lines}{more}END\n" and text.size == size
+}
+
+// ## Against the model
+
+// What each job that's due lacks of each part.
+fn lacking(file: Records) -> Map<(Name, Name), Int> {
+  lines = model.job_lines(file, none, Order { part: "A", machine: "TRUCK", quantity: 0 })
+  Map.of(lines, line => ((line.job, line.remaining.part), line.lacks_now))
+}
+
+test "whatever FIND offers can be held, and HOLD never leaves a job shorter than it was" {
+  set_time_limit(120s)
+  var rng = random.new(10), verdicts = Map<Text, Int>()
+  for round in 0..2000 {
+    var file = if round % 2 == 0 { random_records(edit rng) } else { random_kit_shortage(edit rng) }
+    own = random_job_question(edit rng, edit file)
+    var desk = Desk(file)
+    for number in 0..4 {
+      desk.limits = if rng.below(2) == 0 { Limits {} } else { random_limits(edit rng) }
+      question = if rng.below(2) == 0 { own } else { random_question(edit rng) }
+      asked = "{question.part} {question.quantity} {question.machine} {question.job else ""}"
+      found = handheld.read_reply(desk.ask("FIND t {asked}"))
+      offer = rng.choice(found.offers) else continue
+      verdicts.increment(offer.verdict)
+
+      picks: Amounts = Map.of(offer.takes, line => (line.part, Size(line.count)))
+      rest = "t H{number} {asked} {picks.map((part, count) => "TAKE {count} {part}").join(" ")}"
+      before = lacking(file)
+      file = samples.updated(file, question, picks)
+      var text = desk.ask("HOLD {rest}")
+      if offer.verdict == "LASTS" {
+        expect lacking(file).all((need, lacks) => lacks <= before[need])
+      } else {
+        expect text == "ERROR t would_not_last\n"
+        text = desk.ask("FORCE {rest}")
+      }
+
+      held = handheld.read_reply(text)
+      first = found.offers.filter(other => Set.of(other.takes) == Set.of(offer.takes))[0]
+      expect held == handheld.Reply { ..found, heading: "OK t held H{number}", offers: [first] }
+    }
+  }
+
+  for verdict in ["LASTS", "UNSURE", "SHORT"] { expect verdicts[verdict] > 100 }
 }

@@ -14,6 +14,8 @@ pub type Holds {
 }
   claim every name, _ in @standing { not @ended.has(name) }
 
+pub type Change = add(Name, Hold) | end(List<Name>)
+
 pub fn Holds.new() -> Holds { Holds {} }
 
 pub fn Holds.is_used(self, name: Name) -> Bool { @standing.has(name) or @ended.has(name) }

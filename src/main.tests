@@ -91,7 +91,12 @@ test "a datagram that isn't a request gets no reply, and the next request does" 
 
 test "without --holds, every request about holds is told so" {
   with_server(() => {
-    for request in ["HOLD t H1 PUMP-1 1 TRUCK-1 TAKE 1 PUMP-1".pad_end(1400), "FORCE t"] {
+    for request in [
+      "HOLD t H1 PUMP-1 1 TRUCK-1 TAKE 1 PUMP-1".pad_end(1400),
+      "FORCE t",
+      "HOLDS t PUMP-9",
+      "RELEASE t H1",
+    ] {
       expect send("a", request) == "ERROR t holds_off\n"
     }
   })

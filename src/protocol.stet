@@ -5,7 +5,7 @@ import ./effort { Limits, a_search_gave_up }
 import ./finder { Answer, Option, Question }
 import ./forecast { Shortage }
 import ./holding
-import ./holds { Holds }
+import ./holds { Change }
 import ./parts { Name, Quantity }
 import ./schedule { Need }
 import ./storeroom { Storeroom }
@@ -15,7 +15,7 @@ const usual_request_size = 512
 pub const max_request_size = 1400
 
 // A reply of this size crosses an ordinary network in one piece.
-const usual_reply_size = 1400
+pub const usual_reply_size = 1400
 const max_reply_size = 60_000
 
 const max_warnings = 10
@@ -23,8 +23,8 @@ const max_warnings = 10
 // Room for a reply's last line.
 const max_end_size = 32
 
-// If there are new holds, the text mustn't be sent until they're saved and in use.
-pub data Reply { text: Text, new_holds: Frozen<Holds>? = none }
+// If there's a change, the text mustn't be sent until that's saved and in effect.
+pub data Reply { text: Text, change: Change? = none }
 
 pub fn refusal(tag: Name, error: Str) -> Reply { Reply { text: "ERROR {tag} {error}\n" } }
 
@@ -43,6 +43,11 @@ pub fn parse_question(words: [Str]) -> Question? {
     machine: try Name.of(machine),
     job,
   }
+}
+
+fn parse_name(words: [Str]) -> Name? {
+  [word] = words else return none
+  Name.of(word)
 }
 
 fn fit_line(fit: Fit) -> Text {
@@ -143,6 +148,8 @@ table Verb | word: Str | max_size: Int {
   find     | "FIND"    | usual_request_size
   hold     | "HOLD"    | max_request_size
   force    | "FORCE"   | max_request_size
+  holds    | "HOLDS"   | usual_request_size
+  release  | "RELEASE" | usual_request_size
 }
 
 // Whether a datagram begins with a request's word and a tag, and isn't too long for that request.
@@ -150,7 +157,8 @@ spec fn is_request(datagram: [u8]) -> Bool {
   words = datagram.utf8_lossy().word_list()
   if words.size < 2 { return false }
 
-  is_short = words[0] == "FIND" and datagram.size <= 512
+  is_short =
+    (words[0] == "FIND" or words[0] == "HOLDS" or words[0] == "RELEASE") and datagram.size <= 512
   is_long = (words[0] == "HOLD" or words[0] == "FORCE") and datagram.size <= 1400
   (is_short or is_long) and words[1].size <= 64 and every byte in words[1] { '!' <= byte <= '~' }
 }
@@ -193,6 +201,14 @@ pub fn reply_to(
       request = holding.parse_request(words[2..], is_forced: verb is :force)
         else return refusal(tag, "bad_request")
       holding.reply_to_hold(room, tag, request, today, limits)
+    }
+    :holds => {
+      part = parse_name(words[2..]) else return refusal(tag, "bad_request")
+      holding.reply_to_holds(room, tag, part)
+    }
+    :release => {
+      name = parse_name(words[2..]) else return refusal(tag, "bad_request")
+      holding.reply_to_release(room.holds, tag, name)
     }
   }
 }

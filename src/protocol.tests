@@ -246,6 +246,8 @@ test "any bytes get one datagram at most, which would get no reply itself" (byte
       "FIND ",
       "FIND t1 A ",
       "FIND t1 A 1 TRUCK ",
+      "HOLDS t1 ",
+      "RELEASE t1 ",
       "HOLD t1 ",
       "HOLD t1 H1 A 1 TRUCK TAKE 1 A ",
     ),

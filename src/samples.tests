@@ -2,7 +2,7 @@
 import time { Date }
 import ./finder { Question }
 import ./holds { Hold }
-import ./parts { Name, Quantity, StockLevel }
+import ./parts { Amounts, Name, Quantity, StockLevel }
 import ./replacement { Replacement }
 import ./schedule { Job }
 import ./storeroom { Records }
@@ -72,3 +72,16 @@ pub const h1_is_held = """
   END
 
   """
+
+// The file as it will be once an option has been taken.
+pub fn updated(take file: Records, question: Question, picks: Amounts) -> Records {
+  for part, count in picks { file.stock[part] -= count }
+  if edit file.jobs.first_where(planned => planned.id == question.job) is some(named) {
+    match Quantity.of((named.parts.get(question.part) else 0) - question.quantity) {
+      some(rest) => named.parts[question.part] = rest
+      none => named.parts.retain((part, _) => part != question.part)
+    }
+  }
+
+  file
+}

@@ -6,8 +6,8 @@ import json { Json }
 import settings
 import time { Date }
 import ./finder { Question }
-import ./holds { Holds }
-import ./parts { Amounts, Name, Stock, units }
+import ./holds { Change, Holds }
+import ./parts { Name, Stock, is_in_stock }
 import ./replacement { Replacement }
 import ./schedule { Job, Need, by_date, needs_of, planned_needs }
 
@@ -130,7 +130,7 @@ pub type Storeroom {
   replacements_by_part: Frozen<Map<Name, List<Size>>>,
   families: Frozen<Map<Name, Size>>,
   needs_by_family: Frozen<Map<Size, List<Need>>>,
-  pub readonly holds: Frozen<Holds>,
+  pub readonly holds: Holds,
   pub readonly free: Stock,  // the stock that isn't held
   held_by_job: Map<Name, List<Question>>,
 }
@@ -189,14 +189,31 @@ pub fn Storeroom.new(take records: Records) -> Storeroom fails Mistake {
     replacements_by_part: Frozen.of(replacements_by_part),
     families: Frozen.of(families),
     needs_by_family: Frozen.of(needs_by_family),
-    holds: Frozen.of(Holds()),
+    holds: Holds(),
     held_by_job: Map(),
   }
 }
 
 // The same records, with these holds in place of any that it had.
-pub fn Storeroom.with_holds(self, holds: Frozen<Holds>) -> Storeroom {
-  Storeroom { ..self, holds, free: holds.free_of(@records.stock), held_by_job: holds.by_job() }
+pub fn Storeroom.with_holds(self, take holds: Holds) -> Storeroom {
+  Storeroom { ..self, free: holds.free_of(@records.stock), held_by_job: holds.by_job(), holds }
+}
+
+pub fn Storeroom.allows(self, change: Change) -> Bool {
+  :add(name, hold) = change else return true
+  not @holds.is_used(name) and is_in_stock(@free, hold.picks)
+}
+
+pub fn Storeroom.after(self, change: Change) -> Storeroom {
+  require @allows(change)
+
+  var holds = copy @holds
+  match change {
+    :add(name, hold) => holds.add(name, hold)
+    :end(names) => holds.end(names)
+  }
+
+  @with_holds(holds)
 }
 
 // What's left of a need once the holds for it have come off.
