@@ -51,7 +51,7 @@ pub fn reply_to_hold(
   if room.holds.standing.get(name) is some(hold)
       and hold.question == question
       and hold.picks == picks {
-    return Reply { text: held_lines(tag, name, hold.value) }
+    return Reply { tag, text: held_lines(tag, name, hold.value) }
   }
 
   if room.holds.is_used(name) { return refusal(tag, "name_used") }
@@ -66,15 +66,15 @@ pub fn reply_to_hold(
   }
 
   hold = Hold { question, picks, lines: protocol.option_lines(room, 1, option) + page.end_line }
-  Reply { text: held_lines(tag, name, hold), change: :add(name, hold) }
+  Reply { tag, text: held_lines(tag, name, hold), change: :add(name, hold) }
 }
 
 pub fn reply_to_release(holds: Holds, tag: Name, name: Name) -> Reply {
   text = "OK {tag} released {name}\n"
-  if holds.ended.has(name) { return Reply { text } }
+  if holds.ended.has(name) { return Reply { tag, text } }
   if not holds.standing.has(name) { return refusal(tag, "unknown_hold") }
 
-  Reply { text, change: :end([name]) }
+  Reply { tag, text, change: :end([name]) }
 }
 
 fn holder_line(name: Name, count: Size, question: Question) -> Text {
@@ -109,5 +109,5 @@ pub fn reply_to_holds(room: Storeroom, tag: Name, part: Name) -> Reply {
     held += count
   }
 
-  Reply { text: listing("OK {tag} stock {stock} held {held}\n", lines) }
+  Reply { tag, text: listing("OK {tag} stock {stock} held {held}\n", lines) }
 }

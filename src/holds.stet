@@ -1,4 +1,5 @@
 // The holds that stand, and the names that have ended.
+import json { Json }
 import ./finder { Question }
 import ./parts { Amounts, Name, Stock, units }
 
@@ -13,6 +14,8 @@ pub type Holds {
   pub readonly ended: Set<Name> = Set(),
 }
   claim every name, _ in @standing { not @ended.has(name) }
+
+pub Holds is Json { is_saved = true }
 
 pub type Change = add(Name, Hold) | end(List<Name>)
 

@@ -1,17 +1,18 @@
-// spares --listen HOST:PORT --records FILE
+// spares --listen HOST:PORT --records FILE [--holds DIR]
 //
 // A UDP server that tells a storeroom handheld which stocked parts can replace a part number, and
-// whether they'll last until the next ship.
+// whether they'll last until the next ship. It can hold the parts that are chosen.
 import cli
-import cores
 import io
 import net
+import semaphore
 import serving
 import settings
 import tasks
-import time
+import ./hold_folder
+import ./keeper { Latest, Turn, Version }
 import ./protocol
-import ./storeroom { Storeroom }
+import ./storeroom
 
 const reload_interval = 2s
 
@@ -21,16 +22,8 @@ const max_requests_at_once = 64
 data Options is cli.Cli {
   listen: net.Address,  // where handhelds send their requests
   records: cli.File,    // the JSON file of stock, replacements and planned jobs
+  holds: cli.File?,     // the folder that keeps the holds, which are off without one
 }
-
-// The latest good version of the file. A request keeps the version that it began with.
-shared port Latest = Version { get, set }
-
-type Version { room: Frozen<Storeroom> }
-
-fn Version.get(self) -> Frozen<Storeroom> { @room }
-
-fn Version.set(edit self, take room: Frozen<Storeroom>) { @room = room }
 
 // If a new version can't be read, that's logged, and the one before it stays in use.
 fn follow_file(file: Path) {
@@ -38,7 +31,7 @@ fn follow_file(file: Path) {
     [file],
     reload_interval,
     _ => storeroom.read_file(file),
-    room => Latest.set(Frozen.of(room)),
+    room => keeper.take_up(room),
   )
 }
 
@@ -53,43 +46,40 @@ fn next_datagram(socket: net.Socket) -> tasks.Next<Datagram> {
   }
 }
 
-fn handle_datagram(socket: net.Socket, datagram: Datagram) {
-  room = Latest.get()
-  today = time.date(Clock.now())
-
-  // Searches run on helper threads, so that one long search doesn't hold up the other handhelds.
-  some(some(reply)) = cores.compute(
-    () => protocol.reply_to(room.value, datagram.bytes, today, keeps_holds: false)
-  ) else return
+fn handle_datagram(socket: net.Socket, datagram: Datagram, folder: Path?) {
+  reply = keeper.respond(datagram.bytes, folder) else return
 
   // If the reply is lost, here or on its way, the handheld asks again.
-  _ = Udp.reply(socket, datagram.sender, reply.text)
+  _ = Udp.reply(socket, datagram.sender, reply)
 }
 
 // Gives each datagram a task of its own. Returns true if it was canceled, and false if the socket
 // failed.
-fn serve(socket: net.Socket) -> Bool {
+fn serve(socket: net.Socket, folder: Path?) -> Bool {
   tasks.workers<Datagram>(
     max_tasks: max_requests_at_once,
     limits: tasks.request_limits,
     () => next_datagram(socket),
-    datagram => handle_datagram(socket, datagram),
+    datagram => handle_datagram(socket, datagram, folder),
   )
   tasks.is_canceled()
 }
 
-// The exit code is 2 for a bad option or file, and 1 for any other failure.
+// The exit code is 2 for a bad option, file or folder, and 1 for any other failure.
 fn main() -> u8 {
-  Options { listen: address, records } = cli.read<Options>("spares")
+  Options { listen: address, records, holds } = cli.read<Options>("spares")
   file = records.path()
-  room = storeroom.read_file(file)
+  var room = storeroom.read_file(file)
+  folder = holds.map(name => name.path())
+  _lock = folder.map(path => hold_folder.lock(path))
+  if folder is some(path) { room = keeper.restore(room, path) }
 
   _serving = serving.begin()
   socket = net.listen_udp(address.host, address.port)
   Console.line("listening on {address}")
-  with Latest = Version { room: Frozen.of(room) } {
+  with Latest = Version { room: Frozen.of(room) }, Turn = semaphore.Semaphore.new(1) {
     was_told_to_stop = tasks.cancel_when(
-      () => serve(socket),
+      () => serve(socket, folder),
       () => {
         tasks.cancel_when(() => follow_file(file), () => { _ = Signal.wait_for_term() })
       },

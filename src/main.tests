@@ -1,10 +1,10 @@
 // These tests run the real main on a simulated network, disk and clock.
 import tasks
 import server/scenarios {
-  checkpoint, move_clock, reload_config, remove_file, run_command, send_sigterm, udp_connect_to,
-  wait, write_bytes, write_file,
+  checkpoint, kill, power_loss, read_file, set_disk_fault, start, move_clock, reload_config,
+  remove_file, run_command, send_sigterm, udp_connect_to, wait, write_bytes, write_file,
 }
-import ./samples { date }
+import ./samples { date, h1_is_held, hold_h1 }
 
 with scenarios
 
@@ -198,5 +198,158 @@ test "SIGTERM stops the server cleanly" {
     since = checkpoint()
     send_sigterm()
     expect since.exit_codes() == [0]
+  })
+}
+
+// ## Holds
+
+const example: Str = embed "../example/mine.json"
+
+fn with_holds(scenario: fn()) {
+  scenarios.run(
+    main,
+    settings: ["--listen", "127.0.0.1:8090", "--records", "mine.json", "--holds", "var/holds"],
+    files: [("mine.json", example)],
+    () => {
+      move_to("2027-01-07")
+      scenario()
+    },
+  )
+}
+
+fn restart() {
+  kill()
+  start([])
+}
+
+fn export(contents: Str) {
+  write_file("mine.json", contents)
+  wait(10s)
+}
+
+const h1_has_the_flanges = "OK t stock 2 held 2\nHOLD H1 2 TRUCK-1\nEND\n"
+const flanges_are_free = "OK t stock 2 held 0\nEND\n"
+
+test "a hold and its release each outlast a kill" {
+  with_holds(() => {
+    three_options = send("a", "FIND 17 PUMP-100 2 TRUCK-1")
+    expect three_options.count("OPTION") == 3
+    expect send("a", hold_h1) == h1_is_held
+    one_option = send("a", "FIND t PUMP-100 2 TRUCK-2")
+    expect one_option.count("OPTION") == 1
+
+    restart()
+    expect send("a", hold_h1) == h1_is_held
+    expect send("a", "FIND t PUMP-100 2 TRUCK-2") == one_option
+    expect send("a", "HOLDS t FLANGE-7") == h1_has_the_flanges
+    for _ in 0..2 { expect send("a", "RELEASE t H1") == "OK t released H1\n" }
+    expect send("a", "RELEASE t H9") == "ERROR t unknown_hold\n"
+
+    restart()
+    expect send("a", hold_h1) == "ERROR t name_used\n"
+    expect send("a", "FIND 17 PUMP-100 2 TRUCK-1") == three_options
+  })
+}
+
+test "holds keep their order and their jobs through a restart" {
+  with_holds(() => {
+    _ = send("a", `HOLD t z/"\ PUMP-100 1 DRILL-1 WO-41 TAKE 1 PUMP-200`)
+    _ = send("a", "HOLD t .. PUMP-200 1 TRUCK-1 TAKE 1 PUMP-200")
+    restart()
+    expect send("a", "HOLDS t PUMP-200").lines()
+      == ["OK t stock 2 held 2", `HOLD z/"\ 1 DRILL-1 WO-41`, "HOLD .. 1 TRUCK-1", "END"]
+  })
+}
+
+test "new records with fewer of a part than are held leave the hold alone, and none free" {
+  with_holds(() => {
+    expect send("a", hold_h1) == h1_is_held
+    export(example.replace(`"PUMP-300": 3`, `"PUMP-300": 1`))
+    reply = send("a", "FIND t PUMP-300 1 TRUCK-2")
+    expect reply.starts_with("NONE t ") and reply.ends_with("\nAVAILABLE 0\nEND\n")
+    expect send("a", "HOLDS t PUMP-300") == "OK t stock 1 held 2\nHOLD H1 2 TRUCK-1\nEND\n"
+    expect send("a", hold_h1) == h1_is_held
+  })
+}
+
+// Each handheld asks at once for one PUMP-200, under its own name.
+fn race_for_a_pump(verb: Str, names: [Text]) -> List<Text> {
+  tasks.map(names, name => send(name, "{verb} t {name} PUMP-100 1 TRUCK-1 TAKE 1 PUMP-200"))
+}
+
+test "of twenty handhelds that race for the spare pump, one gets it, and one can force the last" {
+  set_time_limit(120s)
+  with_holds(() => simulate(only: [], () => {
+    var names = List.filled_by(20, i => "H{i}")
+    held = race_for_a_pump("HOLD", names)
+    expect held.count(reply => reply == "ERROR t would_not_last\n") == 19
+    _ = names.remove(held.find_where(reply => reply.starts_with("OK ")) else panic("nobody won"))
+
+    forced = race_for_a_pump("FORCE", names)
+    expect forced.count(reply => reply == "ERROR t not_offered\n") == 18
+    expect forced.any(reply => reply.starts_with("OK ") and reply.contains("\nWARN WO-41 "))
+  }))
+}
+
+test "copies of one request that race make one hold" {
+  with_holds(() => {
+    replies = simulate(only: [], () => tasks.map_index(3, i => send("handheld-{i}", hold_h1)))
+    expect replies.all(reply => reply == h1_is_held)
+    expect send("a", "HOLDS t FLANGE-7") == h1_has_the_flanges
+  })
+}
+
+test "a change that can't be saved isn't made, and can be asked for again" {
+  with_holds(() => {
+    fault = each(scenarios.DiskFault.full, scenarios.DiskFault.error)
+    set_disk_fault(fault)
+    expect send("a", hold_h1) == "ERROR t not_saved\n"
+    expect send("a", "HOLDS t FLANGE-7") == flanges_are_free
+    set_disk_fault(:ok)
+    expect send("a", hold_h1) == h1_is_held
+
+    set_disk_fault(fault)
+    for _ in 0..2 { expect send("a", "RELEASE t H1") == "ERROR t not_saved\n" }
+    expect send("a", hold_h1) == h1_is_held
+    set_disk_fault(:ok)
+    expect send("a", "RELEASE t H1") == "OK t released H1\n"
+  })
+}
+
+test "whatever fails, what a handheld was told still stands, and no pump is promised twice" {
+  set_time_limit(120s)
+  with_holds(() => {
+    expect send("a", hold_h1) == h1_is_held
+    names: List<Text> = ["H2", "H3"]
+    (released, held) = simulate(
+      () => tasks.all(() => send("a", "RELEASE t H1"), () => race_for_a_pump("HOLD", names))
+    )
+    power_loss()
+    start([])
+
+    if released.starts_with("OK ") { expect send("b", hold_h1) == "ERROR t name_used\n" }
+    holders = send("b", "HOLDS t PUMP-200")
+    expect holders.starts_with("OK ") and holders.count("\nHOLD ") <= 1
+    for at, name in names {
+      if held[at].starts_with("OK ") { expect holders.contains("\nHOLD {name} 1 ") }
+    }
+  })
+}
+
+test "the server doesn't start on a folder that's in use, can't be written or is damaged" {
+  with_holds(() => {
+    command = "--listen 127.0.0.1:8091 --records mine.json --holds"
+    expect send("a", hold_h1) == h1_is_held
+    expect run_command("{command} var/holds").exit_code == 2
+    kill()
+    expect run_command("{command} mine.json").exit_code == 2
+
+    set_disk_fault(:full)
+    expect run_command("{command} var/holds").exit_code == 2
+    set_disk_fault(:ok)
+
+    saved = read_file("var/holds/holds.json") else panic("nothing was saved")
+    write_file("var/holds/holds.json", saved[..each(0, 40)])
+    expect run_command("{command} var/holds").exit_code == 2
   })
 }

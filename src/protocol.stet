@@ -24,9 +24,9 @@ const max_warnings = 10
 const max_end_size = 32
 
 // If there's a change, the text mustn't be sent until that's saved and in effect.
-pub data Reply { text: Text, change: Change? = none }
+pub data Reply { tag: Name, text: Text, change: Change? = none }
 
-pub fn refusal(tag: Name, error: Str) -> Reply { Reply { text: "ERROR {tag} {error}\n" } }
+pub fn refusal(tag: Name, error: Str) -> Reply { Reply { tag, text: "ERROR {tag} {error}\n" } }
 
 // Reads `part quantity machine [job]`.
 pub fn parse_question(words: [Str]) -> Question? {
@@ -141,7 +141,7 @@ fn reply_to_find(room: Storeroom, tag: Name, words: [Str], today: Date, limits: 
   question = parse_question(words) else return refusal(tag, "bad_request")
   answer = finder.answer(room, question, today, limits) catch why { return refusal(tag, why.name) }
   page = lay_out(room, tag, answer) else return refusal(tag, "reply_too_large")
-  Reply { text: page.text }
+  Reply { tag, text: page.text }
 }
 
 table Verb | word: Str | max_size: Int {

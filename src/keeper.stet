@@ -1,0 +1,82 @@
+// Keeps the storeroom that requests are answered from. Changes to it take turns, and each is saved
+// before anyone sees it. A request that changes nothing never waits for a turn.
+import cores
+import semaphore
+import settings
+import time
+import ./hold_folder
+import ./holds { Change }
+import ./protocol { Reply }
+import ./storeroom { Storeroom }
+
+// The latest good records, with the holds as they were last saved. A request keeps the version that
+// it began with.
+pub shared port Latest = Version { get, set }
+
+// This has one permit, which is held from reading Latest to setting it.
+pub shared port Turn = semaphore.Semaphore
+
+pub data Version { room: Frozen<Storeroom>, number: Int = 0 }
+
+fn Version.get(self) -> Version { self }
+
+fn Version.set(edit self, take room: Frozen<Storeroom>) {
+  self = Version { room, number: @number + 1 }
+}
+
+// Gives the records the holds that were saved. Saving them again shows that the folder can be
+// written.
+pub fn restore(room: Storeroom, folder: Path) -> Storeroom fails settings.Invalid {
+  holds = hold_folder.load(folder)
+  if not hold_folder.save(folder, holds) { fail settings.invalid("--holds", "it can't be written") }
+
+  room.with_holds(holds)
+}
+
+// Returns false, and leaves Latest alone, if the change couldn't be saved.
+fn commit(room: Storeroom, change: Change, folder: Path) -> Bool {
+  next = cores.compute(() => Frozen.of(room.after(change))) else return false
+  if not hold_folder.save(folder, next.holds) { return false }
+
+  Latest.set(next)
+  true
+}
+
+// Searches run on helper threads, so that one long search doesn't hold up the other handhelds.
+fn decide(room: Storeroom, datagram: [u8], keeps_holds: Bool) -> Reply? {
+  today = time.date(Clock.now())
+  try cores.compute(() => protocol.reply_to(room, datagram, today, keeps_holds))
+}
+
+// Returns the reply to a datagram, if it gets one, once any change that it reports has been made.
+pub fn respond(datagram: [u8], holds_folder: Path?) -> Text? {
+  seen = Latest.get()
+  var reply = try decide(seen.room.value, datagram, keeps_holds: holds_folder is not none)
+  folder = holds_folder else return reply.text
+  if reply.change is none { return reply.text }
+
+  semaphore.with_permit(Turn, () => {
+    latest = Latest.get()
+    if latest.number != seen.number {
+      reply = try decide(latest.room.value, datagram, keeps_holds: true)
+    }
+
+    change = reply.change else return some(reply.text)
+    if commit(latest.room.value, change, folder) {
+      reply.text
+    } else {
+      protocol.refusal(reply.tag, "not_saved").text
+    }
+  }) catch _ {
+    none
+  }  // The server is stopping.
+}
+
+// Puts new records in use, with the holds that stand.
+pub fn take_up(room: Storeroom) {
+  // The server is stopping.
+  semaphore.with_permit(
+    Turn,
+    () => Latest.set(Frozen.of(room.with_holds(Latest.get().room.holds))),
+  ) catch _ {}
+}
