@@ -6,6 +6,7 @@ import settings
 import time
 import ./hold_folder
 import ./holds { Change }
+import ./parts { Name }
 import ./protocol { Reply }
 import ./storeroom { Storeroom }
 
@@ -24,10 +25,29 @@ fn Version.set(edit self, take room: Frozen<Storeroom>) {
   self = Version { room, number: @number + 1 }
 }
 
-// Gives the records the holds that were saved. Saving them again shows that the folder can be
-// written.
+pub shared port Waiting = Backlog { get, add, clear }
+
+// Records that have been read, but not taken up yet.
+pub data Backlog { export: Export? = none }
+
+// The newest records, and the names that they or any that they overtook say are drawn.
+pub data Export { room: Frozen<Storeroom>, drawn: Set<Name> }
+
+fn Backlog.get(self) -> Export? { @export }
+
+fn Backlog.add(edit self, take room: Frozen<Storeroom>) {
+  var drawn = @export?.drawn else Set()
+  drawn.extend(room.records.drawn)
+  @export = Export { room, drawn }
+}
+
+fn Backlog.clear(edit self) { @export = none }
+
+// Gives the records the holds that were saved, less those that are drawn. It saves them even if
+// none are, to show that the folder can be written.
 pub fn restore(room: Storeroom, folder: Path) -> Storeroom fails settings.Invalid {
-  holds = hold_folder.load(folder)
+  var holds = hold_folder.load(folder)
+  holds.end(room.records.drawn)
   if not hold_folder.save(folder, holds) { fail settings.invalid("--holds", "it can't be written") }
 
   room.with_holds(holds)
@@ -72,11 +92,21 @@ pub fn respond(datagram: [u8], holds_folder: Path?) -> Text? {
   }  // The server is stopping.
 }
 
-// Puts new records in use, with the holds that stand.
-pub fn take_up(room: Storeroom) {
-  // The server is stopping.
-  semaphore.with_permit(
-    Turn,
-    () => Latest.set(Frozen.of(room.with_holds(Latest.get().room.holds))),
-  ) catch _ {}
+// Puts the newest records in use, if they aren't yet, and ends the drawn names in the same step. If
+// that can't be saved they have to wait, or a restart could bring a drawn hold back.
+pub fn take_up_records(just_read: Frozen<Storeroom>?, folder: Path?) {
+  semaphore.with_permit(Turn, () => {
+    if just_read is some(newest) { Waiting.add(newest) }
+    export = Waiting.get() else return
+    holds = copy Latest.get().room.holds
+    ending = export.drawn.difference(holds.ended).keys()
+    room = export.room.with_holds(holds)
+    if folder is some(path) and not ending.is_empty() {
+      if not commit(room, :end(ending), path) { return }
+    } else {
+      Latest.set(Frozen.of(room))
+    }
+
+    Waiting.clear()
+  }) catch _ {}  // The server is stopping.
 }

@@ -10,7 +10,7 @@ import serving
 import settings
 import tasks
 import ./hold_folder
-import ./keeper { Latest, Turn, Version }
+import ./keeper { Backlog, Latest, Turn, Version, Waiting }
 import ./protocol
 import ./storeroom
 
@@ -26,13 +26,19 @@ data Options is cli.Cli {
 }
 
 // If a new version can't be read, that's logged, and the one before it stays in use.
-fn follow_file(file: Path) {
-  settings.on_reload(
-    [file],
-    reload_interval,
-    _ => storeroom.read_file(file),
-    room => keeper.take_up(room),
-  )
+fn follow_file(file: Path, folder: Path?) {
+  with Waiting = Backlog {} {
+    tasks.cancel_when(
+      () => settings.on_reload(
+        [file],
+        reload_interval,
+        _ => storeroom.read_file(file),
+        room => keeper.take_up_records(Frozen.of(room), folder),
+      ),
+      // This tries again with any records that had to wait for the disk.
+      () => while tasks.sleep(reload_interval) is :woke { keeper.take_up_records(none, folder) },
+    )
+  }
 }
 
 data Datagram { sender: net.Peer, bytes: List<u8> }
@@ -81,7 +87,7 @@ fn main() -> u8 {
     was_told_to_stop = tasks.cancel_when(
       () => serve(socket, folder),
       () => {
-        tasks.cancel_when(() => follow_file(file), () => { _ = Signal.wait_for_term() })
+        tasks.cancel_when(() => follow_file(file, folder), () => { _ = Signal.wait_for_term() })
       },
     )
     if was_told_to_stop { 0 } else { io.report(1, "spares: the socket failed") }

@@ -1,8 +1,9 @@
 // These tests run the real main on a simulated network, disk and clock.
 import tasks
 import server/scenarios {
-  checkpoint, kill, power_loss, read_file, set_disk_fault, start, move_clock, reload_config,
-  remove_file, run_command, send_sigterm, udp_connect_to, wait, write_bytes, write_file,
+  checkpoint, consistently, kill, power_loss, read_file, set_disk_fault, start, move_clock,
+  reload_config, remove_file, run_command, send_sigterm, udp_connect_to, wait, write_bytes,
+  write_file,
 }
 import ./samples { date, h1_is_held, hold_h1 }
 
@@ -175,6 +176,7 @@ test "the server doesn't start on a file with a mistake in it" {
     (`"PUMP-1": 2`, `"PUMP-1": 2, "PUMP-1": 2`, "appears twice"),
     (`"PUMP-1": 2`, `"PUMP-1": 2, "PUMP 2": 2`, "no spaces"),
     ("2027-08-01", "2027-02-30", "date"),
+    (`"stock"`, `"drawn": ["H 1"], "stock"`, "no spaces"),
     (`"old_part"`, `"machine": ["TRUCK-1"], "old_part"`, "machine"),
     (`"new_part": "PUMP-1"`, `"new_part": "PUMP-9"`, "PUMP-9 isn't listed in stock"),
   )
@@ -351,5 +353,114 @@ test "the server doesn't start on a folder that's in use, can't be written or is
     saved = read_file("var/holds/holds.json") else panic("nothing was saved")
     write_file("var/holds/holds.json", saved[..each(0, 40)])
     expect run_command("{command} var/holds").exit_code == 2
+  })
+}
+
+// ## Drawn holds
+
+// The example once H1's parts have been taken off, with no word of H1.
+fn after_h1() -> Text {
+  example.replace(`"PUMP-300": 3, "FLANGE-7": 2`, `"PUMP-300": 1, "FLANGE-7": 0`)
+}
+
+fn drawing(names: Str) -> Text {
+  after_h1().replace(`"stock"`, "\"drawn\": {names}, \"stock\"")
+}
+
+const h1_is_drawn = "OK t stock 1 held 0\nEND\n"
+
+fn has_one_free_pump() -> Bool {
+  send("a", "FIND t PUMP-300 1 TRUCK-2").contains("\nTAKE 1 PUMP-300 of 1\n")
+}
+
+test "a drawn hold's parts are taken off just once, and its name stays ended" {
+  with_holds(() => {
+    expect send("a", hold_h1) == h1_is_held and has_one_free_pump()
+    set_disk_fault(:slow(200ms))
+    write_file("mine.json", drawing(`["H1", "H7"]`))
+    expect consistently(10s, has_one_free_pump)
+    expect send("a", "HOLDS t PUMP-300") == h1_is_drawn
+
+    export(after_h1())
+    restart()
+    expect send("a", "HOLDS t PUMP-300") == h1_is_drawn and has_one_free_pump()
+    expect send("a", hold_h1.replace("H1", "H7")) == "ERROR t name_used\n"
+    expect send("a", "RELEASE t H7") == "OK t released H7\n"
+  })
+}
+
+test "a hold that was drawn while the server was down ends for good at startup" {
+  with_holds(() => {
+    expect send("a", hold_h1) == h1_is_held
+    for contents in [drawing(`["H1", "H1"]`), after_h1()] {
+      kill()
+      write_file("mine.json", contents)
+      start([])
+      expect send("a", "HOLDS t PUMP-300") == h1_is_drawn
+    }
+  })
+}
+
+test "records that are refused end no hold" {
+  with_holds(() => {
+    expect send("a", hold_h1) == h1_is_held
+    export(drawing(`["H1"]`).replace(`"PUMP-100": 0, `, ""))
+    expect send("a", "HOLDS t FLANGE-7") == h1_has_the_flanges
+  })
+}
+
+test "without --holds, records that have drawn names are still taken up" {
+  with_server(() => {
+    export(drawing(`["H1"]`))
+    expect has_one_free_pump()
+  })
+}
+
+test "only records that end a name wait for the disk, and no name is lost meanwhile" {
+  with_holds(() => {
+    expect send("a", hold_h1) == h1_is_held
+    set_disk_fault(:full)
+    for contents in [drawing(`["H1"]`), drawing(`["H7"]`), after_h1().replace("T06:", "T07:")] {
+      export(contents)
+      expect send("a", "HOLDS t FLANGE-7") == h1_has_the_flanges and has_one_free_pump()
+    }
+
+    set_disk_fault(:ok)
+    wait(3s)
+    expect send("a", "FIND t PUMP-300 1 TRUCK-2").contains("T07:")
+    restart()
+    expect send("a", "HOLDS t PUMP-300") == h1_is_drawn
+    expect send("a", "RELEASE t H7") == "OK t released H7\n"
+
+    set_disk_fault(:full, optional: true)
+    export(drawing(`["H1"]`).replace("T06:", "T08:"))
+    expect send("a", "FIND t PUMP-300 1 TRUCK-2").contains("T08:")
+  })
+}
+
+test "whatever fails as a hold is drawn, its parts come off once, and a racing hold isn't lost" {
+  set_time_limit(120s)
+  with_holds(() => {
+    expect send("a", hold_h1) == h1_is_held
+    (held, found, _) = simulate(
+      () => tasks.all(
+        () => send("b", "HOLD t H2 PUMP-100 1 TRUCK-1 TAKE 1 PUMP-200"),
+        () => send("c", "FIND t PUMP-300 1 TRUCK-2"),
+        () => reload_config([("mine.json", drawing(`["H1"]`).bytes)]),
+      )
+    )
+    expect found == "" or found.contains("\nTAKE 1 PUMP-300 of 1\n")
+
+    wait(10s)
+    for _ in 0..2 {
+      expect send("a", "HOLDS t PUMP-300") == h1_is_drawn
+      if held.starts_with("OK ") {
+        expect send("a", "HOLDS t PUMP-200").contains("\nHOLD H2 1 ")
+      }
+
+      power_loss()
+      write_file("mine.json", after_h1())
+      start([])
+    }
   })
 }

@@ -19,6 +19,7 @@ pub data Records is Json {
   replacements: List<Replacement>,
   jobs: List<Job>,         // those that haven't drawn their parts yet
   deliveries: List<Date>,  // the days that ships arrive
+  drawn: List<Name> = [],  // holds whose parts have already been taken off this stock
 }
 
 // A misspelled name would silently hide a substitute or a warning, so the whole file is refused for
