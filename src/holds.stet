@@ -53,12 +53,14 @@ pub fn Holds.free_of(self, stock: Stock) -> Stock {
   free
 }
 
-// What the holds that name each job asked for.
-pub fn Holds.by_job(self) -> Map<Name, List<Question>> {
-  var groups = Map<Name, List<Question>>()
-  for _, hold in @standing {
-    if hold.question.job is some(job) { groups.get_or_insert(job, []).push(hold.question) }
+// The quantity that's held for each job and part. Nothing limits the number of holds, so it's an
+// i128.
+pub fn Holds.by_need(self) -> Map<(Name, Name), i128> {
+  var totals = Map<(Name, Name), i128>()
+  for hold in @standing.values() {
+    job = hold.question.job else continue
+    totals.get_or_insert((job, hold.question.part), 0) += hold.question.quantity
   }
 
-  groups
+  totals
 }

@@ -5,7 +5,6 @@ import io
 import json { Json }
 import settings
 import time { Date }
-import ./finder { Question }
 import ./holds { Change, Holds }
 import ./parts { Name, Stock, is_in_stock }
 import ./replacement { Replacement }
@@ -133,7 +132,7 @@ pub type Storeroom {
   needs_by_family: Frozen<Map<Size, List<Need>>>,
   pub readonly holds: Holds,
   pub readonly free: Stock,  // the stock that isn't held
-  held_by_job: Map<Name, List<Question>>,
+  held_by_need: Map<(Name, Name), i128>,
 }
   claim indexes(@replacements_by_part, @records.replacements)
   claim every part, _ in @records.stock { @families.has(part) }
@@ -191,13 +190,13 @@ pub fn Storeroom.new(take records: Records) -> Storeroom fails Mistake {
     families: Frozen.of(families),
     needs_by_family: Frozen.of(needs_by_family),
     holds: Holds(),
-    held_by_job: Map(),
+    held_by_need: Map(),
   }
 }
 
 // The same records, with these holds in place of any that it had.
 pub fn Storeroom.with_holds(self, take holds: Holds) -> Storeroom {
-  Storeroom { ..self, free: holds.free_of(@records.stock), held_by_job: holds.by_job(), holds }
+  Storeroom { ..self, free: holds.free_of(@records.stock), held_by_need: holds.by_need(), holds }
 }
 
 pub fn Storeroom.allows(self, change: Change) -> Bool {
@@ -219,12 +218,8 @@ pub fn Storeroom.after(self, change: Change) -> Storeroom {
 
 // What's left of a need once the holds for it have come off.
 pub fn Storeroom.unheld(self, need: Need) -> Need {
-  var quantity = need.quantity
-  for question in @held_by_job.get(need.job) else [] {
-    if question.part == need.part { quantity = max(quantity - question.quantity, 0) }
-  }
-
-  Need { ..need, quantity }
+  held = @held_by_need.get((need.job, need.part)) else 0
+  Need { ..need, quantity: Int(max(need.quantity - held, 0)) }
 }
 
 // Returns the positions of the replacement records that have this as their old or new part.
