@@ -1,5 +1,6 @@
 // Runs the built server on real sockets, with a large storeroom that also has the worst records:
-// a circle of 100,000, and 300 parts that all replace each other with adapters.
+// a circle of 100,000, and 300 parts that all replace each other with adapters. It's then
+// killed with 2,000 holds standing.
 import exec
 import io
 import net
@@ -9,6 +10,7 @@ import tasks
 const family_count = 20_000
 const circle_size = 100_000
 const tangle_size = 300
+const hold_count = 2000
 
 // The entries of the file's three long lists.
 type Mine { stock: List<Text> = [], replacements: List<Text> = [], jobs: List<Text> = [] }
@@ -65,26 +67,43 @@ fn large_mine() -> Mine {
 }
 
 // Asks from a new socket, and panics unless the reply has the expected text.
-fn check_reply(port: net.Port, question: Str, expected: Str) {
+fn check_request(port: net.Port, request: Str, expected: Str) {
   :ok(socket) = Udp.connect("127.0.0.1", port) else panic("there's no socket")
-  if Udp.write(socket, "FIND t {question}") is not :sent { panic("the request wasn't sent") }
+  if Udp.write(socket, request) is not :sent { panic("the request wasn't sent") }
 
   var reply = List<u8>()
   _ = tasks.limit_waits(30s, () => Udp.receive(socket, edit reply, 65_536))
   if not reply.contains(expected) {
-    Log.line("{question} got {reply.utf8_lossy()}")
+    Log.line("{request} got {reply.utf8_lossy()}")
     panic("a reply is wrong or missing")
   }
 }
 
-fn main() {
+fn check_reply(port: net.Port, question: Str, expected: Str) {
+  check_request(port, "FIND t {question}", expected)
+}
+
+fn start_server(port: net.Port) -> exec.Child {
   program = Env.get("PROGRAM") else panic("PROGRAM isn't set")
-  port = settings.port("PORT") else panic("PORT isn't set")
-  io.save("mine.json", large_mine().json())
-  command = exec.any_program(program, ["--listen", "127.0.0.1:{port}", "--records", "mine.json"])
+  command = exec.any_program(program, [
+    "--listen",
+    "127.0.0.1:{port}",
+    "--records",
+    "mine.json",
+    "--holds",
+    "holds",
+  ])
   :started(server) = exec.start(command, exec.Start { output: :pipe, error: :inherit })
     else panic("the server didn't start")
   if Exec.stream(server, :output)?.next() is none { panic("the server didn't start") }
+
+  server
+}
+
+fn main() {
+  port = settings.port("PORT") else panic("PORT isn't set")
+  io.save("mine.json", large_mine().json())
+  server = start_server(port)
 
   _ = tasks.map_index(1000, max_tasks: 50, i => {
     check_reply(port, "OLD-{i} 1 M", "OPTION 1 LASTS\nFIT 1 NEW-{i} with 1 KIT-{i}\n")
@@ -103,5 +122,16 @@ fn main() {
     check_reply(port, "TANGLE-0 {quantity} M {first_in_tangle}", "OPTION 1 UNSURE\n")
   }
 
-  if exec.stop(server, :term, 10s) is not :exited(0) { panic("the server didn't stop cleanly") }
+  _ = tasks.map_index(hold_count, max_tasks: 20, i => {
+    check_request(port, "HOLD t H{i} OLD-{i} 1 M TAKE 1 NEW-{i} TAKE 1 KIT-{i}", "OK t held H{i}\n")
+  })
+
+  _ = exec.stop(server, :kill, 10s)
+  restarted = start_server(port)
+  _ = tasks.map_index(hold_count, max_tasks: 50, i => {
+    check_request(port, "HOLDS t KIT-{i}", "OK t stock 3 held 1\nHOLD H{i} 1 M\nEND\n")
+    check_reply(port, "OLD-{i} 1 M", "TAKE 1 NEW-{i} of 4\nWARN J{i} ")
+  })
+
+  if exec.stop(restarted, :term, 10s) is not :exited(0) { panic("the server didn't stop cleanly") }
 }
