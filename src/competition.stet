@@ -23,13 +23,17 @@ spec fn competes(room: Storeroom, need: Need, wanted: Name, machine: Name) -> Bo
 
 spec fn can_wait(need: Need, ship: Date?) -> Bool { ship is some(arrival) and need.date > arrival }
 
+spec fn less_holds(need: Need, room: Storeroom) -> Need {
+  Need { ..need, quantity: max(need.quantity - room.holds.held_for(need.job, need.part), 0) }
+}
+
 // The needs for a part's family that can't wait for the ship, in the order that they're served, and
 // less what's held for them.
 pub spec fn needs_that_count(room: Storeroom, part: Name, ship: Date?) -> [Need] {
   planned_needs(room.records.jobs)
     .filter(need => room.are_related(need.part, part))
     .filter(need => not can_wait(need, ship))
-    .map(need => room.unheld(need))
+    .map(need => less_holds(need, room))
     .filter(need => need.quantity > 0)
 }
 
@@ -43,7 +47,7 @@ pub spec fn misses_no_rival(counted: [Need], room: Storeroom, part: Name, ship: 
       not competes(room, need, other.part, other.machine)
     }
 
-    rest = room.unheld(need)
+    rest = less_holds(need, room)
     counted.has(rest)
       or rest.quantity == 0
       or can_wait(need, ship)
@@ -56,10 +60,15 @@ pub fn competing_needs(room: Storeroom, part: Name, ship: Date?) -> List<Need> {
   claim result == needs_that_count(room, part, ship)
   claim misses_no_rival(result, room, part, ship)
 
+  due = room.related_needs(part).filter(need => need.is_due(ship))
+  prove due
+    == planned_needs(room.records.jobs)
+      .filter(need => room.are_related(need.part, part))
+      .filter(need => not can_wait(need, ship))
+  unheld = due.map(need => room.unheld(need))
+  prove unheld == due.map(need => less_holds(need, room))
+  prove every need in unheld { room.are_related(need.part, part) }
+
   // A need that's all held is left out, or the search for its routes would use up steps.
-  room.related_needs(part).filter_map(need => {
-    if not need.is_due(ship) { return none }
-    rest = room.unheld(need)
-    if rest.quantity > 0 { rest } else { none }
-  })
+  unheld.filter(need => need.quantity > 0)
 }

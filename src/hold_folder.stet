@@ -28,6 +28,8 @@ pub fn load(folder: Path) -> Holds fails settings.Invalid {
 
 // Returns true once they're on the disk. Otherwise the file may have the old holds or the new.
 pub fn save(folder: Path, holds: Holds) -> Bool {
+  claim if result { io.save returned _ }
+
   contents = cores.compute(() => json.encode(holds)) else return false
   io.save(file_in(folder), contents) catch error {
     Log.line("the holds couldn't be saved: {error}")

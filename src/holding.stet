@@ -1,6 +1,6 @@
 // Replies to the requests about holds, and works out how they'd change the holds.
 import time { Date }
-import ./effort { Limits }
+import ./effort { Limits, a_search_gave_up }
 import ./finder { Question }
 import ./holds { Hold, Holds }
 import ./parts { Amounts, Name, max_stock }
@@ -47,6 +47,36 @@ pub fn reply_to_hold(
   today: Date,
   limits: Limits,
 ) -> Reply {
+  // What's held is what was asked for, under a new name and from free units. It's an option in the
+  // answer to that question, and one that LASTS unless it's forced.
+  claim if result.change is some(change) {
+    room.allows(change)
+      and change is :add(added, hold)
+      and added == request.name
+      and hold.question == request.question
+      and hold.picks == request.picks
+  }
+
+  claim if result.change is not none {
+    finder.answer(room, request.question, today, limits) returns answer
+      and any option in answer.options {
+        option.combination.picks == request.picks
+          and (request.is_forced or option.outlook.verdict is :lasts)
+      }
+  }
+
+  // Asking again changes nothing, and gets the lines that were first sent.
+  claim if result.change is some(:add(added, hold)) { result.text == held_lines(tag, added, hold) }
+  claim if room.holds.standing.get(request.name) is some(hold)
+      and hold.question == request.question
+      and hold.picks == request.picks {
+    result.change is none and result.text == held_lines(tag, request.name, hold.value)
+  }
+
+  claim if succeeds and a_search_gave_up() {
+    result.text.ends_with("END incomplete\n") or result.text.starts_with("ERROR ")
+  }
+
   HoldRequest { name, question, picks, is_forced } = request
   if room.holds.standing.get(name) is some(hold)
       and hold.question == question
@@ -70,6 +100,12 @@ pub fn reply_to_hold(
 }
 
 pub fn reply_to_release(holds: Holds, tag: Name, name: Name) -> Reply {
+  claim if holds.standing.has(name) {
+    result.change is some(:end(names)) and names == [name]
+  } else {
+    result.change is none
+  }
+
   text = "OK {tag} released {name}\n"
   if holds.ended.has(name) { return Reply { tag, text } }
   if not holds.standing.has(name) { return refusal(tag, "unknown_hold") }

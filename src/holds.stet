@@ -1,7 +1,7 @@
 // The holds that stand, and the names that have ended.
 import json { Json }
 import ./finder { Question }
-import ./parts { Amounts, Name, Stock, units }
+import ./parts { Amounts, Name, Stock, max_quantity, units }
 
 pub data Hold {
   question: Question,
@@ -28,14 +28,48 @@ pub spec fn Holds.held(self, part: Name) -> Int {
   @standing.values().sum(hold => units(hold.picks, part))
 }
 
+// The quantity of a part that the holds which name a job asked for.
+pub spec fn Holds.held_for(self, job: Name, part: Name) -> Int {
+  @standing.values().sum(hold => asked_for(hold.question, job, part))
+}
+
+spec fn asked_for(question: Question, job: Name, part: Name) -> Int {
+  if question.job == job and question.part == part { question.quantity } else { 0 }
+}
+
+// Whether these are the earlier holds with one change, and no other.
+pub spec fn Holds.follow(self, earlier: Holds, change: Change) -> Bool {
+  match change {
+    :add(added, hold) => every name: Name {
+      @ended.has(name) == earlier.ended.has(name)
+        and if name == added {
+          @standing.get(name) is some(kept) and identical(kept.value, hold)
+        } else {
+          identical(@standing.get(name), earlier.standing.get(name))
+        }
+    }
+    :end(names) => every name: Name {
+      @ended.has(name) == (earlier.ended.has(name) or names.has(name))
+        and (names.has(name) or identical(@standing.get(name), earlier.standing.get(name)))
+    }
+  }
+}
+
 pub fn Holds.add(edit self, name: Name, take hold: Hold) {
   proved require not @is_used(name)
+  claim @follow(old self, :add(name, old hold))
+  claim every part: Name {
+    @held(part) == (old self).held(part) + units((old hold).picks, part)
+  }
 
   @standing[name] = Frozen.of(hold)
 }
 
 // A name ends whether or not it was ever held.
 pub fn Holds.end(edit self, names: [Name]) {
+  claim @follow(old self, :end(names))
+  claim every part: Name { @held(part) <= (old self).held(part) }
+
   @ended.extend(names)
   @standing.retain((name, _) => not @ended.has(name))
 }
@@ -43,21 +77,52 @@ pub fn Holds.end(edit self, names: [Name]) {
 // What the holds leave of a stock. Newer records may have fewer of a part than are held, or may not
 // list it at all.
 pub fn Holds.free_of(self, stock: Stock) -> Stock {
+  claim every part: Name {
+    (result.get(part) else 0) == max((stock.get(part) else 0) - @held(part), 0)
+  }
+
   var free = copy stock
-  for _, hold in @standing {
-    for part, count in hold.picks {
-      if edit free.get(part) is some(level) { level = max(level - count, 0) }
+  holds = @standing.values()
+  for done, hold in holds {
+    invariant every part: Name {
+      held = holds[..done].sum(each => units(each.picks, part))
+      (free.get(part) else 0) == max((stock.get(part) else 0) - held, 0)
     }
+
+    take_off(edit free, hold.picks)
   }
 
   free
 }
 
-// The quantity that's held for each job and part. Nothing limits the number of holds, so it's an
-// i128.
-pub fn Holds.by_need(self) -> Map<(Name, Name), i128> {
-  var totals = Map<(Name, Name), i128>()
-  for hold in @standing.values() {
+fn take_off(edit stock: Stock, picks: Amounts) {
+  claim every part: Name {
+    (stock.get(part) else 0) == max(((old stock).get(part) else 0) - units(picks, part), 0)
+  }
+
+  for part, count in picks {
+    if edit stock.get(part) is some(level) { level = max(level - count, 0) }
+  }
+}
+
+// Nothing limits the number of holds, so a total over them is an i128.
+pub type Total = i128 where it >= 0
+
+// The quantity that's held for each job and part.
+pub fn Holds.by_need(self) -> Map<(Name, Name), Total> {
+  claim every job: Name {
+    every part: Name { (result.get((job, part)) else 0) == @held_for(job, part) }
+  }
+
+  var totals = Map<(Name, Name), Total>()
+  holds = @standing.values()
+  for done, hold in holds {
+    invariant every _, total in totals { total <= done * max_quantity }
+    invariant every need: (Name, Name) {
+      (totals.get(need) else 0)
+        == holds[..done].sum(each => asked_for(each.question, need.0, need.1))
+    }
+
     job = hold.question.job else continue
     totals.get_or_insert((job, hold.question.part), 0) += hold.question.quantity
   }

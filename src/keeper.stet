@@ -55,6 +55,9 @@ pub fn restore(room: Storeroom, folder: Path) -> Storeroom fails settings.Invali
 
 // Returns false, and leaves Latest alone, if the change couldn't be saved.
 fn commit(room: Storeroom, change: Change, folder: Path) -> Bool {
+  claim before Latest.set(next) { hold_folder.save(_, next.holds) returned true }
+  claim result == (Latest.set called)
+
   next = cores.compute(() => Frozen.of(room.after(change))) else return false
   if not hold_folder.save(folder, next.holds) { return false }
 

@@ -104,6 +104,11 @@ pub fn lay_out(room: Storeroom, tag: Name, answer: Answer) -> Page? {
   claim if result is some(page) and answer.was_cut_short { page.text.ends_with("END incomplete\n") }
   claim if result is some(page) and answer.options.size > 0 { page.text.size <= max_reply_size }
 
+  claim if result is some(page) and answer.was_cut_short { page.end_line == "END incomplete\n" }
+  claim if result is some(page) {
+    every at in page.shown { at < answer.options.size }
+  }
+
   // An answer is only withheld if it has options, and not one of them could be sent by itself.
   claim if result is none {
     space = max_reply_size - heading_lines(room, tag, answer).size - max_end_size
@@ -181,6 +186,8 @@ pub fn reply_to(
         or reply.text.ends_with(" reply_too_large\n")
         or (not is_find and reply.text.starts_with("ERROR ")))
   }
+
+  claim if result?.change is some(change) { keeps_holds and room.allows(change) }
 
   // Whatever the records are, a request gets a reply.
   claim (result is not none) == is_request(datagram)

@@ -5,7 +5,7 @@ import io
 import json { Json }
 import settings
 import time { Date }
-import ./holds { Change, Holds }
+import ./holds { Change, Holds, Total }
 import ./parts { Name, Stock, is_in_stock }
 import ./replacement { Replacement }
 import ./schedule { Job, Need, by_date, needs_of, planned_needs }
@@ -132,7 +132,7 @@ pub type Storeroom {
   needs_by_family: Frozen<Map<Size, List<Need>>>,
   pub readonly holds: Holds,
   pub readonly free: Stock,  // the stock that isn't held
-  held_by_need: Map<(Name, Name), i128>,
+  held_by_need: Map<(Name, Name), Total>,
 }
   claim indexes(@replacements_by_part, @records.replacements)
   claim every part, _ in @records.stock { @families.has(part) }
@@ -140,6 +140,14 @@ pub type Storeroom {
   claim every family: Size {
     (@needs_by_family.get(family) else [])
       == planned_needs(@records.jobs).filter(need => @families.get(need.part) == family)
+  }
+  claim every part: Name {
+    (@free.get(part) else 0) == max((@records.stock.get(part) else 0) - @holds.held(part), 0)
+  }
+  claim every job: Name {
+    every part: Name {
+      (@held_by_need.get((job, part)) else 0) == @holds.held_for(job, part)
+    }
   }
 
 pub spec fn Storeroom.are_related(self, part: Name, other: Name) -> Bool {
@@ -196,6 +204,8 @@ pub fn Storeroom.new(take records: Records) -> Storeroom fails Mistake {
 
 // The same records, with these holds in place of any that it had.
 pub fn Storeroom.with_holds(self, take holds: Holds) -> Storeroom {
+  claim identical(result.records, @records) and identical(result.holds, old holds)
+
   Storeroom { ..self, free: holds.free_of(@records.stock), held_by_need: holds.by_need(), holds }
 }
 
@@ -206,6 +216,14 @@ pub fn Storeroom.allows(self, change: Change) -> Bool {
 
 pub fn Storeroom.after(self, change: Change) -> Storeroom {
   require @allows(change)
+  claim identical(result.records, @records) and result.holds.follow(@holds, change)
+
+  // No unit is promised twice. Only newer records can leave more of a part held than there is.
+  claim every part: Name {
+    result.holds.held(part) <= max(@records.stock.get(part) else 0, @holds.held(part))
+  }
+
+  claim never panics
 
   var holds = copy @holds
   match change {
@@ -218,6 +236,9 @@ pub fn Storeroom.after(self, change: Change) -> Storeroom {
 
 // What's left of a need once the holds for it have come off.
 pub fn Storeroom.unheld(self, need: Need) -> Need {
+  claim result == Need { ..need, quantity: result.quantity }
+  claim result.quantity == max(need.quantity - @holds.held_for(need.job, need.part), 0)
+
   held = @held_by_need.get((need.job, need.part)) else 0
   Need { ..need, quantity: Int(max(need.quantity - held, 0)) }
 }
