@@ -91,8 +91,8 @@ pub fn respond(datagram: [u8], holds_folder: Path?) -> Text? {
       protocol.refusal(reply.tag, "not_saved").text
     }
   }) catch _ {
-    none
-  }  // The server is stopping.
+    none  // The server is stopping.
+  }
 }
 
 // Puts the newest records in use, if they aren't yet, and ends the drawn names in the same step. If

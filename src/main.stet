@@ -75,9 +75,11 @@ fn serve(socket: net.Socket, folder: Path?) -> Bool {
 fn main() -> u8 {
   Options { listen: address, records, holds } = cli.read<Options>("spares")
   file = records.path()
-  var room = storeroom.read_file(file)
   folder = holds.map(name => name.path())
+
+  // The lock comes first, or a server that's still stopping could end holds by newer records.
   _lock = folder.map(path => hold_folder.lock(path))
+  var room = storeroom.read_file(file)
   if folder is some(path) { room = keeper.restore(room, path) }
 
   _serving = serving.begin()
