@@ -1,10 +1,11 @@
 # Spare Part Substitute Finder
 
 A UDP server that tells an Arctic mine which stocked parts can replace an old part number, and
-whether they'll last until the next ship. It only advises: it reads one file, and changes nothing.
+whether they'll last until the next ship. It can hold the parts that are chosen until they're drawn.
+It reads one file of records, which it never writes.
 
     stet build
-    tmp/main --listen 127.0.0.1:9000 --records example/mine.json
+    tmp/main --listen 127.0.0.1:9000 --records example/mine.json --holds data
 
 Then, from bash, ask for two PUMP-100 for TRUCK-1:
 
@@ -32,9 +33,10 @@ Until the example's first ship comes, the reply is:
     END
 
 There's no sign-in, and a reply is larger than its request, so listen only on the mine's own network.
+Any handheld can release any hold.
 
 ## The protocol
-A request is one datagram of at most 512 bytes: `FIND tag part quantity machine [job]`. The handheld
+A question is one datagram of at most 512 bytes: `FIND tag part quantity machine [job]`. The handheld
 picks the tag, and the reply repeats it. Asking again is always safe. Name the job if the parts are
 for a planned one, so that they come off its need and aren't counted twice.
 
@@ -46,7 +48,7 @@ A reply is one datagram. It begins with `OK`, `NONE` or `ERROR`, and then the ta
 | `OPTION n SHORT` | It would leave a job short, or shorter than it is already. |
 | `OPTION n UNSURE` | No job was found to lose by it, but a search gave up, so one still might. |
 | `FIT 2 C via B with 4 K` | Fit two C, which replaces the part by way of B, with four K between them. |
-| `TAKE 2 C of 5` | The pick list, adapters included. There are five on the shelf. |
+| `TAKE 2 C of 5` | The pick list, adapters included. There are five on the shelf that aren't held. |
 | `WARN job machine date lacks 2 of 3 A was 1` | That job would lack two of the three A that it would still need. It lacks one now, whoever asks. |
 | `MORE-WARNINGS n` | There are n more, after the earliest ten. |
 | `AVAILABLE n` | After `NONE`: only n of the quantity can be made up. Ask for n to see how. |
@@ -62,8 +64,43 @@ Options are alternatives, so take only one. The errors are `bad_request`, `unkno
 
 A part may be named `with`. That makes a `FIT` line ambiguous, but `TAKE` stays right.
 
+## Holds
+| Request | Reply |
+|-|-|
+| `HOLD tag name part quantity machine [job] TAKE n part ...` | `OK tag held name`, then the option, numbered 1, and the `END` line as `FIND` would have shown them. |
+| `FORCE`, in the same form | The same. It accepts `SHORT` and `UNSURE` too, where `HOLD` only accepts `LASTS`. |
+| `HOLDS tag part` | `OK tag stock S held H`, where S is the records' figure, then `HOLD name n machine [job]` for each hold that has n of that part, oldest first, and `END`. `MORE-HOLDS n` counts those that don't fit in 1,400 bytes. |
+| `RELEASE tag name` | `OK tag released name`, also if the name had ended already. |
+
+The handheld picks the hold's name. The `TAKE`s, in any order and each part once, have to be the pick
+list of an option that `FIND` would give at that moment. A `HOLD` or a `FORCE` may be 1,400 bytes long.
+This holds the first option above:
+
+    HOLD 18 H1 PUMP-100 2 TRUCK-1 TAKE 2 FLANGE-7 TAKE 2 PUMP-300
+
+While a hold stands, its pick list comes off the stock in every answer, and its quantity off the need
+of the job that it names. Asking for it again gets the original reply. It ends when it's released, or
+when the records list it as `drawn`, and its name can then never be used again.
+
+A refusal changes nothing, and has the first of these errors that applies.
+
+| Error | Meaning |
+|-|-|
+| `holds_off` | The server was started without `--holds`. |
+| `bad_request` | It isn't in the form above. |
+| `name_used` | The name has ended, or belongs to a different hold. |
+| `FIND`'s other errors | As above. `HOLDS` gets `unknown_part` for an unlisted part. |
+| `not_offered` | No option has that pick list. |
+| `would_not_last` | It needs `FORCE`. |
+| `unknown_hold` | The name to release was never held or drawn. |
+| `not_saved` | The disk failed, so ask again. |
+
+`--holds DIR` names the folder that keeps them, in holds.json. It's created if it's missing, and if it
+can't be read or written at startup, the server exits with 2. Once a reply says `OK`, that hold or
+release survives a kill or a power cut.
+
 ## The records file
-[example/mine.json](example/mine.json) has every field but `two_way`.
+[example/mine.json](example/mine.json) has every field but `two_way` and `drawn`.
 - `stock` lists every part number, with 0 for one that has run out. `as_of` is when it was exported.
 - A replacement is one-way unless it has `"two_way": true`. It's valid for any machine if `machines`
   is left out or `null`. Its `adapters` are for each unit.
@@ -71,6 +108,9 @@ A part may be named `with`. That makes a `FIT` line ambiguous, but `TAKE` stays 
   of a circle, a reply took 6 seconds, and with 5,000 it took 50.
 - `jobs` has the planned maintenance that hasn't drawn its parts yet, and `deliveries` has the days
   that ships arrive.
+- `drawn` may list the holds whose parts this export has already taken off, as in `["H1"]`. They end
+  just as it's taken up. The server can miss an export, as when it's down, so keep a name there until
+  `as-of` shows one that has it.
 
 To update it, rename a new file over it, and the server takes that up within a few seconds. A file
 with a mistake, such as an unlisted part, is logged and the last good one stays in use, which a
@@ -81,7 +121,8 @@ The proofs begin with the records and the question as they were read. They have 
 An option is judged against the planner's account of what each job can get now, and that this is the
 most it could get is only tested. And no proof limits how often a search gives up.
 
-These are about the answer, before it's written out as text.
+These are about the answer, before it's written out as text. In them, the shelf and the jobs' needs
+are what the holds leave.
 - Each part that's offered is reached by records that are valid for the machine, and no one-way
   record is used in reverse.
 - Each option makes up exactly the quantity. Its pick list has the parts and every adapter of every
@@ -112,12 +153,26 @@ These are about the answer, before it's written out as text.
   and left short a counted need that still remains. Otherwise it `LASTS`.
 
 These are about the reply's text.
-- If any search gives up, the reply ends with `END incomplete`, or is `reply_too_large`. That the
-  planner never stops early without saying so is only tested.
+- If any search gives up, the reply ends with `END incomplete`, or is `reply_too_large` or a
+  refused hold. That the planner never stops early without saying so is only tested.
 - An answer is only too large if none of its options would fit in a datagram by itself.
-- A reply is worked out for every request that begins with `FIND` and a tag, whatever the records
-  are, circles included. That work ends, and never panics. That it fits in a request's time and
-  memory, and is then sent, is only tested.
+- A reply is worked out for every request that begins with one of the five words and a tag and isn't
+  too long, whatever the records are, circles included. That work ends, and never panics. That it fits
+  in a request's time and memory, and is then sent, is only tested.
+
+These are about holds, one request at a time. That changes take turns is only tested.
+- What's free is the records' stock less all the standing pick lists. A need is the records' need less
+  the quantities that are held for that job and part. Neither goes below zero.
+- A hold is only granted under an unused name and from free units, so it never takes the total that's
+  held of a part past its stock.
+- It has the question and the pick list that were asked for. That's the pick list of an option in the
+  answer, and of one that `LASTS` unless it's forced. That just the options which `FIND` shows can be
+  held, and the reply's lines and errors, are only tested.
+- Asking again for a standing hold changes nothing, and gets the lines that were first sent.
+- `RELEASE` ends just the standing hold that it names. Granting or ending a hold leaves every other as
+  it was, and an ended name stays ended. That new records and restarts do so too is only tested.
+- A request's change is put in use only after it has been saved. That `OK` waits for that too is only
+  tested.
 
 ## What's only tested
 - That options are found when there are any, that a harmless one comes first, and that the warnings
@@ -134,15 +189,24 @@ These are about the reply's text.
 - That kits that can't run out don't change the best verdict or make a search give up, on 3,000
   storerooms with quantities in the hundreds.
 - That a job is offered its own share without a warning, even where a search gives up.
+- That an answer with holds is the one that an updated file would give, on 1,000 storerooms. On 2,000
+  more, an option that `FIND` offers is held, and the model finds no job shorter after a `HOLD`.
+- That holds are kept through races, kills, power cuts and a failing disk, and that a drawn hold's
+  parts come off just once. These run on a simulated machine.
 - The rest of the protocol's text, the file's checks, reloading and stopping.
 - Speed. With 100,000 parts in small, separate families and 20,000 jobs, a reply took about a
-  millisecond at most, and the server held 75 MB. When one scarce kit linked most of those parts, a
+  millisecond at most, and the server held 100 MB. When one scarce kit linked most of those parts, a
   reply took half a second and was often `UNSURE`. When all those jobs needed one part that had 49
   substitutes, a reply took a second, and a flood of them took 1.9 GB. Where a job is short already, a
   `SHORT` option takes a second search, which can double the time.
+- Speed with holds. 2,000 of them hardly slow `FIND`. Each change copies the stock and rewrites the
+  whole holds file. With those 100,000 parts it took 13 ms, or 40 ms once 300,000 names had ended, and
+  a burst took the server to 210 MB. Changes go one at a time, and everything else waits too if 64 are
+  queued.
 
 ## The code
 In src/, **main** has the socket, **protocol** the text, and **storeroom** the file. **finder**
 answers a question. It gets chains of records from **routes**, mixes from **allocation** and its
 **planner**, the needs that count from **competition**, and warnings from **forecast**. The planner
-makes room for a unit in **search**. src/proofs/ has the lemmas.
+makes room for a unit in **search**. **holding** decides the requests about **holds**, and **keeper**
+makes each change in its turn and saves it in **hold_folder**. src/proofs/ has the lemmas.
