@@ -171,8 +171,8 @@ These are about holds, one request at a time. That changes take turns is only te
 - Asking again for a standing hold changes nothing, and gets the lines that were first sent.
 - `RELEASE` ends just the standing hold that it names. Granting or ending a hold leaves every other as
   it was, and an ended name stays ended. That new records and restarts do so too is only tested.
-- A request's change is put in use only after it has been saved. That `OK` waits for that too is only
-  tested.
+- A request's change is put in use only after a save has succeeded. That `OK` waits for that too, and
+  that the holds read back as they were, are only tested.
 
 ## What's only tested
 - That options are found when there are any, that a harmless one comes first, and that the warnings
