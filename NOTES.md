@@ -1,10 +1,12 @@
 # Notes
 
 ## Open questions about the spec
-- If new records end a name and the holds can't be saved, should those records wait? They do now,
-  and are taken up as soon as a save works. Otherwise a drawn hold could come back, against rule 11.
-- If new records move a job to another machine, does its hold still come off its need? It does now,
-  even if what's held isn't valid for that machine.
+- Should there be a way to force a move? One that would leave any job shorter, the hold's old job
+  included, is `would_not_last`, by rule 10. So giving one job's last part to another still takes a
+  `RELEASE` and a new hold, and another handheld can come between them.
+- Should a hold be able to move to a machine that its pick list isn't valid for, or that needs an
+  adapter which it lacks? That's `not_offered` now, by rules 2 and 3. Otherwise a job could count as
+  supplied by parts that it can't use.
 
 ## Rules that must always hold
 1. A one-way replacement is never used in reverse.
@@ -22,11 +24,13 @@
    give.
 9. No unit is promised twice. A hold is only granted from free units, however requests race, repeat
    or arrive late.
-10. `HOLD` never leaves a job shorter than it was. Only `FORCE` can.
+10. `HOLD` never leaves a job shorter than it was, and nor does `MOVE`. Only `FORCE` can.
 11. A hold that I was told of stands until it's released or drawn, and never comes back after that,
     across restarts too.
 12. Every answer is the one that the records would give if updated for all standing holds, and rules
     1 to 8 are about those records. No reply takes a drawn hold's parts off twice, or not at all.
+13. A move never frees or takes a unit, even for a moment.
+14. A move that I was told of survives the server being killed.
 
 ## Other rules
 - `FIND` takes nothing. Two handhelds can be offered the same unit until it's held or the file is
@@ -65,13 +69,22 @@
   option is only `LASTS` if each job that counts can still get all that it needs.
 - A reply is at most 1,400 bytes, unless its first option needs more, up to 60,000. An option is
   never cut to fit. If the best one is too long even for that, the next that fits comes first.
-- A datagram gets no reply unless it begins with one of the five requests and a valid tag. Nor does a
+- A datagram gets no reply unless it begins with one of the six requests and a valid tag. Nor does a
   `HOLD` or `FORCE` of over 1,400 bytes, or any other of over 512, with or without `--holds`.
 - An option can only be held if `FIND` would have had room for it, under the same tag. The hold's own
   first line doesn't count toward that room. If two options have one pick list, the first is held.
 - A `TAKE`'s count is 1 to 1,000,000,000, or else it's a `bad_request`. Anything may be named `TAKE`.
 - After `not_saved`, the server goes on as if it hadn't been asked. But if the disk took the change
   and then failed, a restart before the next save may find it made. Asking again settles it.
+- A move is judged by the hold's own pick list, which has to make up its quantity on the new machine
+  by today's records. It may have adapters to spare, `FIND` needn't still offer it, and the records
+  may have fewer of its parts than are held.
+- A move leaves a job shorter if any need that counts would lack more than it does just before, once
+  what's free is shared out afresh. If a search for that gives up, the move is only made if it changes
+  no need that counts, or they can all still be met.
+- A move to where the hold is already succeeds whatever the records say now. It saves nothing, so it
+  doesn't settle a different move that was `not_saved`.
+- Moves are made in the order that they arrive, so a late copy of an earlier one can move a hold back.
 - A folder whose holds are damaged, or that another server is using, also means exit 2.
 - `drawn` may repeat a name. Without `--holds`, it has no effect.
 - The file is also refused for an unknown or repeated field, a repeated job id, an unlisted machine,
@@ -84,3 +97,6 @@ The owner has decided these:
   memory, or on a record's size.
 - `"machines": null` means any machine.
 - A part may be named `with`.
+- New records wait until the names that they end can be saved.
+- A hold comes off a job's need only while the records have that job on the hold's machine. Otherwise
+  it still stands, and its pick list still comes off the stock.
