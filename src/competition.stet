@@ -24,7 +24,8 @@ spec fn competes(room: Storeroom, need: Need, wanted: Name, machine: Name) -> Bo
 spec fn can_wait(need: Need, ship: Date?) -> Bool { ship is some(arrival) and need.date > arrival }
 
 spec fn less_holds(need: Need, room: Storeroom) -> Need {
-  Need { ..need, quantity: max(need.quantity - room.holds.held_for(need.job, need.part), 0) }
+  held = room.holds.held_for(need.job, need.machine, need.part)
+  Need { ..need, quantity: max(need.quantity - held, 0) }
 }
 
 // The needs for a part's family that can't wait for the ship, in the order that they're served, and

@@ -405,3 +405,11 @@ test "a hold whose job or part has left the records takes nothing off any other"
   expect room.free.keys() == ["A"] and room.free["A"] == 2
   expect room.unheld(records.jobs[0].needs()[0]).quantity == 2
 }
+
+test "a hold only comes off a job's need while that job is on the hold's machine" {
+  (machine, rest) = each(("DRILL", 1), ("TRUCK", 2))
+  var planned = job("J1", "2027-03-01", [("A", 2)])
+  planned.machine = Name(machine)
+  room = holding(samples.records([("A", 3)], [], [planned]), [hold_of("A", 1, "J1")])
+  expect room.free["A"] == 2 and room.unheld(planned.needs()[0]).quantity == rest
+}

@@ -28,13 +28,14 @@ pub spec fn Holds.held(self, part: Name) -> Int {
   @standing.values().sum(hold => units(hold.picks, part))
 }
 
-// The quantity of a part that the holds which name a job asked for.
-pub spec fn Holds.held_for(self, job: Name, part: Name) -> Int {
-  @standing.values().sum(hold => asked_for(hold.question, job, part))
+// The quantity of a part that's held for a job on a machine.
+pub spec fn Holds.held_for(self, job: Name, machine: Name, part: Name) -> Int {
+  @standing.values().sum(hold => asked_for(hold.question, job, machine, part))
 }
 
-spec fn asked_for(question: Question, job: Name, part: Name) -> Int {
-  if question.job == job and question.part == part { question.quantity } else { 0 }
+spec fn asked_for(question: Question, job: Name, machine: Name, part: Name) -> Int {
+  is_for_it = question.job == job and question.machine == machine and question.part == part
+  if is_for_it { question.quantity } else { 0 }
 }
 
 // Whether these are the earlier holds with one change, and no other.
@@ -108,23 +109,27 @@ fn take_off(edit stock: Stock, picks: Amounts) {
 // Nothing limits the number of holds, so a total over them is an i128.
 pub type Total = i128 where it >= 0
 
-// The quantity that's held for each job and part.
-pub fn Holds.by_need(self) -> Map<(Name, Name), Total> {
-  claim every job: Name {
-    every part: Name { (result.get((job, part)) else 0) == @held_for(job, part) }
+// A job, a machine and a part.
+pub type NeedKey = (Name, Name, Name)
+
+// The quantity that's held for each need.
+pub fn Holds.by_need(self) -> Map<NeedKey, Total> {
+  claim every need: NeedKey {
+    (result.get(need) else 0) == @held_for(need.0, need.1, need.2)
   }
 
-  var totals = Map<(Name, Name), Total>()
+  var totals = Map<NeedKey, Total>()
   holds = @standing.values()
   for done, hold in holds {
     invariant every _, total in totals { total <= done * max_quantity }
-    invariant every need: (Name, Name) {
+    invariant every need: NeedKey {
       (totals.get(need) else 0)
-        == holds[..done].sum(each => asked_for(each.question, need.0, need.1))
+        == holds[..done].sum(each => asked_for(each.question, need.0, need.1, need.2))
     }
 
-    job = hold.question.job else continue
-    totals.get_or_insert((job, hold.question.part), 0) += hold.question.quantity
+    question = hold.question
+    job = question.job else continue
+    totals.get_or_insert((job, question.machine, question.part), 0) += question.quantity
   }
 
   totals

@@ -77,6 +77,7 @@ pub const h1_is_held = """
 pub fn updated(take file: Records, question: Question, picks: Amounts) -> Records {
   for part, count in picks { file.stock[part] -= count }
   if edit file.jobs.first_where(planned => planned.id == question.job) is some(named) {
+    if named.machine != question.machine { return file }
     match Quantity.of((named.parts.get(question.part) else 0) - question.quantity) {
       some(rest) => named.parts[question.part] = rest
       none => named.parts.retain((part, _) => part != question.part)

@@ -5,7 +5,7 @@ import io
 import json { Json }
 import settings
 import time { Date }
-import ./holds { Change, Holds, Total }
+import ./holds { Change, Holds, NeedKey, Total }
 import ./parts { Name, Stock, is_in_stock }
 import ./replacement { Replacement }
 import ./schedule { Job, Need, by_date, needs_of, planned_needs }
@@ -132,7 +132,7 @@ pub type Storeroom {
   needs_by_family: Frozen<Map<Size, List<Need>>>,
   pub readonly holds: Holds,
   pub readonly free: Stock,  // the stock that isn't held
-  held_by_need: Map<(Name, Name), Total>,
+  held_by_need: Map<NeedKey, Total>,
 }
   claim indexes(@replacements_by_part, @records.replacements)
   claim every part, _ in @records.stock { @families.has(part) }
@@ -144,10 +144,8 @@ pub type Storeroom {
   claim every part: Name {
     (@free.get(part) else 0) == max((@records.stock.get(part) else 0) - @holds.held(part), 0)
   }
-  claim every job: Name {
-    every part: Name {
-      (@held_by_need.get((job, part)) else 0) == @holds.held_for(job, part)
-    }
+  claim every need: NeedKey {
+    (@held_by_need.get(need) else 0) == @holds.held_for(need.0, need.1, need.2)
   }
 
 pub spec fn Storeroom.are_related(self, part: Name, other: Name) -> Bool {
@@ -237,9 +235,10 @@ pub fn Storeroom.after(self, change: Change) -> Storeroom {
 // What's left of a need once the holds for it have come off.
 pub fn Storeroom.unheld(self, need: Need) -> Need {
   claim result == Need { ..need, quantity: result.quantity }
-  claim result.quantity == max(need.quantity - @holds.held_for(need.job, need.part), 0)
+  claim result.quantity
+    == max(need.quantity - @holds.held_for(need.job, need.machine, need.part), 0)
 
-  held = @held_by_need.get((need.job, need.part)) else 0
+  held = @held_by_need.get((need.job, need.machine, need.part)) else 0
   Need { ..need, quantity: Int(max(need.quantity - held, 0)) }
 }
 
