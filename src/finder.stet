@@ -204,6 +204,15 @@ fn Question.fits_its_job(self, room: Storeroom) -> Bool {
   @job is none or room.related_needs(@part).any(need => @is_for(need))
 }
 
+pub fn Question.check(self, room: Storeroom) fails Refusal {
+  claim succeeds == (refusal_for(room.records.value, self) is none)
+  claim if fails refusal { refusal == refusal_for(room.records.value, self) }
+
+  if not room.records.stock.has(@part) { fail :unknown_part }
+  if not room.records.machines.has(@machine) { fail :unknown_machine }
+  if not @fits_its_job(room) { fail :not_in_job }
+}
+
 // What's asked for on behalf of a planned job comes off that job's need, or it would be counted
 // twice.
 fn Question.drawn_for(self, need: Need) -> Size {
@@ -282,11 +291,9 @@ pub fn answer(
   claim terminates
   claim never panics
 
-  records = room.records
-  if not records.stock.has(question.part) { fail :unknown_part }
-  if not records.machines.has(question.machine) { fail :unknown_machine }
-  if not question.fits_its_job(room) { fail :not_in_job }
+  question.check(room)
 
+  records = room.records
   ship = next_delivery(records.deliveries, today)
   var forecast = forecast_now(room, question.part, ship, limits)
   spec before = forecast

@@ -38,7 +38,7 @@ pub fn parse_request(words: [Str], is_forced: Bool) -> HoldRequest? {
   }
 }
 
-fn held_lines(tag: Name, name: Name, hold: Hold) -> Text { "OK {tag} held {name}\n{hold.lines}" }
+fn held_lines(tag: Name, name: Name, lines: Str) -> Text { "OK {tag} held {name}\n{lines}" }
 
 pub fn reply_to_hold(
   room: Storeroom,
@@ -65,12 +65,17 @@ pub fn reply_to_hold(
       }
   }
 
-  // Asking again changes nothing, and gets the lines that were first sent.
-  claim if result.change is some(:add(added, hold)) { result.text == held_lines(tag, added, hold) }
+  // Until the hold has moved, asking again changes nothing, and gets the lines that were first
+  // sent.
+  claim if result.change is some(:add(added, hold)) {
+    hold.lines is some(lines) and result.text == held_lines(tag, added, lines)
+  }
+
   claim if room.holds.standing.get(request.name) is some(hold)
+      and hold.lines is some(lines)
       and hold.question == request.question
       and hold.picks == request.picks {
-    result.change is none and result.text == held_lines(tag, request.name, hold.value)
+    result.change is none and result.text == held_lines(tag, request.name, lines)
   }
 
   claim if succeeds and a_search_gave_up() {
@@ -79,9 +84,10 @@ pub fn reply_to_hold(
 
   HoldRequest { name, question, picks, is_forced } = request
   if room.holds.standing.get(name) is some(hold)
+      and hold.lines is some(lines)
       and hold.question == question
       and hold.picks == picks {
-    return Reply { tag, text: held_lines(tag, name, hold.value) }
+    return Reply { tag, text: held_lines(tag, name, lines) }
   }
 
   if room.holds.is_used(name) { return refusal(tag, "name_used") }
@@ -95,8 +101,9 @@ pub fn reply_to_hold(
     return refusal(tag, "would_not_last")
   }
 
-  hold = Hold { question, picks, lines: protocol.option_lines(room, 1, option) + page.end_line }
-  Reply { tag, text: held_lines(tag, name, hold), change: :add(name, hold) }
+  lines = protocol.option_lines(room, 1, option) + page.end_line
+  hold = Hold { question, picks, lines }
+  Reply { tag, text: held_lines(tag, name, lines), change: :add(name, hold) }
 }
 
 pub fn reply_to_release(holds: Holds, tag: Name, name: Name) -> Reply {

@@ -1,4 +1,5 @@
 import random
+import ./desk { Desk, heading, wo41_is_short }
 import ./generated {
   random_job_question, random_kit_shortage, random_limits, random_question, random_records,
 }
@@ -7,25 +8,6 @@ import ./model { Order }
 import ./samples { hold_h1, example_mine, h1_is_held, job, one_way, today }
 import ./schedule { Job }
 import ./storeroom { Records }
-
-// Answers requests as the server does, but keeps its holds in memory.
-type Desk { room: Storeroom, limits: Limits = Limits {} }
-
-fn Desk.new(records: Records) -> Desk { Desk { room: Storeroom(records) } }
-
-fn Desk.ask(edit self, request: Str) -> Text {
-  reply =
-    protocol.reply_to(@room, request, today, keeps_holds: true, limits: @limits) else return ""
-  if reply.change is some(change) {
-    expect reply.text.starts_with("OK ")
-    @room = @room.after(change)
-  }
-
-  reply.text
-}
-
-const heading = "OK t as-of 1970-01-01T00:00:00Z next-ship 2027-07-15\n"
-const wo41_is_short = "WARN WO-41 DRILL-1 2027-03-02 lacks 1 of 1 PUMP-100 was 0\n"
 
 test "what's held isn't offered again" {
   var desk = Desk(example_mine())

@@ -6,7 +6,20 @@ import ./parts { Amounts, Name, Stock, max_quantity, units }
 pub data Hold {
   question: Question,
   picks: Amounts,
-  lines: Text,  // the option and the END line as they were first sent, for whoever asks again
+  // The option and the END line as they were first sent, for whoever asks again. A hold that has
+  // moved has none, since it can't be asked for again.
+  lines: Text?,
+}
+
+pub data Place { machine: Name, job: Name? }
+
+pub fn Hold.is_at(self, place: Place) -> Bool {
+  @question.machine == place.machine and @question.job == place.job
+}
+
+pub fn Hold.moved_to(self, place: Place) -> Hold {
+  question = Question { ..@question, machine: place.machine, job: place.job }
+  Hold { ..self, question, lines: none }
 }
 
 pub type Holds {
@@ -17,7 +30,7 @@ pub type Holds {
 
 pub Holds is Json { is_saved = true }
 
-pub type Change = add(Name, Hold) | end(List<Name>)
+pub type Change = add(Name, Hold) | move(Name, Place) | end(List<Name>)
 
 pub fn Holds.new() -> Holds { Holds {} }
 
@@ -49,6 +62,16 @@ pub spec fn Holds.follow(self, earlier: Holds, change: Change) -> Bool {
           identical(@standing.get(name), earlier.standing.get(name))
         }
     }
+    :move(moved, place) => every name: Name {
+      @ended.has(name) == earlier.ended.has(name)
+        and if name == moved {
+          earlier.standing.get(name) is some(before)
+            and @standing.get(name) is some(after)
+            and identical(after.value, before.moved_to(place))
+        } else {
+          identical(@standing.get(name), earlier.standing.get(name))
+        }
+    }
     :end(names) => every name: Name {
       @ended.has(name) == (earlier.ended.has(name) or names.has(name))
         and (names.has(name) or identical(@standing.get(name), earlier.standing.get(name)))
@@ -64,6 +87,13 @@ pub fn Holds.add(edit self, name: Name, take hold: Hold) {
   }
 
   @standing[name] = Frozen.of(hold)
+}
+
+pub fn Holds.move(edit self, name: Name, place: Place) {
+  proved require @standing.has(name)
+  claim @follow(old self, :move(name, place))
+
+  @standing[name] = Frozen.of(@standing[name].moved_to(place))
 }
 
 // A name ends whether or not it was ever held.

@@ -97,6 +97,8 @@ test "without --holds, every request about holds is told so" {
       "FORCE t",
       "HOLDS t PUMP-9",
       "RELEASE t H1",
+      "MOVE t H1 TRUCK-2",
+      "MOVE t",
     ] {
       expect send("a", request) == "ERROR t holds_off\n"
     }

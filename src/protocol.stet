@@ -5,7 +5,8 @@ import ./effort { Limits, a_search_gave_up }
 import ./finder { Answer, Option, Question }
 import ./forecast { Shortage }
 import ./holding
-import ./holds { Change }
+import ./holds { Change, Place }
+import ./moving
 import ./parts { Name, Quantity }
 import ./schedule { Need }
 import ./storeroom { Storeroom }
@@ -28,19 +29,23 @@ pub data Reply { tag: Name, text: Text, change: Change? = none }
 
 pub fn refusal(tag: Name, error: Str) -> Reply { Reply { tag, text: "ERROR {tag} {error}\n" } }
 
+// Reads `machine [job]`.
+pub fn parse_place(words: [Str]) -> Place? {
+  match words {
+    [machine] => Place { machine: try Name.of(machine), job: none }
+    [machine, job] => Place { machine: try Name.of(machine), job: try Name.of(job) }
+    else => none
+  }
+}
+
 // Reads `part quantity machine [job]`.
 pub fn parse_question(words: [Str]) -> Question? {
-  [part, quantity, machine, ..] = words else return none
-  job: Name? = match words[3..] {
-    [] => none
-    [id] => try Name.of(id)
-    else => return none
-  }
-
+  [part, quantity, ..] = words else return none
+  Place { machine, job } = try parse_place(words[2..])
   Question {
     part: try Name.of(part),
     quantity: try Quantity.of(try quantity.parse_digits(10)),
-    machine: try Name.of(machine),
+    machine,
     job,
   }
 }
@@ -155,6 +160,7 @@ table Verb | word: Str | max_size: Int {
   force    | "FORCE"   | max_request_size
   holds    | "HOLDS"   | usual_request_size
   release  | "RELEASE" | usual_request_size
+  move     | "MOVE"    | usual_request_size
 }
 
 // Whether a datagram begins with a request's word and a tag, and isn't too long for that request.
@@ -162,8 +168,11 @@ spec fn is_request(datagram: [u8]) -> Bool {
   words = datagram.utf8_lossy().word_list()
   if words.size < 2 { return false }
 
-  is_short =
-    (words[0] == "FIND" or words[0] == "HOLDS" or words[0] == "RELEASE") and datagram.size <= 512
+  is_short = (words[0] == "FIND"
+      or words[0] == "HOLDS"
+      or words[0] == "RELEASE"
+      or words[0] == "MOVE")
+    and datagram.size <= 512
   is_long = (words[0] == "HOLD" or words[0] == "FORCE") and datagram.size <= 1400
   (is_short or is_long) and words[1].size <= 64 and every byte in words[1] { '!' <= byte <= '~' }
 }
@@ -216,6 +225,10 @@ pub fn reply_to(
     :release => {
       name = parse_name(words[2..]) else return refusal(tag, "bad_request")
       holding.reply_to_release(room.holds, tag, name)
+    }
+    :move => {
+      request = moving.parse_request(words[2..]) else return refusal(tag, "bad_request")
+      moving.reply_to_move(room, tag, request)
     }
   }
 }

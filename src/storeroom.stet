@@ -208,8 +208,11 @@ pub fn Storeroom.with_holds(self, take holds: Holds) -> Storeroom {
 }
 
 pub fn Storeroom.allows(self, change: Change) -> Bool {
-  :add(name, hold) = change else return true
-  not @holds.is_used(name) and is_in_stock(@free, hold.picks)
+  match change {
+    :add(name, hold) => not @holds.is_used(name) and is_in_stock(@free, hold.picks)
+    :move(name, _) => @holds.standing.has(name)
+    :end(_) => true
+  }
 }
 
 pub fn Storeroom.after(self, change: Change) -> Storeroom {
@@ -226,6 +229,7 @@ pub fn Storeroom.after(self, change: Change) -> Storeroom {
   var holds = copy @holds
   match change {
     :add(name, hold) => holds.add(name, hold)
+    :move(name, place) => holds.move(name, place)
     :end(names) => holds.end(names)
   }
 

@@ -1,0 +1,23 @@
+// Answers requests as the server does, but keeps its holds in memory.
+import ./effort { Limits }
+import ./protocol
+import ./samples { today }
+import ./storeroom { Records, Storeroom }
+
+pub data Desk { room: Storeroom, limits: Limits = Limits {} }
+
+pub fn Desk.new(records: Records) -> Desk { Desk { room: Storeroom(records) } }
+
+pub fn Desk.ask(edit self, request: Str) -> Text {
+  reply =
+    protocol.reply_to(@room, request, today, keeps_holds: true, limits: @limits) else return ""
+  if reply.change is some(change) {
+    expect reply.text.starts_with("OK ")
+    @room = @room.after(change)
+  }
+
+  reply.text
+}
+
+pub const heading = "OK t as-of 1970-01-01T00:00:00Z next-ship 2027-07-15\n"
+pub const wo41_is_short = "WARN WO-41 DRILL-1 2027-03-02 lacks 1 of 1 PUMP-100 was 0\n"
