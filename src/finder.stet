@@ -301,7 +301,7 @@ pub fn answer(
   own_share = Combination(forecast.draw(drawn))
 
   var route_effort = Effort(limits.own_routes), mix_effort = Effort(limits.mix)
-  found = routes.find(room, question.part, question.machine, edit route_effort)
+  found = routes.find(room, room.free, question.part, question.machine, edit route_effort)
   var combinations = unmixed_combinations(room, question, found)
   mix = least_harmful_mix(room, question, found, forecast, edit mix_effort)
   if total_count(mix) == question.quantity and combinations.all(other => other.fits != mix) {

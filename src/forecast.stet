@@ -31,7 +31,7 @@ spec fn are_routes_for(found: [Route], need: Need, room: Storeroom, was_cut_shor
     is_sound(route, room.records.replacements, need.part, need.machine)
   }
 
-  all_valid and (was_cut_short or misses_no_route(found, room, need.part, need.machine))
+  all_valid and (was_cut_short or misses_no_route(found, room, room.free, need.part, need.machine))
 }
 
 pub spec fn Forecast.has_right_routes(self, room: Storeroom) -> Bool {
@@ -53,7 +53,7 @@ pub fn Forecast.new(room: Storeroom, take needs: List<Need>, limits: Limits) -> 
       are_routes_for(want.routes, needs[at], room, route_effort.was_cut_short)
     }
 
-    found = routes.find(room, need.part, need.machine, edit route_effort)
+    found = routes.find(room, room.free, need.part, need.machine, edit route_effort)
     prove are_routes_for(found, need, room, route_effort.was_cut_short)
     wants.push(Want { routes: found, quantity: need.quantity })
   }

@@ -1,5 +1,5 @@
 import ./desk { Desk, heading, wo41_is_short }
-import ./samples { example_mine, h1_is_held, hold_h1 }
+import ./samples { example_mine, h1_is_held, hold_h1, one_way, only_for }
 import ./storeroom { Records }
 
 const hold_for_truck = "HOLD t H1 PUMP-100 1 TRUCK-1 TAKE 1 PUMP-200"
@@ -111,4 +111,59 @@ test "asking again is safe even once the part, the machine and the job have left
   export(edit desk, samples.records([]))
   expect desk.ask("MOVE t H1 DRILL-1 WO-41") == h1_is_moved
   expect desk.ask("MOVE t H1 TRUCK-9") == "ERROR t unknown_part\n"
+}
+
+// ## The new machine
+
+test "a hold can't move to a machine that any of its parts isn't valid for" {
+  mix = "HOLD t H1 PUMP-100 2 TRUCK-1 TAKE 1 PUMP-200 TAKE 1 FLANGE-7 TAKE 1 PUMP-300"
+  var desk = desk_after([each(hold_h1, mix)])
+  expect desk.ask("MOVE t H1 DRILL-1 WO-9") == "ERROR t not_in_job\n"
+  expect desk.ask("MOVE t H1 DRILL-1 {each("", "WO-41")}") == "ERROR t not_offered\n"
+  expect desk.ask("MOVE t H1 TRUCK-2") == h1_is_moved
+}
+
+test "a hold needs the new machine's adapters in its own pick list, and may have some to spare" {
+  (kit, count, reply) = each(
+    ("K", 1, h1_is_moved),
+    ("K", 2, h1_is_moved),
+    ("K", 3, "ERROR t not_offered\n"),
+    ("L", 1, "ERROR t not_offered\n"),
+  )
+  records = samples.records(
+    [("A", 0), ("B", 9), ("K", 9), ("L", 9)],
+    [
+      only_for("TRUCK", one_way("A", "B", [("K", 2)])),
+      only_for("DRILL", one_way("A", "B", [(Name(kit), count)])),
+    ],
+  )
+  var desk = desk_after(["HOLD t H1 A 2 TRUCK TAKE 2 B TAKE 4 K"], records)
+  expect desk.ask("MOVE t H1 DRILL") == reply
+}
+
+test "a move goes by today's replacement records, whatever today's stock is" {
+  var desk = desk_after([hold_h1]), records = example_mine()
+  for _, edit count in records.stock { count = 0 }
+  export(edit desk, records)
+  expect desk.ask("MOVE t H1 TRUCK-2") == h1_is_moved
+
+  records.replacements[1] = one_way("PUMP-300", "PUMP-200")
+  export(edit desk, records)
+  expect desk.ask("MOVE t H1 TRUCK-1") == "ERROR t not_offered\n"
+}
+
+test "where the search gives up, a hold only moves if its parts were found to suit" {
+  var desk = desk_after([hold_h1, "HOLD t H2 PUMP-200 1 TRUCK-1 TAKE 1 PUMP-200"])
+  desk.limits = Limits { own_routes: 0 }
+  expect desk.ask("MOVE t H1 TRUCK-2") == "ERROR t not_offered\n"
+  expect desk.ask("MOVE t H2 TRUCK-2") == "OK t moved H2\n"
+}
+
+test "the largest hold can be moved" {
+  records = samples.records(
+    [("A", 0), ("B", 1_000_000), ("KIT", 1_000_000_000)],
+    [one_way("A", "B", [("KIT", 1000)])],
+  )
+  var desk = desk_after(["HOLD t H1 A 1000000 TRUCK TAKE 1000000 B TAKE 1000000000 KIT"], records)
+  expect desk.ask("MOVE t H1 DRILL") == h1_is_moved
 }

@@ -187,13 +187,15 @@ pub fn reply_to(
   limits: Limits = Limits {},
 ) -> Reply? {
   // If any search gave up, the handheld is told, unless no datagram can hold the answer or a hold
-  // is refused.
+  // is refused. The reply to a move has no END line either.
   claim if succeeds and a_search_gave_up() {
     is_find = datagram.utf8_lossy().word_list().first() == "FIND"
+    is_move = datagram.utf8_lossy().word_list().first() == "MOVE"
     result is some(reply)
       and (reply.text.ends_with("END incomplete\n")
         or reply.text.ends_with(" reply_too_large\n")
-        or (not is_find and reply.text.starts_with("ERROR ")))
+        or (not is_find and reply.text.starts_with("ERROR "))
+        or is_move)
   }
 
   claim if result?.change is some(change) { keeps_holds and room.allows(change) }
@@ -228,7 +230,7 @@ pub fn reply_to(
     }
     :move => {
       request = moving.parse_request(words[2..]) else return refusal(tag, "bad_request")
-      moving.reply_to_move(room, tag, request)
+      moving.reply_to_move(room, tag, request, limits)
     }
   }
 }

@@ -129,11 +129,16 @@ pub spec fn is_bare(route: Route, part: Name) -> Bool {
 }
 
 // Whether each valid route that's in stock was found, or else one that's as good.
-pub spec fn misses_no_route(found: [Route], room: Storeroom, wanted: Name, machine: Name) -> Bool {
+pub spec fn misses_no_route(
+  found: [Route],
+  room: Storeroom,
+  stock: Stock,
+  wanted: Name,
+  machine: Name,
+) -> Bool {
   opaque
   every route: Route {
-    if is_sound(route, room.records.replacements, wanted, machine)
-        and can_supply(room.free, route, 1) {
+    if is_sound(route, room.records.replacements, wanted, machine) and can_supply(stock, route, 1) {
       any other in found { other.is_as_good_as(route) }
     }
   }
@@ -143,21 +148,26 @@ pub spec fn misses_no_route(found: [Route], room: Storeroom, wanted: Name, machi
 //
 // A route is dropped if an earlier one reaches the same part with no more of any adapter. Going
 // around a circle of records only adds adapters, so that's where every circle ends.
-pub fn find(room: Storeroom, wanted: Name, machine: Name, edit effort: Effort) -> List<Route> {
+pub fn find(
+  room: Storeroom,
+  stock: Stock,
+  wanted: Name,
+  machine: Name,
+  edit effort: Effort,
+) -> List<Route> {
   claim every route in result { is_sound(route, room.records.replacements, wanted, machine) }
-  claim every route in result { can_supply(room.free, route, 1) and route.is_bounded() }
+  claim every route in result { can_supply(stock, route, 1) and route.is_bounded() }
 
   // A search that misses a substitute says so, and none misses the part itself.
-  claim effort.was_cut_short or misses_no_route(result, room, wanted, machine)
+  claim effort.was_cut_short or misses_no_route(result, room, stock, wanted, machine)
   claim if succeeds { effort.has_kept_track(old effort) }
-  claim if (room.free.get(wanted) else 0) > 0 {
+  claim if (stock.get(wanted) else 0) > 0 {
     any route in result { is_bare(route, wanted) }
   }
 
   claim terminates
   claim never panics
 
-  stock = room.free
   records = room.records.replacements
   var routes: List<Route> = [Route { part: wanted }], next = 0
   var routes_to = Map<Name, List<Size>>()
@@ -212,16 +222,16 @@ pub fn find(room: Storeroom, wanted: Name, machine: Name, edit effort: Effort) -
     next += 1
   }
 
-  prove if not effort.was_cut_short { misses_no_route(routes, room, wanted, machine) } by {
-    explored_routes_miss_none(routes, room, wanted, machine)
+  prove if not effort.was_cut_short { misses_no_route(routes, room, stock, wanted, machine) } by {
+    explored_routes_miss_none(routes, room, stock, wanted, machine)
   }
 
   // A part that has run out was still needed above, since it may have a replacement of its own.
   spec explored = routes
   routes = only_stocked(routes, stock)
   prove can_supply(stock, explored[0], 1) == ((stock.get(wanted) else 0) > 0)
-  prove if not effort.was_cut_short { misses_no_route(routes, room, wanted, machine) } by {
-    only_stocked_routes_matter(explored, routes, room, wanted, machine)
+  prove if not effort.was_cut_short { misses_no_route(routes, room, stock, wanted, machine) } by {
+    only_stocked_routes_matter(explored, routes, room, stock, wanted, machine)
   }
 
   routes

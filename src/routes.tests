@@ -8,7 +8,7 @@ fn room_with(stock: [(Name, StockLevel)], records: [Replacement]) -> Storeroom {
 // Describes each route that a truck has by what one unit uses, as in "1 KIT, 1 B".
 fn found(room: Storeroom, wanted: Name) -> List<Text> {
   var effort = Effort(10_000)
-  routes = find(room, wanted, "TRUCK", edit effort)
+  routes = find(room, room.free, wanted, "TRUCK", edit effort)
   expect not effort.was_cut_short
   routes.map(route => route.uses().map((part, count) => "{count} {part}").join(", "))
 }
@@ -75,12 +75,14 @@ test "a part behind 2^30 choices of kit is reached, and the search says that it 
   }
 
   var effort = Effort(100_000)
-  routes = find(room_with(stock, records), "P0", "TRUCK", edit effort)
+  room = room_with(stock, records)
+  routes = find(room, room.free, "P0", "TRUCK", edit effort)
   expect routes.size == max_routes_to_a_part and effort.was_cut_short
 }
 
 test "with no effort left, the part itself is still found" {
   var effort = Effort(0)
-  routes = find(room_with([("A", 1), ("B", 1)], [one_way("A", "B")]), "A", "TRUCK", edit effort)
+  room = room_with([("A", 1), ("B", 1)], [one_way("A", "B")])
+  routes = find(room, room.free, "A", "TRUCK", edit effort)
   expect routes == [Route { part: "A" }] and effort.was_cut_short
 }

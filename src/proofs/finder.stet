@@ -32,5 +32,7 @@ proof fn no_single_route_suffices(found: [Route], room: Storeroom, question: Que
   require every route in found { not can_supply(stock, route, quantity) }
 
   claim if any route in found { is_bare(route, part) } { (stock.get(part) else 0) < quantity }
-  claim if misses_no_route(found, room, part, machine) { not has_single_route(room, question) }
+  claim if misses_no_route(found, room, stock, part, machine) {
+    not has_single_route(room, question)
+  }
 }

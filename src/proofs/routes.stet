@@ -75,11 +75,11 @@ proof fn some_route_keeps_up(
   goal: Route,
   count: Int,
   room: Storeroom,
+  stock: Stock,
   wanted: Name,
   machine: Name,
 ) {
   records = room.records.replacements
-  stock = room.free
 
   require routes.size > 0 and is_bare(routes[0], wanted)
   require every start in routes { is_explored(routes, start, records, machine, stock) }
@@ -91,7 +91,7 @@ proof fn some_route_keeps_up(
 
   if count == 0 { return }
 
-  some_route_keeps_up(routes, goal, count - 1, room, wanted, machine)
+  some_route_keeps_up(routes, goal, count - 1, room, stock, wanted, machine)
   if routes.first_where(route => keeps_up(route, goal.steps, count - 1, records, wanted))
       is some(start) {
     last = goal.steps[count - 1]
@@ -107,21 +107,26 @@ proof fn some_route_keeps_up(
   }
 }
 
-proof fn explored_routes_miss_none(routes: [Route], room: Storeroom, wanted: Name, machine: Name) {
+proof fn explored_routes_miss_none(
+  routes: [Route],
+  room: Storeroom,
+  stock: Stock,
+  wanted: Name,
+  machine: Name,
+) {
   records = room.records.replacements
-  stock = room.free
 
   require routes.size > 0 and is_bare(routes[0], wanted)
   require every start in routes { is_explored(routes, start, records, machine, stock) }
 
-  claim misses_no_route(routes, room, wanted, machine)
+  claim misses_no_route(routes, room, stock, wanted, machine)
 
   prove every goal: Route {
     if is_sound(goal, records, wanted, machine) and can_supply(stock, goal, 1) {
       any route in routes { route.is_as_good_as(goal) }
     }
   } by {
-    some_route_keeps_up(routes, goal, goal.steps.size, room, wanted, machine)
+    some_route_keeps_up(routes, goal, goal.steps.size, room, stock, wanted, machine)
   }
 }
 
@@ -133,13 +138,12 @@ proof fn only_stocked_routes_matter(
   all: [Route],
   kept: [Route],
   room: Storeroom,
+  stock: Stock,
   wanted: Name,
   machine: Name,
 ) {
-  stock = room.free
-
-  require misses_no_route(all, room, wanted, machine)
+  require misses_no_route(all, room, stock, wanted, machine)
   require identical(kept, stocked_among(all, stock))
 
-  claim misses_no_route(kept, room, wanted, machine)
+  claim misses_no_route(kept, room, stock, wanted, machine)
 }
