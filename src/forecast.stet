@@ -145,6 +145,22 @@ fn remove_units(edit fits: List<Fit>, count: Size) -> List<Fit> {
 
 pub spec fn Forecast.lacks(self, at: Int) -> Int { @needs[at].quantity - @covered[at].quantity }
 
+// Whether it's certain that no need lacks more than it did. If a search gave up, that takes every
+// need being met.
+pub fn Forecast.is_no_worse_than(self, earlier: Forecast) -> Bool {
+  if @was_cut_short or earlier.was_cut_short { return not @has_unmet_need() }
+
+  var lacked = Map<(Name, Name), Int>()
+  for at, need in earlier.needs {
+    lacked[(need.job, need.part)] = need.quantity - earlier.covered[at].quantity
+  }
+
+  // A need that was all held isn't among the earlier ones, and lacked nothing.
+  every at, need in @needs {
+    need.quantity - @covered[at].quantity <= (lacked.get((need.job, need.part)) else 0)
+  }
+}
+
 // A need that would get less than it does now.
 pub data Shortage { need: Need, missing: Count, missing_before: Count }
 

@@ -4,7 +4,7 @@ import ./generated {
   random_job_question, random_kit_shortage, random_limits, random_question, random_records,
 }
 import ./handheld
-import ./model { Order }
+import ./model { lacking }
 import ./samples { hold_h1, example_mine, h1_is_held, job, one_way, today }
 import ./schedule { Job }
 import ./storeroom { Records }
@@ -168,12 +168,6 @@ test "HOLDS lists the oldest holds that fit in 1,400 bytes, and counts the rest"
 }
 
 // ## Against the model
-
-// What each job that's due lacks of each part.
-fn lacking(file: Records) -> Map<(Name, Name), Int> {
-  lines = model.job_lines(file, none, Order { part: "A", machine: "TRUCK", quantity: 0 })
-  Map.of(lines, line => ((line.job, line.remaining.part), line.lacks_now))
-}
 
 test "whatever FIND offers can be held, and HOLD never leaves a job shorter than it was" {
   set_time_limit(120s)

@@ -115,3 +115,9 @@ pub fn leaves_a_job_shorter(records: Records, left: Counts, lines: [Line]) -> Bo
 
   false
 }
+
+// What each job that's due lacks of each part.
+pub fn lacking(file: Records) -> Map<(Name, Name), Int> {
+  lines = job_lines(file, none, Order { part: "A", machine: "TRUCK", quantity: 0 })
+  Map.of(lines, line => ((line.job, line.remaining.part), line.lacks_now))
+}

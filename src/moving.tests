@@ -1,5 +1,9 @@
+import random
 import ./desk { Desk, heading, wo41_is_short }
-import ./samples { example_mine, h1_is_held, hold_h1, one_way, only_for }
+import ./finder { Question }
+import ./generated { random_job_question, random_kit_shortage, random_limits, random_records }
+import ./model { Order, lacking }
+import ./samples { example_mine, h1_is_held, hold_h1, job, one_way, only_for, today }
 import ./storeroom { Records }
 
 const hold_for_truck = "HOLD t H1 PUMP-100 1 TRUCK-1 TAKE 1 PUMP-200"
@@ -166,4 +170,145 @@ test "the largest hold can be moved" {
   )
   var desk = desk_after(["HOLD t H1 A 1000000 TRUCK TAKE 1000000 B TAKE 1000000000 KIT"], records)
   expect desk.ask("MOVE t H1 DRILL") == h1_is_moved
+}
+
+// ## The jobs
+
+const would_not_last = "ERROR t would_not_last\n"
+
+test "a move can't leave its old job short" {
+  var desk = desk_after([hold_for_wo41, hold_for_truck.replace("H1", "H2")])
+  expect desk.ask("MOVE t H1 {each("TRUCK-1", "DRILL-1")}") == would_not_last
+  expect desk.ask("RELEASE t H2") == "OK t released H2\n"
+  expect desk.ask("MOVE t H1 TRUCK-1") == h1_is_moved
+}
+
+test "nor can it make its old job take a later one's part, unless that one can wait for the ship" {
+  (day, reply) = each(
+    ("2027-03-01", would_not_last),
+    ("2027-07-15", would_not_last),
+    ("2027-07-16", h1_is_moved),
+    ("9999-12-31", h1_is_moved),
+  )
+  jobs = [job("J1", "2027-03-01", [("A", 1)]), job("J2", day, [("A", 1)])]
+  var desk = desk_after(["HOLD t H1 A 1 DRILL J1 TAKE 1 A"], samples.records([("A", 2)], [], jobs))
+  expect desk.ask("MOVE t H1 TRUCK") == reply
+  expect desk.ask("MOVE t H1 DRILL J2") == h1_is_moved
+}
+
+test "a shortage that a move doesn't worsen doesn't stop it" {
+  records = samples.records([("A", 1)], [], [job("J1", "2027-03-01", [("A", 3)])])
+  var desk = desk_after(["FORCE t H1 A 1 TRUCK TAKE 1 A"], records)
+  expect desk.ask("MOVE t H1 DRILL") == h1_is_moved
+  expect desk.ask("MOVE t H1 DRILL J1") == h1_is_moved
+  expect desk.ask("MOVE t H1 DRILL") == would_not_last
+}
+
+// Once J1 has the hold, J2 can use its kit, with the Y that J3 was to get.
+test "a move can't cost a job its part by freeing a kit" {
+  records = samples.records(
+    [("A", 1), ("B", 0), ("X", 1), ("Y", 1), ("KIT", 1)],
+    [one_way("A", "X", [("KIT", 1)]), one_way("B", "Y", [("KIT", 1)])],
+    [
+      job("J1", "2027-03-01", [("A", 1)]),
+      job("J2", "2027-03-02", [("B", 1)]),
+      job("J3", "2027-03-03", [("Y", 1)]),
+    ],
+  )
+  var desk = desk_after(["FORCE t H1 A 1 TRUCK TAKE 1 A"], records)
+  expect desk.ask("MOVE t H1 DRILL J1") == would_not_last
+}
+
+test "where a job's search gives up, a move has to change no need, or leave them all met" {
+  var desk = desk_after([hold_for_truck])
+  desk.limits = Limits { job_routes: 0 }
+  expect desk.ask("MOVE t H1 TRUCK-2") == h1_is_moved
+  expect desk.ask("MOVE t H1 DRILL-1 WO-41") == h1_is_moved
+  expect desk.ask("MOVE t H1 TRUCK-1") == would_not_last
+}
+
+// ## Against the model
+
+fn updated_for(take file: Records, standing: [Hold]) -> Records {
+  for hold in standing { file = samples.updated(file, hold.question, hold.picks) }
+  file
+}
+
+// The error for a move of the hold at `at`, or else "moved".
+fn model_outcome(records: Records, before: [Hold], after: [Hold], at: Size) -> Text {
+  if after == before { return "moved" }
+
+  Question { part, quantity, machine, job: id } = after[at].question
+  has_job = records.jobs.any(
+    planned => planned.id == id and planned.machine == machine and planned.parts.has(part)
+  )
+  if id is not none and not has_job { return "not_in_job" }
+
+  boxed = records.stock.map((name, _) => Int(after[at].picks.get(name) else 0))
+  order = Order { part, machine, quantity }
+  if model.after_filling(records, Set.of([boxed]), order).is_empty() { return "not_offered" }
+
+  lacked = lacking(updated_for(records, before))
+  does_harm =
+    lacking(updated_for(records, after)).any((need, lacks) => lacks > (lacked.get(need) else 0))
+  if does_harm { "would_not_last" } else { "moved" }
+}
+
+// The same question for any machine, or for any job on its own machine.
+fn elsewhere(edit rng: random.Rng, records: Records, question: Question) -> Question {
+  planned = records.jobs[rng.below(records.jobs.size)]
+  if rng.below(3) > 0 {
+    return Question { ..question, machine: planned.machine, job: planned.id }
+  }
+
+  Question { ..question, machine: records.machines.keys()[rng.below(2)], job: none }
+}
+
+test "a move is made just when the model allows it, and never wrongly where searches give up" {
+  set_time_limit(120s)
+  var rng = random.new(11), outcomes = Map<Text, Int>()
+  for round in 0..2000 {
+    var records = if round % 2 == 0 {
+      random_records(edit rng)
+    } else {
+      random_kit_shortage(edit rng)
+    }
+
+    own = random_job_question(edit rng, edit records)
+    var desk = Desk(records), standing = List<Hold>()
+    for number in 0..2 {
+      found = finder.answer(desk.room, own, today)
+      option = rng.choice(found.options) else break
+      standing.push(Hold { question: own, picks: option.combination.picks, lines: "" })
+      desk.room = desk.room.after(:add("H{number}", standing[number]))
+    }
+
+    for _ in 0..4 * standing.size {
+      at = rng.below(standing.size)
+      var after = copy standing
+      after[at].question = elsewhere(edit rng, records, own)
+      outcome = model_outcome(records, standing, after, at)
+      outcomes.increment(outcome)
+
+      request = "MOVE t H{at} {after[at].question.machine} {after[at].question.job else ""}"
+      var hurried = Desk { ..desk, limits: random_limits(edit rng) }
+      if outcome == "moved" {
+        expect desk.ask(request) == "OK t moved H{at}\n"
+        standing = after
+      } else {
+        expect desk.ask(request) == "ERROR t {outcome}\n"
+        expect hurried.ask(request).starts_with("ERROR t ")
+      }
+
+      file = updated_for(records, standing)
+      breakdown = Question { ..own, job: none }
+      expect desk.room.free == file.stock
+      expect finder.answer(desk.room, breakdown, today)
+        == finder.answer(Storeroom(file), breakdown, today)
+    }
+  }
+
+  for outcome in ["moved", "not_in_job", "not_offered", "would_not_last"] {
+    expect outcomes[outcome] > 30
+  }
 }

@@ -230,7 +230,7 @@ pub fn reply_to(
     }
     :move => {
       request = moving.parse_request(words[2..]) else return refusal(tag, "bad_request")
-      moving.reply_to_move(room, tag, request, limits)
+      moving.reply_to_move(room, tag, request, today, limits)
     }
   }
 }
