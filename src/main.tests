@@ -466,3 +466,104 @@ test "whatever fails as a hold is drawn, its parts come off once, and a racing h
     }
   })
 }
+
+// ## Moves
+
+const h1_is_moved = "OK t moved H1\n"
+const flanges_are_on_truck_2 = "OK t stock 2 held 2\nHOLD H1 2 TRUCK-2\nEND\n"
+
+test "a move outlasts a kill, and so does the refusal to hold that name again" {
+  with_holds(() => {
+    expect send("a", hold_h1) == h1_is_held
+    for _ in 0..2 { expect send("a", "MOVE t H1 TRUCK-2") == h1_is_moved }
+    expect send("a", "HOLDS t FLANGE-7") == flanges_are_on_truck_2
+
+    restart()
+    expect send("a", "HOLDS t FLANGE-7") == flanges_are_on_truck_2
+    expect send("a", hold_h1) == "ERROR t name_used\n"
+    expect send("a", hold_h1.replace("TRUCK-1", "TRUCK-2")) == "ERROR t name_used\n"
+
+    export(drawing(`["H1"]`))
+    expect send("a", "MOVE t H1 TRUCK-2") == "ERROR t unknown_hold\n"
+    expect send("a", "HOLDS t PUMP-300") == h1_is_drawn
+  })
+}
+
+// The last server without MOVE wrote this. H0 has ended, and H2 has a PUMP-200 for WO-41.
+const older_holds: Str = embed "../example/holds-before-move.json"
+
+test "holds that an older server saved can be asked for again, and moved" {
+  with_holds(() => {
+    kill()
+    write_file("var/holds/holds.json", older_holds)
+    start([])
+    expect send("a", hold_h1) == h1_is_held
+    expect send("a", "MOVE t H0 TRUCK-2") == "ERROR t unknown_hold\n"
+    expect send("a", "MOVE t H1 DRILL-1") == "ERROR t not_offered\n"
+    expect send("a", "MOVE t H1 TRUCK-2") == h1_is_moved
+    expect send("a", "MOVE t H2 TRUCK-1") == "OK t moved H2\n"
+
+    restart()
+    expect send("a", "HOLDS t FLANGE-7") == flanges_are_on_truck_2
+    expect send("a", "HOLDS t PUMP-200") == "OK t stock 2 held 1\nHOLD H2 1 TRUCK-1\nEND\n"
+  })
+}
+
+test "a move that can't be saved isn't made, and can be asked for again" {
+  with_holds(() => {
+    expect send("a", hold_h1) == h1_is_held
+    set_disk_fault(each(scenarios.DiskFault.full, scenarios.DiskFault.error))
+    for _ in 0..2 {
+      expect send("a", "MOVE t H1 TRUCK-2") == "ERROR t not_saved\n"
+    }
+
+    expect send("a", hold_h1) == h1_is_held
+    set_disk_fault(:ok)
+    expect send("a", "MOVE t H1 TRUCK-2") == h1_is_moved
+    expect send("a", "HOLDS t FLANGE-7") == flanges_are_on_truck_2
+  })
+}
+
+test "whatever fails during a move, nobody else gets its parts, and it stands if it was reported" {
+  set_time_limit(120s)
+  with_holds(() => {
+    expect send("a", hold_h1) == h1_is_held
+    (moved, rival) = simulate(
+      () => tasks.all(
+        () => send("a", "MOVE t H1 TRUCK-2"),
+        () => send("b", "FORCE t H2 FLANGE-7 1 TRUCK-1 TAKE 1 FLANGE-7"),
+      )
+    )
+    expect rival == "" or rival == "ERROR t not_offered\n"
+    power_loss()
+    start([])
+
+    holders = send("c", "HOLDS t FLANGE-7")
+    expect holders == flanges_are_on_truck_2
+      or (moved != h1_is_moved and holders == h1_has_the_flanges)
+  })
+}
+
+test "of a move and a hold that would leave a job short between them, just one is made" {
+  with_holds(() => {
+    expect send("a", "HOLD t H1 PUMP-100 1 DRILL-1 WO-41 TAKE 1 PUMP-200").starts_with("OK ")
+    requests = ["MOVE t H1 TRUCK-1", "HOLD t H2 PUMP-100 1 TRUCK-1 TAKE 1 PUMP-200"]
+    replies = simulate(only: [], () => tasks.map_index(2, i => send("handheld-{i}", requests[i])))
+    expect replies.any(reply => reply.starts_with("OK "))
+    expect replies.has("ERROR t would_not_last\n")
+  })
+}
+
+test "a move that races a release doesn't bring the hold back" {
+  with_holds(() => {
+    expect send("a", hold_h1) == h1_is_held
+    (moved, released) = simulate(
+      only: [],
+      () => tasks.all(() => send("a", "MOVE t H1 TRUCK-2"), () => send("b", "RELEASE t H1")),
+    )
+    expect moved == h1_is_moved or moved == "ERROR t unknown_hold\n"
+    expect released == "OK t released H1\n"
+    restart()
+    expect send("a", "HOLDS t FLANGE-7") == flanges_are_free
+  })
+}

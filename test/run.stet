@@ -1,6 +1,6 @@
 // Runs the built server on real sockets, with a large storeroom that also has the worst records:
 // a circle of 100,000, and 300 parts that all replace each other with adapters. It's then
-// killed with 2,000 holds standing.
+// killed with 2,000 holds standing, and again once some of them have moved.
 import exec
 import io
 import net
@@ -11,6 +11,7 @@ const family_count = 20_000
 const circle_size = 100_000
 const tangle_size = 300
 const hold_count = 2000
+const move_count = 200
 
 // The entries of the file's three long lists.
 type Mine { stock: List<Text> = [], replacements: List<Text> = [], jobs: List<Text> = [] }
@@ -133,5 +134,22 @@ fn main() {
     check_reply(port, "OLD-{i} 1 M", "TAKE 1 NEW-{i} of 4\nWARN J{i} ")
   })
 
-  if exec.stop(restarted, :term, 10s) is not :exited(0) { panic("the server didn't stop cleanly") }
+  _ = tasks.map_index(move_count, max_tasks: 20, i => {
+    check_request(port, "MOVE t H{i} M J{i}", "OK t moved H{i}\n")
+  })
+
+  // Every search in the tangle gives up, so a move to a job there may not be harmless.
+  check_request(port, "FORCE t T TANGLE-0 1 M TAKE 2 TANGLE-1", "OK t held T\n")
+  check_request(port, "MOVE t T M {first_in_tangle}", "ERROR t would_not_last\n")
+
+  _ = exec.stop(restarted, :kill, 10s)
+  after_moves = start_server(port)
+  _ = tasks.map_index(move_count, max_tasks: 50, i => {
+    check_request(port, "HOLDS t KIT-{i}", "OK t stock 3 held 1\nHOLD H{i} 1 M J{i}\nEND\n")
+    check_reply(port, "OLD-{i} 1 M", "TAKE 1 NEW-{i} of 4\nEND\n")
+  })
+
+  if exec.stop(after_moves, :term, 10s) is not :exited(0) {
+    panic("the server didn't stop cleanly")
+  }
 }
