@@ -145,13 +145,32 @@ fn remove_units(edit fits: List<Fit>, count: Size) -> List<Fit> {
 
 pub spec fn Forecast.lacks(self, at: Int) -> Int { @needs[at].quantity - @covered[at].quantity }
 
+// Whether each need that's short is known to have been at least as short before.
+pub spec fn Forecast.adds_no_shortage(self, earlier: Forecast) -> Bool {
+  is_known = not @was_cut_short and not earlier.was_cut_short
+  every at, need in @needs {
+    @lacks(at) == 0
+      or (is_known and any was_at, was in earlier.needs {
+        was.job == need.job and was.part == need.part and @lacks(at) <= earlier.lacks(was_at)
+      })
+  }
+}
+
 // Whether it's certain that no need lacks more than it did. If a search gave up, that takes every
 // need being met.
 pub fn Forecast.is_no_worse_than(self, earlier: Forecast) -> Bool {
+  claim if result { @adds_no_shortage(earlier) }
+
   if @was_cut_short or earlier.was_cut_short { return not @has_unmet_need() }
 
   var lacked = Map<(Name, Name), Int>()
   for at, need in earlier.needs {
+    invariant every key, count in lacked {
+      any was_at, was in earlier.needs {
+        was.job == key.0 and was.part == key.1 and count == earlier.lacks(was_at)
+      }
+    }
+
     lacked[(need.job, need.part)] = need.quantity - earlier.covered[at].quantity
   }
 

@@ -78,6 +78,10 @@ pub fn reply_to_hold(
     result.change is none and result.text == held_lines(tag, request.name, lines)
   }
 
+  claim if room.holds.standing.get(request.name) is some(hold) and hold.lines is none {
+    result.change is none and result.text == refusal(tag, "name_used").text
+  }
+
   claim if succeeds and a_search_gave_up() {
     result.text.ends_with("END incomplete\n") or result.text.starts_with("ERROR ")
   }

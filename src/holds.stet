@@ -67,7 +67,10 @@ pub spec fn Holds.follow(self, earlier: Holds, change: Change) -> Bool {
         and if name == moved {
           earlier.standing.get(name) is some(before)
             and @standing.get(name) is some(after)
-            and identical(after.value, before.moved_to(place))
+            and after.question
+              == Question { ..before.question, machine: place.machine, job: place.job }
+            and identical(after.picks, before.picks)
+            and after.lines is none
         } else {
           identical(@standing.get(name), earlier.standing.get(name))
         }
@@ -92,6 +95,8 @@ pub fn Holds.add(edit self, name: Name, take hold: Hold) {
 pub fn Holds.move(edit self, name: Name, place: Place) {
   proved require @standing.has(name)
   claim @follow(old self, :move(name, place))
+  claim @standing.keys() == (old @standing).keys()
+  claim every part: Name { @held(part) == (old self).held(part) }
 
   @standing[name] = Frozen.of(@standing[name].moved_to(place))
 }

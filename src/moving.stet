@@ -1,14 +1,14 @@
 // Decides whether a hold can move to another machine or job.
 import time { Date }
 import ./allocation { Want, allocate }
-import ./combination { total_count }
+import ./combination { Fit, needed, total_count }
 import ./competition { competing_needs }
 import ./effort { Effort, Limits }
 import ./forecast { Forecast }
 import ./holds { Change, Hold, Place }
-import ./parts { Amounts, Name, Stock, StockLevel }
+import ./parts { Amounts, Name, Stock, StockLevel, units }
 import ./protocol { Reply, refusal }
-import ./routes
+import ./routes { is_sound }
 import ./schedule { next_delivery }
 import ./storeroom { Storeroom }
 
@@ -20,17 +20,36 @@ pub fn parse_request(words: [Str]) -> MoveRequest? {
   MoveRequest { name: try Name.of(name), place: try protocol.parse_place(words[1..]) }
 }
 
-// Whether a hold's pick list makes up its quantity on its machine. It's planned as if the pick list
-// were the whole stock, so what's on the shelf makes no difference.
+// Whether these fits make up a hold's quantity on its machine, from its pick list alone.
+spec fn are_fits_for(fits: [Fit], hold: Hold, room: Storeroom) -> Bool {
+  question = hold.question
+  all_fit = every fit in fits {
+    is_sound(fit.route, room.records.replacements, question.part, question.machine)
+  }
+
+  all_are_held = every part: Name { needed(fits, part) <= units(hold.picks, part) }
+
+  all_fit and all_are_held and fits.sum(fit => fit.count) == question.quantity
+}
+
+// The hold is planned as if its pick list were the whole stock, so what's on the shelf makes no
+// difference.
 fn suits_its_machine(hold: Hold, room: Storeroom, limits: Limits) -> Bool {
+  claim if result {
+    any fits: List<Fit> { are_fits_for(fits, hold, room) }
+  }
+
   var boxed = Stock()
   for part, count in hold.picks { boxed[part] = StockLevel.of(count) else return false }
+  prove every part: Name { (boxed.get(part) else 0) <= units(hold.picks, part) }
 
   question = hold.question
   var route_effort = Effort(limits.own_routes), mix_effort = Effort(limits.mix)
   found = routes.find(room, boxed, question.part, question.machine, edit route_effort)
   want = Want { routes: found, quantity: question.quantity }
   fits = allocate(boxed, Amounts(), [want], edit mix_effort)[0]
+  prove every part: Name { needed(fits, part) <= units(hold.picks, part) }
+  prove if total_count(fits) == question.quantity { are_fits_for(fits, hold, room) }
   total_count(fits) == question.quantity
 }
 
@@ -60,6 +79,33 @@ pub fn reply_to_move(
   today: Date,
   limits: Limits,
 ) -> Reply {
+  claim if result.change is some(change) {
+    room.allows(change) and change == :move(request.name, request.place)
+  }
+
+  // Asking again changes nothing, and gets the same reply.
+  claim if result.change is not none { result.text == moved_line(tag, request.name) }
+  claim if room.holds.standing.get(request.name) is some(hold)
+      and hold.question.machine == request.place.machine
+      and hold.question.job == request.place.job {
+    result.change is none and result.text == moved_line(tag, request.name)
+  }
+
+  // A machine is never given parts that it can't use, or that lack an adapter.
+  claim if result.change is not none and room.holds.standing.get(request.name) is some(hold) {
+    any fits: List<Fit> { are_fits_for(fits, hold.moved_to(request.place), room) }
+  }
+
+  // No job is left shorter than it was.
+  claim if result.change is some(change) and room.holds.standing.get(request.name) is some(hold) {
+    next_ship = next_delivery(room.records.deliveries, today)
+    after = room.after(change)
+    needs_before = competing_needs(room, hold.question.part, next_ship)
+    needs_after = competing_needs(after, hold.question.part, next_ship)
+    needs_after == needs_before
+      or Forecast(after, needs_after, limits).adds_no_shortage(Forecast(room, needs_before, limits))
+  }
+
   MoveRequest { name, place } = request
   hold = room.holds.standing.get(name) else return refusal(tag, "unknown_hold")
   if hold.is_at(place) { return Reply { tag, text: moved_line(tag, name) } }

@@ -224,6 +224,11 @@ pub fn Storeroom.after(self, change: Change) -> Storeroom {
     result.holds.held(part) <= max(@records.stock.get(part) else 0, @holds.held(part))
   }
 
+  // A move never frees or takes a unit.
+  claim if change is :move(_, _) {
+    every part: Name { (result.free.get(part) else 0) == (@free.get(part) else 0) }
+  }
+
   claim never panics
 
   var holds = copy @holds
