@@ -33,7 +33,7 @@ Until the example's first ship comes, the reply is:
     END
 
 There's no sign-in, and a reply is larger than its request, so listen only on the mine's own network.
-Any handheld can release any hold.
+Any handheld can move or release any hold.
 
 ## The protocol
 A question is one datagram of at most 512 bytes: `FIND tag part quantity machine [job]`. The handheld
@@ -70,6 +70,7 @@ A part may be named `with`. That makes a `FIT` line ambiguous, but `TAKE` stays 
 | `HOLD tag name part quantity machine [job] TAKE n part ...` | `OK tag held name`, then the option, numbered 1, and the `END` line as `FIND` would have shown them. |
 | `FORCE`, in the same form | The same. It accepts `SHORT` and `UNSURE` too, where `HOLD` only accepts `LASTS`. |
 | `HOLDS tag part` | `OK tag stock S held H`, where S is the records' figure, then `HOLD name n machine [job]` for each hold that has n of that part, oldest first, and `END`. `MORE-HOLDS n` counts those that don't fit in 1,400 bytes. |
+| `MOVE tag name machine [job]` | `OK tag moved name`, also if the hold was there already. |
 | `RELEASE tag name` | `OK tag released name`, also if the name had ended already. |
 
 The handheld picks the hold's name. The `TAKE`s, in any order and each part once, have to be the pick
@@ -79,8 +80,14 @@ This holds the first option above:
     HOLD 18 H1 PUMP-100 2 TRUCK-1 TAKE 2 FLANGE-7 TAKE 2 PUMP-300
 
 While a hold stands, its pick list comes off the stock in every answer, and its quantity off the need
-of the job that it names. Asking for it again gets the original reply. It ends when it's released, or
-when the records list it as `drawn`, and its name can then never be used again.
+of the job that it names, as long as the records have that job on the hold's machine. Asking for it
+again gets the original reply, unless it has moved. It ends when it's released, or when the records
+list it as `drawn`, and its name can then never be used again.
+
+`MOVE` gives a standing hold that machine and that job, or no job if none is named. It keeps its name,
+part, quantity, pick list and place in `HOLDS`, and its parts are never free in between. The pick list
+has to suit the new machine, adapters included, so H1 above can move to TRUCK-2 but not to DRILL-1.
+Nor may a move leave any job shorter, including the one that the hold was for. It can't be forced.
 
 A refusal changes nothing, and has the first of these errors that applies.
 
@@ -88,16 +95,17 @@ A refusal changes nothing, and has the first of these errors that applies.
 |-|-|
 | `holds_off` | The server was started without `--holds`. |
 | `bad_request` | It isn't in the form above. |
-| `name_used` | The name has ended, or belongs to a different hold. |
+| `name_used` | The name has ended, or belongs to a different hold or to one that has moved. |
+| `unknown_hold` | The name to move isn't standing, or the name to release was never held or drawn. |
 | `FIND`'s other errors | As above. `HOLDS` gets `unknown_part` for an unlisted part. |
-| `not_offered` | No option has that pick list. |
-| `would_not_last` | It needs `FORCE`. |
-| `unknown_hold` | The name to release was never held or drawn. |
+| `not_offered` | No option has that pick list. For `MOVE`, no way was found to make up the quantity from it on that machine. |
+| `would_not_last` | It needs `FORCE`. For `MOVE`, a job would be shorter, or a search gave up and one might be. |
 | `not_saved` | The disk failed, so ask again. |
 
 `--holds DIR` names the folder that keeps them, in holds.json. It's created if it's missing, and if it
-can't be read or written at startup, the server exits with 2. Once a reply says `OK`, that hold or
-release survives a kill or a power cut.
+can't be read or written at startup, the server exits with 2. Once a reply says `OK`, that hold,
+move or release survives a kill or a power cut. A folder from before `MOVE` still opens, but a server
+from before `MOVE` can't open one in which a moved hold stands.
 
 ## The records file
 [example/mine.json](example/mine.json) has every field but `two_way` and `drawn`.
@@ -153,22 +161,32 @@ are what the holds leave.
   and left short a counted need that still remains. Otherwise it `LASTS`.
 
 These are about the reply's text.
-- If any search gives up, the reply ends with `END incomplete`, or is `reply_too_large` or a
-  refused hold. That the planner never stops early without saying so is only tested.
+- If any search gives up, the reply ends with `END incomplete`, or is `reply_too_large`, a
+  refused hold or the reply to a `MOVE`. That the planner never stops early without saying so is only
+  tested.
 - An answer is only too large if none of its options would fit in a datagram by itself.
-- A reply is worked out for every request that begins with one of the five words and a tag and isn't
+- A reply is worked out for every request that begins with one of the six words and a tag and isn't
   too long, whatever the records are, circles included. That work ends, and never panics. That it fits
   in a request's time and memory, and is then sent, is only tested.
 
 These are about holds, one request at a time. That changes take turns is only tested.
 - What's free is the records' stock less all the standing pick lists. A need is the records' need less
-  the quantities that are held for that job and part. Neither goes below zero.
+  the quantities that are held for that job, machine and part. Neither goes below zero.
 - A hold is only granted under an unused name and from free units, so it never takes the total that's
   held of a part past its stock.
 - It has the question and the pick list that were asked for. That's the pick list of an option in the
   answer, and of one that `LASTS` unless it's forced. That just the options which `FIND` shows can be
   held, and the reply's lines and errors, are only tested.
-- Asking again for a standing hold changes nothing, and gets the lines that were first sent.
+- Asking again for a standing hold changes nothing. It gets the lines that were first sent, or
+  `name_used` once the hold has moved.
+- A move gives just the named hold the machine and job that were asked for. Its part, quantity, pick
+  list and place in the order stay, and so does what's free of every part. A move to where the hold is
+  already changes nothing, and gets the same reply.
+- A hold only moves if its pick list can make up its quantity, with every adapter, by records that are
+  valid for the new machine.
+- It only moves if that changes no counted need, or the planner meets them all afterward, or no search
+  for their shares gave up and none lacks more than before. That a harmless move is allowed, and
+  which error a refused one gets, are only tested.
 - `RELEASE` ends just the standing hold that it names. Granting or ending a hold leaves every other as
   it was, and an ended name stays ended. That new records and restarts do so too is only tested.
 - A request's change is put in use only after a save has succeeded. That `OK` waits for that too, and
@@ -191,8 +209,10 @@ These are about holds, one request at a time. That changes take turns is only te
 - That a job is offered its own share without a warning, even where a search gives up.
 - That an answer with holds is the one that an updated file would give, on 1,000 storerooms. On 2,000
   more, an option that `FIND` offers is held, and the model finds no job shorter after a `HOLD`.
-- That holds are kept through races, kills, power cuts and a failing disk, and that a drawn hold's
-  parts come off just once. These run on a simulated machine.
+- That a move is made just when the model finds that the parts suit and no job is shorter, on 2,000
+  storerooms. With limits of only a few steps, no move is made that the model refuses.
+- That holds and moves are kept through races, kills, power cuts and a failing disk, and that a drawn
+  hold's parts come off just once. These run on a simulated machine.
 - The rest of the protocol's text, the file's checks, reloading and stopping.
 - Speed. With 100,000 parts in small, separate families and 20,000 jobs, a reply took about a
   millisecond at most, and the server held 100 MB. When one scarce kit linked most of those parts, a
@@ -202,11 +222,13 @@ These are about holds, one request at a time. That changes take turns is only te
 - Speed with holds. 2,000 of them hardly slow `FIND`. Each change copies the stock and rewrites the
   whole holds file. With those 100,000 parts it took 13 ms, or 40 ms once 300,000 names had ended, and
   a burst took the server to 210 MB. Changes go one at a time, and everything else waits too if 64 are
-  queued.
+  queued. A move took 14 ms, and a burst of 60 at a time took the server to 490 MB. One that changed
+  a need took a second where 20,000 jobs needed that part.
 
 ## The code
 In src/, **main** has the socket, **protocol** the text, and **storeroom** the file. **finder**
 answers a question. It gets chains of records from **routes**, mixes from **allocation** and its
 **planner**, the needs that count from **competition**, and warnings from **forecast**. The planner
-makes room for a unit in **search**. **holding** decides the requests about **holds**, and **keeper**
-makes each change in its turn and saves it in **hold_folder**. src/proofs/ has the lemmas.
+makes room for a unit in **search**. **holding** and **moving** decide the requests about **holds**,
+and **keeper** makes each change in its turn and saves it in **hold_folder**. src/proofs/ has the
+lemmas.
