@@ -81,7 +81,7 @@
   may have fewer of its parts than are held.
 - A move leaves a job shorter if any need that counts would lack more than it does just before, once
   what's free is shared out afresh. If a search for that gives up, the move is only made if it changes
-  no need that counts, or they can all still be met.
+  no need that counts, or they can all still be met. So `moved` can be trusted, with no `END` line.
 - A move to where the hold is already succeeds whatever the records say now. It saves nothing, so it
   doesn't settle a different move that was `not_saved`.
 - Moves are made in the order that they arrive, so a late copy of an earlier one can move a hold back.
