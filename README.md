@@ -125,9 +125,12 @@ with a mistake, such as an unlisted part, is logged and the last good one stays 
 handheld can see from `as-of`. At startup, such a file makes the server exit with 2.
 
 ## What's proved
-The proofs begin with the records and the question as they were read. They have two gaps in common.
-An option is judged against the planner's account of what each job can get now, and that this is the
-most it could get is only tested. And no proof limits how often a search gives up.
+The proofs begin with the records and the question as they were read. They have three gaps in common.
+- An option or a move is judged against the planner's account of what each job can get now. That this
+  is the most it could get is only tested.
+- No proof limits how often a search gives up.
+- A hold counts as supplying its job even if newer records no longer have its parts, or no longer
+  allow them on that machine. So neither `LASTS` nor `moved` protects that much of the job's need.
 
 These are about the answer, before it's written out as text. In them, the shelf and the jobs' needs
 are what the holds leave.
@@ -161,15 +164,16 @@ are what the holds leave.
   and left short a counted need that still remains. Otherwise it `LASTS`.
 
 These are about the reply's text.
-- If any search gives up, the reply ends with `END incomplete`, or is `reply_too_large`, a
-  refused hold or the reply to a `MOVE`. That the planner never stops early without saying so is only
-  tested.
+- If any search gives up, the reply ends with `END incomplete`. The exceptions are `reply_too_large`, a
+  refused hold and any reply to a `MOVE`, which don't show it. That the planner never stops early
+  without saying so is only tested.
 - An answer is only too large if none of its options would fit in a datagram by itself.
 - A reply is worked out for every request that begins with one of the six words and a tag and isn't
   too long, whatever the records are, circles included. That work ends, and never panics. That it fits
   in a request's time and memory, and is then sent, is only tested.
 
-These are about holds, one request at a time. That changes take turns is only tested.
+These are about holds, one request at a time. That changes take turns is only tested. So is that
+`OK` is said only when the hold really stands, has moved or has ended.
 - What's free is the records' stock less all the standing pick lists. A need is the records' need less
   the quantities that are held for that job, machine and part. Neither goes below zero.
 - A hold is only granted under an unused name and from free units, so it never takes the total that's
@@ -184,9 +188,11 @@ These are about holds, one request at a time. That changes take turns is only te
   already changes nothing, and gets the same reply.
 - A hold only moves if its pick list can make up its quantity, with every adapter, by records that are
   valid for the new machine.
-- It only moves if that changes no counted need, or the planner meets them all afterward, or no search
-  for their shares gave up and none lacks more than before. That a harmless move is allowed, and
-  which error a refused one gets, are only tested.
+- A move leaves no counted need shorter by the planner's account, and is refused if a search gave up
+  and left that in doubt. That the free parts really cover that account is only tested, and so is
+  which error a refused move gets.
+- Nothing proves that a suitable, harmless move is allowed. If a search gives up, one can be refused
+  as `not_offered` or `would_not_last`.
 - `RELEASE` ends just the standing hold that it names. Granting or ending a hold leaves every other as
   it was, and an ended name stays ended. That new records and restarts do so too is only tested.
 - A request's change is put in use only after a save has succeeded. That `OK` waits for that too, and
@@ -210,7 +216,7 @@ These are about holds, one request at a time. That changes take turns is only te
 - That an answer with holds is the one that an updated file would give, on 1,000 storerooms. On 2,000
   more, an option that `FIND` offers is held, and the model finds no job shorter after a `HOLD`.
 - That a move is made just when the model finds that the parts suit and no job is shorter, on 2,000
-  storerooms. With limits of only a few steps, no move is made that the model refuses.
+  small storerooms. With limits of only a few steps, no move is made that the model refuses.
 - That holds and moves are kept through races, kills, power cuts and a failing disk, and that a drawn
   hold's parts come off just once. These run on a simulated machine.
 - The rest of the protocol's text, the file's checks, reloading and stopping.
