@@ -90,3 +90,87 @@ Each of these was seen. They may be deliberate, but could hurt a user.
 9. **Can everyone on the network be trusted?** Any sender can move or release any hold. And where
    20,000 jobs needed one part with 49 substitutes, 70 `FIND`s at once kept another handheld waiting for
    19 seconds, and took 2.8 GB.
+
+## 2027-01-08, at 1a89681
+A second look at the same code, where the review above didn't look. Three more bugs were found. The
+first needs no fault, and the other two are rare. The bugs and gaps above are still open.
+
+These were tried on the built server:
+- The order of requests about one hold, with repeats, a slow search and a slow disk. That found bug 3.
+- Asking again after `not_saved`, with new records in between. That found bug 4.
+- Links and folders that were swapped while in use, a records file that was bad or missing for 40
+  seconds, and two servers on one port. That found bug 5.
+- 3,900 storerooms of up to 80 parts and 200 jobs, with 31,000 `FIND`s, 23,000 holds and 11,000 moves.
+  No unit was offered twice, `AVAILABLE` could always be had, each option that was chosen could be
+  forced, and the holds read back after a kill. No reply took 3 seconds.
+- 59,000 stocks that were built from a known mix. None got `NONE` with a plain `END`, but see gap 10.
+- Missing, null and repeated fields, odd dates, names that look like JSON, 20,000 senders and 150
+  reloads. Nothing was misread, and memory didn't grow.
+
+B, C and the records are as above, and the numbers go on from there.
+
+### Bug 3: a move is undone by one that arrived before it
+Take example/mine.json with 30,000 PUMP-100. Add 49 parts, 1,000 of each, that replace PUMP-100, and
+20,000 jobs on DRILL-1 on 2027-04-01 that each need one PUMP-100. README.md times a storeroom like it.
+1. Send C.
+2. Send `MOVE a H1 TRUCK-1`. It takes a second, so after a quarter of one, send it again.
+3. Wait for the first `OK a moved H1`.
+4. `MOVE b H1 TRUCK-2` gets `OK b moved H1`, and `HOLDS t PUMP-200` shows TRUCK-2.
+5. Wait a second, and send `HOLDS t PUMP-200` again.
+
+**Right:** `HOLD H1 1 TRUCK-2`. NOTES.md says "Moves are made in the order that they arrive", and the
+ticket says that asking again is safe. This isn't gap 5's late copy. Both copies of the first move had
+arrived before the second was sent.
+
+**It gave:** `HOLD H1 1 TRUCK-1`, after a restart too, 10 times of 10. It did the same with 2,000 jobs
+and a repeat after 30 ms.
+
+The plain example shows it too. After B, send `MOVE a H1 TRUCK-2` and then at once `MOVE b H1 TRUCK-1`,
+from one socket. Both get `OK`, and H1 ends on TRUCK-2, 200 times of 200. Where each sync of the disk
+takes a second, they can be a second apart.
+
+### Bug 4: a hold that was refused stands after a restart, though asking again should have settled it
+1. Make the sync of the holds' folder fail, as in bug 1. B gets `ERROR t not_saved`. Stop strace.
+2. Put in new records that have one PUMP-200, and wait until they're taken up.
+3. B again gets `ERROR t would_not_last`, and `RELEASE t H1` gets `ERROR t unknown_hold`.
+4. Stop the server with SIGTERM, start it, and send `HOLDS t PUMP-200`.
+
+**Right:** `OK t stock 1 held 0`. NOTES.md says that a restart may find a `not_saved` change made, but
+that "Asking again settles it". Its one exception is bug 1's move.
+
+**It gave:** `OK t stock 1 held 1`, with `HOLD H1 1 TRUCK-1`. So a hold that its handheld was last told
+doesn't exist has WO-41's only pump, without a `FORCE`. `FIND t PUMP-100 1 DRILL-1 WO-41` is `NONE`.
+
+### Bug 5: once the holds' folder is replaced, a second server can share it, and a hold is lost
+1. With a server running on DIR, put a copy in its place, as a restore might:
+   `mv DIR DIR.old && cp -r DIR.old DIR`.
+2. Start a second server on DIR, with another port.
+3. Send `HOLD t H1 PUMP-300 3 TRUCK-1 TAKE 3 PUMP-300` to the first.
+4. Send `HOLD t H2 PUMP-300 3 TRUCK-2 TAKE 3 PUMP-300` to the second.
+5. Kill both, start one, and send `HOLDS t PUMP-300`.
+
+**Right:** only one of them may grant a hold. NOTES.md says that a folder which another server is using
+means exit 2, and the first goes on saving in the new DIR. Rules 9 and 11 say that no unit is promised
+twice, and that a hold which I was told of stands.
+
+**It gave:** `OK` to both, for the same three pumps. After the restart H1 was gone. It takes two slips
+by the operator, since the second server is refused if it has the same port.
+
+### More gaps for the owner to decide
+Each of these was seen.
+
+10. **Should a search give up on five records?** Stock 0 A, 20 B, 15 C, 30 D, 69 K and 114 L, with no
+    jobs. In this order, A is replaced by C with 2 L, B with 2 K, B with 1 K, D with 4 L, and D with
+    4 K and 1 L. `FIND t A 65 TRUCK-1` gives `NONE`, `AVAILABLE 62` and `END incomplete`. Yet 65 can be
+    made up, with 18 D by the fourth record and 12 by the fifth, and `FORCE` can't hold that. It hit 33
+    of the 59,000 known mixes. In the 3,900 storerooms, one `FIND` in nine was `END incomplete`.
+11. **Should a `RELEASE` be able to overtake its `HOLD`?** Send B and then at once `RELEASE t H1`, as a
+    handheld might when a slow disk keeps it waiting. The release gets `unknown_hold`, and the hold is
+    then granted and stands.
+12. **Should two handhelds that pick one name be told apart?** If both send
+    `HOLD t H1 PUMP-300 3 TRUCK-1 TAKE 3 PUMP-300`, under any tags, both are told that they hold the
+    last three. It's taken for a repeat, and README.md doesn't say that each needs names of its own.
+13. **Should repeats of one `HOLD` be able to stop every `FIND`?** With each sync taking 8 seconds, 64
+    copies of B kept another handheld's `FIND` waiting for 15 seconds. After 63, it took a millisecond.
+14. **Should a longer tag lose an option?** Where a reply is nearly 1,400 bytes, the last option that
+    `FIND 9` showed was `not_offered` to `HOLD 10000000`, and was granted to `HOLD 9`.
