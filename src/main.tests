@@ -567,3 +567,40 @@ test "a move that races a release doesn't bring the hold back" {
     expect send("a", "HOLDS t FLANGE-7") == flanges_are_free
   })
 }
+
+// A search of H1's pick list alone gives up on these records.
+const many_routes = `
+  {
+    "as_of": "2027-01-07T06:00:00Z",
+    "stock": {"A": 0, "B": 11, "C": 13, "D": 18, "K": 34, "L": 8},
+    "machines": ["TRUCK-1", "TRUCK-2", "DRILL-1"],
+    "replacements": [
+      {"old_part": "A", "new_part": "B", "adapters": {"K": 2}},
+      {"old_part": "A", "new_part": "C", "adapters": {"K": 2}},
+      {"old_part": "A", "new_part": "D", "adapters": {"L": 4}},
+      {"old_part": "A", "new_part": "D", "adapters": {"K": 1}},
+      {"old_part": "A", "new_part": "D", "adapters": {"L": 2}},
+      {"old_part": "A", "new_part": "D", "adapters": {"L": 1}}
+    ],
+    "jobs": [{"id": "J", "machine": "TRUCK-1", "date": "2027-08-01", "parts": {"A": 30}}],
+    "deliveries": ["2027-07-15", "2027-10-01"]
+  }
+  `
+
+const heading = "OK t as-of 2027-01-07T06:00:00Z next-ship 2027-07-15\n"
+
+test "a hold that mixes many routes can be moved, after a kill too, and counts in full" {
+  set_time_limit(120s)
+  with_holds(() => {
+    export(many_routes)
+    expect send("a", "HOLD t H1 A 30 TRUCK-1 TAKE 6 B TAKE 6 C TAKE 18 D TAKE 34 K TAKE 8 L")
+      .starts_with("OK t held H1\n")
+    expect send("a", "MOVE t H1 TRUCK-2") == h1_is_moved
+    restart()
+    expect send("a", "MOVE t H1 TRUCK-1 J") == h1_is_moved
+
+    export(many_routes.replace(`"A": 0`, `"A": 1`).replace("2027-08-01", "2027-03-01"))
+    expect send("a", "FIND t A 1 TRUCK-2")
+      == "{heading}OPTION 1 LASTS\nFIT 1 A\nTAKE 1 A of 1\nEND\n"
+  })
+}
