@@ -1,5 +1,7 @@
 // Answers requests as the server does, but keeps its holds in memory.
 import ./effort { Limits }
+import ./finder { Question }
+import ./parts { Amounts }
 import ./protocol
 import ./samples { today }
 import ./storeroom { Records, Storeroom }
@@ -17,6 +19,13 @@ pub fn Desk.ask(edit self, request: Str) -> Text {
   }
 
   reply.text
+}
+
+// Holds one of the options that the question has.
+pub fn Desk.force(edit self, name: Str, question: Question, picks: Amounts) {
+  asked = "{question.part} {question.quantity} {question.machine} {question.job else ""}"
+  takes = picks.map((part, count) => "TAKE {count} {part}").join(" ")
+  expect @ask("FORCE t {name} {asked} {takes}").starts_with("OK t held ")
 }
 
 pub const heading = "OK t as-of 1970-01-01T00:00:00Z next-ship 2027-07-15\n"

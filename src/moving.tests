@@ -1,7 +1,9 @@
 import random
 import ./desk { Desk, heading, wo41_is_short }
 import ./finder { Question }
-import ./generated { random_job_question, random_kit_shortage, random_limits, random_records }
+import ./generated {
+  random_job_question, random_kit_shortage, random_limits, random_question, random_records,
+}
 import ./model { Order, lacking }
 import ./samples { example_mine, h1_is_held, hold_h1, job, one_way, only_for, today }
 import ./storeroom { Records }
@@ -311,4 +313,42 @@ test "a move is made just when the model allows it, and never wrongly where sear
   for outcome in ["moved", "not_in_job", "not_offered", "would_not_last"] {
     expect outcomes[outcome] > 30
   }
+}
+
+// New records, in a new order, in which those that the fits used are valid for just one machine.
+// Any of the others may have gone, and there may be more.
+fn still_granting(edit rng: random.Rng, records: Records, fits: [Fit], machine: Name) -> Records {
+  var replacements = random_records(edit rng).replacements
+  for at, record in records.replacements {
+    if fits.any(fit => fit.route.steps.any(step => step.record == at)) {
+      replacements.push(only_for(machine, record))
+    } else if rng.below(2) == 0 {
+      replacements.push(record)
+    }
+  }
+
+  rng.shuffle(edit replacements)
+  Records { ..records, replacements }
+}
+
+test "a hold suits wherever the replacements that granted it are valid, however searches fare" {
+  set_time_limit(120s)
+  var rng = random.new(12), mixes = 0
+  for _ in 0..2000 {
+    records = random_records(edit rng)
+    question = random_question(edit rng)
+    var desk = Desk(records)
+    options = finder.answer(desk.room, question, today).options
+    picks = rng.choice(options)?.combination.picks else continue
+    fits = options.filter(option => option.combination.picks == picks)[0].combination.fits
+    if fits.size > 1 { mixes += 1 }
+    desk.force("H1", question, picks)
+
+    machine: Name = if question.machine == "TRUCK" { "DRILL" } else { "TRUCK" }
+    desk.limits = random_limits(edit rng)
+    export(edit desk, still_granting(edit rng, records, fits, machine))
+    expect desk.ask("MOVE t H1 {machine}") == h1_is_moved
+  }
+
+  expect mixes > 100
 }
