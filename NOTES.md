@@ -79,6 +79,9 @@
 - A move is judged by the hold's own pick list, which has to make up its quantity on the new machine
   by today's records. It may have adapters to spare, `FIND` needn't still offer it, and the records
   may have fewer of its parts than are held.
+- A hold always suits a machine for which the replacements that it was granted by are all still valid,
+  each with the same adapters. Any record that says the same will do. A move doesn't change which
+  replacements those are.
 - A move leaves a job shorter if any need that counts would lack more than it does just before, once
   what's free is shared out afresh. If a search for that gives up, the move is only made if it changes
   no need that counts, or they can all still be met. So `moved` can be trusted, with no `END` line.

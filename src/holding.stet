@@ -1,5 +1,6 @@
 // Replies to the requests about holds, and works out how they'd change the holds.
 import time { Date }
+import ./chains { Chain }
 import ./effort { Limits, a_search_gave_up }
 import ./finder { Question }
 import ./holds { Hold, Holds }
@@ -106,7 +107,8 @@ pub fn reply_to_hold(
   }
 
   lines = protocol.option_lines(room, 1, option) + page.end_line
-  hold = Hold { question, picks, lines }
+  granted_by = option.combination.fits.map(fit => Chain(fit, room.records.replacements))
+  hold = Hold { question, picks, lines, granted_by }
   Reply { tag, text: held_lines(tag, name, lines), change: :add(name, hold) }
 }
 

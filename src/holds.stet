@@ -1,5 +1,6 @@
 // The holds that stand, and the names that have ended.
 import json { Json }
+import ./chains { Chain }
 import ./finder { Question }
 import ./parts { Amounts, Name, Stock, max_quantity, units }
 
@@ -9,6 +10,7 @@ pub data Hold {
   // The option and the END line as they were first sent, for whoever asks again. A hold that has
   // moved has none, since it can't be asked for again.
   lines: Text?,
+  granted_by: List<Chain> = [],  // An older server didn't save these.
 }
 
 pub data Place { machine: Name, job: Name? }

@@ -1,6 +1,7 @@
 // Decides whether a hold can move to another machine or job.
 import time { Date }
 import ./allocation { Want, allocate }
+import ./chains { fits_as_granted }
 import ./combination { Fit, needed, total_count }
 import ./competition { competing_needs }
 import ./effort { Effort, Limits }
@@ -42,6 +43,7 @@ fn suits_its_machine(hold: Hold, room: Storeroom, limits: Limits) -> Bool {
   var boxed = Stock()
   for part, count in hold.picks { boxed[part] = StockLevel.of(count) else return false }
   prove every part: Name { (boxed.get(part) else 0) <= units(hold.picks, part) }
+  if fits_as_granted(hold, room, boxed) { return true }
 
   question = hold.question
   var route_effort = Effort(limits.own_routes), mix_effort = Effort(limits.mix)

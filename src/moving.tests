@@ -161,8 +161,17 @@ test "a move goes by today's replacement records, whatever today's stock is" {
 test "where the search gives up, a hold only moves if its parts were found to suit" {
   var desk = desk_after([hold_h1, "HOLD t H2 PUMP-200 1 TRUCK-1 TAKE 1 PUMP-200"])
   desk.limits = Limits { own_routes: 0 }
-  expect desk.ask("MOVE t H1 TRUCK-2") == "ERROR t not_offered\n"
+  expect desk.ask("MOVE t H1 TRUCK-2") == h1_is_moved
+
+  // H1 wasn't granted by this record, so it takes a search to find that it suits.
+  var records = example_mine()
+  records.replacements[1].adapters.clear()
+  export(edit desk, records)
+  expect desk.ask("MOVE t H1 TRUCK-1") == "ERROR t not_offered\n"
   expect desk.ask("MOVE t H2 TRUCK-2") == "OK t moved H2\n"
+
+  desk.limits = Limits {}
+  expect desk.ask("MOVE t H1 TRUCK-1") == h1_is_moved
 }
 
 test "the largest hold can be moved" {
