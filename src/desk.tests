@@ -3,7 +3,7 @@ import ./effort { Limits }
 import ./finder { Question }
 import ./parts { Amounts }
 import ./protocol
-import ./samples { today }
+import ./samples { example_mine, today }
 import ./storeroom { Records, Storeroom }
 
 pub data Desk { room: Storeroom, limits: Limits = Limits {} }
@@ -19,6 +19,16 @@ pub fn Desk.ask(edit self, request: Str) -> Text {
   }
 
   reply.text
+}
+
+pub fn desk_after(requests: [Str], records: Records = example_mine()) -> Desk {
+  var desk = Desk(records)
+  for request in requests { expect desk.ask(request).starts_with("OK ") }
+  desk
+}
+
+pub fn Desk.export(edit self, records: Records) {
+  @room = Storeroom(records).with_holds(@room.holds)
 }
 
 // Holds one of the options that the question has.

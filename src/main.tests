@@ -5,7 +5,8 @@ import server/scenarios {
   reload_config, remove_file, run_command, send_sigterm, udp_connect_to, wait, write_bytes,
   write_file,
 }
-import ./samples { date, h1_is_held, hold_h1 }
+import ./desk { wo41_is_short }
+import ./samples { date, h1_is_held, h1_is_moved, hold_for_wo41, hold_h1 }
 
 with scenarios
 
@@ -469,7 +470,6 @@ test "whatever fails as a hold is drawn, its parts come off once, and a racing h
 
 // ## Moves
 
-const h1_is_moved = "OK t moved H1\n"
 const flanges_are_on_truck_2 = "OK t stock 2 held 2\nHOLD H1 2 TRUCK-2\nEND\n"
 
 test "a move outlasts a kill, and so does the refusal to hold that name again" {
@@ -602,5 +602,32 @@ test "a hold that mixes many routes can be moved, after a kill too, and counts i
     export(many_routes.replace(`"A": 0`, `"A": 1`).replace("2027-08-01", "2027-03-01"))
     expect send("a", "FIND t A 1 TRUCK-2")
       == "{heading}OPTION 1 LASTS\nFIT 1 A\nTAKE 1 A of 1\nEND\n"
+  })
+}
+
+// ## What a hold supplies
+
+fn with_pumps(old_pumps: Int, new_pumps: Int) -> Text {
+  example.replace(
+    `"PUMP-100": 0, "PUMP-200": 2`,
+    "\"PUMP-100\": {old_pumps}, \"PUMP-200\": {new_pumps}",
+  )
+}
+
+test "a hold doesn't supply its job while its parts are gone, after a kill too" {
+  with_holds(() => {
+    find = "FIND t PUMP-100 1 DRILL-1"
+    last_pump = "FIT 1 PUMP-100\nTAKE 1 PUMP-100 of 1\n"
+    expect send("a", hold_for_wo41).starts_with("OK t held H1\n")
+    export(with_pumps(1, 0))
+    for _ in 0..2 {
+      expect send("a", find) == "{heading}OPTION 1 SHORT\n{last_pump}{wo41_is_short}END\n"
+      expect send("a", "HOLD t H2 PUMP-100 1 TRUCK-1 TAKE 1 PUMP-100") == "ERROR t would_not_last\n"
+      expect send("a", "HOLDS t PUMP-200") == "OK t stock 0 held 1\nHOLD H1 1 DRILL-1 WO-41\nEND\n"
+      restart()
+    }
+
+    export(with_pumps(1, 1))
+    expect send("a", find) == "{heading}OPTION 1 LASTS\n{last_pump}END\n"
   })
 }

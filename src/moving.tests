@@ -1,31 +1,20 @@
 import random
-import ./desk { Desk, heading, wo41_is_short }
+import ./desk { Desk, desk_after, heading, wo41_is_short }
 import ./finder { Question }
 import ./generated {
   random_job_question, random_kit_shortage, random_limits, random_question, random_records,
 }
 import ./model { Order, lacking }
-import ./samples { example_mine, h1_is_held, hold_h1, job, one_way, only_for, today }
+import ./samples {
+  example_mine, h1_is_held, h1_is_moved, hold_for_truck, hold_for_wo41, hold_h1, job, one_way,
+  only_for, today,
+}
 import ./storeroom { Records }
-
-const hold_for_truck = "HOLD t H1 PUMP-100 1 TRUCK-1 TAKE 1 PUMP-200"
-const hold_for_wo41 = "HOLD t H1 PUMP-100 1 DRILL-1 WO-41 TAKE 1 PUMP-200"
-const h1_is_moved = "OK t moved H1\n"
 
 const find_last_pump = "FIND t PUMP-200 1 DRILL-1"
 const last_pump = "FIT 1 PUMP-200\nTAKE 1 PUMP-200 of 1\n"
 const it_lasts = "{heading}OPTION 1 LASTS\n{last_pump}END\n"
 const it_is_short = "{heading}OPTION 1 SHORT\n{last_pump}{wo41_is_short}END\n"
-
-fn desk_after(requests: [Str], records: Records = example_mine()) -> Desk {
-  var desk = Desk(records)
-  for request in requests { expect desk.ask(request).starts_with("OK ") }
-  desk
-}
-
-fn export(edit desk: Desk, records: Records) {
-  desk.room = Storeroom(records).with_holds(desk.room.holds)
-}
 
 test "a move can be asked for again, but the hold can't, even once it's back" {
   var desk = desk_after([hold_h1])
@@ -106,7 +95,7 @@ test "a hold can follow its job to another machine" {
   var desk = desk_after([hold_for_wo41]), records = example_mine()
   records.jobs[0].machine = "TRUCK-1"
   records.stock["FLANGE-7"] = 0
-  export(edit desk, records)
+  desk.export(records)
   expect desk.ask(find_last_pump) == it_is_short.replace("DRILL-1", "TRUCK-1")
   expect desk.ask("MOVE t H1 TRUCK-1 WO-41") == h1_is_moved
   expect desk.ask(find_last_pump) == it_lasts
@@ -114,7 +103,7 @@ test "a hold can follow its job to another machine" {
 
 test "asking again is safe even once the part, the machine and the job have left the records" {
   var desk = desk_after([hold_for_truck, "MOVE t H1 DRILL-1 WO-41"])
-  export(edit desk, samples.records([]))
+  desk.export(samples.records([]))
   expect desk.ask("MOVE t H1 DRILL-1 WO-41") == h1_is_moved
   expect desk.ask("MOVE t H1 TRUCK-9") == "ERROR t unknown_part\n"
 }
@@ -150,11 +139,11 @@ test "a hold needs the new machine's adapters in its own pick list, and may have
 test "a move goes by today's replacement records, whatever today's stock is" {
   var desk = desk_after([hold_h1]), records = example_mine()
   for _, edit count in records.stock { count = 0 }
-  export(edit desk, records)
+  desk.export(records)
   expect desk.ask("MOVE t H1 TRUCK-2") == h1_is_moved
 
   records.replacements[1] = one_way("PUMP-300", "PUMP-200")
-  export(edit desk, records)
+  desk.export(records)
   expect desk.ask("MOVE t H1 TRUCK-1") == "ERROR t not_offered\n"
 }
 
@@ -166,7 +155,7 @@ test "where the search gives up, a hold only moves if its parts were found to su
   // H1 wasn't granted by this record, so it takes a search to find that it suits.
   var records = example_mine()
   records.replacements[1].adapters.clear()
-  export(edit desk, records)
+  desk.export(records)
   expect desk.ask("MOVE t H1 TRUCK-1") == "ERROR t not_offered\n"
   expect desk.ask("MOVE t H2 TRUCK-2") == "OK t moved H2\n"
 
@@ -355,7 +344,7 @@ test "a hold suits wherever the replacements that granted it are valid, however 
 
     machine: Name = if question.machine == "TRUCK" { "DRILL" } else { "TRUCK" }
     desk.limits = random_limits(edit rng)
-    export(edit desk, still_granting(edit rng, records, fits, machine))
+    desk.export(still_granting(edit rng, records, fits, machine))
     expect desk.ask("MOVE t H1 {machine}") == h1_is_moved
   }
 

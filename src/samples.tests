@@ -73,6 +73,10 @@ pub const h1_is_held = """
 
   """
 
+pub const hold_for_truck = "HOLD t H1 PUMP-100 1 TRUCK-1 TAKE 1 PUMP-200"
+pub const hold_for_wo41 = "HOLD t H1 PUMP-100 1 DRILL-1 WO-41 TAKE 1 PUMP-200"
+pub const h1_is_moved = "OK t moved H1\n"
+
 // The file as it will be once an option has been taken.
 pub fn updated(take file: Records, question: Question, picks: Amounts) -> Records {
   for part, count in picks { file.stock[part] -= count }
