@@ -63,6 +63,26 @@ pub fn random_kit_shortage(edit rng: random.Rng) -> Records {
   records
 }
 
+// A later export, in which any count or replacement may have changed.
+pub fn random_export(edit rng: random.Rng, take records: Records) -> Records {
+  for _, edit count in records.stock {
+    if rng.below(3) == 0 { count = rng.below(4) }
+  }
+
+  for edit record in records.replacements {
+    other = random_replacement(edit rng)
+    match rng.below(8) {
+      0 => record = other
+      1 => record.adapters = other.adapters
+      2 => record.machines = other.machines
+      else => {}
+    }
+  }
+
+  rng.shuffle(edit records.replacements)
+  records
+}
+
 // There may be none. They're in no order, and may be past, today or repeated.
 pub fn random_deliveries(edit rng: random.Rng) -> List<Date> {
   List.filled_by(rng.below(4), _ => date(pick(edit rng, ship_days)))

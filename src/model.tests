@@ -1,7 +1,9 @@
 // A slow, plain model of the spec, for small storerooms. It tries everything, and calls none of the
 // server's code.
 import time { Date }
-import ./parts { Name }
+import ./finder { Question }
+import ./holds { Hold }
+import ./parts { Amounts, Name, Quantity }
 import ./replacement { Replacement }
 import ./samples { today }
 import ./storeroom { Records }
@@ -73,6 +75,22 @@ pub fn filled(records: Records, start: Counts, take orders: List<Order>) -> List
   }
 
   orders
+}
+
+// The file as it would be without the holds' shares of the stock, which the oldest takes first, and
+// without as much of each job's need as those shares make up.
+pub fn updated_for(take file: Records, standing: [Hold]) -> Records {
+  for hold in standing {
+    Question { part, machine, quantity, .. } = hold.question
+    share = file.stock.map((name, count) => Int(min(count, hold.picks.get(name) else 0)))
+    for at, name in file.stock.keys() { file.stock[name] -= share[at] }
+
+    made_up = filled(file, share, [Order { part, machine, quantity }])[0].quantity
+    supplied = Quantity.of(made_up) else continue
+    file = samples.updated(file, Question { ..hold.question, quantity: supplied }, Amounts())
+  }
+
+  file
 }
 
 pub fn next_ship(records: Records) -> Date? {

@@ -2,9 +2,10 @@ import random
 import ./desk { Desk, desk_after, heading, wo41_is_short }
 import ./finder { Question }
 import ./generated {
-  random_job_question, random_kit_shortage, random_limits, random_question, random_records,
+  random_export, random_job_question, random_kit_shortage, random_limits, random_question,
+  random_records,
 }
-import ./model { Order, lacking }
+import ./model { Order, lacking, updated_for }
 import ./samples {
   example_mine, h1_is_held, h1_is_moved, hold_for_truck, hold_for_wo41, hold_h1, job, one_way,
   only_for, today,
@@ -229,11 +230,6 @@ test "where a job's search gives up, a move has to change no need, or leave them
 
 // ## Against the model
 
-fn updated_for(take file: Records, standing: [Hold]) -> Records {
-  for hold in standing { file = samples.updated(file, hold.question, hold.picks) }
-  file
-}
-
 // The error for a move of the hold at `at`, or else "moved".
 fn model_outcome(records: Records, before: [Hold], after: [Hold], at: Size) -> Text {
   if after == before { return "moved" }
@@ -267,7 +263,7 @@ fn elsewhere(edit rng: random.Rng, records: Records, question: Question) -> Ques
 test "a move is made just when the model allows it, and never wrongly where searches give up" {
   set_time_limit(120s)
   var rng = random.new(11), outcomes = Map<Text, Int>()
-  for round in 0..2000 {
+  for round in 0..3000 {
     var records = if round % 2 == 0 {
       random_records(edit rng)
     } else {
@@ -281,6 +277,11 @@ test "a move is made just when the model allows it, and never wrongly where sear
       option = rng.choice(found.options) else break
       standing.push(Hold { question: own, picks: option.combination.picks, lines: "" })
       desk.room = desk.room.after(:add("H{number}", standing[number]))
+    }
+
+    if round >= 2000 {
+      records = random_export(edit rng, records)
+      desk.export(records)
     }
 
     for _ in 0..4 * standing.size {

@@ -1,7 +1,11 @@
-import ./desk { desk_after, heading, wo41_is_short }
+import random
+import ./desk { Desk, desk_after, heading, wo41_is_short }
+import ./finder { Question }
+import ./generated { random_export, random_job_question, random_kit_shortage, random_records }
+import ./model
 import ./parts { Name, StockLevel }
-import ./samples { example_mine, h1_is_moved, hold_for_truck, hold_for_wo41 }
-import ./storeroom { Records }
+import ./samples { example_mine, h1_is_moved, hold_for_truck, hold_for_wo41, today }
+import ./storeroom { Records, Storeroom }
 
 const find_last_pump = "FIND t PUMP-100 1 DRILL-1"
 const last_pump = "FIT 1 PUMP-100\nTAKE 1 PUMP-100 of 1\n"
@@ -52,4 +56,48 @@ test "a hold whose parts are gone can move to a job, but doesn't supply it" {
   desk.export(recounted([("PUMP-100", 1), ("PUMP-200", 0)]))
   expect desk.ask("MOVE t H1 DRILL-1 WO-41") == h1_is_moved
   expect desk.ask(find_last_pump) == it_is_short
+}
+
+// ## Against the model
+
+// How much the jobs need between them, once the holds have come off.
+fn total_need(room: Storeroom) -> Int {
+  room.records.jobs.sum(planned => planned.needs().sum(need => Int(room.unheld(need).quantity)))
+}
+
+test "whatever becomes of the records, a hold supplies just what its share can make up" {
+  set_time_limit(120s)
+  var rng = random.new(13), shortfalls = 0
+  for round in 0..2000 {
+    var records = if round % 2 == 0 {
+      random_records(edit rng)
+    } else {
+      random_kit_shortage(edit rng)
+    }
+
+    own = random_job_question(edit rng, edit records)
+    breakdown = Question { ..own, job: none }
+    var desk = Desk(records)
+    for number in 0..3 {
+      question = if rng.below(3) == 0 { breakdown } else { own }
+      found = finder.answer(desk.room, question, today)
+      option = rng.choice(found.options) else break
+      desk.force("H{number}", question, option.combination.picks)
+    }
+
+    for number in 0..3 {
+      before = total_need(desk.room)
+      newer = random_export(edit rng, records)
+      desk.export(newer)
+      if total_need(desk.room) > before { shortfalls += 1 }
+      if rng.below(3) == 0 { _ = desk.ask("RELEASE t H{number}") }
+
+      standing = desk.room.holds.standing.map((_, hold) => hold.value)
+      updated = Storeroom(model.updated_for(newer, standing))
+      expect total_need(desk.room) == total_need(updated)
+      expect finder.answer(desk.room, breakdown, today) == finder.answer(updated, breakdown, today)
+    }
+  }
+
+  expect shortfalls > 100
 }
