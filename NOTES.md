@@ -31,6 +31,8 @@
     1 to 8 are about those records. No reply takes a drawn hold's parts off twice, or not at all.
 13. A move never frees or takes a unit, even for a moment.
 14. A move that I was told of survives the server being killed.
+15. A hold never counts as supplying more than its parts that are really in stock can make up on its
+    machine.
 
 ## Other rules
 - `FIND` takes nothing. Two handhelds can be offered the same unit until it's held or the file is
@@ -103,3 +105,6 @@ The owner has decided these:
 - New records wait until the names that they end can be saved.
 - A hold comes off a job's need only while the records have that job on the hold's machine. Otherwise
   it still stands, and its pick list still comes off the stock.
+- The records' stock of each part, adapters included, goes to the standing holds, oldest first, whether
+  or not they name a job. What comes off a job's need is as many units as its hold's share can make up
+  by today's records, up to its quantity. The whole pick list still comes off the stock.

@@ -24,12 +24,11 @@ spec fn competes(room: Storeroom, need: Need, wanted: Name, machine: Name) -> Bo
 spec fn can_wait(need: Need, ship: Date?) -> Bool { ship is some(arrival) and need.date > arrival }
 
 spec fn less_holds(need: Need, room: Storeroom) -> Need {
-  held = room.holds.held_for(need.job, need.machine, need.part)
-  Need { ..need, quantity: max(need.quantity - held, 0) }
+  Need { ..need, quantity: max(need.quantity - room.supplied_to(need), 0) }
 }
 
 // The needs for a part's family that can't wait for the ship, in the order that they're served, and
-// less what's held for them.
+// less what their holds supply.
 pub spec fn needs_that_count(room: Storeroom, part: Name, ship: Date?) -> [Need] {
   planned_needs(room.records.jobs)
     .filter(need => room.are_related(need.part, part))

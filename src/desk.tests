@@ -15,7 +15,7 @@ pub fn Desk.ask(edit self, request: Str) -> Text {
     protocol.reply_to(@room, request, today, keeps_holds: true, limits: @limits) else return ""
   if reply.change is some(change) {
     expect reply.text.starts_with("OK ")
-    @room = @room.after(change)
+    @room = @room.after(change, @limits)
   }
 
   reply.text
@@ -28,7 +28,7 @@ pub fn desk_after(requests: [Str], records: Records = example_mine()) -> Desk {
 }
 
 pub fn Desk.export(edit self, records: Records) {
-  @room = Storeroom(records).with_holds(@room.holds)
+  @room = Storeroom(records).with_holds(@room.holds, @limits)
 }
 
 // Holds one of the options that the question has.

@@ -2,7 +2,7 @@
 import json { Json }
 import ./chains { Chain }
 import ./finder { Question }
-import ./parts { Amounts, Name, Stock, max_quantity, units }
+import ./parts { Amounts, Name, Stock, units }
 
 pub data Hold {
   question: Question,
@@ -43,14 +43,13 @@ pub spec fn Holds.held(self, part: Name) -> Int {
   @standing.values().sum(hold => units(hold.picks, part))
 }
 
-// The quantity of a part that's held for a job on a machine.
-pub spec fn Holds.held_for(self, job: Name, machine: Name, part: Name) -> Int {
-  @standing.values().sum(hold => asked_for(hold.question, job, machine, part))
-}
-
-spec fn asked_for(question: Question, job: Name, machine: Name, part: Name) -> Int {
-  is_for_it = question.job == job and question.machine == machine and question.part == part
-  if is_for_it { question.quantity } else { 0 }
+// How many units of a part the hold at `at` gets: what the older holds leave, up to its pick list's
+// count.
+pub spec fn Holds.share_of(self, at: Int, part: Name, stock: Stock) -> Int {
+  holds = @standing.values()
+  hold = holds.get(at) else return 0
+  left = (stock.get(part) else 0) - holds[..at].sum(older => units(older.picks, part))
+  min(max(left, 0), units(hold.picks, part))
 }
 
 // Whether these are the earlier holds with one change, and no other.
@@ -112,62 +111,51 @@ pub fn Holds.end(edit self, names: [Name]) {
   @standing.retain((name, _) => not @ended.has(name))
 }
 
-// What the holds leave of a stock. Newer records may have fewer of a part than are held, or may not
-// list it at all.
-pub fn Holds.free_of(self, stock: Stock) -> Stock {
+// Takes each hold's share off a stock, and returns them, the oldest first. Newer records may have
+// fewer of a part than are held, or may not list it at all.
+pub fn Holds.take_shares(self, edit stock: Stock) -> List<Stock> {
   claim every part: Name {
-    (result.get(part) else 0) == max((stock.get(part) else 0) - @held(part), 0)
+    (stock.get(part) else 0) == max(((old stock).get(part) else 0) - @held(part), 0)
   }
 
-  var free = copy stock
+  claim result.size == @standing.size
+  claim every at, share in result {
+    every part: Name { (share.get(part) else 0) == @share_of(at, part, old stock) }
+  }
+
+  var shares = List<Stock>()
   holds = @standing.values()
   for done, hold in holds {
     invariant every part: Name {
       held = holds[..done].sum(each => units(each.picks, part))
-      (free.get(part) else 0) == max((stock.get(part) else 0) - held, 0)
+      (stock.get(part) else 0) == max(((old stock).get(part) else 0) - held, 0)
     }
 
-    take_off(edit free, hold.picks)
+    invariant shares.size == done
+    invariant every at, share in shares {
+      every part: Name { (share.get(part) else 0) == @share_of(at, part, old stock) }
+    }
+
+    shares.push(take_off(edit stock, hold.picks))
   }
 
-  free
+  shares
 }
 
-fn take_off(edit stock: Stock, picks: Amounts) {
+// Returns as much of the pick list as the stock had.
+fn take_off(edit stock: Stock, picks: Amounts) -> Stock {
   claim every part: Name {
-    (stock.get(part) else 0) == max(((old stock).get(part) else 0) - units(picks, part), 0)
+    had = (old stock).get(part) else 0
+    (stock.get(part) else 0) == max(had - units(picks, part), 0)
+      and (result.get(part) else 0) == min(had, units(picks, part))
   }
 
+  var taken = Stock()
   for part, count in picks {
-    if edit stock.get(part) is some(level) { level = max(level - count, 0) }
-  }
-}
-
-// Nothing limits the number of holds, so a total over them is an i128.
-pub type Total = i128 where it >= 0
-
-// A job, a machine and a part.
-pub type NeedKey = (Name, Name, Name)
-
-// The quantity that's held for each need.
-pub fn Holds.by_need(self) -> Map<NeedKey, Total> {
-  claim every need: NeedKey {
-    (result.get(need) else 0) == @held_for(need.0, need.1, need.2)
+    edit level = stock.get(part) else continue
+    taken[part] = min(level, count)
+    level = max(level - count, 0)
   }
 
-  var totals = Map<NeedKey, Total>()
-  holds = @standing.values()
-  for done, hold in holds {
-    invariant every _, total in totals { total <= done * max_quantity }
-    invariant every need: NeedKey {
-      (totals.get(need) else 0)
-        == holds[..done].sum(each => asked_for(each.question, need.0, need.1, need.2))
-    }
-
-    question = hold.question
-    job = question.job else continue
-    totals.get_or_insert((job, question.machine, question.part), 0) += question.quantity
-  }
-
-  totals
+  taken
 }

@@ -101,13 +101,13 @@ pub fn take_up_records(just_read: Frozen<Storeroom>?, folder: Path?) {
   semaphore.with_permit(Turn, () => {
     if just_read is some(newest) { Waiting.add(newest) }
     export = Waiting.get() else return
-    holds = copy Latest.get().room.holds
-    ending = export.drawn.difference(holds.ended).keys()
-    room = export.room.with_holds(holds)
+    latest = Latest.get().room
+    ending = export.drawn.difference(latest.holds.ended).keys()
+    room = cores.compute(() => Frozen.of(export.room.with_holds(latest.holds))) else return
     if folder is some(path) and not ending.is_empty() {
-      if not commit(room, :end(ending), path) { return }
+      if not commit(room.value, :end(ending), path) { return }
     } else {
-      Latest.set(Frozen.of(room))
+      Latest.set(room)
     }
 
     Waiting.clear()

@@ -1,17 +1,16 @@
 // Decides whether a hold can move to another machine or job.
 import time { Date }
-import ./allocation { Want, allocate }
-import ./chains { fits_as_granted }
-import ./combination { Fit, needed, total_count }
+import ./combination { Fit, needed }
 import ./competition { competing_needs }
-import ./effort { Effort, Limits }
+import ./effort { Limits }
 import ./forecast { Forecast }
 import ./holds { Change, Hold, Place }
-import ./parts { Amounts, Name, Stock, StockLevel, units }
+import ./parts { Name, Stock, StockLevel, units }
 import ./protocol { Reply, refusal }
 import ./routes { is_sound }
 import ./schedule { next_delivery }
 import ./storeroom { Storeroom }
+import ./supply { Supply }
 
 pub data MoveRequest { name: Name, place: Place }
 
@@ -33,8 +32,7 @@ spec fn are_fits_for(fits: [Fit], hold: Hold, room: Storeroom) -> Bool {
   all_fit and all_are_held and fits.sum(fit => fit.count) == question.quantity
 }
 
-// The hold is planned as if its pick list were the whole stock, so what's on the shelf makes no
-// difference.
+// It's judged by its whole pick list, so it can move while some of its parts are missing.
 fn suits_its_machine(hold: Hold, room: Storeroom, limits: Limits) -> Bool {
   claim if result {
     any fits: List<Fit> { are_fits_for(fits, hold, room) }
@@ -43,16 +41,7 @@ fn suits_its_machine(hold: Hold, room: Storeroom, limits: Limits) -> Bool {
   var boxed = Stock()
   for part, count in hold.picks { boxed[part] = StockLevel.of(count) else return false }
   prove every part: Name { (boxed.get(part) else 0) <= units(hold.picks, part) }
-  if fits_as_granted(hold, room, boxed) { return true }
-
-  question = hold.question
-  var route_effort = Effort(limits.own_routes), mix_effort = Effort(limits.mix)
-  found = routes.find(room, boxed, question.part, question.machine, edit route_effort)
-  want = Want { routes: found, quantity: question.quantity }
-  fits = allocate(boxed, Amounts(), [want], edit mix_effort)[0]
-  prove every part: Name { needed(fits, part) <= units(hold.picks, part) }
-  prove if total_count(fits) == question.quantity { are_fits_for(fits, hold, room) }
-  total_count(fits) == question.quantity
+  Supply(hold, boxed, room, limits).count == hold.question.quantity
 }
 
 // Whether no need in a part's family lacks more afterward. It isn't only the hold's old job that
@@ -101,7 +90,7 @@ pub fn reply_to_move(
   // No job is left shorter than it was.
   claim if result.change is some(change) and room.holds.standing.get(request.name) is some(hold) {
     next_ship = next_delivery(room.records.deliveries, today)
-    after = room.after(change)
+    after = room.after(change, limits)
     needs_before = competing_needs(room, hold.question.part, next_ship)
     needs_after = competing_needs(after, hold.question.part, next_ship)
     needs_after == needs_before
@@ -118,7 +107,7 @@ pub fn reply_to_move(
 
   change = Change.move(name, place)
   ship = next_delivery(room.records.deliveries, today)
-  if not spares_every_job(room, room.after(change), moved.question.part, ship, limits) {
+  if not spares_every_job(room, room.after(change, limits), moved.question.part, ship, limits) {
     return refusal(tag, "would_not_last")
   }
 

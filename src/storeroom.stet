@@ -5,10 +5,12 @@ import io
 import json { Json }
 import settings
 import time { Date }
-import ./holds { Change, Holds, NeedKey, Total }
+import ./effort { Limits }
+import ./holds { Change, Holds }
 import ./parts { Name, Stock, is_in_stock }
 import ./replacement { Replacement }
 import ./schedule { Job, Need, by_date, needs_of, planned_needs }
+import ./supply { NeedKey, Supply, Total, by_need, supplies_of }
 
 // The file's contents.
 pub data Records is Json {
@@ -132,7 +134,8 @@ pub type Storeroom {
   needs_by_family: Frozen<Map<Size, List<Need>>>,
   pub readonly holds: Holds,
   pub readonly free: Stock,  // the stock that isn't held
-  held_by_need: Map<NeedKey, Total>,
+  supplies: List<Supply>,    // one for each standing hold, in the same order
+  supplied_by_need: Map<NeedKey, Total>,
 }
   claim indexes(@replacements_by_part, @records.replacements)
   claim every part, _ in @records.stock { @families.has(part) }
@@ -144,9 +147,23 @@ pub type Storeroom {
   claim every part: Name {
     (@free.get(part) else 0) == max((@records.stock.get(part) else 0) - @holds.held(part), 0)
   }
-  claim every need: NeedKey {
-    (@held_by_need.get(need) else 0) == @holds.held_for(need.0, need.1, need.2)
+  // A hold never counts as supplying more than its share of the stock can make up on its machine.
+  claim @supplies.size == @holds.standing.size
+  claim every at, each in @supplies {
+    each.question == @holds.standing.value_at(at).question
+      and each.is_real(@records.replacements)
+      and every part: Name {
+        (each.share.get(part) else 0) == @holds.share_of(at, part, @records.stock)
+      }
   }
+  claim every need: NeedKey {
+    (@supplied_by_need.get(need) else 0) == @supplies.sum(each => each.count_for(need))
+  }
+
+// How much of a need the holds for that job, machine and part supply.
+pub spec fn Storeroom.supplied_to(self, need: Need) -> Int {
+  @supplies.sum(each => each.count_for((need.job, need.machine, need.part)))
+}
 
 pub spec fn Storeroom.are_related(self, part: Name, other: Name) -> Bool {
   @families.get(part) == @families.get(other)
@@ -196,15 +213,25 @@ pub fn Storeroom.new(take records: Records) -> Storeroom fails Mistake {
     families: Frozen.of(families),
     needs_by_family: Frozen.of(needs_by_family),
     holds: Holds(),
-    held_by_need: Map(),
+    supplies: [],
+    supplied_by_need: Map(),
   }
 }
 
 // The same records, with these holds in place of any that it had.
-pub fn Storeroom.with_holds(self, take holds: Holds) -> Storeroom {
+pub fn Storeroom.with_holds(self, take holds: Holds, limits: Limits = Limits {}) -> Storeroom {
   claim identical(result.records, @records) and identical(result.holds, old holds)
 
-  Storeroom { ..self, free: holds.free_of(@records.stock), held_by_need: holds.by_need(), holds }
+  var free = copy @records.stock
+  shares = holds.take_shares(edit free)
+  supplies = supplies_of(holds, shares, self, limits)
+  Storeroom { ..self, free, supplied_by_need: by_need(supplies), supplies, holds }
+}
+
+pub fn Storeroom.supply_of(self, name: Name) -> read Supply? {
+  claim if result is some(known) { known.is_real(@records.replacements) }
+
+  @supplies[try @holds.standing.position(name)]
 }
 
 pub fn Storeroom.allows(self, change: Change) -> Bool {
@@ -215,7 +242,7 @@ pub fn Storeroom.allows(self, change: Change) -> Bool {
   }
 }
 
-pub fn Storeroom.after(self, change: Change) -> Storeroom {
+pub fn Storeroom.after(self, change: Change, limits: Limits = Limits {}) -> Storeroom {
   require @allows(change)
   claim identical(result.records, @records) and result.holds.follow(@holds, change)
 
@@ -238,17 +265,16 @@ pub fn Storeroom.after(self, change: Change) -> Storeroom {
     :end(names) => holds.end(names)
   }
 
-  @with_holds(holds)
+  @with_holds(holds, limits)
 }
 
-// What's left of a need once the holds for it have come off.
+// What's left of a need once what its holds supply has come off.
 pub fn Storeroom.unheld(self, need: Need) -> Need {
   claim result == Need { ..need, quantity: result.quantity }
-  claim result.quantity
-    == max(need.quantity - @holds.held_for(need.job, need.machine, need.part), 0)
+  claim result.quantity == max(need.quantity - @supplied_to(need), 0)
 
-  held = @held_by_need.get((need.job, need.machine, need.part)) else 0
-  Need { ..need, quantity: Int(max(need.quantity - held, 0)) }
+  supplied = @supplied_by_need.get((need.job, need.machine, need.part)) else 0
+  Need { ..need, quantity: Int(max(need.quantity - supplied, 0)) }
 }
 
 // Returns the positions of the replacement records that have this as their old or new part.

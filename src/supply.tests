@@ -38,7 +38,7 @@ test "a hold that has lost an adapter supplies just the units that still have on
   expect desk.ask(find_last_pump) == it_is_short.replace("DRILL-1", "TRUCK-1")
 
   desk.export(recounted([("PUMP-100", 2)], records))
-  expect desk.ask(find_last_pump) == it_lasts.replace("of 1", "of 2")
+  expect desk.ask(find_last_pump) == it_lasts.replace("PUMP-100 of 1", "PUMP-100 of 2")
 }
 
 test "a hold doesn't supply its job while its parts don't suit" {
