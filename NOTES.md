@@ -81,6 +81,10 @@
 - A move is judged by the hold's own pick list, which has to make up its quantity on the new machine
   by today's records. It may have adapters to spare, `FIND` needn't still offer it, and the records
   may have fewer of its parts than are held.
+- If the search for what a hold supplies gives up short of its quantity, only what it found counts. A
+  `FIND` rests on that if the need counts, is for a part that records link to the one asked for, and
+  isn't all supplied. It's then as if the job's own search gave up. Moving that hold counts as changing
+  that need.
 - A hold always suits a machine for which the replacements that it was granted by are all still valid,
   each with the same adapters. Any record that says the same will do. A move doesn't change which
   replacements those are.

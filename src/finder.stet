@@ -189,7 +189,7 @@ fn ranked_options(
   options
 }
 
-fn Question.is_for(self, need: Need) -> Bool {
+pub fn Question.is_for(self, need: Need) -> Bool {
   need.job == @job and need.machine == @machine and need.part == @part
 }
 

@@ -45,6 +45,7 @@ pub fn Forecast.new(room: Storeroom, take needs: List<Need>, limits: Limits) -> 
   claim result.needs == old needs
   claim result.has_right_routes(room)
   claim if succeeds { result.was_cut_short == a_search_gave_up() }
+  claim result.was_cut_short or every need in result.needs { not room.may_overstate(need) }
 
   var route_effort = Effort(limits.job_routes), wants = List<Want>()
   for done, need in needs {
@@ -61,6 +62,9 @@ pub fn Forecast.new(room: Storeroom, take needs: List<Need>, limits: Limits) -> 
   var plan_effort = Effort(limits.plan)
   plan = allocate(room.free, Amounts(), wants, edit plan_effort)
   covered = List.filled_by(wants.size, at => Want { ..wants[at], quantity: total_count(plan[at]) })
+
+  // The searches for what the holds supply were made earlier, but this plan rests on them.
+  if needs.any(need => room.may_overstate(need)) { plan_effort.cut_short() }
 
   was_cut_short = route_effort.was_cut_short or plan_effort.was_cut_short
   Forecast { needs, covered, plan, was_cut_short }

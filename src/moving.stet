@@ -8,7 +8,7 @@ import ./holds { Change, Hold, Place }
 import ./parts { Name, Stock, StockLevel, units }
 import ./protocol { Reply, refusal }
 import ./routes { is_sound }
-import ./schedule { next_delivery }
+import ./schedule { Need, next_delivery }
 import ./storeroom { Storeroom }
 import ./supply { Supply }
 
@@ -44,11 +44,19 @@ fn suits_its_machine(hold: Hold, room: Storeroom, limits: Limits) -> Bool {
   Supply(hold, boxed, room, limits).count == hold.question.quantity
 }
 
-// Whether no need in a part's family lacks more afterward. It isn't only the hold's old job that
-// can lose: that job may take a later one's share, and the new job's share may free a kit.
+// Whether a hold is for one of these needs, and may supply more of it than was found.
+fn is_in_doubt(room: Storeroom, name: Name, needs: [Need]) -> Bool {
+  supply = room.supply_of(name) else return false
+  supply.may_be_more and needs.any(need => supply.question.is_for(need))
+}
+
+// Whether no need in a part's family lacks more once the named hold has moved. It isn't only its
+// old job that can lose: that job may take a later one's share, and the new job's share may free a
+// kit.
 fn spares_every_job(
   before: Storeroom,
   after: Storeroom,
+  name: Name,
   part: Name,
   ship: Date?,
   limits: Limits,
@@ -57,7 +65,10 @@ fn spares_every_job(
 
   needs_before = competing_needs(before, part, ship)
   needs_after = competing_needs(after, part, ship)
-  needs_after == needs_before
+  changes_no_need = needs_after == needs_before
+    and not is_in_doubt(before, name, needs_before)
+    and not is_in_doubt(after, name, needs_after)
+  changes_no_need
     or Forecast(after, needs_after, limits).is_no_worse_than(Forecast(before, needs_before, limits))
 }
 
@@ -107,7 +118,14 @@ pub fn reply_to_move(
 
   change = Change.move(name, place)
   ship = next_delivery(room.records.deliveries, today)
-  if not spares_every_job(room, room.after(change, limits), moved.question.part, ship, limits) {
+  if not spares_every_job(
+    room,
+    room.after(change, limits),
+    name,
+    moved.question.part,
+    ship,
+    limits,
+  ) {
     return refusal(tag, "would_not_last")
   }
 

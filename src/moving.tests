@@ -10,6 +10,7 @@ import ./samples {
   example_mine, h1_is_held, h1_is_moved, hold_for_truck, hold_for_wo41, hold_h1, job, one_way,
   only_for, today,
 }
+import ./schedule { Job }
 import ./storeroom { Records }
 
 const find_last_pump = "FIND t PUMP-200 1 DRILL-1"
@@ -345,8 +346,15 @@ test "a hold suits wherever the replacements that granted it are valid, however 
 
     machine: Name = if question.machine == "TRUCK" { "DRILL" } else { "TRUCK" }
     desk.limits = random_limits(edit rng)
-    desk.export(still_granting(edit rng, records, fits, machine))
+    var newer = still_granting(edit rng, records, fits, machine)
+    planned = Job { ..job("LATER", "2027-08-01", [(question.part, question.quantity)]), machine }
+    newer.jobs.push(planned)
+    desk.export(newer)
     expect desk.ask("MOVE t H1 {machine}") == h1_is_moved
+
+    // With all of its parts there, it counts in full.
+    expect desk.ask("MOVE t H1 {machine} LATER") == h1_is_moved
+    expect desk.room.unheld(planned.needs()[0]).quantity == 0
   }
 
   expect mixes > 100

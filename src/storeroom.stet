@@ -10,7 +10,7 @@ import ./holds { Change, Holds }
 import ./parts { Name, Stock, is_in_stock }
 import ./replacement { Replacement }
 import ./schedule { Job, Need, by_date, needs_of, planned_needs }
-import ./supply { NeedKey, Supply, Total, by_need, supplies_of }
+import ./supply { NeedKey, Supply, Total, by_need, needs_in_doubt, supplies_of }
 
 // The file's contents.
 pub data Records is Json {
@@ -136,6 +136,7 @@ pub type Storeroom {
   pub readonly free: Stock,  // the stock that isn't held
   supplies: List<Supply>,    // one for each standing hold, in the same order
   supplied_by_need: Map<NeedKey, Total>,
+  in_doubt: Set<NeedKey>,
 }
   claim indexes(@replacements_by_part, @records.replacements)
   claim every part, _ in @records.stock { @families.has(part) }
@@ -158,6 +159,9 @@ pub type Storeroom {
   }
   claim every need: NeedKey {
     (@supplied_by_need.get(need) else 0) == @supplies.sum(each => each.count_for(need))
+  }
+  claim every need: NeedKey {
+    @in_doubt.has(need) == any each in @supplies { each.may_be_more and each.is_for(need) }
   }
 
 // How much of a need the holds for that job, machine and part supply.
@@ -215,6 +219,7 @@ pub fn Storeroom.new(take records: Records) -> Storeroom fails Mistake {
     holds: Holds(),
     supplies: [],
     supplied_by_need: Map(),
+    in_doubt: Set(),
   }
 }
 
@@ -225,7 +230,14 @@ pub fn Storeroom.with_holds(self, take holds: Holds, limits: Limits = Limits {})
   var free = copy @records.stock
   shares = holds.take_shares(edit free)
   supplies = supplies_of(holds, shares, self, limits)
-  Storeroom { ..self, free, supplied_by_need: by_need(supplies), supplies, holds }
+  Storeroom {
+    ..self,
+    free,
+    supplied_by_need: by_need(supplies),
+    in_doubt: needs_in_doubt(supplies),
+    supplies,
+    holds,
+  }
 }
 
 pub fn Storeroom.supply_of(self, name: Name) -> read Supply? {
@@ -275,6 +287,11 @@ pub fn Storeroom.unheld(self, need: Need) -> Need {
 
   supplied = @supplied_by_need.get((need.job, need.machine, need.part)) else 0
   Need { ..need, quantity: Int(max(need.quantity - supplied, 0)) }
+}
+
+// Whether the holds for a need may supply more than has come off it, since a search gave up.
+pub fn Storeroom.may_overstate(self, need: Need) -> Bool {
+  @in_doubt.has((need.job, need.machine, need.part))
 }
 
 // Returns the positions of the replacement records that have this as their old or new part.

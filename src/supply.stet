@@ -3,7 +3,7 @@
 import ./allocation { Want, allocate }
 import ./chains { fits_as_granted, make_up }
 import ./combination { Fit, total_count }
-import ./effort { Effort, Limits }
+import ./effort { Effort, Limits, a_search_gave_up }
 import ./finder { Question }
 import ./holds { Hold, Holds }
 import ./parts { Amounts, Count, Name, Stock, max_quantity }
@@ -11,8 +11,12 @@ import ./replacement { Replacement }
 import ./routes
 import ./storeroom { Storeroom }
 
-// `count` is how many of the units that were asked for can be made up from `share`.
-pub data Supply { question: Question, share: Stock, count: Count = 0 }
+pub data Supply {
+  question: Question,
+  share: Stock,
+  count: Count = 0,           // how much of the quantity was made up from the share
+  may_be_more: Bool = false,  // whether a search gave up before it had found it all
+}
 
 pub spec fn Supply.is_real(self, records: [Replacement]) -> Bool {
   @count <= @question.quantity
@@ -24,6 +28,9 @@ pub spec fn Supply.is_real(self, records: [Replacement]) -> Bool {
 pub fn Supply.new(hold: Hold, share: Stock, room: Storeroom, limits: Limits) -> Supply {
   claim result.question == hold.question and result.share == share
   claim result.is_real(room.records.replacements)
+  claim if succeeds {
+    result.may_be_more == (a_search_gave_up() and result.count < hold.question.quantity)
+  }
 
   question = hold.question
   if share.all((_, level) => level == 0) { return Supply { question, share } }
@@ -37,7 +44,8 @@ pub fn Supply.new(hold: Hold, share: Stock, room: Storeroom, limits: Limits) -> 
   fits = allocate(share, Amounts(), [want], edit mix_effort)[0]
   count = total_count(fits)
   prove make_up(fits, count, question, room.records.replacements, share)
-  Supply { question, share, count }
+  gave_up = route_effort.was_cut_short or mix_effort.was_cut_short
+  Supply { question, share, count, may_be_more: gave_up and count < question.quantity }
 }
 
 // Returns what each of these holds supplies to its job, given their shares in the same order. What
@@ -69,10 +77,15 @@ pub type Total = i128 where it >= 0
 // A job, a machine and a part.
 pub type NeedKey = (Name, Name, Name)
 
-pub spec fn Supply.count_for(self, need: NeedKey) -> Int {
-  is_for_it = @question.job == need.0 and @question.machine == need.1 and @question.part == need.2
-  if is_for_it { @count } else { 0 }
+pub spec fn Supply.is_for(self, need: NeedKey) -> Bool {
+  @question.job == need.0 and @question.machine == need.1 and @question.part == need.2
 }
+
+pub spec fn Supply.count_for(self, need: NeedKey) -> Int {
+  if @is_for(need) { @count } else { 0 }
+}
+
+fn Supply.need(self) -> NeedKey? { (try @question.job, @question.machine, @question.part) }
 
 // How much is supplied to each need.
 pub fn by_need(supplies: [Supply]) -> Map<NeedKey, Total> {
@@ -87,10 +100,22 @@ pub fn by_need(supplies: [Supply]) -> Map<NeedKey, Total> {
       (totals.get(need) else 0) == supplies[..done].sum(each => each.count_for(need))
     }
 
-    question = supply.question
-    job = question.job else continue
-    totals.get_or_insert((job, question.machine, question.part), 0) += supply.count
+    if supply.need() is some(need) { totals.get_or_insert(need, 0) += supply.count }
   }
 
   totals
+}
+
+// The needs that may be supplied with more than was found.
+pub fn needs_in_doubt(supplies: [Supply]) -> Set<NeedKey> {
+  claim every need: NeedKey {
+    result.has(need) == any each in supplies { each.may_be_more and each.is_for(need) }
+  }
+
+  var needs = Set<NeedKey>()
+  for supply in supplies {
+    if supply.may_be_more and supply.need() is some(need) { needs.add(need) }
+  }
+
+  needs
 }

@@ -1,10 +1,14 @@
 import random
 import ./desk { Desk, desk_after, heading, wo41_is_short }
+import ./effort { Limits }
 import ./finder { Question }
-import ./generated { random_export, random_job_question, random_kit_shortage, random_records }
+import ./generated {
+  random_export, random_job_question, random_kit_shortage, random_limits, random_records,
+}
+import ./holds { Hold, Holds }
 import ./model
 import ./parts { Name, StockLevel }
-import ./samples { example_mine, h1_is_moved, hold_for_truck, hold_for_wo41, today }
+import ./samples { date, example_mine, h1_is_moved, hold_for_truck, hold_for_wo41, one_way, today }
 import ./storeroom { Records, Storeroom }
 
 const find_last_pump = "FIND t PUMP-100 1 DRILL-1"
@@ -58,6 +62,73 @@ test "a hold whose parts are gone can move to a job, but doesn't supply it" {
   expect desk.ask(find_last_pump) == it_is_short
 }
 
+// ## Where the search gives up
+
+// PUMP-200 now replaces PUMP-100 only by way of other parts, which have run out.
+fn by_way_of(between: Size) -> Records {
+  var records = Records { ..recounted([("PUMP-100", 1), ("PUMP-200", 1)]), replacements: [] }
+  var replaced: Name = "PUMP-100"
+  for number in 0..between {
+    part = Name("P{number}")
+    records.stock[part] = 0
+    records.replacements.push(one_way(replaced, part))
+    replaced = part
+  }
+
+  records.replacements.push(one_way(replaced, "PUMP-200"))
+  records
+}
+
+fn incomplete(reply: Str) -> Text { reply.replace("END\n", "END incomplete\n") }
+
+test "a hold counts by other replacements too, if a search finds them" {
+  var desk = desk_after([hold_for_wo41])
+  desk.export(by_way_of(3))
+  expect desk.ask(find_last_pump) == it_lasts
+
+  desk.export(by_way_of(700))
+  expect desk.ask("FIND t PUMP-200 1 DRILL-1").ends_with("\nAVAILABLE 0\nEND incomplete\n")
+}
+
+// Only the searches for what the holds supply give up.
+fn Desk.export_in_a_hurry(edit self, records: Records) {
+  @limits = Limits { own_routes: 0 }
+  @export(records)
+  @limits = Limits {}
+}
+
+test "a FIND says so if it rests on a search for a hold that gave up, and LASTS can be trusted" {
+  var desk = desk_after([hold_for_wo41]), records = by_way_of(1)
+  desk.export_in_a_hurry(records)
+  expect desk.ask(find_last_pump) == incomplete(it_is_short)
+  expect desk.ask("HOLD t H2 PUMP-300 1 TRUCK-1 TAKE 1 PUMP-300").ends_with("\nEND\n")
+  expect desk.ask(find_last_pump) == incomplete(it_is_short)
+
+  records.replacements.push(one_way("FLANGE-7", "PUMP-100"))
+  (pumps, verdict) = each((0, "UNSURE"), (1, "LASTS"))
+  desk.export_in_a_hurry(recounted([("PUMP-100", pumps)], records))
+  expect desk.ask("FIND t FLANGE-7 2 TRUCK-1")
+    == "{heading}OPTION 1 {verdict}\nFIT 2 FLANGE-7\nTAKE 2 FLANGE-7 of 2\nEND incomplete\n"
+}
+
+test "a FIND doesn't rest on that search if the job can wait, or another hold supplies it" {
+  var desk = desk_after([hold_for_wo41]), records = by_way_of(1)
+  records.jobs[0].date = date("2027-08-01")
+  desk.export_in_a_hurry(records)
+  expect desk.ask(find_last_pump) == it_lasts
+
+  desk.export_in_a_hurry(recounted([("PUMP-100", 2)], by_way_of(1)))
+  expect desk.ask("HOLD t H2 PUMP-100 1 DRILL-1 WO-41 TAKE 1 PUMP-100").starts_with("OK ")
+  expect desk.ask(find_last_pump) == it_lasts
+}
+
+test "a hold that may be supplying its job can only leave if that job can do without it" {
+  (pumps, reply) = each((0, "ERROR t would_not_last\n"), (1, h1_is_moved))
+  var desk = desk_after([hold_for_wo41])
+  desk.export_in_a_hurry(recounted([("PUMP-100", pumps)], by_way_of(1)))
+  expect desk.ask("MOVE t H1 TRUCK-1") == reply
+}
+
 // ## Against the model
 
 // How much the jobs need between them, once the holds have come off.
@@ -65,9 +136,15 @@ fn total_need(room: Storeroom) -> Int {
   room.records.jobs.sum(planned => planned.needs().sum(need => Int(room.unheld(need).quantity)))
 }
 
+fn as_an_older_server_saved(standing: [Hold]) -> Holds {
+  var holds = Holds()
+  for at, hold in standing { holds.add("H{at}", Hold { ..hold, granted_by: [] }) }
+  holds
+}
+
 test "whatever becomes of the records, a hold supplies just what its share can make up" {
   set_time_limit(120s)
-  var rng = random.new(13), shortfalls = 0
+  var rng = random.new(13), shortfalls = 0, doubts = 0
   for round in 0..2000 {
     var records = if round % 2 == 0 {
       random_records(edit rng)
@@ -96,8 +173,16 @@ test "whatever becomes of the records, a hold supplies just what its share can m
       updated = Storeroom(model.updated_for(newer, standing))
       expect total_need(desk.room) == total_need(updated)
       expect finder.answer(desk.room, breakdown, today) == finder.answer(updated, breakdown, today)
+
+      // A search that gives up never counts too much, and changes no answer that seems complete.
+      hurried =
+        Storeroom(newer).with_holds(as_an_older_server_saved(standing), random_limits(edit rng))
+      found = finder.answer(hurried, breakdown, today)
+      expect total_need(hurried) >= total_need(updated)
+      expect found.was_cut_short or found == finder.answer(updated, breakdown, today)
+      if found.was_cut_short { doubts += 1 }
     }
   }
 
-  expect shortfalls > 100
+  expect shortfalls > 100 and doubts > 50
 }
