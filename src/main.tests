@@ -6,7 +6,7 @@ import server/scenarios {
   write_file,
 }
 import ./desk { wo41_is_short }
-import ./samples { date, h1_is_held, h1_is_moved, hold_for_wo41, hold_h1 }
+import ./samples { date, h1_is_held, h1_is_moved, hold_for_truck, hold_for_wo41, hold_h1 }
 
 with scenarios
 
@@ -629,5 +629,36 @@ test "a hold doesn't supply its job while its parts are gone, after a kill too" 
 
     export(with_pumps(1, 1))
     expect send("a", find) == "{heading}OPTION 1 LASTS\n{last_pump}END\n"
+  })
+}
+
+// ## The order of changes
+
+// Sends the requests from one socket without waiting, and returns the first line of each reply.
+fn send_together(requests: [Text]) -> List<Text> {
+  udp_connect_to("a", 8090)
+  var replies = ""
+  for request in requests {
+    replies.add(write_bytes("a", request, 0s).bytes().utf8_lossy())
+  }
+
+  for _ in requests { replies.add(write_bytes("a", "", 5s).bytes().utf8_lossy()) }
+
+  replies.lines()
+    .filter(line => line.starts_with("OK ") or line.starts_with("ERROR "))
+    .map(line => copy line)
+}
+
+fn pump_is_on(place: Str) -> Text { "OK t stock 2 held 1\nHOLD H1 1 {place}\nEND\n" }
+
+test "a move and a move back, sent together, leave the hold where it was" {
+  with_holds(() => {
+    expect send("a", hold_for_truck).starts_with("OK ")
+    if each(false, true) { set_disk_fault(:slow(200ms)) }
+    expect send_together(["MOVE a H1 TRUCK-2", "MOVE b H1 TRUCK-1"]).sorted()
+      == ["OK a moved H1", "OK b moved H1"]
+    expect send("b", "HOLDS t PUMP-200") == pump_is_on("TRUCK-1")
+    restart()
+    expect send("b", "HOLDS t PUMP-200") == pump_is_on("TRUCK-1")
   })
 }
