@@ -5,8 +5,10 @@ import server/scenarios {
   reload_config, remove_file, run_command, send_sigterm, udp_connect_to, wait, write_bytes,
   write_file,
 }
-import ./desk { wo41_is_short }
-import ./samples { date, h1_is_held, h1_is_moved, hold_for_truck, hold_for_wo41, hold_h1 }
+import ./desk { Desk, wo41_is_short }
+import ./samples {
+  date, example_mine, h1_is_held, h1_is_moved, hold_for_truck, hold_for_wo41, hold_h1,
+}
 
 with scenarios
 
@@ -660,5 +662,52 @@ test "a move and a move back, sent together, leave the hold where it was" {
     expect send("b", "HOLDS t PUMP-200") == pump_is_on("TRUCK-1")
     restart()
     expect send("b", "HOLDS t PUMP-200") == pump_is_on("TRUCK-1")
+  })
+}
+
+table Errand     | verb: Str | rest: Str {
+  hold_for_truck | "HOLD"    | "PUMP-100 1 TRUCK-1 TAKE 1 PUMP-200"
+  force_for_job  | "FORCE"   | "PUMP-100 1 DRILL-1 WO-41 TAKE 1 PUMP-200"
+  to_truck_1     | "MOVE"    | "TRUCK-1"
+  to_truck_2     | "MOVE"    | "TRUCK-2"
+  to_job         | "MOVE"    | "DRILL-1 WO-41"
+  to_nowhere     | "MOVE"    | "TRUCK-9"
+  release        | "RELEASE" | ""
+}
+
+type Errands = List<Errand> where it.size <= 6
+
+fn Errand.request(self, tag: Int, name: Str) -> Text { "{@verb} {tag} {name} {@rest}" }
+
+test "requests about one hold do just what they'd do if each waited for the last" (
+  errands: Errands,
+) {
+  set_time_limit(120s)
+  with_holds(() => {
+    requests = List.filled_by(errands.size, at => errands[at].request(at, "H1"))
+    var desk = Desk(example_mine()), expected = List<Text>()
+    for request in requests { expected.push(desk.ask(request).lines()[0]) }
+
+    set_disk_fault(:slow(200ms), optional: true)
+    expect send_together(requests).sorted() == expected.sorted()
+    for _ in 0..2 {
+      expect send("b", "HOLDS t PUMP-200") == desk.ask("HOLDS t PUMP-200")
+      restart()
+    }
+  })
+}
+
+test "only requests to change the same hold wait behind its moves, however many there are" {
+  with_holds(() => {
+    expect send("a", hold_for_truck).starts_with("OK ")
+    set_disk_fault(:slow(10s))
+    for number in 0..each(3, 100) {
+      _ = write_bytes("a", "MOVE {number} H1 TRUCK-{2 - number % 2}", 0s)
+    }
+
+    expect send("b", "HOLDS t PUMP-200") == pump_is_on("TRUCK-1")
+    expect send("b", "FIND t PUMP-300 1 TRUCK-1").starts_with("OK t ")
+    set_disk_fault(:ok)
+    wait(30s)
   })
 }
