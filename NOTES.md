@@ -93,7 +93,8 @@
   no need that counts, or they can all still be met. So `moved` can be trusted, with no `END` line.
 - A move to where the hold is already succeeds whatever the records say now. It saves nothing, so it
   doesn't settle a different move that was `not_saved`.
-- Moves are made in the order that they arrive, so a late copy of an earlier one can move a hold back.
+- Requests to change the same hold take effect in the order that they arrive, repeats included, so a
+  late copy of an earlier move can move it back. `FIND` and `HOLDS` don't wait behind them.
 - A folder whose holds are damaged, or that another server is using, also means exit 2.
 - `drawn` may repeat a name. Without `--holds`, it has no effect.
 - The file is also refused for an unknown or repeated field, a repeated job id, an unlisted machine,

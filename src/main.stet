@@ -10,13 +10,15 @@ import serving
 import settings
 import tasks
 import ./hold_folder
+import ./inbox { Datagram, Inbox, Started, Unanswered }
 import ./keeper { Backlog, Latest, Turn, Version, Waiting }
 import ./protocol
 import ./storeroom
 
 const reload_interval = 2s
 
-// Further datagrams wait in the system's buffer, which drops them when it's full.
+// This many changes are worked on at once, and as many other requests. Further changes wait in the
+// inbox, and the rest in the system's buffer, which drops them when it's full.
 const max_requests_at_once = 64
 
 data Options is cli.Cli {
@@ -41,12 +43,16 @@ fn follow_file(file: Path, folder: Path?) {
   }
 }
 
-data Datagram { sender: net.Peer, bytes: List<u8> }
-
+// A request to change a hold goes to the inbox at once, before a later one can be received.
 fn next_datagram(socket: net.Socket) -> tasks.Next<Datagram> {
   var bytes = List<u8>()
   match Udp.receive(socket, edit bytes, protocol.max_request_size) {
-    :ok(_, sender) => :ok(Datagram { sender, bytes })
+    :ok(_, sender) => {
+      datagram = Datagram { sender, bytes }
+      name = protocol.hold_to_change(datagram.bytes) else return :ok(datagram)
+      Inbox.add(name, datagram)
+      :not_yet
+    }
     :refused | :timed_out => :not_yet
     :closed | :canceled | :malformed => :done
   }
@@ -62,12 +68,23 @@ fn handle_datagram(socket: net.Socket, datagram: Datagram, folder: Path?) {
 // Gives each datagram a task of its own. Returns true if it was canceled, and false if the socket
 // failed.
 fn serve(socket: net.Socket, folder: Path?) -> Bool {
-  tasks.workers<Datagram>(
-    max_tasks: max_requests_at_once,
-    limits: tasks.request_limits,
-    () => next_datagram(socket),
-    datagram => handle_datagram(socket, datagram, folder),
-  )
+  with Inbox = Unanswered {} {
+    tasks.cancel_when(
+      () => tasks.workers<Datagram>(
+        max_tasks: max_requests_at_once,
+        limits: tasks.request_limits,
+        () => next_datagram(socket),
+        datagram => handle_datagram(socket, datagram, folder),
+      ),
+      () => tasks.workers<Started>(
+        max_tasks: max_requests_at_once,
+        limits: tasks.request_limits,
+        () => inbox.wait_for_next(),
+        started => handle_datagram(socket, started.datagram, folder),
+      ),
+    )
+  }
+
   tasks.is_canceled()
 }
 

@@ -701,13 +701,15 @@ test "only requests to change the same hold wait behind its moves, however many 
   with_holds(() => {
     expect send("a", hold_for_truck).starts_with("OK ")
     set_disk_fault(:slow(10s))
-    for number in 0..each(3, 100) {
+    for number in 0..each(3, 201) {
       _ = write_bytes("a", "MOVE {number} H1 TRUCK-{2 - number % 2}", 0s)
     }
 
     expect send("b", "HOLDS t PUMP-200") == pump_is_on("TRUCK-1")
     expect send("b", "FIND t PUMP-300 1 TRUCK-1").starts_with("OK t ")
+    expect send("b", "RELEASE t H2") == "ERROR t unknown_hold\n"
     set_disk_fault(:ok)
     wait(30s)
+    expect send("b", "HOLDS t PUMP-200") == pump_is_on("TRUCK-2")
   })
 }

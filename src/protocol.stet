@@ -4,9 +4,9 @@ import ./combination { Fit }
 import ./effort { Limits, a_search_gave_up }
 import ./finder { Answer, Option, Question }
 import ./forecast { Shortage }
-import ./holding
+import ./holding { HoldRequest }
 import ./holds { Change, Place }
-import ./moving
+import ./moving { MoveRequest }
 import ./parts { Name, Quantity }
 import ./schedule { Need }
 import ./storeroom { Storeroom }
@@ -147,8 +147,13 @@ pub fn lay_out(room: Storeroom, tag: Name, answer: Answer) -> Page? {
   Page { text: reply + end_line, shown, end_line }
 }
 
-fn reply_to_find(room: Storeroom, tag: Name, words: [Str], today: Date, limits: Limits) -> Reply {
-  question = parse_question(words) else return refusal(tag, "bad_request")
+fn reply_to_find(
+  room: Storeroom,
+  tag: Name,
+  question: Question,
+  today: Date,
+  limits: Limits,
+) -> Reply {
   answer = finder.answer(room, question, today, limits) catch why { return refusal(tag, why.name) }
   page = lay_out(room, tag, answer) else return refusal(tag, "reply_too_large")
   Reply { tag, text: page.text }
@@ -175,6 +180,43 @@ spec fn is_request(datagram: [u8]) -> Bool {
     and datagram.size <= 512
   is_long = (words[0] == "HOLD" or words[0] == "FORCE") and datagram.size <= 1400
   (is_short or is_long) and words[1].size <= 64 and every byte in words[1] { '!' <= byte <= '~' }
+}
+
+type Request = find(Question) | hold(HoldRequest) | holds(Name) | release(Name) | move(MoveRequest)
+
+// Reads the words that follow the tag.
+fn parse_request(verb: Verb, words: [Str]) -> Request? {
+  match verb {
+    :find => :find(try parse_question(words))
+    :hold | :force => :hold(try holding.parse_request(words, is_forced: verb is :force))
+    :holds => :holds(try parse_name(words))
+    :release => :release(try parse_name(words))
+    :move => :move(try moving.parse_request(words))
+  }
+}
+
+// It has no `request` if that isn't well-formed.
+data Message { verb: Verb, tag: Name, request: Request? }
+
+fn parse_message(datagram: [u8]) -> Message? {
+  text = datagram.utf8_lossy()
+  words = text.words().list()
+  [verb_word, tag_word, ..] = words[..] else return none
+  verb = try Verb.all.first_where(verb => verb.word == verb_word)
+  tag = try Name.of(tag_word)
+  if datagram.size > verb.max_size { return none }
+
+  Message { verb, tag, request: parse_request(verb, words[2..]) }
+}
+
+// Returns the name of the hold that a well-formed request asks to make, move or release.
+pub fn hold_to_change(datagram: [u8]) -> Name? {
+  match try parse_message(datagram)?.request {
+    :hold(request) => request.name
+    :move(request) => request.name
+    :release(name) => name
+    :find(_) | :holds(_) => none
+  }
 }
 
 // Returns none for a datagram that isn't a request. No reply begins as a request does, so a forged
@@ -205,32 +247,15 @@ pub fn reply_to(
   claim terminates
   claim never panics
 
-  text = datagram.utf8_lossy()
-  words = text.words().list()
-  [verb_word, tag_word, ..] = words[..] else return none
-  verb = try Verb.all.first_where(verb => verb.word == verb_word)
-  tag = try Name.of(tag_word)
-  if datagram.size > verb.max_size { return none }
+  Message { verb, tag, request } = try parse_message(datagram)
   if verb is not :find and not keeps_holds { return refusal(tag, "holds_off") }
 
-  match verb {
-    :find => reply_to_find(room, tag, words[2..], today, limits)
-    :hold | :force => {
-      request = holding.parse_request(words[2..], is_forced: verb is :force)
-        else return refusal(tag, "bad_request")
-      holding.reply_to_hold(room, tag, request, today, limits)
-    }
-    :holds => {
-      part = parse_name(words[2..]) else return refusal(tag, "bad_request")
-      holding.reply_to_holds(room, tag, part)
-    }
-    :release => {
-      name = parse_name(words[2..]) else return refusal(tag, "bad_request")
-      holding.reply_to_release(room.holds, tag, name)
-    }
-    :move => {
-      request = moving.parse_request(words[2..]) else return refusal(tag, "bad_request")
-      moving.reply_to_move(room, tag, request, today, limits)
-    }
+  match request {
+    none => refusal(tag, "bad_request")
+    some(:find(question)) => reply_to_find(room, tag, question, today, limits)
+    some(:hold(asked)) => holding.reply_to_hold(room, tag, asked, today, limits)
+    some(:holds(part)) => holding.reply_to_holds(room, tag, part)
+    some(:release(name)) => holding.reply_to_release(room.holds, tag, name)
+    some(:move(asked)) => moving.reply_to_move(room, tag, asked, today, limits)
   }
 }
