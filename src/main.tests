@@ -713,3 +713,20 @@ test "only requests to change the same hold wait behind its moves, however many 
     expect send("b", "HOLDS t PUMP-200") == pump_is_on("TRUCK-2")
   })
 }
+
+// ## After not_saved
+
+// The new file is synced and renamed, and then the folder's sync fails.
+const folder_sync_fails = scenarios.DiskFault.error_after(1)
+
+test "a move that got OK after a refused one outlasts a kill" {
+  with_holds(() => {
+    expect send("a", hold_for_truck).starts_with("OK ")
+    set_disk_fault(folder_sync_fails)
+    expect send("a", "MOVE t H1 TRUCK-2") == "ERROR t not_saved\n"
+    set_disk_fault(:ok)
+    expect send("a", "MOVE t H1 TRUCK-1") == h1_is_moved
+    restart()
+    expect send("a", "HOLDS t PUMP-200") == pump_is_on("TRUCK-1")
+  })
+}
