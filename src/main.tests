@@ -5,7 +5,7 @@ import server/scenarios {
   reload_config, remove_file, run_command, send_sigterm, udp_connect_to, wait, write_bytes,
   write_file,
 }
-import ./desk { Desk, wo41_is_short }
+import ./desk { Desk, desk_after, wo41_is_short }
 import ./samples {
   date, example_mine, h1_is_held, h1_is_moved, hold_for_truck, hold_for_wo41, hold_h1,
 }
@@ -728,5 +728,54 @@ test "a move that got OK after a refused one outlasts a kill" {
     expect send("a", "MOVE t H1 TRUCK-1") == h1_is_moved
     restart()
     expect send("a", "HOLDS t PUMP-200") == pump_is_on("TRUCK-1")
+  })
+}
+
+table DiskState       | fault: scenarios.DiskFault {
+  working             | :ok
+  full                | :full
+  not_syncing         | :error
+  not_syncing_folders | folder_sync_fails
+}
+
+data Attempt { errand: Errand, is_for_h1: Bool, disk: DiskState }
+
+type Attempts = List<Attempt> where it.size <= 8
+
+fn line_about(name: Str, holders: Str) -> Text? {
+  holders.lines().first_where(line => line.starts_with("HOLD {name} "))
+}
+
+test "however the disk fails, a restart finds a hold as the last reply left it, unless that was not_saved" (
+  attempts: Attempts,
+  loses_power: Bool,
+) {
+  set_time_limit(120s)
+  with_holds(() => {
+    var desk = desk_after([hold_for_truck]), unsettled = Set<Text>()
+    expect send("a", hold_for_truck).starts_with("OK ")
+    for tag, attempt in attempts {
+      name = if attempt.is_for_h1 { "H1" } else { "H2" }
+      request = attempt.errand.request(tag, name)
+      set_disk_fault(attempt.disk.fault, optional: true)
+      reply = send("a", request)
+      if reply == "ERROR {tag} not_saved\n" {
+        expect attempt.disk is not :working
+        unsettled.add(name)
+      } else {
+        expect reply == desk.ask(request)
+        unsettled.swap_remove(name)
+      }
+    }
+
+    if loses_power { power_loss() } else { kill() }
+    set_disk_fault(:ok)
+    start([])
+    (found, expected) = (send("a", "HOLDS t PUMP-200"), desk.ask("HOLDS t PUMP-200"))
+    for name in ["H1", "H2"] {
+      if unsettled.has(name) { continue }
+      expect line_about(name, found) == line_about(name, expected)
+      expect send("a", "RELEASE t {name}") == desk.ask("RELEASE t {name}")
+    }
   })
 }
