@@ -33,6 +33,8 @@
 14. A move that I was told of survives the server being killed.
 15. A hold never counts as supplying more than its parts that are really in stock can make up on its
     machine.
+16. A hold is where my latest request to arrive and get `OK` put it, after a restart too, unless a
+    later `not_saved` is still unsettled.
 
 ## Other rules
 - `FIND` takes nothing. Two handhelds can be offered the same unit until it's held or the file is
@@ -77,7 +79,9 @@
   first line doesn't count toward that room. If two options have one pick list, the first is held.
 - A `TAKE`'s count is 1 to 1,000,000,000, or else it's a `bad_request`. Anything may be named `TAKE`.
 - After `not_saved`, the server goes on as if it hadn't been asked. But if the disk took the change
-  and then failed, a restart before the next save may find it made. Asking again settles it.
+  and then failed, a restart before the next save may find it made. The next well-formed request to
+  change that hold settles it, even one that's refused or changes nothing: a restart finds the hold as
+  that reply left it. Until some save has succeeded, such a request gets `not_saved` again.
 - A move is judged by the hold's own pick list, which has to make up its quantity on the new machine
   by today's records. It may have adapters to spare, `FIND` needn't still offer it, and the records
   may have fewer of its parts than are held.
@@ -91,8 +95,7 @@
 - A move leaves a job shorter if any need that counts would lack more than it does just before, once
   what's free is shared out afresh. If a search for that gives up, the move is only made if it changes
   no need that counts, or they can all still be met. So `moved` can be trusted, with no `END` line.
-- A move to where the hold is already succeeds whatever the records say now. It saves nothing, so it
-  doesn't settle a different move that was `not_saved`.
+- A move to where the hold is already succeeds whatever the records say now.
 - Requests to change the same hold take effect in the order that they arrive, repeats included, so a
   late copy of an earlier move can move it back. `FIND` and `HOLDS` don't wait behind them.
 - A folder whose holds are damaged, or that another server is using, also means exit 2.

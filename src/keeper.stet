@@ -1,11 +1,11 @@
 // Keeps the storeroom that requests are answered from. Changes to it take turns, and each is saved
-// before anyone sees it. A request that changes nothing never waits for a turn.
+// before anyone sees it. A request that has nothing to save never waits for a turn.
 import cores
 import semaphore
 import settings
 import time
 import ./hold_folder
-import ./holds { Change }
+import ./holds { Change, Holds }
 import ./parts { Name }
 import ./protocol { Reply }
 import ./storeroom { Storeroom }
@@ -24,6 +24,18 @@ fn Version.get(self) -> Version { self }
 fn Version.set(edit self, take room: Frozen<Storeroom>) {
   self = Version { room, number: @number + 1 }
 }
+
+// The holds that the disk may not have as Latest does, since a save that fails may still have
+// replaced the file.
+pub shared port Unsettled = Names { has, add, clear }
+
+pub data Names { names: Set<Name> = Set() }
+
+fn Names.has(self, name: Name) -> Bool { @names.has(name) }
+
+fn Names.add(edit self, name: Name) { @names.add(name) }
+
+fn Names.clear(edit self) { @names.clear() }
 
 pub shared port Waiting = Backlog { get, add, clear }
 
@@ -53,13 +65,24 @@ pub fn restore(room: Storeroom, folder: Path) -> Storeroom fails settings.Invali
   room.with_holds(holds)
 }
 
+// The file is replaced whole, so a save that succeeds settles every hold.
+fn settle(holds: Holds, folder: Path) -> Bool {
+  claim before Unsettled.clear() { hold_folder.save(_, holds) returned true }
+  claim result == (Unsettled.clear called)
+
+  if not hold_folder.save(folder, holds) { return false }
+
+  Unsettled.clear()
+  true
+}
+
 // Returns false, and leaves Latest alone, if the change couldn't be saved.
 fn commit(room: Storeroom, change: Change, folder: Path) -> Bool {
   claim before Latest.set(next) { hold_folder.save(_, next.holds) returned true }
   claim result == (Latest.set called)
 
   next = cores.compute(() => Frozen.of(room.after(change))) else return false
-  if not hold_folder.save(folder, next.holds) { return false }
+  if not settle(next.holds, folder) { return false }
 
   Latest.set(next)
   true
@@ -72,11 +95,13 @@ fn decide(room: Storeroom, datagram: [u8], keeps_holds: Bool) -> Reply? {
 }
 
 // Returns the reply to a datagram, if it gets one, once any change that it reports has been made.
+// Calls about the same hold mustn't overlap, which the inbox sees to.
 pub fn respond(datagram: [u8], holds_folder: Path?) -> Text? {
   seen = Latest.get()
   var reply = try decide(seen.room.value, datagram, keeps_holds: holds_folder is not none)
   folder = holds_folder else return reply.text
-  if reply.change is none { return reply.text }
+  name = protocol.hold_to_change(datagram) else return reply.text
+  if reply.change is none and not Unsettled.has(name) { return reply.text }
 
   semaphore.with_permit(Turn, () => {
     latest = Latest.get()
@@ -84,12 +109,14 @@ pub fn respond(datagram: [u8], holds_folder: Path?) -> Text? {
       reply = try decide(latest.room.value, datagram, keeps_holds: true)
     }
 
-    change = reply.change else return some(reply.text)
-    if commit(latest.room.value, change, folder) {
-      reply.text
+    is_saved = if reply.change is some(change) {
+      Unsettled.add(name)
+      commit(latest.room.value, change, folder)
     } else {
-      protocol.refusal(reply.tag, "not_saved").text
+      not Unsettled.has(name) or settle(latest.room.holds, folder)
     }
+
+    some(if is_saved { reply.text } else { protocol.refusal(reply.tag, "not_saved").text })
   }) catch _ {
     none  // The server is stopping.
   }

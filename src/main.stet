@@ -11,7 +11,7 @@ import settings
 import tasks
 import ./hold_folder
 import ./inbox { Datagram, Inbox, Started, Unanswered }
-import ./keeper { Backlog, Latest, Turn, Version, Waiting }
+import ./keeper { Backlog, Latest, Names, Turn, Unsettled, Version, Waiting }
 import ./protocol
 import ./storeroom
 
@@ -102,7 +102,9 @@ fn main() -> u8 {
   _serving = serving.begin()
   socket = net.listen_udp(address.host, address.port)
   Console.line("listening on {address}")
-  with Latest = Version { room: Frozen.of(room) }, Turn = semaphore.Semaphore.new(1) {
+  with Latest = Version { room: Frozen.of(room) },
+      Turn = semaphore.Semaphore.new(1),
+      Unsettled = Names {} {
     was_told_to_stop = tasks.cancel_when(
       () => serve(socket, folder),
       () => {

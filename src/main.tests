@@ -317,8 +317,10 @@ test "a change that can't be saved isn't made, and can be asked for again" {
 
     set_disk_fault(fault)
     for _ in 0..2 { expect send("a", "RELEASE t H1") == "ERROR t not_saved\n" }
-    expect send("a", hold_h1) == h1_is_held
+    expect send("a", hold_h1) == "ERROR t not_saved\n"
+    expect send("a", "HOLDS t FLANGE-7") == h1_has_the_flanges
     set_disk_fault(:ok)
+    expect send("a", hold_h1) == h1_is_held
     expect send("a", "RELEASE t H1") == "OK t released H1\n"
   })
 }
@@ -519,8 +521,10 @@ test "a move that can't be saved isn't made, and can be asked for again" {
       expect send("a", "MOVE t H1 TRUCK-2") == "ERROR t not_saved\n"
     }
 
-    expect send("a", hold_h1) == h1_is_held
+    expect send("a", hold_h1) == "ERROR t not_saved\n"
+    expect send("a", "HOLDS t FLANGE-7") == h1_has_the_flanges
     set_disk_fault(:ok)
+    expect send("a", hold_h1) == h1_is_held
     expect send("a", "MOVE t H1 TRUCK-2") == h1_is_moved
     expect send("a", "HOLDS t FLANGE-7") == flanges_are_on_truck_2
   })
@@ -728,6 +732,27 @@ test "a move that got OK after a refused one outlasts a kill" {
     expect send("a", "MOVE t H1 TRUCK-1") == h1_is_moved
     restart()
     expect send("a", "HOLDS t PUMP-200") == pump_is_on("TRUCK-1")
+  })
+}
+
+test "a refusal settles a hold too, even after new records, and only that hold's requests need the disk" {
+  (request, error) = each((hold_for_truck, "would_not_last"), ("RELEASE t H1", "unknown_hold"))
+  with_holds(() => {
+    set_disk_fault(folder_sync_fails)
+    expect send("a", hold_for_truck) == "ERROR t not_saved\n"
+    export(with_pumps(0, 1))
+    expect send("a", request) == "ERROR t not_saved\n"
+    expect send("a", "MOVE t H1") == "ERROR t bad_request\n"
+    expect send("a", "RELEASE t H2") == "ERROR t unknown_hold\n"
+
+    for fault in [scenarios.DiskFault.ok, scenarios.DiskFault.full] {
+      set_disk_fault(fault, optional: true)
+      expect send("a", request) == "ERROR t {error}\n"
+    }
+
+    set_disk_fault(:ok)
+    restart()
+    expect send("a", "HOLDS t PUMP-200") == "OK t stock 1 held 0\nEND\n"
   })
 }
 

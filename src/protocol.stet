@@ -242,6 +242,14 @@ pub fn reply_to(
 
   claim if result?.change is some(change) { keeps_holds and room.allows(change) }
 
+  // A request only changes the hold that it waited in line for.
+  claim if result?.change is some(change) {
+    hold_to_change(datagram) is some(named) and match change {
+      :add(changed, _) | :move(changed, _) => changed == named
+      :end(names) => names == [named]
+    }
+  }
+
   // Whatever the records are, a request gets a reply.
   claim (result is not none) == is_request(datagram)
   claim terminates
