@@ -4,8 +4,9 @@ import net
 import tasks
 import ./parts { Name }
 
-// Any more are dropped, as the system's buffer would drop them, and the handheld asks again.
-const max_waiting = 1024
+// This is more than the socket's buffer holds. Any more are dropped, as they would be there, and the
+// handheld asks again.
+const max_waiting = 4096
 
 const changed = tasks.Notify.new()
 
