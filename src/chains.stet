@@ -16,6 +16,7 @@ pub data Chain { links: List<Link>, count: Count }
 
 pub fn Chain.new(fit: Fit, records: [Replacement]) -> Chain {
   proved require every step in fit.route.steps { step.record < records.size }
+  claim never panics
 
   links =
     fit.route.steps.map(step => Link { part: step.part, adapters: records[step.record].adapters })

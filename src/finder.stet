@@ -265,6 +265,9 @@ pub fn answer(
   }
 
   claim if succeeds { result.was_cut_short == a_search_gave_up() } else { not a_search_gave_up() }
+  claim if succeeds and not result.was_cut_short {
+    every need in now.needs { not room.may_overstate(need) }
+  }
 
   claim if succeeds {
     is_next_delivery(result.next_delivery, room.records.deliveries, today)

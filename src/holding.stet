@@ -107,6 +107,10 @@ pub fn reply_to_hold(
   }
 
   lines = protocol.option_lines(room, 1, option) + page.end_line
+  prove every fit in option.combination.fits {
+    every step in fit.route.steps { step.record < room.records.replacements.size }
+  }
+
   granted_by = option.combination.fits.map(fit => Chain(fit, room.records.replacements))
   hold = Hold { question, picks, lines, granted_by }
   Reply { tag, text: held_lines(tag, name, lines), change: :add(name, hold) }

@@ -71,6 +71,7 @@ pub spec fn Holds.follow(self, earlier: Holds, change: Change) -> Bool {
             and after.question
               == Question { ..before.question, machine: place.machine, job: place.job }
             and identical(after.picks, before.picks)
+            and identical(after.granted_by, before.granted_by)
             and after.lines is none
         } else {
           identical(@standing.get(name), earlier.standing.get(name))
@@ -123,6 +124,12 @@ pub fn Holds.take_shares(self, edit stock: Stock) -> List<Stock> {
     every part: Name { (share.get(part) else 0) == @share_of(at, part, old stock) }
   }
 
+  // No unit is in two shares, or in a share and on the shelf.
+  claim every part: Name {
+    result.sum(share => share.get(part) else 0) + (stock.get(part) else 0)
+      == ((old stock).get(part) else 0)
+  }
+
   var shares = List<Stock>()
   holds = @standing.values()
   for done, hold in holds {
@@ -134,6 +141,11 @@ pub fn Holds.take_shares(self, edit stock: Stock) -> List<Stock> {
     invariant shares.size == done
     invariant every at, share in shares {
       every part: Name { (share.get(part) else 0) == @share_of(at, part, old stock) }
+    }
+
+    invariant every part: Name {
+      shares.sum(share => share.get(part) else 0) + (stock.get(part) else 0)
+        == ((old stock).get(part) else 0)
     }
 
     shares.push(take_off(edit stock, hold.picks))

@@ -4,8 +4,8 @@ import net
 import tasks
 import ./parts { Name }
 
-// This is more than the socket's buffer holds. Any more are dropped, as they would be there, and the
-// handheld asks again.
+// This is more than the socket's buffer holds. Any more are dropped, as they would be there, and
+// the handheld asks again.
 const max_waiting = 4096
 
 const changed = tasks.Notify.new()

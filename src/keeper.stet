@@ -97,6 +97,16 @@ fn decide(room: Storeroom, datagram: [u8], keeps_holds: Bool) -> Reply? {
 // Returns the reply to a datagram, if it gets one, once any change that it reports has been made.
 // Calls about the same hold mustn't overlap, which the inbox sees to.
 pub fn respond(datagram: [u8], holds_folder: Path?) -> Text? {
+  // A change that's tried is unsettled until it's saved, and any reply about an unsettled hold
+  // needs a save first.
+  spec named = protocol.hold_to_change(datagram)
+  claim before commit(_, _, _) { named is some(tried) and Unsettled.add(tried) called }
+  claim if holds_folder is not none and named is some(asked) and result is some(text) {
+    text.ends_with(" not_saved\n")
+      or hold_folder.save returned true
+      or Unsettled.has(asked) returned false
+  }
+
   seen = Latest.get()
   var reply = try decide(seen.room.value, datagram, keeps_holds: holds_folder is not none)
   folder = holds_folder else return reply.text

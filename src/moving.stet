@@ -104,7 +104,10 @@ pub fn reply_to_move(
     after = room.after(change, limits)
     needs_before = competing_needs(room, hold.question.part, next_ship)
     needs_after = competing_needs(after, hold.question.part, next_ship)
-    needs_after == needs_before
+    changes_no_need = needs_after == needs_before
+      and not is_in_doubt(room, request.name, needs_before)
+      and not is_in_doubt(after, request.name, needs_after)
+    changes_no_need
       or Forecast(after, needs_after, limits).adds_no_shortage(Forecast(room, needs_before, limits))
   }
 
