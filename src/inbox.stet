@@ -15,30 +15,43 @@ pub data Datagram { sender: net.Peer, bytes: List<u8> }
 pub shared port Inbox = Unanswered { add, start_next, finish }
 
 pub data Unanswered {
-  waiting: List<(Name, Datagram)> = [],  // the oldest comes first
-  in_progress: Set<Name> = Set(),
+  ready: Deque<(Name, Datagram)> = Deque(),
+  // For each hold that has a request ready or started, the ones that arrived after it.
+  behind: Map<Name, Deque<Datagram>> = Map(),
+  waiting: Int = 0,  // how many haven't started
 }
 
 // The next request about this hold starts once this is dropped, even by a panic.
 pub unique type Started { name: Name, pub readonly datagram: Datagram } cleanup Inbox.finish(name)
 
-fn Unanswered.add(edit self, take name: Name, take datagram: Datagram) {
-  if @waiting.size >= max_waiting { return }
-
-  @waiting.push((name, datagram))
+fn Unanswered.make_ready(edit self, take name: Name, take datagram: Datagram) {
+  @ready.push_back((name, datagram))
   changed.wake_all()
 }
 
+fn Unanswered.add(edit self, name: Name, take datagram: Datagram) {
+  if @waiting >= max_waiting { return }
+
+  @waiting += 1
+  if edit @behind.get(name) is some(line) {
+    line.push_back(datagram)
+  } else {
+    @behind[name] = Deque()
+    @make_ready(name, datagram)
+  }
+}
+
 fn Unanswered.start_next(edit self) -> Started? {
-  at = try @waiting.find_where(((name, _)) => not @in_progress.has(name))
-  (name, datagram) = @waiting.remove(at)
-  @in_progress.add(name)
+  (name, datagram) = try @ready.pop_front()
+  @waiting -= 1
   Started { name, datagram }
 }
 
 fn Unanswered.finish(edit self, name: Name) {
-  @in_progress.swap_remove(name)
-  changed.wake_all()
+  match @behind[name].pop_front() {
+    some(datagram) => @make_ready(name, datagram)
+    none => { @behind.swap_remove(name) }
+  }
 }
 
 pub fn wait_for_next() -> tasks.Next<Started> { changed.wait_for_item(() => Inbox.start_next()) }

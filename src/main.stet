@@ -43,18 +43,20 @@ fn follow_file(file: Path, folder: Path?) {
   }
 }
 
-// A request to change a hold goes to the inbox at once, before a later one can be received.
+// Returns the next datagram that doesn't ask to change a hold. One that does goes to the inbox,
+// before a later one can be received. Returning `:not_yet` for it would pause the pool.
 fn next_datagram(socket: net.Socket) -> tasks.Next<Datagram> {
-  var bytes = List<u8>()
-  match Udp.receive(socket, edit bytes, protocol.max_request_size) {
-    :ok(_, sender) => {
-      datagram = Datagram { sender, bytes }
-      name = protocol.hold_to_change(datagram.bytes) else return :ok(datagram)
-      Inbox.add(name, datagram)
-      :not_yet
+  loop {
+    var bytes = List<u8>()
+    match Udp.receive(socket, edit bytes, protocol.max_request_size) {
+      :ok(_, sender) => {
+        datagram = Datagram { sender, bytes }
+        name = protocol.hold_to_change(datagram.bytes) else return :ok(datagram)
+        Inbox.add(name, datagram)
+      }
+      :refused | :timed_out => return :not_yet
+      :closed | :canceled | :malformed => return :done
     }
-    :refused | :timed_out => :not_yet
-    :closed | :canceled | :malformed => :done
   }
 }
 

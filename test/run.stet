@@ -142,6 +142,18 @@ fn check_that_a_repeat_keeps_its_place(port: net.Port) {
   check_request(port, "MOVE b H1 TRUCK-2", "OK b moved H1\n")
   check_next_reply(repeat, "OK a moved H1\n")
   check_request(port, "HOLDS t PUMP-200", "OK t stock 2 held 1\nHOLD H1 1 TRUCK-2\nEND\n")
+
+  // More slow moves than the inbox has room for. HOLDS shouldn't wait while they're read.
+  start = Clock.monotonic()
+  for _ in 0..200 {
+    for _ in 0..50 {
+      for place in ["M J0", "TRUCK-1"] { _ = Udp.write(first, "MOVE a H1 {place}") }
+    }
+
+    check_request(port, "HOLDS t PUMP-200", "OK t stock 2 held 1\n")
+  }
+
+  if Clock.monotonic() - start > 10s { panic("HOLDS waited behind the moves") }
   stop_server(server)
 }
 
