@@ -1,12 +1,7 @@
 # Notes
 
 ## Open questions about the spec
-- Should there be a way to force a move? One that would leave any job shorter, the hold's old job
-  included, is `would_not_last`, by rule 10. So giving one job's last part to another still takes a
-  `RELEASE` and a new hold, and another handheld can come between them.
-- Should a hold be able to move to a machine that its pick list isn't valid for, or that needs an
-  adapter which it lacks? That's `not_offered` now, by rules 2 and 3. Otherwise a job could count as
-  supplied by parts that it can't use.
+None.
 
 ## Rules that must always hold
 1. A one-way replacement is never used in reverse.
@@ -24,7 +19,8 @@
    give.
 9. No unit is promised twice. A hold is only granted from free units, however requests race, repeat
    or arrive late.
-10. `HOLD` never leaves a job shorter than it was, and nor does `MOVE`. Only `FORCE` can.
+10. `HOLD` never leaves a job shorter than it was, and nor does `MOVE`. `FORCE` can, and so can `RELEASE`,
+    which never warns or refuses for a job's sake.
 11. A hold that I was told of stands until it's released or drawn, and never comes back after that,
     across restarts too.
 12. Every answer is the one that the records would give if updated for all standing holds, and rules
@@ -110,6 +106,7 @@ The owner has decided these:
   memory, or on a record's size.
 - `"machines": null` means any machine.
 - A part may be named `with`.
+- A move can't be forced, and one that doesn't suit is `not_offered`.
 - New records wait until the names that they end can be saved.
 - A hold comes off a job's need only while the records have that job on the hold's machine. Otherwise
   it still stands, and its pick list still comes off the stock.

@@ -79,17 +79,36 @@ This holds the first option above:
 
     HOLD 18 H1 PUMP-100 2 TRUCK-1 TAKE 2 FLANGE-7 TAKE 2 PUMP-300
 
-While a hold stands, its pick list comes off the stock in every answer, and its quantity off the need
-of the job that it names, as long as the records have that job on the hold's machine. Asking for it
-again gets the original reply, unless it has moved. It ends when it's released, or when the records
-list it as `drawn`, and its name can then never be used again.
+While a hold stands, its whole pick list comes off the stock in every answer. Asking for it again gets
+the original reply, unless it has moved. It ends when it's released, or when the records list it as
+`drawn`, and its name can then never be used again. `RELEASE` never warns or refuses for a job's sake.
+
+A hold supplies the job that it names, as long as the records have that job on the hold's machine. The
+records' stock of each part, adapters included, goes to all the standing holds, oldest first, each up
+to its pick list's count. What comes off the job's need is as many units as that share can make up on
+that machine by today's records, up to the hold's quantity. So a hold whose parts are gone, or no longer
+suit, supplies nothing until they're back. If a search for those units gives up, only the ones that it
+found count, and a `FIND` that rests on it says `END incomplete`.
 
 `MOVE` gives a standing hold that machine and that job, or no job if none is named. It keeps its name,
 part, quantity, pick list and place in `HOLDS`, and its parts are never free in between. The pick list
 has to suit the new machine, adapters included, so H1 above can move to TRUCK-2 but not to DRILL-1.
 Nor may a move leave any job shorter, including the one that the hold was for. It can't be forced.
+A hold can move while some of its parts are missing.
 
-A refusal changes nothing, and has the first of these errors that applies.
+A hold always suits a machine for which the replacements that it was granted by are all still valid,
+with the same adapters, and it then counts in full if its parts are all there. Any other hold is left
+to a search, and so is one that an older server saved. That search can give up, mostly on a mix of
+three or more routes, so such a hold may be refused a move that suits it, or count for too little.
+
+Requests to change the same hold take effect in the order that they arrive, repeats included. So a copy
+of an earlier move that arrives late may still move the hold back. `FIND` and `HOLDS` don't wait behind
+them. If 4,096 changes are waiting, a further one gets no reply, and has to be sent again.
+
+A refusal changes nothing, and has the first of these errors that applies. But after `not_saved`, a
+restart may find that change made, until the next well-formed request to change that hold settles it.
+A restart then finds the hold as that reply left it. While the disk can't ensure that, the reply is
+`not_saved` again, in place of `OK` or any other error.
 
 | Error | Meaning |
 |-|-|
@@ -104,8 +123,8 @@ A refusal changes nothing, and has the first of these errors that applies.
 
 `--holds DIR` names the folder that keeps them, in holds.json. It's created if it's missing, and if it
 can't be read or written at startup, the server exits with 2. Once a reply says `OK`, that hold,
-move or release survives a kill or a power cut. A folder from before `MOVE` still opens, but a server
-from before `MOVE` can't open one in which a moved hold stands.
+move or release survives a kill or a power cut. An older server's folder still opens, but an older
+server can't open one in which this one has saved a standing hold.
 
 ## The records file
 [example/mine.json](example/mine.json) has every field but `two_way` and `drawn`.
@@ -129,8 +148,7 @@ The proofs begin with the records and the question as they were read. They have 
 - An option or a move is judged against the planner's account of what each job can get now. That this
   is the most it could get is only tested.
 - No proof limits how often a search gives up.
-- A hold counts as supplying its job even if newer records no longer have its parts, or no longer
-  allow them on that machine. So neither `LASTS` nor `moved` protects that much of the job's need.
+- A hold is never counted for too much. That it's counted for all that it can supply is only tested.
 
 These are about the answer, before it's written out as text. In them, the shelf and the jobs' needs
 are what the holds leave.
@@ -172,10 +190,14 @@ These are about the reply's text.
   too long, whatever the records are, circles included. That work ends, and never panics. That it fits
   in a request's time and memory, and is then sent, is only tested.
 
-These are about holds, one request at a time. That changes take turns is only tested. So is that
-`OK` is said only when the hold really stands, has moved or has ended.
+These are about holds, one request at a time. That changes take turns, and in the order that they
+arrive, is only tested. So is that `OK` is said only when the hold really stands, has moved or has ended.
 - What's free is the records' stock less all the standing pick lists. A need is the records' need less
-  the quantities that are held for that job, machine and part. Neither goes below zero.
+  what the holds for that job, machine and part supply. Neither goes below zero.
+- A hold's share of a part is what the older holds leave of the records' stock, up to its pick list's
+  count. No unit is in two shares, or in a share and free.
+- A hold never counts as supplying more than its quantity, or than its share can make up, with every
+  adapter, by today's records for its machine.
 - A hold is only granted under an unused name and from free units, so it never takes the total that's
   held of a part past its stock.
 - It has the question and the pick list that were asked for. That's the pick list of an option in the
@@ -197,6 +219,9 @@ These are about holds, one request at a time. That changes take turns is only te
   it was, and an ended name stays ended. That new records and restarts do so too is only tested.
 - A request's change is put in use only after a save has succeeded. That `OK` waits for that too, and
   that the holds read back as they were, are only tested.
+- A hold is marked as unsettled before a request's change to it is saved. A well-formed request to
+  change a marked hold gets no reply but `not_saved` unless a save succeeds. That a restart then finds
+  the hold as that reply left it is only tested.
 
 ## What's only tested
 - That options are found when there are any, that a harmless one comes first, and that the warnings
@@ -215,10 +240,15 @@ These are about holds, one request at a time. That changes take turns is only te
 - That a job is offered its own share without a warning, even where a search gives up.
 - That an answer with holds is the one that an updated file would give, on 1,000 storerooms. On 2,000
   more, an option that `FIND` offers is held, and the model finds no job shorter after a `HOLD`.
-- That a move is made just when the model finds that the parts suit and no job is shorter, on 2,000
-  small storerooms. With limits of only a few steps, no move is made that the model refuses.
+- That a move is made just when the model finds that the parts suit and no job is shorter, on 3,000
+  small storerooms, a third of them with newer records. With limits of only a few steps, no move is
+  made that the model refuses.
+- That a hold supplies just what the model does under newer records, on 2,000 storerooms, and that an
+  answer says so if a hold's search gave up and changed it. On 2,000 more, a hold suits and counts in
+  full wherever the replacements that granted it are valid, however low the limits are.
 - That holds and moves are kept through races, kills, power cuts and a failing disk, and that a drawn
-  hold's parts come off just once. These run on a simulated machine.
+  hold's parts come off just once. These run on a simulated machine, as do random bursts of requests
+  about one hold, and random requests after `not_saved`.
 - The rest of the protocol's text, the file's checks, reloading and stopping.
 - Speed. With 100,000 parts in small, separate families and 20,000 jobs, a reply took about a
   millisecond at most, and the server held 100 MB. When one scarce kit linked most of those parts, a
@@ -227,14 +257,17 @@ These are about holds, one request at a time. That changes take turns is only te
   `SHORT` option takes a second search, which can double the time.
 - Speed with holds. 2,000 of them hardly slow `FIND`. Each change copies the stock and rewrites the
   whole holds file. With those 100,000 parts it took 13 ms, or 40 ms once 300,000 names had ended, and
-  a burst took the server to 210 MB. Changes go one at a time, and everything else waits too if 64 are
-  queued. A move took 14 ms, and a burst of 60 at a time took the server to 490 MB. One that changed
-  a need took a second where 20,000 jobs needed that part.
+  a burst took the server to 210 MB. Changes go one at a time. A move took 14 ms, and a burst of 60
+  at a time took the server to 490 MB. One that changed a need took a second where 20,000 jobs needed
+  that part.
+- What the holds supply is worked out at startup and for new records. When the searches for all 2,000
+  gave up, that took 15 seconds, during which changes wait and `FIND` uses the last records.
 
 ## The code
 In src/, **main** has the socket, **protocol** the text, and **storeroom** the file. **finder**
 answers a question. It gets chains of records from **routes**, mixes from **allocation** and its
 **planner**, the needs that count from **competition**, and warnings from **forecast**. The planner
 makes room for a unit in **search**. **holding** and **moving** decide the requests about **holds**,
-and **keeper** makes each change in its turn and saves it in **hold_folder**. src/proofs/ has the
-lemmas.
+which keep the **chains** that they were granted by, and **supply** works out what each one counts for.
+**inbox** keeps each hold's requests in order, and **keeper** makes each change in its turn and saves
+it in **hold_folder**. src/proofs/ has the lemmas.
