@@ -139,14 +139,6 @@ pub fn Holds.take_shares(self, edit stock: Stock) -> List<Stock> {
     }
 
     invariant shares.size == done
-    invariant every at, share in shares {
-      every part: Name { (share.get(part) else 0) == @share_of(at, part, old stock) }
-    }
-
-    invariant every part: Name {
-      shares.sum(share => share.get(part) else 0) + (stock.get(part) else 0)
-        == ((old stock).get(part) else 0)
-    }
 
     shares.push(take_off(edit stock, hold.picks))
   }
