@@ -1,7 +1,9 @@
 # Notes
 
 ## Open questions about the spec
-None.
+- Should a move to a job be allowed if the search for what the hold would supply gives up, and some job
+  in that family of parts is still short? It's `would_not_last` now, by rule 10, since the units that
+  weren't found might free a kit and cost another job its part.
 
 ## Rules that must always hold
 1. A one-way replacement is never used in reverse.

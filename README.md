@@ -182,9 +182,10 @@ are what the holds leave.
   and left short a counted need that still remains. Otherwise it `LASTS`.
 
 These are about the reply's text.
-- If any search gives up, the reply ends with `END incomplete`. The exceptions are `reply_too_large`, a
-  refused hold and any reply to a `MOVE`, which don't show it. That the planner never stops early
-  without saying so is only tested.
+- If any of a request's searches gives up, the reply ends with `END incomplete`. The exceptions are
+  `reply_too_large`, a refused hold and any reply to a `MOVE`, which don't show it. That it does so too
+  if it rests on a hold's search that gave up, and that the planner never stops early without saying
+  so, are only tested.
 - An answer is only too large if none of its options would fit in a datagram by itself.
 - A reply is worked out for every request that begins with one of the six words and a tag and isn't
   too long, whatever the records are, circles included. That work ends, and never panics. That it fits
@@ -210,9 +211,9 @@ arrive, is only tested. So is that `OK` is said only when the hold really stands
   already changes nothing, and gets the same reply.
 - A hold only moves if its pick list can make up its quantity, with every adapter, by records that are
   valid for the new machine.
-- A move leaves no counted need shorter by the planner's account, and is refused if a search gave up
-  and left that in doubt. That the free parts really cover that account is only tested, and so is
-  which error a refused move gets.
+- A move leaves no counted need shorter by the planner's account, and is refused if a search for the
+  jobs gave up and left that in doubt. The same for a hold's search is only tested. So is that the free
+  parts really cover that account, and which error a refused move gets.
 - Nothing proves that a suitable, harmless move is allowed. If a search gives up, one can be refused
   as `not_offered` or `would_not_last`.
 - `RELEASE` ends just the standing hold that it names. Granting or ending a hold leaves every other as

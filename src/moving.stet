@@ -121,14 +121,8 @@ pub fn reply_to_move(
 
   change = Change.move(name, place)
   ship = next_delivery(room.records.deliveries, today)
-  if not spares_every_job(
-    room,
-    room.after(change, limits),
-    name,
-    moved.question.part,
-    ship,
-    limits,
-  ) {
+  room_after = room.after(change, limits)
+  if not spares_every_job(room, room_after, name, moved.question.part, ship, limits) {
     return refusal(tag, "would_not_last")
   }
 
