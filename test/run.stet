@@ -1,45 +1,18 @@
 // Runs the built server on real sockets, with a large storeroom that also has the worst records:
 // a circle of 100,000, and 300 parts that all replace each other with adapters. It's then
-// killed with 2,000 holds standing, and again once some of them have moved. Last, a slow
-// move is repeated, which needs a search that takes real time.
+// killed with 2,000 holds standing, and again once some of them have moved.
 import exec
 import io
 import net
 import settings
 import tasks
+import ./harness { Mine, check_request, start_server, stop_server }
 
 const family_count = 20_000
 const circle_size = 100_000
 const tangle_size = 300
 const hold_count = 2000
 const move_count = 200
-
-// The entries of the file's three long lists.
-type Mine { stock: List<Text> = [], replacements: List<Text> = [], jobs: List<Text> = [] }
-
-fn Mine.add_part(edit self, part: Str, count: Int) { @stock.push("\"{part}\": {count}") }
-
-fn Mine.add_replacement(edit self, old_part: Str, new_part: Str, adapter: Str? = none) {
-  adapters = adapter.map(name => "\"{name}\": 1") else ""
-  @replacements.push(
-    "\{\"old_part\": \"{old_part}\", \"new_part\": \"{new_part}\", \"adapters\": \{{adapters}}}"
-  )
-}
-
-fn Mine.add_job(edit self, part: Str, count: Int) {
-  head = "\"id\": \"J{@jobs.size}\", \"machine\": \"M\", \"date\": \"2027-03-01\""
-  @jobs.push("\{{head}, \"parts\": \{\"{part}\": {count}}}")
-}
-
-// No ship is listed, so every job counts, whenever this runs.
-fn Mine.json(self) -> Text {
-  """
-    \{"as_of": "2027-01-07T06:00:00Z", "machines": ["M", "TRUCK-1", "TRUCK-2"], "deliveries": [],
-    "stock": \{{@stock.join(",")}},
-    "replacements": [{@replacements.join(",")}],
-    "jobs": [{@jobs.join(",")}]}
-    """
-}
 
 fn large_mine() -> Mine {
   var mine = Mine {}
@@ -68,93 +41,8 @@ fn large_mine() -> Mine {
   mine
 }
 
-fn send_from_new_socket(port: net.Port, request: Str) -> net.Socket {
-  :ok(socket) = Udp.connect("127.0.0.1", port) else panic("there's no socket")
-  if Udp.write(socket, request) is not :sent { panic("the request wasn't sent") }
-
-  socket
-}
-
-// Panics unless the socket's next reply has the expected text.
-fn check_next_reply(socket: net.Socket, expected: Str) {
-  var reply = List<u8>()
-  _ = tasks.limit_waits(30s, () => Udp.receive(socket, edit reply, 65_536))
-  if not reply.contains(expected) {
-    Log.line("expected {expected}, and got {reply.utf8_lossy()}")
-    panic("a reply is wrong or missing")
-  }
-}
-
-fn check_request(port: net.Port, request: Str, expected: Str) {
-  check_next_reply(send_from_new_socket(port, request), expected)
-}
-
 fn check_reply(port: net.Port, question: Str, expected: Str) {
   check_request(port, "FIND t {question}", expected)
-}
-
-fn start_server(port: net.Port, folder: Str = "holds") -> exec.Child {
-  program = Env.get("PROGRAM") else panic("PROGRAM isn't set")
-  command = exec.any_program(program, [
-    "--listen",
-    "127.0.0.1:{port}",
-    "--records",
-    "mine.json",
-    "--holds",
-    folder,
-  ])
-  :started(server) = exec.start(command, exec.Start { output: :pipe, error: :inherit })
-    else panic("the server didn't start")
-  if Exec.stream(server, :output)?.next() is none { panic("the server didn't start") }
-
-  server
-}
-
-fn stop_server(take server: exec.Child) {
-  if exec.stop(server, :term, 10s) is not :exited(0) { panic("the server didn't stop cleanly") }
-}
-
-// 20,000 jobs need one part that has 49 substitutes, so a move that changes a need is slow.
-fn crowded_mine() -> Mine {
-  var mine = Mine {}
-  mine.add_part("PUMP-100", 30_000)
-  mine.add_part("PUMP-200", 2)
-  mine.add_replacement("PUMP-100", "PUMP-200")
-  for i in 0..49 {
-    mine.add_part("SPARE-{i}", 1000)
-    mine.add_replacement("PUMP-100", "SPARE-{i}")
-  }
-
-  for _ in 0..=20_000 { mine.add_job("PUMP-100", 1) }
-
-  mine
-}
-
-fn check_that_a_repeat_keeps_its_place(port: net.Port) {
-  io.save("mine.json", crowded_mine().json())
-  server = start_server(port, "crowded-holds")
-  check_request(port, "HOLD t H1 PUMP-100 1 M J0 TAKE 1 PUMP-200", "OK t held H1\n")
-
-  first = send_from_new_socket(port, "MOVE a H1 TRUCK-1")
-  _ = tasks.sleep(250ms)
-  repeat = send_from_new_socket(port, "MOVE a H1 TRUCK-1")
-  check_next_reply(first, "OK a moved H1\n")
-  check_request(port, "MOVE b H1 TRUCK-2", "OK b moved H1\n")
-  check_next_reply(repeat, "OK a moved H1\n")
-  check_request(port, "HOLDS t PUMP-200", "OK t stock 2 held 1\nHOLD H1 1 TRUCK-2\nEND\n")
-
-  // More slow moves than the inbox has room for. HOLDS shouldn't wait while they're read.
-  start = Clock.monotonic()
-  for _ in 0..200 {
-    for _ in 0..50 {
-      for place in ["M J0", "TRUCK-1"] { _ = Udp.write(first, "MOVE a H1 {place}") }
-    }
-
-    check_request(port, "HOLDS t PUMP-200", "OK t stock 2 held 1\n")
-  }
-
-  if Clock.monotonic() - start > 10s { panic("HOLDS waited behind the moves") }
-  stop_server(server)
 }
 
 fn main() {
@@ -206,5 +94,4 @@ fn main() {
   })
 
   stop_server(after_moves)
-  check_that_a_repeat_keeps_its_place(port)
 }
