@@ -272,3 +272,6 @@ makes room for a unit in **search**. **holding** and **moving** decide the reque
 which keep the **chains** that they were granted by, and **supply** works out what each one counts for.
 **inbox** keeps each hold's requests in order, and **keeper** makes each change in its turn and saves
 it in **hold_folder**. src/proofs/ has the lemmas.
+
+The scripts in test/ run the built server. slow/many_holds.stet is too slow for the gate. Build it, and
+run it in an empty folder, with the server's path in `PROGRAM` and a free port in `PORT`.

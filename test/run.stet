@@ -1,6 +1,6 @@
 // Runs the built server on real sockets, with a large storeroom that also has the worst records:
 // a circle of 100,000, and 300 parts that all replace each other with adapters. It's then
-// killed with 2,000 holds standing, and again once some of them have moved.
+// killed with many holds standing, and again once some of them have moved.
 import exec
 import io
 import net
@@ -11,7 +11,6 @@ import ./harness { Mine, check_request, start_server, stop_server }
 const family_count = 20_000
 const circle_size = 100_000
 const tangle_size = 300
-const hold_count = 2000
 const move_count = 200
 
 fn large_mine() -> Mine {
@@ -45,7 +44,7 @@ fn check_reply(port: net.Port, question: Str, expected: Str) {
   check_request(port, "FIND t {question}", expected)
 }
 
-fn main() {
+pub fn check_large_mine(hold_count: Size) {
   port = settings.port("PORT") else panic("PORT isn't set")
   io.save("mine.json", large_mine().json())
   server = start_server(port)
@@ -95,3 +94,6 @@ fn main() {
 
   stop_server(after_moves)
 }
+
+// slow/many_holds.stet has the full number, which takes about a minute.
+fn main() { check_large_mine(hold_count: 500) }
