@@ -123,6 +123,33 @@ test "an option that FIND has no room for can't be held, and the others end as F
   expect desk.ask("{request} {first}") == found.replace(heading, "OK t held H1\n")
 }
 
+// Describes each option by its parts and its verdict, as in "S1 LASTS".
+fn complete_offers(text: Str) -> List<Text> {
+  found = handheld.read_reply(text)
+  expect found.is_complete
+  found.offers.map(offer => "{offer.takes.map(line => line.part).join(" ")} {offer.verdict}")
+}
+
+test "a ninth substitute is only offered, and can only be held, where it spares a job" {
+  spares = List.filled_by(9, i => Name("S{i + 1}"))
+  var records = Records { ..samples.records([("A", 0)]), machines: Set.of(["TRUCK-1", "TRUCK-2"]) }
+  for spare in spares {
+    records.stock[spare] = 1
+    records.replacements.push(one_way("A", spare))
+  }
+
+  (find, hold_ninth) = ("FIND t A 1 TRUCK-1", "HOLD t H1 A 1 TRUCK-1 TAKE 1 S9")
+  var desk = Desk(records)
+  expect complete_offers(desk.ask(find)) == spares[..8].map(spare => "{spare} LASTS")
+  expect desk.ask(hold_ninth) == "ERROR t not_offered\n"
+
+  planned = job("J", "2027-03-01", spares[..8].map(spare => (spare, 1)))
+  records.jobs.push(Job { ..planned, machine: "TRUCK-2" })
+  desk.export(records)
+  expect complete_offers(desk.ask(find)) == ["S9 LASTS"] + spares[..8].map(spare => "{spare} SHORT")
+  expect desk.ask(hold_ninth).starts_with("OK t held H1\n")
+}
+
 test "a HOLD or a FORCE may be 1,400 bytes long" {
   var desk = Desk(example_mine())
   request = hold_h1.replace("HOLD", each("HOLD", "FORCE"))

@@ -1,4 +1,5 @@
 // These tests run the real main on a simulated network, disk and clock.
+import json
 import tasks
 import server/scenarios {
   checkpoint, consistently, kill, power_loss, read_file, set_disk_fault, start, move_clock,
@@ -276,6 +277,22 @@ test "new records with fewer of a part than are held leave the hold alone, and n
     expect reply.starts_with("NONE t ") and reply.ends_with("\nAVAILABLE 0\nEND\n")
     expect send("a", "HOLDS t PUMP-300") == "OK t stock 1 held 2\nHOLD H1 2 TRUCK-1\nEND\n"
     expect send("a", hold_h1) == h1_is_held
+  })
+}
+
+test "a hold outlasts records that don't list its part, and a kill meanwhile" {
+  with_holds(() => {
+    held = send("a", hold_for_truck)
+    var unlisted = example_mine()
+    unlisted.replacements.clear()
+    unlisted.stock.retain((part, _) => part != "PUMP-200")
+    export(json.encode(unlisted))
+    expect send("a", "HOLDS t PUMP-200") == "ERROR t unknown_part\n"
+    expect send("a", hold_for_truck) == held
+
+    restart()
+    export(example)
+    expect send("a", "HOLDS t PUMP-200") == pump_is_on("TRUCK-1")
   })
 }
 
@@ -593,14 +610,14 @@ const many_routes = `
   }
   `
 
+const hold_many_routes = "HOLD t H1 A 30 TRUCK-1 TAKE 6 B TAKE 6 C TAKE 18 D TAKE 34 K TAKE 8 L"
 const heading = "OK t as-of 2027-01-07T06:00:00Z next-ship 2027-07-15\n"
 
 test "a hold that mixes many routes can be moved, after a kill too, and counts in full" {
   set_time_limit(120s)
   with_holds(() => {
     export(many_routes)
-    expect send("a", "HOLD t H1 A 30 TRUCK-1 TAKE 6 B TAKE 6 C TAKE 18 D TAKE 34 K TAKE 8 L")
-      .starts_with("OK t held H1\n")
+    expect send("a", hold_many_routes).starts_with("OK t held H1\n")
     expect send("a", "MOVE t H1 TRUCK-2") == h1_is_moved
     restart()
     expect send("a", "MOVE t H1 TRUCK-1 J") == h1_is_moved
@@ -608,6 +625,19 @@ test "a hold that mixes many routes can be moved, after a kill too, and counts i
     export(many_routes.replace(`"A": 0`, `"A": 1`).replace("2027-08-01", "2027-03-01"))
     expect send("a", "FIND t A 1 TRUCK-2")
       == "{heading}OPTION 1 LASTS\nFIT 1 A\nTAKE 1 A of 1\nEND\n"
+  })
+}
+
+test "a hold whose search gives up can only move to a job that won't be short" {
+  set_time_limit(120s)
+  with_holds(() => {
+    export(many_routes)
+    expect send("a", hold_many_routes).starts_with("OK t held H1\n")
+    one_kit_fewer = many_routes.replace(`"K": 34`, `"K": 33`).replace("2027-08-01", "2027-03-01")
+    export(one_kit_fewer)
+    expect send("a", "MOVE t H1 TRUCK-1 J") == "ERROR t would_not_last\n"
+    export(one_kit_fewer.replace(`"A": 0`, `"A": 30`))
+    expect send("a", "MOVE t H1 TRUCK-1 J") == h1_is_moved
   })
 }
 
@@ -731,6 +761,23 @@ test "a move that got OK after a refused one outlasts a kill" {
     set_disk_fault(:ok)
     expect send("a", "MOVE t H1 TRUCK-1") == h1_is_moved
     restart()
+    expect send("a", "HOLDS t PUMP-200") == pump_is_on("TRUCK-1")
+  })
+}
+
+test "a save for one hold settles another, whose requests then need no disk" {
+  with_holds(() => {
+    expect send("a", hold_for_truck).starts_with("OK ")
+    set_disk_fault(folder_sync_fails)
+    expect send("a", "MOVE t H1 TRUCK-2") == "ERROR t not_saved\n"
+    set_disk_fault(:ok)
+    expect send("a", "HOLD t H2 PUMP-300 1 TRUCK-1 TAKE 1 PUMP-300").starts_with("OK t held H2\n")
+    set_disk_fault(folder_sync_fails, optional: true)
+    expect send("a", "MOVE t H1 TRUCK-1") == h1_is_moved
+
+    kill()
+    set_disk_fault(:ok)
+    start([])
     expect send("a", "HOLDS t PUMP-200") == pump_is_on("TRUCK-1")
   })
 }

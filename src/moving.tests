@@ -198,6 +198,17 @@ test "nor can it make its old job take a later one's part, unless that one can w
   expect desk.ask("MOVE t H1 DRILL J2") == h1_is_moved
 }
 
+test "a hold can leave its job once its part is gone, since the job loses nothing by that" {
+  var desk = desk_after([hold_for_wo41]), records = example_mine()
+  for (pumps, reply) in [(1, would_not_last), (0, h1_is_moved)] {
+    records.stock["PUMP-200"] = pumps
+    desk.export(records)
+    expect desk.ask("MOVE t H1 TRUCK-1") == reply
+  }
+
+  expect desk.ask("HOLDS t PUMP-200") == "OK t stock 0 held 1\nHOLD H1 1 TRUCK-1\nEND\n"
+}
+
 test "a shortage that a move doesn't worsen doesn't stop it" {
   records = samples.records([("A", 1)], [], [job("J1", "2027-03-01", [("A", 3)])])
   var desk = desk_after(["FORCE t H1 A 1 TRUCK TAKE 1 A"], records)

@@ -44,6 +44,23 @@ test "each option says what goes where, and what to take off the shelf" {
     """
 }
 
+test "a two-way record keeps its adapters and its machines in reverse" {
+  var records = samples.example_mine()
+  records.replacements[1].two_way = true
+  expect body(records, "FIND t PUMP-300 1 TRUCK-1") == """
+    OPTION 1 LASTS
+    FIT 1 PUMP-300
+    TAKE 1 PUMP-300 of 3
+    OPTION 2 LASTS
+    FIT 1 PUMP-200 with 1 FLANGE-7
+    TAKE 1 FLANGE-7 of 2
+    TAKE 1 PUMP-200 of 2
+    END
+
+    """
+  expect body(records, "FIND t PUMP-300 4 DRILL-1") == "AVAILABLE 3\nEND\n"
+}
+
 test "a part may be named with, and its TAKE line is still right" {
   records =
     samples.records([("A", 0), ("with", 1), ("KIT", 2)], [one_way("A", "with", [("KIT", 2)])])

@@ -9,6 +9,7 @@ import ./holds { Hold, Holds }
 import ./model
 import ./parts { Name, StockLevel }
 import ./samples { date, example_mine, h1_is_moved, hold_for_truck, hold_for_wo41, one_way, today }
+import ./schedule { Job }
 import ./storeroom { Records, Storeroom }
 
 const find_last_pump = "FIND t PUMP-100 1 DRILL-1"
@@ -60,6 +61,14 @@ test "a hold whose parts are gone can move to a job, but doesn't supply it" {
   desk.export(recounted([("PUMP-100", 1), ("PUMP-200", 0)]))
   expect desk.ask("MOVE t H1 DRILL-1 WO-41") == h1_is_moved
   expect desk.ask(find_last_pump) == it_is_short
+}
+
+test "a hold's spare unit doesn't supply another job on its machine" {
+  var records = recounted([("PUMP-100", 1)])
+  records.jobs.push(Job { ..records.jobs[0], id: "WO-42", date: date("2027-04-01") })
+  var desk = desk_after(["HOLD t H1 PUMP-100 2 DRILL-1 WO-41 TAKE 2 PUMP-200"], records)
+  expect desk.ask(find_last_pump)
+    == it_is_short.replace("WO-41 DRILL-1 2027-03-02", "WO-42 DRILL-1 2027-04-01")
 }
 
 // ## Where the search gives up
