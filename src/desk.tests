@@ -11,8 +11,8 @@ pub data Desk { room: Storeroom, limits: Limits = Limits {} }
 pub fn Desk.new(records: Records) -> Desk { Desk { room: Storeroom(records) } }
 
 pub fn Desk.ask(edit self, request: Str) -> Text {
-  reply =
-    protocol.reply_to(@room, request, today, keeps_holds: true, limits: @limits) else return ""
+  message = protocol.parse_message(request) else return ""
+  reply = protocol.reply_to(@room, message, today, keeps_holds: true, limits: @limits)
   if reply.change is some(change) {
     expect reply.text.starts_with("OK ")
     @room = @room.after(change, @limits)

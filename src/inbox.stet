@@ -3,6 +3,7 @@
 import net
 import tasks
 import ./parts { Name }
+import ./protocol { Message }
 
 // This is more than the socket's buffer holds. Any more are dropped, as they would be there, and
 // the handheld asks again.
@@ -10,7 +11,7 @@ const max_waiting = 4096
 
 const changed = tasks.Notify.new()
 
-pub data Datagram { sender: net.Peer, bytes: List<u8> }
+pub data Datagram { sender: net.Peer, message: Message }
 
 pub shared port Inbox = Unanswered { add, start_next, finish }
 

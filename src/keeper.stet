@@ -7,7 +7,7 @@ import time
 import ./hold_folder
 import ./holds { Change, Holds }
 import ./parts { Name }
-import ./protocol { Reply }
+import ./protocol { Message, Reply }
 import ./storeroom { Storeroom }
 
 // The latest good records, with the holds as they were last saved. A request keeps the version that
@@ -88,18 +88,48 @@ fn commit(room: Storeroom, change: Change, folder: Path) -> Bool {
   true
 }
 
+// A reply, and the version of the storeroom that it was worked out from.
+data Decision { reply: Reply, basis: Version }
+
 // Searches run on helper threads, so that one long search doesn't hold up the other handhelds.
-fn decide(room: Storeroom, datagram: [u8], keeps_holds: Bool) -> Reply? {
+fn decide(message: Message, keeps_holds: Bool) -> Decision? {
+  basis = Latest.get()
   today = time.date(Clock.now())
-  try cores.compute(() => protocol.reply_to(room, datagram, today, keeps_holds))
+  reply = try cores.compute(() => protocol.reply_to(basis.room.value, message, today, keeps_holds))
+  Decision { reply, basis }
 }
 
-// Returns the reply to a datagram, if it gets one, once any change that it reports has been made.
-// Calls about the same hold mustn't overlap, which the inbox sees to.
-pub fn respond(datagram: [u8], holds_folder: Path?) -> Text? {
+// Whether this reply about the named hold has to wait for the disk.
+fn Decision.needs_a_save(self, name: Name) -> Bool {
+  @reply.change is not none or Unsettled.has(name)
+}
+
+// Makes any change, and returns true once the disk has the named hold as the reply leaves it.
+fn Decision.carry_out(self, name: Name, folder: Path) -> Bool {
+  change = @reply.change else return settle(@basis.room.holds, folder)
+
+  Unsettled.add(name)
+  commit(@basis.room.value, change, folder)
+}
+
+// The first decision was made before this turn. If another change or new records came in between,
+// it may no longer be right, so it's made again.
+fn respond_in_turn(message: Message, first: Decision, name: Name, folder: Path) -> Text? {
+  is_stale = first.basis.number != Latest.get().number
+  decision = if is_stale { try decide(message, keeps_holds: true) } else { first }
+  if decision.needs_a_save(name) and not decision.carry_out(name, folder) {
+    return protocol.refusal(message.tag, "not_saved").text
+  }
+
+  decision.reply.text
+}
+
+// Returns the reply, once any change that it reports has been made, or none if the server is
+// stopping. Calls about the same hold mustn't overlap, which the inbox sees to.
+pub fn respond(message: Message, holds_folder: Path?) -> Text? {
   // A change that's tried is unsettled until it's saved, and any reply about an unsettled hold
   // needs a save first.
-  spec named = protocol.hold_to_change(datagram)
+  spec named = message.hold_to_change()
   claim before commit(_, _, _) { named is some(tried) and Unsettled.add(tried) called }
   claim if holds_folder is not none and named is some(asked) and result is some(text) {
     text.ends_with(" not_saved\n")
@@ -107,28 +137,14 @@ pub fn respond(datagram: [u8], holds_folder: Path?) -> Text? {
       or Unsettled.has(asked) returned false
   }
 
-  seen = Latest.get()
-  var reply = try decide(seen.room.value, datagram, keeps_holds: holds_folder is not none)
-  folder = holds_folder else return reply.text
-  name = protocol.hold_to_change(datagram) else return reply.text
-  if reply.change is none and not Unsettled.has(name) { return reply.text }
+  // It decides before it takes a turn, so that a refusal or a repeat waits for nobody's save.
+  decision = try decide(message, keeps_holds: holds_folder is not none)
+  folder = holds_folder else return decision.reply.text
+  name = message.hold_to_change() else return decision.reply.text
+  if not decision.needs_a_save(name) { return decision.reply.text }
 
-  semaphore.with_permit(Turn, () => {
-    latest = Latest.get()
-    if latest.number != seen.number {
-      reply = try decide(latest.room.value, datagram, keeps_holds: true)
-    }
-
-    is_saved = if reply.change is some(change) {
-      Unsettled.add(name)
-      commit(latest.room.value, change, folder)
-    } else {
-      not Unsettled.has(name) or settle(latest.room.holds, folder)
-    }
-
-    some(if is_saved { reply.text } else { protocol.refusal(reply.tag, "not_saved").text })
-  }) catch _ {
-    none  // The server is stopping.
+  semaphore.with_permit(Turn, () => respond_in_turn(message, decision, name, folder)) catch _ {
+    none
   }
 }
 

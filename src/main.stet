@@ -43,15 +43,16 @@ fn follow_file(file: Path, folder: Path?) {
   }
 }
 
-// Returns the next datagram that doesn't ask to change a hold. One that does goes to the inbox,
+// Returns the next request that doesn't ask to change a hold. One that does goes to the inbox,
 // before a later one can be received. Returning `:not_yet` for it would pause the pool.
 fn next_datagram(socket: net.Socket) -> tasks.Next<Datagram> {
   loop {
     var bytes = List<u8>()
     match Udp.receive(socket, edit bytes, protocol.max_request_size) {
       :ok(_, sender) => {
-        datagram = Datagram { sender, bytes }
-        name = protocol.hold_to_change(datagram.bytes) else return :ok(datagram)
+        message = protocol.parse_message(bytes) else continue
+        datagram = Datagram { sender, message }
+        name = datagram.message.hold_to_change() else return :ok(datagram)
         Inbox.add(name, datagram)
       }
       :refused | :timed_out => return :not_yet
@@ -61,7 +62,7 @@ fn next_datagram(socket: net.Socket) -> tasks.Next<Datagram> {
 }
 
 fn handle_datagram(socket: net.Socket, datagram: Datagram, folder: Path?) {
-  reply = keeper.respond(datagram.bytes, folder) else return
+  reply = keeper.respond(datagram.message, folder) else return
 
   // If the reply is lost, here or on its way, the handheld asks again.
   _ = Udp.reply(socket, datagram.sender, reply)

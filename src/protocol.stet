@@ -159,13 +159,13 @@ fn reply_to_find(
   Reply { tag, text: page.text }
 }
 
-table Verb | word: Str | max_size: Int {
-  find     | "FIND"    | usual_request_size
-  hold     | "HOLD"    | max_request_size
-  force    | "FORCE"   | max_request_size
-  holds    | "HOLDS"   | usual_request_size
-  release  | "RELEASE" | usual_request_size
-  move     | "MOVE"    | usual_request_size
+pub table Verb | word: Str | max_size: Int {
+  find         | "FIND"    | usual_request_size
+  hold         | "HOLD"    | max_request_size
+  force        | "FORCE"   | max_request_size
+  holds        | "HOLDS"   | usual_request_size
+  release      | "RELEASE" | usual_request_size
+  move         | "MOVE"    | usual_request_size
 }
 
 // Whether a datagram begins with a request's word and a tag, and isn't too long for that request.
@@ -182,7 +182,12 @@ spec fn is_request(datagram: [u8]) -> Bool {
   (is_short or is_long) and words[1].size <= 64 and every byte in words[1] { '!' <= byte <= '~' }
 }
 
-type Request = find(Question) | hold(HoldRequest) | holds(Name) | release(Name) | move(MoveRequest)
+pub type Request =
+  | find(Question)
+  | hold(HoldRequest)
+  | holds(Name)
+  | release(Name)
+  | move(MoveRequest)
 
 // Reads the words that follow the tag.
 fn parse_request(verb: Verb, words: [Str]) -> Request? {
@@ -196,9 +201,21 @@ fn parse_request(verb: Verb, words: [Str]) -> Request? {
 }
 
 // It has no `request` if that isn't well-formed.
-data Message { verb: Verb, tag: Name, request: Request? }
+pub data Message { verb: Verb, tag: Name, request: Request? }
 
-fn parse_message(datagram: [u8]) -> Message? {
+// Returns none for a datagram that gets no reply. No reply begins as a request does, so a forged
+// sender can't set two servers answering each other forever.
+pub fn parse_message(datagram: [u8]) -> Message? {
+  claim (result is not none) == is_request(datagram)
+  claim if result?.request is some(request) {
+    first_word = datagram.utf8_lossy().word_list().first()
+    (request is :find(_)) == (first_word == "FIND")
+      and (request is :move(_)) == (first_word == "MOVE")
+  }
+
+  claim terminates
+  claim never panics
+
   text = datagram.utf8_lossy()
   words = text.words().list()
   [verb_word, tag_word, ..] = words[..] else return none
@@ -210,8 +227,8 @@ fn parse_message(datagram: [u8]) -> Message? {
 }
 
 // Returns the name of the hold that a well-formed request asks to make, move or release.
-pub fn hold_to_change(datagram: [u8]) -> Name? {
-  match try parse_message(datagram)?.request {
+pub fn Message.hold_to_change(self) -> Name? {
+  match try @request {
     :hold(request) => request.name
     :move(request) => request.name
     :release(name) => name
@@ -219,43 +236,38 @@ pub fn hold_to_change(datagram: [u8]) -> Name? {
   }
 }
 
-// Returns none for a datagram that isn't a request. No reply begins as a request does, so a forged
-// sender can't set two servers answering each other forever.
 pub fn reply_to(
   room: Storeroom,
-  datagram: [u8],
+  message: Message,
   today: Date,
   keeps_holds: Bool,
   limits: Limits = Limits {},
-) -> Reply? {
+) -> Reply {
   // If any search gave up, the handheld is told, unless no datagram can hold the answer or a hold
   // is refused. The reply to a move has no END line either.
   claim if succeeds and a_search_gave_up() {
-    is_find = datagram.utf8_lossy().word_list().first() == "FIND"
-    is_move = datagram.utf8_lossy().word_list().first() == "MOVE"
-    result is some(reply)
-      and (reply.text.ends_with("END incomplete\n")
-        or reply.text.ends_with(" reply_too_large\n")
-        or (not is_find and reply.text.starts_with("ERROR "))
-        or is_move)
+    message.request is some(asked)
+      and (result.text.ends_with("END incomplete\n")
+        or result.text.ends_with(" reply_too_large\n")
+        or (asked is not :find(_) and result.text.starts_with("ERROR "))
+        or asked is :move(_))
   }
 
-  claim if result?.change is some(change) { keeps_holds and room.allows(change) }
+  claim if result.change is some(change) { keeps_holds and room.allows(change) }
 
   // A request only changes the hold that it waited in line for.
-  claim if result?.change is some(change) {
-    hold_to_change(datagram) is some(named) and match change {
+  claim if result.change is some(change) {
+    message.hold_to_change() is some(named) and match change {
       :add(changed, _) | :move(changed, _) => changed == named
       :end(names) => names == [named]
     }
   }
 
   // Whatever the records are, a request gets a reply.
-  claim (result is not none) == is_request(datagram)
   claim terminates
   claim never panics
 
-  Message { verb, tag, request } = try parse_message(datagram)
+  Message { verb, tag, request } = message
   if verb is not :find and not keeps_holds { return refusal(tag, "holds_off") }
 
   match request {

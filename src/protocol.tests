@@ -10,8 +10,9 @@ import ./samples { job, one_way, only_for, today }
 import ./schedule { Job }
 import ./storeroom { Records }
 
-fn reply(records: Records, request: Str, limits: Limits = Limits {}) -> Text {
-  reply_to(Storeroom(records), request, today, keeps_holds: true, limits: limits)?.text else ""
+fn reply(records: Records, datagram: [u8], limits: Limits = Limits {}) -> Text {
+  message = parse_message(datagram) else return ""
+  reply_to(Storeroom(records), message, today, keeps_holds: true, limits: limits).text
 }
 
 // A reply without its first line.
@@ -270,9 +271,9 @@ test "any bytes get one datagram at most, which would get no reply itself" (byte
     ),
     bytes,
   ])
-  answer = reply_to(room, request, today, keeps_holds: true)?.text else return
-  expect answer.size <= usual_reply_size
-    and reply_to(room, answer, today, keeps_holds: true) is none
+  message = parse_message(request) else return
+  answer = reply_to(room, message, today, keeps_holds: true).text
+  expect answer.size <= usual_reply_size and parse_message(answer) is none
 }
 
 // B and C each replace A, with this many different adapters.
