@@ -106,6 +106,8 @@ test "without --holds, every request about holds is told so" {
     ] {
       expect send("a", request) == "ERROR t holds_off\n"
     }
+
+    expect send("a", "FIND t") == "ERROR t bad_request\n"
   })
 }
 

@@ -188,6 +188,7 @@ pub type Request =
   | holds(Name)
   | release(Name)
   | move(MoveRequest)
+  | malformed(Verb)
 
 // Reads the words that follow the tag.
 fn parse_request(verb: Verb, words: [Str]) -> Request? {
@@ -200,14 +201,13 @@ fn parse_request(verb: Verb, words: [Str]) -> Request? {
   }
 }
 
-// It has no `request` if that isn't well-formed.
-pub data Message { verb: Verb, tag: Name, request: Request? }
+pub data Message { tag: Name, request: Request }
 
 // Returns none for a datagram that gets no reply. No reply begins as a request does, so a forged
 // sender can't set two servers answering each other forever.
 pub fn parse_message(datagram: [u8]) -> Message? {
   claim (result is not none) == is_request(datagram)
-  claim if result?.request is some(request) {
+  claim if result?.request is some(request) and request is not :malformed(_) {
     first_word = datagram.utf8_lossy().word_list().first()
     (request is :find(_)) == (first_word == "FIND")
       and (request is :move(_)) == (first_word == "MOVE")
@@ -223,16 +223,16 @@ pub fn parse_message(datagram: [u8]) -> Message? {
   tag = try Name.of(tag_word)
   if datagram.size > verb.max_size { return none }
 
-  Message { verb, tag, request: parse_request(verb, words[2..]) }
+  Message { tag, request: parse_request(verb, words[2..]) else :malformed(verb) }
 }
 
 // Returns the name of the hold that a well-formed request asks to make, move or release.
 pub fn Message.hold_to_change(self) -> Name? {
-  match try @request {
+  match @request {
     :hold(request) => request.name
     :move(request) => request.name
     :release(name) => name
-    :find(_) | :holds(_) => none
+    :find(_) | :holds(_) | :malformed(_) => none
   }
 }
 
@@ -246,11 +246,10 @@ pub fn reply_to(
   // If any search gave up, the handheld is told, unless no datagram can hold the answer or a hold
   // is refused. The reply to a move has no END line either.
   claim if succeeds and a_search_gave_up() {
-    message.request is some(asked)
-      and (result.text.ends_with("END incomplete\n")
-        or result.text.ends_with(" reply_too_large\n")
-        or (asked is not :find(_) and result.text.starts_with("ERROR "))
-        or asked is :move(_))
+    result.text.ends_with("END incomplete\n")
+      or result.text.ends_with(" reply_too_large\n")
+      or (message.request is not :find(_) and result.text.starts_with("ERROR "))
+      or message.request is :move(_)
   }
 
   claim if result.change is some(change) { keeps_holds and room.allows(change) }
@@ -267,15 +266,16 @@ pub fn reply_to(
   claim terminates
   claim never panics
 
-  Message { verb, tag, request } = message
-  if verb is not :find and not keeps_holds { return refusal(tag, "holds_off") }
+  Message { tag, request } = message
+  is_find = request is :find(_) | :malformed(:find)
+  if not is_find and not keeps_holds { return refusal(tag, "holds_off") }
 
   match request {
-    none => refusal(tag, "bad_request")
-    some(:find(question)) => reply_to_find(room, tag, question, today, limits)
-    some(:hold(asked)) => holding.reply_to_hold(room, tag, asked, today, limits)
-    some(:holds(part)) => holding.reply_to_holds(room, tag, part)
-    some(:release(name)) => holding.reply_to_release(room.holds, tag, name)
-    some(:move(asked)) => moving.reply_to_move(room, tag, asked, today, limits)
+    :malformed(_) => refusal(tag, "bad_request")
+    :find(question) => reply_to_find(room, tag, question, today, limits)
+    :hold(asked) => holding.reply_to_hold(room, tag, asked, today, limits)
+    :holds(part) => holding.reply_to_holds(room, tag, part)
+    :release(name) => holding.reply_to_release(room.holds, tag, name)
+    :move(asked) => moving.reply_to_move(room, tag, asked, today, limits)
   }
 }
