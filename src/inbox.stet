@@ -7,7 +7,7 @@ import ./protocol { Message }
 
 // This is more than the socket's buffer holds. Any more are dropped, as they would be there, and
 // the handheld asks again.
-const max_waiting = 4096
+const max_unstarted = 4096
 
 const changed = tasks.Notify.new()
 
@@ -19,7 +19,7 @@ pub data Unanswered {
   ready: Deque<(Name, Datagram)> = Deque(),
   // For each hold that has a request ready or started, the ones that arrived after it.
   behind: Map<Name, Deque<Datagram>> = Map(),
-  waiting: Int = 0,  // how many haven't started
+  unstarted_count: Int = 0,
 }
 
 // The next request about this hold starts once this is dropped, even by a panic.
@@ -31,9 +31,9 @@ fn Unanswered.make_ready(edit self, take name: Name, take datagram: Datagram) {
 }
 
 fn Unanswered.add(edit self, name: Name, take datagram: Datagram) {
-  if @waiting >= max_waiting { return }
+  if @unstarted_count >= max_unstarted { return }
 
-  @waiting += 1
+  @unstarted_count += 1
   if edit @behind.get(name) is some(line) {
     line.push_back(datagram)
   } else {
@@ -44,7 +44,7 @@ fn Unanswered.add(edit self, name: Name, take datagram: Datagram) {
 
 fn Unanswered.start_next(edit self) -> Started? {
   (name, datagram) = try @ready.pop_front()
-  @waiting -= 1
+  @unstarted_count -= 1
   Started { name, datagram }
 }
 

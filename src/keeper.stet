@@ -27,33 +27,15 @@ fn Version.set(edit self, take room: Frozen<Storeroom>) {
 
 // The holds that the disk may not have as Latest does, since a save that fails may still have
 // replaced the file.
-pub shared port Unsettled = Names { has, add, clear }
+pub shared port Unsettled = UnsettledHolds { has, add, clear }
 
-pub data Names { names: Set<Name> = Set() }
+pub data UnsettledHolds { names: Set<Name> = Set() }
 
-fn Names.has(self, name: Name) -> Bool { @names.has(name) }
+fn UnsettledHolds.has(self, name: Name) -> Bool { @names.has(name) }
 
-fn Names.add(edit self, name: Name) { @names.add(name) }
+fn UnsettledHolds.add(edit self, name: Name) { @names.add(name) }
 
-fn Names.clear(edit self) { @names.clear() }
-
-pub shared port Waiting = Backlog { get, add, clear }
-
-// Records that have been read, but not taken up yet.
-pub data Backlog { export: Export? = none }
-
-// The newest records, and the names that they or any that they overtook say are drawn.
-pub data Export { room: Frozen<Storeroom>, drawn: Set<Name> }
-
-fn Backlog.get(self) -> Export? { @export }
-
-fn Backlog.add(edit self, take room: Frozen<Storeroom>) {
-  var drawn = @export?.drawn else Set()
-  drawn.extend(room.records.drawn)
-  @export = Export { room, drawn }
-}
-
-fn Backlog.clear(edit self) { @export = none }
+fn UnsettledHolds.clear(edit self) { @names.clear() }
 
 // Gives the records the holds that were saved, less those that are drawn. It saves them even if
 // none are, to show that the folder can be written.
@@ -76,8 +58,9 @@ fn settle(holds: Holds, folder: Path) -> Bool {
   true
 }
 
-// Returns false, and leaves Latest alone, if the change couldn't be saved.
-fn commit(room: Storeroom, change: Change, folder: Path) -> Bool {
+// The caller has to have the turn. Returns false, and leaves Latest alone, if the change couldn't
+// be saved.
+pub fn commit(room: Storeroom, change: Change, folder: Path) -> Bool {
   claim before Latest.set(next) { hold_folder.save(_, next.holds) returned true }
   claim result == (Latest.set called)
 
@@ -146,23 +129,4 @@ pub fn respond(message: Message, holds_folder: Path?) -> Text? {
   semaphore.with_permit(Turn, () => respond_in_turn(message, decision, name, folder)) catch _ {
     none
   }
-}
-
-// Puts the newest records in use, if they aren't yet, and ends the drawn names in the same step. If
-// that can't be saved they have to wait, or a restart could bring a drawn hold back.
-pub fn take_up_records(just_read: Frozen<Storeroom>?, folder: Path?) {
-  semaphore.with_permit(Turn, () => {
-    if just_read is some(newest) { Waiting.add(newest) }
-    export = Waiting.get() else return
-    latest = Latest.get().room
-    ending = export.drawn.difference(latest.holds.ended).keys()
-    room = cores.compute(() => Frozen.of(export.room.with_holds(latest.holds))) else return
-    if folder is some(path) and not ending.is_empty() {
-      if not commit(room.value, :end(ending), path) { return }
-    } else {
-      Latest.set(room)
-    }
-
-    Waiting.clear()
-  }) catch _ {}  // The server is stopping.
 }

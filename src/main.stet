@@ -7,15 +7,13 @@ import io
 import net
 import semaphore
 import serving
-import settings
 import tasks
 import ./hold_folder
 import ./inbox { Datagram, Inbox, Started, Unanswered }
-import ./keeper { Backlog, Latest, Names, Turn, Unsettled, Version, Waiting }
+import ./keeper { Latest, Turn, Unsettled, UnsettledHolds, Version }
 import ./protocol
+import ./reloading
 import ./storeroom
-
-const reload_interval = 2s
 
 // This many changes are worked on at once, and as many other requests. Further changes wait in the
 // inbox, and the rest in the system's buffer, which drops them when it's full.
@@ -25,22 +23,6 @@ data Options is cli.Cli {
   listen: net.Address,  // where handhelds send their requests
   records: cli.File,    // the JSON file of stock, replacements and planned jobs
   holds: cli.File?,     // the folder that keeps the holds, which are off without one
-}
-
-// If a new version can't be read, that's logged, and the one before it stays in use.
-fn follow_file(file: Path, folder: Path?) {
-  with Waiting = Backlog {} {
-    tasks.cancel_when(
-      () => settings.on_reload(
-        [file],
-        reload_interval,
-        _ => storeroom.read_file(file),
-        room => keeper.take_up_records(Frozen.of(room), folder),
-      ),
-      // This tries again with any records that had to wait for the disk.
-      () => while tasks.sleep(reload_interval) is :woke { keeper.take_up_records(none, folder) },
-    )
-  }
 }
 
 // Returns the next request that doesn't ask to change a hold. One that does goes to the inbox,
@@ -107,11 +89,14 @@ fn main() -> u8 {
   Console.line("listening on {address}")
   with Latest = Version { room: Frozen.of(room) },
       Turn = semaphore.Semaphore.new(1),
-      Unsettled = Names {} {
+      Unsettled = UnsettledHolds {} {
     was_told_to_stop = tasks.cancel_when(
       () => serve(socket, folder),
       () => {
-        tasks.cancel_when(() => follow_file(file, folder), () => { _ = Signal.wait_for_term() })
+        tasks.cancel_when(
+          () => reloading.follow_file(file, folder),
+          () => { _ = Signal.wait_for_term() },
+        )
       },
     )
     if was_told_to_stop { 0 } else { io.report(1, "spares: the socket failed") }
