@@ -37,9 +37,9 @@ pub spec fn needs_that_count(room: Storeroom, part: Name, ship: Date?) -> [Need]
     .filter(need => need.quantity > 0)
 }
 
-// Whether each need that isn't counted is all held, can wait for the ship, or has no use for any
-// part that the request or a counted need could use. This doesn't depend on how the families are
-// made.
+// Whether each need that isn't counted is all supplied by holds, can wait for the ship, or has no
+// use for any part that the request or a counted need could use. This doesn't depend on how the
+// families are made.
 pub spec fn misses_no_rival(counted: [Need], room: Storeroom, part: Name, ship: Date?) -> Bool {
   every need in planned_needs(room.records.jobs) {
     is_apart_from_request = every machine: Name { not competes(room, need, part, machine) }
@@ -65,10 +65,10 @@ pub fn competing_needs(room: Storeroom, part: Name, ship: Date?) -> List<Need> {
     == planned_needs(room.records.jobs)
       .filter(need => room.are_related(need.part, part))
       .filter(need => not can_wait(need, ship))
-  unheld = due.map(need => room.unheld(need))
-  prove unheld == due.map(need => less_holds(need, room))
-  prove every need in unheld { room.are_related(need.part, part) }
+  unsupplied = due.map(need => room.unsupplied(need))
+  prove unsupplied == due.map(need => less_holds(need, room))
+  prove every need in unsupplied { room.are_related(need.part, part) }
 
-  // A need that's all held is left out, or the search for its routes would use up steps.
-  unheld.filter(need => need.quantity > 0)
+  // A need that holds supply in full is left out, or the search for its routes would use up steps.
+  unsupplied.filter(need => need.quantity > 0)
 }

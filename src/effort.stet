@@ -2,9 +2,11 @@
 // question always gets the same answer.
 
 // The steps that each kind of search may take. Tests lower them, so that small searches give up.
+// A search for what a hold's parts make up, for its job or for a move, gets `own_routes` and `mix`
+// afresh.
 pub data Limits {
-  own_routes: Size = 200_000,    // for the routes from the part that's asked for
-  mix: Size = 200_000,           // for the mix that spares the earliest jobs
+  own_routes: Size = 200_000,    // for the routes from the part that's asked for or held
+  mix: Size = 200_000,           // for the mix that spares the earliest jobs, or makes up a hold
   job_routes: Size = 2_000_000,  // for the routes of all the jobs together
   plan: Size = 500_000,          // for each sharing out among the jobs
 }

@@ -388,12 +388,12 @@ test "an answer is the one that the records would give if they were updated for 
   }
 }
 
-test "neither stock nor a need goes below zero, and a job whose need is all held can be named" {
+test "neither stock nor a need goes below zero, and a job whose need is all supplied can be named" {
   records =
     samples.records([("A", 5), ("B", 1)], [], [job("J1", "2027-03-01", [("A", 3), ("B", 2)])])
   room = holding(records, [hold_of("A", 2, "J1"), hold_of("A", 2, "J1"), hold_of("B", 7)])
   expect room.free.values() == [1, 0]
-  expect records.jobs[0].needs().map(need => room.unheld(need).quantity) == [0, 2]
+  expect records.jobs[0].needs().map(need => room.unsupplied(need).quantity) == [0, 2]
 
   found = answer(room, hold_of("A", 1, "J1").question, today)
   expect found.options[0].outlook.verdict == :lasts
@@ -403,7 +403,7 @@ test "a hold whose job or part has left the records takes nothing off any other"
   records = samples.records([("A", 3)], [], [job("J1", "2027-03-01", [("A", 2)])])
   room = holding(records, [hold_of("A", 1, "GONE"), hold_of("GONE", 1, "J1")])
   expect room.free.keys() == ["A"] and room.free["A"] == 2
-  expect room.unheld(records.jobs[0].needs()[0]).quantity == 2
+  expect room.unsupplied(records.jobs[0].needs()[0]).quantity == 2
 }
 
 test "a hold only comes off a job's need while that job is on the hold's machine" {
@@ -411,5 +411,5 @@ test "a hold only comes off a job's need while that job is on the hold's machine
   var planned = job("J1", "2027-03-01", [("A", 2)])
   planned.machine = Name(machine)
   room = holding(samples.records([("A", 3)], [], [planned]), [hold_of("A", 1, "J1")])
-  expect room.free["A"] == 2 and room.unheld(planned.needs()[0]).quantity == rest
+  expect room.free["A"] == 2 and room.unsupplied(planned.needs()[0]).quantity == rest
 }

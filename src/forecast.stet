@@ -178,7 +178,7 @@ pub fn Forecast.is_no_worse_than(self, earlier: Forecast) -> Bool {
     lacked[(need.job, need.part)] = need.quantity - earlier.covered[at].quantity
   }
 
-  // A need that was all held isn't among the earlier ones, and lacked nothing.
+  // A need that holds supplied in full isn't among the earlier ones, and lacked nothing.
   every at, need in @needs {
     need.quantity - @covered[at].quantity <= (lacked.get((need.job, need.part)) else 0)
   }

@@ -365,7 +365,7 @@ test "a hold suits wherever the replacements that granted it are valid, however 
 
     // With all of its parts there, it counts in full.
     expect desk.ask("MOVE t H1 {machine} LATER") == h1_is_moved
-    expect desk.room.unheld(planned.needs()[0]).quantity == 0
+    expect desk.room.unsupplied(planned.needs()[0]).quantity == 0
   }
 
   expect mixes > 100

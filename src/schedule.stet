@@ -8,6 +8,11 @@ pub data Job is Json { id: Name, machine: Name, date: Date, parts: Map<Name, Qua
 // One line of a job's list of parts.
 pub data Need { job: Name, machine: Name, date: Date, part: Name, quantity: Count }
 
+// Which need a hold is for.
+pub data NeedKey { job: Name, machine: Name, part: Name }
+
+pub fn Need.key(self) -> NeedKey { NeedKey { job: @job, machine: @machine, part: @part } }
+
 pub spec fn needs_of(job: Job) -> [Need] {
   job.parts.entry_list().map(line => Need {
     job: job.id,

@@ -9,8 +9,8 @@ import ./effort { Limits }
 import ./holds { Change, Holds }
 import ./parts { Name, Stock, is_in_stock }
 import ./replacement { Replacement }
-import ./schedule { Job, Need, by_date, needs_of, planned_needs }
-import ./supply { NeedKey, Supply, Total, by_need, needs_in_doubt, supplies_of }
+import ./schedule { Job, Need, NeedKey, by_date, needs_of, planned_needs }
+import ./supply { Supply, Total, by_need, needs_in_doubt, supplies_of }
 
 // The file's contents.
 pub data Records is Json {
@@ -166,7 +166,7 @@ pub type Storeroom {
 
 // How much of a need the holds for that job, machine and part supply.
 pub spec fn Storeroom.supplied_to(self, need: Need) -> Int {
-  @supplies.sum(each => each.count_for((need.job, need.machine, need.part)))
+  @supplies.sum(each => each.count_for(need.key()))
 }
 
 pub spec fn Storeroom.are_related(self, part: Name, other: Name) -> Bool {
@@ -281,18 +281,16 @@ pub fn Storeroom.after(self, change: Change, limits: Limits = Limits {}) -> Stor
 }
 
 // What's left of a need once what its holds supply has come off.
-pub fn Storeroom.unheld(self, need: Need) -> Need {
+pub fn Storeroom.unsupplied(self, need: Need) -> Need {
   claim result == Need { ..need, quantity: result.quantity }
   claim result.quantity == max(need.quantity - @supplied_to(need), 0)
 
-  supplied = @supplied_by_need.get((need.job, need.machine, need.part)) else 0
+  supplied = @supplied_by_need.get(need.key()) else 0
   Need { ..need, quantity: Int(max(need.quantity - supplied, 0)) }
 }
 
 // Whether the holds for a need may supply more than has come off it, since a search gave up.
-pub fn Storeroom.may_overstate(self, need: Need) -> Bool {
-  @in_doubt.has((need.job, need.machine, need.part))
-}
+pub fn Storeroom.may_overstate(self, need: Need) -> Bool { @in_doubt.has(need.key()) }
 
 // Returns the positions of the replacement records that have this as their old or new part.
 pub fn Storeroom.replacements_of(self, part: Name) -> [Size] {

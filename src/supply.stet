@@ -9,6 +9,7 @@ import ./holds { Hold, Holds }
 import ./parts { Amounts, Count, Name, Stock, max_quantity }
 import ./replacement { Replacement }
 import ./routes
+import ./schedule { NeedKey }
 import ./storeroom { Storeroom }
 
 pub data Supply {
@@ -74,18 +75,17 @@ pub fn supplies_of(holds: Holds, shares: [Stock], room: Storeroom, limits: Limit
 // Nothing limits the number of holds, so a total over them is an i128.
 pub type Total = i128 where it >= 0
 
-// A job, a machine and a part.
-pub type NeedKey = (Name, Name, Name)
-
 pub spec fn Supply.is_for(self, need: NeedKey) -> Bool {
-  @question.job == need.0 and @question.machine == need.1 and @question.part == need.2
+  @question.job == need.job and @question.machine == need.machine and @question.part == need.part
 }
 
 pub spec fn Supply.count_for(self, need: NeedKey) -> Int {
   if @is_for(need) { @count } else { 0 }
 }
 
-fn Supply.need(self) -> NeedKey? { (try @question.job, @question.machine, @question.part) }
+fn Supply.need(self) -> NeedKey? {
+  NeedKey { job: try @question.job, machine: @question.machine, part: @question.part }
+}
 
 // How much is supplied to each need.
 pub fn by_need(supplies: [Supply]) -> Map<NeedKey, Total> {

@@ -142,7 +142,7 @@ test "a hold that may be supplying its job can only leave if that job can do wit
 
 // How much the jobs need between them, once the holds have come off.
 fn total_need(room: Storeroom) -> Int {
-  room.records.jobs.sum(planned => planned.needs().sum(need => Int(room.unheld(need).quantity)))
+  room.records.jobs.sum(planned => planned.needs().sum(need => Int(room.unsupplied(need).quantity)))
 }
 
 fn as_an_older_server_saved(standing: [Hold]) -> Holds {
