@@ -4,7 +4,7 @@ import ./allocation { Allocation, Want, allocate, follows_routes, is_stocked }
 import ./combination { Combination, Fit, needed, total_count }
 import ./competition { competing_needs, misses_no_rival, needs_that_count }
 import ./effort { Effort, Limits, a_search_gave_up }
-import ./forecast { Forecast, Outlook, Verdict }
+import ./forecast { Forecast, Outlook, Verdict, rests_on_a_search_that_gave_up }
 import ./parts { Amounts, Name, Quantity, Stock, is_in_stock }
 import ./routes { Route, can_supply, is_bare, is_sound, misses_no_route }
 import ./schedule { Need, is_next_delivery, next_delivery }
@@ -224,7 +224,7 @@ fn forecast_now(room: Storeroom, part: Name, ship: Date?, limits: Limits) -> For
   proved require room.records.stock.has(part)
   claim result.needs == needs_that_count(room, part, ship)
   claim misses_no_rival(result.needs, room, part, ship)
-  claim if succeeds { result.was_cut_short == a_search_gave_up() }
+  claim if succeeds { result.was_cut_short == rests_on_a_search_that_gave_up() }
 
   Forecast(room, competing_needs(room, part, ship), limits)
 }
@@ -264,10 +264,9 @@ pub fn answer(
     }
   }
 
-  claim if succeeds { result.was_cut_short == a_search_gave_up() } else { not a_search_gave_up() }
-  claim if succeeds and not result.was_cut_short {
-    every need in now.needs { not room.may_overstate(need) }
-  }
+  claim if succeeds { result.was_cut_short == rests_on_a_search_that_gave_up() }
+  claim if fails { not rests_on_a_search_that_gave_up() }
+  claim if succeeds and not result.was_cut_short { not room.supply_was_cut_short(now.needs) }
 
   claim if succeeds {
     is_next_delivery(result.next_delivery, room.records.deliveries, today)

@@ -15,7 +15,7 @@ pub type Forecast {
   pub readonly needs: List<Need>,
   pub readonly covered: List<Want>,  // as much of each need as the stock can supply
   plan: Allocation,
-  pub readonly was_cut_short: Bool,
+  pub readonly was_cut_short: Bool,  // whether a search gave up, for the jobs or for their holds
 }
   claim @covered.size == @needs.size and follows_routes(@plan, @covered) and are_bounded(@covered)
   claim every at, fits in @plan {
@@ -40,12 +40,18 @@ pub spec fn Forecast.has_right_routes(self, room: Storeroom) -> Bool {
   }
 }
 
+// Whether this call rests on a search that gave up: one of its own, or the earlier one for what a
+// hold supplies.
+pub spec fn rests_on_a_search_that_gave_up() -> Bool {
+  a_search_gave_up() or Storeroom.supply_was_cut_short returned true
+}
+
 // A job may use substitutes too. If there isn't enough for all, the earlier needs are served first.
 pub fn Forecast.new(room: Storeroom, take needs: List<Need>, limits: Limits) -> Forecast {
   claim result.needs == old needs
   claim result.has_right_routes(room)
-  claim if succeeds { result.was_cut_short == a_search_gave_up() }
-  claim result.was_cut_short or every need in result.needs { not room.may_overstate(need) }
+  claim if succeeds { result.was_cut_short == rests_on_a_search_that_gave_up() }
+  claim result.was_cut_short or not room.supply_was_cut_short(result.needs)
 
   var route_effort = Effort(limits.job_routes), wants = List<Want>()
   for done, need in needs {
@@ -62,11 +68,8 @@ pub fn Forecast.new(room: Storeroom, take needs: List<Need>, limits: Limits) -> 
   var plan_effort = Effort(limits.plan)
   plan = allocate(room.free, Amounts(), wants, edit plan_effort)
   covered = List.filled_by(wants.size, at => Want { ..wants[at], quantity: total_count(plan[at]) })
-
-  // The searches for what the holds supply were made earlier, but this plan rests on them.
-  if needs.any(need => room.may_overstate(need)) { plan_effort.cut_short() }
-
-  was_cut_short = route_effort.was_cut_short or plan_effort.was_cut_short
+  was_cut_short =
+    room.supply_was_cut_short(needs) or route_effort.was_cut_short or plan_effort.was_cut_short
   Forecast { needs, covered, plan, was_cut_short }
 }
 

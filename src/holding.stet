@@ -1,8 +1,9 @@
 // Replies to the requests about holds, and works out how they'd change the holds.
 import time { Date }
 import ./chains { Chain }
-import ./effort { Limits, a_search_gave_up }
+import ./effort { Limits }
 import ./finder { Question }
+import ./forecast { rests_on_a_search_that_gave_up }
 import ./holds { Hold, Holds }
 import ./parts { Amounts, Name, max_stock }
 import ./protocol { Reply, parse_question, refusal, usual_reply_size }
@@ -83,7 +84,7 @@ pub fn reply_to_hold(
     result.change is none and result.text == refusal(tag, "name_used").text
   }
 
-  claim if succeeds and a_search_gave_up() {
+  claim if succeeds and rests_on_a_search_that_gave_up() {
     result.text.ends_with("END incomplete\n") or result.text.starts_with("ERROR ")
   }
 

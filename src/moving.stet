@@ -45,9 +45,9 @@ fn suits_its_machine(hold: Hold, room: Storeroom, limits: Limits) -> Bool {
 }
 
 // Whether a hold is for one of these needs, and may supply more of it than was found.
-fn is_in_doubt(room: Storeroom, name: Name, needs: [Need]) -> Bool {
+fn supply_was_cut_short(room: Storeroom, name: Name, needs: [Need]) -> Bool {
   supply = room.supply_of(name) else return false
-  supply.may_be_more and needs.any(need => supply.question.is_for(need))
+  supply.was_cut_short and needs.any(need => supply.question.is_for(need))
 }
 
 // Whether no need in a part's family lacks more once the named hold has moved. It isn't only its
@@ -66,8 +66,8 @@ fn spares_every_job(
   needs_before = competing_needs(before, part, ship)
   needs_after = competing_needs(after, part, ship)
   changes_no_need = needs_after == needs_before
-    and not is_in_doubt(before, name, needs_before)
-    and not is_in_doubt(after, name, needs_after)
+    and not supply_was_cut_short(before, name, needs_before)
+    and not supply_was_cut_short(after, name, needs_after)
   changes_no_need
     or Forecast(after, needs_after, limits).is_no_worse_than(Forecast(before, needs_before, limits))
 }
@@ -105,8 +105,8 @@ pub fn reply_to_move(
     needs_before = competing_needs(room, hold.question.part, next_ship)
     needs_after = competing_needs(after, hold.question.part, next_ship)
     changes_no_need = needs_after == needs_before
-      and not is_in_doubt(room, request.name, needs_before)
-      and not is_in_doubt(after, request.name, needs_after)
+      and not supply_was_cut_short(room, request.name, needs_before)
+      and not supply_was_cut_short(after, request.name, needs_after)
     changes_no_need
       or Forecast(after, needs_after, limits).adds_no_shortage(Forecast(room, needs_before, limits))
   }

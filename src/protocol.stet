@@ -1,9 +1,9 @@
 // Turns a request's datagram into a reply's. README.md describes both.
 import time { Date }
 import ./combination { Fit }
-import ./effort { Limits, a_search_gave_up }
+import ./effort { Limits }
 import ./finder { Answer, Option, Question }
-import ./forecast { Shortage }
+import ./forecast { Shortage, rests_on_a_search_that_gave_up }
 import ./holding { HoldRequest }
 import ./holds { Change, Place }
 import ./moving { MoveRequest }
@@ -245,7 +245,7 @@ pub fn reply_to(
 ) -> Reply {
   // If any search gave up, the handheld is told, unless no datagram can hold the answer or a hold
   // is refused. The reply to a move has no END line either.
-  claim if succeeds and a_search_gave_up() {
+  claim if succeeds and rests_on_a_search_that_gave_up() {
     result.text.ends_with("END incomplete\n")
       or result.text.ends_with(" reply_too_large\n")
       or (message.request is not :find(_) and result.text.starts_with("ERROR "))

@@ -10,7 +10,7 @@ import ./holds { Change, Holds }
 import ./parts { Name, Stock, is_in_stock }
 import ./replacement { Replacement }
 import ./schedule { Job, Need, NeedKey, by_date, needs_of, planned_needs }
-import ./supply { Supply, Total, by_need, needs_in_doubt, supplies_of }
+import ./supply { Supply, Total, by_need, cut_short_needs, supplies_of }
 
 // The file's contents.
 pub data Records is Json {
@@ -136,7 +136,7 @@ pub type Storeroom {
   pub readonly free: Stock,  // the stock that isn't held
   supplies: List<Supply>,    // one for each standing hold, in the same order
   supplied_by_need: Map<NeedKey, Total>,
-  in_doubt: Set<NeedKey>,
+  cut_short_needs: Set<NeedKey>,  // those with a supply that was cut short
 }
   claim indexes(@replacements_by_part, @records.replacements)
   claim every part, _ in @records.stock { @families.has(part) }
@@ -161,7 +161,7 @@ pub type Storeroom {
     (@supplied_by_need.get(need) else 0) == @supplies.sum(each => each.count_for(need))
   }
   claim every need: NeedKey {
-    @in_doubt.has(need) == any each in @supplies { each.may_be_more and each.is_for(need) }
+    @cut_short_needs.has(need) == any each in @supplies { each.was_cut_short and each.is_for(need) }
   }
 
 // How much of a need the holds for that job, machine and part supply.
@@ -219,7 +219,7 @@ pub fn Storeroom.new(take records: Records) -> Storeroom fails Mistake {
     holds: Holds(),
     supplies: [],
     supplied_by_need: Map(),
-    in_doubt: Set(),
+    cut_short_needs: Set(),
   }
 }
 
@@ -234,7 +234,7 @@ pub fn Storeroom.with_holds(self, take holds: Holds, limits: Limits = Limits {})
     ..self,
     free,
     supplied_by_need: by_need(supplies),
-    in_doubt: needs_in_doubt(supplies),
+    cut_short_needs: cut_short_needs(supplies),
     supplies,
     holds,
   }
@@ -289,8 +289,11 @@ pub fn Storeroom.unsupplied(self, need: Need) -> Need {
   Need { ..need, quantity: Int(max(need.quantity - supplied, 0)) }
 }
 
-// Whether the holds for a need may supply more than has come off it, since a search gave up.
-pub fn Storeroom.may_overstate(self, need: Need) -> Bool { @in_doubt.has(need.key()) }
+// Whether a search gave up, so that the holds for one of these needs may supply more than has come
+// off it.
+pub fn Storeroom.supply_was_cut_short(self, needs: [Need]) -> Bool {
+  needs.any(need => @cut_short_needs.has(need.key()))
+}
 
 // Returns the positions of the replacement records that have this as their old or new part.
 pub fn Storeroom.replacements_of(self, part: Name) -> [Size] {

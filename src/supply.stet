@@ -15,8 +15,8 @@ import ./storeroom { Storeroom }
 pub data Supply {
   question: Question,
   share: Stock,
-  count: Count = 0,           // how much of the quantity was made up from the share
-  may_be_more: Bool = false,  // whether a search gave up before it had found it all
+  count: Count = 0,             // how much of the quantity was made up from the share
+  was_cut_short: Bool = false,  // whether a search gave up before it had found it all
 }
 
 pub spec fn Supply.is_real(self, records: [Replacement]) -> Bool {
@@ -30,7 +30,7 @@ pub fn Supply.new(hold: Hold, share: Stock, room: Storeroom, limits: Limits) -> 
   claim result.question == hold.question and result.share == share
   claim result.is_real(room.records.replacements)
   claim if succeeds {
-    result.may_be_more == (a_search_gave_up() and result.count < hold.question.quantity)
+    result.was_cut_short == (a_search_gave_up() and result.count < hold.question.quantity)
   }
 
   question = hold.question
@@ -46,7 +46,7 @@ pub fn Supply.new(hold: Hold, share: Stock, room: Storeroom, limits: Limits) -> 
   count = total_count(fits)
   prove make_up(fits, count, question, room.records.replacements, share)
   gave_up = route_effort.was_cut_short or mix_effort.was_cut_short
-  Supply { question, share, count, may_be_more: gave_up and count < question.quantity }
+  Supply { question, share, count, was_cut_short: gave_up and count < question.quantity }
 }
 
 // Returns what each of these holds supplies to its job, given their shares in the same order. What
@@ -106,15 +106,15 @@ pub fn by_need(supplies: [Supply]) -> Map<NeedKey, Total> {
   totals
 }
 
-// The needs that may be supplied with more than was found.
-pub fn needs_in_doubt(supplies: [Supply]) -> Set<NeedKey> {
+// The needs with a supply that was cut short, which may get more than was found.
+pub fn cut_short_needs(supplies: [Supply]) -> Set<NeedKey> {
   claim every need: NeedKey {
-    result.has(need) == any each in supplies { each.may_be_more and each.is_for(need) }
+    result.has(need) == any each in supplies { each.was_cut_short and each.is_for(need) }
   }
 
   var needs = Set<NeedKey>()
   for supply in supplies {
-    if supply.may_be_more and supply.need() is some(need) { needs.add(need) }
+    if supply.was_cut_short and supply.need() is some(need) { needs.add(need) }
   }
 
   needs
