@@ -6,6 +6,7 @@ import ./competition { competing_needs, misses_no_rival, needs_that_count }
 import ./effort { Effort, Limits, a_search_gave_up }
 import ./forecast { Forecast, Outlook, Verdict, rests_on_a_search_that_gave_up }
 import ./parts { Amounts, Name, Quantity, Stock, is_in_stock }
+import ./refusals { Refusal }
 import ./routes { Route, can_supply, is_bare, is_sound, misses_no_route }
 import ./schedule { Need, is_next_delivery, next_delivery }
 import ./storeroom { Records, Storeroom }
@@ -29,8 +30,6 @@ pub data Answer {
   next_delivery: Date?,
   was_cut_short: Bool,  // if so, an option may be missing or a warning needless
 }
-
-pub type Refusal = unknown_part | unknown_machine | not_in_job
 
 // Whether someone could take these parts off the shelf, and fit that many units with them.
 spec fn makes_up(fits: [Fit], quantity: Int, room: Storeroom, question: Question) -> Bool {

@@ -81,7 +81,7 @@ pub fn reply_to_hold(
   }
 
   claim if room.holds.standing.get(request.name) is some(hold) and hold.lines is none {
-    result.change is none and result.text == refusal(tag, "name_used").text
+    result.change is none and result.text == refusal(tag, :name_used).text
   }
 
   claim if succeeds and rests_on_a_search_that_gave_up() {
@@ -96,16 +96,14 @@ pub fn reply_to_hold(
     return Reply { tag, text: held_lines(tag, name, lines) }
   }
 
-  if room.holds.is_used(name) { return refusal(tag, "name_used") }
+  if room.holds.is_used(name) { return refusal(tag, :name_used) }
 
-  answer = finder.answer(room, question, today, limits) catch why { return refusal(tag, why.name) }
-  page = protocol.lay_out(room, tag, answer) else return refusal(tag, "reply_too_large")
+  answer = finder.answer(room, question, today, limits) catch why { return refusal(tag, why) }
+  page = protocol.lay_out(room, tag, answer) else return refusal(tag, :reply_too_large)
   at = page.shown.first_where(at => answer.options[at].combination.picks == picks)
-    else return refusal(tag, "not_offered")
+    else return refusal(tag, :not_offered)
   option = answer.options[at]
-  if option.outlook.verdict is not :lasts and not is_forced {
-    return refusal(tag, "would_not_last")
-  }
+  if option.outlook.verdict is not :lasts and not is_forced { return refusal(tag, :would_not_last) }
 
   lines = protocol.option_lines(room, 1, option) + page.end_line
   prove every fit in option.combination.fits {
@@ -126,7 +124,7 @@ pub fn reply_to_release(holds: Holds, tag: Name, name: Name) -> Reply {
 
   text = "OK {tag} released {name}\n"
   if holds.ended.has(name) { return Reply { tag, text } }
-  if not holds.standing.has(name) { return refusal(tag, "unknown_hold") }
+  if not holds.standing.has(name) { return refusal(tag, :unknown_hold) }
 
   Reply { tag, text, change: :end([name]) }
 }
@@ -154,7 +152,7 @@ fn listing(heading: Str, lines: [Text]) -> Text {
 fn more_lines(count: Int) -> Text { "MORE-HOLDS {count}\nEND\n" }
 
 pub fn reply_to_holds(room: Storeroom, tag: Name, part: Name) -> Reply {
-  stock = room.records.stock.get(part) else return refusal(tag, "unknown_part")
+  stock = room.records.stock.get(part) else return refusal(tag, :unknown_part)
 
   var lines = List<Text>(), held = i128(0)
   for name, hold in room.holds.standing {

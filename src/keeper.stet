@@ -101,7 +101,7 @@ fn respond_in_turn(message: Message, first: Decision, name: Name, folder: Path) 
   is_stale = first.basis.number != Latest.get().number
   decision = if is_stale { try decide(message, keeps_holds: true) } else { first }
   if decision.needs_a_save(name) and not decision.carry_out(name, folder) {
-    return protocol.refusal(message.tag, "not_saved").text
+    return protocol.refusal(message.tag, :not_saved).text
   }
 
   decision.reply.text

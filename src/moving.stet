@@ -112,18 +112,18 @@ pub fn reply_to_move(
   }
 
   MoveRequest { name, place } = request
-  hold = room.holds.standing.get(name) else return refusal(tag, "unknown_hold")
+  hold = room.holds.standing.get(name) else return refusal(tag, :unknown_hold)
   if hold.is_at(place) { return Reply { tag, text: moved_line(tag, name) } }
 
   moved = hold.moved_to(place)
-  moved.question.check(room) catch why { return refusal(tag, why.name) }
-  if not suits_its_machine(moved, room, limits) { return refusal(tag, "not_offered") }
+  moved.question.check(room) catch why { return refusal(tag, why) }
+  if not suits_its_machine(moved, room, limits) { return refusal(tag, :not_offered) }
 
   change = Change.move(name, place)
   ship = next_delivery(room.records.deliveries, today)
   room_after = room.after(change, limits)
   if not spares_every_job(room, room_after, name, moved.question.part, ship, limits) {
-    return refusal(tag, "would_not_last")
+    return refusal(tag, :would_not_last)
   }
 
   Reply { tag, text: moved_line(tag, name), change }

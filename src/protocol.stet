@@ -8,6 +8,7 @@ import ./holding { HoldRequest }
 import ./holds { Change, Place }
 import ./moving { MoveRequest }
 import ./parts { Name, Quantity }
+import ./refusals { Refusal }
 import ./schedule { Need }
 import ./storeroom { Storeroom }
 
@@ -27,7 +28,7 @@ const max_end_size = 32
 // If there's a change, the text mustn't be sent until that's saved and in effect.
 pub data Reply { tag: Name, text: Text, change: Change? = none }
 
-pub fn refusal(tag: Name, error: Str) -> Reply { Reply { tag, text: "ERROR {tag} {error}\n" } }
+pub fn refusal(tag: Name, why: Refusal) -> Reply { Reply { tag, text: "ERROR {tag} {why.name}\n" } }
 
 // Reads `machine [job]`.
 pub fn parse_place(words: [Str]) -> Place? {
@@ -154,8 +155,8 @@ fn reply_to_find(
   today: Date,
   limits: Limits,
 ) -> Reply {
-  answer = finder.answer(room, question, today, limits) catch why { return refusal(tag, why.name) }
-  page = lay_out(room, tag, answer) else return refusal(tag, "reply_too_large")
+  answer = finder.answer(room, question, today, limits) catch why { return refusal(tag, why) }
+  page = lay_out(room, tag, answer) else return refusal(tag, :reply_too_large)
   Reply { tag, text: page.text }
 }
 
@@ -268,10 +269,10 @@ pub fn reply_to(
 
   Message { tag, request } = message
   is_find = request is :find(_) | :malformed(:find)
-  if not is_find and not keeps_holds { return refusal(tag, "holds_off") }
+  if not is_find and not keeps_holds { return refusal(tag, :holds_off) }
 
   match request {
-    :malformed(_) => refusal(tag, "bad_request")
+    :malformed(_) => refusal(tag, :bad_request)
     :find(question) => reply_to_find(room, tag, question, today, limits)
     :hold(asked) => holding.reply_to_hold(room, tag, asked, today, limits)
     :holds(part) => holding.reply_to_holds(room, tag, part)
