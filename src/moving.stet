@@ -6,19 +6,13 @@ import ./effort { Limits }
 import ./forecast { Forecast }
 import ./holds { Change, Hold, Place }
 import ./parts { Name, Stock, StockLevel, units }
-import ./protocol { Reply, refusal }
+import ./refusals { Refusal }
 import ./routes { is_sound }
 import ./schedule { Need, next_delivery }
 import ./storeroom { Storeroom }
 import ./supply { Supply }
 
 pub data MoveRequest { name: Name, place: Place }
-
-// Reads `name machine [job]`.
-pub fn parse_request(words: [Str]) -> MoveRequest? {
-  [name, ..] = words else return none
-  MoveRequest { name: try Name.of(name), place: try protocol.parse_place(words[1..]) }
-}
 
 // Whether these fits make up a hold's quantity on its machine, from its pick list alone.
 spec fn are_fits_for(fits: [Fit], hold: Hold, room: Storeroom) -> Bool {
@@ -72,34 +66,29 @@ fn spares_every_job(
     or Forecast(after, needs_after, limits).is_no_worse_than(Forecast(before, needs_before, limits))
 }
 
-fn moved_line(tag: Name, name: Name) -> Text { "OK {tag} moved {name}\n" }
-
-pub fn reply_to_move(
-  room: Storeroom,
-  tag: Name,
-  request: MoveRequest,
-  today: Date,
-  limits: Limits,
-) -> Reply {
-  claim if result.change is some(change) {
+// Returns the change to make, or none if the hold is there already.
+pub fn decide(room: Storeroom, request: MoveRequest, today: Date, limits: Limits) -> Change?
+    fails Refusal {
+  claim if succeeds and result is some(change) {
     room.allows(change) and change == :move(request.name, request.place)
   }
 
-  // Asking again changes nothing, and gets the same reply.
-  claim if result.change is not none { result.text == moved_line(tag, request.name) }
+  // Asking again succeeds, and changes nothing.
   claim if room.holds.standing.get(request.name) is some(hold)
       and hold.question.machine == request.place.machine
       and hold.question.job == request.place.job {
-    result.change is none and result.text == moved_line(tag, request.name)
+    succeeds and result is none
   }
 
   // A machine is never given parts that it can't use, or that lack an adapter.
-  claim if result.change is not none and room.holds.standing.get(request.name) is some(hold) {
+  claim if succeeds and result is not none and room.holds.standing.get(request.name) is some(hold) {
     any fits: List<Fit> { are_fits_for(fits, hold.moved_to(request.place), room) }
   }
 
   // No job is left shorter than it was.
-  claim if result.change is some(change) and room.holds.standing.get(request.name) is some(hold) {
+  claim if succeeds
+      and result is some(change)
+      and room.holds.standing.get(request.name) is some(hold) {
     next_ship = next_delivery(room.records.deliveries, today)
     after = room.after(change, limits)
     needs_before = competing_needs(room, hold.question.part, next_ship)
@@ -112,19 +101,19 @@ pub fn reply_to_move(
   }
 
   MoveRequest { name, place } = request
-  hold = room.holds.standing.get(name) else return refusal(tag, :unknown_hold)
-  if hold.is_at(place) { return Reply { tag, text: moved_line(tag, name) } }
+  hold = room.holds.standing.get(name) else fail :unknown_hold
+  if hold.is_at(place) { return none }
 
   moved = hold.moved_to(place)
-  moved.question.check(room) catch why { return refusal(tag, why) }
-  if not suits_its_machine(moved, room, limits) { return refusal(tag, :not_offered) }
+  moved.question.check(room)
+  if not suits_its_machine(moved, room, limits) { fail :not_offered }
 
   change = Change.move(name, place)
   ship = next_delivery(room.records.deliveries, today)
   room_after = room.after(change, limits)
   if not spares_every_job(room, room_after, name, moved.question.part, ship, limits) {
-    return refusal(tag, :would_not_last)
+    fail :would_not_last
   }
 
-  Reply { tag, text: moved_line(tag, name), change }
+  change
 }

@@ -31,7 +31,7 @@ pub data Reply { tag: Name, text: Text, change: Change? = none }
 pub fn refusal(tag: Name, why: Refusal) -> Reply { Reply { tag, text: "ERROR {tag} {why.name}\n" } }
 
 // Reads `machine [job]`.
-pub fn parse_place(words: [Str]) -> Place? {
+fn parse_place(words: [Str]) -> Place? {
   match words {
     [machine] => Place { machine: try Name.of(machine), job: none }
     [machine, job] => Place { machine: try Name.of(machine), job: try Name.of(job) }
@@ -54,6 +54,12 @@ pub fn parse_question(words: [Str]) -> Question? {
 fn parse_name(words: [Str]) -> Name? {
   [word] = words else return none
   Name.of(word)
+}
+
+// Reads `name machine [job]`.
+fn parse_move(words: [Str]) -> MoveRequest? {
+  [name, ..] = words else return none
+  MoveRequest { name: try Name.of(name), place: try parse_place(words[1..]) }
 }
 
 fn fit_line(fit: Fit) -> Text {
@@ -160,6 +166,32 @@ fn reply_to_find(
   Reply { tag, text: page.text }
 }
 
+fn moved_line(tag: Name, name: Name) -> Text { "OK {tag} moved {name}\n" }
+
+fn reply_to_move(
+  room: Storeroom,
+  tag: Name,
+  request: MoveRequest,
+  today: Date,
+  limits: Limits,
+) -> Reply {
+  claim if result.change is not none {
+    moving.decide(room, request, today, limits) returns decided
+      and identical(decided, result.change)
+  }
+
+  // Asking again changes nothing, and gets the same reply.
+  claim if result.change is not none { result.text == moved_line(tag, request.name) }
+  claim if room.holds.standing.get(request.name) is some(hold)
+      and hold.question.machine == request.place.machine
+      and hold.question.job == request.place.job {
+    result.change is none and result.text == moved_line(tag, request.name)
+  }
+
+  change = moving.decide(room, request, today, limits) catch why { return refusal(tag, why) }
+  Reply { tag, text: moved_line(tag, request.name), change }
+}
+
 pub table Verb | word: Str | max_size: Int {
   find         | "FIND"    | usual_request_size
   hold         | "HOLD"    | max_request_size
@@ -198,7 +230,7 @@ fn parse_request(verb: Verb, words: [Str]) -> Request? {
     :hold | :force => :hold(try holding.parse_request(words, is_forced: verb is :force))
     :holds => :holds(try parse_name(words))
     :release => :release(try parse_name(words))
-    :move => :move(try moving.parse_request(words))
+    :move => :move(try parse_move(words))
   }
 }
 
@@ -277,6 +309,6 @@ pub fn reply_to(
     :hold(asked) => holding.reply_to_hold(room, tag, asked, today, limits)
     :holds(part) => holding.reply_to_holds(room, tag, part)
     :release(name) => holding.reply_to_release(room.holds, tag, name)
-    :move(asked) => moving.reply_to_move(room, tag, asked, today, limits)
+    :move(asked) => reply_to_move(room, tag, asked, today, limits)
   }
 }
