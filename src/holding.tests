@@ -8,6 +8,7 @@ import ./model { lacking }
 import ./samples { hold_h1, example_mine, h1_is_held, job, one_way, today }
 import ./schedule { Job }
 import ./storeroom { Records }
+import ./effort { Limits }
 
 test "what's held isn't offered again" {
   var desk = Desk(example_mine())

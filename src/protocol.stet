@@ -5,9 +5,9 @@ import ./effort { Limits }
 import ./finder { Answer, Option, Question }
 import ./forecast { Shortage, rests_on_a_search_that_gave_up }
 import ./holding { HoldRequest }
-import ./holds { Change, Place }
+import ./holds { Change, Holds, Place }
 import ./moving { MoveRequest }
-import ./parts { Name, Quantity }
+import ./parts { Amounts, Name, Quantity, max_stock }
 import ./refusals { Refusal }
 import ./schedule { Need }
 import ./storeroom { Storeroom }
@@ -17,7 +17,7 @@ const usual_request_size = 512
 pub const max_request_size = 1400
 
 // A reply of this size crosses an ordinary network in one piece.
-pub const usual_reply_size = 1400
+const usual_reply_size = 1400
 const max_reply_size = 60_000
 
 const max_warnings = 10
@@ -40,7 +40,7 @@ fn parse_place(words: [Str]) -> Place? {
 }
 
 // Reads `part quantity machine [job]`.
-pub fn parse_question(words: [Str]) -> Question? {
+fn parse_question(words: [Str]) -> Question? {
   [part, quantity, ..] = words else return none
   Place { machine, job } = try parse_place(words[2..])
   Question {
@@ -54,6 +54,35 @@ pub fn parse_question(words: [Str]) -> Question? {
 fn parse_name(words: [Str]) -> Name? {
   [word] = words else return none
   Name.of(word)
+}
+
+// Adapters are for each unit, so a pick list can have more of one than any quantity.
+type PickCount = Int where 1 <= it <= max_stock
+
+fn parse_picks(words: [Str]) -> Amounts? {
+  var picks = Amounts()
+  for line in words.chunks(3) {
+    ["TAKE", count, word] = line else return none
+    part = try Name.of(word)
+    if picks.has(part) { return none }
+    picks[part] = try PickCount.of(try count.parse_digits(10))
+  }
+
+  picks
+}
+
+// Reads `name part quantity machine [job] TAKE n part ...`.
+fn parse_hold(words: [Str], is_forced: Bool) -> HoldRequest? {
+  // A job may be named TAKE, so only the number of words tells whether there is one.
+  picks_start = if words.size % 3 == 1 { 4 } else { 5 }
+  if words.size <= picks_start { return none }
+
+  HoldRequest {
+    name: try Name.of(words[0]),
+    question: try parse_question(words[1..picks_start]),
+    picks: try parse_picks(words[picks_start..]),
+    is_forced,
+  }
 }
 
 // Reads `name machine [job]`.
@@ -84,7 +113,7 @@ fn warning_line(shortage: Shortage) -> Text {
   "WARN {job} {machine} {date} lacks {shortage.missing} of {quantity} {part} was {shortage.missing_before}\n"
 }
 
-pub fn option_lines(room: Storeroom, number: Int, option: Option) -> Text {
+fn option_lines(room: Storeroom, number: Int, option: Option) -> Text {
   var lines = "OPTION {number} {option.outlook.verdict.word}\n"
   for fit in option.combination.fits { lines.add(fit_line(fit)) }
   for part, count in option.combination.picks {
@@ -108,11 +137,11 @@ fn heading_lines(room: Storeroom, tag: Name, answer: Answer) -> Text {
 }
 
 // The reply to a FIND. `shown` has the positions of the options that it had room for.
-pub data Page { text: Text, shown: List<Size>, end_line: Text }
+data Page { text: Text, shown: List<Size>, end_line: Text }
 
 // An option is sent whole or not at all, since half of one could lack an adapter. Only the best one
 // that a datagram can hold may make the reply larger than usual.
-pub fn lay_out(room: Storeroom, tag: Name, answer: Answer) -> Page? {
+fn lay_out(room: Storeroom, tag: Name, answer: Answer) -> Page? {
   claim if result is some(page) and answer.was_cut_short { page.text.ends_with("END incomplete\n") }
   claim if result is some(page) and answer.options.size > 0 { page.text.size <= max_reply_size }
 
@@ -166,6 +195,84 @@ fn reply_to_find(
   Reply { tag, text: page.text }
 }
 
+fn held_lines(tag: Name, name: Name, lines: Str) -> Text { "OK {tag} held {name}\n{lines}" }
+
+fn reply_to_hold(
+  room: Storeroom,
+  tag: Name,
+  request: HoldRequest,
+  today: Date,
+  limits: Limits,
+) -> Reply {
+  // What's held is what was asked for, under a new name and from free units. It's an option in the
+  // answer to that question, and one that LASTS unless it's forced.
+  claim if result.change is some(change) {
+    room.allows(change)
+      and change is :add(added, hold)
+      and added == request.name
+      and hold.question == request.question
+      and hold.picks == request.picks
+  }
+
+  claim if result.change is not none {
+    finder.answer(room, request.question, today, limits) returns answer
+      and any option in answer.options {
+        option.combination.picks == request.picks
+          and (request.is_forced or option.outlook.verdict is :lasts)
+      }
+  }
+
+  // Until the hold has moved, asking again changes nothing, and gets the lines that were first
+  // sent.
+  claim if result.change is some(:add(added, hold)) {
+    hold.lines is some(lines) and result.text == held_lines(tag, added, lines)
+  }
+
+  claim if room.holds.standing.get(request.name) is some(hold)
+      and hold.lines is some(lines)
+      and hold.question == request.question
+      and hold.picks == request.picks {
+    result.change is none and result.text == held_lines(tag, request.name, lines)
+  }
+
+  claim if room.holds.standing.get(request.name) is some(hold) and hold.lines is none {
+    result.change is none and result.text == refusal(tag, :name_used).text
+  }
+
+  claim if succeeds and rests_on_a_search_that_gave_up() {
+    result.text.ends_with("END incomplete\n") or result.text.starts_with("ERROR ")
+  }
+
+  repeated = holding.lines_to_repeat(room.holds, request) catch why { return refusal(tag, why) }
+  if repeated is some(first) {
+    return Reply { tag, text: held_lines(tag, request.name, first) }
+  }
+
+  // Only an option that a FIND would have had room for can be held.
+  answer = finder.answer(room, request.question, today, limits) catch why {
+    return refusal(tag, why)
+  }
+
+  page = lay_out(room, tag, answer) else return refusal(tag, :reply_too_large)
+  at = holding.choose(answer.options, page.shown, request) catch why { return refusal(tag, why) }
+
+  option = answer.options[at]
+  lines = option_lines(room, 1, option) + page.end_line
+  change = holding.grant(request, option, lines, room.records.replacements)
+  Reply { tag, text: held_lines(tag, request.name, lines), change }
+}
+
+fn reply_to_release(holds: Holds, tag: Name, name: Name) -> Reply {
+  claim if holds.standing.has(name) {
+    result.change is some(:end(names)) and names == [name]
+  } else {
+    result.change is none
+  }
+
+  change = holding.release(holds, name) catch why { return refusal(tag, why) }
+  Reply { tag, text: "OK {tag} released {name}\n", change }
+}
+
 fn moved_line(tag: Name, name: Name) -> Text { "OK {tag} moved {name}\n" }
 
 fn reply_to_move(
@@ -190,6 +297,42 @@ fn reply_to_move(
 
   change = moving.decide(room, request, today, limits) catch why { return refusal(tag, why) }
   Reply { tag, text: moved_line(tag, request.name), change }
+}
+
+fn holder_line(name: Name, count: Size, question: Question) -> Text {
+  job = question.job.map(id => " {id}") else ""
+  "HOLD {name} {count} {question.machine}{job}\n"
+}
+
+// Lists all of the lines if they fit, or else as many as leave room to count the rest.
+fn listing(heading: Str, lines: [Text]) -> Text {
+  whole = "{heading}{lines.join("")}END\n"
+  if whole.size <= usual_reply_size { return whole }
+
+  var text = copy heading, rest = lines.size
+  for line in lines {
+    if text.size + line.size + more_lines(rest - 1).size > usual_reply_size { break }
+    text.add(line)
+    rest -= 1
+  }
+
+  text + more_lines(rest)
+}
+
+fn more_lines(count: Int) -> Text { "MORE-HOLDS {count}\nEND\n" }
+
+// The reply to a HOLDS.
+fn list_holders(room: Storeroom, tag: Name, part: Name) -> Reply {
+  stock = room.records.stock.get(part) else return refusal(tag, :unknown_part)
+
+  var lines = List<Text>(), held = i128(0)
+  for name, hold in room.holds.standing {
+    count = hold.picks.get(part) else continue
+    lines.push(holder_line(name, count, hold.question))
+    held += count
+  }
+
+  Reply { tag, text: listing("OK {tag} stock {stock} held {held}\n", lines) }
 }
 
 pub table Verb | word: Str | max_size: Int {
@@ -227,7 +370,7 @@ pub type Request =
 fn parse_request(verb: Verb, words: [Str]) -> Request? {
   match verb {
     :find => :find(try parse_question(words))
-    :hold | :force => :hold(try holding.parse_request(words, is_forced: verb is :force))
+    :hold | :force => :hold(try parse_hold(words, is_forced: verb is :force))
     :holds => :holds(try parse_name(words))
     :release => :release(try parse_name(words))
     :move => :move(try parse_move(words))
@@ -306,9 +449,9 @@ pub fn reply_to(
   match request {
     :malformed(_) => refusal(tag, :bad_request)
     :find(question) => reply_to_find(room, tag, question, today, limits)
-    :hold(asked) => holding.reply_to_hold(room, tag, asked, today, limits)
-    :holds(part) => holding.reply_to_holds(room, tag, part)
-    :release(name) => holding.reply_to_release(room.holds, tag, name)
+    :hold(asked) => reply_to_hold(room, tag, asked, today, limits)
+    :holds(part) => list_holders(room, tag, part)
+    :release(name) => reply_to_release(room.holds, tag, name)
     :move(asked) => reply_to_move(room, tag, asked, today, limits)
   }
 }
