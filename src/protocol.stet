@@ -1,4 +1,5 @@
-// Turns a request's datagram into a reply's. README.md describes both.
+// Turns a request's datagram into a reply's. README.md describes both, and no other module reads or
+// writes their text.
 import time { Date }
 import ./combination { Fit }
 import ./effort { Limits }
@@ -25,10 +26,36 @@ const max_warnings = 10
 // Room for a reply's last line.
 const max_end_size = 32
 
-// If there's a change, the text mustn't be sent until that's saved and in effect.
-pub data Reply { tag: Name, text: Text, change: Change? = none }
+// ## Reading a request
 
-pub fn refusal(tag: Name, why: Refusal) -> Reply { Reply { tag, text: "ERROR {tag} {why.name}\n" } }
+pub table Verb | word: Str | max_size: Int {
+  find         | "FIND"    | usual_request_size
+  hold         | "HOLD"    | max_request_size
+  force        | "FORCE"   | max_request_size
+  holds        | "HOLDS"   | usual_request_size
+  release      | "RELEASE" | usual_request_size
+  move         | "MOVE"    | usual_request_size
+}
+
+pub type Request =
+  | find(Question)
+  | hold(HoldRequest)
+  | holds(Name)
+  | release(Name)
+  | move(MoveRequest)
+  | malformed(Verb)
+
+pub data Message { tag: Name, request: Request }
+
+// Returns the name of the hold that a well-formed request asks to make, move or release.
+pub fn Message.hold_to_change(self) -> Name? {
+  match @request {
+    :hold(request) => request.name
+    :move(request) => request.name
+    :release(name) => name
+    :find(_) | :holds(_) | :malformed(_) => none
+  }
+}
 
 // Reads `machine [job]`.
 fn parse_place(words: [Str]) -> Place? {
@@ -90,6 +117,56 @@ fn parse_move(words: [Str]) -> MoveRequest? {
   [name, ..] = words else return none
   MoveRequest { name: try Name.of(name), place: try parse_place(words[1..]) }
 }
+
+// Reads the words that follow the tag.
+fn parse_request(verb: Verb, words: [Str]) -> Request? {
+  match verb {
+    :find => :find(try parse_question(words))
+    :hold | :force => :hold(try parse_hold(words, is_forced: verb is :force))
+    :holds => :holds(try parse_name(words))
+    :release => :release(try parse_name(words))
+    :move => :move(try parse_move(words))
+  }
+}
+
+// Whether a datagram begins with a request's word and a tag, and isn't too long for that request.
+spec fn is_request(datagram: [u8]) -> Bool {
+  words = datagram.utf8_lossy().word_list()
+  if words.size < 2 { return false }
+
+  is_short = (words[0] == "FIND"
+      or words[0] == "HOLDS"
+      or words[0] == "RELEASE"
+      or words[0] == "MOVE")
+    and datagram.size <= 512
+  is_long = (words[0] == "HOLD" or words[0] == "FORCE") and datagram.size <= 1400
+  (is_short or is_long) and words[1].size <= 64 and every byte in words[1] { '!' <= byte <= '~' }
+}
+
+// Returns none for a datagram that gets no reply. No reply begins as a request does, so a forged
+// sender can't set two servers answering each other forever.
+pub fn parse_message(datagram: [u8]) -> Message? {
+  claim (result is not none) == is_request(datagram)
+  claim if result?.request is some(request) and request is not :malformed(_) {
+    first_word = datagram.utf8_lossy().word_list().first()
+    (request is :find(_)) == (first_word == "FIND")
+      and (request is :move(_)) == (first_word == "MOVE")
+  }
+
+  claim terminates
+  claim never panics
+
+  text = datagram.utf8_lossy()
+  words = text.words().list()
+  [verb_word, tag_word, ..] = words[..] else return none
+  verb = try Verb.all.first_where(verb => verb.word == verb_word)
+  tag = try Name.of(tag_word)
+  if datagram.size > verb.max_size { return none }
+
+  Message { tag, request: parse_request(verb, words[2..]) else :malformed(verb) }
+}
+
+// ## Writing an answer
 
 fn fit_line(fit: Fit) -> Text {
   proved require fit.route.is_bounded()
@@ -183,6 +260,13 @@ fn lay_out(room: Storeroom, tag: Name, answer: Answer) -> Page? {
   Page { text: reply + end_line, shown, end_line }
 }
 
+// ## The reply to each request
+
+// If there's a change, the text mustn't be sent until that's saved and in effect.
+pub data Reply { text: Text, change: Change? = none }
+
+pub fn refusal(tag: Name, why: Refusal) -> Reply { Reply { text: "ERROR {tag} {why.name}\n" } }
+
 fn reply_to_find(
   room: Storeroom,
   tag: Name,
@@ -192,7 +276,7 @@ fn reply_to_find(
 ) -> Reply {
   answer = finder.answer(room, question, today, limits) catch why { return refusal(tag, why) }
   page = lay_out(room, tag, answer) else return refusal(tag, :reply_too_large)
-  Reply { tag, text: page.text }
+  Reply { text: page.text }
 }
 
 fn held_lines(tag: Name, name: Name, lines: Str) -> Text { "OK {tag} held {name}\n{lines}" }
@@ -244,9 +328,7 @@ fn reply_to_hold(
   }
 
   repeated = holding.lines_to_repeat(room.holds, request) catch why { return refusal(tag, why) }
-  if repeated is some(first) {
-    return Reply { tag, text: held_lines(tag, request.name, first) }
-  }
+  if repeated is some(first) { return Reply { text: held_lines(tag, request.name, first) } }
 
   // Only an option that a FIND would have had room for can be held.
   answer = finder.answer(room, request.question, today, limits) catch why {
@@ -259,7 +341,7 @@ fn reply_to_hold(
   option = answer.options[at]
   lines = option_lines(room, 1, option) + page.end_line
   change = holding.grant(request, option, lines, room.records.replacements)
-  Reply { tag, text: held_lines(tag, request.name, lines), change }
+  Reply { text: held_lines(tag, request.name, lines), change }
 }
 
 fn reply_to_release(holds: Holds, tag: Name, name: Name) -> Reply {
@@ -270,7 +352,7 @@ fn reply_to_release(holds: Holds, tag: Name, name: Name) -> Reply {
   }
 
   change = holding.release(holds, name) catch why { return refusal(tag, why) }
-  Reply { tag, text: "OK {tag} released {name}\n", change }
+  Reply { text: "OK {tag} released {name}\n", change }
 }
 
 fn moved_line(tag: Name, name: Name) -> Text { "OK {tag} moved {name}\n" }
@@ -296,7 +378,7 @@ fn reply_to_move(
   }
 
   change = moving.decide(room, request, today, limits) catch why { return refusal(tag, why) }
-  Reply { tag, text: moved_line(tag, request.name), change }
+  Reply { text: moved_line(tag, request.name), change }
 }
 
 fn holder_line(name: Name, count: Size, question: Question) -> Text {
@@ -332,84 +414,7 @@ fn list_holders(room: Storeroom, tag: Name, part: Name) -> Reply {
     held += count
   }
 
-  Reply { tag, text: listing("OK {tag} stock {stock} held {held}\n", lines) }
-}
-
-pub table Verb | word: Str | max_size: Int {
-  find         | "FIND"    | usual_request_size
-  hold         | "HOLD"    | max_request_size
-  force        | "FORCE"   | max_request_size
-  holds        | "HOLDS"   | usual_request_size
-  release      | "RELEASE" | usual_request_size
-  move         | "MOVE"    | usual_request_size
-}
-
-// Whether a datagram begins with a request's word and a tag, and isn't too long for that request.
-spec fn is_request(datagram: [u8]) -> Bool {
-  words = datagram.utf8_lossy().word_list()
-  if words.size < 2 { return false }
-
-  is_short = (words[0] == "FIND"
-      or words[0] == "HOLDS"
-      or words[0] == "RELEASE"
-      or words[0] == "MOVE")
-    and datagram.size <= 512
-  is_long = (words[0] == "HOLD" or words[0] == "FORCE") and datagram.size <= 1400
-  (is_short or is_long) and words[1].size <= 64 and every byte in words[1] { '!' <= byte <= '~' }
-}
-
-pub type Request =
-  | find(Question)
-  | hold(HoldRequest)
-  | holds(Name)
-  | release(Name)
-  | move(MoveRequest)
-  | malformed(Verb)
-
-// Reads the words that follow the tag.
-fn parse_request(verb: Verb, words: [Str]) -> Request? {
-  match verb {
-    :find => :find(try parse_question(words))
-    :hold | :force => :hold(try parse_hold(words, is_forced: verb is :force))
-    :holds => :holds(try parse_name(words))
-    :release => :release(try parse_name(words))
-    :move => :move(try parse_move(words))
-  }
-}
-
-pub data Message { tag: Name, request: Request }
-
-// Returns none for a datagram that gets no reply. No reply begins as a request does, so a forged
-// sender can't set two servers answering each other forever.
-pub fn parse_message(datagram: [u8]) -> Message? {
-  claim (result is not none) == is_request(datagram)
-  claim if result?.request is some(request) and request is not :malformed(_) {
-    first_word = datagram.utf8_lossy().word_list().first()
-    (request is :find(_)) == (first_word == "FIND")
-      and (request is :move(_)) == (first_word == "MOVE")
-  }
-
-  claim terminates
-  claim never panics
-
-  text = datagram.utf8_lossy()
-  words = text.words().list()
-  [verb_word, tag_word, ..] = words[..] else return none
-  verb = try Verb.all.first_where(verb => verb.word == verb_word)
-  tag = try Name.of(tag_word)
-  if datagram.size > verb.max_size { return none }
-
-  Message { tag, request: parse_request(verb, words[2..]) else :malformed(verb) }
-}
-
-// Returns the name of the hold that a well-formed request asks to make, move or release.
-pub fn Message.hold_to_change(self) -> Name? {
-  match @request {
-    :hold(request) => request.name
-    :move(request) => request.name
-    :release(name) => name
-    :find(_) | :holds(_) | :malformed(_) => none
-  }
+  Reply { text: listing("OK {tag} stock {stock} held {held}\n", lines) }
 }
 
 pub fn reply_to(
