@@ -1,6 +1,6 @@
 // The replacements that a hold was granted by. A later search might not find them again, so the
 // hold keeps them. Records have no ids and may change places, so each is known by what it says.
-import ./combination { Fit, add_picks, needed }
+import ./combination { Fit, add_picks, makes_up, needed }
 import ./finder { Question }
 import ./holds { Hold }
 import ./parts { Amounts, Count, Name, Quantity, Stock, is_in_stock, units }
@@ -52,36 +52,18 @@ fn Chain.route_today(self, question: Question, room: Storeroom, stock: Stock) ->
   route
 }
 
-// Whether these fits make up so many of the part that's asked for, on that machine and from a
-// stock.
-pub spec fn make_up(
-  fits: [Fit],
-  count: Int,
-  question: Question,
-  records: [Replacement],
-  stock: Stock,
-) -> Bool {
-  all_fit = every fit in fits {
-    is_sound(fit.route, records, question.part, question.machine)
-  }
-
-  all_exist = every part: Name { needed(fits, part) <= (stock.get(part) else 0) }
-
-  all_fit and all_exist and fits.sum(fit => fit.count) == count
-}
-
 // Whether a stock makes up a hold's whole quantity on its machine, just as it was granted.
 pub fn fits_as_granted(hold: Hold, room: Storeroom, stock: Stock) -> Bool {
   claim if result {
     any found: List<Fit> {
-      make_up(found, hold.question.quantity, hold.question, room.records.replacements, stock)
+      makes_up(found, hold.question.quantity, hold.question, room.records.replacements, stock)
     }
   }
 
   spec var fits = List<Fit>()
   var picks = Amounts(), missing: Count = hold.question.quantity
   for chain in hold.granted_by {
-    invariant make_up(
+    invariant makes_up(
       fits,
       hold.question.quantity - missing,
       hold.question,

@@ -1,6 +1,8 @@
 // A way to make up a quantity, and what it takes off the shelf.
-import ./parts { Amounts, Count, Name, max_quantity, units }
-import ./routes { Route, needed_for_one }
+import ./finder { Question }
+import ./parts { Amounts, Count, Name, Stock, max_quantity, units }
+import ./replacement { Replacement }
+import ./routes { Route, is_sound, needed_for_one }
 
 // Some units that are all fitted by the same route.
 pub data Fit { route: Route, count: Count }
@@ -16,6 +18,24 @@ pub spec fn needed(fits: [Fit], part: Name) -> Int {
   claim result >= 0
 
   fits.sum(fit => fit.count * needed_for_one(fit.route, part))
+}
+
+// Whether these fits make up so many of the part that's asked for, on that machine and from a
+// stock.
+pub spec fn makes_up(
+  fits: [Fit],
+  count: Int,
+  question: Question,
+  records: [Replacement],
+  stock: Stock,
+) -> Bool {
+  all_fit = every fit in fits {
+    is_sound(fit.route, records, question.part, question.machine)
+  }
+
+  all_exist = every part: Name { needed(fits, part) <= (stock.get(part) else 0) }
+
+  all_fit and all_exist and fits.sum(fit => fit.count) == count
 }
 
 // The most that a pick list can hold of one part.

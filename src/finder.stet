@@ -1,7 +1,7 @@
 // Answers a handheld's question from the storeroom's records. Nothing here waits or reads a clock.
 import time { Date }
 import ./allocation { Allocation, Want, allocate, follows_routes, is_stocked }
-import ./combination { Combination, Fit, needed, total_count }
+import ./combination { Combination, Fit, makes_up, total_count }
 import ./competition { competing_needs, misses_no_rival, needs_that_count }
 import ./effort { Effort, Limits, a_search_gave_up }
 import ./forecast { Forecast, Outlook, Verdict, rests_on_a_search_that_gave_up }
@@ -31,20 +31,9 @@ pub data Answer {
   was_cut_short: Bool,  // if so, an option may be missing or a warning needless
 }
 
-// Whether someone could take these parts off the shelf, and fit that many units with them.
-spec fn makes_up(fits: [Fit], quantity: Int, room: Storeroom, question: Question) -> Bool {
-  all_fit = every fit in fits {
-    is_sound(fit.route, room.records.replacements, question.part, question.machine)
-  }
-
-  all_exist = every part: Name { needed(fits, part) <= (room.free.get(part) else 0) }
-
-  all_fit and all_exist and fits.sum(fit => fit.count) == quantity
-}
-
-// Whether they could do the whole job with them.
+// Whether someone could take these parts off the shelf, and do the whole job with them.
 spec fn is_usable(fits: [Fit], room: Storeroom, question: Question) -> Bool {
-  makes_up(fits, question.quantity, room, question)
+  makes_up(fits, question.quantity, question, room.records.replacements, room.free)
 }
 
 // Whether one valid route could supply the whole quantity.
@@ -149,7 +138,13 @@ fn least_harmful_mix(
 
   claim if succeeds { effort.has_kept_track(old effort) }
 
-  claim makes_up(result, result.sum(fit => fit.count), room, question)
+  claim makes_up(
+    result,
+    result.sum(fit => fit.count),
+    question,
+    room.records.replacements,
+    room.free,
+  )
   claim result.sum(fit => fit.count) <= question.quantity
 
   wants = [Want { routes: found, quantity: question.quantity }] + forecast.covered
@@ -275,8 +270,9 @@ pub fn answer(
   // available can really be made up.
   claim if succeeds and result.options.size > 0 { result.available == question.quantity }
   claim if succeeds and result.options.is_empty() {
-    result.available < question.quantity
-      and any fits: List<Fit> { makes_up(fits, result.available, room, question) }
+    result.available < question.quantity and any fits: List<Fit> {
+      makes_up(fits, result.available, question, room.records.replacements, room.free)
+    }
   }
 
   // Nobody is turned away while there's enough of the part itself, or of any one substitute unless

@@ -1,36 +1,31 @@
 // Decides whether a hold can move to another machine or job.
 import time { Date }
-import ./combination { Fit, needed }
+import ./combination { Fit, makes_up }
 import ./competition { competing_needs }
 import ./effort { Limits }
 import ./forecast { Forecast }
 import ./holds { Change, Hold, Place }
 import ./parts { Name, Stock, StockLevel, units }
 import ./refusals { Refusal }
-import ./routes { is_sound }
 import ./schedule { Need, next_delivery }
 import ./storeroom { Storeroom }
 import ./supply { Supply }
 
 pub data MoveRequest { name: Name, place: Place }
 
-// Whether these fits make up a hold's quantity on its machine, from its pick list alone.
-spec fn are_fits_for(fits: [Fit], hold: Hold, room: Storeroom) -> Bool {
-  question = hold.question
-  all_fit = every fit in fits {
-    is_sound(fit.route, room.records.replacements, question.part, question.machine)
+// Whether a hold's quantity can be made up on its machine, from its pick list alone.
+spec fn has_parts_that_suit(hold: Hold, room: Storeroom) -> Bool {
+  any boxed: Stock {
+    is_held = every part: Name { (boxed.get(part) else 0) <= units(hold.picks, part) }
+    is_held and any fits: List<Fit> {
+      makes_up(fits, hold.question.quantity, hold.question, room.records.replacements, boxed)
+    }
   }
-
-  all_are_held = every part: Name { needed(fits, part) <= units(hold.picks, part) }
-
-  all_fit and all_are_held and fits.sum(fit => fit.count) == question.quantity
 }
 
 // It's judged by its whole pick list, so it can move while some of its parts are missing.
 fn suits_its_machine(hold: Hold, room: Storeroom, limits: Limits) -> Bool {
-  claim if result {
-    any fits: List<Fit> { are_fits_for(fits, hold, room) }
-  }
+  claim if result { has_parts_that_suit(hold, room) }
 
   var boxed = Stock()
   for part, count in hold.picks { boxed[part] = StockLevel.of(count) else return false }
@@ -82,7 +77,7 @@ pub fn decide(room: Storeroom, request: MoveRequest, today: Date, limits: Limits
 
   // A machine is never given parts that it can't use, or that lack an adapter.
   claim if succeeds and result is not none and room.holds.standing.get(request.name) is some(hold) {
-    any fits: List<Fit> { are_fits_for(fits, hold.moved_to(request.place), room) }
+    has_parts_that_suit(hold.moved_to(request.place), room)
   }
 
   // No job is left shorter than it was.

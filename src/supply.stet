@@ -1,8 +1,8 @@
 // How much of its quantity a hold really supplies. Newer records may have fewer of its parts than
 // are held, or may no longer allow them on its machine.
 import ./allocation { Want, allocate }
-import ./chains { fits_as_granted, make_up }
-import ./combination { Fit, total_count }
+import ./chains { fits_as_granted }
+import ./combination { Fit, makes_up, total_count }
 import ./effort { Effort, Limits, a_search_gave_up }
 import ./finder { Question }
 import ./holds { Hold, Holds }
@@ -21,7 +21,7 @@ pub data Supply {
 
 pub spec fn Supply.is_real(self, records: [Replacement]) -> Bool {
   @count <= @question.quantity
-    and (@count == 0 or any fits: List<Fit> { make_up(fits, @count, @question, records, @share) })
+    and (@count == 0 or any fits: List<Fit> { makes_up(fits, @count, @question, records, @share) })
 }
 
 // The hold is planned as if its share were the whole stock, so what's on the shelf makes no
@@ -44,7 +44,7 @@ pub fn Supply.new(hold: Hold, share: Stock, room: Storeroom, limits: Limits) -> 
   want = Want { routes: found, quantity: question.quantity }
   fits = allocate(share, Amounts(), [want], edit mix_effort)[0]
   count = total_count(fits)
-  prove make_up(fits, count, question, room.records.replacements, share)
+  prove makes_up(fits, count, question, room.records.replacements, share)
   gave_up = route_effort.was_cut_short or mix_effort.was_cut_short
   Supply { question, share, count, was_cut_short: gave_up and count < question.quantity }
 }
