@@ -2,7 +2,7 @@
 import ./finder { Question }
 import ./handheld { FitLine, Offer, Reply }
 import ./model { Counts, Line, Order, plus }
-import ./storeroom { Records }
+import ./records_file { Records }
 
 fn nothing(records: Records) -> Counts { List.filled(records.stock.size, 0) }
 

@@ -3,12 +3,13 @@ import ./effort { Limits }
 import ./finder { Question }
 import ./parts { Amounts }
 import ./protocol
-import ./samples { example_mine, today }
-import ./storeroom { Records, Storeroom }
+import ./records_file { Records }
+import ./samples { example_mine, room_of, today }
+import ./storeroom { Storeroom }
 
 pub data Desk { room: Storeroom, limits: Limits = Limits {} }
 
-pub fn Desk.new(records: Records) -> Desk { Desk { room: Storeroom(records) } }
+pub fn Desk.new(records: Records) -> Desk { Desk { room: room_of(records) } }
 
 pub fn Desk.ask(edit self, request: Str) -> Text {
   message = protocol.parse_message(request) else return ""
@@ -28,7 +29,7 @@ pub fn desk_after(requests: [Str], records: Records = example_mine()) -> Desk {
 }
 
 pub fn Desk.export(edit self, records: Records) {
-  @room = Storeroom(records).with_holds(@room.holds, @limits)
+  @room = room_of(records).with_holds(@room.holds, @limits)
 }
 
 // Holds one of the options that the question has.

@@ -6,10 +6,11 @@ import ./competition { competing_needs, misses_no_rival, needs_that_count }
 import ./effort { Effort, Limits, a_search_gave_up }
 import ./forecast { Forecast, Outlook, Verdict, rests_on_a_search_that_gave_up }
 import ./parts { Amounts, Name, Quantity, Stock, is_in_stock }
+import ./records_file { Records }
 import ./refusals { Refusal }
 import ./routes { Route, can_supply, is_bare, is_sound, misses_no_route }
 import ./schedule { Need, is_next_delivery, next_delivery }
-import ./storeroom { Records, Storeroom }
+import ./storeroom { Storeroom }
 
 part proofs/finder
 

@@ -1,15 +1,15 @@
 import random
+import ./forecast { Shortage, Verdict }
 import ./generated {
   random_job_question, random_kit_shortage, random_limits, random_question, random_records,
   random_request,
 }
-import ./forecast { Shortage, Verdict }
 import ./holds { Hold, Holds }
 import ./model { Order }
-import ./samples { hold_of, job, one_way, only_for, today, two_way, updated }
+import ./samples { hold_of, job, one_way, only_for, room_of, today, two_way, updated }
 
 fn ask(records: Records, part: Name, quantity: Quantity) -> Answer {
-  answer(Storeroom(records), Question { part, quantity, machine: "TRUCK" }, today)
+  answer(room_of(records), Question { part, quantity, machine: "TRUCK" }, today)
 }
 
 // Describes each option by its pick list, as in "1 KIT, 1 B".
@@ -145,14 +145,14 @@ test "kits that can't run out change no verdict, and make no search give up" {
     var records = in_bulk(edit rng, random_records(edit rng))
     for edit record in records.replacements { record.adapters = Map() }
     question = Question { ..random_question(edit rng), quantity: 1 + rng.below(400) }
-    bare = answer(Storeroom(records), question, today)
+    bare = answer(room_of(records), question, today)
 
     for at, edit record in records.replacements {
       records.stock["KIT-{at}"] = 1_000_000
       record.adapters["KIT-{at}"] = 1 + rng.below(4)
     }
 
-    with_kits = answer(Storeroom(records), question, today)
+    with_kits = answer(room_of(records), question, today)
     expect not with_kits.was_cut_short and with_kits.available == bare.available
     expect with_kits.options.first()?.outlook.verdict == bare.options.first()?.outlook.verdict
   }
@@ -192,7 +192,7 @@ test "a job whose substitutes weren't followed is only in doubt while some of it
   records.stock["P0"] = 1
   records.jobs.push(job("J2", "2027-04-01", [("P4700", need)]))
   question = Question { part: "P4700", quantity: 1, machine: "DRILL", job: "J2" }
-  expect answer(Storeroom(records), question, today).options[0].outlook.verdict == verdict
+  expect answer(room_of(records), question, today).options[0].outlook.verdict == verdict
 }
 
 // Thirty parts that all replace each other with adapters, and a job that needs too many of each.
@@ -211,7 +211,7 @@ fn tangle() -> Records {
 
 test "the earliest jobs can take any of their shares without blame, though the searches give up" {
   set_time_limit(120s)
-  room = Storeroom(tangle())
+  room = room_of(tangle())
   now = forecast_now(room, "T0", none, Limits {})
   for at, need in now.needs[..3] {
     for quantity in 1..=now.covered[at].quantity {
@@ -234,7 +234,7 @@ fn described(shortage: Shortage) -> Text {
 }
 
 fn expect_agreement(records: Records, question: Question) {
-  found = answer(Storeroom(records), question, today)
+  found = answer(room_of(records), question, today)
   expect not found.was_cut_short
 
   shelf = model.shelf(records)
@@ -304,7 +304,7 @@ test "they agree with it too when the parts are for a job, and more or fewer tha
 fn lacking(records: Records) -> List<(Need, Int)> {
   ship = model.next_ship(records)
   needs = schedule.by_date(records.jobs).flat_map(planned => planned.needs())
-  now = Forecast(Storeroom(records), needs.filter(need => need.is_due(ship)), Limits {})
+  now = Forecast(room_of(records), needs.filter(need => need.is_due(ship)), Limits {})
   expect not now.was_cut_short
   List.filled_by(
     now.needs.size,
@@ -335,7 +335,7 @@ test "an option's warnings and its place are those that the updated file would g
       question.quantity *= 1 + rng.below(30)
     }
 
-    found = answer(Storeroom(records), question, today)
+    found = answer(room_of(records), question, today)
     if found.was_cut_short {
       given_up += 1
       continue
@@ -359,7 +359,7 @@ test "an option's warnings and its place are those that the updated file would g
 fn holding(records: Records, standing: [Hold]) -> Storeroom {
   var holds = Holds()
   for at, hold in standing { holds.add("H{at}", hold) }
-  Storeroom(records).with_holds(holds)
+  room_of(records).with_holds(holds)
 }
 
 test "an answer is the one that the records would give if they were updated for the holds" {
@@ -379,7 +379,7 @@ test "an answer is the one that the records would give if they were updated for 
       question = if is_needed and rng.below(2) == 0 { own } else { random_question(edit rng) }
       limits = random_limits(edit rng)
       found = answer(holding(records, standing), question, today, limits)
-      expect found == answer(Storeroom(file), question, today, limits)
+      expect found == answer(room_of(file), question, today, limits)
 
       option = rng.choice(found.options) else continue
       standing.push(Hold { question, picks: option.combination.picks, lines: "" })

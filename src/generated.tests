@@ -4,10 +4,10 @@ import time { Date }
 import ./effort { Limits }
 import ./finder { Question }
 import ./parts { Name, Quantity }
+import ./records_file { Records }
 import ./replacement { Replacement }
 import ./samples { date, job, one_way, only_for }
 import ./schedule { Job }
-import ./storeroom { Records }
 
 const part_names: List<Name> = ["A", "B", "C", "D", "E", "K", "L"]
 const machine_names: List<Name> = ["TRUCK", "DRILL"]

@@ -1,14 +1,14 @@
 import random
 import ./desk { Desk, heading, wo41_is_short }
+import ./effort { Limits }
 import ./generated {
   random_job_question, random_kit_shortage, random_limits, random_question, random_records,
 }
 import ./handheld
 import ./model { lacking }
-import ./samples { hold_h1, example_mine, h1_is_held, job, one_way, today }
+import ./records_file { Records }
+import ./samples { example_mine, h1_is_held, hold_h1, job, one_way, today }
 import ./schedule { Job }
-import ./storeroom { Records }
-import ./effort { Limits }
 
 test "what's held isn't offered again" {
   var desk = Desk(example_mine())

@@ -12,8 +12,9 @@ import ./hold_folder
 import ./inbox { Datagram, Inbox, Started, Unanswered }
 import ./keeper { Latest, Turn, Unsettled, UnsettledHolds, Version }
 import ./protocol
+import ./records_file
 import ./reloading
-import ./storeroom
+import ./storeroom { Storeroom }
 
 // This many changes are worked on at once, and as many other requests. Further changes wait in the
 // inbox, and the rest in the system's buffer, which drops them when it's full.
@@ -81,7 +82,7 @@ fn main() -> u8 {
 
   // The lock comes first, or a server that's still stopping could end holds by newer records.
   _lock = folder.map(path => hold_folder.lock(path))
-  var room = storeroom.read_file(file)
+  var room = Storeroom(records_file.load(file))
   if folder is some(path) { room = keeper.restore(room, path) }
 
   _serving = serving.begin()

@@ -4,9 +4,9 @@ import time { Date }
 import ./finder { Question }
 import ./holds { Hold }
 import ./parts { Amounts, Name, Quantity }
+import ./records_file { Records }
 import ./replacement { Replacement }
 import ./samples { today }
-import ./storeroom { Records }
 
 // A count for each part, in the order of the stock.
 pub type Counts = List<Int>

@@ -6,12 +6,12 @@ import ./generated {
   random_records,
 }
 import ./model { Order, lacking, updated_for }
+import ./records_file { Records }
 import ./samples {
   example_mine, h1_is_held, h1_is_moved, hold_for_truck, hold_for_wo41, hold_h1, job, one_way,
-  only_for, today,
+  only_for, room_of, today,
 }
 import ./schedule { Job }
-import ./storeroom { Records }
 
 const find_last_pump = "FIND t PUMP-200 1 DRILL-1"
 const last_pump = "FIT 1 PUMP-200\nTAKE 1 PUMP-200 of 1\n"
@@ -317,7 +317,7 @@ test "a move is made just when the model allows it, and never wrongly where sear
       breakdown = Question { ..own, job: none }
       expect desk.room.free == file.stock
       expect finder.answer(desk.room, breakdown, today)
-        == finder.answer(Storeroom(file), breakdown, today)
+        == finder.answer(room_of(file), breakdown, today)
     }
   }
 

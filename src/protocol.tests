@@ -5,14 +5,14 @@ import ./generated {
 }
 import ./handheld
 import ./parts { StockLevel }
+import ./records_file { Records }
 import ./replacement { Replacement }
-import ./samples { job, one_way, only_for, today }
+import ./samples { job, one_way, only_for, room_of, today }
 import ./schedule { Job }
-import ./storeroom { Records }
 
 fn reply(records: Records, datagram: [u8], limits: Limits = Limits {}) -> Text {
   message = parse_message(datagram) else return ""
-  reply_to(Storeroom(records), message, today, keeps_holds: true, limits: limits).text
+  reply_to(room_of(records), message, today, keeps_holds: true, limits: limits).text
 }
 
 // A reply without its first line.
@@ -257,7 +257,7 @@ test "a request that can't be answered is told why" {
 }
 
 test "any bytes get one datagram at most, which would get no reply itself" (bytes: List<u8>) {
-  room = Storeroom(pumps())
+  room = room_of(pumps())
   request = concat([
     each(
       "",

@@ -5,6 +5,7 @@ import settings
 import tasks
 import ./keeper { Latest, Turn }
 import ./parts { Name }
+import ./records_file
 import ./storeroom { Storeroom }
 
 const reload_interval = 2s
@@ -64,7 +65,7 @@ pub fn follow_file(file: Path, folder: Path?) {
       () => settings.on_reload(
         [file],
         reload_interval,
-        _ => storeroom.read_file(file),
+        _ => Storeroom(records_file.load(file)),
         room => take_up(Frozen.of(room), folder),
       ),
       () => keep_retrying(folder),

@@ -1,8 +1,8 @@
 import ./parts { StockLevel }
-import ./samples { one_way, only_for, two_way }
+import ./samples { one_way, only_for, room_of, two_way }
 
 fn room_with(stock: [(Name, StockLevel)], records: [Replacement]) -> Storeroom {
-  Storeroom(samples.records(stock, records))
+  room_of(samples.records(stock, records))
 }
 
 // Describes each route that a truck has by what one unit uses, as in "1 KIT, 1 B".

@@ -3,9 +3,10 @@ import time { Date }
 import ./finder { Question }
 import ./holds { Hold }
 import ./parts { Amounts, Name, Quantity, StockLevel }
+import ./records_file { Checked, Records }
 import ./replacement { Replacement }
 import ./schedule { Job }
-import ./storeroom { Records }
+import ./storeroom { Storeroom }
 
 pub fn date(text: Str) -> Date { Date.parse(text) else panic("that isn't a date") }
 
@@ -26,6 +27,8 @@ pub fn records(
     deliveries: [date("2027-07-15")],
   }
 }
+
+pub fn room_of(file: Records) -> Storeroom { Storeroom(Checked(file)) }
 
 pub fn one_way(old_part: Name, new_part: Name, adapters: [(Name, Quantity)] = []) -> Replacement {
   Replacement { old_part, new_part, adapters: Map.of_pairs(adapters) }

@@ -1,117 +1,12 @@
-// What the server knows about the mine: the records, which come from one JSON file and are never
-// changed here, and what the holds leave of them.
-import graph
-import io
-import json { Json }
-import settings
-import time { Date }
+// What the server knows about the mine: the records, and what the holds leave of them.
 import ./effort { Limits }
+import ./families { by_family, families_of, keeps_records_whole }
 import ./holds { Change, Holds }
 import ./parts { Name, Stock, is_in_stock }
+import ./records_file { Checked, Records }
 import ./replacement { Replacement }
-import ./schedule { Job, Need, NeedKey, by_date, needs_of, planned_needs }
+import ./schedule { Need, NeedKey, by_date, needs_of, planned_needs }
 import ./supply { Supply, Total, by_need, cut_short_needs, supplies_of }
-
-// The file's contents.
-pub data Records is Json {
-  as_of: Moment,  // when the stock was exported
-  stock: Stock,   // every known part, including those that have run out
-  machines: Set<Name>,
-  replacements: List<Replacement>,
-  jobs: List<Job>,         // those that haven't drawn their parts yet
-  deliveries: List<Date>,  // the days that ships arrive
-  drawn: List<Name> = [],  // holds whose parts have already been taken off this stock
-}
-
-// A misspelled name would silently hide a substitute or a warning, so the whole file is refused for
-// one.
-pub type Mistake =
-  | unknown_part(Name)
-  | unknown_machine(Name)
-  | no_machines(old_part: Name)
-  | repeated_job(Name)
-
-pub Mistake is Shown {
-  fn text(self) -> LogLine {
-    match self {
-      :unknown_part(part) => "the part {part} isn't listed in stock"
-      :unknown_machine(machine) => "the machine {machine} isn't listed in machines"
-      :no_machines(old_part) => "a replacement of {old_part} has an empty list of machines"
-      :repeated_job(id) => "there are two jobs with the id {id}"
-    }
-  }
-}
-
-fn Records.check_part(self, part: Name) {
-  if not @stock.has(part) { fail Mistake.unknown_part(part) }
-}
-
-fn Records.check_machine(self, machine: Name) {
-  if not @machines.has(machine) { fail Mistake.unknown_machine(machine) }
-}
-
-fn Records.check_replacement(self, record: Replacement) {
-  for part in record.parts() { @check_part(part) }
-
-  machines = record.machines else return
-
-  // This could be meant as no machine or as any machine.
-  if machines.is_empty() { fail Mistake.no_machines(record.old_part) }
-  for machine in machines { @check_machine(machine) }
-}
-
-fn Records.check_job(self, job: Job) {
-  @check_machine(job.machine)
-  for part, _ in job.parts { @check_part(part) }
-}
-
-// Whether all of each record's parts, adapters included, are in one family.
-spec fn keeps_records_whole(families: Map<Name, Size>, records: [Replacement]) -> Bool {
-  every record in records {
-    family = families.get(record.old_part)
-    families.get(record.new_part) == family
-      and every adapter, _ in record.adapters { families.get(adapter) == family }
-  }
-}
-
-spec fn joins(sets: graph.UnionFind, numbers: Map<Name, Size>, part: Name, other: Name) -> Bool {
-  numbers.get(part) is some(a)
-    and numbers.get(other) is some(b)
-    and sets.smallest_in_set(a) == sets.smallest_in_set(b)
-}
-
-spec fn joins_record(sets: graph.UnionFind, numbers: Map<Name, Size>, record: Replacement) -> Bool {
-  joins(sets, numbers, record.old_part, record.new_part)
-    and every adapter, _ in record.adapters { joins(sets, numbers, record.old_part, adapter) }
-}
-
-// Numbers the families of parts. Two parts are in one family if any series of records links them,
-// in any direction or as adapters. Taking a part can't affect a job that needs another family's.
-fn Records.families(self) -> Map<Name, Size> {
-  claim every part, _ in @stock { result.has(part) }
-  claim keeps_records_whole(result, @replacements)
-
-  var numbers = Map<Name, Size>(), sets = graph.UnionFind.new()
-  for part, _ in @stock { numbers[part] = numbers.size }
-  for done, record in @replacements {
-    invariant every earlier in @replacements[..done] { joins_record(sets, numbers, earlier) }
-
-    parts = record.parts()
-    for at, part in parts {
-      invariant every earlier in @replacements[..done] { joins_record(sets, numbers, earlier) }
-      invariant every joined in parts[..at] { joins(sets, numbers, record.old_part, joined) }
-
-      _ = sets.union(numbers[record.old_part], numbers[part])
-    }
-  }
-
-  spec positions = numbers
-  roots = sets.labels(numbers.size)
-  for _, edit number in numbers { number = roots[number] }
-  prove every part, position in positions { numbers.get(part) == sets.smallest_in_set(position) }
-
-  numbers
-}
 
 // Whether each record is listed under its old and its new part.
 spec fn indexes(by_part: Map<Name, List<Size>>, records: [Replacement]) -> Bool {
@@ -173,37 +68,20 @@ pub spec fn Storeroom.are_related(self, part: Name, other: Name) -> Bool {
   @families.get(part) == @families.get(other)
 }
 
-fn by_family(needs: [Need], families: Map<Name, Size>) -> Map<Size, List<Need>> {
-  claim every family: Size {
-    (result.get(family) else []) == needs.filter(need => families.get(need.part) == family)
-  }
+pub fn Storeroom.new(checked: Checked) -> Storeroom {
+  claim identical(result.records, checked.records)
 
-  var groups = Map<Size, List<Need>>()
-  for need in needs { groups.get_or_insert(families[need.part], []).push(need) }
-
-  groups
-}
-
-pub fn Storeroom.new(take records: Records) -> Storeroom fails Mistake {
-  claim if succeeds { identical(result.records.value, old records) }
-
+  records = checked.records
   var replacements_by_part = Map<Name, List<Size>>()
   for at, record in records.replacements {
     invariant indexes(replacements_by_part, records.replacements[..at])
 
-    records.check_replacement(record)
     replacements_by_part.get_or_insert(record.old_part, []).push(at)
     replacements_by_part.get_or_insert(record.new_part, []).push(at)
   }
 
-  families = records.families()
+  families = families_of(records.value)
   jobs = by_date(records.jobs)
-  var ids = Set<Name>()
-  for job in jobs {
-    records.check_job(job)
-    if not ids.add(job.id) { fail :repeated_job(job.id) }
-  }
-
   needs = jobs.flat_map(job => job.needs())
   prove needs == planned_needs(records.jobs) by {
     flat_map_same(jobs, job => job.needs(), jobs, job => needs_of(job))
@@ -212,7 +90,7 @@ pub fn Storeroom.new(take records: Records) -> Storeroom fails Mistake {
   needs_by_family = by_family(needs, families)
   Storeroom {
     free: records.stock,
-    records: Frozen.of(records),
+    records,
     replacements_by_part: Frozen.of(replacements_by_part),
     families: Frozen.of(families),
     needs_by_family: Frozen.of(needs_by_family),
@@ -311,15 +189,4 @@ pub fn Storeroom.related_needs(self, part: Name) -> [Need] {
   claim result == planned_needs(@records.jobs).filter(need => @are_related(need.part, part))
 
   @needs_by_family.get(@families[part]) else []
-}
-
-// `settings.json_file` won't do, since an environment variable makes it skip unknown fields. A
-// misspelled `machines` or `adapters` would then drop a record's conditions.
-pub fn read_file(file: Path) -> Storeroom fails settings.Invalid {
-  contents = io.read(file) catch error { fail settings.invalid("--records", "{error}") }
-  records = json.decode_strict<Records>(contents) catch error {
-    fail settings.invalid("--records", "{error}")
-  }
-
-  Storeroom(records) catch mistake { fail settings.invalid("--records", "{mistake}") }
 }

@@ -8,9 +8,12 @@ import ./generated {
 import ./holds { Hold, Holds }
 import ./model
 import ./parts { Name, StockLevel }
-import ./samples { date, example_mine, h1_is_moved, hold_for_truck, hold_for_wo41, one_way, today }
+import ./records_file { Records }
+import ./samples {
+  date, example_mine, h1_is_moved, hold_for_truck, hold_for_wo41, one_way, room_of, today,
+}
 import ./schedule { Job }
-import ./storeroom { Records, Storeroom }
+import ./storeroom { Storeroom }
 
 const find_last_pump = "FIND t PUMP-100 1 DRILL-1"
 const last_pump = "FIT 1 PUMP-100\nTAKE 1 PUMP-100 of 1\n"
@@ -179,13 +182,13 @@ test "whatever becomes of the records, a hold supplies just what its share can m
       if rng.below(3) == 0 { _ = desk.ask("RELEASE t H{number}") }
 
       standing = desk.room.holds.standing.map((_, hold) => hold.value)
-      updated = Storeroom(model.updated_for(newer, standing))
+      updated = room_of(model.updated_for(newer, standing))
       expect total_need(desk.room) == total_need(updated)
       expect finder.answer(desk.room, breakdown, today) == finder.answer(updated, breakdown, today)
 
       // A search that gives up never counts too much, and changes no answer that seems complete.
       hurried =
-        Storeroom(newer).with_holds(as_an_older_server_saved(standing), random_limits(edit rng))
+        room_of(newer).with_holds(as_an_older_server_saved(standing), random_limits(edit rng))
       found = finder.answer(hurried, breakdown, today)
       expect total_need(hurried) >= total_need(updated)
       expect found.was_cut_short or found == finder.answer(updated, breakdown, today)
