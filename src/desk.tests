@@ -1,6 +1,7 @@
 // Answers requests as the server does, but keeps its holds in memory.
 import ./effort { Limits }
 import ./finder { Question }
+import ./handheld { question_words, take_words }
 import ./parts { Amounts }
 import ./protocol
 import ./records_file { Records }
@@ -34,10 +35,21 @@ pub fn Desk.export(edit self, records: Records) {
 
 // Holds one of the options that the question has.
 pub fn Desk.force(edit self, name: Str, question: Question, picks: Amounts) {
-  asked = "{question.part} {question.quantity} {question.machine} {question.job else ""}"
-  takes = picks.map((part, count) => "TAKE {count} {part}").join(" ")
-  expect @ask("FORCE t {name} {asked} {takes}").starts_with("OK t held ")
+  expect @ask("FORCE t {name} {question_words(question)} {take_words(picks)}")
+    .starts_with("OK t held ")
 }
 
 pub const heading = "OK t as-of 1970-01-01T00:00:00Z next-ship 2027-07-15\n"
 pub const wo41_is_short = "WARN WO-41 DRILL-1 2027-03-02 lacks 1 of 1 PUMP-100 was 0\n"
+
+// Asks for one of the example's pumps, for a breakdown of the drill.
+pub fn find_one(pump: Str) -> Text { "FIND t {pump} 1 DRILL-1" }
+
+// The replies to that when it's the last one, if WO-41 can do without it and if it can't.
+pub fn last_one_lasts(pump: Str) -> Text {
+  "{heading}OPTION 1 LASTS\nFIT 1 {pump}\nTAKE 1 {pump} of 1\nEND\n"
+}
+
+pub fn last_one_is_short(pump: Str) -> Text {
+  "{heading}OPTION 1 SHORT\nFIT 1 {pump}\nTAKE 1 {pump} of 1\n{wo41_is_short}END\n"
+}

@@ -2,7 +2,7 @@ import random
 import ./forecast { Shortage, Verdict }
 import ./generated {
   random_job_question, random_kit_shortage, random_limits, random_question, random_records,
-  random_request,
+  random_request, records_for_round,
 }
 import ./holds { Hold, Holds }
 import ./model { Order }
@@ -366,12 +366,7 @@ test "an answer is the one that the records would give if they were updated for 
   set_time_limit(120s)
   var rng = random.new(9)
   for round in 0..1000 {
-    var records = if round % 2 == 0 {
-      random_records(edit rng)
-    } else {
-      random_kit_shortage(edit rng)
-    }
-
+    var records = records_for_round(edit rng, round)
     own = random_job_question(edit rng, edit records)
     var file = copy records, standing = List<Hold>()
     for _ in 0..5 {

@@ -63,6 +63,11 @@ pub fn random_kit_shortage(edit rng: random.Rng) -> Records {
   records
 }
 
+// Alternates between those two kinds of storeroom.
+pub fn records_for_round(edit rng: random.Rng, round: Int) -> Records {
+  if round % 2 == 0 { random_records(edit rng) } else { random_kit_shortage(edit rng) }
+}
+
 // A later export, in which any count or replacement may have changed.
 pub fn random_export(edit rng: random.Rng, take records: Records) -> Records {
   for _, edit count in records.stock {

@@ -1,5 +1,15 @@
-// Reads a reply as a handheld would, going by README.md alone. Anything else in it is a panic.
-import ./parts { Name }
+// Writes a request and reads a reply as a handheld would, going by README.md alone. Anything else
+// in a reply is a panic.
+import ./finder { Question }
+import ./parts { Amounts, Name }
+
+pub fn question_words(question: Question) -> Text {
+  "{question.part} {question.quantity} {question.machine} {question.job else ""}"
+}
+
+pub fn take_words(picks: Amounts) -> Text {
+  picks.map((part, count) => "TAKE {count} {part}").join(" ")
+}
 
 // `via` has the parts on the way, and `adapters` is for all the units together.
 pub data FitLine { count: Int, part: Name, via: List<Name>, adapters: List<(Name, Int)> }

@@ -1,18 +1,18 @@
 import random
 import ./desk { Desk, heading, wo41_is_short }
 import ./effort { Limits }
-import ./generated {
-  random_job_question, random_kit_shortage, random_limits, random_question, random_records,
-}
+import ./generated { random_job_question, random_limits, random_question, records_for_round }
 import ./handheld
 import ./model { lacking }
 import ./records_file { Records }
-import ./samples { example_mine, h1_is_held, hold_h1, job, one_way, today }
+import ./samples {
+  example_mine, held_with_flanges, hold_for_wo41, hold_spare_pump, hold_with_flanges, job, one_way,
+}
 import ./schedule { Job }
 
 test "what's held isn't offered again" {
   var desk = Desk(example_mine())
-  expect desk.ask(hold_h1) == h1_is_held
+  expect desk.ask(hold_with_flanges) == held_with_flanges
   expect desk.ask("FIND t PUMP-100 2 TRUCK-2")
     == "{heading}OPTION 1 SHORT\nFIT 2 PUMP-200\nTAKE 2 PUMP-200 of 2\n{wo41_is_short}END\n"
   expect desk.ask("HOLDS t FLANGE-7") == "OK t stock 2 held 2\nHOLD H1 2 TRUCK-1\nEND\n"
@@ -20,24 +20,24 @@ test "what's held isn't offered again" {
 
 test "a hold has an option's whole pick list, and asking again changes nothing" {
   var desk = Desk(example_mine())
-  expect desk.ask(hold_h1.replace("TAKE 2 FLANGE-7 ", "")) == "ERROR t not_offered\n"
-  expect desk.ask("{hold_h1} TAKE 1 PUMP-200") == "ERROR t not_offered\n"
-  expect desk.ask(hold_h1.replace("2 FLANGE-7", "1 FLANGE-7")) == "ERROR t not_offered\n"
-  expect desk.ask(hold_h1.replace("2 FLANGE-7", "1 FLANGE-7 TAKE 1 FLANGE-7"))
+  expect desk.ask(hold_with_flanges.replace("TAKE 2 FLANGE-7 ", "")) == "ERROR t not_offered\n"
+  expect desk.ask("{hold_with_flanges} TAKE 1 PUMP-200") == "ERROR t not_offered\n"
+  expect desk.ask(hold_with_flanges.replace("2 FLANGE-7", "1 FLANGE-7")) == "ERROR t not_offered\n"
+  expect desk.ask(hold_with_flanges.replace("2 FLANGE-7", "1 FLANGE-7 TAKE 1 FLANGE-7"))
     == "ERROR t bad_request\n"
-  expect desk.ask(hold_h1) == h1_is_held
+  expect desk.ask(hold_with_flanges) == held_with_flanges
 
   verb = each("HOLD", "FORCE")
   expect desk.ask("{verb} u H1 PUMP-100 2 TRUCK-1 TAKE 2 PUMP-300 TAKE 2 FLANGE-7")
-    == h1_is_held.replace("OK t", "OK u")
+    == held_with_flanges.replace("OK t", "OK u")
   expect desk.room.free["PUMP-300"] == 1
-  expect desk.ask(hold_h1.replace("TRUCK-1", "TRUCK-2")) == "ERROR t name_used\n"
-  expect desk.ask(hold_h1.replace("H1", "H2")) == "ERROR t not_offered\n"
+  expect desk.ask(hold_with_flanges.replace("TRUCK-1", "TRUCK-2")) == "ERROR t name_used\n"
+  expect desk.ask(hold_with_flanges.replace("H1", "H2")) == "ERROR t not_offered\n"
 }
 
 test "a refusal has the first error that applies" {
   var desk = Desk(example_mine())
-  expect desk.ask(hold_h1) == h1_is_held
+  expect desk.ask(hold_with_flanges) == held_with_flanges
   (rest, error) = each(
     ("", "bad_request"),
     ("H1 PUMP-200 1 TRUCK-1", "bad_request"),
@@ -60,9 +60,9 @@ test "a refusal has the first error that applies" {
   expect desk.ask("{each("HOLD", "FORCE")} t {rest}") == "ERROR t {error}\n"
 }
 
-test "only FORCE can leave a job short" {
+test "an option that leaves a job short needs FORCE, and asking again gets its first reply" {
   var desk = Desk(example_mine())
-  expect desk.ask("HOLD t H1 PUMP-100 1 TRUCK-1 TAKE 1 PUMP-200").starts_with("OK t held H1\n")
+  expect desk.ask(hold_spare_pump).starts_with("OK t held H1\n")
   second = "t H2 PUMP-100 1 TRUCK-2 TAKE 1 PUMP-200"
   expect desk.ask("HOLD {second}") == "ERROR t would_not_last\n"
   forced =
@@ -82,8 +82,7 @@ test "an UNSURE option needs FORCE too" {
 
 test "a hold for a job comes off its need" {
   var desk = Desk(example_mine())
-  expect desk.ask("HOLD t H1 PUMP-100 1 DRILL-1 WO-41 TAKE 1 PUMP-200")
-    .starts_with("OK t held H1\n")
+  expect desk.ask(hold_for_wo41).starts_with("OK t held H1\n")
   expect desk.ask(each("FIND t PUMP-200 1 TRUCK-1", "FIND t PUMP-100 1 DRILL-1 WO-41"))
     .starts_with("{heading}OPTION 1 LASTS\nFIT 1 PUMP-200\nTAKE 1 PUMP-200 of 1\n")
   expect desk.ask("HOLDS t PUMP-200") == "OK t stock 2 held 1\nHOLD H1 1 DRILL-1 WO-41\nEND\n"
@@ -153,9 +152,9 @@ test "a ninth substitute is only offered, and can only be held, where it spares 
 
 test "a HOLD or a FORCE may be 1,400 bytes long" {
   var desk = Desk(example_mine())
-  request = hold_h1.replace("HOLD", each("HOLD", "FORCE"))
+  request = hold_with_flanges.replace("HOLD", each("HOLD", "FORCE"))
   expect desk.ask(request.pad_end(1401)) == ""
-  expect desk.ask(request.pad_end(1400)) == h1_is_held
+  expect desk.ask(request.pad_end(1400)) == held_with_flanges
 }
 
 // ## RELEASE and HOLDS
@@ -164,9 +163,9 @@ test "a released hold's parts are free again, but its name isn't" {
   var desk = Desk(example_mine())
   before = desk.ask("FIND t PUMP-100 2 TRUCK-1")
   expect desk.ask("RELEASE t H1") == "ERROR t unknown_hold\n"
-  expect desk.ask(hold_h1) == h1_is_held
+  expect desk.ask(hold_with_flanges) == held_with_flanges
   for _ in 0..2 { expect desk.ask("RELEASE t H1") == "OK t released H1\n" }
-  expect desk.ask(hold_h1) == "ERROR t name_used\n"
+  expect desk.ask(hold_with_flanges) == "ERROR t name_used\n"
   expect desk.ask("FIND t PUMP-100 2 TRUCK-1") == before
   expect desk.ask("HOLDS t PUMP-300") == "OK t stock 3 held 0\nEND\n"
 }
@@ -201,19 +200,19 @@ test "whatever FIND offers can be held, and HOLD never leaves a job shorter than
   set_time_limit(120s)
   var rng = random.new(10), verdicts = Map<Text, Int>()
   for round in 0..2000 {
-    var file = if round % 2 == 0 { random_records(edit rng) } else { random_kit_shortage(edit rng) }
+    var file = records_for_round(edit rng, round)
     own = random_job_question(edit rng, edit file)
     var desk = Desk(file)
     for number in 0..4 {
       desk.limits = if rng.below(2) == 0 { Limits {} } else { random_limits(edit rng) }
       question = if rng.below(2) == 0 { own } else { random_question(edit rng) }
-      asked = "{question.part} {question.quantity} {question.machine} {question.job else ""}"
+      asked = handheld.question_words(question)
       found = handheld.read_reply(desk.ask("FIND t {asked}"))
       offer = rng.choice(found.offers) else continue
       verdicts.increment(offer.verdict)
 
       picks: Amounts = Map.of(offer.takes, line => (line.part, Size(line.count)))
-      rest = "t H{number} {asked} {picks.map((part, count) => "TAKE {count} {part}").join(" ")}"
+      rest = "t H{number} {asked} {handheld.take_words(picks)}"
       before = lacking(file)
       file = samples.updated(file, question, picks)
       var text = desk.ask("HOLD {rest}")

@@ -2,13 +2,13 @@
 import json
 import tasks
 import server/scenarios {
-  checkpoint, consistently, kill, power_loss, read_file, set_disk_fault, start, move_clock,
-  reload_config, remove_file, run_command, send_sigterm, udp_connect_to, wait, write_bytes,
-  write_file,
+  checkpoint, consistently, kill, move_clock, power_loss, read_file, reload_config, remove_file,
+  run_command, send_sigterm, set_disk_fault, start, udp_connect_to, wait, write_bytes, write_file,
 }
 import ./desk { Desk, desk_after, wo41_is_short }
 import ./samples {
-  date, example_mine, h1_is_held, h1_is_moved, hold_for_truck, hold_for_wo41, hold_h1,
+  date, example_mine, h1_is_moved, held_with_flanges, hold_for_wo41, hold_spare_pump,
+  hold_with_flanges,
 }
 
 with scenarios
@@ -244,19 +244,19 @@ test "a hold and its release each outlast a kill" {
   with_holds(() => {
     three_options = send("a", "FIND 17 PUMP-100 2 TRUCK-1")
     expect three_options.count("OPTION") == 3
-    expect send("a", hold_h1) == h1_is_held
+    expect send("a", hold_with_flanges) == held_with_flanges
     one_option = send("a", "FIND t PUMP-100 2 TRUCK-2")
     expect one_option.count("OPTION") == 1
 
     restart()
-    expect send("a", hold_h1) == h1_is_held
+    expect send("a", hold_with_flanges) == held_with_flanges
     expect send("a", "FIND t PUMP-100 2 TRUCK-2") == one_option
     expect send("a", "HOLDS t FLANGE-7") == h1_has_the_flanges
     for _ in 0..2 { expect send("a", "RELEASE t H1") == "OK t released H1\n" }
     expect send("a", "RELEASE t H9") == "ERROR t unknown_hold\n"
 
     restart()
-    expect send("a", hold_h1) == "ERROR t name_used\n"
+    expect send("a", hold_with_flanges) == "ERROR t name_used\n"
     expect send("a", "FIND 17 PUMP-100 2 TRUCK-1") == three_options
   })
 }
@@ -273,24 +273,24 @@ test "holds keep their order and their jobs through a restart" {
 
 test "new records with fewer of a part than are held leave the hold alone, and none free" {
   with_holds(() => {
-    expect send("a", hold_h1) == h1_is_held
+    expect send("a", hold_with_flanges) == held_with_flanges
     export(example.replace(`"PUMP-300": 3`, `"PUMP-300": 1`))
     reply = send("a", "FIND t PUMP-300 1 TRUCK-2")
     expect reply.starts_with("NONE t ") and reply.ends_with("\nAVAILABLE 0\nEND\n")
     expect send("a", "HOLDS t PUMP-300") == "OK t stock 1 held 2\nHOLD H1 2 TRUCK-1\nEND\n"
-    expect send("a", hold_h1) == h1_is_held
+    expect send("a", hold_with_flanges) == held_with_flanges
   })
 }
 
 test "a hold outlasts records that don't list its part, and a kill meanwhile" {
   with_holds(() => {
-    held = send("a", hold_for_truck)
+    held = send("a", hold_spare_pump)
     var unlisted = example_mine()
     unlisted.replacements.clear()
     unlisted.stock.retain((part, _) => part != "PUMP-200")
     export(json.encode(unlisted))
     expect send("a", "HOLDS t PUMP-200") == "ERROR t unknown_part\n"
-    expect send("a", hold_for_truck) == held
+    expect send("a", hold_spare_pump) == held
 
     restart()
     export(example)
@@ -319,8 +319,9 @@ test "of twenty handhelds that race for the spare pump, one gets it, and one can
 
 test "copies of one request that race make one hold" {
   with_holds(() => {
-    replies = simulate(only: [], () => tasks.map_index(3, i => send("handheld-{i}", hold_h1)))
-    expect replies.all(reply => reply == h1_is_held)
+    replies =
+      simulate(only: [], () => tasks.map_index(3, i => send("handheld-{i}", hold_with_flanges)))
+    expect replies.all(reply => reply == held_with_flanges)
     expect send("a", "HOLDS t FLANGE-7") == h1_has_the_flanges
   })
 }
@@ -329,17 +330,17 @@ test "a change that can't be saved isn't made, and can be asked for again" {
   with_holds(() => {
     fault = each(scenarios.DiskFault.full, scenarios.DiskFault.error)
     set_disk_fault(fault)
-    expect send("a", hold_h1) == "ERROR t not_saved\n"
+    expect send("a", hold_with_flanges) == "ERROR t not_saved\n"
     expect send("a", "HOLDS t FLANGE-7") == flanges_are_free
     set_disk_fault(:ok)
-    expect send("a", hold_h1) == h1_is_held
+    expect send("a", hold_with_flanges) == held_with_flanges
 
     set_disk_fault(fault)
     for _ in 0..2 { expect send("a", "RELEASE t H1") == "ERROR t not_saved\n" }
-    expect send("a", hold_h1) == "ERROR t not_saved\n"
+    expect send("a", hold_with_flanges) == "ERROR t not_saved\n"
     expect send("a", "HOLDS t FLANGE-7") == h1_has_the_flanges
     set_disk_fault(:ok)
-    expect send("a", hold_h1) == h1_is_held
+    expect send("a", hold_with_flanges) == held_with_flanges
     expect send("a", "RELEASE t H1") == "OK t released H1\n"
   })
 }
@@ -347,7 +348,7 @@ test "a change that can't be saved isn't made, and can be asked for again" {
 test "whatever fails, what a handheld was told still stands, and no pump is promised twice" {
   set_time_limit(120s)
   with_holds(() => {
-    expect send("a", hold_h1) == h1_is_held
+    expect send("a", hold_with_flanges) == held_with_flanges
     names: List<Text> = ["H2", "H3"]
     (released, held) = simulate(
       () => tasks.all(() => send("a", "RELEASE t H1"), () => race_for_a_pump("HOLD", names))
@@ -355,7 +356,7 @@ test "whatever fails, what a handheld was told still stands, and no pump is prom
     power_loss()
     start([])
 
-    if released.starts_with("OK ") { expect send("b", hold_h1) == "ERROR t name_used\n" }
+    if released.starts_with("OK ") { expect send("b", hold_with_flanges) == "ERROR t name_used\n" }
     holders = send("b", "HOLDS t PUMP-200")
     expect holders.starts_with("OK ") and holders.count("\nHOLD ") <= 1
     for at, name in names {
@@ -367,7 +368,7 @@ test "whatever fails, what a handheld was told still stands, and no pump is prom
 test "the server doesn't start on a folder that's in use, can't be written or is damaged" {
   with_holds(() => {
     command = "--listen 127.0.0.1:8091 --records mine.json --holds"
-    expect send("a", hold_h1) == h1_is_held
+    expect send("a", hold_with_flanges) == held_with_flanges
     expect run_command("{command} var/holds").exit_code == 2
     kill()
     expect run_command("{command} mine.json").exit_code == 2
@@ -401,7 +402,7 @@ fn has_one_free_pump() -> Bool {
 
 test "a drawn hold's parts are taken off just once, and its name stays ended" {
   with_holds(() => {
-    expect send("a", hold_h1) == h1_is_held and has_one_free_pump()
+    expect send("a", hold_with_flanges) == held_with_flanges and has_one_free_pump()
     set_disk_fault(:slow(200ms))
     write_file("mine.json", drawing(`["H1", "H7"]`))
     expect consistently(10s, has_one_free_pump)
@@ -410,14 +411,14 @@ test "a drawn hold's parts are taken off just once, and its name stays ended" {
     export(after_h1())
     restart()
     expect send("a", "HOLDS t PUMP-300") == h1_is_drawn and has_one_free_pump()
-    expect send("a", hold_h1.replace("H1", "H7")) == "ERROR t name_used\n"
+    expect send("a", hold_with_flanges.replace("H1", "H7")) == "ERROR t name_used\n"
     expect send("a", "RELEASE t H7") == "OK t released H7\n"
   })
 }
 
 test "a hold that was drawn while the server was down ends for good at startup" {
   with_holds(() => {
-    expect send("a", hold_h1) == h1_is_held
+    expect send("a", hold_with_flanges) == held_with_flanges
     for contents in [drawing(`["H1", "H1"]`), after_h1()] {
       kill()
       write_file("mine.json", contents)
@@ -429,7 +430,7 @@ test "a hold that was drawn while the server was down ends for good at startup" 
 
 test "records that are refused end no hold" {
   with_holds(() => {
-    expect send("a", hold_h1) == h1_is_held
+    expect send("a", hold_with_flanges) == held_with_flanges
     export(drawing(`["H1"]`).replace(`"PUMP-100": 0, `, ""))
     expect send("a", "HOLDS t FLANGE-7") == h1_has_the_flanges
   })
@@ -444,7 +445,7 @@ test "without --holds, records that have drawn names are still taken up" {
 
 test "only records that end a name wait for the disk, and no name is lost meanwhile" {
   with_holds(() => {
-    expect send("a", hold_h1) == h1_is_held
+    expect send("a", hold_with_flanges) == held_with_flanges
     set_disk_fault(:full)
     for contents in [drawing(`["H1"]`), drawing(`["H7"]`), after_h1().replace("T06:", "T07:")] {
       export(contents)
@@ -467,7 +468,7 @@ test "only records that end a name wait for the disk, and no name is lost meanwh
 test "whatever fails as a hold is drawn, its parts come off once, and a racing hold isn't lost" {
   set_time_limit(120s)
   with_holds(() => {
-    expect send("a", hold_h1) == h1_is_held
+    expect send("a", hold_with_flanges) == held_with_flanges
     (held, found, _) = simulate(
       () => tasks.all(
         () => send("b", "HOLD t H2 PUMP-100 1 TRUCK-1 TAKE 1 PUMP-200"),
@@ -497,14 +498,14 @@ const flanges_are_on_truck_2 = "OK t stock 2 held 2\nHOLD H1 2 TRUCK-2\nEND\n"
 
 test "a move outlasts a kill, and so does the refusal to hold that name again" {
   with_holds(() => {
-    expect send("a", hold_h1) == h1_is_held
+    expect send("a", hold_with_flanges) == held_with_flanges
     for _ in 0..2 { expect send("a", "MOVE t H1 TRUCK-2") == h1_is_moved }
     expect send("a", "HOLDS t FLANGE-7") == flanges_are_on_truck_2
 
     restart()
     expect send("a", "HOLDS t FLANGE-7") == flanges_are_on_truck_2
-    expect send("a", hold_h1) == "ERROR t name_used\n"
-    expect send("a", hold_h1.replace("TRUCK-1", "TRUCK-2")) == "ERROR t name_used\n"
+    expect send("a", hold_with_flanges) == "ERROR t name_used\n"
+    expect send("a", hold_with_flanges.replace("TRUCK-1", "TRUCK-2")) == "ERROR t name_used\n"
 
     export(drawing(`["H1"]`))
     expect send("a", "MOVE t H1 TRUCK-2") == "ERROR t unknown_hold\n"
@@ -513,14 +514,14 @@ test "a move outlasts a kill, and so does the refusal to hold that name again" {
 }
 
 // The last server without MOVE wrote this. H0 has ended, and H2 has a PUMP-200 for WO-41.
-const older_holds: Str = embed "../example/holds-before-move.json"
+const older_holds: Str = embed "fixtures/holds-before-move.json"
 
 test "holds that an older server saved can be asked for again, and moved" {
   with_holds(() => {
     kill()
     write_file("var/holds/holds.json", older_holds)
     start([])
-    expect send("a", hold_h1) == h1_is_held
+    expect send("a", hold_with_flanges) == held_with_flanges
     expect send("a", "MOVE t H0 TRUCK-2") == "ERROR t unknown_hold\n"
     expect send("a", "MOVE t H1 DRILL-1") == "ERROR t not_offered\n"
     expect send("a", "MOVE t H1 TRUCK-2") == h1_is_moved
@@ -534,16 +535,16 @@ test "holds that an older server saved can be asked for again, and moved" {
 
 test "a move that can't be saved isn't made, and can be asked for again" {
   with_holds(() => {
-    expect send("a", hold_h1) == h1_is_held
+    expect send("a", hold_with_flanges) == held_with_flanges
     set_disk_fault(each(scenarios.DiskFault.full, scenarios.DiskFault.error))
     for _ in 0..2 {
       expect send("a", "MOVE t H1 TRUCK-2") == "ERROR t not_saved\n"
     }
 
-    expect send("a", hold_h1) == "ERROR t not_saved\n"
+    expect send("a", hold_with_flanges) == "ERROR t not_saved\n"
     expect send("a", "HOLDS t FLANGE-7") == h1_has_the_flanges
     set_disk_fault(:ok)
-    expect send("a", hold_h1) == h1_is_held
+    expect send("a", hold_with_flanges) == held_with_flanges
     expect send("a", "MOVE t H1 TRUCK-2") == h1_is_moved
     expect send("a", "HOLDS t FLANGE-7") == flanges_are_on_truck_2
   })
@@ -552,7 +553,7 @@ test "a move that can't be saved isn't made, and can be asked for again" {
 test "whatever fails during a move, nobody else gets its parts, and it stands if it was reported" {
   set_time_limit(120s)
   with_holds(() => {
-    expect send("a", hold_h1) == h1_is_held
+    expect send("a", hold_with_flanges) == held_with_flanges
     (moved, rival) = simulate(
       () => tasks.all(
         () => send("a", "MOVE t H1 TRUCK-2"),
@@ -571,7 +572,7 @@ test "whatever fails during a move, nobody else gets its parts, and it stands if
 
 test "of a move and a hold that would leave a job short between them, just one is made" {
   with_holds(() => {
-    expect send("a", "HOLD t H1 PUMP-100 1 DRILL-1 WO-41 TAKE 1 PUMP-200").starts_with("OK ")
+    expect send("a", hold_for_wo41).starts_with("OK ")
     requests = ["MOVE t H1 TRUCK-1", "HOLD t H2 PUMP-100 1 TRUCK-1 TAKE 1 PUMP-200"]
     replies = simulate(only: [], () => tasks.map_index(2, i => send("handheld-{i}", requests[i])))
     expect replies.any(reply => reply.starts_with("OK "))
@@ -581,7 +582,7 @@ test "of a move and a hold that would leave a job short between them, just one i
 
 test "a move that races a release doesn't bring the hold back" {
   with_holds(() => {
-    expect send("a", hold_h1) == h1_is_held
+    expect send("a", hold_with_flanges) == held_with_flanges
     (moved, released) = simulate(
       only: [],
       () => tasks.all(() => send("a", "MOVE t H1 TRUCK-2"), () => send("b", "RELEASE t H1")),
@@ -691,7 +692,7 @@ fn pump_is_on(place: Str) -> Text { "OK t stock 2 held 1\nHOLD H1 1 {place}\nEND
 
 test "a move and a move back, sent together, leave the hold where it was" {
   with_holds(() => {
-    expect send("a", hold_for_truck).starts_with("OK ")
+    expect send("a", hold_spare_pump).starts_with("OK ")
     if each(false, true) { set_disk_fault(:slow(200ms)) }
     expect send_together(["MOVE a H1 TRUCK-2", "MOVE b H1 TRUCK-1"]).sorted()
       == ["OK a moved H1", "OK b moved H1"]
@@ -701,14 +702,14 @@ test "a move and a move back, sent together, leave the hold where it was" {
   })
 }
 
-table Errand     | verb: Str | rest: Str {
-  hold_for_truck | "HOLD"    | "PUMP-100 1 TRUCK-1 TAKE 1 PUMP-200"
-  force_for_job  | "FORCE"   | "PUMP-100 1 DRILL-1 WO-41 TAKE 1 PUMP-200"
-  to_truck_1     | "MOVE"    | "TRUCK-1"
-  to_truck_2     | "MOVE"    | "TRUCK-2"
-  to_job         | "MOVE"    | "DRILL-1 WO-41"
-  to_nowhere     | "MOVE"    | "TRUCK-9"
-  release        | "RELEASE" | ""
+table Errand      | verb: Str | rest: Str {
+  hold_spare_pump | "HOLD"    | "PUMP-100 1 TRUCK-1 TAKE 1 PUMP-200"
+  force_for_job   | "FORCE"   | "PUMP-100 1 DRILL-1 WO-41 TAKE 1 PUMP-200"
+  to_truck_1      | "MOVE"    | "TRUCK-1"
+  to_truck_2      | "MOVE"    | "TRUCK-2"
+  to_job          | "MOVE"    | "DRILL-1 WO-41"
+  to_nowhere      | "MOVE"    | "TRUCK-9"
+  release         | "RELEASE" | ""
 }
 
 type Errands = List<Errand> where it.size <= 6
@@ -735,7 +736,7 @@ test "requests about one hold do just what they'd do if each waited for the last
 
 test "only requests to change the same hold wait behind its moves, however many there are" {
   with_holds(() => {
-    expect send("a", hold_for_truck).starts_with("OK ")
+    expect send("a", hold_spare_pump).starts_with("OK ")
     set_disk_fault(:slow(10s))
     for number in 0..each(3, 201) {
       _ = write_bytes("a", "MOVE {number} H1 TRUCK-{2 - number % 2}", 0s)
@@ -757,7 +758,7 @@ const folder_sync_fails = scenarios.DiskFault.error_after(1)
 
 test "a move that got OK after a refused one outlasts a kill" {
   with_holds(() => {
-    expect send("a", hold_for_truck).starts_with("OK ")
+    expect send("a", hold_spare_pump).starts_with("OK ")
     set_disk_fault(folder_sync_fails)
     expect send("a", "MOVE t H1 TRUCK-2") == "ERROR t not_saved\n"
     set_disk_fault(:ok)
@@ -769,7 +770,7 @@ test "a move that got OK after a refused one outlasts a kill" {
 
 test "a save for one hold settles another, whose requests then need no disk" {
   with_holds(() => {
-    expect send("a", hold_for_truck).starts_with("OK ")
+    expect send("a", hold_spare_pump).starts_with("OK ")
     set_disk_fault(folder_sync_fails)
     expect send("a", "MOVE t H1 TRUCK-2") == "ERROR t not_saved\n"
     set_disk_fault(:ok)
@@ -785,10 +786,10 @@ test "a save for one hold settles another, whose requests then need no disk" {
 }
 
 test "a refusal settles a hold too, even after new records, and only that hold's requests need the disk" {
-  (request, error) = each((hold_for_truck, "would_not_last"), ("RELEASE t H1", "unknown_hold"))
+  (request, error) = each((hold_spare_pump, "would_not_last"), ("RELEASE t H1", "unknown_hold"))
   with_holds(() => {
     set_disk_fault(folder_sync_fails)
-    expect send("a", hold_for_truck) == "ERROR t not_saved\n"
+    expect send("a", hold_spare_pump) == "ERROR t not_saved\n"
     export(with_pumps(0, 1))
     expect send("a", request) == "ERROR t not_saved\n"
     expect send("a", "MOVE t H1") == "ERROR t bad_request\n"
@@ -826,8 +827,8 @@ test "however the disk fails, a restart finds a hold as the last reply left it, 
 ) {
   set_time_limit(120s)
   with_holds(() => {
-    var desk = desk_after([hold_for_truck]), unsettled = Set<Text>()
-    expect send("a", hold_for_truck).starts_with("OK ")
+    var desk = desk_after([hold_spare_pump]), unsettled = Set<Text>()
+    expect send("a", hold_spare_pump).starts_with("OK ")
     for tag, attempt in attempts {
       name = if attempt.is_for_h1 { "H1" } else { "H2" }
       request = attempt.errand.request(tag, name)

@@ -1,56 +1,51 @@
 import random
-import ./desk { Desk, desk_after, heading, wo41_is_short }
+import ./desk { Desk, desk_after, find_one, last_one_is_short, last_one_lasts }
 import ./finder { Question }
 import ./generated {
-  random_export, random_job_question, random_kit_shortage, random_limits, random_question,
-  random_records,
+  random_export, random_job_question, random_limits, random_question, random_records,
+  records_for_round,
 }
 import ./model { Order, lacking, updated_for }
 import ./records_file { Records }
 import ./samples {
-  example_mine, h1_is_held, h1_is_moved, hold_for_truck, hold_for_wo41, hold_h1, job, one_way,
-  only_for, room_of, today,
+  example_mine, h1_is_moved, held_with_flanges, hold_for_wo41, hold_spare_pump, hold_with_flanges,
+  job, one_way, only_for, room_of, today,
 }
 import ./schedule { Job }
 
-const find_last_pump = "FIND t PUMP-200 1 DRILL-1"
-const last_pump = "FIT 1 PUMP-200\nTAKE 1 PUMP-200 of 1\n"
-const it_lasts = "{heading}OPTION 1 LASTS\n{last_pump}END\n"
-const it_is_short = "{heading}OPTION 1 SHORT\n{last_pump}{wo41_is_short}END\n"
-
 test "a move can be asked for again, but the hold can't, even once it's back" {
-  var desk = desk_after([hold_h1])
+  var desk = desk_after([hold_with_flanges])
   verb = each("HOLD", "FORCE")
   for machine in ["TRUCK-2", "TRUCK-1"] {
     for _ in 0..2 { expect desk.ask("MOVE t H1 {machine}") == h1_is_moved }
     expect desk.ask("HOLDS t FLANGE-7") == "OK t stock 2 held 2\nHOLD H1 2 {machine}\nEND\n"
     for asked in ["TRUCK-1", "TRUCK-2"] {
-      request = hold_h1.replace("HOLD", verb).replace("TRUCK-1", asked)
+      request = hold_with_flanges.replace("HOLD", verb).replace("TRUCK-1", asked)
       expect desk.ask(request) == "ERROR t name_used\n"
     }
   }
 }
 
 test "a move to where the hold is changes nothing" {
-  var desk = desk_after([hold_h1])
+  var desk = desk_after([hold_with_flanges])
   expect desk.ask("MOVE t H1 TRUCK-1") == h1_is_moved
-  expect desk.ask(hold_h1) == h1_is_held
+  expect desk.ask(hold_with_flanges) == held_with_flanges
 }
 
 test "a hold that moves to a job comes off its need" {
-  var desk = desk_after([hold_for_truck])
-  expect desk.ask(find_last_pump) == it_is_short
+  var desk = desk_after([hold_spare_pump])
+  expect desk.ask(find_one("PUMP-200")) == last_one_is_short("PUMP-200")
   expect desk.ask("MOVE t H1 DRILL-1 WO-41") == h1_is_moved
-  expect desk.ask(find_last_pump) == it_lasts
+  expect desk.ask(find_one("PUMP-200")) == last_one_lasts("PUMP-200")
   expect desk.ask("HOLDS t PUMP-200") == "OK t stock 2 held 1\nHOLD H1 1 DRILL-1 WO-41\nEND\n"
 }
 
 test "a job whose hold moves away needs the part again" {
   var desk = desk_after([hold_for_wo41])
   machine = each("TRUCK-1", "DRILL-1")
-  expect desk.ask(find_last_pump) == it_lasts
+  expect desk.ask(find_one("PUMP-200")) == last_one_lasts("PUMP-200")
   expect desk.ask("MOVE t H1 {machine}") == h1_is_moved
-  expect desk.ask(find_last_pump) == it_is_short
+  expect desk.ask(find_one("PUMP-200")) == last_one_is_short("PUMP-200")
   expect desk.ask("HOLDS t PUMP-200") == "OK t stock 2 held 1\nHOLD H1 1 {machine}\nEND\n"
 }
 
@@ -64,7 +59,7 @@ test "a moved hold keeps its place in HOLDS" {
 
 test "a refused move has the first error that applies, and changes nothing" {
   var desk = Desk(example_mine())
-  held = desk.ask(hold_for_truck)
+  held = desk.ask(hold_spare_pump)
   (rest, error) = each(
     ("", "bad_request"),
     ("H1", "bad_request"),
@@ -79,16 +74,16 @@ test "a refused move has the first error that applies, and changes nothing" {
     ("H1 DRILL-1 WO-9", "not_in_job"),
   )
   expect desk.ask("MOVE t {rest}") == "ERROR t {error}\n"
-  expect desk.ask(hold_for_truck) == held
+  expect desk.ask(hold_spare_pump) == held
 }
 
 test "a hold that has ended can't be moved" {
-  var desk = desk_after([hold_for_truck, "RELEASE t H1"])
+  var desk = desk_after([hold_spare_pump, "RELEASE t H1"])
   expect desk.ask("MOVE t H1 {each("TRUCK-1", "TRUCK-2")}") == "ERROR t unknown_hold\n"
 }
 
 test "a MOVE may be 512 bytes long" {
-  var desk = desk_after([hold_h1])
+  var desk = desk_after([hold_with_flanges])
   expect desk.ask("MOVE t H1 TRUCK-2".pad_end(513)) == ""
   expect desk.ask("MOVE t H1 TRUCK-2".pad_end(512)) == h1_is_moved
 }
@@ -98,13 +93,14 @@ test "a hold can follow its job to another machine" {
   records.jobs[0].machine = "TRUCK-1"
   records.stock["FLANGE-7"] = 0
   desk.export(records)
-  expect desk.ask(find_last_pump) == it_is_short.replace("DRILL-1", "TRUCK-1")
+  expect desk.ask(find_one("PUMP-200"))
+    == last_one_is_short("PUMP-200").replace("DRILL-1", "TRUCK-1")
   expect desk.ask("MOVE t H1 TRUCK-1 WO-41") == h1_is_moved
-  expect desk.ask(find_last_pump) == it_lasts
+  expect desk.ask(find_one("PUMP-200")) == last_one_lasts("PUMP-200")
 }
 
 test "asking again is safe even once the part, the machine and the job have left the records" {
-  var desk = desk_after([hold_for_truck, "MOVE t H1 DRILL-1 WO-41"])
+  var desk = desk_after([hold_spare_pump, "MOVE t H1 DRILL-1 WO-41"])
   desk.export(samples.records([]))
   expect desk.ask("MOVE t H1 DRILL-1 WO-41") == h1_is_moved
   expect desk.ask("MOVE t H1 TRUCK-9") == "ERROR t unknown_part\n"
@@ -114,7 +110,7 @@ test "asking again is safe even once the part, the machine and the job have left
 
 test "a hold can't move to a machine that any of its parts isn't valid for" {
   mix = "HOLD t H1 PUMP-100 2 TRUCK-1 TAKE 1 PUMP-200 TAKE 1 FLANGE-7 TAKE 1 PUMP-300"
-  var desk = desk_after([each(hold_h1, mix)])
+  var desk = desk_after([each(hold_with_flanges, mix)])
   expect desk.ask("MOVE t H1 DRILL-1 WO-9") == "ERROR t not_in_job\n"
   expect desk.ask("MOVE t H1 DRILL-1 {each("", "WO-41")}") == "ERROR t not_offered\n"
   expect desk.ask("MOVE t H1 TRUCK-2") == h1_is_moved
@@ -139,7 +135,7 @@ test "a hold needs the new machine's adapters in its own pick list, and may have
 }
 
 test "a move goes by today's replacement records, whatever today's stock is" {
-  var desk = desk_after([hold_h1]), records = example_mine()
+  var desk = desk_after([hold_with_flanges]), records = example_mine()
   for _, edit count in records.stock { count = 0 }
   desk.export(records)
   expect desk.ask("MOVE t H1 TRUCK-2") == h1_is_moved
@@ -150,7 +146,7 @@ test "a move goes by today's replacement records, whatever today's stock is" {
 }
 
 test "where the search gives up, a hold only moves if its parts were found to suit" {
-  var desk = desk_after([hold_h1, "HOLD t H2 PUMP-200 1 TRUCK-1 TAKE 1 PUMP-200"])
+  var desk = desk_after([hold_with_flanges, "HOLD t H2 PUMP-200 1 TRUCK-1 TAKE 1 PUMP-200"])
   desk.limits = Limits { own_routes: 0 }
   expect desk.ask("MOVE t H1 TRUCK-2") == h1_is_moved
 
@@ -179,7 +175,7 @@ test "the largest hold can be moved" {
 const would_not_last = "ERROR t would_not_last\n"
 
 test "a move can't leave its old job short" {
-  var desk = desk_after([hold_for_wo41, hold_for_truck.replace("H1", "H2")])
+  var desk = desk_after([hold_for_wo41, hold_spare_pump.replace("H1", "H2")])
   expect desk.ask("MOVE t H1 {each("TRUCK-1", "DRILL-1")}") == would_not_last
   expect desk.ask("RELEASE t H2") == "OK t released H2\n"
   expect desk.ask("MOVE t H1 TRUCK-1") == h1_is_moved
@@ -233,7 +229,7 @@ test "a move can't cost a job its part by freeing a kit" {
 }
 
 test "where a job's search gives up, a move has to change no need, or leave them all met" {
-  var desk = desk_after([hold_for_truck])
+  var desk = desk_after([hold_spare_pump])
   desk.limits = Limits { job_routes: 0 }
   expect desk.ask("MOVE t H1 TRUCK-2") == h1_is_moved
   expect desk.ask("MOVE t H1 DRILL-1 WO-41") == h1_is_moved
@@ -276,12 +272,7 @@ test "a move is made just when the model allows it, and never wrongly where sear
   set_time_limit(120s)
   var rng = random.new(11), outcomes = Map<Text, Int>()
   for round in 0..3000 {
-    var records = if round % 2 == 0 {
-      random_records(edit rng)
-    } else {
-      random_kit_shortage(edit rng)
-    }
-
+    var records = records_for_round(edit rng, round)
     own = random_job_question(edit rng, edit records)
     var desk = Desk(records), standing = List<Hold>()
     for number in 0..2 {

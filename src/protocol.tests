@@ -455,9 +455,7 @@ fn random_case(edit rng: random.Rng) -> (Records, Question) {
   (records, question)
 }
 
-fn request_for(question: Question) -> Text {
-  "FIND t1 {question.part} {question.quantity} {question.machine} {question.job else ""}"
-}
+fn request_for(question: Question) -> Text { "FIND t1 {handheld.question_words(question)}" }
 
 test "what a handheld reads in a reply keeps the rules" {
   set_time_limit(120s)

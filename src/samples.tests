@@ -64,9 +64,9 @@ pub fn example_mine() -> Records {
   Records { ..mine, machines: Set.of(["TRUCK-1", "TRUCK-2", "DRILL-1"]) }
 }
 
-// A request to hold the first option in README.md, and its reply.
-pub const hold_h1 = "HOLD t H1 PUMP-100 2 TRUCK-1 TAKE 2 FLANGE-7 TAKE 2 PUMP-300"
-pub const h1_is_held = """
+// README.md's hold, of two PUMP-300 with both flanges, and its reply.
+pub const hold_with_flanges = "HOLD t H1 PUMP-100 2 TRUCK-1 TAKE 2 FLANGE-7 TAKE 2 PUMP-300"
+pub const held_with_flanges = """
   OK t held H1
   OPTION 1 LASTS
   FIT 2 PUMP-300 via PUMP-200 with 2 FLANGE-7
@@ -76,8 +76,10 @@ pub const h1_is_held = """
 
   """
 
-pub const hold_for_truck = "HOLD t H1 PUMP-100 1 TRUCK-1 TAKE 1 PUMP-200"
+// There are two PUMP-200. These hold the one that WO-41 can spare, and the one that it needs.
+pub const hold_spare_pump = "HOLD t H1 PUMP-100 1 TRUCK-1 TAKE 1 PUMP-200"
 pub const hold_for_wo41 = "HOLD t H1 PUMP-100 1 DRILL-1 WO-41 TAKE 1 PUMP-200"
+
 pub const h1_is_moved = "OK t moved H1\n"
 
 // The file as it will be once an option has been taken.

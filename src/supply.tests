@@ -1,24 +1,17 @@
 import random
-import ./desk { Desk, desk_after, heading, wo41_is_short }
+import ./desk { Desk, desk_after, find_one, heading, last_one_is_short, last_one_lasts }
 import ./effort { Limits }
 import ./finder { Question }
-import ./generated {
-  random_export, random_job_question, random_kit_shortage, random_limits, random_records,
-}
+import ./generated { random_export, random_job_question, random_limits, records_for_round }
 import ./holds { Hold, Holds }
 import ./model
 import ./parts { Name, StockLevel }
 import ./records_file { Records }
 import ./samples {
-  date, example_mine, h1_is_moved, hold_for_truck, hold_for_wo41, one_way, room_of, today,
+  date, example_mine, h1_is_moved, hold_for_wo41, hold_spare_pump, one_way, room_of, today,
 }
 import ./schedule { Job }
 import ./storeroom { Storeroom }
-
-const find_last_pump = "FIND t PUMP-100 1 DRILL-1"
-const last_pump = "FIT 1 PUMP-100\nTAKE 1 PUMP-100 of 1\n"
-const it_lasts = "{heading}OPTION 1 LASTS\n{last_pump}END\n"
-const it_is_short = "{heading}OPTION 1 SHORT\n{last_pump}{wo41_is_short}END\n"
 
 fn recounted(levels: [(Name, StockLevel)], take records: Records = example_mine()) -> Records {
   for (part, level) in levels { records.stock[part] = level }
@@ -26,13 +19,16 @@ fn recounted(levels: [(Name, StockLevel)], take records: Records = example_mine(
 }
 
 test "the stock goes to the oldest holds, whether or not they name a job" {
-  (for_truck, for_job) = (copy hold_for_truck, hold_for_wo41.replace("H1", "H2"))
-  (first, second, reply) = each((for_truck, for_job, it_is_short), (for_job, for_truck, it_lasts))
+  (for_truck, for_job) = (copy hold_spare_pump, hold_for_wo41.replace("H1", "H2"))
+  (first, second, reply) = each(
+    (for_truck, for_job, last_one_is_short("PUMP-100")),
+    (for_job, for_truck, last_one_lasts("PUMP-100")),
+  )
   var desk = desk_after([first, second])
   desk.export(recounted([("PUMP-100", 1), ("PUMP-200", 1)]))
-  expect desk.ask(find_last_pump) == reply
+  expect desk.ask(find_one("PUMP-100")) == reply
   expect desk.ask("RELEASE t H1") == "OK t released H1\n"
-  expect desk.ask(find_last_pump) == it_lasts
+  expect desk.ask(find_one("PUMP-100")) == last_one_lasts("PUMP-100")
 }
 
 test "a hold that has lost an adapter supplies just the units that still have one" {
@@ -43,35 +39,37 @@ test "a hold that has lost an adapter supplies just the units that still have on
     desk_after(["HOLD t H1 PUMP-100 2 TRUCK-1 WO-41 TAKE 2 FLANGE-7 TAKE 2 PUMP-300"], records)
   records = recounted([("FLANGE-7", 1), ("PUMP-200", 0), ("PUMP-100", 1)], records)
   desk.export(records)
-  expect desk.ask(find_last_pump) == it_is_short.replace("DRILL-1", "TRUCK-1")
+  expect desk.ask(find_one("PUMP-100"))
+    == last_one_is_short("PUMP-100").replace("DRILL-1", "TRUCK-1")
 
   desk.export(recounted([("PUMP-100", 2)], records))
-  expect desk.ask(find_last_pump) == it_lasts.replace("PUMP-100 of 1", "PUMP-100 of 2")
+  expect desk.ask(find_one("PUMP-100"))
+    == last_one_lasts("PUMP-100").replace("PUMP-100 of 1", "PUMP-100 of 2")
 }
 
 test "a hold doesn't supply its job while its parts don't suit" {
   var desk = desk_after([hold_for_wo41])
   desk.export(Records { ..recounted([("PUMP-100", 1)]), replacements: [] })
-  expect desk.ask(find_last_pump) == it_is_short
+  expect desk.ask(find_one("PUMP-100")) == last_one_is_short("PUMP-100")
   expect desk.ask("HOLDS t PUMP-200") == "OK t stock 2 held 1\nHOLD H1 1 DRILL-1 WO-41\nEND\n"
 
   desk.export(recounted([("PUMP-100", 1), ("PUMP-200", 1)]))
-  expect desk.ask(find_last_pump) == it_lasts
+  expect desk.ask(find_one("PUMP-100")) == last_one_lasts("PUMP-100")
 }
 
 test "a hold whose parts are gone can move to a job, but doesn't supply it" {
-  var desk = desk_after([hold_for_truck])
+  var desk = desk_after([hold_spare_pump])
   desk.export(recounted([("PUMP-100", 1), ("PUMP-200", 0)]))
   expect desk.ask("MOVE t H1 DRILL-1 WO-41") == h1_is_moved
-  expect desk.ask(find_last_pump) == it_is_short
+  expect desk.ask(find_one("PUMP-100")) == last_one_is_short("PUMP-100")
 }
 
 test "a hold's spare unit doesn't supply another job on its machine" {
   var records = recounted([("PUMP-100", 1)])
   records.jobs.push(Job { ..records.jobs[0], id: "WO-42", date: date("2027-04-01") })
   var desk = desk_after(["HOLD t H1 PUMP-100 2 DRILL-1 WO-41 TAKE 2 PUMP-200"], records)
-  expect desk.ask(find_last_pump)
-    == it_is_short.replace("WO-41 DRILL-1 2027-03-02", "WO-42 DRILL-1 2027-04-01")
+  expect desk.ask(find_one("PUMP-100"))
+    == last_one_is_short("PUMP-100").replace("WO-41 DRILL-1 2027-03-02", "WO-42 DRILL-1 2027-04-01")
 }
 
 // ## Where the search gives up
@@ -96,7 +94,7 @@ fn incomplete(reply: Str) -> Text { reply.replace("END\n", "END incomplete\n") }
 test "a hold counts by other replacements too, if a search finds them" {
   var desk = desk_after([hold_for_wo41])
   desk.export(by_way_of(3))
-  expect desk.ask(find_last_pump) == it_lasts
+  expect desk.ask(find_one("PUMP-100")) == last_one_lasts("PUMP-100")
 
   desk.export(by_way_of(700))
   expect desk.ask("FIND t PUMP-200 1 DRILL-1").ends_with("\nAVAILABLE 0\nEND incomplete\n")
@@ -112,9 +110,9 @@ fn Desk.export_in_a_hurry(edit self, records: Records) {
 test "a FIND says so if it rests on a search for a hold that gave up, and LASTS can be trusted" {
   var desk = desk_after([hold_for_wo41]), records = by_way_of(1)
   desk.export_in_a_hurry(records)
-  expect desk.ask(find_last_pump) == incomplete(it_is_short)
+  expect desk.ask(find_one("PUMP-100")) == incomplete(last_one_is_short("PUMP-100"))
   expect desk.ask("HOLD t H2 PUMP-300 1 TRUCK-1 TAKE 1 PUMP-300").ends_with("\nEND\n")
-  expect desk.ask(find_last_pump) == incomplete(it_is_short)
+  expect desk.ask(find_one("PUMP-100")) == incomplete(last_one_is_short("PUMP-100"))
 
   records.replacements.push(one_way("FLANGE-7", "PUMP-100"))
   (pumps, verdict) = each((0, "UNSURE"), (1, "LASTS"))
@@ -127,11 +125,11 @@ test "a FIND doesn't rest on that search if the job can wait, or another hold su
   var desk = desk_after([hold_for_wo41]), records = by_way_of(1)
   records.jobs[0].date = date("2027-08-01")
   desk.export_in_a_hurry(records)
-  expect desk.ask(find_last_pump) == it_lasts
+  expect desk.ask(find_one("PUMP-100")) == last_one_lasts("PUMP-100")
 
   desk.export_in_a_hurry(recounted([("PUMP-100", 2)], by_way_of(1)))
   expect desk.ask("HOLD t H2 PUMP-100 1 DRILL-1 WO-41 TAKE 1 PUMP-100").starts_with("OK ")
-  expect desk.ask(find_last_pump) == it_lasts
+  expect desk.ask(find_one("PUMP-100")) == last_one_lasts("PUMP-100")
 }
 
 test "a hold that may be supplying its job can only leave if that job can do without it" {
@@ -158,12 +156,7 @@ test "whatever becomes of the records, a hold supplies just what its share can m
   set_time_limit(120s)
   var rng = random.new(13), shortfalls = 0, doubts = 0
   for round in 0..2000 {
-    var records = if round % 2 == 0 {
-      random_records(edit rng)
-    } else {
-      random_kit_shortage(edit rng)
-    }
-
+    var records = records_for_round(edit rng, round)
     own = random_job_question(edit rng, edit records)
     breakdown = Question { ..own, job: none }
     var desk = Desk(records)
