@@ -75,7 +75,7 @@ fn serve(socket: net.Socket, folder: Path?) -> Bool {
 }
 
 // The exit code is 2 for a bad option, file or folder, and 1 for any other failure.
-fn main() -> u8 {
+pub fn main() -> u8 {
   Options { listen: address, records, holds } = cli.read<Options>("spares")
   file = records.path()
   folder = holds.map(name => name.path())
