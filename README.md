@@ -1,20 +1,25 @@
 # Spare Part Substitute Finder
 
-A UDP server that tells an Arctic mine which stocked parts can replace an old part number, and
-whether they'll last until the next ship. It can hold the parts that are chosen until they're drawn.
-It reads one file of records, which it never writes.
+Ships reach an Arctic mine for only a few months each year, so a part that has run out can't just be
+ordered. This UDP server tells a storeroom's handhelds which stocked parts can replace it, and warns
+if taking them would leave a planned job short before the next ship. It can then hold the chosen parts
+until they're drawn from the storeroom. It reads one file of records, which it never writes.
+
+## An example
+Build the server, and start it on the example's records, with a new folder for its holds:
 
     stet build
     tmp/main --listen 127.0.0.1:9000 --records example/mine.json --holds data
 
-Then, from bash, ask for two PUMP-100 for TRUCK-1:
+In another terminal, this bash function sends a request and prints the reply:
 
     exec 3<>/dev/udp/127.0.0.1/9000
-    echo "FIND 17 PUMP-100 2 TRUCK-1" >&3
-    dd bs=64k count=1 status=none <&3
+    ask() { echo "$*" >&3; dd bs=64k count=1 status=none <&3; }
 
-Until the example's first ship comes, the reply is:
+TRUCK-1 needs two PUMP-100, and there are none. The 17 is a tag, which the reply repeats. These are
+the replies until the example's first ship comes, on 2027-07-15.
 
+    $ ask FIND 17 PUMP-100 2 TRUCK-1
     OK 17 as-of 2027-01-07T06:00:00Z next-ship 2027-07-15
     OPTION 1 LASTS
     FIT 2 PUMP-300 via PUMP-200 with 2 FLANGE-7
@@ -32,13 +37,29 @@ Until the example's first ship comes, the reply is:
     WARN WO-41 DRILL-1 2027-03-02 lacks 1 of 1 PUMP-100 was 0
     END
 
-There's no sign-in, and a reply is larger than its request, so listen only on the mine's own network.
-Any handheld can move or release any hold.
+The third option would leave the job WO-41 without a pump. Hold the first by its `TAKE` lines, which
+are its pick list, under the name H1:
 
-## The protocol
+    $ ask HOLD 18 H1 PUMP-100 2 TRUCK-1 TAKE 2 FLANGE-7 TAKE 2 PUMP-300
+    OK 18 held H1
+    OPTION 1 LASTS
+    FIT 2 PUMP-300 via PUMP-200 with 2 FLANGE-7
+    TAKE 2 FLANGE-7 of 2
+    TAKE 2 PUMP-300 of 3
+    END
+
+Nobody else is offered those parts until the hold is released:
+
+    $ ask RELEASE 19 H1
+    OK 19 released H1
+
+A name can only be used once, so pick another to try this again.
+
+## Finding a substitute
 A question is one datagram of at most 512 bytes: `FIND tag part quantity machine [job]`. The handheld
-picks the tag, and the reply repeats it. Asking again is always safe. Name the job if the parts are
-for a planned one, so that they come off its need and aren't counted twice.
+picks the tag. Name the job if the parts are for a planned one, so that they come off its need and
+aren't counted twice. `FIND` takes nothing, so asking again is always safe, and two handhelds can be
+offered the same unit.
 
 A reply is one datagram. It begins with `OK`, `NONE` or `ERROR`, and then the tag.
 
@@ -75,9 +96,6 @@ A part may be named `with`. That makes a `FIT` line ambiguous, but `TAKE` stays 
 
 The handheld picks the hold's name. The `TAKE`s, in any order and each part once, have to be the pick
 list of an option that `FIND` would give at that moment. A `HOLD` or a `FORCE` may be 1,400 bytes long.
-This holds the first option above:
-
-    HOLD 18 H1 PUMP-100 2 TRUCK-1 TAKE 2 FLANGE-7 TAKE 2 PUMP-300
 
 While a hold stands, its whole pick list comes off the stock in every answer. Asking for it again gets
 the original reply, unless it has moved. It ends when it's released, or when the records list it as
@@ -92,14 +110,14 @@ found count, and a `FIND` that rests on it says `END incomplete`.
 
 `MOVE` gives a standing hold that machine and that job, or no job if none is named. It keeps its name,
 part, quantity, pick list and place in `HOLDS`, and its parts are never free in between. The pick list
-has to suit the new machine, adapters included, so H1 above can move to TRUCK-2 but not to DRILL-1.
+has to suit the new machine, adapters included, so H1 above could move to TRUCK-2 but not DRILL-1.
 Nor may a move leave any job shorter, including the one that the hold was for. It can't be forced.
 A hold can move while some of its parts are missing.
 
 A hold always suits a machine for which the replacements that it was granted by are all still valid,
 with the same adapters, and it then counts in full if its parts are all there. Any other hold is left
-to a search, and so is one that an older server saved. That search can give up, mostly on a mix of
-three or more routes, so such a hold may be refused a move that suits it, or count for too little.
+to a search. That can give up, mostly on a mix of three or more chains of replacements, so such a hold
+may be refused a move that suits it, or count for too little.
 
 Requests to change the same hold take effect in the order that they arrive, repeats included. So a copy
 of an earlier move that arrives late may still move the hold back. `FIND` and `HOLDS` don't wait behind
@@ -121,10 +139,13 @@ A restart then finds the hold as that reply left it. While the disk can't ensure
 | `would_not_last` | It needs `FORCE`. For `MOVE`, a job would be shorter, or a search gave up and one might be. |
 | `not_saved` | The disk failed, so ask again. |
 
-`--holds DIR` names the folder that keeps them, in holds.json. It's created if it's missing, and if it
-can't be read or written at startup, the server exits with 2. Once a reply says `OK`, that hold,
-move or release survives a kill or a power cut. An older server's folder still opens, but an older
-server can't open one in which this one has saved a standing hold.
+`--holds DIR` names the folder that keeps them, in holds.json. It's created if it's missing. The server
+exits with 2 at startup if the folder can't be read or written, its holds are damaged, or another server
+is using it. Once a reply says `OK`, that hold, move or release survives a kill or a power cut.
+
+Earlier versions of this program didn't save the replacements that a hold was granted by. A folder that
+one of them wrote still opens, and its holds are left to the search. But those versions can't open a
+folder in which this one has saved a standing hold.
 
 ## The records file
 [example/mine.json](example/mine.json) has every field but `two_way` and `drawn`.
@@ -143,135 +164,73 @@ To update it, rename a new file over it, and the server takes that up within a f
 with a mistake, such as an unlisted part, is logged and the last good one stays in use, which a
 handheld can see from `as-of`. At startup, such a file makes the server exit with 2.
 
+## Limits
+- There's no sign-in, and a reply is larger than its request, so listen only on the mine's own network.
+  Any handheld can move or release any hold.
+- Each handheld needs hold names of its own. If two ask for the same hold under one name, the second is
+  taken for a repeat, and both are told that they have it.
+- Don't replace the holds' folder while a server runs. A second server could then share it, and holds
+  could be lost or promised twice. A holds.json that's deleted, or is just `{}`, isn't noticed, and the
+  server starts with no holds.
+- An older export is taken up like any other, so parts that were drawn since are offered again.
+- An option can be too long to hold, since a `HOLD` of over 1,400 bytes gets no reply. And if a reply
+  was nearly full, a `HOLD` with a longer tag than the `FIND` can lose the last option, as `not_offered`.
+- Many heavy `FIND`s keep other handhelds waiting. Seventy at once, of a second each, kept another
+  waiting for 19 seconds, and took 2.8 GB.
+- A search can give up on as few as three records, where several substitutes compete for adapters. It
+  may then miss a mix that would do, or refuse a harmless move.
+
+With 100,000 parts that have few substitutes each, and 20,000 jobs, a `FIND` took about a millisecond,
+a change to the holds took 13 to 40 ms, and the server held 100 MB, or 490 MB in a burst of moves. A
+`FIND` or a move took a second when all those jobs needed one part that had 49 substitutes. 2,000 holds
+hardly slow `FIND`. But when all their searches gave up, starting or taking up new records took 15
+seconds. While new records are taken up, changes wait and `FIND` uses the last ones.
+
 ## What's proved
-The proofs begin with the records and the question as they were read. They have three gaps in common.
-- An option or a move is judged against the planner's account of what each job can get now. That this
-  is the most it could get is only tested.
-- No proof limits how often a search gives up.
-- A hold is never counted for too much. That it's counted for all that it can supply is only tested.
-
-These are about the answer, before it's written out as text. In them, the shelf and the jobs' needs
-are what the holds leave.
-- Each part that's offered is reached by records that are valid for the machine, and no one-way
-  record is used in reverse.
-- Each option makes up exactly the quantity. Its pick list has the parts and every adapter of every
-  record on the way, and no more of anything than is on the shelf.
-- The planner, which mixes parts and shares them among jobs, never counts a unit twice or gives
-  anyone more than they want.
-- When the planner looks for room for one more unit, it finds some if any swapping of the units
-  already placed would make it, or else says that it gave up.
-- Unless it says that it gave up, the search for substitutes misses none, for a request or a job. For
-  each valid chain that's in stock, it finds one to the same part with no more of any adapter.
-- Something is offered if there's enough of the part itself. It is too if any one chain could supply
-  the whole quantity, unless a search gave up. Finding a mix is only tested.
-- If nothing is offered, what's said to be available is less than the quantity, and can really be
-  made up. That no more could be is only tested.
-- A question is refused just when its part or machine isn't listed, or no job of that name is on that
-  machine and needs that part. It gets the matching error.
-- The next ship that's named is the earliest one after today, and no job after it is counted. Any
-  other job's need is counted, unless it has no use for any part or adapter that the request or a
-  counted need could use.
-- What a warning says that a job lacks now is the same whichever job is named, or if none is. That
-  it's the right number is only tested.
-- An option is `SHORT` just when it has a warning, and each warning has its job lacking more of the
-  need that remains than it lacks now. That the job couldn't have been spared is only tested.
-- Once an option is taken, what's left can still supply all the counted needs, at the same time and
-  by valid substitutes, so that each lacks no more than it does now, or else just what its warning
-  says. That this is how the updated file would share it out, the earlier job first, is only tested.
-- An option without a warning is `UNSURE` just when a search for the jobs' present shares gave up,
-  and left short a counted need that still remains. Otherwise it `LASTS`.
-
-These are about the reply's text.
-- If any of a request's searches gives up, the reply ends with `END incomplete`. The exceptions are
-  `reply_too_large`, a refused hold and any reply to a `MOVE`, which don't show it. That it does so too
-  if it rests on a hold's search that gave up, and that the planner never stops early without saying
-  so, are only tested.
-- An answer is only too large if none of its options would fit in a datagram by itself.
-- A reply is worked out for every request that begins with one of the six words and a tag and isn't
-  too long, whatever the records are, circles included. That work ends, and never panics. That it fits
-  in a request's time and memory, and is then sent, is only tested.
-
-These are about holds, one request at a time. That changes take turns, and in the order that they
-arrive, is only tested. So is that `OK` is said only when the hold really stands, has moved or has ended.
-- What's free is the records' stock less all the standing pick lists. A need is the records' need less
-  what the holds for that job, machine and part supply. Neither goes below zero.
-- A hold's share of a part is what the older holds leave of the records' stock, up to its pick list's
-  count. No unit is in two shares, or in a share and free.
-- A hold never counts as supplying more than its quantity, or than its share can make up, with every
-  adapter, by today's records for its machine.
-- A hold is only granted under an unused name and from free units, so it never takes the total that's
-  held of a part past its stock.
-- It has the question and the pick list that were asked for. That's the pick list of an option in the
-  answer, and of one that `LASTS` unless it's forced. That just the options which `FIND` shows can be
-  held, and the reply's lines and errors, are only tested.
-- Asking again for a standing hold changes nothing. It gets the lines that were first sent, or
-  `name_used` once the hold has moved.
-- A move gives just the named hold the machine and job that were asked for. Its part, quantity, pick
-  list and place in the order stay, and so does what's free of every part. A move to where the hold is
-  already changes nothing, and gets the same reply.
-- A hold only moves if its pick list can make up its quantity, with every adapter, by records that are
-  valid for the new machine.
-- A move leaves no counted need shorter by the planner's account, and is refused if a search for the
-  jobs gave up and left that in doubt. The same for a hold's search is only tested. So is that the free
-  parts really cover that account, and which error a refused move gets.
-- Nothing proves that a suitable, harmless move is allowed. If a search gives up, one can be refused
-  as `not_offered` or `would_not_last`.
-- `RELEASE` ends just the standing hold that it names. Granting or ending a hold leaves every other as
-  it was, and an ended name stays ended. That new records and restarts do so too is only tested.
-- A request's change is put in use only after a save has succeeded. That `OK` waits for that too, and
-  that the holds read back as they were, are only tested.
-- A hold is marked as unsettled before a request's change to it is saved. A well-formed request to
-  change a marked hold gets no reply but `not_saved` unless a save succeeds. That a restart then finds
-  the hold as that reply left it is only tested.
+`stet prove --thorough` proves these, for any records and any one request, once they've been read.
+- **Options can be fitted.** Each makes up exactly the quantity, with every adapter, from free stock and
+  by records that are valid for the machine. No one-way record is used in reverse.
+- **A substitute isn't overlooked.** Something is offered if any one chain of replacements could supply
+  the whole quantity, unless a search gave up.
+- **No harm is hidden.** The server works out what each competing job lacks now, the same way whichever
+  job is named. What an option leaves can supply all those jobs at once, with no unit counted twice, so
+  that each lacks no more than that, or else just what its warning says.
+- **Circular records can't stop an answer.** Working out a reply always ends, without a panic. If a
+  search gave up on the way, a reply that has an `END` line says `END incomplete`.
+- **A hold only takes free units,** under an unused name, and only those of an option that `LASTS` unless
+  it's forced. Asking for it again changes nothing. It never counts as supplying more than its share of
+  the stock can make up on its machine.
+- **A move frees and takes nothing.** It's only made if the pick list suits the new machine, and no
+  competing job lacks more by the server's reckoning.
+- **A request changes only the hold that it names,** and that change is put in use only after a save has
+  succeeded.
 
 ## What's only tested
-- That options are found when there are any, that a harmless one comes first, and that the warnings
-  are exactly right. These are compared with a model that tries everything, on 6,000 small storerooms.
-  In half of them, the request names a job.
-- That an option's warnings and its place in the order are those that the updated file would give.
-  On 10,000 storerooms with scarce kits, the records are updated for each option and shared out again.
-  On 3,000 more, the reply is held against the model, with and without a low limit on steps.
-- That the `FIT`, `TAKE` and `WARN` lines say what the answer does. On 3,000 more storerooms, each
-  reply is read back and held against the records and the model.
-- That `LASTS` can be trusted where searches give up, and that a reply with a plain `END` lost
-  nothing to a limit. Those are read back on 6,000 more, with limits of only a few steps.
-- That the planner supplies everyone from a stock that's just enough, in 100,000 cases.
-- That kits that can't run out don't change the best verdict or make a search give up, on 3,000
-  storerooms with quantities in the hundreds.
-- That a job is offered its own share without a warning, even where a search gives up.
-- That an answer with holds is the one that an updated file would give, on 1,000 storerooms. On 2,000
-  more, an option that `FIND` offers is held, and the model finds no job shorter after a `HOLD`.
-- That a move is made just when the model finds that the parts suit and no job is shorter, on 3,000
-  small storerooms, a third of them with newer records. With limits of only a few steps, no move is
-  made that the model refuses.
-- That a hold supplies just what the model does under newer records, on 2,000 storerooms, and that an
-  answer says so if a hold's search gave up and changed it. On 2,000 more, a hold suits and counts in
-  full wherever the replacements that granted it are valid, however low the limits are.
-- That holds and moves are kept through races, kills, power cuts and a failing disk, and that a drawn
-  hold's parts come off just once. These run on a simulated machine, as do random bursts of requests
-  about one hold, and random requests after `not_saved`.
-- The rest of the protocol's text, the file's checks, reloading and stopping.
-- Speed. With 100,000 parts in small, separate families and 20,000 jobs, a reply took about a
-  millisecond at most, and the server held 100 MB. When one scarce kit linked most of those parts, a
-  reply took half a second and was often `UNSURE`. When all those jobs needed one part that had 49
-  substitutes, a reply took a second, and a flood of them took 1.9 GB. Where a job is short already, a
-  `SHORT` option takes a second search, which can double the time.
-- Speed with holds. 2,000 of them hardly slow `FIND`. Each change copies the stock and rewrites the
-  whole holds file. With those 100,000 parts it took 13 ms, or 40 ms once 300,000 names had ended, and
-  a burst took the server to 210 MB. Changes go one at a time. A move took 14 ms, and a burst of 60
-  at a time took the server to 490 MB. One that changed a need took a second where 20,000 jobs needed
-  that part.
-- What the holds supply is worked out at startup and for new records. When the searches for all 2,000
-  gave up, that took 15 seconds, during which changes wait and `FIND` uses the last records.
+`stet test --thorough --scripts` runs the tests, which cover the rest.
+- **That answers are the best ones.** The server's reckoning of what jobs lack is right, mixes are found,
+  harmless options come first, no warning is needless, a hold counts for all that it can supply, and a
+  harmless move is allowed. These are compared with a model that tries everything, on thousands of small
+  storerooms. So is that `LASTS` and `moved` can be trusted when searches give up. Nothing limits how
+  often they do.
+- **The text.** Requests and the records file are read and checked correctly, a reply's lines say what
+  was worked out, and a refusal has the right error.
+- **That holds last.** Changes take effect in order, `OK` and `not_saved` mean what's said above, and a
+  drawn hold's parts come off just once. These run on a simulated machine, through races, new records,
+  kills, power cuts and a failing disk.
+- **Large storerooms.** The scripts in test/ run the built server on them. slow/many_holds.stet takes a
+  minute, so it's run by hand. Build it, and run it in an empty folder, with the server's path in
+  `PROGRAM` and a free port in `PORT`.
 
 ## The code
-In src/, **main** has the socket, **protocol** the text, and **storeroom** the file. **finder**
-answers a question. It gets chains of records from **routes**, mixes from **allocation** and its
-**planner**, the needs that count from **competition**, and warnings from **forecast**. The planner
-makes room for a unit in **search**. **holding** and **moving** decide the requests about **holds**,
-which keep the **chains** that they were granted by, and **supply** works out what each one counts for.
-**inbox** keeps each hold's requests in order, and **keeper** makes each change in its turn and saves
-it in **hold_folder**. src/proofs/ has the lemmas.
+In src/, **main** has the socket, **protocol** has the text of requests and replies, and **refusals**
+lists the errors. **records_file** reads and checks the records, **families** groups their parts, and
+**storeroom** keeps what the holds leave of them.
 
-The scripts in test/ run the built server. slow/many_holds.stet is too slow for the gate. Build it, and
-run it in an empty folder, with the server's path in `PROGRAM` and a free port in `PORT`.
+**finder** answers a question. It gets chains of records from **routes**, mixes from **allocation** and
+its **planner**, the needs that count from **competition**, and warnings from **forecast**. The planner
+makes room for a unit in **search**. src/proofs/ has the lemmas.
+
+**holding** and **moving** decide the requests about **holds**, which keep the **chains** that they were
+granted by, and **supply** works out what each one counts for. **inbox** keeps each hold's requests in
+order, **keeper** makes each change in its turn and saves it in **hold_folder**, and **reloading** takes
+up new records.
