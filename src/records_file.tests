@@ -25,3 +25,8 @@ test "a job has to have an id of its own, and name a machine and parts that are 
   expect with_jobs([Job { ..fine, machine: "MILL" }]) fails :unknown_machine("MILL")
   expect with_jobs([job("J1", "2027-02-01", [("a", 1)])]) fails :unknown_part("a")
 }
+
+test "of several jobs' mistakes, the earliest job's is reported" {
+  jobs = [job("J2", "2027-03-01", [("B", 1)]), job("J1", "2027-02-01", [("C", 1)])]
+  expect with_jobs(jobs) fails :unknown_part("C")
+}
