@@ -190,11 +190,12 @@ seconds. While new records are taken up, changes wait and `FIND` uses the last o
 `stet prove --thorough` proves these, for any records and any one request, once they've been read.
 - **Options can be fitted.** Each makes up exactly the quantity, with every adapter, from free stock and
   by records that are valid for the machine. No one-way record is used in reverse.
-- **A substitute isn't overlooked.** Something is offered if any one chain of replacements could supply
-  the whole quantity, unless a search gave up.
-- **No harm is hidden.** The server works out what each competing job lacks now, the same way whichever
-  job is named. What an option leaves can supply all those jobs at once, with no unit counted twice, so
-  that each lacks no more than that, or else just what its warning says.
+- **Something is offered if one part would do,** by a single chain of replacements and for the whole
+  quantity, unless a search gave up.
+- **A job that would lose by an option is warned about,** going by the server's reckoning of what it
+  lacks now, which is the same whichever job is named. What the option leaves can supply all the
+  competing jobs at once, with no unit counted twice, so that each lacks no more than now, or else just
+  what its warning says.
 - **Circular records can't stop an answer.** Working out a reply always ends, without a panic. If a
   search gave up on the way, a reply that has an `END` line says `END incomplete`.
 - **A hold only takes free units,** under an unused name, and only those of an option that `LASTS` unless
