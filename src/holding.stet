@@ -41,6 +41,11 @@ pub fn grant(request: HoldRequest, option: Option, lines: Str, records: [Replace
     is_sound(fit.route, records, request.question.part, request.question.machine)
   }
 
+  claim result is :add(name, hold)
+    and name == request.name
+    and hold.question == request.question
+    and hold.picks == request.picks
+
   prove every fit in option.combination.fits {
     every step in fit.route.steps { step.record < records.size }
   }

@@ -11,7 +11,11 @@ pub data Need { job: Name, machine: Name, date: Date, part: Name, quantity: Coun
 // Which need a hold is for.
 pub data NeedKey { job: Name, machine: Name, part: Name }
 
-pub fn Need.key(self) -> NeedKey { NeedKey { job: @job, machine: @machine, part: @part } }
+pub fn Need.key(self) -> NeedKey {
+  claim result.job == @job and result.machine == @machine and result.part == @part
+
+  NeedKey { job: @job, machine: @machine, part: @part }
+}
 
 pub spec fn needs_of(job: Job) -> [Need] {
   job.parts.entry_list().map(line => Need {
