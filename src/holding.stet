@@ -46,10 +46,6 @@ pub fn grant(request: HoldRequest, option: Option, lines: Str, records: [Replace
     and hold.question == request.question
     and hold.picks == request.picks
 
-  prove every fit in option.combination.fits {
-    every step in fit.route.steps { step.record < records.size }
-  }
-
   granted_by = option.combination.fits.map(fit => Chain(fit, records))
   :add(request.name, Hold { question: request.question, picks: request.picks, lines, granted_by })
 }

@@ -133,6 +133,7 @@ pub fn Holds.take_shares(self, edit stock: Stock) -> List<Stock> {
   var shares = List<Stock>()
   holds = @standing.values()
   for done, hold in holds {
+    // The stock is what the older holds have left.
     invariant every part: Name {
       held = holds[..done].sum(each => units(each.picks, part))
       (stock.get(part) else 0) == max(((old stock).get(part) else 0) - held, 0)
